@@ -1,0 +1,28 @@
+# Notes
+
+## Open questions
+The brief is silent on these, so each has the answer that the app gives today.
+
+- **Is a pitch's reach for a round, or for the whole show?** For a round, like an inbox's limit. A pitch can reach that many new buyers each day.
+- **Who sets the two limits?** Each buyer sets their own, from 0 to 10. Each exhibitor sets a pitch's reach, under a cap that the organizer sets.
+- **May the organizer run two rounds in a day?** No, since a buyer could then get twenty pitches.
+- **May the organizer see rankings?** No. "Nobody" includes them.
+- **How much may a result give away?** A buyer who marks a pitch shows its exhibitor that they shop for its category, and a buyer who gets a pitch can tell that it ranks their kind. Counts of deliveries can hint at more in a very small show. We take the rule to mean that no ranking is shown, and that nothing depends on someone else's until a round has used it.
+
+## Rules that must always hold
+### Rounds
+1. No round gives a buyer more pitches than their inbox limit.
+2. No round sends a pitch to more buyers than its reach.
+3. No buyer gets the same pitch twice.
+4. A buyer only gets a pitch that's *eligible*: they ranked its category, it ranks their kind, they haven't had it before, it isn't paused, and neither account is disabled.
+5. An eligible buyer and pitch are never left apart when each has room, or prefers the other to one of its matches in that round.
+6. Only an organizer starts a round, and at most one a day. A round is never changed afterward.
+
+### Who may see and do what
+7. Nobody sees another person's rankings, and only their owner changes them.
+8. A **buyer** gives their company, kind and inbox limit, and ranks categories. They see their own inbox, and only they can mark what's in it.
+9. An **exhibitor** posts, edits and pauses their own pitches. They see how many buyers each one reached, but only learn who a buyer is once that buyer marks it as interesting. They can't tell a pass from no answer.
+10. An **organizer** sets up the show, starts rounds, sees the pitches and the totals, and manages accounts. They can't read an inbox or a lead.
+11. Nobody is both a buyer and an exhibitor.
+12. A pitch that a buyer has received is never reworded or deleted, so a mark always means what it meant.
+13. A **visitor** sees only the show's name.
