@@ -1,0 +1,21 @@
+// The types of the saved rows. A form shows the message that follows each `where`.
+
+pub type UserName = Text
+  where not it.is_blank() and it.char_count() <= 100, "Enter a name of up to 100 characters."
+
+// ## The show
+
+pub type ShowName = Text
+  where not it.is_blank() and it.char_count() <= 60, "Enter a name of up to 60 characters."
+
+// How many buyers a pitch may go to in one round.
+pub type Reach = Int where 1 <= it <= 500, "Choose a number from 1 to 500."
+
+pub type PitchQuota = Int where 1 <= it <= 10, "Choose a number from 1 to 10."
+
+pub data Show {
+  name: ShowName = "The trade show",
+  zone: Text = "UTC",  // A day, and so a round, ends at midnight here.
+  max_reach: Reach = 50,
+  max_pitches: PitchQuota = 3,  // for each exhibitor
+}
