@@ -46,3 +46,7 @@ h1 { letter-spacing: -0.02em }
 .sign-in-again > .row { order: -1 }
 .sign-in-again::backdrop { background: var(--background) }
 fieldset[name=code] { display: contents }
+
+/* Lists */
+.list.compact > li { padding-block: 0.35rem }
+.list > li > form { flex: 1 }

@@ -12,6 +12,7 @@ test "each route keeps users apart" with scenarios {
   access_test.run(play, set_up_users, [
     :shared("/_calls/account/join"),
     :shared("/_calls/reset/*"),
+    :shared("/_calls/labels/all"),
     :shared("/_calls/show/name"),
     :shared("/_calls/show/settings"),
   ])
@@ -48,7 +49,15 @@ fn set_up_users(name: Str) -> Customer {
   Customer {
     people: [user],
     staff: [copy admin, copy clerk],  // They may see every user's data.
-    staff_only: ["/_calls/people/*", "/_calls/show/update", "/_calls/show/zones"],
+    staff_only: [
+      "/_calls/labels/add",
+      "/_calls/labels/remove",
+      "/_calls/labels/rename",
+      "/_calls/labels/start",
+      "/_calls/people/*",
+      "/_calls/show/update",
+      "/_calls/show/zones",
+    ],
     refused: [(signed_out, "/_calls/account/my_name"), (clerk, only_for_admins)],
     leavers: [(leaver, admin.new_call(Server.people.set_disabled(leaver_id, true)))],
   }

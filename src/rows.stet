@@ -19,3 +19,11 @@ pub data Show {
   max_reach: Reach = 50,
   max_pitches: PitchQuota = 3,  // for each exhibitor
 }
+
+// The organizer keeps two lists of labels: the categories of product, and the kinds of buyer.
+pub type Facet = category | kind
+
+pub type LabelName = Text
+  where not it.is_blank() and it.char_count() <= 40, "Enter a name of up to 40 characters."
+
+pub data Label { facet: Facet, name: LabelName }

@@ -4,11 +4,15 @@ import server/members
 import server/saved_state
 import server/store
 import ./roles { Role }
-import ./rows { Show, UserName }
+import ./rows { Facet, Label, Show, UserName }
 import ./rules
 
 pub type State {
   pub show: Show = Show {},
+
+  // An id is never used again, so a ranking that has a removed label's id can just ignore it.
+  pub labels: store.Table<Int, Label> = store.Table(),
+  pub last_label_id: Int = 0,
 
   // By user id. Show these to others, and not email addresses.
   pub names: store.Table<Text, UserName> = store.Table(),
@@ -37,7 +41,7 @@ pub State is saved_state.Stored {
   // it.
   fn rules(before: State, after: State, edit tx: saved_state.Tx) {
     // A new table won't compile until it's listed here, which is a reminder to give it a rule.
-    State { show: _, names } = after
+    State { show: _, labels: _, last_label_id: _, names } = after
     is_organizer = tx.role >= Role.staff.rank()
 
     only_own_name = names.all_changes(before.names, (member_id, _, _) => member_id == tx.user_id)
@@ -50,3 +54,5 @@ pub State is saved_state.Stored {
     proved require kept_show
   }
 }
+
+pub fn State.has_label(self, facet: Facet, id: Int) -> Bool { @labels.get(id)?.facet == facet }

@@ -22,4 +22,6 @@ test "only an organizer can set someone else's name" {
 test "only an organizer runs the show" {
   expect broken_by("olga", organizer, db => { db.show.max_reach = 500 }) is none
   expect broken_by("ann", db => { db.show.max_reach = 500 }) == "only an organizer runs the show"
+  expect broken_by("ann", db => db.labels.put(9, Label { facet: :kind, name: "Spy" }))
+    == "only an organizer runs the show"
 }

@@ -4,18 +4,26 @@ import locale
 import text_search
 import widgets/combobox { Combobox }
 import widgets/toasts
+import ../../src/labels
 import ../../src/show { Settings }
+import ./label_lists { LabelList, StarterLists }
 import ./layout { Field, Shell }
 
 view ShowScreen() at "/show" in Shell {
   live settings = await Server.show.settings()
   live zones = await Server.show.zones()
+  live lists = await Server.labels.all()
 
   <title>"Setup"</title>
   <header>
     <hgroup><h1>"Set up the show"</h1><p>"Changes here apply from the next round."</p></hgroup>
   </header>
   <SettingsForm settings={@settings} zones={@zones}/>
+  if @lists.categories.is_empty() and @lists.kinds.is_empty() { <StarterLists/> }
+  <div class="columns">
+    <LabelList facet={:category} choices={@lists.categories}/>
+    <LabelList facet={:kind} choices={@lists.kinds}/>
+  </div>
 }
 
 view SettingsForm(settings: Settings, zones: List<Text>) {

@@ -1,0 +1,79 @@
+// The show's product categories and kinds of buyer, which an organizer keeps and everyone ranks.
+import calls { Edit, Seen }
+import unicode
+import server/backend { Staff, User }
+import ./rows { Facet, Label, LabelName }
+import ./state { State }
+
+// A longer list would be a chore to rank.
+const max_labels = 40
+
+pub data Choice { key id: Int, name: LabelName }
+
+// Each list is in alphabetical order.
+pub data Lists { categories: List<Choice>, kinds: List<Choice> }
+
+export query all(_user: User, db: State) -> Lists {
+  Lists { categories: choices(db, :category), kinds: choices(db, :kind) }
+}
+
+pub fn choices(db: State, facet: Facet) -> List<Choice> {
+  var found = List<Choice>()
+  for row in db.labels.all() {
+    label = row.value()
+    if label.facet == facet { found.push(Choice { id: row.key(), name: label.name }) }
+  }
+
+  found.sorted_by(choice => unicode.name_key(choice.name))
+}
+
+export mutation add(_: Staff, edit db: State, facet: Facet, name: LabelName) {
+  add_label(edit db, facet, name)
+}
+
+// Fills both lists at once, for a new show.
+export mutation start(
+  _: Staff,
+  edit db: State,
+  categories: List<LabelName>,
+  kinds: List<LabelName>,
+) {
+  if db.labels.size() > 0 {
+    fail calls.invalid("Someone has already started these lists.")
+  }
+
+  for name in categories { add_label(edit db, :category, name) }
+  for name in kinds { add_label(edit db, :kind, name) }
+}
+
+export mutation rename(_: Staff, edit db: State, id: Int, change: Edit<LabelName>) -> LabelName {
+  label = db.labels.get(id) else fail calls.not_found("That has been removed from the list.")
+  name = change.over(label.name)
+  check_unique(choices(db, label.facet).filter(other => other.id != id), name)
+  db.labels.put(id, Label { ..label, name })
+  name
+}
+
+export mutation remove(_: Staff, edit db: State, id: Int, name: Seen<LabelName>) {
+  label = db.labels.get(id) else return
+  name.check_unchanged(label.name)
+  db.labels.remove(id)
+}
+
+fn add_label(edit db: State, facet: Facet, name: LabelName) {
+  others = choices(db, facet)
+  if others.size >= max_labels {
+    fail calls.invalid("A list can have up to {max_labels} entries.")
+  }
+
+  check_unique(others, name)
+  db.last_label_id += 1
+  db.labels.put(db.last_label_id, Label { facet, name })
+}
+
+fn check_unique(others: [Choice], name: Str) {
+  if others.first_where(other => unicode.name_key(other.name) == unicode.name_key(name))
+      is some(twin) {
+    fail calls.invalid("{twin.name} is already on this list.")
+  }
+}

@@ -1,0 +1,55 @@
+import test_tabs { css }
+import server/scenarios
+import ./account { joined, signed_in }
+import ./main { play }
+
+test "an organizer starts from ready-made lists, and changes them" with scenarios, test_tabs {
+  play(() => {
+    tab = signed_in("admin").open_tab("/show")
+    tab.click("Food and drink")
+    expect not tab.is_visible("Technology")
+
+    tab.type("New kind", "Airline")
+    tab.click("Add kind")
+    tab.click("Rename Grocer")
+    tab.type("New name", "Supermarket")
+    tab.click("Rename")
+    tab.click("Remove Hotel")
+    tab.click("Remove")
+    expect tab.texts(css(".kind-list .name"))
+      == ["Airline", "Café", "Distributor", "Restaurant", "Supermarket"]
+    expect tab.count(css(".category-list .name")) == 6
+  })
+}
+
+test "a list has no two names alike, and no more than 40" with scenarios {
+  play(() => {
+    organizer = signed_in("admin")
+    organizer.send(Server.labels.start(["Cheese", "Wine"], ["Cheese"]))
+    expect organizer.send(Server.labels.add(:category, " CHEESE")) fails e
+      and e.message == "Cheese is already on this list."
+    expect organizer.send(Server.labels.rename(2, Edit.of("Wine", "cheese"))) fails e
+      and e.message == "Cheese is already on this list."
+    expect organizer.send(Server.labels.rename(2, Edit.of("Wine", "WINE"))) == "WINE"
+    expect organizer.send(Server.labels.start(["Toys"], [])) fails e
+      and e.message == "Someone has already started these lists."
+
+    for number in 3..=40 {
+      organizer.send(Server.labels.add(:category, "Aisle {number}"))
+    }
+
+    expect organizer.send(Server.labels.add(:category, "One more")) fails e
+      and e.message == "A list can have up to 40 entries."
+  })
+}
+
+test "a label isn't removed by a member, or if it has been renamed since" with scenarios {
+  play(() => {
+    organizer = signed_in("admin")
+    organizer.send(Server.labels.add(:kind, "Hotel"))
+    removing = Server.labels.remove(1, Seen.of("Hotel"))
+    expect joined("ann").send(removing) fails e and e.kind is :forbidden
+    _ = organizer.send(Server.labels.rename(1, Edit.of("Hotel", "Airline")))
+    expect organizer.send(removing) fails e and e.message.contains("changed since you saw it")
+  })
+}
