@@ -15,10 +15,14 @@ pub fn name_of(db: State, user_id: Str) -> Text { db.names.get(user_id) else "" 
 export query my_name(user: User, db: State) -> Text { name_of(db, user.id) }
 
 // What the header of every screen shows.
-pub data Me { name: Text, is_organizer: Bool }
+pub data Me { name: Text, is_organizer: Bool, is_buyer: Bool }
 
 export query me(user: User, db: State) -> Me {
-  Me { name: name_of(db, user.id), is_organizer: access.is_organizer(user) }
+  Me {
+    name: name_of(db, user.id),
+    is_organizer: access.is_organizer(user),
+    is_buyer: db.buyers.has(user.id),
+  }
 }
 
 export query is_admin(user: User) -> Bool { user.role >= Role.admin.rank() }

@@ -2,13 +2,14 @@
 import calls { Edit, Seen }
 import unicode
 import server/backend { Staff, User }
-import ./rows { Facet, Label, LabelName }
+import ./rows { Facet, Label, LabelName, Ranking }
 import ./state { State }
 
 // A longer list would be a chore to rank.
 const max_labels = 40
 
-pub data Choice { key id: Int, name: LabelName }
+// `count` is how many buyers are of this kind. It says nothing of who has ranked it.
+pub data Choice { key id: Int, name: LabelName, count: Int }
 
 // Each list is in alphabetical order.
 pub data Lists { categories: List<Choice>, kinds: List<Choice> }
@@ -21,11 +22,15 @@ pub fn choices(db: State, facet: Facet) -> List<Choice> {
   var found = List<Choice>()
   for row in db.labels.all() {
     label = row.value()
-    if label.facet == facet { found.push(Choice { id: row.key(), name: label.name }) }
+    if label.facet == facet {
+      found.push(Choice { id: row.key(), name: label.name, count: uses(db, row.key()) })
+    }
   }
 
   found.sorted_by(choice => unicode.name_key(choice.name))
 }
+
+fn uses(db: State, id: Int) -> Int { db.buyers.count_by(it => it.kind, id) }
 
 export mutation add(_: Staff, edit db: State, facet: Facet, name: LabelName) {
   add_label(edit db, facet, name)
@@ -54,10 +59,25 @@ export mutation rename(_: Staff, edit db: State, id: Int, change: Edit<LabelName
   name
 }
 
+// Whether anyone has ranked the label makes no difference, since a refusal would give that away.
 export mutation remove(_: Staff, edit db: State, id: Int, name: Seen<LabelName>) {
   label = db.labels.get(id) else return
   name.check_unchanged(label.name)
+  if uses(db, id) > 0 {
+    fail calls.invalid("{label.name} is in use, so it can only be renamed.")
+  }
+
   db.labels.remove(id)
+}
+
+// Keeps the ids that are on this list, once each. A form may have one that has since been removed.
+pub fn ranking_of(db: State, facet: Facet, ids: [Int]) -> Ranking {
+  var kept = List<Int>()
+  for id in ids {
+    if db.has_label(facet, id) { kept.push_unique(id) }
+  }
+
+  Ranking { ids: kept }
 }
 
 fn add_label(edit db: State, facet: Facet, name: LabelName) {

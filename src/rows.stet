@@ -1,4 +1,5 @@
 // The types of the saved rows. A form shows the message that follows each `where`.
+import server/store
 
 pub type UserName = Text
   where not it.is_blank() and it.char_count() <= 100, "Enter a name of up to 100 characters."
@@ -27,3 +28,22 @@ pub type LabelName = Text
   where not it.is_blank() and it.char_count() <= 40, "Enter a name of up to 40 characters."
 
 pub data Label { facet: Facet, name: LabelName }
+
+// ## Buyers and exhibitors
+
+pub type Company = Text
+  where not it.is_blank() and it.char_count() <= 60, "Enter a company of up to 60 characters."
+
+// How many pitches a buyer may get in one round. With 0, they're taking a break.
+pub type InboxLimit = Int where 0 <= it <= 10, "Choose a number from 0 to 10."
+
+pub data Buyer { company: Company, email: Text, kind: Int, inbox_limit: InboxLimit }
+
+pub data BuyerIndexes { kind: store.Index<Int> }
+
+pub BuyerIndexes is store.Indexes<Text, Buyer> {
+  fn add_keys(edit self, _id: Text, buyer: Buyer) { @kind.add(buyer.kind) }
+}
+
+// The ids of some labels, with the favorite first. Any that's left out isn't wanted at all.
+pub data Ranking { ids: List<Int> }

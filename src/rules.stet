@@ -7,3 +7,10 @@ pub fn leaves_show_alone(before: State, after: State) -> Bool {
     and after.last_label_id == before.last_label_id
     and after.labels.all_changes(before.labels, (_, _, _) => false)
 }
+
+pub fn changes_only_own_profile(before: State, after: State, user_id: Str) -> Bool {
+  after.buyers.all_changes(before.buyers, (id, _, _) => id == user_id)
+    and after.buyer_rankings.all_changes(before.buyer_rankings, (id, _, ranking) => {
+      id == user_id and (ranking is none or ranking?.owner == user_id)
+    })
+}

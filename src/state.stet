@@ -1,10 +1,11 @@
 // What the server saves, and the rules that it follows. Rows are held in memory, and each change is
 // synced to a log on disk before the reply is sent.
 import server/members
+import server/private_rows { Private }
 import server/saved_state
 import server/store
 import ./roles { Role }
-import ./rows { Facet, Label, Show, UserName }
+import ./rows { Buyer, BuyerIndexes, Facet, Label, Ranking, Show, UserName }
 import ./rules
 
 pub type State {
@@ -16,6 +17,10 @@ pub type State {
 
   // By user id. Show these to others, and not email addresses.
   pub names: store.Table<Text, UserName> = store.Table(),
+  pub buyers: store.Table<Text, Buyer, store.InMemory, BuyerIndexes> = store.Table(),
+
+  // Rankings are in tables of their own, and main.stet lists the code that can look inside one.
+  pub buyer_rankings: store.Table<Text, Private<Ranking>> = store.Table(),  // by user id
 }
 
 pub State is store.Tables
@@ -41,7 +46,7 @@ pub State is saved_state.Stored {
   // it.
   fn rules(before: State, after: State, edit tx: saved_state.Tx) {
     // A new table won't compile until it's listed here, which is a reminder to give it a rule.
-    State { show: _, labels: _, last_label_id: _, names } = after
+    State { show: _, labels: _, last_label_id: _, names, buyers: _, buyer_rankings: _ } = after
     is_organizer = tx.role >= Role.staff.rank()
 
     only_own_name = names.all_changes(before.names, (member_id, _, _) => member_id == tx.user_id)
@@ -52,6 +57,12 @@ pub State is saved_state.Stored {
       is_organizer or rules.leaves_show_alone(before, after),
     )
     proved require kept_show
+
+    kept_profiles = tx.keeps_rule(
+      "only its owner changes a profile or a ranking",
+      rules.changes_only_own_profile(before, after, tx.user_id),
+    )
+    proved require kept_profiles
   }
 }
 

@@ -25,3 +25,14 @@ test "only an organizer runs the show" {
   expect broken_by("ann", db => db.labels.put(9, Label { facet: :kind, name: "Spy" }))
     == "only an organizer runs the show"
 }
+
+test "only its owner changes a profile or a ranking" {
+  rule = "only its owner changes a profile or a ranking"
+  buyer = Buyer { company: "Ann's", email: "ann@example.com", kind: 2, inbox_limit: 1 }
+  ranking = Ranking { ids: [1] }
+  expect broken_by("ann", db => db.buyers.put("ann", buyer)) is none
+  expect broken_by("ann", db => db.buyer_rankings.put("ann", Private("ann", ranking))) is none
+  expect broken_by("olga", organizer, db => db.buyers.put("ann", buyer)) == rule
+  expect broken_by("bo", db => db.buyer_rankings.put("ann", Private("bo", ranking))) == rule
+  expect broken_by("ann", db => db.buyer_rankings.put("ann", Private("bo", ranking))) == rule
+}

@@ -5,6 +5,7 @@ import ./layout { Layout }
 import ./account_screen
 import ./home_screen
 import ./people_screen
+import ./preference_screens
 import ./reset_screens
 import ./show_screen
 import ./welcome { Welcome }

@@ -5,6 +5,7 @@ import icons { Icon }
 import widgets/dialog
 import ../../src/labels { Choice }
 import ../../src/rows { Facet, LabelName }
+import ./ranking_editor { describe_count }
 
 pub view LabelList(facet: Facet, choices: List<Choice>) {
   live noun = if facet is :category { "category" } else { "kind" }
@@ -26,7 +27,7 @@ pub view LabelList(facet: Facet, choices: List<Choice>) {
       <p class="empty">"Nobody can take part until there's at least one {@noun}."</p>
     } else {
       <ul class="list compact">
-        for choice in choices { <LabelRow choice={choice}/> }
+        for choice in choices { <LabelRow facet={facet} choice={choice}/> }
       </ul>
     }
     <form
@@ -42,7 +43,7 @@ pub view LabelList(facet: Facet, choices: List<Choice>) {
   </section>
 }
 
-view LabelRow(choice: Choice) {
+view LabelRow(facet: Facet, choice: Choice) {
   live decision = calls.deciding_on(choice.name)
   var is_renaming = false
 
@@ -51,11 +52,13 @@ view LabelRow(choice: Choice) {
       <RenameForm choice={choice} on.close={@is_renaming = false}/>
     } else {
       <div><span class="name">{choice.name}</span></div>
+      <small class="muted">{describe_count(facet, choice.count)}</small>
       <button class="ghost icon" aria-label="Rename {choice.name}" on.click={@is_renaming = true}>
         <Icon name={icons.pencil}/>
       </button>
       <button
         class="ghost icon"
+        disabled={choice.count > 0}
         aria-label="Remove {choice.name}"
         on.click={
           detail = "It will drop out of any ranking that has it."

@@ -35,6 +35,9 @@ pub view Shell(children: view()) in Layout {
     <header>
       <a class="brand" href="/"><span class="logo">"10"</span>"Pitches a Day"</a>
       <nav>
+        if @me.is_buyer {
+          <NavLink to="preferences"><Icon name={icons.list_ordered}/>"Preferences"</NavLink>
+        }
         if @me.is_organizer {
           <NavLink to="show"><Icon name={icons.settings}/>"Setup"</NavLink>
           <NavLink to="people"><Icon name={icons.users}/>"People"</NavLink>

@@ -1,0 +1,22 @@
+.ranking { display: grid; gap: 0.75rem; outline: none }
+hgroup p { display: flex; align-items: center; gap: 0.4rem }
+
+.ranked { display: flex; flex: 1; align-items: center; gap: 0.75rem; min-inline-size: 0 }
+.ranked b { font-weight: 600; overflow-wrap: anywhere }
+.ranked small { margin-inline-start: auto; white-space: nowrap }
+.place {
+  display: grid;
+  flex: none;
+  place-items: center;
+  inline-size: 1.75rem;
+  block-size: 1.75rem;
+  border-radius: 50%;
+  background: var(--primary);
+  color: var(--primary-foreground);
+  font-size: 0.85rem;
+  font-weight: 700;
+}
+
+.unranked { display: flex; flex-wrap: wrap; gap: 0.5rem }
+.unranked small { flex-basis: 100% }
+.unranked button { border-style: dashed; border-radius: 99px }

@@ -1,0 +1,80 @@
+// The control with which a buyer ranks categories, and an exhibitor ranks kinds of buyer.
+import editing { Draft }
+import icons { Icon }
+import extra/sortable { Sortable }
+import ../../src/labels { Choice }
+import ../../src/rows { Facet }
+
+pub view RankingEditor(
+  title: Str,
+  facet: Facet,
+  choices: List<Choice>,
+  edit ranking: Draft<List<Int>>,
+) {
+  live ids = @ranking.value() else []
+  live ranked = @ids.filter_map(id => copy choices.first_where(choice => choice.id == id))
+  live unranked = choices.filter(choice => not @ids.has(choice.id))
+
+  fn reorder(move: sortable.Move<Int>) {
+    var reordered = copy @ids
+    move.apply(edit reordered, id => id)
+    @ranking.set(reordered)
+  }
+
+  <div class="ranking" role="group" aria-label={title} tabindex="-1" form-part={edit @ranking}>
+    <hgroup>
+      <h2>{title}</h2>
+      <p><Icon name={icons.lock}/>"Only you can see this. Drag your favorite to the top."</p>
+    </hgroup>
+    if @ranked.is_empty() {
+      <p class="empty">"Pick from the list below, starting with your favorite."</p>
+    } else {
+      <Sortable
+        items={@ranked}
+        id={choice => choice.id}
+        name={choice => choice.name}
+        label={title}
+        on.move={reorder(value)}
+      >
+        view row(choice) {
+          <div class="ranked">
+            <span class="place">"{(@ranked.find(choice) else 0) + 1}"</span>
+            <b>{choice.name}</b>
+            <small class="muted end">{describe_count(facet, choice.count)}</small>
+            <button
+              type="button"
+              class="ghost icon"
+              aria-label="Drop {choice.name}"
+              on.click={@ranking.set(@ids.filter(id => id != choice.id))}
+            >
+              <Icon name={icons.x}/>
+            </button>
+          </div>
+        }
+      </Sortable>
+    }
+    if not @unranked.is_empty() {
+      <div class="unranked">
+        <small class="muted">"Not ranked, so never matched with you"</small>
+        for choice in @unranked {
+          <button
+            type="button"
+            class="small"
+            aria-label="Rank {choice.name}"
+            on.click={@ranking.set(@ids + [choice.id])}
+          >
+            <Icon name={icons.plus}/>
+            {choice.name}
+          </button>
+        }
+      </div>
+    }
+  </div>
+}
+
+pub fn describe_count(facet: Facet, count: Int) -> Text {
+  match facet {
+    :category => count.with_noun("pitch", "pitches")
+    :kind => count.with_noun("buyer", "buyers")
+  }
+}

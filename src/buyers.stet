@@ -1,0 +1,55 @@
+// Joining the show as a buyer, and what a buyer asks of each round.
+import calls { Edit }
+import server/backend { Tx, User }
+import server/private_rows { Private }
+import ./access
+import ./labels
+import ./rows { Buyer, Company, InboxLimit }
+import ./state { State }
+
+// `categories` is their ranking.
+pub data Preferences {
+  company: Company,
+  kind: Int,
+  inbox_limit: InboxLimit = 10,
+  categories: List<Int> = [],
+}
+
+export query preferences(user: User, db: State) -> Preferences { saved_preferences(db, user) }
+
+export mutation join(user: User, edit db: State, edit tx: Tx, wanted: Preferences) {
+  access.check_has_no_side(db, user)
+  email = tx.members.get(user.id)?.name else panic("a user has an account")
+  save(edit db, user, email, wanted)
+}
+
+export mutation update(user: User, edit db: State, change: Edit<Preferences>) -> Preferences {
+  email = access.buyer(db, user).email
+  wanted = change.over(saved_preferences(db, user))
+  save(edit db, user, email, wanted)
+  saved_preferences(db, user)
+}
+
+pub fn own_categories(db: State, user: User) -> List<Int> {
+  labels.ranking_of(db, :category, access.own_ranking(user, db.buyer_rankings.get(user.id))).ids
+}
+
+fn saved_preferences(db: State, user: User) -> Preferences {
+  Buyer { company, kind, inbox_limit, .. } = access.buyer(db, user)
+  Preferences { company, kind, inbox_limit, categories: own_categories(db, user) }
+}
+
+fn save(edit db: State, user: User, email: Str, wanted: Preferences) {
+  Preferences { company, kind, inbox_limit, categories } = wanted
+  if not db.has_label(:kind, kind) {
+    fail calls.invalid("Choose what kind of buyer you are.", field: "kind")
+  }
+
+  ranking = labels.ranking_of(db, :category, categories)
+  if ranking.ids.is_empty() {
+    fail calls.invalid("Add at least one category to your ranking.", field: "categories")
+  }
+
+  db.buyers.put(user.id, Buyer { company, email, kind, inbox_limit })
+  db.buyer_rankings.put(user.id, Private(user.id, ranking))
+}

@@ -1,0 +1,32 @@
+// The small food show that the scenes are set in.
+import server/scenarios { TestClient }
+import ./account { joined, signed_in }
+import ./buyers { Preferences }
+import ./rows { Company, InboxLimit }
+import ./labels
+
+pub const cheese = 1
+pub const wine = 2
+pub const bakery = 3
+pub const grocer = 4
+pub const hotel = 5
+pub const cafe = 6
+
+// Sets up the lists above, and returns the organizer.
+pub fn open_show() -> TestClient {
+  organizer = signed_in("admin")
+  organizer.send(Server.labels.start(["Cheese", "Wine", "Bakery"], ["Grocer", "Hotel", "Café"]))
+  organizer
+}
+
+pub fn new_buyer(
+  name: Str,
+  kind: Int,
+  categories: List<Int>,
+  limit: InboxLimit = 10,
+) -> TestClient {
+  buyer = joined(name)
+  company = Company.of("{name} & Co") else panic("that's short enough")
+  buyer.send(Server.buyers.join(Preferences { company, kind, inbox_limit: limit, categories }))
+  buyer
+}
