@@ -14,15 +14,29 @@ pub fn name_of(db: State, user_id: Str) -> Text { db.names.get(user_id) else "" 
 
 export query my_name(user: User, db: State) -> Text { name_of(db, user.id) }
 
+pub type Side = buyer | exhibitor
+
+pub fn side_of(db: State, user_id: Str) -> Side? {
+  if db.buyers.has(user_id) { return :buyer }
+  if db.exhibitors.has(user_id) { :exhibitor } else { none }
+}
+
 // What the header of every screen shows.
-pub data Me { name: Text, is_organizer: Bool, is_buyer: Bool }
+pub data Me { name: Text, is_organizer: Bool, side: Side? }
 
 export query me(user: User, db: State) -> Me {
   Me {
     name: name_of(db, user.id),
     is_organizer: access.is_organizer(user),
-    is_buyer: db.buyers.has(user.id),
+    side: side_of(db, user.id),
   }
+}
+
+// For someone who chose the wrong side. They can then choose again.
+export mutation leave_side(user: User, edit db: State) {
+  db.buyers.remove(user.id)
+  db.buyer_rankings.remove(user.id)
+  db.exhibitors.remove(user.id)
 }
 
 export query is_admin(user: User) -> Bool { user.role >= Role.admin.rank() }

@@ -2,7 +2,8 @@
 import server/scenarios { TestClient }
 import ./account { joined, signed_in }
 import ./buyers { Preferences }
-import ./rows { Company, InboxLimit }
+import ./rows { BoothNumber, Company, InboxLimit }
+import ./exhibitors { Booth }
 import ./labels
 
 pub const cheese = 1
@@ -29,4 +30,10 @@ pub fn new_buyer(
   company = Company.of("{name} & Co") else panic("that's short enough")
   buyer.send(Server.buyers.join(Preferences { company, kind, inbox_limit: limit, categories }))
   buyer
+}
+
+pub fn new_exhibitor(name: Str, company: Company, booth: BoothNumber = "A1") -> TestClient {
+  exhibitor = joined(name)
+  exhibitor.send(Server.exhibitors.join(Booth { company, number: booth }))
+  exhibitor
 }

@@ -4,6 +4,7 @@ import server/http
 import ./account
 import ./account_mail
 import ./buyers
+import ./exhibitors
 import ./labels
 import ./people
 import ./reset
@@ -20,6 +21,7 @@ pub fn config() -> http.Config {
 pub fn add(edit router: backend.Router) {
   account.add_routes(edit router)
   buyers.add_routes(edit router)
+  exhibitors.add_routes(edit router)
   labels.add_routes(edit router)
   people.add_routes(edit router)
   reset.add_routes(edit router)

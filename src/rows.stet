@@ -45,5 +45,10 @@ pub BuyerIndexes is store.Indexes<Text, Buyer> {
   fn add_keys(edit self, _id: Text, buyer: Buyer) { @kind.add(buyer.kind) }
 }
 
+pub type BoothNumber = Text
+  where not it.is_blank() and it.char_count() <= 12, "Enter a booth of up to 12 characters."
+
+pub data Exhibitor { company: Company, booth: BoothNumber }
+
 // The ids of some labels, with the favorite first. Any that's left out isn't wanted at all.
 pub data Ranking { ids: List<Int> }

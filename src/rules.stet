@@ -10,7 +10,19 @@ pub fn leaves_show_alone(before: State, after: State) -> Bool {
 
 pub fn changes_only_own_profile(before: State, after: State, user_id: Str) -> Bool {
   after.buyers.all_changes(before.buyers, (id, _, _) => id == user_id)
+    and after.exhibitors.all_changes(before.exhibitors, (id, _, _) => id == user_id)
     and after.buyer_rankings.all_changes(before.buyer_rankings, (id, _, ranking) => {
       id == user_id and (ranking is none or ranking?.owner == user_id)
     })
+}
+
+pub fn keeps_sides_apart(before: State, after: State) -> Bool {
+  after.buyers.all_changes(
+    before.buyers,
+    (id, was, _) => was is not none or not after.exhibitors.has(id),
+  )
+    and after.exhibitors.all_changes(
+      before.exhibitors,
+      (id, was, _) => was is not none or not after.buyers.has(id),
+    )
 }

@@ -5,7 +5,7 @@ import server/private_rows { Private }
 import server/saved_state
 import server/store
 import ./roles { Role }
-import ./rows { Buyer, BuyerIndexes, Facet, Label, Ranking, Show, UserName }
+import ./rows { Buyer, BuyerIndexes, Exhibitor, Facet, Label, Ranking, Show, UserName }
 import ./rules
 
 pub type State {
@@ -18,6 +18,7 @@ pub type State {
   // By user id. Show these to others, and not email addresses.
   pub names: store.Table<Text, UserName> = store.Table(),
   pub buyers: store.Table<Text, Buyer, store.InMemory, BuyerIndexes> = store.Table(),
+  pub exhibitors: store.Table<Text, Exhibitor> = store.Table(),
 
   // Rankings are in tables of their own, and main.stet lists the code that can look inside one.
   pub buyer_rankings: store.Table<Text, Private<Ranking>> = store.Table(),  // by user id
@@ -46,7 +47,16 @@ pub State is saved_state.Stored {
   // it.
   fn rules(before: State, after: State, edit tx: saved_state.Tx) {
     // A new table won't compile until it's listed here, which is a reminder to give it a rule.
-    State { show: _, labels: _, last_label_id: _, names, buyers: _, buyer_rankings: _ } = after
+    State {
+      show: _,
+      labels: _,
+      last_label_id: _,
+      names,
+      buyers: _,
+      exhibitors: _,
+      buyer_rankings: _,
+    } = after
+
     is_organizer = tx.role >= Role.staff.rank()
 
     only_own_name = names.all_changes(before.names, (member_id, _, _) => member_id == tx.user_id)
@@ -63,6 +73,12 @@ pub State is saved_state.Stored {
       rules.changes_only_own_profile(before, after, tx.user_id),
     )
     proved require kept_profiles
+
+    kept_sides = tx.keeps_rule(
+      "nobody is both a buyer and an exhibitor",
+      rules.keeps_sides_apart(before, after),
+    )
+    proved require kept_sides
   }
 }
 

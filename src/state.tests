@@ -36,3 +36,10 @@ test "only its owner changes a profile or a ranking" {
   expect broken_by("bo", db => db.buyer_rankings.put("ann", Private("bo", ranking))) == rule
   expect broken_by("ann", db => db.buyer_rankings.put("ann", Private("bo", ranking))) == rule
 }
+
+test "nobody is both a buyer and an exhibitor" {
+  expect broken_by("ann", db => {
+    db.buyers.put("ann", Buyer { company: "Ann's", email: "", kind: 2, inbox_limit: 1 })
+    db.exhibitors.put("ann", Exhibitor { company: "Ann's", booth: "A1" })
+  }) == "nobody is both a buyer and an exhibitor"
+}

@@ -3,6 +3,7 @@ import calls { CallError }
 import site
 import ./layout { Layout }
 import ./account_screen
+import ./booth_screens
 import ./home_screen
 import ./people_screen
 import ./preference_screens

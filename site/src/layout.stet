@@ -35,8 +35,11 @@ pub view Shell(children: view()) in Layout {
     <header>
       <a class="brand" href="/"><span class="logo">"10"</span>"Pitches a Day"</a>
       <nav>
-        if @me.is_buyer {
+        if @me.side == :buyer {
           <NavLink to="preferences"><Icon name={icons.list_ordered}/>"Preferences"</NavLink>
+        }
+        if @me.side == :exhibitor {
+          <NavLink to="booth"><Icon name={icons.store}/>"Booth"</NavLink>
         }
         if @me.is_organizer {
           <NavLink to="show"><Icon name={icons.settings}/>"Setup"</NavLink>
