@@ -4,7 +4,7 @@ import calls
 import server/backend { User }
 import server/private_rows { Private }
 import ./roles { Role }
-import ./rows { Buyer, Exhibitor, Ranking }
+import ./rows { Buyer, Exhibitor, Pitch, Ranking }
 import ./state { State }
 
 pub fn is_organizer(user: User) -> Bool { user.role >= Role.staff.rank() }
@@ -22,6 +22,18 @@ pub fn check_has_no_side(db: State, user: User) {
   if db.exhibitors.has(user.id) {
     fail calls.forbidden("You've already joined as an exhibitor.")
   }
+}
+
+// The user's pitches and their ids, oldest first.
+pub fn own_pitches(db: State, user: User) -> List<(Text, Pitch)> {
+  _ = exhibitor(db, user)
+  db.pitches.all_with_key(it => it.exhibitor, user.id).to_list()
+}
+
+// Someone else's pitch is refused just as a deleted one is.
+pub fn own_pitch(db: State, user: User, id: Str) -> Pitch {
+  if db.pitches.get(id) is some(pitch) and pitch.exhibitor_id == user.id { return pitch }
+  fail calls.not_found("You have no such pitch. It may have been deleted.")
 }
 
 // Someone else's ranking reads as an empty one, even to an organizer.

@@ -34,6 +34,10 @@ export query me(user: User, db: State) -> Me {
 
 // For someone who chose the wrong side. They can then choose again.
 export mutation leave_side(user: User, edit db: State) {
+  if db.pitches.count_by(it => it.exhibitor, user.id) > 0 {
+    fail calls.invalid("You've posted a pitch, so you can't change sides.")
+  }
+
   db.buyers.remove(user.id)
   db.buyer_rankings.remove(user.id)
   db.exhibitors.remove(user.id)

@@ -2,9 +2,10 @@
 import server/scenarios { TestClient }
 import ./account { joined, signed_in }
 import ./buyers { Preferences }
-import ./rows { BoothNumber, Company, InboxLimit }
+import ./rows { BoothNumber, Company, Headline, InboxLimit, Reach }
 import ./exhibitors { Booth }
 import ./labels
+import ./pitches { Details }
 
 pub const cheese = 1
 pub const wine = 2
@@ -36,4 +37,21 @@ pub fn new_exhibitor(name: Str, company: Company, booth: BoothNumber = "A1") -> 
   exhibitor = joined(name)
   exhibitor.send(Server.exhibitors.join(Booth { company, number: booth }))
   exhibitor
+}
+
+// Returns the new pitch's id.
+pub fn post(
+  exhibitor: TestClient,
+  headline: Headline,
+  category: Int,
+  kinds: List<Int>,
+  reach: Reach = 50,
+) -> Text {
+  exhibitor.send(Server.pitches.post(Details {
+    headline,
+    body: "Come and try it.",
+    category,
+    kinds,
+    reach,
+  }))
 }

@@ -8,7 +8,8 @@ import ./state { State }
 // A longer list would be a chore to rank.
 const max_labels = 40
 
-// `count` is how many buyers are of this kind. It says nothing of who has ranked it.
+// `count` is how many pitches are in this category, or how many buyers are of this kind. It says
+// nothing of who has ranked it.
 pub data Choice { key id: Int, name: LabelName, count: Int }
 
 // Each list is in alphabetical order.
@@ -30,7 +31,13 @@ pub fn choices(db: State, facet: Facet) -> List<Choice> {
   found.sorted_by(choice => unicode.name_key(choice.name))
 }
 
-fn uses(db: State, id: Int) -> Int { db.buyers.count_by(it => it.kind, id) }
+fn uses(db: State, id: Int) -> Int {
+  db.pitches.count_by(it => it.category, id) + db.buyers.count_by(it => it.kind, id)
+}
+
+pub fn name_of(db: State, id: Int) -> Text {
+  db.labels.get(id)?.name else panic("a label that's in use isn't removed")
+}
 
 export mutation add(_: Staff, edit db: State, facet: Facet, name: LabelName) {
   add_label(edit db, facet, name)

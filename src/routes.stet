@@ -7,6 +7,7 @@ import ./buyers
 import ./exhibitors
 import ./labels
 import ./people
+import ./pitches
 import ./reset
 import ./show
 import ./state { database }
@@ -24,6 +25,7 @@ pub fn add(edit router: backend.Router) {
   exhibitors.add_routes(edit router)
   labels.add_routes(edit router)
   people.add_routes(edit router)
+  pitches.add_routes(edit router)
   reset.add_routes(edit router)
   show.add_routes(edit router)
   backend.add_sign_out(edit router, database)

@@ -52,3 +52,25 @@ pub data Exhibitor { company: Company, booth: BoothNumber }
 
 // The ids of some labels, with the favorite first. Any that's left out isn't wanted at all.
 pub data Ranking { ids: List<Int> }
+
+// ## Pitches
+
+pub type Headline = Text
+  where not it.is_blank() and it.char_count() <= 80, "Write a headline of up to 80 characters."
+
+pub type Body = Text
+  where not it.is_blank() and it.char_count() <= 400, "Write a pitch of up to 400 characters."
+
+// The part of a pitch that a buyer reads.
+pub data Wording { headline: Headline, body: Body, category: Int }
+
+pub data Pitch { exhibitor_id: Text, wording: Wording, reach: Reach, is_paused: Bool = false }
+
+pub data PitchIndexes { exhibitor: store.Index<Text>, category: store.Index<Int> }
+
+pub PitchIndexes is store.Indexes<Text, Pitch> {
+  fn add_keys(edit self, _id: Text, pitch: Pitch) {
+    @exhibitor.add(pitch.exhibitor_id)
+    @category.add(pitch.wording.category)
+  }
+}

@@ -26,3 +26,25 @@ pub fn keeps_sides_apart(before: State, after: State) -> Bool {
       (id, was, _) => was is not none or not after.buyers.has(id),
     )
 }
+
+pub fn changes_only_own_pitches(before: State, after: State, user_id: Str) -> Bool {
+  after.pitches.all_old_rows(before.pitches, pitch => pitch.exhibitor_id == user_id)
+    and after.pitches.all_new_values(
+      before.pitches,
+      pitch => pitch.exhibitor_id,
+      id => id == user_id and after.exhibitors.has(id),
+    )
+    and after.pitch_rankings.all_changes(before.pitch_rankings, (id, _, ranking) => {
+      (after.pitches.get(id)?.exhibitor_id == user_id
+          or before.pitches.get(id)?.exhibitor_id == user_id)
+        and (ranking is none or ranking?.owner == user_id)
+    })
+}
+
+pub fn keeps_quota(before: State, after: State) -> Bool {
+  after.pitches.all_new_values(
+    before.pitches,
+    pitch => pitch.exhibitor_id,
+    id => after.pitches.count_by(it => it.exhibitor, id) <= after.show.max_pitches,
+  )
+}

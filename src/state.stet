@@ -5,7 +5,9 @@ import server/private_rows { Private }
 import server/saved_state
 import server/store
 import ./roles { Role }
-import ./rows { Buyer, BuyerIndexes, Exhibitor, Facet, Label, Ranking, Show, UserName }
+import ./rows {
+  Buyer, BuyerIndexes, Exhibitor, Facet, Label, Pitch, PitchIndexes, Ranking, Show, UserName,
+}
 import ./rules
 
 pub type State {
@@ -20,8 +22,11 @@ pub type State {
   pub buyers: store.Table<Text, Buyer, store.InMemory, BuyerIndexes> = store.Table(),
   pub exhibitors: store.Table<Text, Exhibitor> = store.Table(),
 
+  pub pitches: store.Table<Text, Pitch, store.InMemory, PitchIndexes> = store.Table(),
+
   // Rankings are in tables of their own, and main.stet lists the code that can look inside one.
   pub buyer_rankings: store.Table<Text, Private<Ranking>> = store.Table(),  // by user id
+  pub pitch_rankings: store.Table<Text, Private<Ranking>> = store.Table(),  // by pitch id
 }
 
 pub State is store.Tables
@@ -54,7 +59,9 @@ pub State is saved_state.Stored {
       names,
       buyers: _,
       exhibitors: _,
+      pitches: _,
       buyer_rankings: _,
+      pitch_rankings: _,
     } = after
 
     is_organizer = tx.role >= Role.staff.rank()
@@ -79,7 +86,25 @@ pub State is saved_state.Stored {
       rules.keeps_sides_apart(before, after),
     )
     proved require kept_sides
+
+    kept_pitches = tx.keeps_rule(
+      "only its exhibitor changes a pitch or its ranking",
+      rules.changes_only_own_pitches(before, after, tx.user_id),
+    )
+    proved require kept_pitches
+
+    tx.guard_rule(
+      "nobody posts more pitches than the show allows",
+      rules.keeps_quota(before, after),
+    )
   }
 }
 
 pub fn State.has_label(self, facet: Facet, id: Int) -> Bool { @labels.get(id)?.facet == facet }
+
+// The organizer may have lowered the cap since the exhibitor chose a reach.
+pub fn State.reach_of(self, pitch: Pitch) -> rows.Reach {
+  claim result == min(pitch.reach, @show.max_reach)
+
+  if pitch.reach <= @show.max_reach { pitch.reach } else { @show.max_reach }
+}

@@ -3,9 +3,26 @@
 
 const organizer = Role.staff.rank()
 
+const gouda = Pitch {
+  exhibitor_id: "eve",
+  wording: rows.Wording { headline: "Gouda", body: "Try it.", category: 1 },
+  reach: 1,
+}
+
+// Eve has one pitch, and Flo has none.
+fn small_show() -> State {
+  var db = State { show: Show { max_pitches: 2 } }
+  for id in ["eve", "flo"] {
+    db.exhibitors.put(id, Exhibitor { company: "Dairy", booth: "A1" })
+  }
+
+  db.pitches.put("gouda", gouda)
+  db
+}
+
 // Returns the name of the rule that this edit would break, if there is one.
 fn broken_by(user_id: Str, role: Int = 0, make_edit: fn(edit State)) -> Text? {
-  before = State {}
+  before = small_show()
   var after = copy before, tx = saved_state.fake_tx(user_id, Moment.epoch(), role)
   make_edit(edit after)
   saved_state.run_rules(before, after, edit tx)
@@ -42,4 +59,25 @@ test "nobody is both a buyer and an exhibitor" {
     db.buyers.put("ann", Buyer { company: "Ann's", email: "", kind: 2, inbox_limit: 1 })
     db.exhibitors.put("ann", Exhibitor { company: "Ann's", booth: "A1" })
   }) == "nobody is both a buyer and an exhibitor"
+}
+
+test "only its exhibitor changes a pitch or its ranking" {
+  rule = "only its exhibitor changes a pitch or its ranking"
+  expect broken_by("eve", db => db.pitches.put("gouda", Pitch { ..gouda, is_paused: true })) is none
+  expect broken_by("flo", db => db.pitches.put("gouda", Pitch { ..gouda, exhibitor_id: "flo" }))
+    == rule
+  expect broken_by("olga", organizer, db => db.pitches.remove("gouda")) == rule
+  expect broken_by("flo", db => db.pitches.put("brie", gouda)) == rule
+  expect broken_by("ann", db => db.pitches.put("brie", Pitch { ..gouda, exhibitor_id: "ann" }))
+    == rule
+  expect broken_by("flo", db => db.pitch_rankings.put("gouda", Private(each("eve", "flo"), Ranking {
+    ids: [],
+  }))) == rule
+}
+
+test "nobody posts more pitches than the show allows" {
+  expect broken_by("eve", db => db.pitches.put("brie", gouda)) is none
+  expect broken_by("eve", db => {
+    for id in ["brie", "feta"] { db.pitches.put(id, gouda) }
+  }) == "nobody posts more pitches than the show allows"
 }

@@ -1,0 +1,86 @@
+// An exhibitor's own pitches.
+import calls { Edit, Seen }
+import server/backend { Tx, User }
+import server/private_rows { Private }
+import ./access
+import ./labels
+import ./rows { Body, Headline, Pitch, Ranking, Reach, Wording }
+import ./state { State }
+
+// What the form edits. `kinds` is the pitch's ranking.
+pub data Details {
+  headline: Headline,
+  body: Body,
+  category: Int,
+  kinds: List<Int> = [],
+  reach: Reach,
+}
+
+pub data OwnPitch { key id: Text, details: Details, is_paused: Bool }
+
+export query mine(user: User, db: State) -> List<OwnPitch> {
+  access.own_pitches(db, user).map(((id, pitch)) => shown(db, user, id, pitch))
+}
+
+export query one(user: User, db: State, id: Text) -> OwnPitch {
+  shown(db, user, id, access.own_pitch(db, user, id))
+}
+
+export mutation post(user: User, edit db: State, edit tx: Tx, details: Details) -> Text {
+  if access.own_pitches(db, user).size >= db.show.max_pitches {
+    allowed = db.show.max_pitches.with_noun("pitch", "pitches")
+    fail calls.invalid("Each exhibitor can post {allowed} at this show.")
+  }
+
+  (id, (wording, ranking)) = (tx.new_id(), checked(db, details))
+  db.pitches.insert(id, Pitch { exhibitor_id: user.id, wording, reach: details.reach })
+  db.pitch_rankings.put(id, Private(user.id, ranking))
+  id
+}
+
+export mutation update(user: User, edit db: State, id: Text, change: Edit<Details>) -> Details {
+  pitch = access.own_pitch(db, user, id)
+  details = change.over(details_of(db, user, id, pitch))
+  (wording, ranking) = checked(db, details)
+  db.pitches.put(id, Pitch { ..pitch, wording, reach: details.reach })
+  db.pitch_rankings.put(id, Private(user.id, ranking))
+  Details { ..details, kinds: ranking.ids }
+}
+
+export mutation set_paused(user: User, edit db: State, id: Text, is_paused: Bool) {
+  db.pitches.put(id, Pitch { ..access.own_pitch(db, user, id), is_paused })
+}
+
+export mutation delete(user: User, edit db: State, id: Text, seen: Seen<Details>) {
+  seen.check_unchanged(details_of(db, user, id, access.own_pitch(db, user, id)))
+  db.pitches.remove(id)
+  db.pitch_rankings.remove(id)
+}
+
+fn shown(db: State, user: User, id: Str, pitch: Pitch) -> OwnPitch {
+  OwnPitch { id, details: details_of(db, user, id, pitch), is_paused: pitch.is_paused }
+}
+
+fn details_of(db: State, user: User, id: Str, pitch: Pitch) -> Details {
+  Wording { headline, body, category } = pitch.wording
+  kinds = labels.ranking_of(db, :kind, access.own_ranking(user, db.pitch_rankings.get(id))).ids
+  Details { headline, body, category, kinds, reach: db.reach_of(pitch) }
+}
+
+fn checked(db: State, details: Details) -> (Wording, Ranking) {
+  Details { headline, body, category, kinds, reach } = details
+  if not db.has_label(:category, category) {
+    fail calls.invalid("Choose a category from the list.", field: "category")
+  }
+
+  if reach > db.show.max_reach {
+    fail calls.invalid("This show allows a reach of up to {db.show.max_reach}.", field: "reach")
+  }
+
+  ranking = labels.ranking_of(db, :kind, kinds)
+  if ranking.ids.is_empty() {
+    fail calls.invalid("Add at least one kind of buyer to your ranking.", field: "kinds")
+  }
+
+  (Wording { headline, body, category }, ranking)
+}

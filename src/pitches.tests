@@ -1,0 +1,90 @@
+import server/scenarios { kill, start }
+import ./account
+import ./cast { cafe, cheese, grocer, hotel, new_buyer, new_exhibitor, open_show, post, wine }
+import ./main { play }
+import ./show { Settings }
+
+const gouda = Details {
+  headline: "Gouda",
+  body: "Aged two years.",
+  category: cheese,
+  kinds: [grocer],
+  reach: 5,
+}
+
+test "a pitch needs a real category, a ranking, and a reach that the show allows" with scenarios {
+  play(() => {
+    _ = open_show()
+    eve = new_exhibitor("eve", "Alpine Dairy")
+    expect eve.send(Server.pitches.post(Details { ..gouda, category: hotel })) fails e
+      and e.message == "Choose a category from the list."
+    expect eve.send(Server.pitches.post(Details { ..gouda, kinds: [wine] })) fails e
+      and e.message == "Add at least one kind of buyer to your ranking."
+    expect eve.send(Server.pitches.post(Details { ..gouda, reach: 51 })) fails e
+      and e.message == "This show allows a reach of up to 50."
+    expect new_buyer("ann", grocer, [cheese]).send(Server.pitches.post(gouda)) fails e
+      and e.message == "That's only for exhibitors."
+    expect eve.send(Server.pitches.mine()).is_empty()
+  })
+}
+
+test "an exhibitor has three pitches, and deleting one frees its place" with scenarios {
+  play(() => {
+    _ = open_show()
+    eve = new_exhibitor("eve", "Alpine Dairy")
+    ids = [1, 2, 3].map(_ => eve.send(Server.pitches.post(gouda)))
+    expect eve.send(Server.pitches.post(gouda)) fails e
+      and e.message == "Each exhibitor can post 3 pitches at this show."
+    expect eve.send(Server.account.leave_side()) fails e
+      and e.message == "You've posted a pitch, so you can't change sides."
+
+    eve.send(Server.pitches.delete(ids[0], Seen.of(gouda)))
+    _ = post(eve, "Brie", cheese, [cafe])
+    expect eve.send(Server.pitches.mine()).map(pitch => "{pitch.details.headline}")
+      == ["Gouda", "Gouda", "Brie"]
+  })
+}
+
+test "nobody else can open, edit, pause or delete a pitch" with scenarios {
+  play(() => {
+    organizer = open_show()
+    id = new_exhibitor("eve", "Alpine Dairy").send(Server.pitches.post(gouda))
+    for other in [new_exhibitor("flo", "Rival"), organizer] {
+      expect other.send(Server.pitches.one(id)) fails e and e.kind is :not_found
+      expect other.send(Server.pitches.update(id, Edit.of(gouda, gouda))) fails e
+        and e.kind is :not_found
+      expect other.send(Server.pitches.set_paused(id, true)) fails e and e.kind is :not_found
+      expect other.send(Server.pitches.delete(id, Seen.of(gouda))) fails e and e.kind is :not_found
+    }
+  })
+}
+
+test "a lower cap cuts a pitch's reach, and an edit leaves it paused" with scenarios {
+  play(() => {
+    organizer = open_show()
+    eve = new_exhibitor("eve", "Alpine Dairy")
+    id = eve.send(Server.pitches.post(gouda))
+    settings = organizer.send(Server.show.settings())
+    _ = organizer.send(Server.show.update(Edit.of(settings, Settings { ..settings, max_reach: 2 })))
+    eve.send(Server.pitches.set_paused(id, true))
+
+    capped = Details { ..gouda, reach: 2 }
+    edited = Details { ..capped, kinds: [cafe, grocer] }
+    _ = eve.send(Server.pitches.update(id, Edit.of(capped, edited)))
+    saved = eve.send(Server.pitches.one(id))
+    expect saved.details == edited and saved.is_paused
+  })
+}
+
+test "a pitch is posted once, even if it's sent again after a restart" with scenarios {
+  play(() => {
+    _ = open_show()
+    eve = new_exhibitor("eve", "Alpine Dairy")
+    same_call = eve.with_header("idempotency-key", "k1")
+    id = same_call.send(Server.pitches.post(gouda))
+    kill()
+    start([])
+    expect same_call.send(Server.pitches.post(gouda)) == id
+    expect eve.send(Server.pitches.mine()).size == 1
+  })
+}
