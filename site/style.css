@@ -50,3 +50,27 @@ fieldset[name=code] { display: contents }
 /* Lists */
 .list.compact > li { padding-block: 0.35rem }
 .list > li > form { flex: 1 }
+
+/* Pitches */
+.pitches {
+  display: grid;
+  gap: 1rem;
+  grid-template-columns: repeat(auto-fill, minmax(min(100%, 20rem), 1fr));
+}
+.pitch { display: flex; flex-direction: column; gap: 0.6rem; overflow-wrap: anywhere }
+.pitch h3 { font-size: 1.15rem; line-height: 1.3 }
+.pitch .tags { display: flex; flex-wrap: wrap; align-items: center; gap: 0.5rem }
+.pitch .body { flex: 1; color: var(--muted-foreground); white-space: pre-line }
+.pitch .from { display: flex; justify-content: space-between; gap: 1rem }
+.pitch .from b { font-weight: 600 }
+.pitch .booth { display: inline-flex; align-items: center; gap: 0.25rem; white-space: nowrap }
+.pitch .booth svg { color: var(--primary-text) }
+
+/* What's below the dashes is like a ticket's stub. */
+.pitch .stub {
+  display: grid;
+  gap: 0.75rem;
+  margin-block-start: 0.25rem;
+  padding-block-start: 0.85rem;
+  border-block-start: 2px dashed var(--border);
+}

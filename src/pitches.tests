@@ -1,3 +1,4 @@
+import test_tabs { css }
 import server/scenarios { kill, start }
 import ./account
 import ./cast { cafe, cheese, grocer, hotel, new_buyer, new_exhibitor, open_show, post, wine }
@@ -86,5 +87,61 @@ test "a pitch is posted once, even if it's sent again after a restart" with scen
     start([])
     expect same_call.send(Server.pitches.post(gouda)) == id
     expect eve.send(Server.pitches.mine()).size == 1
+  })
+}
+
+// ## Through the page
+
+test "an exhibitor writes a pitch, and sees it as buyers will" with scenarios, test_tabs {
+  play(() => {
+    _ = open_show()
+    eve = new_exhibitor("eve", "Alpine Dairy", booth: "B12")
+    tab = eve.open_tab("/")
+    tab.click("New pitch")
+    expect tab.value("Reach") == "50"
+    tab.type("Headline", "Gouda")
+    tab.type("Pitch", "Aged two years.")
+    tab.type("Category", "Cheese")
+    expect tab.texts(css(".pitch :is(.badge, h3, .body, b, .booth)"))
+      == ["Cheese", "Gouda", "Aged two years.", "Alpine Dairy", "Booth B12"]
+
+    for kind in ["Hotel", "Grocer"] { tab.click("Rank {kind}") }
+    tab.type("Reach", "60")
+    tab.click("Post pitch")
+    expect tab.is_visible("This show allows a reach of up to 50.")
+    tab.type("Reach", "7")
+    tab.click("Post pitch")
+    expect tab.texts(css(".wanted")) == ["Up to 7 buyers a round: Hotel › Grocer"]
+    expect tab.is_visible("You've posted 1 of the 3 that The trade show allows.")
+  })
+}
+
+test "an exhibitor edits a pitch, pauses it and deletes it" with scenarios, test_tabs {
+  play(() => {
+    _ = open_show()
+    eve = new_exhibitor("eve", "Alpine Dairy")
+    _ = eve.send(Server.pitches.post(gouda))
+    tab = eve.open_tab("/pitches")
+    tab.click("Edit Gouda")
+    tab.type("Headline", "Old Gouda")
+    tab.click("Save pitch")
+    expect tab.texts(css(".status")) == ["In the next round"]
+    tab.click("Pause Old Gouda")
+    expect tab.texts(css(".status")) == ["Paused"]
+    tab.click("Delete Old Gouda")
+    tab.click("Delete it")
+    expect tab.count(css(".pitch")) == 0
+  })
+}
+
+test "a pitch whose only kind is removed asks for a new ranking" with scenarios, test_tabs {
+  play(() => {
+    organizer = open_show()
+    eve = new_exhibitor("eve", "Alpine Dairy")
+    _ = eve.send(Server.pitches.post(gouda))
+    organizer.send(Server.labels.remove(grocer, Seen.of("Grocer")))
+    expect eve.open_tab("/pitches").texts(css(".status")) == ["Needs a ranking"]
+    expect organizer.send(Server.labels.remove(cheese, Seen.of("Cheese"))) fails e
+      and e.message == "Cheese is in use, so it can only be renamed."
   })
 }

@@ -6,6 +6,8 @@ import ./account_screen
 import ./booth_screens
 import ./home_screen
 import ./people_screen
+import ./pitch_form_screens
+import ./pitches_screen
 import ./preference_screens
 import ./reset_screens
 import ./show_screen

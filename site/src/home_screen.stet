@@ -33,7 +33,7 @@ view Home() at "/" in Shell {
 fn start_of(me: Me) -> Href? {
   match me.side {
     some(:buyer) => "/preferences"
-    some(:exhibitor) => "/booth"
+    some(:exhibitor) => "/pitches"
     none => if me.is_organizer { "/show" } else { none }
   }
 }

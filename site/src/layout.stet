@@ -39,6 +39,7 @@ pub view Shell(children: view()) in Layout {
           <NavLink to="preferences"><Icon name={icons.list_ordered}/>"Preferences"</NavLink>
         }
         if @me.side == :exhibitor {
+          <NavLink to="pitches"><Icon name={icons.megaphone}/>"Pitches"</NavLink>
           <NavLink to="booth"><Icon name={icons.store}/>"Booth"</NavLink>
         }
         if @me.is_organizer {
