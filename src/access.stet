@@ -4,7 +4,7 @@ import calls
 import server/backend { User }
 import server/private_rows { Private }
 import ./roles { Role }
-import ./rows { Buyer, Exhibitor, Pitch, Ranking }
+import ./rows { Buyer, Delivery, Exhibitor, Pitch, Ranking }
 import ./state { State }
 
 pub fn is_organizer(user: User) -> Bool { user.role >= Role.staff.rank() }
@@ -34,6 +34,11 @@ pub fn own_pitches(db: State, user: User) -> List<(Text, Pitch)> {
 pub fn own_pitch(db: State, user: User, id: Str) -> Pitch {
   if db.pitches.get(id) is some(pitch) and pitch.exhibitor_id == user.id { return pitch }
   fail calls.not_found("You have no such pitch. It may have been deleted.")
+}
+
+// What the user has been sent, with each pitch's id.
+pub fn own_deliveries(db: State, user: User) -> List<(Text, Delivery)> {
+  db.deliveries.all().under(user.id).map(row => (row.key().1, row.value()))
 }
 
 // Someone else's ranking reads as an empty one, even to an organizer.

@@ -55,6 +55,7 @@ fn set_up_users(name: Str) -> Customer {
       "/_calls/labels/rename",
       "/_calls/labels/start",
       "/_calls/people/*",
+      "/_calls/rounds/*",
       "/_calls/show/update",
       "/_calls/show/zones",
     ],

@@ -1,9 +1,11 @@
 // The small food show that the scenes are set in.
-import server/scenarios { TestClient }
+import server/scenarios { TestClient, wait }
 import ./account { joined, signed_in }
 import ./buyers { Preferences }
+import ./rounds
 import ./rows { BoothNumber, Company, Headline, InboxLimit, Reach }
 import ./exhibitors { Booth }
+import ./inbox
 import ./labels
 import ./pitches { Details }
 
@@ -54,4 +56,16 @@ pub fn post(
     kinds,
     reach,
   }))
+}
+
+// Waits for the next day, and starts its round.
+pub fn next_round(organizer: TestClient, number: Int) {
+  wait(24h)
+  organizer.send(Server.rounds.start(number))
+}
+
+// The headlines that a buyer got in one round, in the inbox's order.
+pub fn headlines(buyer: TestClient, round: Int) -> List<Text> {
+  pitches = buyer.send(Server.inbox.mine()).pitches
+  pitches.filter(pitch => pitch.round == round).map(pitch => copy pitch.headline)
 }

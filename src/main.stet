@@ -13,12 +13,13 @@ import server/http
 import server/private_rows
 import server/saved_state
 import ./access
+import ./draw
 import ./people
 import ./routes
 import ./state { database }
 
-// This is the only code that can look inside a ranking.
-claim never uses private_rows.read_as except [access.own_ranking]
+// A ranking is only read for its owner, or to draw a round. What's drawn has no rankings in it.
+claim never uses private_rows.read_as except [access.own_ranking, draw.draw_round]
 
 fn main() {
   system.private_file_modes()  // so that this machine's other users can't read what it saves

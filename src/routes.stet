@@ -5,10 +5,12 @@ import ./account
 import ./account_mail
 import ./buyers
 import ./exhibitors
+import ./inbox
 import ./labels
 import ./people
 import ./pitches
 import ./reset
+import ./rounds
 import ./show
 import ./state { database }
 
@@ -23,10 +25,12 @@ pub fn add(edit router: backend.Router) {
   account.add_routes(edit router)
   buyers.add_routes(edit router)
   exhibitors.add_routes(edit router)
+  inbox.add_routes(edit router)
   labels.add_routes(edit router)
   people.add_routes(edit router)
   pitches.add_routes(edit router)
   reset.add_routes(edit router)
+  rounds.add_routes(edit router)
   show.add_routes(edit router)
   backend.add_sign_out(edit router, database)
   router.background(() => account_mail.send_codes(database))

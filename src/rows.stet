@@ -1,4 +1,5 @@
 // The types of the saved rows. A form shows the message that follows each `where`.
+import time
 import server/store
 
 pub type UserName = Text
@@ -72,5 +73,28 @@ pub PitchIndexes is store.Indexes<Text, Pitch> {
   fn add_keys(edit self, _id: Text, pitch: Pitch) {
     @exhibitor.add(pitch.exhibitor_id)
     @category.add(pitch.wording.category)
+  }
+}
+
+// ## Rounds
+
+// `inbox_sizes` counts the buyers who got no pitches, one, two and so on. `offers` is how many
+// times a pitch was offered to a buyer on the way, whether or not they kept it.
+pub data Round {
+  day: time.Date,
+  started: Moment,
+  pitches: Int,
+  offers: Int,
+  inbox_sizes: List<Int>,
+}
+
+pub data Delivery { round: Int }
+
+pub data DeliveryIndexes { round: store.Index<Int>, pitch: store.Index<Text> }
+
+pub DeliveryIndexes is store.Indexes<(Text, Text), Delivery> {
+  fn add_keys(edit self, key: (Text, Text), delivery: Delivery) {
+    @round.add(delivery.round)
+    @pitch.add(key.1)
   }
 }

@@ -1,12 +1,15 @@
 // What the server saves, and the rules that it follows. Rows are held in memory, and each change is
 // synced to a log on disk before the reply is sent.
+import time
+import tzdata
 import server/members
 import server/private_rows { Private }
 import server/saved_state
 import server/store
 import ./roles { Role }
 import ./rows {
-  Buyer, BuyerIndexes, Exhibitor, Facet, Label, Pitch, PitchIndexes, Ranking, Show, UserName,
+  Buyer, BuyerIndexes, Delivery, DeliveryIndexes, Exhibitor, Facet, Label, Pitch, PitchIndexes,
+  Ranking, Round, Show, UserName,
 }
 import ./rules
 
@@ -27,6 +30,12 @@ pub type State {
   // Rankings are in tables of their own, and main.stet lists the code that can look inside one.
   pub buyer_rankings: store.Table<Text, Private<Ranking>> = store.Table(),  // by user id
   pub pitch_rankings: store.Table<Text, Private<Ranking>> = store.Table(),  // by pitch id
+
+  pub rounds: store.Table<Int, Round> = store.Table(),  // numbered from 1
+
+  // The key is the buyer's id and then the pitch's, so a pair can only be here once.
+  pub deliveries: store.Table<(Text, Text), Delivery, store.InMemory, DeliveryIndexes> =
+    store.Table(),
 }
 
 pub State is store.Tables
@@ -62,6 +71,8 @@ pub State is saved_state.Stored {
       pitches: _,
       buyer_rankings: _,
       pitch_rankings: _,
+      rounds: _,
+      deliveries: _,
     } = after
 
     is_organizer = tx.role >= Role.staff.rank()
@@ -107,4 +118,16 @@ pub fn State.reach_of(self, pitch: Pitch) -> rows.Reach {
   claim result == min(pitch.reach, @show.max_reach)
 
   if pitch.reach <= @show.max_reach { pitch.reach } else { @show.max_reach }
+}
+
+// The date where the show is.
+pub fn State.day_at(self, moment: Moment) -> time.Date {
+  zone = tzdata.load(@show.zone) else panic("only a known zone is saved")
+  zone.to_local(moment).date
+}
+
+pub fn State.latest_round(self) -> Round? { @rounds.get(@rounds.size()) }
+
+pub fn State.times_delivered(self, pitch_id: Str) -> Int {
+  @deliveries.count_by(it => it.pitch, pitch_id)
 }

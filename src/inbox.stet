@@ -1,0 +1,53 @@
+// A buyer's inbox.
+import time
+import server/backend { User }
+import ./access
+import ./buyers
+import ./exhibitors { Booth }
+import ./labels
+import ./rows { Delivery, Wording }
+import ./state { State }
+
+// `place` is where the buyer now ranks its category, from 1, if they still do.
+pub data Received {
+  key id: Text,
+  round: Int,
+  headline: Text,
+  body: Text,
+  category_id: Int,
+  category: Text,
+  place: Int?,
+  booth: Booth,
+}
+
+pub data Day { key round: Int, date: time.Date }
+
+// `days` has every round so far. `pitches` has those from all of them, with the best first.
+pub data Inbox { days: List<Day>, pitches: List<Received>, limit: Int }
+
+export query mine(user: User, db: State) -> Inbox {
+  ranking = buyers.own_categories(db, user)
+  pitches =
+    access.own_deliveries(db, user).map(((id, delivery)) => received(db, ranking, id, delivery))
+  Inbox {
+    days: db.rounds.all().map(row => Day { round: row.key(), date: row.value().day }),
+    pitches: pitches.sorted_by(pitch => pitch.place else Int.max_value()),
+    limit: access.buyer(db, user).inbox_limit,
+  }
+}
+
+fn received(db: State, ranking: [Int], id: Str, delivery: Delivery) -> Received {
+  pitch = db.pitches.get(id) else panic("a delivered pitch isn't deleted")
+  exhibitor = db.exhibitors.get(pitch.exhibitor_id) else panic("an exhibitor with a pitch stays")
+  Wording { headline, body, category } = pitch.wording
+  Received {
+    id,
+    round: delivery.round,
+    headline,
+    body,
+    category_id: category,
+    category: labels.name_of(db, category),
+    place: ranking.find(category).map(position => position + 1),
+    booth: exhibitors.booth_of(exhibitor),
+  }
+}

@@ -1,0 +1,62 @@
+// Starting a day's round.
+import calls
+import server/backend { After, Staff, Tx }
+import ./draw { Draw, Entrants }
+import ./rows { Delivery, Round }
+import ./state { State }
+
+// `number` is the round that the organizer meant to start, so a late call can't start another.
+// Drawing the lottery needs a port, which a transaction can't use, so Start's `save` is the
+// transaction.
+export mutation start(_: Staff, number: Int) -> After<Start, ()> {
+  After(Start { number, lottery: Random.bytes(8).load_le64(0) })
+}
+
+data Start { number: Int, lottery: u64 }
+
+Start is backend.Change {
+  fn save(self, _staff: Staff, edit db: State, edit tx: Tx) {
+    if @number != db.rounds.size() + 1 {
+      fail calls.invalid("Round {@number} isn't the next one. Someone may have just started it.")
+    }
+
+    if has_run_today(db, tx.now) {
+      fail calls.invalid("Today's round has already run. The next can start after midnight.")
+    }
+
+    entered = draw.entrants(db, tx.members)
+    if what_is_missing(entered) is some(reason) { fail calls.invalid(reason) }
+    drawn = draw.draw_round(db, entered, @lottery)
+    deliver(edit db, drawn, @number)
+    db.rounds.insert(@number, Round {
+      day: db.day_at(tx.now),
+      started: tx.now,
+      pitches: entered.pitches.size,
+      offers: drawn.offers,
+      inbox_sizes: List.filled_by(
+        11,
+        size => drawn.inboxes.count(inbox => inbox.pitch_ids.size == size),
+      ),
+    })
+  }
+}
+
+// The latest round's day may still be to come, if the show has since moved to a zone further west.
+pub fn has_run_today(db: State, now: Moment) -> Bool {
+  db.latest_round() is some(latest) and latest.day >= db.day_at(now)
+}
+
+// A round that can deliver nothing would use up the day. This doesn't go on to ask whether anyone
+// is eligible, since the answer would say something about the rankings.
+pub fn what_is_missing(entered: Entrants) -> Str? {
+  if entered.buyers.is_empty() { return "No buyer is taking pitches yet." }
+  if entered.pitches.is_empty() { "No exhibitor has a pitch ready yet." } else { none }
+}
+
+fn deliver(edit db: State, drawn: Draw, round: Int) {
+  for inbox in drawn.inboxes {
+    for pitch_id in inbox.pitch_ids {
+      db.deliveries.insert((inbox.buyer_id, pitch_id), Delivery { round })
+    }
+  }
+}

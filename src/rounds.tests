@@ -1,0 +1,123 @@
+import tasks
+import server/scenarios { anonymous, kill, wait }
+import ./cast {
+  bakery, cafe, cheese, grocer, headlines, hotel, new_buyer, new_exhibitor, next_round, open_show,
+  post, wine,
+}
+import ./main { play }
+import ./people { invited }
+import ./pitches
+import ./show { Settings }
+import ./inbox
+
+test "rounds weigh both rankings, keep both limits and never repeat" with scenarios {
+  play(() => {
+    organizer = open_show()
+    eve = new_exhibitor("eve", "Alpine Foods")
+    _ = post(eve, "Gouda", cheese, [grocer, hotel], reach: 1)
+    _ = post(eve, "Riesling", wine, [grocer, hotel], reach: 1)
+    _ = post(eve, "Rye", bakery, [hotel, cafe], reach: 2)
+    ann = new_buyer("ann", grocer, [wine, cheese, bakery], limit: 1)
+    bo = new_buyer("bo", hotel, [bakery, wine, cheese], limit: 2)
+    cy = new_buyer("cy", cafe, [cheese, wine])
+
+    // Both pitches ask Ann first. She keeps the wine, so the cheese goes to Bo.
+    next_round(organizer, 1)
+    expect headlines(ann, 1) == ["Riesling"] and headlines(bo, 1) == ["Rye", "Gouda"]
+    next_round(organizer, 2)
+    expect headlines(ann, 2) == ["Gouda"] and headlines(bo, 2) == ["Riesling"]
+    next_round(organizer, 3)
+    expect headlines(ann, 3).is_empty() and headlines(bo, 3).is_empty()
+
+    // What Cy wants doesn't want a café, and what wants a café isn't what Cy wants.
+    expect cy.send(Server.inbox.mine()).pitches.is_empty()
+  })
+}
+
+test "a round leaves out paused pitches, buyers on a break and disabled accounts" with scenarios {
+  play(() => {
+    organizer = open_show()
+    (eve, flo) = (new_exhibitor("eve", "Alpine Foods"), new_exhibitor("flo", "Spam Inc"))
+    _ = post(eve, "Gouda", cheese, [hotel, cafe, grocer], reach: 1)
+    eve.send(Server.pitches.set_paused(post(eve, "Brie", cheese, [grocer]), true))
+    _ = post(flo, "Spam", cheese, [grocer])
+    (ann, bo) = (new_buyer("ann", grocer, [cheese]), new_buyer("bo", hotel, [cheese], limit: 0))
+    _ = new_buyer("cy", cafe, [cheese])
+    for person in organizer.send(Server.people.list()) {
+      if person.name is "flo" | "cy" { organizer.send(Server.people.set_disabled(person.id, true)) }
+    }
+
+    next_round(organizer, 1)
+    expect headlines(ann, 1) == ["Gouda"] and headlines(bo, 1).is_empty()
+  })
+}
+
+test "a round keeps to a cap that was lowered after the pitch was posted" with scenarios {
+  play(() => {
+    organizer = open_show()
+    _ = post(new_exhibitor("eve", "Alpine Foods"), "Gouda", cheese, [hotel, grocer], reach: 9)
+    (ann, bo) = (new_buyer("ann", grocer, [cheese]), new_buyer("bo", hotel, [cheese]))
+    settings = organizer.send(Server.show.settings())
+    _ = organizer.send(Server.show.update(calls.Edit.of(settings, Settings {
+      ..settings,
+      max_reach: 1,
+    })))
+
+    next_round(organizer, 1)
+    expect headlines(ann, 1).is_empty() and headlines(bo, 1) == ["Gouda"]
+  })
+}
+
+test "only an organizer starts a round, once both sides are there" with scenarios {
+  play(() => {
+    organizer = open_show()
+    starting = Server.rounds.start(1)
+    expect organizer.send(starting) fails e and e.message == "No buyer is taking pitches yet."
+    ann = new_buyer("ann", grocer, [cheese])
+    expect organizer.send(starting) fails e and e.message == "No exhibitor has a pitch ready yet."
+    _ = post(new_exhibitor("eve", "Alpine Foods"), "Gouda", cheese, [grocer])
+    expect ann.send(starting) fails e and e.kind is :forbidden
+    expect anonymous().send(starting) fails e and e.kind is :signed_out
+    organizer.send(starting)
+  })
+}
+
+test "there's one round a day, by the show's own clock, even after a restart" with scenarios {
+  play(() => {
+    organizer = open_show()
+    settings = organizer.send(Server.show.settings())
+    _ = organizer.send(Server.show.update(calls.Edit.of(settings, Settings {
+      ..settings,
+      zone: "America/New_York",
+    })))
+
+    _ = post(new_exhibitor("eve", "Alpine Foods"), "Gouda", cheese, [grocer])
+    ann = new_buyer("ann", grocer, [cheese])
+    organizer.send(Server.rounds.start(1))  // It's just after 04:00 in New York.
+    kill()
+    scenarios.start([])
+
+    wait(19h)  // It's tomorrow in UTC, but only 23:00 there.
+    expect organizer.send(Server.rounds.start(2)) fails e
+      and e.message == "Today's round has already run. The next can start after midnight."
+    wait(1h)
+    expect organizer.send(Server.rounds.start(1)) fails e
+      and e.message == "Round 1 isn't the next one. Someone may have just started it."
+    organizer.send(Server.rounds.start(2))
+    expect ann.send(Server.inbox.mine()).days.map(day => "{day.date}")
+      == ["2027-03-01", "2027-03-02"]
+  })
+}
+
+test "two organizers who press at once start one round" with scenarios {
+  play(() => {
+    organizers = [open_show(), invited("olga", :staff).0]
+    eve = new_exhibitor("eve", "Alpine Foods")
+    for _ in 0..3 { _ = post(eve, "Gouda", cheese, [grocer]) }
+    ann = new_buyer("ann", grocer, [cheese], limit: 1)
+    statuses =
+      tasks.map(organizers, organizer => organizer.post_call(Server.rounds.start(1)).status())
+    expect statuses.sorted() == [200, 400]
+    expect ann.send(Server.inbox.mine()).pitches.size == 1
+  })
+}
