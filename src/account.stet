@@ -38,6 +38,10 @@ export mutation leave_side(user: User, edit db: State) {
     fail calls.invalid("You've posted a pitch, so you can't change sides.")
   }
 
+  if db.deliveries.count_under(user.id) > 0 {
+    fail calls.invalid("You've received a pitch, so you can't change sides.")
+  }
+
   db.buyers.remove(user.id)
   db.buyer_rankings.remove(user.id)
   db.exhibitors.remove(user.id)

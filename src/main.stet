@@ -13,13 +13,23 @@ import server/http
 import server/private_rows
 import server/saved_state
 import ./access
+import ./audit
 import ./draw
 import ./people
+import ./rounds
 import ./routes
 import ./state { database }
 
-// A ranking is only read for its owner, or to draw a round. What's drawn has no rankings in it.
-claim never uses private_rows.read_as except [access.own_ranking, draw.draw_round]
+// A ranking is only read for its owner, or to draw a round and check it. Neither of those returns a
+// ranking, and only starting a round can call them.
+claim never uses private_rows.read_as except [
+  access.own_ranking,
+  draw.draw_round,
+  audit.check_round,
+]
+
+claim never uses draw.draw_round except [rounds.Start.save]
+claim never uses audit.check_round except [state.State.rules]
 
 fn main() {
   system.private_file_modes()  // so that this machine's other users can't read what it saves

@@ -42,6 +42,7 @@ export mutation update(user: User, edit db: State, id: Text, change: Edit<Detail
   pitch = access.own_pitch(db, user, id)
   details = change.over(details_of(db, user, id, pitch))
   (wording, ranking) = checked(db, details)
+  if wording != pitch.wording { check_undelivered(db, id, "reworded") }
   db.pitches.put(id, Pitch { ..pitch, wording, reach: details.reach })
   db.pitch_rankings.put(id, Private(user.id, ranking))
   Details { ..details, kinds: ranking.ids }
@@ -53,8 +54,17 @@ export mutation set_paused(user: User, edit db: State, id: Text, is_paused: Bool
 
 export mutation delete(user: User, edit db: State, id: Text, seen: Seen<Details>) {
   seen.check_unchanged(details_of(db, user, id, access.own_pitch(db, user, id)))
+  check_undelivered(db, id, "deleted")
   db.pitches.remove(id)
   db.pitch_rankings.remove(id)
+}
+
+// Otherwise a buyer's mark could end up on other words, or the same words could come to them again
+// as a new pitch.
+fn check_undelivered(db: State, id: Str, verb: Str) {
+  if db.times_delivered(id) > 0 {
+    fail calls.invalid("Buyers already have this pitch, so it can't be {verb}. You can pause it.")
+  }
 }
 
 fn shown(db: State, user: User, id: Str, pitch: Pitch) -> OwnPitch {

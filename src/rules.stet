@@ -6,6 +6,7 @@ pub fn leaves_show_alone(before: State, after: State) -> Bool {
   after.show == before.show
     and after.last_label_id == before.last_label_id
     and after.labels.all_changes(before.labels, (_, _, _) => false)
+    and after.rounds.all_changes(before.rounds, (_, _, _) => false)
 }
 
 pub fn changes_only_own_profile(before: State, after: State, user_id: Str) -> Bool {
@@ -47,4 +48,30 @@ pub fn keeps_quota(before: State, after: State) -> Bool {
     pitch => pitch.exhibitor_id,
     id => after.pitches.count_by(it => it.exhibitor, id) <= after.show.max_pitches,
   )
+}
+
+pub fn keeps_delivered_wording(before: State, after: State) -> Bool {
+  after.pitches.all_changes(before.pitches, (id, was, now) => {
+    was is none or now?.wording == was?.wording or before.times_delivered(id) == 0
+  })
+}
+
+pub fn adds_one_round_a_day(before: State, after: State) -> Bool {
+  after.rounds.all_changes(before.rounds, (number, was, now) => {
+    round = now else return false
+    was is none
+      and number == before.rounds.size() + 1
+      and (before.latest_round() is not some(latest) or latest.day < round.day)
+  })
+}
+
+// A delivery stays for good, in the round that added it. Its key is the pair, so that's enough.
+pub fn delivers_once(before: State, after: State) -> Bool {
+  after.deliveries.all_changes(before.deliveries, (_, was, now) => {
+    delivery = now else return false
+    match was {
+      some(earlier) => delivery.round == earlier.round
+      none => after.rounds.has(delivery.round) and not before.rounds.has(delivery.round)
+    }
+  })
 }

@@ -6,6 +6,7 @@ import server/members
 import server/private_rows { Private }
 import server/saved_state
 import server/store
+import ./audit
 import ./roles { Role }
 import ./rows {
   Buyer, BuyerIndexes, Delivery, DeliveryIndexes, Exhibitor, Facet, Label, Pitch, PitchIndexes,
@@ -108,6 +109,29 @@ pub State is saved_state.Stored {
       "nobody posts more pitches than the show allows",
       rules.keeps_quota(before, after),
     )
+
+    kept_wording = tx.keeps_rule(
+      "a delivered pitch isn't reworded or deleted",
+      rules.keeps_delivered_wording(before, after),
+    )
+    proved require kept_wording
+
+    tx.guard_rule(
+      "there's at most one round a day, and it's never changed",
+      rules.adds_one_round_a_day(before, after),
+    )
+    tx.guard_rule(
+      "no buyer gets a pitch twice, or outside a round",
+      rules.delivers_once(before, after),
+    )
+
+    if after.rounds.size() > before.rounds.size() {
+      verdict = audit.check_round(after, tx.members, after.rounds.size())
+      tx.guard_rule("no round exceeds an inbox limit", verdict.keeps_inbox_limits)
+      tx.guard_rule("no round exceeds a pitch's reach", verdict.keeps_reach)
+      tx.guard_rule("a buyer only gets a pitch that both sides ranked", verdict.is_wanted)
+      tx.guard_rule("no round leaves apart a pair who'd take each other", verdict.is_stable)
+    }
   }
 }
 
