@@ -74,3 +74,7 @@ fieldset[name=code] { display: contents }
   padding-block-start: 0.85rem;
   border-block-start: 2px dashed var(--border);
 }
+
+.pitch[data-mark=interested] { border-color: var(--primary); box-shadow: 0 0 0 1px var(--primary) }
+.pitch[data-mark=passed] { background: var(--muted); box-shadow: none }
+.pitch[data-mark=passed] :is(h3, .from) { color: var(--muted-foreground) }

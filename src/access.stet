@@ -41,6 +41,11 @@ pub fn own_deliveries(db: State, user: User) -> List<(Text, Delivery)> {
   db.deliveries.all().under(user.id).map(row => (row.key().1, row.value()))
 }
 
+pub fn own_delivery(db: State, user: User, pitch_id: Str) -> Delivery {
+  db.deliveries.get((user.id, pitch_id))
+    else fail calls.not_found("That pitch isn't in your inbox.")
+}
+
 // Someone else's ranking reads as an empty one, even to an organizer.
 pub fn own_ranking(user: User, stored: Private<Ranking>?) -> List<Int> {
   claim result.is_empty() or stored?.owner == user.id

@@ -97,6 +97,16 @@ test "what a round delivered stays as it was" {
     == "a delivered pitch isn't reworded or deleted"
 }
 
+test "only its buyer marks a delivery" {
+  before = with_round(small_show(), stable)
+  var after = copy before
+  after.deliveries.put(("ann", "wine"), Delivery { round: 1, mark: :interested })
+  expect broken_rule(before, after, user_id: "ann", role: :member) is none
+  expect broken_rule(before, after, user_id: each("eve", "olga"))
+    == "only its buyer marks a delivery"
+  expect broken_rule(small_show(), after) == "only its buyer marks a delivery"
+}
+
 // Few labels and small capacities make for many ties and many rejections.
 type Small = Int where 0 <= it <= 3
 data Wishes { label: Small, ranking: List<Small>, capacity: Small, is_paused: Bool }

@@ -1,11 +1,12 @@
-// A buyer's inbox.
+// A buyer's inbox, and what they make of each pitch in it.
+import calls { Edit }
 import time
-import server/backend { User }
+import server/backend { Tx, User }
 import ./access
 import ./buyers
 import ./exhibitors { Booth }
 import ./labels
-import ./rows { Delivery, Wording }
+import ./rows { Delivery, Mark, Note, Wording }
 import ./state { State }
 
 // `place` is where the buyer now ranks its category, from 1, if they still do.
@@ -18,6 +19,8 @@ pub data Received {
   category: Text,
   place: Int?,
   booth: Booth,
+  mark: Mark,
+  note: Note,
 }
 
 pub data Day { key round: Int, date: time.Date }
@@ -36,6 +39,24 @@ export query mine(user: User, db: State) -> Inbox {
   }
 }
 
+// This needs no Seen, since a delivered pitch can't be reworded.
+export mutation set_mark(user: User, edit db: State, edit tx: Tx, id: Text, mark: Mark) {
+  delivery = access.own_delivery(db, user, id)
+  if mark == delivery.mark { return }
+  db.deliveries.put((user.id, id), Delivery { ..delivery, mark, marked_at: tx.now })
+}
+
+export mutation set_note(user: User, edit db: State, id: Text, change: Edit<Note>) -> Note {
+  delivery = access.own_delivery(db, user, id)
+  if delivery.mark != :interested {
+    fail calls.invalid("Mark this pitch as interesting first, or its exhibitor won't see the note.")
+  }
+
+  note = change.over(delivery.note)
+  db.deliveries.put((user.id, id), Delivery { ..delivery, note })
+  note
+}
+
 fn received(db: State, ranking: [Int], id: Str, delivery: Delivery) -> Received {
   pitch = db.pitches.get(id) else panic("a delivered pitch isn't deleted")
   exhibitor = db.exhibitors.get(pitch.exhibitor_id) else panic("an exhibitor with a pitch stays")
@@ -49,5 +70,7 @@ fn received(db: State, ranking: [Int], id: Str, delivery: Delivery) -> Received 
     category: labels.name_of(db, category),
     place: ranking.find(category).map(position => position + 1),
     booth: exhibitors.booth_of(exhibitor),
+    mark: delivery.mark,
+    note: delivery.note,
   }
 }

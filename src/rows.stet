@@ -88,7 +88,11 @@ pub data Round {
   inbox_sizes: List<Int>,
 }
 
-pub data Delivery { round: Int }
+pub type Mark = unmarked | interested | passed
+pub type Note = Text where it.char_count() <= 200, "Keep the note to 200 characters."
+
+// The exhibitor only sees any of this while the buyer is interested.
+pub data Delivery { round: Int, mark: Mark = :unmarked, marked_at: Moment? = none, note: Note = "" }
 
 pub data DeliveryIndexes { round: store.Index<Int>, pitch: store.Index<Text> }
 

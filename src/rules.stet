@@ -75,3 +75,9 @@ pub fn delivers_once(before: State, after: State) -> Bool {
     }
   })
 }
+
+pub fn marks_only_own_inbox(before: State, after: State, user_id: Str) -> Bool {
+  after.deliveries.all_changes(before.deliveries, (key, was, now) => {
+    if was is none { now?.mark == :unmarked and now?.note == "" } else { key.0 == user_id }
+  })
+}

@@ -125,6 +125,11 @@ pub State is saved_state.Stored {
       rules.delivers_once(before, after),
     )
 
+    tx.guard_rule(
+      "only its buyer marks a delivery",
+      rules.marks_only_own_inbox(before, after, tx.user_id),
+    )
+
     if after.rounds.size() > before.rounds.size() {
       verdict = audit.check_round(after, tx.members, after.rounds.size())
       tx.guard_rule("no round exceeds an inbox limit", verdict.keeps_inbox_limits)

@@ -5,6 +5,7 @@ import ./layout { Layout }
 import ./account_screen
 import ./booth_screens
 import ./home_screen
+import ./inbox_screen
 import ./people_screen
 import ./pitch_form_screens
 import ./pitches_screen

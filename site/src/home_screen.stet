@@ -32,7 +32,7 @@ view Home() at "/" in Shell {
 
 fn start_of(me: Me) -> Href? {
   match me.side {
-    some(:buyer) => "/preferences"
+    some(:buyer) => "/inbox"
     some(:exhibitor) => "/pitches"
     none => if me.is_organizer { "/show" } else { none }
   }

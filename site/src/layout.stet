@@ -36,6 +36,7 @@ pub view Shell(children: view()) in Layout {
       <a class="brand" href="/"><span class="logo">"10"</span>"Pitches a Day"</a>
       <nav>
         if @me.side == :buyer {
+          <NavLink to="inbox"><Icon name={icons.inbox}/>"Inbox"</NavLink>
           <NavLink to="preferences"><Icon name={icons.list_ordered}/>"Preferences"</NavLink>
         }
         if @me.side == :exhibitor {

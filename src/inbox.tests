@@ -1,0 +1,95 @@
+import test_tabs { css }
+import server/scenarios { TestClient, becomes_true, wait }
+import ./cast {
+  bakery, cheese, grocer, new_buyer, new_exhibitor, next_round, open_show, post, wine,
+}
+import ./main { play }
+import ./rounds
+
+data Cast { organizer: TestClient, ann: TestClient, gouda: Text, rye: Text }
+
+// Ann's first round has the Riesling and the Gouda, and her second has the Rye.
+fn before_first_round() -> Cast {
+  organizer = open_show()
+  eve = new_exhibitor("eve", "Alpine Foods", booth: "B12")
+  (rye, gouda) = (post(eve, "Rye", bakery, [grocer]), post(eve, "Gouda", cheese, [grocer]))
+  _ = post(new_exhibitor("flo", "Mosel Cellars", booth: "B2"), "Riesling", wine, [grocer])
+  Cast { organizer, ann: new_buyer("ann", grocer, [wine, cheese, bakery], limit: 2), gouda, rye }
+}
+
+test "each round arrives on an open screen, best first, under its own day"
+    with scenarios, test_tabs {
+  play(() => {
+    Cast { organizer, ann, .. } = before_first_round()
+    tab = ann.open_tab("/")
+    expect tab.has_text(css(".empty"), "You're all set.")
+    organizer.send(Server.rounds.start(1))
+    expect becomes_true(10s, () => tab.texts(css(".pitch h3")) == ["Riesling", "Gouda"])
+    expect tab.texts(css(".pitch :is(.badge, .place, b, .booth)")) == [
+      "Wine", "Your #1", "Mosel Cellars", "Booth B2", "Cheese", "Your #2", "Alpine Foods",
+      "Booth B12",
+    ]
+
+    tab.close()
+    next_round(organizer, 2)
+    later = ann.open_tab("/inbox")
+    expect later.texts(css(".pitch h3")) == ["Rye"]
+    expect later.texts(css("[role=tab] .badge")) == ["2 new", "1 new"]
+    later.click(css("[role=tab]:first-child"))
+    expect later.texts(css(".pitch h3")) == ["Riesling", "Gouda"]
+  })
+}
+
+test "a buyer marks pitches, changes their mind and leaves a note" with scenarios, test_tabs {
+  play(() => {
+    Cast { organizer, ann, .. } = before_first_round()
+    next_round(organizer, 1)
+    tab = ann.open_tab("/inbox")
+    expect tab.texts(css(".tally p")) == ["2 pitches · 0 interesting · 2 to go"]
+    tab.click("Interested in Gouda")
+    tab.click("Pass on Riesling")
+    expect tab.texts(css(".tally p")) == ["2 pitches · 1 interesting · all done"]
+    expect ["passed", "interested", "unused"].map(mark => tab.count(css(".slot.{mark}")))
+      == [1, 1, 8]
+
+    tab.click("Pass on Riesling")
+    tab.click("Note on Gouda")
+    tab.type("Your note", "Do you ship?")
+    tab.click("Send")
+    tab.reload()
+    expect tab.texts(css(".tally p")) == ["2 pitches · 1 interesting · 1 to go"]
+    expect tab.texts(css("q")) == ["Do you ship?"]
+  })
+}
+
+test "a mark outlasts a lost reply, and goes back if it never arrives" with scenarios, test_tabs {
+  play(() => {
+    Cast { organizer, ann, .. } = before_first_round()
+    next_round(organizer, 1)
+    tab = ann.open_tab("/inbox")
+    tab.set_network(:lost_reply(1))
+    tab.click("Interested in Gouda")
+    wait(1m)
+    tab.set_network(:offline)
+    tab.click("Interested in Riesling")
+    expect tab.count(css(".slot.interested")) == 2
+    wait(1m)
+    expect tab.count(css(".slot.interested")) == 1
+    expect ann.send(Server.inbox.mine()).pitches.map(pitch => pitch.mark)
+      == [:unmarked, :interested]
+  })
+}
+
+test "a buyer only marks what they were sent, and only notes what interests them" with scenarios {
+  play(() => {
+    Cast { organizer, ann, gouda, rye } = before_first_round()
+    next_round(organizer, 1)
+    expect ann.send(Server.inbox.set_mark(rye, :interested)) fails e
+      and e.message == "That pitch isn't in your inbox."
+    expect organizer.send(Server.inbox.set_mark(gouda, :interested)) fails e
+      and e.kind is :not_found
+    expect organizer.send(Server.inbox.mine()) fails e and e.message == "That's only for buyers."
+    expect ann.send(Server.inbox.set_note(gouda, Edit.of("", "Hello"))) fails e
+      and e.message.starts_with("Mark this pitch as interesting first")
+  })
+}
