@@ -78,3 +78,9 @@ fieldset[name=code] { display: contents }
 .pitch[data-mark=interested] { border-color: var(--primary); box-shadow: 0 0 0 1px var(--primary) }
 .pitch[data-mark=passed] { background: var(--muted); box-shadow: none }
 .pitch[data-mark=passed] :is(h3, .from) { color: var(--muted-foreground) }
+
+/* Tables */
+.two-lines { display: grid; white-space: normal; overflow-wrap: anywhere }
+.two-lines b { font-weight: 600 }
+.two-lines small { color: var(--muted-foreground) }
+.two-lines q { color: var(--primary-text); font-size: 0.85rem }

@@ -46,6 +46,13 @@ pub fn own_delivery(db: State, user: User, pitch_id: Str) -> Delivery {
     else fail calls.not_found("That pitch isn't in your inbox.")
 }
 
+// The buyers who are interested in one of the user's pitches, by id. This is the only way that an
+// exhibitor learns who a buyer is.
+pub fn own_leads(db: State, user: User, pitch_id: Str) -> List<(Text, Delivery)> {
+  _ = own_pitch(db, user, pitch_id)
+  db.deliveries.all_with_key(it => it.interest, pitch_id).map(row => (row.key().0, row.value()))
+}
+
 // Someone else's ranking reads as an empty one, even to an organizer.
 pub fn own_ranking(user: User, stored: Private<Ranking>?) -> List<Int> {
   claim result.is_empty() or stored?.owner == user.id

@@ -16,7 +16,8 @@ pub data Details {
   reach: Reach,
 }
 
-pub data OwnPitch { key id: Text, details: Details, is_paused: Bool }
+// `reached` and `interested` count buyers, over all the rounds.
+pub data OwnPitch { key id: Text, details: Details, is_paused: Bool, reached: Int, interested: Int }
 
 export query mine(user: User, db: State) -> List<OwnPitch> {
   access.own_pitches(db, user).map(((id, pitch)) => shown(db, user, id, pitch))
@@ -68,7 +69,13 @@ fn check_undelivered(db: State, id: Str, verb: Str) {
 }
 
 fn shown(db: State, user: User, id: Str, pitch: Pitch) -> OwnPitch {
-  OwnPitch { id, details: details_of(db, user, id, pitch), is_paused: pitch.is_paused }
+  OwnPitch {
+    id,
+    details: details_of(db, user, id, pitch),
+    is_paused: pitch.is_paused,
+    reached: db.times_delivered(id),
+    interested: db.times_liked(id),
+  }
 }
 
 fn details_of(db: State, user: User, id: Str, pitch: Pitch) -> Details {

@@ -7,6 +7,7 @@ import ./buyers
 import ./exhibitors
 import ./inbox
 import ./labels
+import ./leads
 import ./people
 import ./pitches
 import ./reset
@@ -27,6 +28,8 @@ pub fn add(edit router: backend.Router) {
   exhibitors.add_routes(edit router)
   inbox.add_routes(edit router)
   labels.add_routes(edit router)
+  leads.add_routes(edit router)
+  leads.add_download(edit router)
   people.add_routes(edit router)
   pitches.add_routes(edit router)
   reset.add_routes(edit router)

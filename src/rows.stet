@@ -94,11 +94,16 @@ pub type Note = Text where it.char_count() <= 200, "Keep the note to 200 charact
 // The exhibitor only sees any of this while the buyer is interested.
 pub data Delivery { round: Int, mark: Mark = :unmarked, marked_at: Moment? = none, note: Note = "" }
 
-pub data DeliveryIndexes { round: store.Index<Int>, pitch: store.Index<Text> }
+pub data DeliveryIndexes {
+  round: store.Index<Int>,
+  pitch: store.Index<Text>,
+  interest: store.Index<Text>,  // by pitch, for just those that interest their buyer
+}
 
 pub DeliveryIndexes is store.Indexes<(Text, Text), Delivery> {
   fn add_keys(edit self, key: (Text, Text), delivery: Delivery) {
     @round.add(delivery.round)
     @pitch.add(key.1)
+    if delivery.mark is :interested { @interest.add(key.1) }
   }
 }

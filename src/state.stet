@@ -160,3 +160,7 @@ pub fn State.latest_round(self) -> Round? { @rounds.get(@rounds.size()) }
 pub fn State.times_delivered(self, pitch_id: Str) -> Int {
   @deliveries.count_by(it => it.pitch, pitch_id)
 }
+
+pub fn State.times_liked(self, pitch_id: Str) -> Int {
+  @deliveries.count_by(it => it.interest, pitch_id)
+}

@@ -6,6 +6,7 @@ import ./account_screen
 import ./booth_screens
 import ./home_screen
 import ./inbox_screen
+import ./leads_screen
 import ./people_screen
 import ./pitch_form_screens
 import ./pitches_screen

@@ -1,6 +1,7 @@
 // What the screens share.
 import avatar { Avatar }
 import icons { Icon }
+import locale
 import router
 import widgets/dialog
 import widgets/toasts
@@ -41,6 +42,7 @@ pub view Shell(children: view()) in Layout {
         }
         if @me.side == :exhibitor {
           <NavLink to="pitches"><Icon name={icons.megaphone}/>"Pitches"</NavLink>
+          <NavLink to="leads"><Icon name={icons.handshake}/>"Leads"</NavLink>
           <NavLink to="booth"><Icon name={icons.store}/>"Booth"</NavLink>
         }
         if @me.is_organizer {
@@ -73,4 +75,11 @@ pub view Field(label: Str, hint: Str = "", ...input) {
     <label>{label} <input .../></label>
     if not hint.is_empty() { <small class="hint">{hint}</small> }
   </div>
+}
+
+// One figure in a `<dl class="stats">`.
+pub view Stat(label: Str, figure: Str) { <div><dt>{label}</dt><dd>{figure}</dd></div> }
+
+pub fn share_of(part: Int, whole: Int) -> Text {
+  if whole == 0 { "–" } else { locale.percent(F64(part) / F64(whole)) }
 }

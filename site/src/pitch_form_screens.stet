@@ -44,6 +44,15 @@ view EditPitch(id: Text) at "/pitches/{id}" in Shell {
   live pitch = await Server.pitches.one(id)
   var draft = Draft.of(@pitch.details)
 
+  // A round may deliver the pitch while it's being reworded, and those fields then go.
+  task put_back_wording {
+    run while @pitch.reached > 0
+
+    @draft.headline.set(@pitch.details.headline)
+    @draft.body.set(@pitch.details.body)
+    @draft.category.set(@pitch.details.category)
+  }
+
   <title>"Edit a pitch"</title>
   <header>
     <hgroup><h1>"Edit a pitch"</h1><p>"Changes apply from the next round."</p></hgroup>
@@ -57,7 +66,13 @@ view EditPitch(id: Text) at "/pitches/{id}" in Shell {
       router.push("/pitches")
     }
   >
-    <PitchFields lists={@lists} booth={@booth} max_reach={@settings.max_reach} draft={edit @draft}/>
+    <PitchFields
+      lists={@lists}
+      booth={@booth}
+      max_reach={@settings.max_reach}
+      is_delivered={@pitch.reached > 0}
+      draft={edit @draft}
+    />
     <Buttons save="Save pitch"/>
   </form>
 }
@@ -69,10 +84,22 @@ view Buttons(save: Str) {
   </footer>
 }
 
-view PitchFields(lists: Lists, booth: Booth, max_reach: Int, edit draft: Draft<Details>) {
+view PitchFields(
+  lists: Lists,
+  booth: Booth,
+  max_reach: Int,
+  is_delivered: Bool = false,
+  edit draft: Draft<Details>,
+) {
   <div class="columns">
     <div class="stack">
-      <WordingFields lists={lists} draft={edit @draft}/>
+      if is_delivered {
+        <p class="alert">
+          "Buyers already have this pitch, so only its ranking and reach can change."
+        </p>
+      } else {
+        <WordingFields lists={lists} draft={edit @draft}/>
+      }
       <Preview lists={lists} booth={booth} draft={@draft}/>
     </div>
     <div class="card stack">

@@ -55,6 +55,14 @@ view OwnCard(pitch: OwnPitch, booth: Booth, lists: Lists) {
       }
     }
     <div class="stub">
+      <p class="results">
+        if pitch.reached == 0 {
+          <span class="muted">"Not delivered yet"</span>
+        } else {
+          "Reached {pitch.reached.with_noun("buyer", "buyers")} · "
+          <a href="/leads">"{pitch.interested} interested"</a>
+        }
+      </p>
       <small class="muted wanted">
         "Up to {@details.reach.with_noun("buyer", "buyers")} a round: "
         {@details.kinds.map(id => name_in(lists.kinds, id)).join(" › ")}
@@ -78,21 +86,23 @@ view Actions(pitch: OwnPitch) {
     >
       {verb}
     </button>
-    <button
-      class="small ghost end"
-      aria-label="Delete {@headline}"
-      on.click={
-        if await dialog.confirm(
-          "Delete “{@headline}”?",
-          accept: "Delete it",
-          is_destructive: true,
-        ) {
-          await Server.pitches.delete(pitch.id, @decision.seen)
+    if pitch.reached == 0 {
+      <button
+        class="small ghost end"
+        aria-label="Delete {@headline}"
+        on.click={
+          if await dialog.confirm(
+            "Delete “{@headline}”?",
+            accept: "Delete it",
+            is_destructive: true,
+          ) {
+            await Server.pitches.delete(pitch.id, @decision.seen)
+          }
         }
-      }
-    >
-      "Delete"
-    </button>
+      >
+        "Delete"
+      </button>
+    }
   </div>
 }
 
