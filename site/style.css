@@ -84,3 +84,12 @@ fieldset[name=code] { display: contents }
 .two-lines b { font-weight: 600 }
 .two-lines small { color: var(--muted-foreground) }
 .two-lines q { color: var(--primary-text); font-size: 0.85rem }
+.booth-sign {
+  display: inline-block;
+  min-inline-size: 3rem;
+  padding: 0.2rem 0.5rem;
+  border: 2px solid var(--foreground);
+  border-radius: 6px;
+  font-weight: 700;
+  text-align: center;
+}

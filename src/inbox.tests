@@ -93,3 +93,26 @@ test "a buyer only marks what they were sent, and only notes what interests them
       and e.message.starts_with("Mark this pitch as interesting first")
   })
 }
+
+test "the shortlist has every day's interesting pitches, in booth order" with scenarios, test_tabs {
+  play(() => {
+    Cast { organizer, ann, .. } = before_first_round()
+    next_round(organizer, 1)
+    next_round(organizer, 2)
+    tab = ann.open_tab("/shortlist")
+    expect tab.is_visible("0 booths to visit")
+
+    for pitch in ann.send(Server.inbox.mine()).pitches {
+      ann.send(Server.inbox.set_mark(pitch.id, :interested))
+    }
+
+    tab.reload()
+    expect tab.is_visible("2 booths to visit")
+    expect tab.texts(css(".booth-sign")) == ["B2", "B12", "B12"]
+
+    tab.click("Inbox")
+    tab.click("Pass on Rye")
+    tab.click("Shortlist")
+    expect tab.texts(css(".two-lines span")) == ["Riesling", "Gouda"]
+  })
+}

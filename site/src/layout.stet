@@ -38,6 +38,7 @@ pub view Shell(children: view()) in Layout {
       <nav>
         if @me.side == :buyer {
           <NavLink to="inbox"><Icon name={icons.inbox}/>"Inbox"</NavLink>
+          <NavLink to="shortlist"><Icon name={icons.star}/>"Shortlist"</NavLink>
           <NavLink to="preferences"><Icon name={icons.list_ordered}/>"Preferences"</NavLink>
         }
         if @me.side == :exhibitor {
