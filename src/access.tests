@@ -50,6 +50,7 @@ fn set_up_users(name: Str) -> Customer {
     people: [user],
     staff: [copy admin, copy clerk],  // They may see every user's data.
     staff_only: [
+      "/_calls/desk/*",
       "/_calls/labels/add",
       "/_calls/labels/remove",
       "/_calls/labels/rename",

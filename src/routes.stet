@@ -4,6 +4,7 @@ import server/http
 import ./account
 import ./account_mail
 import ./buyers
+import ./desk
 import ./exhibitors
 import ./inbox
 import ./labels
@@ -25,6 +26,7 @@ pub fn config() -> http.Config {
 pub fn add(edit router: backend.Router) {
   account.add_routes(edit router)
   buyers.add_routes(edit router)
+  desk.add_routes(edit router)
   exhibitors.add_routes(edit router)
   inbox.add_routes(edit router)
   labels.add_routes(edit router)

@@ -97,13 +97,19 @@ pub data Delivery { round: Int, mark: Mark = :unmarked, marked_at: Moment? = non
 pub data DeliveryIndexes {
   round: store.Index<Int>,
   pitch: store.Index<Text>,
-  interest: store.Index<Text>,  // by pitch, for just those that interest their buyer
+
+  // The same two, for just the deliveries that interest their buyer.
+  round_interest: store.Index<Int>,
+  pitch_interest: store.Index<Text>,
 }
 
 pub DeliveryIndexes is store.Indexes<(Text, Text), Delivery> {
   fn add_keys(edit self, key: (Text, Text), delivery: Delivery) {
     @round.add(delivery.round)
     @pitch.add(key.1)
-    if delivery.mark is :interested { @interest.add(key.1) }
+    if delivery.mark is :interested {
+      @round_interest.add(delivery.round)
+      @pitch_interest.add(key.1)
+    }
   }
 }

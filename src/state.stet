@@ -162,5 +162,5 @@ pub fn State.times_delivered(self, pitch_id: Str) -> Int {
 }
 
 pub fn State.times_liked(self, pitch_id: Str) -> Int {
-  @deliveries.count_by(it => it.interest, pitch_id)
+  @deliveries.count_by(it => it.pitch_interest, pitch_id)
 }

@@ -12,6 +12,7 @@ import ./pitch_form_screens
 import ./pitches_screen
 import ./preference_screens
 import ./reset_screens
+import ./rounds_screen
 import ./shortlist_screen
 import ./show_screen
 import ./welcome { Welcome }

@@ -34,7 +34,7 @@ fn start_of(me: Me) -> Href? {
   match me.side {
     some(:buyer) => "/inbox"
     some(:exhibitor) => "/pitches"
-    none => if me.is_organizer { "/show" } else { none }
+    none => if me.is_organizer { "/rounds" } else { none }
   }
 }
 

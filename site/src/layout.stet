@@ -47,6 +47,7 @@ pub view Shell(children: view()) in Layout {
           <NavLink to="booth"><Icon name={icons.store}/>"Booth"</NavLink>
         }
         if @me.is_organizer {
+          <NavLink to="rounds"><Icon name={icons.shuffle}/>"Rounds"</NavLink>
           <NavLink to="show"><Icon name={icons.settings}/>"Setup"</NavLink>
           <NavLink to="people"><Icon name={icons.users}/>"People"</NavLink>
         }

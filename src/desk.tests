@@ -1,0 +1,80 @@
+import test_tabs { css }
+import server/scenarios { TestClient, becomes_true, wait }
+import ./account { signed_in }
+import ./cast {
+  bakery, cafe, cheese, grocer, hotel, new_buyer, new_exhibitor, open_show, post, wine,
+}
+import ./inbox
+import ./main { play }
+import ./pitches
+
+data Cast { organizer: TestClient, bo: TestClient, gouda: Text }
+
+// In the first round Ann gets the Riesling, and turns away the Gouda. Bo gets that and the Rye, and
+// Cy and Di get nothing. In the second, Ann gets the Gouda and Bo the Riesling.
+fn small_show() -> Cast {
+  organizer = open_show()
+  eve = new_exhibitor("eve", "Alpine Foods")
+  gouda = post(eve, "Gouda", cheese, [grocer, hotel], reach: 1)
+  _ = post(eve, "Riesling", wine, [grocer, hotel], reach: 1)
+  _ = post(eve, "Rye", bakery, [hotel], reach: 5)
+  flo = new_exhibitor("flo", "Aegean", booth: "C7")
+  flo.send(Server.pitches.set_paused(post(flo, "Feta", cheese, [grocer]), true))
+  _ = new_buyer("ann", grocer, [wine, cheese], limit: 1)
+  bo = new_buyer("bo", hotel, [bakery, wine, cheese], limit: 2)
+  for name in ["cy", "di"] { _ = new_buyer(name, cafe, [cheese]) }
+  _ = new_buyer("ed", grocer, [cheese], limit: 0)
+  Cast { organizer, bo, gouda }
+}
+
+test "a new show's organizer is led to the setup, and then waits for people"
+    with scenarios, test_tabs {
+  play(() => {
+    tab = signed_in("admin").open_tab("/")
+    tab.click("Set up the show")
+    tab.click("Technology")
+    tab.click("Rounds")
+    expect tab.is_visible("No buyer is taking pitches yet.") and tab.is_disabled("Start round 1")
+  })
+}
+
+test "an organizer starts a round, and reads how it went" with scenarios, test_tabs {
+  play(() => {
+    Cast { organizer, bo, gouda } = small_show()
+    tab = organizer.open_tab("/rounds")
+    expect tab.texts(css(".supply > *"))
+      == ["4 buyers", "with room for 23", "3 pitches", "with a reach of 7"]
+    tab.click("Start round 1")
+    tab.click("Start it")
+    expect tab.texts(css(".steps b")) == ["3", "4", "1", "3"]
+    expect tab.texts(css(".chart .count"))[..4] == ["2", "1", "1", ""]
+    expect tab.attribute(css(".chart li:nth-child(3)"), "aria-label") == "1 buyer got 2 pitches"
+    expect tab.attribute(css(".chart li:nth-child(2) .bar"), "style") is some(style)
+      and style.contains("50%")
+
+    bo.send(Server.inbox.set_mark(gouda, :interested))
+    expect becomes_true(10s, () => tab.texts(css(".stats dd")) == ["3", "2 of 4", "1", "33%"])
+  })
+}
+
+test "a screen that's left open overnight offers the next round" with scenarios, test_tabs {
+  play(() => {
+    Cast { organizer, bo, gouda } = small_show()
+    wait(14h + 55m)
+    organizer.send(Server.rounds.start(1))
+    bo.send(Server.inbox.set_mark(gouda, :interested))
+    tab = organizer.open_tab("/rounds")
+    expect tab.is_disabled("Start round 2")
+    expect tab.is_visible("Today's round has run. The next can start after midnight, UTC time.")
+
+    wait(7m)
+    tab.click("Start round 2")
+    tab.set_network(:lost_reply(1))
+    tab.click("Start it")
+    wait(10s)
+    expect tab.texts(css("[role=tab]")) == ["Round 1", "Round 2"]
+    expect tab.texts(css(".stats dd")) == ["2", "2 of 4", "0", "0%"]
+    tab.click("Round 1")
+    expect tab.texts(css(".stats dd")) == ["3", "2 of 4", "1", "33%"]
+  })
+}
