@@ -1,9 +1,12 @@
-// What an organizer sees of the rounds. It's all totals, with no ranking, inbox or lead.
+// What an organizer sees of the show: the pitches and the totals, but no ranking, inbox or lead.
+import fields
 import time
 import server/backend { Now, Staff }
+import server/members { Members }
 import ./draw
+import ./labels
 import ./rounds
-import ./rows { Round }
+import ./rows { Exhibitor, Pitch, Round, Wording }
 import ./state { State, database }
 
 // `slots` is the sum of the buyers' inbox limits, and `reach` is the sum of the pitches' reaches.
@@ -59,5 +62,42 @@ fn report(db: State, number: Int, round: Round) -> Report {
     delivered: db.deliveries.count_by(it => it.round, number),
     interested: db.deliveries.count_by(it => it.round_interest, number),
     inbox_sizes,
+  }
+}
+
+pub data ListedPitch {
+  key id: Text,
+  headline: Text,
+  body: Text,
+  company: Text,
+  booth: Text,
+  category: Text,
+  category_id: Int,
+  is_live: Bool,
+  reached: Int,
+  interested: Int,
+}
+
+pub ListedPitch is fields.Fields
+
+export query catalog(_: Staff) -> List<ListedPitch> {
+  db = database.state()
+  db.pitches.all().map(row => listed(db, database.members(), row.key(), row.value()))
+}
+
+fn listed(db: State, accounts: Members, id: Str, pitch: Pitch) -> ListedPitch {
+  Exhibitor { company, booth } = db.exhibitor_of(pitch)
+  Wording { headline, body, category } = pitch.wording
+  ListedPitch {
+    id,
+    headline,
+    body,
+    company,
+    booth,
+    category: labels.name_of(db, category),
+    category_id: category,
+    is_live: draw.is_live(accounts, pitch),
+    reached: db.times_delivered(id),
+    interested: db.times_liked(id),
   }
 }

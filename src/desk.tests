@@ -78,3 +78,17 @@ test "a screen that's left open overnight offers the next round" with scenarios,
     expect tab.texts(css(".stats dd")) == ["3", "2 of 4", "1", "33%"]
   })
 }
+
+test "the catalog has every pitch, and how it has done" with scenarios, test_tabs {
+  play(() => {
+    Cast { organizer, bo, gouda } = small_show()
+    for round in 1..=2 { cast.next_round(organizer, round) }
+    bo.send(Server.inbox.set_mark(gouda, :interested))
+    tab = organizer.open_tab("/catalog")
+    expect tab.texts(css(".two-lines:has(.body) b")) == ["Feta", "Gouda", "Riesling", "Rye"]
+    expect tab.texts(css("td .status")) == ["Paused", "Live", "Live", "Live"]
+    expect tab.texts(css("td .reached")) == ["0", "2", "2", "1"]
+    expect tab.texts(css("td .interested")) == ["0", "1", "0", "0"]
+    expect bo.send(Server.desk.catalog()) fails e and e.kind is :forbidden
+  })
+}

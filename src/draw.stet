@@ -17,9 +17,13 @@ pub fn entrants(db: State, accounts: Members) -> Entrants {
     pitches: db.pitches.all()
       .to_list()
       .filter(
-        ((_, pitch)) => not pitch.is_paused and not is_disabled(accounts, pitch.exhibitor_id)
+        ((_, pitch)) => is_live(accounts, pitch)
       ),
   }
+}
+
+pub fn is_live(accounts: Members, pitch: Pitch) -> Bool {
+  not pitch.is_paused and not is_disabled(accounts, pitch.exhibitor_id)
 }
 
 fn is_disabled(accounts: Members, id: Str) -> Bool { accounts.get(id)?.disabled == true }

@@ -59,7 +59,6 @@ export mutation set_note(user: User, edit db: State, id: Text, change: Edit<Note
 
 fn received(db: State, ranking: [Int], id: Str, delivery: Delivery) -> Received {
   pitch = db.pitches.get(id) else panic("a delivered pitch isn't deleted")
-  exhibitor = db.exhibitors.get(pitch.exhibitor_id) else panic("an exhibitor with a pitch stays")
   Wording { headline, body, category } = pitch.wording
   Received {
     id,
@@ -69,7 +68,7 @@ fn received(db: State, ranking: [Int], id: Str, delivery: Delivery) -> Received 
     category_id: category,
     category: labels.name_of(db, category),
     place: ranking.find(category).map(position => position + 1),
-    booth: exhibitors.booth_of(exhibitor),
+    booth: exhibitors.booth_of(db.exhibitor_of(pitch)),
     mark: delivery.mark,
     note: delivery.note,
   }

@@ -164,3 +164,7 @@ pub fn State.times_delivered(self, pitch_id: Str) -> Int {
 pub fn State.times_liked(self, pitch_id: Str) -> Int {
   @deliveries.count_by(it => it.pitch_interest, pitch_id)
 }
+
+pub fn State.exhibitor_of(self, pitch: Pitch) -> Exhibitor {
+  @exhibitors.get(pitch.exhibitor_id) else panic("an exhibitor who has a pitch stays")
+}

@@ -4,6 +4,7 @@ import site
 import ./layout { Layout }
 import ./account_screen
 import ./booth_screens
+import ./catalog_screen
 import ./home_screen
 import ./inbox_screen
 import ./leads_screen

@@ -48,6 +48,7 @@ pub view Shell(children: view()) in Layout {
         }
         if @me.is_organizer {
           <NavLink to="rounds"><Icon name={icons.shuffle}/>"Rounds"</NavLink>
+          <NavLink to="catalog"><Icon name={icons.layout_list}/>"Catalog"</NavLink>
           <NavLink to="show"><Icon name={icons.settings}/>"Setup"</NavLink>
           <NavLink to="people"><Icon name={icons.users}/>"People"</NavLink>
         }
