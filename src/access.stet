@@ -50,7 +50,9 @@ pub fn own_delivery(db: State, user: User, pitch_id: Str) -> Delivery {
 // exhibitor learns who a buyer is.
 pub fn own_leads(db: State, user: User, pitch_id: Str) -> List<(Text, Delivery)> {
   _ = own_pitch(db, user, pitch_id)
-  db.deliveries.all_with_key(it => it.pitch_interest, pitch_id).map(row => (row.key().0, row.value()))
+  db.deliveries
+    .all_with_key(it => it.pitch_interest, pitch_id)
+    .map(row => (row.key().0, row.value()))
 }
 
 // Someone else's ranking reads as an empty one, even to an organizer.

@@ -14,11 +14,7 @@ pub fn entrants(db: State, accounts: Members) -> Entrants {
     buyers: db.buyers.all()
       .to_list()
       .filter(((id, buyer)) => buyer.inbox_limit > 0 and not is_disabled(accounts, id)),
-    pitches: db.pitches.all()
-      .to_list()
-      .filter(
-        ((_, pitch)) => is_live(accounts, pitch)
-      ),
+    pitches: db.pitches.all().to_list().filter(((_, pitch)) => is_live(accounts, pitch)),
   }
 }
 

@@ -20,14 +20,21 @@ view CatalogScreen() at "/catalog" in Shell {
   <header>
     <hgroup>
       <h1>"Catalog"</h1>
-      <p>"To keep an exhibitor out of the rounds, disable them under " <a href="/people">"People"</a> "."</p>
+      <p>
+        "To keep an exhibitor out of the rounds, disable them under "
+        <a href="/people">"People"</a> "."
+      </p>
     </hgroup>
   </header>
   <DataTable table={@table} label="Pitches" empty="Nobody has posted a pitch yet.">
     view cell(pitch, field) {
       match field {
-        "headline" => <div class="two-lines"><b>{pitch.headline}</b><small class="body">{pitch.body}</small></div>
-        "company" => <div class="two-lines">{pitch.company}<small>"Booth {pitch.booth}"</small></div>
+        "headline" => <div class="two-lines">
+          <b>{pitch.headline}</b><small class="body">{pitch.body}</small>
+        </div>
+        "company" => <div class="two-lines">
+          {pitch.company}<small>"Booth {pitch.booth}"</small>
+        </div>
         "category" => <CategoryBadge id={pitch.category_id} name={pitch.category}/>
         "is_live" => <span class="status" class.success={pitch.is_live}>
           if pitch.is_live { "Live" } else { "Paused" }

@@ -8,7 +8,10 @@ pub view RoundReport(report: Report, zone: Str) {
 
   <dl class="stats">
     <Stat label="Pitches delivered" figure={report.delivered.with_commas()}/>
-    <Stat label="Buyers reached" figure="{(report.buyers - @empty_inboxes).with_commas()} of {report.buyers.with_commas()}"/>
+    <Stat
+      label="Buyers reached"
+      figure="{(report.buyers - @empty_inboxes).with_commas()} of {report.buyers.with_commas()}"
+    />
     <Stat label="Leads" figure={report.interested.with_commas()}/>
     <Stat label="Interest" figure={share_of(report.interested, report.delivered)}/>
   </dl>
@@ -22,10 +25,15 @@ pub view RoundReport(report: Report, zone: Str) {
       <ul class="list steps">
         <li><div>"Pitches that took part"</div><b>{report.pitches.with_commas()}</b></li>
         <li><div>"Offers to buyers"</div><b>{report.offers.with_commas()}</b></li>
-        <li><div>"Turned away, to try elsewhere"</div><b>{(report.offers - report.delivered).with_commas()}</b></li>
+        <li>
+          <div>"Turned away, to try elsewhere"</div>
+          <b>{(report.offers - report.delivered).with_commas()}</b>
+        </li>
         <li><div>"Held to the end"</div><b>{report.delivered.with_commas()}</b></li>
       </ul>
-      <small class="muted">"Started {locale.date_time(report.started, zone: zone)}, show time."</small>
+      <small class="muted">
+        "Started {locale.date_time(report.started, zone: zone)}, show time."
+      </small>
     </section>
   </div>
 }
@@ -38,8 +46,14 @@ view InboxChart(counts: List<Int>) {
     for size, count in counts key size {
       <li aria-label="{count.with_noun("buyer", "buyers")} got {size.with_noun("pitch", "pitches")}">
         <div class="track">
-          <span class="count">{if count > 0 { count.with_commas() } else { "" }}</span>
-          <span class="bar" class.empty-handed={size == 0} style.height="{count * 100 / @tallest}%"></span>
+          <span class="count">
+            {if count > 0 { count.with_commas() } else { "" }}
+          </span>
+          <span
+            class="bar"
+            class.empty-handed={size == 0}
+            style.height="{count * 100 / @tallest}%"
+          ></span>
         </div>
         <span class="size">"{size}"</span>
       </li>

@@ -29,7 +29,12 @@ view RoundsScreen(edit round: Int? = none) at "/rounds" in Shell {
       <a class="button primary" href="/show">"Set up the show"</a>
     </div>
   } else {
-    <StartCard next={@next} latest_day={@reports.last()?.day} zone={@settings.zone} on.start={@round = none}/>
+    <StartCard
+      next={@next}
+      latest_day={@reports.last()?.day}
+      zone={@settings.zone}
+      on.start={@round = none}
+    />
   }
   if @shown is some(shown) {
     <tabs.Tabs
@@ -41,20 +46,24 @@ view RoundsScreen(edit round: Int? = none) at "/rounds" in Shell {
     >
       view label(number) { "Round {number}" }
     </tabs.Tabs>
-    <tabs.Panel id="rounds" class="stack"><RoundReport report={shown} zone={@settings.zone}/></tabs.Panel>
+    <tabs.Panel id="rounds" class="stack">
+      <RoundReport report={shown} zone={@settings.zone}/>
+    </tabs.Panel>
   }
 }
 
 view StartCard(next: NextRound, latest_day: time.Date?, zone: Str, on.start) {
   var now = Clock.now()
-  live is_new_day = latest_day is some(day) and locale.local_date(@now, zone: zone) is some(today) and today > day
+  live is_new_day =
+    latest_day is some(day) and locale.local_date(@now, zone: zone) is some(today) and today > day
   live obstacle: Text? = if next.has_run_today and not @is_new_day {
     "Today's round has run. The next can start after midnight, {zone} time."
   } else {
     next.missing
   }
 
-  // Nothing changes on the server at midnight, so a screen that's left open has to notice by itself.
+  // Nothing changes on the server at midnight, so a screen that's left open has to notice by
+  // itself.
   task keep_time {
     loop {
       await sleep(1m)
@@ -65,7 +74,9 @@ view StartCard(next: NextRound, latest_day: time.Date?, zone: Str, on.start) {
   <div class="start">
     <div>
       <h2>"Round {next.number}"</h2>
-      <p role="status">{@obstacle else "Ready when you are. Pitches reach buyers as soon as you start."}</p>
+      <p role="status">
+        {@obstacle else "Ready when you are. Pitches reach buyers as soon as you start."}
+      </p>
     </div>
     <div class="supply">
       <b>{next.buyers.with_noun("buyer", "buyers")}</b>

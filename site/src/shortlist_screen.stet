@@ -1,12 +1,20 @@
 // The pitches that interest a buyer, in booth order, as a list to walk the floor with.
-import extra/data_table { Table, column }
 import fields
 import icons { Icon }
+import extra/data_table { Table, column }
 import ../../src/inbox { Received }
 import ./layout { Shell }
 import ./pitch_card { CategoryBadge }
 
-data Stop { id: Text, booth: Text, company: Text, headline: Text, note: Text, category: Text, category_id: Int }
+data Stop {
+  id: Text,
+  booth: Text,
+  company: Text,
+  headline: Text,
+  note: Text,
+  category: Text,
+  category_id: Int,
+}
 
 Stop is fields.Fields
 
@@ -44,7 +52,8 @@ view StopTable(stops: List<Stop>) {
     column("headline", "Pitch"),
     column("category", "Category"),
   ]
-  live table = data_table.table(stops, stop => stop.id, @columns, default_sort: "booth", is_paged: false)
+  live table =
+    data_table.table(stops, stop => stop.id, @columns, default_sort: "booth", is_paged: false)
 
   <Table table={@table} label="Shortlist">
     view cell(stop, field) {
