@@ -6,6 +6,7 @@
 :root { --radius: 10px }
 
 h1 { letter-spacing: -0.02em }
+.stats { margin-block-end: 1.75rem }
 
 /* The frame */
 .logo {
@@ -21,6 +22,7 @@ h1 { letter-spacing: -0.02em }
 }
 .me { display: flex; align-items: center; gap: 0.5rem; color: inherit; text-decoration: none }
 .eyebrow {
+  margin: 0;
   color: var(--primary-text);
   font-size: 0.8rem;
   font-weight: 700;
@@ -29,7 +31,9 @@ h1 { letter-spacing: -0.02em }
 }
 
 /* Forms */
-.slim { max-inline-size: 30rem }
+.slim { max-inline-size: 32rem }
+form.full { max-inline-size: none }
+form.full .columns > * { flex: 1 1 22rem; align-self: start }
 .hint { display: block; margin-block-start: 0.35rem; color: var(--muted-foreground) }
 .hint .link { font-size: inherit }
 .field-pairs {
@@ -40,6 +44,8 @@ h1 { letter-spacing: -0.02em }
 
 /* Signing in */
 .sign-in { width: 100%; max-width: 24rem; margin-inline: auto }
+.sign-in h2 { font-size: 1.5rem }
+.sign-in button { inline-size: 100% }
 .signed-out { visibility: hidden }
 .sign-in-again { width: 26rem; border: 0; background: none; box-shadow: none }
 .sign-in-again[open] { display: grid; gap: 1rem }
@@ -58,7 +64,8 @@ fieldset[name=code] { display: contents }
   grid-template-columns: repeat(auto-fill, minmax(min(100%, 20rem), 1fr));
 }
 .pitch { display: flex; flex-direction: column; gap: 0.6rem; overflow-wrap: anywhere }
-.pitch h3 { font-size: 1.15rem; line-height: 1.3 }
+.pitch :is(h3, p, .tags) { margin: 0 }
+.pitch h3 { font-size: 1.15rem; line-height: 1.3; text-wrap: pretty }
 .pitch .tags { display: flex; flex-wrap: wrap; align-items: center; gap: 0.5rem }
 .pitch .body { flex: 1; color: var(--muted-foreground); white-space: pre-line }
 .pitch .from { display: flex; justify-content: space-between; gap: 1rem }
@@ -80,7 +87,7 @@ fieldset[name=code] { display: contents }
 .pitch[data-mark=passed] :is(h3, .from) { color: var(--muted-foreground) }
 
 /* Tables */
-.two-lines { display: grid; white-space: normal; overflow-wrap: anywhere }
+.two-lines { display: grid; padding-block: 0.15rem; white-space: normal; overflow-wrap: anywhere }
 .two-lines b { font-weight: 600 }
 .two-lines small { color: var(--muted-foreground) }
 .two-lines q { color: var(--primary-text); font-size: 0.85rem }

@@ -1,5 +1,5 @@
 .tally { display: flex; flex-wrap: wrap; align-items: center; gap: 0.5rem 1rem }
-.tally p { color: var(--muted-foreground) }
+.tally p { margin: 0; color: var(--muted-foreground) }
 .tally b { color: var(--foreground) }
 
 .slots { display: flex; gap: 4px }

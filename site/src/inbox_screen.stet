@@ -112,6 +112,7 @@ view InboxCard(pitch: Received) {
       if pitch.place is some(place) { <small class="muted place">"Your #{place}"</small> }
     }
     <div class="stub">
+      if @mark is :interested { <NoteLine pitch={pitch}/> }
       <div class="marks">
         <button
           class="keep"
@@ -131,7 +132,6 @@ view InboxCard(pitch: Received) {
           if @mark is :passed { "Passed" } else { "Pass" }
         </button>
       </div>
-      if @mark is :interested { <NoteLine pitch={pitch}/> }
     </div>
   </PitchCard>
 }

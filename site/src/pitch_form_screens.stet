@@ -24,6 +24,7 @@ view NewPitch() at "/pitches/new" in Shell {
     </hgroup>
   </header>
   <form
+    class="full"
     edits={edit @draft}
     key={1}
     on.submit={
@@ -58,6 +59,7 @@ view EditPitch(id: Text) at "/pitches/{id}" in Shell {
     <hgroup><h1>"Edit a pitch"</h1><p>"Changes apply from the next round."</p></hgroup>
   </header>
   <form
+    class="full"
     edits={edit @draft}
     key={@pitch.id}
     on.submit={
@@ -148,8 +150,10 @@ view Preview(lists: Lists, booth: Booth, draft: Draft<Details>) {
     booth={booth.number}
   >
     view tags() {
-      for category in lists.categories if draft.category.value() == category.id {
+      if lists.categories.first_where(it => draft.category.value() == it.id) is some(category) {
         <CategoryBadge id={category.id} name={category.name}/>
+      } else {
+        <span class="badge">"Your category"</span>
       }
     }
   </PitchCard>

@@ -1,9 +1,12 @@
 .ranking { display: grid; gap: 0.75rem; outline: none }
+.ranking > * { margin: 0 }
 hgroup p { display: flex; align-items: center; gap: 0.4rem }
 
+.empty { padding: 1.25rem; border: 2px dashed var(--border); border-radius: var(--radius) }
+
 .ranked { display: flex; flex: 1; align-items: center; gap: 0.75rem; min-inline-size: 0 }
-.ranked b { font-weight: 600; overflow-wrap: anywhere }
-.ranked small { margin-inline-start: auto; white-space: nowrap }
+.ranked b { flex: 1; font-weight: 600; overflow-wrap: anywhere }
+.ranked small { white-space: nowrap }
 .place {
   display: grid;
   flex: none;
@@ -19,4 +22,4 @@ hgroup p { display: flex; align-items: center; gap: 0.4rem }
 
 .unranked { display: flex; flex-wrap: wrap; gap: 0.5rem }
 .unranked small { flex-basis: 100% }
-.unranked button { border-style: dashed; border-radius: 99px }
+.unranked button { border-radius: 99px }

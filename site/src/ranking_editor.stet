@@ -40,7 +40,7 @@ pub view RankingEditor(
           <div class="ranked">
             <span class="place">"{(@ranked.find(choice) else 0) + 1}"</span>
             <b>{choice.name}</b>
-            <small class="muted end">{describe_count(facet, choice.count)}</small>
+            <small class="muted wide-only">{describe_count(facet, choice.count)}</small>
             <button
               type="button"
               class="ghost icon"

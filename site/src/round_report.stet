@@ -15,7 +15,7 @@ pub view RoundReport(report: Report, zone: Str) {
     <Stat label="Leads" figure={report.interested.with_commas()}/>
     <Stat label="Interest" figure={share_of(report.interested, report.delivered)}/>
   </dl>
-  <div class="columns">
+  <div class="columns" style.--gap="3rem">
     <section class="wide">
       <h2>"How full the inboxes were"</h2>
       <InboxChart counts={report.inbox_sizes}/>

@@ -9,6 +9,7 @@
   color: #fff7ed;
 }
 .start > :first-child { flex: 1 1 16rem }
+.start :is(h2, p) { margin: 0 }
 .start h2 { font-size: 1.75rem; font-weight: 800 }
 .start :is(p, small) { color: #e7d8cd }
 .start button { min-block-size: 3rem; padding-inline: 1.5rem; font-size: 1rem }

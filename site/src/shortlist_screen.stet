@@ -47,10 +47,10 @@ view ShortlistScreen() at "/shortlist" in Shell {
 
 view StopTable(stops: List<Stop>) {
   live columns = [
-    column("booth", "Booth"),
-    column("company", "Exhibitor"),
+    column("booth", "Booth", width: 130),
+    column("company", "Exhibitor", width: 260),
     column("headline", "Pitch"),
-    column("category", "Category"),
+    column("category", "Category", width: 200),
   ]
   live table =
     data_table.table(stops, stop => stop.id, @columns, default_sort: "booth", is_paged: false)

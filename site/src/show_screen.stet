@@ -30,7 +30,7 @@ view SettingsForm(settings: Settings, zones: List<Text>) {
   var draft = Draft.of(settings)
 
   <form
-    class="card"
+    class="card full"
     edits={edit @draft}
     key={1}
     on.submit={

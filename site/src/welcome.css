@@ -10,7 +10,7 @@
   color: #fff7ed;
 }
 .poster .eyebrow { min-block-size: 1lh; color: #fdba74 }
-h1 { font-size: clamp(2rem, 4.4vw, 3.75rem); font-weight: 800; line-height: 1.05 }
+h1 { margin: 0; font-size: clamp(2rem, 4.4vw, 3.75rem); font-weight: 800; line-height: 1.05 }
 ol { display: grid; gap: 1.25rem; max-inline-size: 30rem; margin: 1rem 0 0; padding: 0 }
 li { display: flex; gap: 1rem; color: #e7d8cd }
 li b { display: block; color: #fff7ed }
