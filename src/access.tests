@@ -1,15 +1,23 @@
 import server/access_test { Customer }
-import server/scenarios { anonymous }
+import server/scenarios { TestClient, anonymous, wait }
 import server/two_worlds
 import ./account { joined, signed_in }
+import ./buyers { Preferences }
+import ./cast {
+  bakery, cheese, grocer, hotel, new_buyer, new_exhibitor, next_round, open_show, post, wine,
+}
+import ./inbox
 import ./main { play }
 import ./people { invited }
+import ./pitches { Details }
+import ./rows { Company, Headline, Note }
+import ./rounds
 
-// This fails if a user can see or change what's another's, or use what's only for staff. It finds
-// each export by itself. What the app is meant to share is listed here.
+// This fails if a user can see or change what's another's, or use what's only for organizers. It
+// finds each export by itself. What the app is meant to share is listed here.
 test "each route keeps users apart" with scenarios {
   set_time_limit(5m)
-  access_test.run(play, set_up_users, [
+  access_test.run(play_after_a_round, set_up_users, [
     :shared("/_calls/account/join"),
     :shared("/_calls/reset/*"),
     :shared("/_calls/labels/all"),
@@ -18,18 +26,20 @@ test "each route keeps users apart" with scenarios {
   ])
 }
 
-// The test above lets a `:shared` route send anything. This one plays a scene twice, changing only
-// a secret, and fails if any route then sends an outsider something different.
-test "only staff can tell what a member's email address is" with scenarios {
-  set_time_limit(5m)
-  two_worlds.run(play, worlds => {
-    (admin, (bo, _)) = (signed_in("admin"), invited("bo"))
-    _ = worlds.secretly_either(
-      owner: admin,
-      outsiders: [bo, anonymous()],
-      () => admin.post_call(Server.people.invite("Ann", "ann@example.com", :member)),
-      () => admin.post_call(Server.people.invite("Ann", "amy@example.com", :member)),
-    )
+// A round belongs to the whole show, so it's run once, before either customer's set-up. A customer
+// is a buyer and an exhibitor with a category of their own, so nothing should pass to the other.
+fn play_after_a_round(scene: fn()) {
+  play(() => {
+    organizer = open_show()
+    for (name, category) in [(access_test.names[0], cheese), (access_test.names[1], wine)] {
+      _ = new_buyer(name, grocer, [category])
+      exhibitor =
+        new_exhibitor("seller-{name}", Company.of("{name} Foods") else panic("it's short"))
+      _ = post(exhibitor, Headline.of("{name}'s best") else panic("it's short"), category, [grocer])
+    }
+
+    organizer.send(Server.rounds.start(1))
+    scene()
   })
 }
 
@@ -39,16 +49,16 @@ const only_for_admins = """
   /_calls/people/set_disabled
   """
 
-// This is called for each of two users, on one server. If the test can't make an export work, it
-// prints a line to add here, and a release waits for that.
+// This is called for each of two customers, on one server. If the test can't make an export work,
+// it prints a line to add here.
 fn set_up_users(name: Str) -> Customer {
-  (user, signed_out, admin) = (joined(name), joined("old-{name}"), signed_in("admin"))
+  (signed_out, admin) = (joined("old-{name}"), signed_in("admin"))
   expect signed_out.post("/_calls/sign_out", "").status() == 204
   ((clerk, _), (leaver, leaver_id)) =
     (invited("clerk-{name}", :staff), invited("left-{name}", :staff))
   Customer {
-    people: [user],
-    staff: [copy admin, copy clerk],  // They may see every user's data.
+    people: matched_pair(name) + [ditherer(name)],
+    staff: [copy admin, copy clerk],
     staff_only: [
       "/_calls/desk/*",
       "/_calls/labels/add",
@@ -63,4 +73,133 @@ fn set_up_users(name: Str) -> Customer {
     refused: [(signed_out, "/_calls/account/my_name"), (clerk, only_for_admins)],
     leavers: [(leaver, admin.new_call(Server.people.set_disabled(leaver_id, true)))],
   }
+}
+
+fn matched_pair(name: Str) -> List<TestClient> {
+  (buyer, exhibitor) = (signed_in(name), signed_in("seller-{name}"))
+  pitch = copy exhibitor.send(Server.pitches.mine())[0]
+  buyer.send(Server.inbox.set_mark(pitch.id, :interested))
+  _ = buyer.send(
+    Server.inbox.set_note(
+      pitch.id,
+      calls.Edit.of("", Note.of("from {name}") else panic("it's short")),
+    )
+  )
+
+  details = Details { ..pitch.details, kinds: [grocer, hotel] }
+  exhibitor.send(
+    Server.pitches.delete(exhibitor.send(Server.pitches.post(details)), calls.Seen.of(details))
+  )
+  _ = exhibitor.send(Server.pitches.post(details))
+  [buyer, exhibitor]
+}
+
+// Someone who has tried both sides, and is on neither.
+fn ditherer(name: Str) -> TestClient {
+  person = new_exhibitor("new-{name}", Company.of("{name} Imports") else panic("it's short"))
+  person.send(Server.account.leave_side())
+  company = Company.of("{name} Stores") else panic("it's short")
+  person.send(Server.buyers.join(Preferences { company, kind: hotel, categories: [bakery, wine] }))
+  person.send(Server.account.leave_side())
+  person
+}
+
+// The tests below play a scene twice, changing only a secret, and fail if any route then sends an
+// outsider something different.
+test "only staff can tell what a member's email address is" with scenarios {
+  set_time_limit(5m)
+  two_worlds.run(play, worlds => {
+    (admin, (bo, _)) = (signed_in("admin"), invited("bo"))
+    _ = worlds.secretly_either(
+      owner: admin,
+      outsiders: [bo, anonymous()],
+      () => admin.post_call(Server.people.invite("Ann", "ann@example.com", :member)),
+      () => admin.post_call(Server.people.invite("Ann", "amy@example.com", :member)),
+    )
+  })
+}
+
+data Cast {
+  organizer: TestClient,
+  ann: TestClient,
+  bo: TestClient,
+  eve: TestClient,
+  flo: TestClient,
+  gouda: Text,
+}
+
+// Ann and Bo have each been sent Eve's Gouda and Flo's Feta. Bo is interested in the Gouda.
+fn after_a_round() -> Cast {
+  organizer = open_show()
+  (eve, flo) = (new_exhibitor("eve", "Alpine Foods"), new_exhibitor("flo", "Aegean"))
+  (gouda, _) = (post(eve, "Gouda", cheese, [grocer]), post(flo, "Feta", cheese, [grocer]))
+  (ann, bo) = (new_buyer("ann", grocer, [cheese]), new_buyer("bo", grocer, [cheese]))
+  organizer.send(Server.rounds.start(1))
+  bo.send(Server.inbox.set_mark(gouda, :interested))
+  Cast { organizer, ann, bo, eve, flo, gouda }
+}
+
+test "nobody can tell how a buyer ranks the categories" with scenarios {
+  set_time_limit(5m)
+  two_worlds.run(play, worlds => {
+    Cast { organizer, ann, bo, eve, gouda, .. } = after_a_round()
+    ann.send(Server.inbox.set_mark(gouda, :interested))
+    saved = ann.send(Server.buyers.preferences())
+    _ = worlds.secretly_either(
+      owner: ann,
+      outsiders: [organizer, bo, eve, anonymous()],
+      () => ann.post_call(Server.buyers.update(calls.Edit.of(saved, Preferences {
+        ..saved,
+        categories: [cheese, wine],
+      }))),
+      () => ann.post_call(Server.buyers.update(calls.Edit.of(saved, Preferences {
+        ..saved,
+        categories: [bakery],
+      }))),
+    )
+  })
+}
+
+test "nobody can tell how a pitch ranks the kinds of buyer" with scenarios {
+  set_time_limit(5m)
+  two_worlds.run(play, worlds => {
+    Cast { organizer, bo, eve, flo, gouda, .. } = after_a_round()
+    saved = eve.send(Server.pitches.one(gouda)).details
+    _ = worlds.secretly_either(
+      owner: eve,
+      outsiders: [organizer, bo, flo, anonymous()],
+      () => eve.post_call(Server.pitches.update(gouda, calls.Edit.of(saved, Details {
+        ..saved,
+        kinds: [grocer, hotel],
+      }))),
+      () => eve.post_call(Server.pitches.update(gouda, calls.Edit.of(saved, Details {
+        ..saved,
+        kinds: [cast.cafe],
+      }))),
+    )
+  })
+}
+
+test "nobody can tell a pass from no answer" with scenarios {
+  set_time_limit(5m)
+  two_worlds.run(play, worlds => {
+    Cast { organizer, ann, bo, eve, gouda, .. } = after_a_round()
+    _ = worlds.secretly(
+      owner: ann,
+      outsiders: [organizer, bo, eve],
+      () => ann.post_call(Server.inbox.set_mark(gouda, :passed)),
+    )
+  })
+}
+
+test "only its exhibitor can read a buyer's note" with scenarios {
+  set_time_limit(5m)
+  two_worlds.run(play, worlds => {
+    Cast { organizer, ann, bo, flo, gouda, .. } = after_a_round()
+    _ = worlds.secretly(
+      owner: bo,
+      outsiders: [organizer, ann, flo],
+      () => bo.post_call(Server.inbox.set_note(gouda, calls.Edit.of("", "We'll take a ton."))),
+    )
+  })
 }
