@@ -51,7 +51,8 @@ fn with_round(db: State, pairs: [(Text, Text)], day: Int = 1) -> State {
 }
 
 fn broken_rule(before: State, after: State, user_id: Str = "olga", role: Role = :staff) -> Text? {
-  var tx = saved_state.fake_tx(user_id, Moment.epoch(), role.rank())
+  var tx =
+    saved_state.fake_tx(user_id, after.latest_round()?.started else Moment.epoch(), role.rank())
   saved_state.run_rules(before, after, edit tx)
   tx.broken_rule.map(error => "{error.text()}")
 }
@@ -80,6 +81,10 @@ test "a round can't repeat a pitch, come twice in a day, or be started by a memb
     == "no buyer gets a pitch twice, or outside a round"
   expect broken_rule(first, with_round(first, swapped, day: each(0, 1)))
     == "there's at most one round a day, and it's never changed"
+
+  var misdated = with_round(first, swapped, day: 2)
+  _ = misdated.rounds.update(2, round => { round.started -= 24h })
+  expect broken_rule(first, misdated) == "there's at most one round a day, and it's never changed"
   expect broken_rule(small_show(), first, role: :member) == "only an organizer runs the show"
 }
 

@@ -30,6 +30,9 @@ pub data Inbox { buyer_id: Text, pitch_ids: List<Text> }
 pub data Draw { inboxes: List<Inbox>, offers: Int }
 
 pub fn draw_round(db: State, entered: Entrants, lottery: u64) -> Draw {
+  // Whatever anyone has ranked or set, no buyer is flooded.
+  claim every inbox in result.inboxes { inbox.pitch_ids.size <= 10 }
+
   outcome = matching.match_up(market_of(db, entered, lottery))
   inboxes = List.filled_by(entered.buyers.size, buyer => Inbox {
     buyer_id: entered.buyers[buyer].0,

@@ -27,17 +27,15 @@ Start is backend.Change {
     entered = draw.entrants(db, tx.members)
     if what_is_missing(entered) is some(reason) { fail calls.invalid(reason) }
     drawn = draw.draw_round(db, entered, @lottery)
-    deliver(edit db, drawn, @number)
     db.rounds.insert(@number, Round {
       day: db.day_at(tx.now),
       started: tx.now,
       pitches: entered.pitches.size,
       offers: drawn.offers,
-      inbox_sizes: List.filled_by(
-        11,
-        size => drawn.inboxes.count(inbox => inbox.pitch_ids.size == size),
-      ),
+      inbox_sizes: count_inbox_sizes(drawn),
     })
+
+    deliver(edit db, drawn, @number)
   }
 }
 
@@ -59,4 +57,8 @@ fn deliver(edit db: State, drawn: Draw, round: Int) {
       db.deliveries.insert((inbox.buyer_id, pitch_id), Delivery { round })
     }
   }
+}
+
+fn count_inbox_sizes(drawn: Draw) -> List<Int> {
+  List.filled_by(11, size => drawn.inboxes.count(inbox => inbox.pitch_ids.size == size))
 }

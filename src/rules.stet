@@ -56,11 +56,12 @@ pub fn keeps_delivered_wording(before: State, after: State) -> Bool {
   })
 }
 
-pub fn adds_one_round_a_day(before: State, after: State) -> Bool {
+pub fn adds_one_round_a_day(before: State, after: State, moment: Moment) -> Bool {
   after.rounds.all_changes(before.rounds, (number, was, now) => {
     round = now else return false
     was is none
       and number == before.rounds.size() + 1
+      and round.day == before.day_at(moment)
       and (before.latest_round() is not some(latest) or latest.day < round.day)
   })
 }

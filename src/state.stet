@@ -105,10 +105,11 @@ pub State is saved_state.Stored {
     )
     proved require kept_pitches
 
-    tx.guard_rule(
+    kept_quota = tx.keeps_rule(
       "nobody posts more pitches than the show allows",
       rules.keeps_quota(before, after),
     )
+    proved require kept_quota
 
     kept_wording = tx.keeps_rule(
       "a delivered pitch isn't reworded or deleted",
@@ -116,19 +117,23 @@ pub State is saved_state.Stored {
     )
     proved require kept_wording
 
-    tx.guard_rule(
+    kept_rounds = tx.keeps_rule(
       "there's at most one round a day, and it's never changed",
-      rules.adds_one_round_a_day(before, after),
+      rules.adds_one_round_a_day(before, after, tx.now),
     )
-    tx.guard_rule(
+    proved require kept_rounds
+
+    kept_deliveries = tx.keeps_rule(
       "no buyer gets a pitch twice, or outside a round",
       rules.delivers_once(before, after),
     )
+    proved require kept_deliveries
 
-    tx.guard_rule(
+    kept_marks = tx.keeps_rule(
       "only its buyer marks a delivery",
       rules.marks_only_own_inbox(before, after, tx.user_id),
     )
+    proved require kept_marks
 
     if after.rounds.size() > before.rounds.size() {
       verdict = audit.check_round(after, tx.members, after.rounds.size())
