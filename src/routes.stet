@@ -35,8 +35,10 @@ pub fn add(edit router: backend.Router) {
   people.add_routes(edit router)
   pitches.add_routes(edit router)
   reset.add_routes(edit router)
-  rounds.add_routes(edit router)
   show.add_routes(edit router)
+
+  // The round for a show with many thousands of people can outlast a request's usual ten seconds.
+  router.with(http.Options { cpu: 60s, time_limit: 60s }, group => rounds.add_routes(edit group))
   backend.add_sign_out(edit router, database)
   router.background(() => account_mail.send_codes(database))
   router.background(() => account_mail.send_links(database))

@@ -1,0 +1,159 @@
+#!/usr/bin/env python3
+"""Runs a large show's round through the built server, and checks it from what each person is shown.
+
+Everyone ranks most of the labels, and reach far outruns the inboxes, so nearly every pair is
+eligible and nearly every offer is turned away. That's the most work that a round can be.
+"""
+import http.client
+import json
+import os
+import random
+import re
+import subprocess
+import threading
+import time
+from collections import Counter
+from concurrent.futures import ThreadPoolExecutor
+
+BUYERS = int(os.environ.get("BUYERS", 2000))
+EXHIBITORS = int(os.environ.get("EXHIBITORS", 400))
+CATEGORIES, KINDS = range(1, 21), range(21, 31)
+PORT = int(os.environ["PORT"])
+PASSWORD = "a-long-password"
+
+codes = {}
+
+
+def collect_codes(log):
+    """With SMTP=log, the server prints each mail's address, and then its code to join."""
+    for line in log:
+        if mail := re.search(r'mail: not sent, to "(.+?)"', line):
+            address = mail[1]
+        elif code := re.search(r"mail: +(\w+-\w+-\w+)$", line):
+            codes[address] = code[1]
+
+
+class Person:
+    def __init__(self, number):
+        self.email = f"p{number}@example.com"
+        self.address = f"127.0.{1 + number // 250}.{1 + number % 250}"
+        self.cookie = ""
+
+    def call(self, export, **arguments):
+        connection = http.client.HTTPConnection("127.0.0.1", PORT, 60, (self.address, 0))
+        headers = {"content-type": "application/json", "cookie": self.cookie}
+        connection.request("POST", f"/_calls/{export}", json.dumps(arguments), headers)
+        reply = connection.getresponse()
+        body = reply.read()
+        connection.close()
+        assert reply.status == 200, (export, reply.status, body)
+        if cookies := reply.headers.get_all("set-cookie"):
+            self.cookie = "; ".join(cookie.split(";")[0] for cookie in cookies)
+        return json.loads(body)
+
+    def join(self):
+        details = {"name": "Someone", "email": self.email, "password": PASSWORD}
+        self.call("account/join", **details)
+        wait_until(lambda: self.email in codes)
+        self.call("account/join", **details, code=codes[self.email])
+        return self
+
+
+def wait_until(is_done):
+    deadline = time.monotonic() + 60
+    while not is_done():
+        assert time.monotonic() < deadline, "the server took too long"
+        time.sleep(0.01)
+
+
+def is_serving():
+    try:
+        return Person(0).call("show/name")
+    except ConnectionError:
+        return False
+
+
+def add_buyer(number):
+    person, rng = Person(number).join(), random.Random(number)
+    wanted = {
+        "company": "Shop",
+        "kind": rng.choice(KINDS),
+        "inbox_limit": rng.randint(5, 10),
+        "categories": rng.sample(CATEGORIES, 18),
+    }
+    person.call("buyers/join", wanted=wanted)
+    return {**wanted, "person": person}
+
+
+def add_pitches(number):
+    person, rng = Person(number).join(), random.Random(number)
+    person.call("exhibitors/join", booth={"company": "Maker", "number": "A1"})
+    pitches = {}
+    for _ in range(3):
+        details = {
+            "headline": "Try this",
+            "body": "x" * 400,
+            "category": rng.choice(CATEGORIES),
+            "kinds": rng.sample(KINDS, 9),
+            "reach": rng.randint(5, 50),
+        }
+        pitches[person.call("pitches/post", details=details)] = details
+    return pitches
+
+
+def would_take(ranking, matched, capacity):
+    """The labels that someone has room for, or prefers to their worst match."""
+    assert len(matched) <= capacity and set(matched) <= set(ranking)
+    return set(ranking if len(matched) < capacity else ranking[: max(map(ranking.index, matched))])
+
+
+def check_round(buyers, pitches):
+    kinds_reached = {id: [] for id in pitches}
+    for buyer in buyers:
+        buyer["inbox"] = Counter(pitch["id"] for pitch in buyer["person"].call("inbox/mine")["pitches"])
+        for id, copies in buyer["inbox"].items():
+            assert copies == 1
+            kinds_reached[id].append(buyer["kind"])
+
+    open_to = {id: would_take(p["kinds"], kinds_reached[id], p["reach"]) for id, p in pitches.items()}
+    for buyer in buyers:
+        held = [pitches[id]["category"] for id in buyer["inbox"]]
+        wanted = would_take(buyer["categories"], held, buyer["inbox_limit"])
+        for id, pitch in pitches.items():
+            if pitch["category"] in wanted and buyer["kind"] in open_to[id]:
+                assert id in buyer["inbox"], "a pair who would take each other was left apart"
+
+
+def run_show():
+    wait_until(is_serving)
+    organizer = Person(0)
+    organizer.call("account/sign_in", email=organizer.email, password=PASSWORD)
+    organizer.call("labels/start", categories=list(map(str, CATEGORIES)), kinds=list(map(str, KINDS)))
+    with ThreadPoolExecutor(8) as pool:
+        buyers = list(pool.map(add_buyer, range(1, BUYERS + 1)))
+        posted = pool.map(add_pitches, range(BUYERS + 1, BUYERS + EXHIBITORS + 1))
+        pitches = {id: pitch for some in posted for id, pitch in some.items()}
+
+    began = time.monotonic()
+    organizer.call("rounds/start", number=1)
+    seconds = time.monotonic() - began
+    check_round(buyers, pitches)
+    [report] = organizer.call("desk/reports")
+    assert report["delivered"] == sum(len(buyer["inbox"]) for buyer in buyers)
+    print(f"{len(buyers)} buyers and {len(pitches)} pitches: {report['offers']} offers in {seconds:.2f} s")
+
+
+settings = {"SMTP": "log", "DATA": "data", "ADMIN_EMAIL": "p0@example.com", "ADMIN_PASSWORD": PASSWORD}
+server = subprocess.Popen(
+    [os.environ["PROGRAM"]],
+    env={**os.environ, **settings},
+    stdout=subprocess.PIPE,
+    stderr=subprocess.STDOUT,
+    text=True,
+)
+threading.Thread(target=collect_codes, args=[server.stdout], daemon=True).start()
+try:
+    run_show()
+finally:
+    server.terminate()
+    server.wait()
