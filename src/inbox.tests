@@ -24,7 +24,7 @@ test "each round arrives on an open screen, best first, under its own day"
     tab = ann.open_tab("/")
     expect tab.has_text(css(".empty"), "You're all set.")
     organizer.send(Server.rounds.start(1))
-    expect becomes_true(10s, () => tab.texts(css(".pitch h3")) == ["Riesling", "Gouda"])
+    expect becomes_true(21s, () => tab.texts(css(".pitch h3")) == ["Riesling", "Gouda"])
     expect tab.texts(css(".pitch :is(.badge, .place, b, .booth)")) == [
       "Wine", "Your #1", "Mosel Cellars", "Booth B2", "Cheese", "Your #2", "Alpine Foods",
       "Booth B12",

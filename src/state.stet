@@ -21,7 +21,7 @@ pub type State {
   pub labels: store.Table<Int, Label> = store.Table(),
   pub last_label_id: Int = 0,
 
-  // By user id. Show these to others, and not email addresses.
+  // These three are by user id.
   pub names: store.Table<Text, UserName> = store.Table(),
   pub buyers: store.Table<Text, Buyer, store.InMemory, BuyerIndexes> = store.Table(),
   pub exhibitors: store.Table<Text, Exhibitor> = store.Table(),
@@ -48,7 +48,8 @@ pub const store_options: saved_state.Options = saved_state.Options {
   members: members.Options {
     token_transport: :cookie,
     names: :confirmed_emails,
-    top_role: Role.admin.rank(),  // so that an admin who leaves can be removed by another
+    max_hourly_sign_ups_per_ip: 3_000,  // Everyone on a hall's Wi-Fi may have the same address.
+    top_role: Role.admin.rank(),        // so that an admin who leaves can be removed by another
   },
 }
 

@@ -29,8 +29,22 @@ pub view Doorway(children: view()) in Layout { <main class="flow narrow">childre
 pub view Shell(children: view()) in Layout {
   live me = await Server.account.me()
 
-  // Rounds, marks and leads then show up without a reload.
-  task live { await Server.follow_changes() }
+  task follow_changes {
+    run while @me.side != :buyer
+
+    await Server.follow_changes()
+  }
+
+  // Following runs a screen's queries after everyone's every save. Buyers are many, and what they
+  // see seldom changes, so they only look now and then.
+  task look_for_a_round {
+    run while @me.side == :buyer
+
+    loop {
+      await sleep(20s)
+      Server.refresh()
+    }
+  }
 
   <div class="shell">
     <header>
