@@ -1,5 +1,4 @@
 // These save rounds that break each rule on purpose, which the real matching never does.
-import time
 import server/saved_state
 import ./draw
 import ./roles { Role }
@@ -38,13 +37,7 @@ fn with_round(db: State, pairs: [(Text, Text)], day: Int = 1) -> State {
   var after = copy db
   round = db.rounds.size() + 1
   started = Moment.epoch() + 24h * day
-  after.rounds.put(round, Round {
-    day: time.date(started),
-    started,
-    pitches: 0,
-    offers: 0,
-    inbox_sizes: [],
-  })
+  after.rounds.put(round, Round { started, pitches: 0, offers: 0, inbox_sizes: [] })
 
   for pair in pairs { after.deliveries.put(pair, Delivery { round }) }
   after
@@ -81,11 +74,11 @@ test "a round can't repeat a pitch, come twice in a day, or be started by a memb
     == "no buyer gets a pitch twice, or outside a round"
   expect broken_rule(first, with_round(first, swapped, day: each(0, 1)))
     == "there's at most one round a day, and it's never changed"
-
-  var misdated = with_round(first, swapped, day: 2)
-  _ = misdated.rounds.update(2, round => { round.started -= 24h })
-  expect broken_rule(first, misdated) == "there's at most one round a day, and it's never changed"
   expect broken_rule(small_show(), first, role: :member) == "only an organizer runs the show"
+
+  var tx = saved_state.fake_tx("olga", Moment.epoch() + 48h, Role.staff.rank())
+  saved_state.run_rules(small_show(), first, edit tx)
+  expect tx.broken_rule is not none  // The round says that it started yesterday.
 }
 
 test "what a round delivered stays as it was" {

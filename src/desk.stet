@@ -51,10 +51,10 @@ export query reports(_: Staff, db: State) -> List<Report> {
 }
 
 fn report(db: State, number: Int, round: Round) -> Report {
-  Round { day, started, pitches, offers, inbox_sizes } = round
+  Round { started, pitches, offers, inbox_sizes } = round
   Report {
     number,
-    day,
+    day: db.day_at(started),
     started,
     buyers: inbox_sizes.sum(),
     pitches,

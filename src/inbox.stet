@@ -33,7 +33,8 @@ export query mine(user: User, db: State) -> Inbox {
   pitches =
     access.own_deliveries(db, user).map(((id, delivery)) => received(db, ranking, id, delivery))
   Inbox {
-    days: db.rounds.all().map(row => Day { round: row.key(), date: row.value().day }),
+    days: db.rounds.all()
+      .map(row => Day { round: row.key(), date: db.day_at(row.value().started) }),
     pitches: pitches.sorted_by(pitch => pitch.place else Int.max_value()),
     limit: access.buyer(db, user).inbox_limit,
   }

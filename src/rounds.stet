@@ -28,7 +28,6 @@ Start is backend.Change {
     if what_is_missing(entered) is some(reason) { fail calls.invalid(reason) }
     drawn = draw.draw_round(db, entered, @lottery)
     db.rounds.insert(@number, Round {
-      day: db.day_at(tx.now),
       started: tx.now,
       pitches: entered.pitches.size,
       offers: drawn.offers,
@@ -39,9 +38,9 @@ Start is backend.Change {
   }
 }
 
-// The latest round's day may still be to come, if the show has since moved to a zone further west.
+// A round's day isn't saved, so that it comes right if a wrong time zone is corrected.
 pub fn has_run_today(db: State, now: Moment) -> Bool {
-  db.latest_round() is some(latest) and latest.day >= db.day_at(now)
+  db.latest_round() is some(latest) and db.day_at(latest.started) >= db.day_at(now)
 }
 
 // A round that can deliver nothing would use up the day. This doesn't go on to ask whether anyone

@@ -110,6 +110,27 @@ test "there's one round a day, by the show's own clock, even after a restart" wi
   })
 }
 
+test "correcting the time zone after a round neither adds one to that day nor costs the next"
+    with scenarios {
+  play(() => {
+    organizer = open_show()
+    _ = post(new_exhibitor("eve", "Alpine Foods"), "Gouda", cheese, [grocer])
+    _ = new_buyer("ann", grocer, [cheese])
+
+    // The round is on Tuesday in Tokyo and on Monday in Los Angeles, but not in UTC.
+    (zone, until_round, until_midnight) =
+      each(("Asia/Tokyo", 14h, 16h), ("America/Los_Angeles", 17h, 6h))
+    wait(until_round)
+    organizer.send(Server.rounds.start(1))
+    settings = organizer.send(Server.show.settings())
+    _ = organizer.send(Server.show.update(calls.Edit.of(settings, Settings { ..settings, zone })))
+    wait(until_midnight - 10m)
+    expect organizer.send(Server.rounds.start(2)) fails e and e.message.starts_with("Today's round")
+    wait(10m)
+    organizer.send(Server.rounds.start(2))
+  })
+}
+
 test "two organizers who press at once start one round" with scenarios {
   play(() => {
     organizers = [open_show(), invited("olga", :staff).0]

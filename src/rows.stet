@@ -1,5 +1,4 @@
 // The types of the saved rows. A form shows the message that follows each `where`.
-import time
 import server/store
 
 pub type UserName = Text
@@ -80,13 +79,7 @@ pub PitchIndexes is store.Indexes<Text, Pitch> {
 
 // `inbox_sizes` counts the buyers who got no pitches, one, two and so on. `offers` is how many
 // times a pitch was offered to a buyer on the way, whether or not they kept it.
-pub data Round {
-  day: time.Date,
-  started: Moment,
-  pitches: Int,
-  offers: Int,
-  inbox_sizes: List<Int>,
-}
+pub data Round { started: Moment, pitches: Int, offers: Int, inbox_sizes: List<Int> }
 
 pub type Mark = unmarked | interested | passed
 pub type Note = Text where it.char_count() <= 200, "Keep the note to 200 characters."

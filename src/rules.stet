@@ -61,8 +61,9 @@ pub fn adds_one_round_a_day(before: State, after: State, moment: Moment) -> Bool
     round = now else return false
     was is none
       and number == before.rounds.size() + 1
-      and round.day == before.day_at(moment)
-      and (before.latest_round() is not some(latest) or latest.day < round.day)
+      and round.started == moment
+      and (before.latest_round() is not some(latest)
+        or before.day_at(latest.started) < before.day_at(moment))
   })
 }
 
