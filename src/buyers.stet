@@ -19,14 +19,15 @@ export query preferences(user: User, db: State) -> Preferences { saved_preferenc
 
 export mutation join(user: User, edit db: State, edit tx: Tx, wanted: Preferences) {
   access.check_has_no_side(db, user)
+  Preferences { company, kind, inbox_limit, categories } = wanted
   email = tx.members.get(user.id)?.name else panic("a user has an account")
-  save(edit db, user, email, wanted)
+  first_round = db.rounds.size() + 1
+  save(edit db, user, Buyer { company, email, kind, inbox_limit, first_round }, categories)
 }
 
 export mutation update(user: User, edit db: State, change: Edit<Preferences>) -> Preferences {
-  email = access.buyer(db, user).email
-  wanted = change.over(saved_preferences(db, user))
-  save(edit db, user, email, wanted)
+  Preferences { company, kind, inbox_limit, categories } = change.over(saved_preferences(db, user))
+  save(edit db, user, Buyer { ..access.buyer(db, user), company, kind, inbox_limit }, categories)
   saved_preferences(db, user)
 }
 
@@ -39,9 +40,8 @@ fn saved_preferences(db: State, user: User) -> Preferences {
   Preferences { company, kind, inbox_limit, categories: own_categories(db, user) }
 }
 
-fn save(edit db: State, user: User, email: Str, wanted: Preferences) {
-  Preferences { company, kind, inbox_limit, categories } = wanted
-  if not db.has_label(:kind, kind) {
+fn save(edit db: State, user: User, buyer: Buyer, categories: [Int]) {
+  if not db.has_label(:kind, buyer.kind) {
     fail calls.invalid("Choose what kind of buyer you are.", field: "kind")
   }
 
@@ -50,6 +50,6 @@ fn save(edit db: State, user: User, email: Str, wanted: Preferences) {
     fail calls.invalid("Add at least one category to your ranking.", field: "categories")
   }
 
-  db.buyers.put(user.id, Buyer { company, email, kind, inbox_limit })
+  db.buyers.put(user.id, buyer)
   db.buyer_rankings.put(user.id, Private(user.id, ranking))
 }

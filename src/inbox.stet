@@ -25,18 +25,20 @@ pub data Received {
 
 pub data Day { key round: Int, date: time.Date }
 
-// `days` has every round so far. `pitches` has those from all of them, with the best first.
+// `days` has every round since they joined. `pitches` has those from all of them, with the best
+// first.
 pub data Inbox { days: List<Day>, pitches: List<Received>, limit: Int }
 
 export query mine(user: User, db: State) -> Inbox {
-  ranking = buyers.own_categories(db, user)
+  (buyer, ranking) = (access.buyer(db, user), buyers.own_categories(db, user))
   pitches =
     access.own_deliveries(db, user).map(((id, delivery)) => received(db, ranking, id, delivery))
   Inbox {
     days: db.rounds.all()
+      .from(buyer.first_round)
       .map(row => Day { round: row.key(), date: db.day_at(row.value().started) }),
     pitches: pitches.sorted_by(pitch => pitch.place else Int.max_value()),
-    limit: access.buyer(db, user).inbox_limit,
+    limit: buyer.inbox_limit,
   }
 }
 

@@ -22,7 +22,7 @@ test "each round arrives on an open screen, best first, under its own day"
   play(() => {
     Cast { organizer, ann, .. } = before_first_round()
     tab = ann.open_tab("/")
-    expect tab.has_text(css(".empty"), "You're all set.")
+    expect tab.has_text(css(".empty"), "Your first pitches will arrive")
     organizer.send(Server.rounds.start(1))
     expect becomes_true(21s, () => tab.texts(css(".pitch h3")) == ["Riesling", "Gouda"])
     expect tab.texts(css(".pitch :is(.badge, .place, b, .booth)")) == [
@@ -114,5 +114,23 @@ test "the shortlist has every day's interesting pitches, in booth order" with sc
     tab.click("Pass on Rye")
     tab.click("Shortlist")
     expect tab.texts(css(".two-lines span")) == ["Riesling", "Gouda"]
+  })
+}
+
+test "a latecomer waits for the next round, and is told if they're on a break"
+    with scenarios, test_tabs {
+  play(() => {
+    Cast { organizer, .. } = before_first_round()
+    next_round(organizer, 1)
+    bo = new_buyer("bo", grocer, [wine], limit: 0)
+    tab = bo.open_tab("/inbox")
+    expect tab.has_text(css(".empty"), "Your first pitches will arrive")
+    expect tab.has_text(css(".alert"), "Your inbox limit is 0, so rounds skip you.")
+
+    tab.close()
+    next_round(organizer, 2)
+    later = bo.open_tab("/inbox")
+    expect later.texts(css("[role=tab]")) == ["Wed, Mar 3"]
+    expect later.has_text(css(".empty"), "This round had nothing for you.")
   })
 }

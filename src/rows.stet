@@ -37,7 +37,14 @@ pub type Company = Text
 // How many pitches a buyer may get in one round. With 0, they're taking a break.
 pub type InboxLimit = Int where 0 <= it <= 10, "Choose a number from 0 to 10."
 
-pub data Buyer { company: Company, email: Text, kind: Int, inbox_limit: InboxLimit }
+// `first_round` is the first that came after they joined.
+pub data Buyer {
+  company: Company,
+  email: Text,
+  kind: Int,
+  inbox_limit: InboxLimit,
+  first_round: Int = 1,
+}
 
 pub data BuyerIndexes { kind: store.Index<Int> }
 

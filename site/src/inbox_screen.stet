@@ -3,7 +3,7 @@ import editing { Draft }
 import icons { Icon }
 import locale
 import widgets/tabs
-import ../../src/inbox { Day, Inbox, Received }
+import ../../src/inbox { Day, Received }
 import ../../src/rows { Mark }
 import ./layout { Shell }
 import ./pitch_card { CategoryBadge, PitchCard }
@@ -20,21 +20,28 @@ view InboxScreen(edit round: Int? = none) at "/inbox" in Shell {
       <p>"Say you're interested, and that exhibitor sees your name, company, kind and email."</p>
     </hgroup>
   </header>
+  if @mine.limit == 0 {
+    <p class="alert warning">
+      <span>
+        "Your inbox limit is 0, so rounds skip you. " <a href="/preferences">"Change that"</a>
+      </span>
+    </p>
+  }
   if @shown is some(shown) {
     <tabs.Tabs
       id="days"
       aria-label="Days"
       items={@mine.days}
       selected={shown}
-      on.select={@round = if value.round == @mine.days.size { none } else { value.round }}
+      on.select={@round = if @mine.days.last() == value { none } else { value.round }}
     >
       view label(day) { <DayLabel day={day} pitches={@mine.pitches}/> }
     </tabs.Tabs>
-    <tabs.Panel id="days" class="stack"><DayInbox day={shown} mine={@mine}/></tabs.Panel>
+    <tabs.Panel id="days" class="stack">
+      <DayInbox day={shown} received={@mine.pitches}/>
+    </tabs.Panel>
   } else {
-    <p class="empty">
-      "You're all set. Your pitches will arrive when the organizer starts a round."
-    </p>
+    <p class="empty">"Your first pitches will arrive when the organizer starts the next round."</p>
   }
 }
 
@@ -45,16 +52,9 @@ view DayLabel(day: Day, pitches: List<Received>) {
   if @unmarked > 0 { <span class="badge primary">"{@unmarked} new"</span> }
 }
 
-view DayInbox(day: Day, mine: Inbox) {
-  live pitches = mine.pitches.filter(pitch => pitch.round == day.round)
+view DayInbox(day: Day, received: List<Received>) {
+  live pitches = received.filter(pitch => pitch.round == day.round)
 
-  if mine.limit == 0 {
-    <p class="alert warning">
-      <span>
-        "Your inbox limit is 0, so rounds skip you. " <a href="/preferences">"Change that"</a>
-      </span>
-    </p>
-  }
   if @pitches.is_empty() {
     <div class="empty">
       <p>
