@@ -144,8 +144,8 @@ view WordingFields(lists: Lists, edit draft: Draft<Details>) {
 view Preview(lists: Lists, booth: Booth, draft: Draft<Details>) {
   <p class="eyebrow">"What buyers see"</p>
   <PitchCard
-    headline={draft.headline.value() else "Your headline"}
-    body={draft.body.value() else "Why should a buyer walk over to your booth?"}
+    headline={or_else(draft.headline.text(), "Your headline")}
+    body={or_else(draft.body.text(), "Why should a buyer walk over to your booth?")}
     company={booth.company}
     booth={booth.number}
   >
@@ -158,3 +158,5 @@ view Preview(lists: Lists, booth: Booth, draft: Draft<Details>) {
     }
   </PitchCard>
 }
+
+fn or_else(typed: Str, placeholder: Str) -> Text { if typed.is_blank() { placeholder } else { typed } }
