@@ -1,6 +1,7 @@
 import test_tabs { css }
 import server/scenarios
 import ./account { joined, signed_in }
+import ./cast { cheese, wine }
 import ./main { play }
 
 test "an organizer starts from ready-made lists, and changes them" with scenarios, test_tabs {
@@ -51,5 +52,21 @@ test "a label isn't removed by a member, or if it has been renamed since" with s
     expect joined("ann").send(removing) fails e and e.kind is :forbidden
     _ = organizer.send(Server.labels.rename(1, Edit.of("Hotel", "Airline")))
     expect organizer.send(removing) fails e and e.message.contains("changed since you saw it")
+  })
+}
+
+test "each label says how many pitches or buyers it has" with scenarios, test_tabs {
+  play(() => {
+    organizer = cast.open_show()
+    eve = cast.new_exhibitor("eve", "Alpine Foods")
+    for category in [cheese, cheese, wine] { _ = cast.post(eve, "Try it", category, [cast.hotel]) }
+    ann = cast.new_buyer("ann", cast.grocer, [wine, cast.bakery, cheese])
+
+    tab = organizer.open_tab("/show")
+    expect tab.texts(css(".category-list li small")) == ["0 pitches", "2 pitches", "1 pitch"]
+    expect tab.texts(css(".kind-list li small")) == ["0 buyers", "1 buyer", "0 buyers"]
+    expect tab.is_disabled("Remove Wine") and not tab.is_disabled("Remove Bakery")
+    expect ann.open_tab("/preferences").texts(css(".ranked small"))
+      == ["1 pitch", "0 pitches", "2 pitches"]
   })
 }
