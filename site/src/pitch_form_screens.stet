@@ -159,4 +159,6 @@ view Preview(lists: Lists, booth: Booth, draft: Draft<Details>) {
   </PitchCard>
 }
 
-fn or_else(typed: Str, placeholder: Str) -> Text { if typed.is_blank() { placeholder } else { typed } }
+fn or_else(typed: Str, placeholder: Str) -> Text {
+  if typed.is_blank() { placeholder } else { typed }
+}

@@ -14,6 +14,7 @@ pub fn match_up(market: Market) -> Matching {
   claim promises.is_wanted_and_new(market, result.inboxes)
   claim promises.is_stable(market, result.inboxes)
   claim terminates
+  claim never panics except [too_many_offers]
 
   var floor = Floor.new(market), offers = 0
   loop {
@@ -22,12 +23,14 @@ pub fn match_up(market: Market) -> Matching {
 
     made = floor.make_offers(market)
     if made == 0 { break }
-    offers += made
+    offers = offers.checked_add(made) else too_many_offers()
   }
 
   proof ends_stable(floor, market)
   Matching { inboxes: floor.inboxes, offers }
 }
+
+fn too_many_offers() -> never { panic("a round made over 2^63 offers") }
 
 // A round that's under way.
 type Floor {
