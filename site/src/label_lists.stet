@@ -53,13 +53,19 @@ view LabelRow(facet: Facet, choice: Choice) {
     } else {
       <div><span class="name">{choice.name}</span></div>
       <small class="muted">{describe_count(facet, choice.count)}</small>
-      <button class="ghost icon" aria-label="Rename {choice.name}" on.click={@is_renaming = true}>
+      <button
+        class="ghost icon"
+        aria-label="Rename {choice.name}"
+        data-tip="Rename"
+        on.click={@is_renaming = true}
+      >
         <Icon name={icons.pencil}/>
       </button>
       <button
         class="ghost icon"
         disabled={choice.count > 0}
         aria-label="Remove {choice.name}"
+        data-tip="Remove"
         on.click={
           detail = "It will drop out of any ranking that has it."
           if await dialog.confirm(

@@ -45,6 +45,7 @@ pub view RankingEditor(
               type="button"
               class="ghost icon"
               aria-label="Drop {choice.name}"
+              data-tip="Take off your ranking"
               on.click={@ranking.set(@ids.filter(id => id != choice.id))}
             >
               <Icon name={icons.x}/>
