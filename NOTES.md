@@ -6,6 +6,7 @@ The brief is silent on these, so each has the answer that the app gives today.
 - **Is a pitch's reach for a round, or for the whole show?** For a round, like an inbox's limit. A pitch can reach that many new buyers each day.
 - **Who sets the two limits?** Each buyer sets their own, from 0 to 10. Each exhibitor sets a pitch's reach, under a cap that the organizer sets.
 - **May the organizer run two rounds in a day?** No, since a buyer could then get twenty pitches.
+- **Who vouches for a buyer or an exhibitor?** Nobody, beyond a confirmed email address. An organizer can disable an account, or make the show invitation-only.
 - **May the organizer see rankings?** No. "Nobody" includes them.
 - **How much may a result give away?** A buyer who marks a pitch shows its exhibitor that they shop for its category, and a buyer who gets a pitch can tell that it ranks their kind. Counts of deliveries can hint at more in a very small show. We take the rule to mean that no ranking is shown, and that nothing depends on someone else's until a round has used it.
 
@@ -22,7 +23,20 @@ The brief is silent on these, so each has the answer that the app gives today.
 7. Nobody sees another person's rankings, and only their owner changes them.
 8. A **buyer** gives their company, kind and inbox limit, and ranks categories. They see their own inbox, and only they can mark what's in it.
 9. An **exhibitor** posts, edits and pauses their own pitches. They see how many buyers each one reached, but only learn who a buyer is once that buyer marks it as interesting. They can't tell a pass from no answer.
-10. An **organizer** sets up the show, starts rounds, sees the pitches and the totals, and manages accounts. They can't read an inbox or a lead.
+10. An **organizer** sets up the show, starts rounds, sees the pitches and the totals, and manages accounts. They can't read anyone else's inbox or leads.
 11. Nobody is both a buyer and an exhibitor.
 12. A pitch that a buyer has received is never reworded or deleted, so a mark always means what it meant.
 13. A **visitor** sees only the show's name.
+
+## Other rules that a user would notice
+- Pitches make the offers. Where the rankings tie, as between two pitches in one category, a fresh lottery decides.
+- Whatever is left out of a ranking isn't wanted at all. A ranking needs at least one entry when it's saved.
+- A day ends at midnight in the show's time zone, which starts as UTC. If the zone is changed, earlier rounds' dates follow it.
+- A round can't start until one buyer is taking pitches and one pitch is live. It uses up the day even if it delivers nothing.
+- Each exhibitor may post 3 pitches in all, and a reach may be up to 50, unless the organizer changes those. A lower cap on reach applies to the pitches that are already posted, but a lower quota doesn't.
+- A delivered pitch can still be paused, and given a new ranking or reach.
+- A buyer can change a mark at any time. The lead and its note go when they do, though the exhibitor may have seen or downloaded them.
+- An inbox is in the order of the buyer's current ranking. An open one shows a new round within 20 seconds.
+- Disabling an account keeps it out of later rounds. What it has already sent or marked stays.
+- A list has up to 40 categories or kinds, with no two names alike. One that a pitch or a buyer has can only be renamed. Removing any other drops it from every ranking.
+- Someone can change sides as long as they have no pitch and haven't received one.

@@ -1,26 +1,43 @@
 # Ten Pitches a Day
 
-A web page and its server, written in Stet. It starts as an example in which users share a list. Its tests and `stet run --watch` need Node 22.15 or later.
+A trade show inbox. Exhibitors post pitches and rank the kinds of buyer that they want, and buyers rank the categories that they're shopping for. Once a day the organizer starts a round of deferred acceptance, which gives each buyer at most ten pitches. What a buyer marks as interesting goes on their shortlist, and becomes a lead for its exhibitor. NOTES.md has the rules.
 
-    stet run --watch    # serves it at http://127.0.0.1:8081, and shows each change that you save
-    stet test           # checks the code and runs its tests
-    stet accept         # records the stored types, before the first release and after they change
-    stet release        # writes a release of the server, with the page in it, to out/
+    ADMIN_EMAIL=you@example.com ADMIN_PASSWORD=a-long-password stet run --watch
 
-- src/ is the server. Its routes are in src/routes.stet, and its stored data is in src/state.stet. src/access.stet says who may do what.
-- site/ is the page, which starts in site/src/app.stet.
-- The .tests files are the tests. `stet test --scripts` also starts the built server, and opens its page in Chromium.
-- Anyone can join, with a code that's mailed to their address, unless share/joining.stet says otherwise. Invitations and forgotten passwords go by mail too, so nobody learns another's password. `stet run` prints the mail.
-- Admins give roles, and can demote or disable each other. Staff can invite members and disable them.
-- package.stet limits what the server and the page can access.
-- AGENTS.md has instructions for coding agents, and names the guides to read.
+Open http://127.0.0.1:8081 and sign in with those, as the organizer. Under Setup, name the show, choose its time zone and pick its lists. Buyers and exhibitors then create their own accounts, with a code that `stet run` prints in place of mailing it. This needs Node 22.15 or later.
+
+## What's proved, and what's tested
+`stet prove` checks the first list, and `stet test --scripts` runs the tests.
+
+**Proved**
+- Whatever buyers, pitches and rankings it's given, the matching ends with an answer that keeps every inbox limit and every reach, repeats no pitch, and only pairs those who ranked each other. It leaves no eligible pair apart when each has room or prefers the other to a match. Only a count of over 2^63 offers could make it panic. src/matching/promises.stet has the exact words.
+- No round draws more than ten pitches for a buyer.
+- No mutation saves the same pitch twice for a buyer, removes a delivery, changes an earlier round, or adds a second round on the same date. Working out the date in the show's time zone is only tested.
+- Only an organizer changes the settings or the lists, or adds a round. Only its owner changes a profile, a ranking, a pitch or a mark. Nobody is on both sides or posts more pitches than the show allows, and a delivered pitch isn't reworded or deleted.
+- Three functions can look inside a saved ranking. One gives it only to its owner, and the other two can only be called to draw a round and to check it. That no reply gives a ranking away in some other way is only tested.
+
+**Checked on every round.** The code that turns saved rows into the matching's input, and saves its answer, isn't proved. So src/audit.stet tests the limits, eligibility and stability again from the saved rows, and a round that fails isn't saved.
+
+**Only tested**
+- That nobody else's replies change with a ranking (until a round uses it), a pass or a private note, and that no route shows one user's inbox or leads to another.
+- That ties are broken fairly.
+- Everything on the page, including its figures, and what happens after a lost reply, a restart or two presses at once.
+- A round of 2,000 buyers and 1,200 pitches, in test/big_show.py. By hand, 5,000 buyers and 3,000 pitches who nearly all wanted each other took 5 seconds and 190 MB. Other saves wait while a round runs.
+
+## The code
+- src/matching/ is the algorithm and its proof. src/draw.stet feeds it, and src/rounds.stet saves a round.
+- src/rows.stet and src/state.stet have the saved data, src/rules.stet the rules for every change, and src/access.stet who may see what. Run `stet accept` after changing a saved type.
+- site/src/ is the page, with a file for each screen. The .tests files are in src/, and cast.tests has their helpers.
+
+The page uses Stet's look, data table, sortable list, tabs, dialogs, menus, combobox, toasts and tooltips. It leaves out MultiSelect, since a ranking needs an order and its few choices are better all in view, and shortcuts, since ten cards with two buttons each don't need them. Stet has no part for charts, so the one here is a styled list.
 
 ## Putting it online
 Stet's pages are experimental, and `stet doc KNOWN.pages` lists their known bugs.
 
 For a hosting service, run `stet release --verify --target x86_64-linux-gnu` and then `stet deploy docker`, which adds a Dockerfile and out/backup. Ship everything in out/, and give it these settings. `stet doc DEPLOY BACKUPS` has the rest.
-- HOST=0.0.0.0 serves other machines, and PORT is 8080 by default. HOSTS lists the names that people call it by, separated by commas, such as notes.example.com or a router's nas.lan or nas.fritz.box. The server refuses any other, apart from an address or a local name such as localhost.
+- HOST=0.0.0.0 serves other machines, and PORT is 8080 by default. HOSTS lists the names that people call it by, separated by commas, such as show.example.com or a router's nas.lan or nas.fritz.box. The server refuses any other, apart from an address or a local name such as localhost.
 - STET_BEHIND_PROXY=https says that a proxy in front of it handles TLS. With no proxy, as on a local network, set it to `none`. Passwords and cookies then travel unencrypted.
 - DATA is the folder that it saves in, which has to be on a disk that lasts. After the first start, set DATA_THERE=1, so that it won't start empty if that disk is missing. Back it up with `out/backup --from FOLDER --to NEW_FOLDER`, and never with cp.
 - ADMIN_EMAIL and ADMIN_PASSWORD add an admin. Use an address that's yours, since its mail can reset the password. If no admin can sign in, a new address adds another.
 - SMTP is the mail relay's HOST:PORT, and SMTP_LOGIN is user:password@HOST if it needs a login. MAIL_FROM is the sender's address, and SITE_URL is where a mail's links lead.
+- Anyone can join, unless share/joining.stet says otherwise. Staff and admins are organizers. Staff invite and disable members, and admins also give roles, and can demote or disable each other.
