@@ -11,6 +11,7 @@ import ./main { play }
 import ./people { invited }
 import ./pitches { Details }
 import ./rows { Company, Headline, Note }
+import ./show { Settings }
 import ./rounds
 
 // This fails if a user can see or change what's another's, or use what's only for organizers. It
@@ -23,6 +24,10 @@ test "each route keeps users apart" with scenarios {
     :shared("/_calls/labels/all"),
     :shared("/_calls/show/name"),
     :shared("/_calls/show/settings"),
+
+    // A category's id is everyone's to use.
+    :shared_input("/_calls/buyers/join", "categories"),
+    :shared_input("/_calls/pitches/post", "category"),
   ])
 }
 
@@ -31,6 +36,12 @@ test "each route keeps users apart" with scenarios {
 fn play_after_a_round(scene: fn()) {
   play(() => {
     organizer = open_show()
+    settings = organizer.send(Server.show.settings())
+    _ = organizer.send(Server.show.update(calls.Edit.of(settings, Settings {
+      ..settings,
+      max_pitches: 10,
+    })))
+
     for (name, category) in [(access_test.names[0], cheese), (access_test.names[1], wine)] {
       _ = new_buyer(name, grocer, [category])
       exhibitor =
