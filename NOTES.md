@@ -6,6 +6,7 @@ The brief is silent on these, so each has the answer that the app gives today.
 - **Is a pitch's reach for a round, or for the whole show?** For a round, like an inbox's limit. A pitch can reach that many new buyers each day.
 - **Who sets the two limits?** Each buyer sets their own, from 0 to 10. Each exhibitor sets a pitch's reach, under a cap that the organizer sets.
 - **May the organizer run two rounds in a day?** No, since a buyer could then get twenty pitches.
+- **May the time zone change once rounds have run?** Yes, so that a wrong one can be corrected, and earlier rounds' dates follow it. But a zone is refused if two of them would then share a date, so a show that ran rounds either side of one zone's midnight can't move to most others.
 - **Who vouches for a buyer or an exhibitor?** Nobody, beyond a confirmed email address. An organizer can disable an account, or make the show invitation-only.
 - **May the organizer see rankings?** No. "Nobody" includes them.
 - **How much may a result give away?** A buyer who marks a pitch shows its exhibitor that they shop for its category, and a buyer who gets a pitch can tell that it ranks their kind. Counts of deliveries can hint at more in a very small show. We take the rule to mean that no ranking is shown, and that nothing depends on someone else's until a round has used it.
@@ -17,7 +18,7 @@ The brief is silent on these, so each has the answer that the app gives today.
 3. No buyer gets the same pitch twice.
 4. A buyer only gets a pitch that's *eligible*: they ranked its category, it ranks their kind, they haven't had it before, it isn't paused, and neither account is disabled.
 5. An eligible buyer and pitch are never left apart when each has room, or prefers the other to one of its matches in that round.
-6. Only an organizer starts a round, and at most one a day. A round is never changed afterward.
+6. Only an organizer starts a round, and at most one a day: no two rounds have the same date, even after a change of time zone. A round is never changed afterward.
 
 ### Who may see and do what
 7. Nobody sees another person's rankings, and only their owner changes them.
@@ -31,7 +32,7 @@ The brief is silent on these, so each has the answer that the app gives today.
 ## Other rules that a user would notice
 - Pitches make the offers. Where the rankings tie, as between two pitches in one category, a fresh lottery decides.
 - Whatever is left out of a ranking isn't wanted at all. A ranking needs at least one entry when it's saved.
-- A day ends at midnight in the show's time zone, which starts as UTC. If the zone is changed, earlier rounds' dates follow it.
+- A day ends at midnight in the show's time zone, which starts as UTC.
 - A round can't start until one buyer is taking pitches and one pitch is live. It uses up the day even if it delivers nothing.
 - Each exhibitor may post 3 pitches in all, and a reach may be up to 50, unless the organizer changes those. A lower cap on reach applies to the pitches that are already posted, but a lower quota doesn't.
 - A delivered pitch can still be paused, and given a new ranking or reach.

@@ -44,8 +44,11 @@ fn with_round(db: State, pairs: [(Text, Text)], day: Int = 1) -> State {
 }
 
 fn broken_rule(before: State, after: State, user_id: Str = "olga", role: Role = :staff) -> Text? {
-  var tx =
-    saved_state.fake_tx(user_id, after.latest_round()?.started else Moment.epoch(), role.rank())
+  var tx = saved_state.fake_tx(
+    user_id,
+    after.rounds.get(after.rounds.size())?.started else Moment.epoch(),
+    role.rank(),
+  )
   saved_state.run_rules(before, after, edit tx)
   tx.broken_rule.map(error => "{error.text()}")
 }
@@ -79,6 +82,20 @@ test "a round can't repeat a pitch, come twice in a day, or be started by a memb
   var tx = saved_state.fake_tx("olga", Moment.epoch() + 48h, Role.staff.rank())
   saved_state.run_rules(small_show(), first, edit tx)
   expect tx.broken_rule is not none  // The round says that it started yesterday.
+}
+
+test "a new zone doesn't put two rounds on one day" {
+  // These are half an hour either side of midnight in UTC.
+  var before = State {}
+  for number, started in [Moment.epoch() + 23h + 30m, Moment.epoch() + 24h + 30m] {
+    before.rounds.put(number + 1, Round { started, pitches: 0, offers: 0, inbox_sizes: [] })
+  }
+
+  var after = copy before
+  after.show.zone = "Africa/Abidjan"
+  expect broken_rule(before, after) is none
+  after.show.zone = "Asia/Tokyo"
+  expect broken_rule(before, after) == "a new zone doesn't put two rounds on one day"
 }
 
 test "what a round delivered stays as it was" {

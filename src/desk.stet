@@ -41,7 +41,7 @@ export query next_round(_: Staff, now: Now) -> NextRound {
     slots: entered.buyers.sum(((_, buyer)) => buyer.inbox_limit),
     pitches: entered.pitches.size,
     reach: entered.pitches.sum(((_, pitch)) => db.reach_of(pitch)),
-    has_run_today: rounds.has_run_today(db, now),
+    has_run_today: db.has_run_today(now),
     missing: rounds.what_is_missing(entered),
   }
 }

@@ -20,7 +20,7 @@ Start is backend.Change {
       fail calls.invalid("Round {@number} isn't the next one. Someone may have just started it.")
     }
 
-    if has_run_today(db, tx.now) {
+    if db.has_run_today(tx.now) {
       fail calls.invalid("Today's round has already run. The next can start after midnight.")
     }
 
@@ -36,11 +36,6 @@ Start is backend.Change {
 
     deliver(edit db, drawn, @number)
   }
-}
-
-// A round's day isn't saved, so that it comes right if a wrong time zone is corrected.
-pub fn has_run_today(db: State, now: Moment) -> Bool {
-  db.latest_round() is some(latest) and db.day_at(latest.started) >= db.day_at(now)
 }
 
 // A round that can deliver nothing would use up the day. This doesn't go on to ask whether anyone

@@ -1,5 +1,5 @@
 import tasks
-import server/scenarios { anonymous, kill, wait }
+import server/scenarios { TestClient, anonymous, kill, wait }
 import ./cast {
   bakery, cafe, cheese, grocer, headlines, hotel, new_buyer, new_exhibitor, next_round, open_show,
   post, wine,
@@ -86,12 +86,7 @@ test "only an organizer starts a round, once both sides are there" with scenario
 test "there's one round a day, by the show's own clock, even after a restart" with scenarios {
   play(() => {
     organizer = open_show()
-    settings = organizer.send(Server.show.settings())
-    _ = organizer.send(Server.show.update(calls.Edit.of(settings, Settings {
-      ..settings,
-      zone: "America/New_York",
-    })))
-
+    set_zone(organizer, "America/New_York")
     _ = post(new_exhibitor("eve", "Alpine Foods"), "Gouda", cheese, [grocer])
     ann = new_buyer("ann", grocer, [cheese])
     organizer.send(Server.rounds.start(1))  // It's just after 04:00 in New York.
@@ -122,13 +117,41 @@ test "correcting the time zone after a round neither adds one to that day nor co
       each(("Asia/Tokyo", 14h, 16h), ("America/Los_Angeles", 17h, 6h))
     wait(until_round)
     organizer.send(Server.rounds.start(1))
-    settings = organizer.send(Server.show.settings())
-    _ = organizer.send(Server.show.update(calls.Edit.of(settings, Settings { ..settings, zone })))
+    set_zone(organizer, zone)
     wait(until_midnight - 10m)
     expect organizer.send(Server.rounds.start(2)) fails e and e.message.starts_with("Today's round")
     wait(10m)
     organizer.send(Server.rounds.start(2))
   })
+}
+
+test "the zone can't be changed to one where two rounds share a date" with scenarios {
+  play(() => {
+    organizer = open_show()
+    _ = post(new_exhibitor("eve", "Alpine Foods"), "Gouda", cheese, [grocer])
+    ann = new_buyer("ann", grocer, [cheese])
+    wait(5h + 50m)  // It's 14:50 in UTC, and 23:50 in Tokyo.
+    organizer.send(Server.rounds.start(1))
+    wait(15m)
+    set_zone(organizer, "Asia/Tokyo")
+    organizer.send(Server.rounds.start(2))
+
+    for zone in ["UTC", "Asia/Shanghai", "Pacific/Auckland"] {
+      expect set_zone(organizer, zone) fails e
+        and e.message == "Two of the rounds so far would fall on the same day in {zone}."
+    }
+
+    set_zone(organizer, "Asia/Seoul")  // Its midnight is Tokyo's.
+    next_round(organizer, 3)
+    expect set_zone(organizer, "UTC") fails _  // The clash needn't be with the latest round.
+    expect ann.send(Server.inbox.mine()).days.map(day => "{day.date}")
+      == ["2027-03-01", "2027-03-02", "2027-03-03"]
+  })
+}
+
+fn set_zone(organizer: TestClient, zone: Str) {
+  settings = organizer.send(Server.show.settings())
+  _ = organizer.send(Server.show.update(calls.Edit.of(settings, Settings { ..settings, zone })))
 }
 
 test "two organizers who press at once start one round" with scenarios {

@@ -62,8 +62,8 @@ pub fn adds_one_round_a_day(before: State, after: State, moment: Moment) -> Bool
     was is none
       and number == before.rounds.size() + 1
       and round.started == moment
-      and (before.latest_round() is not some(latest)
-        or before.day_at(latest.started) < before.day_at(moment))
+      and not before.has_run_today(moment)
+      and after.show.zone == before.show.zone
   })
 }
 

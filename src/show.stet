@@ -25,6 +25,14 @@ export mutation update(_: Staff, edit db: State, change: Edit<Settings>) -> Sett
     fail calls.invalid("Choose a time zone from the list, such as Europe/Berlin.", field: "zone")
   }
 
+  is_new_zone = zone != db.show.zone
   db.show = Show { name, zone, max_reach, max_pitches }
+  if is_new_zone and not db.has_rounds_on_separate_days() {
+    fail calls.invalid(
+      "Two of the rounds so far would fall on the same day in {zone}.",
+      field: "zone",
+    )
+  }
+
   settings_of(db.show)
 }

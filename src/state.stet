@@ -124,6 +124,12 @@ pub State is saved_state.Stored {
     )
     proved require kept_rounds
 
+    kept_days = tx.keeps_rule(
+      "a new zone doesn't put two rounds on one day",
+      after.show.zone == before.show.zone or after.has_rounds_on_separate_days(),
+    )
+    proved require kept_days
+
     kept_deliveries = tx.keeps_rule(
       "no buyer gets a pitch twice, or outside a round",
       rules.delivers_once(before, after),
@@ -155,13 +161,36 @@ pub fn State.reach_of(self, pitch: Pitch) -> rows.Reach {
   if pitch.reach <= @show.max_reach { pitch.reach } else { @show.max_reach }
 }
 
-// The date where the show is.
+// The date where the show is. A round's isn't saved, so that it comes right if a wrong time zone is
+// corrected.
 pub fn State.day_at(self, moment: Moment) -> time.Date {
-  zone = tzdata.load(@show.zone) else panic("only a known zone is saved")
-  zone.to_local(moment).date
+  date_in(@show.zone, moment) else panic("only a known zone is saved")
 }
 
-pub fn State.latest_round(self) -> Round? { @rounds.get(@rounds.size()) }
+fn date_in(zone: Str, moment: Moment) -> time.Date? { tzdata.load(zone)?.to_local(moment).date }
+
+// The mutations and the rules both call the next two, so only their claims would notice a slip.
+pub fn State.has_run_today(self, now: Moment) -> Bool {
+  claim result or every (_, round) in @rounds.entries() {
+    date_in(@show.zone, round.started) != date_in(@show.zone, now)
+  }
+
+  @rounds.all().to_list().any(((_, round)) => @day_at(round.started) >= @day_at(now))
+}
+
+pub fn State.has_rounds_on_separate_days(self) -> Bool {
+  claim if result {
+    every (number, round) in @rounds.entries() {
+      every (other_number, other) in @rounds.entries() {
+        number == other_number
+          or date_in(@show.zone, round.started) != date_in(@show.zone, other.started)
+      }
+    }
+  }
+
+  days = @rounds.all().to_list().map(((number, round)) => (number, @day_at(round.started)))
+  days.all(((number, day)) => days.all(((other, its_day)) => other == number or its_day != day))
+}
 
 pub fn State.times_delivered(self, pitch_id: Str) -> Int {
   @deliveries.count_by(it => it.pitch, pitch_id)
