@@ -9,6 +9,10 @@ import ./state { State }
 // Drawing the lottery needs a port, which a transaction can't use, so Start's `save` is the
 // transaction.
 export mutation start(_: Staff, number: Int) -> After<Start, ()> {
+  claim if succeeds {
+    any Random.bytes(_) returned bytes { result.value.lottery == bytes.load_le64(0) }
+  }
+
   After(Start { number, lottery: Random.bytes(8).load_le64(0) })
 }
 
@@ -16,6 +20,8 @@ data Start { number: Int, lottery: u64 }
 
 Start is backend.Change {
   fn save(self, _staff: Staff, edit db: State, edit tx: Tx) {
+    claim before draw.draw_round(_, _, lottery) { lottery == @lottery }
+
     if @number != db.rounds.size() + 1 {
       fail calls.invalid("Round {@number} isn't the next one. Someone may have just started it.")
     }

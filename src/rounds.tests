@@ -69,6 +69,54 @@ test "a round keeps to a cap that was lowered after the pitch was posted" with s
   })
 }
 
+// Returns who got a pitch that Ann and Bo tie for, and which of two tied pitches Cy got. It then
+// pauses them, so that the next round can have just the same entrants in the same order.
+fn settle_ties(organizer: TestClient, buyers: [TestClient], round: Int) -> (Text, Text) {
+  eve = new_exhibitor("eve{round}", "Alpine Foods")
+  ids = [
+    post(eve, "Gouda", cheese, [grocer], reach: 1),
+    post(eve, "Riesling", wine, [hotel]),
+    post(eve, "Rioja", wine, [hotel]),
+  ]
+  next_round(organizer, round)
+  for id in ids { eve.send(Server.pitches.set_paused(id, true)) }
+  [ann, bo, cy] = buyers.map(buyer => headlines(buyer, round)) else panic("there are three")
+  expect ann + bo == ["Gouda"] and cy.size == 1
+  (if ann.is_empty() { "bo" } else { "ann" }, copy cy[0])
+}
+
+fn tied_buyers() -> List<TestClient> {
+  [
+    new_buyer("ann", grocer, [cheese]),
+    new_buyer("bo", grocer, [cheese]),
+    new_buyer("cy", hotel, [wine], limit: 1),
+  ]
+}
+
+fn goes_both_ways(outcomes: [(Text, Text)]) -> Bool {
+  Set.of(outcomes.map(it => copy it.0)).size == 2
+    and Set.of(outcomes.map(it => copy it.1)).size == 2
+}
+
+test "the same ties go both ways from one round to the next" with scenarios {
+  set_time_limit(2m)
+  play(() => {
+    (organizer, buyers) = (open_show(), tied_buyers())
+    expect goes_both_ways(List.filled_by(20, day => settle_ties(organizer, buyers, day + 1)))
+  })
+}
+
+// A lottery that came from the round's number or from the rows would pass the test above.
+test "the same ties go both ways when the same show is played again" with scenarios {
+  set_time_limit(2m)
+  var outcomes = List<(Text, Text)>()
+  for _ in 0..20 {
+    play(() => outcomes.push(settle_ties(open_show(), tied_buyers(), 1)))
+  }
+
+  expect goes_both_ways(outcomes)
+}
+
 test "only an organizer starts a round, once both sides are there" with scenarios {
   play(() => {
     organizer = open_show()
