@@ -1,4 +1,5 @@
 // These save rounds that break each rule on purpose, which the real matching never does.
+import server/members
 import server/saved_state
 import ./draw
 import ./roles { Role }
@@ -8,6 +9,7 @@ const cheese = 1
 const wine = 2
 const grocer = 3
 const hotel = 4
+const bread = 5
 
 fn add_buyer(edit db: State, id: Str, kind: Int, categories: List<Int>, inbox_limit: InboxLimit) {
   db.buyers.put(id, Buyer { company: "Shop", email: "", kind, inbox_limit })
@@ -44,11 +46,8 @@ fn with_round(db: State, pairs: [(Text, Text)], day: Int = 1) -> State {
 }
 
 fn broken_rule(before: State, after: State, user_id: Str = "olga", role: Role = :staff) -> Text? {
-  var tx = saved_state.fake_tx(
-    user_id,
-    after.rounds.get(after.rounds.size())?.started else Moment.epoch(),
-    role.rank(),
-  )
+  now = after.rounds.all().values().last()?.started else Moment.epoch()
+  var tx = saved_state.fake_tx(user_id, now, role.rank())
   saved_state.run_rules(before, after, edit tx)
   tx.broken_rule.map(error => "{error.text()}")
 }
@@ -67,6 +66,61 @@ test "a round is only saved if it keeps the brief's rules" {
   unstable = "no round leaves apart a pair who'd take each other"
   expect fault_in([("ann", "wine")]) == unstable  // Bo and the gouda both have room.
   expect fault_in([("ann", "gouda"), ("bo", "wine")]) == unstable  // Ann and the wine would swap.
+
+  // Di is full, but prefers the rye to her worst match.
+  var db = State {}
+  add_buyer(edit db, "di", grocer, [wine, bread, cheese], 2)
+  for (id, category) in [("wine", wine), ("rye", bread), ("gouda", cheese)] {
+    add_pitch(edit db, id, category, [grocer], 1)
+  }
+
+  expect broken_rule(db, with_round(db, [("di", "wine"), ("di", "rye")])) is none
+  expect broken_rule(db, with_round(db, [("di", "wine"), ("di", "gouda")])) == unstable
+}
+
+test "the audit looks at each side's ranking, and at who is sitting the round out" {
+  var db = small_show()
+  add_pitch(edit db, "wine", wine, [hotel], 1)
+  expect broken_rule(db, with_round(db, stable))
+    == "a buyer only gets a pitch that both sides ranked"
+  expect fault_in([("ann", "wine"), ("bo", "nothing")])
+    == "a buyer only gets a pitch that both sides ranked"
+
+  db = small_show()
+  _ = db.pitches.update("wine", pitch => { pitch.is_paused = true })
+  expect broken_rule(db, with_round(db, stable)) == "no round exceeds a pitch's reach"
+
+  db = small_show()
+  add_pitch(edit db, "wine", wine, [grocer, hotel], 2)
+  wine_for_both: List<(Text, Text)> = [("ann", "wine"), ("bo", "wine")]
+  expect broken_rule(db, with_round(db, wine_for_both)) is none
+  db.show.max_reach = 1
+  expect broken_rule(db, with_round(db, wine_for_both)) == "no round exceeds a pitch's reach"
+}
+
+test "the audit gives a disabled buyer or exhibitor no room" {
+  var tx = saved_state.fake_tx("olga", Moment.epoch(), 0), db = State {}
+  [buyer, exhibitor] = ["ann", "eve"].map(name => {
+    copy members.add_account(
+      edit tx,
+      "{name}@example.com",
+      members.no_password(),
+      state.database,
+    ).id
+  }) else panic("there are two")
+
+  add_buyer(edit db, buyer, grocer, [wine], 1)
+  add_pitch(edit db, "wine", wine, [grocer], 1)
+  _ = db.pitches.update("wine", pitch => { pitch.exhibitor_id = exhibitor })
+  after = with_round(db, [(buyer, "wine")])
+  expect check_round(after, tx.members, 1) == Verdict {}
+
+  (id, verdict) = each(
+    (buyer, Verdict { keeps_inbox_limits: false }),
+    (exhibitor, Verdict { keeps_reach: false }),
+  )
+  members.disable(edit tx, id, members.allowed_by_app(), state.database)
+  expect check_round(after, tx.members, 1) == verdict
 }
 
 test "a round can't repeat a pitch, come twice in a day, or be started by a member" {
@@ -82,6 +136,22 @@ test "a round can't repeat a pitch, come twice in a day, or be started by a memb
   var tx = saved_state.fake_tx("olga", Moment.epoch() + 48h, Role.staff.rank())
   saved_state.run_rules(small_show(), first, edit tx)
   expect tx.broken_rule is not none  // The round says that it started yesterday.
+}
+
+test "a round takes the next number, and can't be edited or bring its own zone" {
+  rule = "there's at most one round a day, and it's never changed"
+  first = with_round(State {}, [])
+  next = Round { started: Moment.epoch() + 48h, pitches: 0, offers: 0, inbox_sizes: [] }
+  var skipping = copy first, edited = copy first, moved = with_round(first, [], day: 2)
+  skipping.rounds.put(3, next)
+  edited.rounds.put(1, next)
+  moved.show.zone = "Africa/Abidjan"
+  for after in [skipping, edited, moved] { expect broken_rule(first, after) == rule }
+
+  // Where the numbers have a gap, the next one may be taken.
+  var gapped = State {}
+  gapped.rounds.put(2, Round { ..next, started: Moment.epoch() })
+  expect broken_rule(gapped, with_round(gapped, [])) == rule
 }
 
 test "a new zone doesn't put two rounds on one day" {
@@ -110,6 +180,24 @@ test "what a round delivered stays as it was" {
   expect broken_rule(before, undone) == "there's at most one round a day, and it's never changed"
   expect broken_rule(before, deleted, user_id: "eve")
     == "a delivered pitch isn't reworded or deleted"
+
+  var unplanned = copy before
+  unplanned.deliveries.put(("cy", "wine"), Delivery { round: 2 })
+  expect broken_rule(before, unplanned) == "no buyer gets a pitch twice, or outside a round"
+}
+
+test "a delivered pitch keeps every part of its wording" {
+  before = with_round(small_show(), stable)
+  var after = copy before
+  _ = after.pitches.update("wine", pitch => {
+    pitch.wording = each(
+      Wording { ..pitch.wording, headline: "Buy it" },
+      Wording { ..pitch.wording, body: "It's bad." },
+      Wording { ..pitch.wording, category: cheese },
+    )
+  })
+
+  expect broken_rule(before, after, user_id: "eve") == "a delivered pitch isn't reworded or deleted"
 }
 
 test "only its buyer marks a delivery" {
@@ -120,6 +208,9 @@ test "only its buyer marks a delivery" {
   expect broken_rule(before, after, user_id: each("eve", "olga"))
     == "only its buyer marks a delivery"
   expect broken_rule(small_show(), after) == "only its buyer marks a delivery"
+
+  after.deliveries.put(("ann", "wine"), Delivery { round: 1, note: "Call me." })
+  expect broken_rule(each(small_show(), before), after) == "only its buyer marks a delivery"
 }
 
 // Few labels and small capacities make for many ties and many rejections.

@@ -1,5 +1,5 @@
 // These tests break each rule in `State.rules` on purpose. The mutations never do, so nothing else
-// would notice if a rule were weakened or removed.
+// would notice if a rule were weakened or removed. Each clause needs a case that breaks it alone.
 
 const organizer = Role.staff.rank()
 
@@ -9,14 +9,19 @@ const gouda = Pitch {
   reach: 1,
 }
 
-// Eve has one pitch, and Flo has none.
+const booth = Exhibitor { company: "Dairy", booth: "A1" }
+const shop = Buyer { company: "Shop", email: "", kind: 2, inbox_limit: 1 }
+
+// Eve has one pitch, and Flo has none. Cy is a buyer.
 fn small_show() -> State {
   var db = State { show: Show { max_pitches: 2 } }
-  for id in ["eve", "flo"] {
-    db.exhibitors.put(id, Exhibitor { company: "Dairy", booth: "A1" })
-  }
-
+  db.labels.put(7, Label { facet: :kind, name: "Hotel" })
+  db.names.put("cy", "Cy")
+  db.buyers.put("cy", shop)
+  db.buyer_rankings.put("cy", Private("cy", Ranking { ids: [1] }))
+  for id in ["eve", "flo"] { db.exhibitors.put(id, booth) }
   db.pitches.put("gouda", gouda)
+  db.pitch_rankings.put("gouda", Private("eve", Ranking { ids: [2] }))
   db
 }
 
@@ -34,13 +39,21 @@ test "only an organizer can set someone else's name" {
   expect broken_by("bo", organizer, db => db.names.put("ann", "Ann")) is none
   expect broken_by("bo", db => db.names.put("ann", "Ann"))
     == "only an organizer can set someone else's name"
+  expect broken_by("bo", db => db.names.remove("cy"))
+    == "only an organizer can set someone else's name"
 }
 
 test "only an organizer runs the show" {
+  rule = "only an organizer runs the show"
   expect broken_by("olga", organizer, db => { db.show.max_reach = 500 }) is none
-  expect broken_by("ann", db => { db.show.max_reach = 500 }) == "only an organizer runs the show"
-  expect broken_by("ann", db => db.labels.put(9, Label { facet: :kind, name: "Spy" }))
-    == "only an organizer runs the show"
+  expect broken_by("ann", db => { db.show.max_reach = 500 }) == rule
+  expect broken_by("ann", db => { db.show.max_pitches = 9 }) == rule
+  expect broken_by("ann", db => { db.show.name = "Mine" }) == rule
+  expect broken_by("ann", db => { db.show.zone = "Asia/Tokyo" }) == rule
+  expect broken_by("ann", db => { db.last_label_id += 1 }) == rule
+  expect broken_by("ann", db => db.labels.put(each(7, 9), Label { facet: :kind, name: "Spy" }))
+    == rule
+  expect broken_by("ann", db => db.labels.remove(7)) == rule
 }
 
 test "only its owner changes a profile or a ranking" {
@@ -52,13 +65,36 @@ test "only its owner changes a profile or a ranking" {
   expect broken_by("olga", organizer, db => db.buyers.put("ann", buyer)) == rule
   expect broken_by("bo", db => db.buyer_rankings.put("ann", Private("bo", ranking))) == rule
   expect broken_by("ann", db => db.buyer_rankings.put("ann", Private("bo", ranking))) == rule
+  expect broken_by("bo", db => db.buyer_rankings.put("ann", Private("ann", ranking))) == rule
+  expect broken_by("ann", db => db.exhibitors.put("ann", booth)) is none
+  expect broken_by("bo", db => db.exhibitors.put("ann", booth)) == rule
+}
+
+test "nobody else edits or removes a profile or a ranking that's there" {
+  rule = "only its owner changes a profile or a ranking"
+  (other, role) = each(("eve", 0), ("olga", organizer))
+  moved = Exhibitor { ..booth, booth: "Z9" }
+  expect broken_by("flo", db => db.exhibitors.put("flo", moved)) is none
+  expect broken_by(other, role, db => db.exhibitors.put("flo", moved)) == rule
+  expect broken_by(other, role, db => db.exhibitors.remove("flo")) == rule
+  expect broken_by(other, role, db => db.buyers.put("cy", Buyer { ..shop, inbox_limit: 10 }))
+    == rule
+  expect broken_by(other, role, db => db.buyers.remove("cy")) == rule
+  expect broken_by(other, role, db => db.buyer_rankings.remove("cy")) == rule
+  expect broken_by(other, role, db => db.buyer_rankings.put("cy", Private("cy", Ranking {
+    ids: [],
+  }))) == rule
 }
 
 test "nobody is both a buyer and an exhibitor" {
+  rule = "nobody is both a buyer and an exhibitor"
   expect broken_by("ann", db => {
     db.buyers.put("ann", Buyer { company: "Ann's", email: "", kind: 2, inbox_limit: 1 })
     db.exhibitors.put("ann", Exhibitor { company: "Ann's", booth: "A1" })
-  }) == "nobody is both a buyer and an exhibitor"
+  }) == rule
+
+  expect broken_by("flo", db => db.buyers.put("flo", shop)) == rule
+  expect broken_by("cy", db => db.exhibitors.put("cy", booth)) == rule
 }
 
 test "only its exhibitor changes a pitch or its ranking" {
@@ -73,6 +109,15 @@ test "only its exhibitor changes a pitch or its ranking" {
   expect broken_by("flo", db => db.pitch_rankings.put("gouda", Private(each("eve", "flo"), Ranking {
     ids: [],
   }))) == rule
+
+  expect broken_by("flo", db => db.pitch_rankings.remove("gouda")) == rule
+
+  // Eve can't give her pitch away, or let Flo read its ranking.
+  expect broken_by("eve", db => db.pitches.put("gouda", Pitch { ..gouda, exhibitor_id: "flo" }))
+    == rule
+  ranking = Ranking { ids: [7] }
+  expect broken_by("eve", db => db.pitch_rankings.put("gouda", Private("eve", ranking))) is none
+  expect broken_by("eve", db => db.pitch_rankings.put("gouda", Private("flo", ranking))) == rule
 }
 
 test "nobody posts more pitches than the show allows" {
