@@ -1,8 +1,12 @@
 // Turns the saved rows into a Market, and its matching back into ids.
+part draw_proof
+
 import server/members { Members }
 import server/private_rows { Private }
 import ./matching/market { Market }
 import ./matching/matching
+import ./matching/promises
+import ./round_promises { ranked }
 import ./rows { Buyer, Pitch, Ranking }
 import ./state { State }
 
@@ -10,6 +14,8 @@ import ./state { State }
 pub data Entrants { buyers: List<(Text, Buyer)>, pitches: List<(Text, Pitch)> }
 
 pub fn entrants(db: State, accounts: Members) -> Entrants {
+  claim are_entrants(db, accounts, result)
+
   Entrants {
     buyers: db.buyers.all()
       .to_list()
@@ -29,23 +35,42 @@ pub data Inbox { buyer_id: Text, pitch_ids: List<Text> }
 // There's an inbox for each buyer who took part, even if it's empty.
 pub data Draw { inboxes: List<Inbox>, offers: Int }
 
-pub fn draw_round(db: State, entered: Entrants, lottery: u64) -> Draw {
+pub spec fn Draw.sends(self, buyer_id: Text, pitch_id: Text) -> Bool {
+  any inbox in @inboxes { inbox.buyer_id == buyer_id and inbox.pitch_ids.has(pitch_id) }
+}
+
+pub fn draw_round(db: State, accounts: Members, lottery: u64) -> Draw {
+  claim round_promises.keeps_inbox_limits(db, (b, p) => result.sends(b, p))
+  claim round_promises.keeps_reach(db, (b, p) => result.sends(b, p))
+  claim round_promises.is_wanted_and_new(db, accounts, (b, p) => result.sends(b, p))
+  claim round_promises.is_stable(db, accounts, (b, p) => result.sends(b, p))
+
   // Whatever anyone has ranked or set, no buyer is flooded.
   claim every inbox in result.inboxes { inbox.pitch_ids.size <= 10 }
 
-  outcome = matching.match_up(market_of(db, entered, lottery))
+  entered = entrants(db, accounts)
+  proof have_their_rows(db, accounts, entered)
+  offered = market_of(db, entered, lottery)
+  outcome = matching.match_up(offered)
   inboxes = List.filled_by(entered.buyers.size, buyer => Inbox {
     buyer_id: entered.buyers[buyer].0,
     pitch_ids: outcome.inboxes[buyer].map(pitch => copy entered.pitches[pitch].0),
   })
 
-  Draw { inboxes, offers: outcome.offers }
+  drawn = Draw { inboxes, offers: outcome.offers }
+  proof names_by_id(entered, outcome.inboxes, drawn)
+  proof carries_over(
+    Both { db, accounts, entered, market: offered, inboxes: outcome.inboxes },
+    (b, p) => drawn.sends(b, p),
+  )
+  drawn
 }
 
 fn market_of(db: State, entered: Entrants, lottery: u64) -> Market {
-  var positions = Map<Text, Int>()
-  for position, (id, _) in entered.pitches { positions[id] = position }
+  proved require entered.pitches.all_distinct(pitch => pitch.0)
+  claim mirrors(db, entered, result) and result.lottery == lottery
 
+  positions = positions_of(entered.pitches)
   pitches = entered.pitches.map(((id, pitch)) => market.Pitch {
     category: pitch.wording.category,
     kinds: open(db.pitch_rankings.get(id)),
@@ -56,13 +81,44 @@ fn market_of(db: State, entered: Entrants, lottery: u64) -> Market {
     kind: buyer.kind,
     categories: open(db.buyer_rankings.get(id)),
     limit: buyer.inbox_limit,
-    seen: Set.of(db.deliveries.all().under(id).keys().filter_map(key => copy positions.get(key.1))),
+    seen: seen_by(db, id, positions),
   })
 
   Market { pitches, buyers, lottery }
 }
 
+fn positions_of(pitches: [(Text, Pitch)]) -> Map<Text, Int> {
+  proved require pitches.all_distinct(pitch => pitch.0)
+  claim every position, pitch in pitches { result.get(pitch.0) == position }
+  claim every id, position in result { 0 <= position < pitches.size and pitches[position].0 == id }
+
+  var positions = Map<Text, Int>()
+  for position, (id, _) in pitches { positions[id] = position }
+  positions
+}
+
+// The positions of the pitches that the buyer has already had.
+fn seen_by(db: State, buyer_id: Text, positions: Map<Text, Int>) -> Set<Int> {
+  proved require every id, position in positions {
+    every other_id, other in positions { id == other_id or position != other }
+  }
+
+  claim every id, position in positions {
+    result.has(position) == (db.deliveries.row((buyer_id, id)) is not none)
+  }
+
+  keys = db.deliveries.all().under(buyer_id).keys()
+  prove every key in keys { key.0 == buyer_id and db.deliveries.row(key) is not none }
+  prove every id: Text {
+    if db.deliveries.row((buyer_id, id)) is not none { keys.has((buyer_id, id)) }
+  }
+
+  Set.of(keys.filter_map(key => copy positions.get(key.1)))
+}
+
 fn open(stored: Private<Ranking>?) -> List<Int> {
+  claim result == ranked(stored)
+
   ranking = stored else panic("a buyer or a pitch is saved with its ranking")
   ranking.read(private_rows.read_as(ranking.owner))?.ids else panic("that's its owner")
 }

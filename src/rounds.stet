@@ -32,7 +32,7 @@ Start is backend.Change {
 
     entered = draw.entrants(db, tx.members)
     if what_is_missing(entered) is some(reason) { fail calls.invalid(reason) }
-    drawn = draw.draw_round(db, entered, @lottery)
+    drawn = draw.draw_round(db, tx.members, @lottery)
     db.rounds.insert(@number, Round {
       started: tx.now,
       pitches: entered.pitches.size,

@@ -1,0 +1,90 @@
+// What a round promises, as matching/promises.stet has it, but in terms of the saved rows. These
+// are only for proofs, and share no code with the draw that they judge. `db` is the State before
+// the round, and `sends` says whether the round gives a buyer a pitch, by their ids.
+import server/members { Members }
+import server/private_rows { Private }
+import ./matching/promises { prefers }
+import ./rows { Buyer, Pitch, Ranking }
+import ./state { State }
+
+pub spec fn keeps_inbox_limits(db: State, sends: fn(Text, Text) -> Bool) -> Bool {
+  every (id, buyer) in db.buyers.entries() { inbox_size(db, id, sends) <= buyer.inbox_limit }
+}
+
+pub spec fn keeps_reach(db: State, sends: fn(Text, Text) -> Bool) -> Bool {
+  every (id, pitch) in db.pitches.entries() { reached(db, id, sends) <= reach(db, pitch) }
+}
+
+// This also shows that the two counts above miss nothing, since a pair has to have its rows.
+pub spec fn is_wanted_and_new(db: State, accounts: Members, sends: fn(Text, Text) -> Bool) -> Bool {
+  every buyer_id: Text {
+    every pitch_id: Text {
+      if sends(buyer_id, pitch_id) { is_eligible(db, accounts, buyer_id, pitch_id) }
+    }
+  }
+}
+
+// No eligible pair is left apart when each would take the other.
+pub spec fn is_stable(db: State, accounts: Members, sends: fn(Text, Text) -> Bool) -> Bool {
+  every (buyer_id, buyer) in db.buyers.entries() {
+    every (pitch_id, pitch) in db.pitches.entries() {
+      if is_eligible(db, accounts, buyer_id, pitch_id) and not sends(buyer_id, pitch_id) {
+        not (buyer_would_take(db, buyer_id, buyer, pitch, sends)
+          and pitch_would_take(db, pitch_id, pitch, buyer, sends))
+      }
+    }
+  }
+}
+
+pub spec fn is_eligible(db: State, accounts: Members, buyer_id: Text, pitch_id: Text) -> Bool {
+  db.buyers.row(buyer_id) is some(buyer)
+    and db.pitches.row(pitch_id) is some(pitch)
+    and ranked(db.buyer_rankings.row(buyer_id)).has(pitch.wording.category)
+    and ranked(db.pitch_rankings.row(pitch_id)).has(buyer.kind)
+    and db.deliveries.row((buyer_id, pitch_id)) is none
+    and not pitch.is_paused
+    and accounts.get(buyer_id)?.disabled != true
+    and accounts.get(pitch.exhibitor_id)?.disabled != true
+}
+
+// The buyer has room, or prefers this pitch to one that they were sent.
+pub spec fn buyer_would_take(
+  db: State,
+  id: Text,
+  buyer: Buyer,
+  pitch: Pitch,
+  sends: fn(Text, Text) -> Bool,
+) -> Bool {
+  inbox_size(db, id, sends) < buyer.inbox_limit or any (other_id, other) in db.pitches.entries() {
+    sends(id, other_id)
+      and prefers(ranked(db.buyer_rankings.row(id)), pitch.wording.category, other.wording.category)
+  }
+}
+
+// The pitch has room, or prefers this buyer to one that it was sent to.
+pub spec fn pitch_would_take(
+  db: State,
+  id: Text,
+  pitch: Pitch,
+  buyer: Buyer,
+  sends: fn(Text, Text) -> Bool,
+) -> Bool {
+  reached(db, id, sends) < reach(db, pitch) or any (other_id, other) in db.buyers.entries() {
+    sends(other_id, id) and prefers(ranked(db.pitch_rankings.row(id)), buyer.kind, other.kind)
+  }
+}
+
+pub spec fn inbox_size(db: State, buyer_id: Text, sends: fn(Text, Text) -> Bool) -> Int {
+  db.pitches.entries().count(pitch => sends(buyer_id, pitch.0))
+}
+
+pub spec fn reached(db: State, pitch_id: Text, sends: fn(Text, Text) -> Bool) -> Int {
+  db.buyers.entries().count(buyer => sends(buyer.0, pitch_id))
+}
+
+pub spec fn reach(db: State, pitch: Pitch) -> Int { min(pitch.reach, db.show.max_reach) }
+
+pub spec fn ranked(stored: Private<Ranking>?) -> [Int] {
+  ranking = stored else return []
+  ranking.read(private_rows.read_as(ranking.owner))?.ids else []
+}
