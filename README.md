@@ -11,12 +11,12 @@ Open http://127.0.0.1:8081 and sign in with those, as the organizer. Under Setup
 
 **Proved**
 - Whatever buyers, pitches and rankings it's given, the matching ends with an answer that keeps every inbox limit and every reach, repeats no pitch, and only pairs those who ranked each other. It leaves no eligible pair apart when each has room or prefers the other to a match. Only a count of over 2^63 offers could make it panic. src/matching/promises.stet has the exact words.
-- No round draws more than ten pitches for a buyer.
+- Every round that's saved keeps those promises too, in terms of the saved rows. src/round_promises.stet has the exact words.
 - No mutation saves the same pitch twice for a buyer, removes a delivery, changes an earlier round, adds a second round on the same date, or moves the show to a time zone where two rounds share one. Working out the date in the show's time zone is only tested.
 - Only an organizer changes the settings or the lists, or adds a round. Only its owner changes a profile, a ranking, a pitch or a mark. Nobody is on both sides or posts more pitches than the show allows, and a delivered pitch isn't reworded or deleted.
 - Three functions can look inside a saved ranking. One gives it only to its owner, and the other two can only be called to draw a round and to check it. That no reply gives a ranking away in some other way is only tested.
 
-**Checked on every round.** The code that turns saved rows into the matching's input, and saves its answer, isn't proved. So src/audit.stet tests the limits, eligibility and stability again from the saved rows, and a round that fails isn't saved.
+**Checked on every round.** src/audit.stet also tests the limits, eligibility and stability again from the saved rows, and a round that fails isn't saved.
 
 **Only tested**
 - That nobody else's replies change with a ranking (until a round uses it), a pass or a private note, and that no route shows one user's inbox or leads to another.

@@ -1,5 +1,6 @@
-// Checks a new round against the saved rows before it's kept. The matching is proved, but the code
-// that feeds it and saves its answer isn't. So this shares no code with any of them.
+// Checks a new round against the saved rows before it's kept. That's proved too, but the proof
+// takes the store's word for its tables, and a round can't be taken back. This shares no code with
+// the draw or its proof.
 import server/members { Members }
 import server/private_rows { Private }
 import ./rows { Ranking }

@@ -39,6 +39,14 @@ pub spec fn Draw.sends(self, buyer_id: Text, pitch_id: Text) -> Bool {
   any inbox in @inboxes { inbox.buyer_id == buyer_id and inbox.pitch_ids.has(pitch_id) }
 }
 
+// `after` has a delivery for each pair that `before` has or that this sends, and for no other.
+pub spec fn Draw.is_added_to(self, before: State, after: State) -> Bool {
+  every pair: (Text, Text) {
+    (after.deliveries.row(pair) is not none)
+      == (before.deliveries.row(pair) is not none or @sends(pair.0, pair.1))
+  }
+}
+
 pub fn draw_round(db: State, accounts: Members, lottery: u64) -> Draw {
   claim round_promises.keeps_inbox_limits(db, (b, p) => result.sends(b, p))
   claim round_promises.keeps_reach(db, (b, p) => result.sends(b, p))

@@ -254,6 +254,48 @@ proof fn pitch_takes_in_market(both: Both, sends: fn(Text, Text) -> Bool, b: Int
   counts_agree(both, sends)
 }
 
+// ## Saving
+
+// The promises only depend on which pairs are sent, so they survive saving just those.
+pub proof fn survive_saving(before: State, after: State, accounts: Members, drawn: Draw) {
+  require round_promises.hold(before, accounts, (b, p) => drawn.sends(b, p))
+  require drawn.is_added_to(before, after)
+  claim round_promises.are_kept(before, after, accounts)
+
+  hold_of_same_pairs(
+    before,
+    accounts,
+    (b, p) => drawn.sends(b, p),
+    (b, p) => round_promises.is_new(before, after, b, p),
+  )
+}
+
+proof fn hold_of_same_pairs(
+  db: State,
+  accounts: Members,
+  one: fn(Text, Text) -> Bool,
+  other: fn(Text, Text) -> Bool,
+) {
+  require round_promises.hold(db, accounts, one)
+  require every b: Text {
+    every p: Text { one(b, p) == other(b, p) }
+  }
+
+  claim round_promises.hold(db, accounts, other)
+
+  prove every id: Text {
+    round_promises.inbox_size(db, id, one) == round_promises.inbox_size(db, id, other)
+  } by {
+    count_same(db.pitches.entries(), pitch => one(id, pitch.0), pitch => other(id, pitch.0))
+  }
+
+  prove every id: Text {
+    round_promises.reached(db, id, one) == round_promises.reached(db, id, other)
+  } by {
+    count_same(db.buyers.entries(), buyer => one(buyer.0, id), buyer => other(buyer.0, id))
+  }
+}
+
 // ## Counting
 
 proof fn count_filtered<T: Exact>(items: [T], keep: fn(T) -> Bool, test: fn(T) -> Bool) {

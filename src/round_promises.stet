@@ -7,6 +7,23 @@ import ./matching/promises { prefers }
 import ./rows { Buyer, Pitch, Ranking }
 import ./state { State }
 
+// All four promises, about the deliveries that `after` has and `before` doesn't.
+pub spec fn are_kept(before: State, after: State, accounts: Members) -> Bool {
+  hold(before, accounts, (buyer_id, pitch_id) => is_new(before, after, buyer_id, pitch_id))
+}
+
+pub spec fn is_new(before: State, after: State, buyer_id: Text, pitch_id: Text) -> Bool {
+  before.deliveries.row((buyer_id, pitch_id)) is none
+    and after.deliveries.row((buyer_id, pitch_id)) is not none
+}
+
+pub spec fn hold(db: State, accounts: Members, sends: fn(Text, Text) -> Bool) -> Bool {
+  keeps_inbox_limits(db, sends)
+    and keeps_reach(db, sends)
+    and is_wanted_and_new(db, accounts, sends)
+    and is_stable(db, accounts, sends)
+}
+
 pub spec fn keeps_inbox_limits(db: State, sends: fn(Text, Text) -> Bool) -> Bool {
   every (id, buyer) in db.buyers.entries() { inbox_size(db, id, sends) <= buyer.inbox_limit }
 }

@@ -2,6 +2,7 @@
 import calls
 import server/backend { After, Staff, Tx }
 import ./draw { Draw, Entrants }
+import ./round_promises
 import ./rows { Delivery, Round }
 import ./state { State }
 
@@ -20,6 +21,7 @@ data Start { number: Int, lottery: u64 }
 
 Start is backend.Change {
   fn save(self, _staff: Staff, edit db: State, edit tx: Tx) {
+    claim if succeeds { round_promises.are_kept(old db, db, old tx.members) }
     claim before draw.draw_round(_, _, lottery) { lottery == @lottery }
 
     if @number != db.rounds.size() + 1 {
@@ -41,6 +43,7 @@ Start is backend.Change {
     })
 
     deliver(edit db, drawn, @number)
+    proof draw.survive_saving(old db, db, tx.members, drawn)
   }
 }
 
@@ -52,6 +55,8 @@ pub fn what_is_missing(entered: Entrants) -> Str? {
 }
 
 fn deliver(edit db: State, drawn: Draw, round: Int) {
+  claim drawn.is_added_to(old db, db)
+
   for inbox in drawn.inboxes {
     for pitch_id in inbox.pitch_ids {
       db.deliveries.insert((inbox.buyer_id, pitch_id), Delivery { round })

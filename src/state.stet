@@ -8,6 +8,7 @@ import server/saved_state
 import server/store
 import ./audit
 import ./roles { Role }
+import ./round_promises
 import ./rows {
   Buyer, BuyerIndexes, Delivery, DeliveryIndexes, Exhibitor, Facet, Label, Pitch, PitchIndexes,
   Ranking, Round, Show, UserName,
@@ -143,6 +144,11 @@ pub State is saved_state.Stored {
     proved require kept_marks
 
     if after.rounds.size() > before.rounds.size() {
+      // The brief's promises, for whichever mutation adds a round. Only tests may skip the proof.
+      if not tx.skips_proof {
+        proved require round_promises.are_kept(before, after, tx.members)
+      }
+
       verdict = audit.check_round(after, tx.members, after.rounds.size())
       tx.guard_rule("no round exceeds an inbox limit", verdict.keeps_inbox_limits)
       tx.guard_rule("no round exceeds a pitch's reach", verdict.keeps_reach)
