@@ -33,8 +33,11 @@ pub data Report {
 }
 
 export query next_round(_: Staff, now: Now) -> NextRound {
-  db = database.state()
-  entered = draw.entrants(db, database.members())
+  next_round_of(database.state(), database.members(), now)
+}
+
+pub fn next_round_of(db: State, accounts: Members, now: Moment) -> NextRound {
+  entered = draw.entrants(db, accounts)
   NextRound {
     number: db.rounds.size() + 1,
     buyers: entered.buyers.size,
@@ -81,8 +84,11 @@ pub data ListedPitch {
 pub ListedPitch is fields.Fields
 
 export query catalog(_: Staff) -> List<ListedPitch> {
-  db = database.state()
-  db.pitches.all().map(row => listed(db, database.members(), row.key(), row.value()))
+  catalog_of(database.state(), database.members())
+}
+
+pub fn catalog_of(db: State, accounts: Members) -> List<ListedPitch> {
+  db.pitches.all().to_list().map(((id, pitch)) => listed(db, accounts, id, pitch))
 }
 
 fn listed(db: State, accounts: Members, id: Str, pitch: Pitch) -> ListedPitch {

@@ -36,7 +36,8 @@ export query mine(user: User, db: State) -> Inbox {
   Inbox {
     days: db.rounds.all()
       .from(buyer.first_round)
-      .map(row => Day { round: row.key(), date: db.day_at(row.value().started) }),
+      .to_list()
+      .map(((number, round)) => Day { round: number, date: db.day_at(round.started) }),
     pitches: pitches.sorted_by(pitch => pitch.place else Int.max_value()),
     limit: buyer.inbox_limit,
   }

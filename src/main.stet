@@ -16,6 +16,7 @@ import ./access
 import ./audit
 import ./draw
 import ./people
+import ./privacy
 import ./rounds
 import ./routes
 import ./state { database }

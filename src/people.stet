@@ -6,7 +6,7 @@
 // read what's private to them. People choose their own passwords, by a link that's mailed to them.
 import fields
 import server/backend { After, Staff, Tx }
-import server/members
+import server/members { Members }
 import server/password_reset
 import ./account { Side, UserName }
 import ./account_mail
@@ -41,8 +41,11 @@ pub data Person {
 pub Person is fields.Fields
 
 export query list(staff: Staff) -> List<Person> {
-  db = database.state()
-  database.members().list().items.map(member => Person {
+  list_of(staff, database.state(), database.members())
+}
+
+pub fn list_of(staff: Staff, db: State, accounts: Members) -> List<Person> {
+  accounts.list().items.map(member => Person {
     id: member.id,
     name: account.name_of(db, member.id),
     email: member.name,
