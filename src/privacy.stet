@@ -1,11 +1,15 @@
 // Proves that no reply gives away a secret. Each function gets a reply, changes the secret, and
 // gets the reply again. Nothing calls this code.
-import server/backend { Staff, User }
+import calls { Edit }
+import server/backend { Staff, Tx, User }
 import server/members { Members }
 import server/private_rows { Private }
+import ./buyers { Preferences }
+import ./pitches { Details }
 import ./replies { Query, StaffQuery }
 import ./rows { Ranking, Buyer, UserName, Delivery }
 import ./state { State }
+import ./writes { Write, StaffWrite }
 
 // ## Rankings
 
@@ -47,4 +51,90 @@ pub fn hides_rankings_from_staff(
   reranking.apply(edit db)
   after = replies.to_staff(db, accounts, staff, query)
   proof_only(identical(before, after))
+}
+
+spec fn differ_only_in_rankings(one: State, other: State) -> Bool {
+  identical(one, State {
+    ..other,
+    buyer_rankings: one.buyer_rankings,
+    pitch_rankings: one.pitch_rankings,
+  })
+}
+
+// One world in which to make a write. A Tx can't be copied, so each proof is given two of these.
+pub data World { db: State, tx: Tx }
+
+// Someone else's ranking changes neither a write's reply nor what it saves. The user's own may get
+// the write refused, but doesn't otherwise change what's saved outside the rankings.
+pub fn hides_rankings_from_writes(
+  edit one: World,
+  edit other: World,
+  user: User,
+  write: Write,
+  reranking: Reranking,
+) -> ProofOnly<Bool> fails nothing {
+  proved require identical(one, other)
+  claim result by { cases write }
+
+  reranking.apply(edit other.db)
+  reply = writes.by_user(edit one.db, edit one.tx, user, write)
+  other_reply = writes.by_user(edit other.db, edit other.tx, user, write)
+  if reranking.owner == user.id {
+    return proof_only(
+      reply.is_refusal() or other_reply.is_refusal() or differ_only_in_rankings(one.db, other.db)
+    )
+  }
+
+  proof_only(identical(reply, other_reply) and differ_only_in_rankings(one.db, other.db))
+}
+
+pub fn hides_rankings_from_staff_writes(
+  edit one: State,
+  edit other: State,
+  staff: Staff,
+  write: StaffWrite,
+  reranking: Reranking,
+) -> ProofOnly<Bool> fails nothing {
+  proved require identical(one, other)
+  claim result by { cases write }
+
+  reranking.apply(edit other)
+  reply = writes.by_staff(edit one, staff, write)
+  other_reply = writes.by_staff(edit other, staff, write)
+  proof_only(identical(reply, other_reply) and differ_only_in_rankings(one, other))
+}
+
+// The forms that have a ranking in them.
+pub type Form =
+  | join(Preferences)
+  | preferences(was: Preferences, now: Preferences)
+  | post(Details)
+  | pitch(id: Text, was: Details, now: Details)
+
+fn Form.sent_with(self, ids: List<Int>) -> Write {
+  match self {
+    :join(now) => :join_as_buyer(Preferences { ..now, categories: ids })
+    :preferences(was, now) => :update_buyer(Edit.of(was, Preferences { ..now, categories: ids }))
+    :post(now) => :post(Details { ..now, kinds: ids })
+    :pitch(id, was, now) => :update_pitch(id, Edit.of(was, Details { ..now, kinds: ids }))
+  }
+}
+
+// Saving a ranking leaves no trace of it, such as a count, where the proofs above wouldn't look.
+pub fn saves_a_ranking_nowhere_else(
+  edit one: World,
+  edit other: World,
+  user: User,
+  form: Form,
+  ids: List<Int>,
+  other_ids: List<Int>,
+) -> ProofOnly<Bool> fails nothing {
+  proved require identical(one, other)
+  claim result by { cases form }
+
+  reply = writes.by_user(edit one.db, edit one.tx, user, form.sent_with(ids))
+  other_reply = writes.by_user(edit other.db, edit other.tx, user, form.sent_with(other_ids))
+  proof_only(
+    reply.is_refusal() or other_reply.is_refusal() or differ_only_in_rankings(one.db, other.db)
+  )
 }

@@ -47,8 +47,12 @@ pub type Reply =
   | reports(List<desk.Report>)
   | catalog(List<desk.ListedPitch>)
   | people(List<people.Person>)
+  | details(pitches.Details)
+  | done
   | refused(CallError)
   | failed(error.Error)
+
+pub fn Reply.is_refusal(self) -> Bool { self is :refused(_) | :failed(_) }
 
 pub fn to_user(db: State, user: User, query: Query) -> Reply fails nothing {
   or_refusal(() => match query {
@@ -77,7 +81,7 @@ pub fn to_staff(db: State, accounts: Members, staff: Staff, query: StaffQuery) -
 }
 
 // A refusal could give a secret away too, so it's compared like any other reply.
-fn or_refusal(call: fn() -> Reply fails CallError | error.Error) -> Reply {
+pub fn or_refusal(call: fn() -> Reply fails CallError | error.Error) -> Reply {
   call() catch failure {
     match failure {
       CallError(refusal) => :refused(refusal)
