@@ -26,6 +26,12 @@ pub fn check_has_no_side(db: State, user: User) {
 
 // The user's pitches and their ids, oldest first.
 pub fn own_pitches(db: State, user: User) -> List<(Text, Pitch)> {
+  claim if succeeds {
+    every (id, pitch) in result {
+      db.pitches.row(id) == pitch and pitch.exhibitor_id == user.id
+    }
+  }
+
   _ = exhibitor(db, user)
   db.pitches.all_with_key(it => it.exhibitor, user.id).to_list()
 }
@@ -46,13 +52,47 @@ pub fn own_delivery(db: State, user: User, pitch_id: Str) -> Delivery {
     else fail calls.not_found("That pitch isn't in your inbox.")
 }
 
-// The buyers who are interested in one of the user's pitches, by id. This is the only way that an
-// exhibitor learns who a buyer is.
-pub fn own_leads(db: State, user: User, pitch_id: Str) -> List<(Text, Delivery)> {
-  _ = own_pitch(db, user, pitch_id)
-  db.deliveries
-    .all_with_key(it => it.pitch_interest, pitch_id)
-    .map(row => (row.key().0, row.value()))
+pub data Interest { buyer_id: Text, pitch_id: Text }
+
+// Who is interested in each of the user's pitches. This is the only way that an exhibitor learns
+// who a buyer is.
+pub fn own_leads(db: State, user: User) -> List<Interest> {
+  claim if succeeds {
+    every interest: Interest { result.has(interest) == interest.is_shown_to(db, user.id) }
+  }
+
+  var found = List<Interest>()
+  pitches = own_pitches(db, user)
+  for done, (pitch_id, _) in pitches {
+    invariant every interest in found { interest.is_shown_to(db, user.id) }
+    invariant every interest: Interest {
+      if interest.is_shown_to(db, user.id)
+          and any i in 0..done { pitches[i].0 == interest.pitch_id } {
+        found.has(interest)
+      }
+    }
+
+    found.append(interest_in(db, pitch_id))
+  }
+
+  found
+}
+
+// The pitch is this exhibitor's, and the buyer has marked it as interesting.
+pub spec fn Interest.is_shown_to(self, db: State, exhibitor_id: Text) -> Bool {
+  db.pitches.row(@pitch_id)?.exhibitor_id == exhibitor_id
+    and db.deliveries.row((@buyer_id, @pitch_id))?.mark == :interested
+}
+
+fn interest_in(db: State, pitch_id: Text) -> List<Interest> {
+  claim every interest: Interest {
+    result.has(interest)
+      == (interest.pitch_id == pitch_id
+        and db.deliveries.row((interest.buyer_id, pitch_id))?.mark == :interested)
+  }
+
+  keys = db.deliveries.all_with_key(it => it.pitch_interest, pitch_id).keys()
+  keys.map(key => Interest { buyer_id: key.0, pitch_id })
 }
 
 // Someone else's ranking reads as an empty one, even to an organizer.

@@ -20,18 +20,12 @@ export query all(_user: User, db: State) -> Lists {
 }
 
 pub fn choices(db: State, facet: Facet) -> List<Choice> {
-  var found = List<Choice>()
-  for row in db.labels.all() {
-    label = row.value()
-    if label.facet == facet {
-      found.push(Choice { id: row.key(), name: label.name, count: uses(db, row.key()) })
-    }
-  }
-
+  on_list = db.labels.all().to_list().filter(((_, label)) => label.facet == facet)
+  found = on_list.map(((id, label)) => Choice { id, name: label.name, count: uses(db, id) })
   found.sorted_by(choice => unicode.name_key(choice.name))
 }
 
-fn uses(db: State, id: Int) -> Int {
+pub fn uses(db: State, id: Int) -> Int {
   db.pitches.count_by(it => it.category, id) + db.buyers.count_by(it => it.kind, id)
 }
 

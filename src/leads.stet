@@ -5,10 +5,9 @@ import fields
 import server/backend { Request, User }
 import server/sheets
 import server/verbs { Verbs }
-import ./access
+import ./access { Interest }
 import ./account
 import ./labels
-import ./rows { Delivery }
 import ./state { State, database }
 
 pub data Lead {
@@ -41,25 +40,30 @@ pub fn add_download(edit router: backend.Router) {
 }
 
 fn leads_of(db: State, user: User) -> List<Lead> {
-  var leads = List<Lead>()
-  for (pitch_id, pitch) in access.own_pitches(db, user) {
-    for (buyer_id, delivery) in access.own_leads(db, user, pitch_id) {
-      leads.push(lead(db, buyer_id, pitch_id, pitch.wording.headline, delivery))
+  claim if succeeds {
+    every found in result {
+      any interest: Interest {
+        interest.is_shown_to(db, user.id) and found.id == "{interest.pitch_id}/{interest.buyer_id}"
+      }
     }
   }
 
+  leads = access.own_leads(db, user).map(interest => lead(db, interest))
   leads.sorted_by(found => found.marked_at).reversed()
 }
 
-fn lead(db: State, buyer_id: Str, pitch_id: Str, headline: Str, delivery: Delivery) -> Lead {
+fn lead(db: State, interest: Interest) -> Lead {
+  Interest { buyer_id, pitch_id } = interest
   buyer = db.buyers.get(buyer_id) else panic("a buyer who has received a pitch stays")
+  pitch = db.pitches.get(pitch_id) else panic("a delivered pitch isn't deleted")
+  delivery = db.deliveries.get((buyer_id, pitch_id)) else panic("interest comes from a delivery")
   Lead {
     id: "{pitch_id}/{buyer_id}",
     name: account.name_of(db, buyer_id),
     company: buyer.company,
     kind: labels.name_of(db, buyer.kind),
     email: buyer.email,
-    pitch: headline,
+    pitch: pitch.wording.headline,
     note: delivery.note,
     marked_at: delivery.marked_at else panic("a mark is saved with its time"),
   }

@@ -4,10 +4,12 @@ import calls { Edit }
 import server/backend { Staff, Tx, User }
 import server/members { Members }
 import server/private_rows { Private }
+import ./access { Interest }
 import ./buyers { Preferences }
+import ./labels
 import ./pitches { Details }
 import ./replies { Query, StaffQuery }
-import ./rows { Ranking, Buyer, UserName, Delivery }
+import ./rows { Company, Ranking, Buyer, UserName, Delivery }
 import ./state { State }
 import ./writes { Write, StaffWrite }
 
@@ -137,4 +139,70 @@ pub fn saves_a_ranking_nowhere_else(
   proof_only(
     reply.is_refusal() or other_reply.is_refusal() or differ_only_in_rankings(one.db, other.db)
   )
+}
+
+// ## Who a buyer is
+
+pub data Identity { buyer_id: Text, name: UserName, company: Company, email: Text }
+
+fn Identity.apply(self, edit db: State) {
+  buyer = db.buyers.get(@buyer_id) else return
+  db.names.put(@buyer_id, @name)
+  db.buyers.put(@buyer_id, Buyer { ..buyer, company: @company, email: @email })
+}
+
+// The buyer is someone else, and isn't interested in any pitch of the user's.
+spec fn Identity.is_hidden_from(self, db: State, user: User) -> Bool {
+  @buyer_id != user.id and every pitch_id: Text {
+    not Interest { buyer_id: @buyer_id, pitch_id }.is_shown_to(db, user.id)
+  }
+}
+
+pub fn hides_who_a_buyer_is(
+  edit db: State,
+  user: User,
+  query: Query,
+  identity: Identity,
+) -> ProofOnly<Bool> fails nothing {
+  proved require identity.is_hidden_from(db, user)
+  claim result by { cases query }
+
+  if query is :leads { return hides_buyer_from_leads(edit db, user, identity) }
+  if query is :labels { return hides_buyer_from_labels(edit db, user, identity) }
+  before = replies.to_user(db, user, query)
+  identity.apply(edit db)
+  after = replies.to_user(db, user, query)
+  proof_only(identical(before, after))
+}
+
+// The leads are about the same buyers as before, and this isn't one of them.
+fn hides_buyer_from_leads(edit db: State, user: User, identity: Identity) -> ProofOnly<Bool>
+    fails nothing {
+  proved require identity.is_hidden_from(db, user)
+  claim result
+
+  leads = access.own_leads(db, user) catch _ { [] }
+  prove every lead in leads { lead.buyer_id != identity.buyer_id }
+  before = replies.to_user(db, user, :leads)
+  identity.apply(edit db)
+  leads_after = access.own_leads(db, user) catch _ { [] }
+  prove identical(leads, leads_after)
+  after = replies.to_user(db, user, :leads)
+  proof_only(identical(before, after))
+}
+
+// The lists only count the buyers of each kind.
+fn hides_buyer_from_labels(edit db: State, user: User, identity: Identity) -> ProofOnly<Bool>
+    fails nothing {
+  claim result
+
+  before = replies.to_user(db, user, :labels)
+  identity.apply(edit db)
+  prove every id: Int { labels.uses(db, id) == labels.uses(old db, id) }
+  prove every facet: rows.Facet {
+    identical(labels.choices(db, facet), labels.choices(old db, facet))
+  }
+
+  after = replies.to_user(db, user, :labels)
+  proof_only(identical(before, after))
 }
