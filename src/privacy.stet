@@ -9,7 +9,7 @@ import ./buyers { Preferences }
 import ./labels
 import ./pitches { Details }
 import ./replies { Query, StaffQuery }
-import ./rows { Company, Ranking, Buyer, UserName, Delivery }
+import ./rows { Company, Delivery, Facet, Mark, Note, Ranking, Buyer, UserName, Delivery }
 import ./state { State }
 import ./writes { Write, StaffWrite }
 
@@ -199,10 +199,49 @@ fn hides_buyer_from_labels(edit db: State, user: User, identity: Identity) -> Pr
   before = replies.to_user(db, user, :labels)
   identity.apply(edit db)
   prove every id: Int { labels.uses(db, id) == labels.uses(old db, id) }
-  prove every facet: rows.Facet {
+  prove every facet: Facet {
     identical(labels.choices(db, facet), labels.choices(old db, facet))
   }
 
   after = replies.to_user(db, user, :labels)
+  proof_only(identical(before, after))
+}
+
+// ## A pass
+
+// Anything that a buyer may make of a pitch, short of being interested.
+pub data Answer { buyer_id: Text, pitch_id: Text, is_pass: Bool, marked_at: Moment?, note: Note }
+
+fn Answer.apply(self, edit db: State) {
+  delivery = db.deliveries.get((@buyer_id, @pitch_id)) else return
+  if delivery.mark is :interested { return }
+  mark: Mark = if @is_pass { :passed } else { :unmarked }
+  db.deliveries.put((@buyer_id, @pitch_id), Delivery {
+    ..delivery,
+    mark,
+    marked_at: @marked_at,
+    note: @note,
+  })
+}
+
+// This leaves out the leads, since a proof can't tell that a walk of a changed table keeps its
+// order. `access.own_leads` claims that they have just the marks of interest.
+pub fn hides_a_pass_from_exhibitors(
+  edit db: State,
+  user: User,
+  query: Query,
+  answer: Answer,
+) -> ProofOnly<Bool> fails nothing {
+  claim result by { cases query }
+
+  if db.buyers.has(user.id) or query is :leads { return proof_only(true) }
+  before = replies.to_user(db, user, query)
+  answer.apply(edit db)
+  prove every id: Text {
+    db.times_delivered(id) == (old db).times_delivered(id)
+      and db.times_liked(id) == (old db).times_liked(id)
+  }
+
+  after = replies.to_user(db, user, query)
   proof_only(identical(before, after))
 }
