@@ -1,11 +1,14 @@
 import server/access_test { Customer }
-import server/scenarios { TestClient, anonymous, wait }
+import server/scenarios { TestClient, anonymous, checkpoint, wait }
 import server/two_worlds
-import ./account { joined, signed_in }
+import ./account { joined, mailed_code, signed_in }
+import ./labels
+import ./reset
 import ./buyers { Preferences }
 import ./cast {
   bakery, cheese, grocer, hotel, new_buyer, new_exhibitor, next_round, open_show, post, wine,
 }
+import ./exhibitors
 import ./inbox
 import ./main { play }
 import ./people { invited }
@@ -60,6 +63,11 @@ const only_for_admins = """
   /_calls/people/set_disabled
   """
 
+const not_for_visitors = """
+  /leads.csv /_calls/* except /_calls/show/name /_calls/account/join /_calls/account/sign_in
+  /_calls/reset/* /_calls/session /_calls/sign_out
+  """
+
 // This is called for each of two customers, on one server. If the test can't make an export work,
 // it prints a line to add here.
 fn set_up_users(name: Str) -> Customer {
@@ -67,6 +75,8 @@ fn set_up_users(name: Str) -> Customer {
   expect signed_out.post("/_calls/sign_out", "").status() == 204
   ((clerk, _), (leaver, leaver_id)) =
     (invited("clerk-{name}", :staff), invited("left-{name}", :staff))
+  leaver.send(Server.exhibitors.join(exhibitors.Booth { company: "Gone Ltd", number: "Z9" }))
+  _ = post(leaver, Headline.of("{name}'s last") else panic("it's short"), bakery, [hotel])
   Customer {
     people: matched_pair(name) + [ditherer(name)],
     staff: [copy admin, copy clerk],
@@ -81,7 +91,11 @@ fn set_up_users(name: Str) -> Customer {
       "/_calls/show/update",
       "/_calls/show/zones",
     ],
-    refused: [(signed_out, "/_calls/account/my_name"), (clerk, only_for_admins)],
+    refused: [
+      (signed_out, "/_calls/account/my_name"),
+      (clerk, only_for_admins),
+      (anonymous(), not_for_visitors),
+    ],
     leavers: [(leaver, admin.new_call(Server.people.set_disabled(leaver_id, true)))],
   }
 }
@@ -115,18 +129,44 @@ fn ditherer(name: Str) -> TestClient {
   person
 }
 
+// two_worlds can't make up these writes, since they need a mailed code or inputs that agree. So
+// each outsider sends them in the scene, and the replies are compared like any other.
+fn try_hard_writes(organizer: TestClient, outsiders: [TestClient]) {
+  for i, outsider in outsiders {
+    (name, since) = ("spare{i}", checkpoint())
+    _ = organizer.post_call(Server.people.invite("Spare", "{name}@example.com", :member))
+    choosing = Server.reset.set_password(mailed_code(name, since), "a-password")
+    expect outsider.post_call(choosing).status() == 200
+
+    // Whoever has ranked a label, renaming or removing it has to go the same way.
+    _ = outsider.post_call(Server.labels.rename(wine, calls.Edit.of("Wine", "Wines")))
+    _ = outsider.post_call(Server.labels.remove(wine, calls.Seen.of("Wines")))
+    _ = outsider.post_call(Server.labels.remove(hotel, calls.Seen.of("Hotel")))
+  }
+}
+
 // The tests below play a scene twice, changing only a secret, and fail if any route then sends an
 // outsider something different.
 test "only staff can tell what a member's email address is" with scenarios {
   set_time_limit(5m)
   two_worlds.run(play, worlds => {
-    (admin, (bo, _)) = (signed_in("admin"), invited("bo"))
+    (admin, (bo, _)) = (open_show(), invited("bo"))
     _ = worlds.secretly_either(
       owner: admin,
       outsiders: [bo, anonymous()],
       () => admin.post_call(Server.people.invite("Ann", "ann@example.com", :member)),
       () => admin.post_call(Server.people.invite("Ann", "amy@example.com", :member)),
     )
+    wanted = Preferences { company: "Bo's", kind: grocer, categories: [cheese] }
+    for outsider in [bo, anonymous()] {
+      _ = outsider.post_call(Server.buyers.join(wanted))
+      _ = outsider.post_call(Server.buyers.update(calls.Edit.of(wanted, Preferences {
+        ..wanted,
+        kind: hotel,
+      })))
+
+      _ = outsider.post_call(Server.rounds.start(1))
+    }
   })
 }
 
@@ -168,6 +208,7 @@ test "nobody can tell how a buyer ranks the categories" with scenarios {
         categories: [bakery],
       }))),
     )
+    try_hard_writes(organizer, [organizer, bo, eve, anonymous()])
   })
 }
 
@@ -188,6 +229,7 @@ test "nobody can tell how a pitch ranks the kinds of buyer" with scenarios {
         kinds: [cast.cafe],
       }))),
     )
+    try_hard_writes(organizer, [organizer, bo, flo, anonymous()])
   })
 }
 
@@ -200,6 +242,7 @@ test "nobody can tell a pass from no answer" with scenarios {
       outsiders: [organizer, bo, eve],
       () => ann.post_call(Server.inbox.set_mark(gouda, :passed)),
     )
+    try_hard_writes(organizer, [organizer, bo, eve])
   })
 }
 
@@ -212,5 +255,44 @@ test "only its exhibitor can read a buyer's note" with scenarios {
       outsiders: [organizer, ann, flo],
       () => bo.post_call(Server.inbox.set_note(gouda, calls.Edit.of("", "We'll take a ton."))),
     )
+    try_hard_writes(organizer, [organizer, ann, flo])
+  })
+}
+
+test "an exhibitor can't tell who a buyer is, unless they're interested now" with scenarios {
+  set_time_limit(5m)
+  two_worlds.run(play, worlds => {
+    // Ann has changed her mind about Eve's Gouda, and hasn't answered Flo's Feta.
+    Cast { organizer, ann, bo, eve, flo, gouda } = after_a_round()
+    outsiders = [eve, flo, bo, new_exhibitor("gus", "Latecomers")]
+    for mark in [rows.Mark.interested, :passed] { ann.send(Server.inbox.set_mark(gouda, mark)) }
+    saved = ann.send(Server.buyers.preferences())
+    _ = worlds.secretly(
+      owner: ann,
+      outsiders: outsiders,
+      () => ann.post_call(Server.buyers.update(calls.Edit.of(saved, Preferences {
+        ..saved,
+        company: "Big Chain",
+      }))),
+    )
+    try_hard_writes(organizer, outsiders)
+
+    // Only Gus is free to leave.
+    for outsider in outsiders { _ = outsider.post_call(Server.account.leave_side()) }
+  })
+}
+
+test "only its exhibitor can tell which buyer is interested in a pitch" with scenarios {
+  set_time_limit(5m)
+  two_worlds.run(play, worlds => {
+    Cast { organizer, ann, bo, eve, flo, .. } = after_a_round()
+    feta = copy flo.send(Server.pitches.mine())[0].id
+    _ = worlds.secretly_either(
+      owner: flo,
+      outsiders: [organizer, eve],
+      () => ann.post_call(Server.inbox.set_mark(feta, :interested)),
+      () => bo.post_call(Server.inbox.set_mark(feta, :interested)),
+    )
+    try_hard_writes(organizer, [organizer, eve])
   })
 }
