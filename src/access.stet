@@ -44,7 +44,9 @@ pub fn own_pitch(db: State, user: User, id: Str) -> Pitch {
 
 // What the user has been sent, with each pitch's id.
 pub fn own_deliveries(db: State, user: User) -> List<(Text, Delivery)> {
-  db.deliveries.all().under(user.id).map(row => (row.key().1, row.value()))
+  claim every (pitch_id, delivery) in result { db.deliveries.row((user.id, pitch_id)) == delivery }
+
+  db.deliveries.all().under(user.id).to_list().map(((key, delivery)) => (copy key.1, copy delivery))
 }
 
 pub fn own_delivery(db: State, user: User, pitch_id: Str) -> Delivery {

@@ -101,6 +101,12 @@ pub State is saved_state.Stored {
     )
     proved require kept_sides
 
+    kept_in_use = tx.keeps_rule(
+      "a profile or a label that's in use isn't removed",
+      rules.keeps_what_is_in_use(before, after),
+    )
+    proved require kept_in_use
+
     kept_pitches = tx.keeps_rule(
       "only its exhibitor changes a pitch or its ranking",
       rules.changes_only_own_pitches(before, after, tx.user_id),

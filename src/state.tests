@@ -12,15 +12,18 @@ const gouda = Pitch {
 const booth = Exhibitor { company: "Dairy", booth: "A1" }
 const shop = Buyer { company: "Shop", email: "", kind: 2, inbox_limit: 1 }
 
-// Eve has one pitch, and Flo has none. Cy is a buyer.
+// Eve has one pitch, and Flo has none. Cy is a buyer, who has received one.
 fn small_show() -> State {
   var db = State { show: Show { max_pitches: 2 } }
+  db.labels.put(1, Label { facet: :category, name: "Cheese" })
+  db.labels.put(2, Label { facet: :kind, name: "Grocer" })
   db.labels.put(7, Label { facet: :kind, name: "Hotel" })
   db.names.put("cy", "Cy")
   db.buyers.put("cy", shop)
   db.buyer_rankings.put("cy", Private("cy", Ranking { ids: [1] }))
   for id in ["eve", "flo"] { db.exhibitors.put(id, booth) }
   db.pitches.put("gouda", gouda)
+  db.deliveries.put(("cy", "feta"), Delivery { round: 1 })
   db.pitch_rankings.put("gouda", Private("eve", Ranking { ids: [2] }))
   db
 }
@@ -95,6 +98,15 @@ test "nobody is both a buyer and an exhibitor" {
 
   expect broken_by("flo", db => db.buyers.put("flo", shop)) == rule
   expect broken_by("cy", db => db.exhibitors.put("cy", booth)) == rule
+}
+
+test "a profile or a label that's in use isn't removed" {
+  rule = "a profile or a label that's in use isn't removed"
+  expect broken_by("flo", db => db.exhibitors.remove("flo")) is none
+  expect broken_by("eve", db => db.exhibitors.remove("eve")) == rule
+  expect broken_by("cy", db => db.buyers.remove("cy")) == rule
+  expect broken_by("olga", organizer, db => db.labels.remove(7)) is none
+  expect broken_by("olga", organizer, db => db.labels.remove(each(1, 2))) == rule
 }
 
 test "only its exhibitor changes a pitch or its ranking" {
