@@ -36,7 +36,7 @@ The brief is silent on these, so each has the answer that the app gives today.
 - A round can't start until one buyer is taking pitches and one pitch is live. It uses up the day even if it delivers nothing.
 - Each exhibitor may post 3 pitches in all, and a reach may be up to 50, unless the organizer changes those. A lower cap on reach applies to the pitches that are already posted, but a lower quota doesn't.
 - A delivered pitch can still be paused, and given a new ranking or reach.
-- A buyer can change a mark at any time. The lead and its note go when they do, though the exhibitor may have seen or downloaded them.
+- A buyer can change a mark at any time. The lead and its note go when they do, though the exhibitor may have seen or downloaded them. Marking it as interesting again brings the note back.
 - An inbox is in the order of the buyer's current ranking. An open one shows a new round within 20 seconds.
 - Disabling an account keeps it out of later rounds. What it has already sent or marked stays.
 - A list has up to 40 categories or kinds, with no two names alike. One that a pitch or a buyer has can only be renamed. Removing any other drops it from every ranking.

@@ -1,4 +1,5 @@
 // The small food show that the scenes are set in.
+import calls
 import server/scenarios { TestClient, wait }
 import ./account { joined, signed_in }
 import ./buyers { Preferences }
@@ -33,6 +34,11 @@ pub fn new_buyer(
   company = Company.of("{name} & Co") else panic("that's short enough")
   buyer.send(Server.buyers.join(Preferences { company, kind, inbox_limit: limit, categories }))
   buyer
+}
+
+pub fn prefer(buyer: TestClient, wanted: Preferences) {
+  saved = buyer.send(Server.buyers.preferences())
+  _ = buyer.send(Server.buyers.update(calls.Edit.of(saved, wanted)))
 }
 
 pub fn new_exhibitor(name: Str, company: Company, booth: BoothNumber = "A1") -> TestClient {

@@ -1,3 +1,4 @@
+import calls
 import test_tabs { css }
 import server/scenarios { TestClient, becomes_true, wait }
 import ./account { signed_in }
@@ -6,7 +7,9 @@ import ./cast {
 }
 import ./inbox
 import ./main { play }
+import ./people
 import ./pitches
+import ./show { Settings }
 
 data Cast { organizer: TestClient, bo: TestClient, gouda: Text }
 
@@ -90,5 +93,25 @@ test "the catalog has every pitch, and how it has done" with scenarios, test_tab
     expect tab.texts(css("td .reached")) == ["0", "2", "2", "1"]
     expect tab.texts(css("td .interested")) == ["0", "1", "0", "0"]
     expect bo.send(Server.desk.catalog()) fails e and e.kind is :forbidden
+  })
+}
+
+test "the desk allows for a lower cap on reach, and for a disabled exhibitor" with scenarios {
+  play(() => {
+    Cast { organizer, .. } = small_show()
+    settings = organizer.send(Server.show.settings())
+    _ = organizer.send(Server.show.update(calls.Edit.of(settings, Settings {
+      ..settings,
+      max_reach: 2,
+    })))
+
+    expect organizer.send(Server.desk.next_round()).reach == 4
+
+    for person in organizer.send(Server.people.list()) {
+      if person.name == "eve" { organizer.send(Server.people.set_disabled(person.id, true)) }
+    }
+
+    expect organizer.send(Server.desk.catalog()).map(pitch => pitch.is_live)
+      == [false, false, false, false]
   })
 }

@@ -134,3 +134,18 @@ test "a latecomer waits for the next round, and is told if they're on a break"
     expect later.has_text(css(".empty"), "This round had nothing for you.")
   })
 }
+
+test "an inbox follows the current ranking, with what's no longer in it last" with scenarios {
+  play(() => {
+    Cast { organizer, ann, .. } = before_first_round()
+    for round in 1..=2 { next_round(organizer, round) }
+    cast.prefer(ann, buyers.Preferences {
+      company: "Ann's",
+      kind: grocer,
+      categories: [bakery, cheese],
+    })
+
+    expect ann.send(Server.inbox.mine()).pitches.map(pitch => copy pitch.headline)
+      == ["Rye", "Gouda", "Riesling"]
+  })
+}

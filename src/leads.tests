@@ -49,6 +49,21 @@ test "an exhibitor sees who is interested, until they change their mind" with sc
   })
 }
 
+test "a repeated mark changes nothing, and a lead that comes back has its note" with scenarios {
+  play(() => {
+    Cast { eve, ann, gouda, .. } = after_first_round()
+    leads = eve.send(Server.leads.mine())
+    ann.send(Server.inbox.set_mark(gouda, :interested))
+    expect eve.send(Server.leads.mine()) == leads
+
+    ann.send(Server.inbox.set_mark(gouda, :unmarked))
+    expect eve.send(Server.leads.mine()).map(lead => "{lead.name}{lead.note}") == ["bo", "bo"]
+    ann.send(Server.inbox.set_mark(gouda, :interested))
+    expect eve.send(Server.leads.mine()).map(lead => "{lead.name}{lead.note}")
+      == ["ann=1+1", "bo", "bo"]
+  })
+}
+
 test "the download has an exhibitor's own leads, and no note runs as a formula" with scenarios {
   play(() => {
     Cast { organizer, eve, flo, ann, .. } = after_first_round()

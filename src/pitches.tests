@@ -145,3 +145,16 @@ test "a pitch whose only kind is removed asks for a new ranking" with scenarios,
       and e.message == "Cheese is in use, so it can only be renamed."
   })
 }
+
+test "a ranking isn't kept once its pitch or its buyer has gone" with scenarios {
+  play(() => {
+    _ = open_show()
+    (eve, ann) = (new_exhibitor("eve", "Alpine Foods"), new_buyer("ann", grocer, [cheese]))
+    id = post(eve, "Gouda", cheese, [grocer])
+    tables = ["pitch_rankings", "buyer_rankings"]
+    expect tables.map(name => scenarios.stored_rows(name).size) == [1, 1]
+    eve.send(Server.pitches.delete(id, Seen.of(eve.send(Server.pitches.one(id)).details)))
+    ann.send(Server.account.leave_side())
+    expect tables.map(name => scenarios.stored_rows(name).size) == [0, 0]
+  })
+}

@@ -2,11 +2,12 @@ import tasks
 import server/scenarios { TestClient, anonymous, kill, wait }
 import ./cast {
   bakery, cafe, cheese, grocer, headlines, hotel, new_buyer, new_exhibitor, next_round, open_show,
-  post, wine,
+  post, prefer, wine,
 }
 import ./main { play }
 import ./people { invited }
 import ./account
+import ./buyers { Preferences }
 import ./pitches { Details }
 import ./show { Settings }
 import ./inbox
@@ -66,6 +67,36 @@ test "a round keeps to a cap that was lowered after the pitch was posted" with s
 
     next_round(organizer, 1)
     expect headlines(ann, 1).is_empty() and headlines(bo, 1) == ["Gouda"]
+  })
+}
+
+// The proofs start from the saved rows, so this checks that those have what people last asked for.
+test "a round goes by each side's latest limit, kind and ranking" with scenarios {
+  play(() => {
+    organizer = open_show()
+    eve = new_exhibitor("eve", "Alpine Foods")
+    gouda = post(eve, "Gouda", cheese, [grocer, hotel], reach: 9)
+    _ = post(eve, "Riesling", wine, [cafe])
+    _ = post(eve, "Rye", bakery, [cafe])
+    (ann, bo) = (new_buyer("ann", grocer, [cheese]), new_buyer("bo", hotel, [cheese]))
+    (cy, di) = (new_buyer("cy", hotel, [wine, bakery]), new_buyer("di", hotel, [cheese]))
+    prefer(cy, Preferences {
+      company: "Cy's",
+      kind: cafe,
+      inbox_limit: 1,
+      categories: [bakery, wine],
+    })
+
+    prefer(di, Preferences { company: "Di's", kind: cafe, inbox_limit: 0, categories: [wine] })
+    posted = eve.send(Server.pitches.one(gouda)).details
+    _ = eve.send(Server.pitches.update(gouda, calls.Edit.of(posted, Details {
+      ..posted,
+      kinds: [hotel, grocer],
+      reach: 1,
+    })))
+
+    next_round(organizer, 1)
+    expect [ann, bo, cy, di].map(buyer => headlines(buyer, 1).join(",")) == ["", "Gouda", "Rye", ""]
   })
 }
 
