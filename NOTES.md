@@ -9,6 +9,7 @@ The brief is silent on these, so each has the answer that the app gives today.
 - **May the time zone change once rounds have run?** Yes, so that a wrong one can be corrected, and earlier rounds' dates follow it. But a zone is refused if two of them would then share a date, so a show that ran rounds either side of one zone's midnight can't move to most others.
 - **Who vouches for a buyer or an exhibitor?** Nobody, beyond a confirmed email address. An organizer can disable an account, or make the show invitation-only.
 - **May the organizer see rankings?** No. "Nobody" includes them.
+- **May an organizer also be an exhibitor?** Yes. They then see every buyer's name and company among the accounts, though not who got or marked another exhibitor's pitch.
 - **How much may a result give away?** A buyer who marks a pitch shows its exhibitor that they shop for its category, and a buyer who gets a pitch can tell that it ranks their kind. Counts of deliveries can hint at more in a very small show. We take the rule to mean that no ranking is shown, and that nothing depends on someone else's until a round has used it.
 
 ## Rules that must always hold

@@ -1,5 +1,5 @@
 // Proves that no reply gives away a secret. Each function gets a reply, changes the secret, and
-// gets the reply again. Nothing calls this code.
+// gets the reply again. Nothing calls this code, and main.stet imports it so that it's proved.
 import calls { Edit }
 import server/backend { Staff, Tx, User }
 import server/members { Members }
@@ -9,9 +9,9 @@ import ./buyers { Preferences }
 import ./labels
 import ./pitches { Details }
 import ./replies { Query, StaffQuery }
-import ./rows { Company, Delivery, Facet, Mark, Note, Ranking, Buyer, UserName, Delivery }
+import ./rows { Buyer, Company, Delivery, Facet, Mark, Note, Ranking, UserName }
 import ./state { State }
-import ./writes { Write, StaffWrite }
+import ./writes { StaffWrite, Write }
 
 // ## Rankings
 
@@ -66,8 +66,8 @@ spec fn differ_only_in_rankings(one: State, other: State) -> Bool {
 // One world in which to make a write. A Tx can't be copied, so each proof is given two of these.
 pub data World { db: State, tx: Tx }
 
-// Someone else's ranking changes neither a write's reply nor what it saves. The user's own may get
-// the write refused, but doesn't otherwise change what's saved outside the rankings.
+// Someone else's ranking changes neither a write's reply nor what it saves outside the rankings.
+// The user's own may get the write refused, but doesn't otherwise change what's saved there.
 pub fn hides_rankings_from_writes(
   edit one: World,
   edit other: World,

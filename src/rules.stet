@@ -30,10 +30,18 @@ pub fn keeps_sides_apart(before: State, after: State) -> Bool {
 
 // Otherwise someone could change sides and leave behind an inbox, a lead or a pitch with no owner.
 pub fn keeps_what_is_in_use(before: State, after: State) -> Bool {
-  after.buyers.all_changes(before.buyers, (id, _, now) => now is not none or after.deliveries.count_under(id) == 0)
-    and after.exhibitors.all_changes(before.exhibitors, (id, _, now) => now is not none or after.pitches.count_by(it => it.exhibitor, id) == 0)
+  after.buyers.all_changes(
+    before.buyers,
+    (id, _, now) => now is not none or after.deliveries.count_under(id) == 0,
+  )
+    and after.exhibitors.all_changes(
+      before.exhibitors,
+      (id, _, now) => now is not none or after.pitches.count_by(it => it.exhibitor, id) == 0,
+    )
     and after.labels.all_changes(before.labels, (id, _, now) => {
-      now is not none or (after.pitches.count_by(it => it.category, id) == 0 and after.buyers.count_by(it => it.kind, id) == 0)
+      now is not none
+        or (after.pitches.count_by(it => it.category, id) == 0
+          and after.buyers.count_by(it => it.kind, id) == 0)
     })
 }
 
