@@ -15,7 +15,7 @@ Open http://127.0.0.1:8081 and sign in with those, as the organizer. Under Setup
 - *History.* No mutation saves the same pitch twice for a buyer, removes a delivery, changes an earlier round, adds a round on a date that has one, or moves the show to a time zone where two rounds share a date. Working out a date in a time zone is only tested.
 - *Who may change what.* Only an organizer changes the settings or the lists, or adds a round. Only its owner changes a buyer's or an exhibitor's profile, a ranking, a pitch or a mark. Nobody is on both sides or posts more pitches than the show allows. A delivered pitch isn't reworded or deleted, and a profile or a label that's in use isn't removed.
 - *Rankings.* Three functions can look inside a saved ranking. One gives it only to its owner, and the other two can only be called to draw a round and to check it. Changing someone else's ranking changes no reply or refusal from the queries in src/replies.stet or the mutations in src/writes.stet. Those mutations save no trace of a ranking in any other table.
-- *Leads.* An exhibitor's leads come from just the marks of interest in their own pitches. No other buyer's name, company or email address changes what a query in src/replies.stet tells them, unless they're also an organizer. Their other queries can't tell a pass from no answer. An inbox is made from only its buyer's deliveries.
+- *Leads.* An exhibitor's leads come from just the marks of interest in their own pitches. No other buyer's name, company or email address changes what a query in src/replies.stet tells them, unless they're also an organizer. Their other queries can't tell a pass from no answer. The deliveries that are fetched for an inbox are all its buyer's, but what's then shown of them is only tested.
 
 **Where the proofs stop**
 - They take Stet's word for its store, and for who is signed in. They say nothing about a call that panics, or about timing.
@@ -30,7 +30,7 @@ Open http://127.0.0.1:8081 and sign in with those, as the organizer. Under Setup
 **Only tested**
 - That a valid request is accepted, and saves the limits and rankings that were asked for.
 - That each rule in `State.rules` refuses what it should. Each clause is broken on purpose.
-- That no route, including any that's added later, gives away a ranking (until a round uses it), a pass, a private note or who is interested, or shows one user's inbox or leads to another. That a visitor sees only the show's name.
+- That no route at all gives away a ranking (until a round uses it), a pass, a private note or who is interested, or shows one user's inbox or leads to another. That a visitor sees only the show's name.
 - That ties are broken fairly, and go both ways from one round to the next.
 - Everything on the page, including its figures, and what happens after a lost reply, a restart or two presses at once.
 - A round of 2,000 buyers and 1,200 pitches, in test/big_show.py. By hand, 5,000 buyers and 3,000 pitches who nearly all wanted each other took 5 seconds and 190 MB. Other saves wait while a round runs.
