@@ -3,6 +3,8 @@
 
 Everyone ranks most of the labels, and reach far outruns the inboxes, so nearly every pair is
 eligible and nearly every offer is turned away. That's the most work that a round can be.
+
+People are on their hall's Wi-Fi, so they share an address, and no limit on one may turn them away.
 """
 import http.client
 import json
@@ -17,6 +19,7 @@ from concurrent.futures import ThreadPoolExecutor
 
 BUYERS = int(os.environ.get("BUYERS", 2000))
 EXHIBITORS = int(os.environ.get("EXHIBITORS", 400))
+HALL_SIZE = 3000
 CATEGORIES, KINDS = range(1, 21), range(21, 31)
 PORT = int(os.environ["PORT"])
 PASSWORD = "a-long-password"
@@ -25,18 +28,18 @@ codes = {}
 
 
 def collect_codes(log):
-    """With SMTP=log, the server prints each mail's address, and then its code to join."""
+    """With SMTP=log, the server prints each mail's address, and then its code or its link."""
     for line in log:
         if mail := re.search(r'mail: not sent, to "(.+?)"', line):
             address = mail[1]
-        elif code := re.search(r"mail: +(\w+-\w+-\w+)$", line):
+        elif code := re.search(r"mail: +(\w+-\w+-\w+)$", line) or re.search(r"/reset#(\w+)", line):
             codes[address] = code[1]
 
 
 class Person:
     def __init__(self, number):
         self.email = f"p{number}@example.com"
-        self.address = f"127.0.{1 + number // 250}.{1 + number % 250}"
+        self.address = f"127.0.1.{1 + number // HALL_SIZE}"
         self.cookie = ""
 
     def call(self, export, **arguments):
@@ -55,8 +58,15 @@ class Person:
         details = {"name": "Someone", "email": self.email, "password": PASSWORD}
         self.call("account/join", **details)
         wait_until(lambda: self.email in codes)
-        self.call("account/join", **details, code=codes[self.email])
+        self.call("account/join", **details, code=codes.pop(self.email))
         return self
+
+    def reset_password(self):
+        self.cookie = ""
+        self.call("reset/send_link", email=self.email)
+        wait_until(lambda: self.email in codes)
+        self.call("reset/set_password", code=codes.pop(self.email), password=PASSWORD)
+        self.call("account/sign_in", email=self.email, password=PASSWORD)
 
 
 def wait_until(is_done):
@@ -133,6 +143,7 @@ def run_show():
         buyers = list(pool.map(add_buyer, range(1, BUYERS + 1)))
         posted = pool.map(add_pitches, range(BUYERS + 1, BUYERS + EXHIBITORS + 1))
         pitches = {id: pitch for some in posted for id, pitch in some.items()}
+        list(pool.map(Person.reset_password, [buyer["person"] for buyer in buyers[::3]]))
 
     began = time.monotonic()
     organizer.call("rounds/start", number=1)
