@@ -41,4 +41,5 @@ The brief is silent on these, so each has the answer that the app gives today.
 - An inbox is in the order of the buyer's current ranking. An open one shows a new round within 20 seconds.
 - Disabling an account keeps it out of later rounds. What it has already sent or marked stays.
 - A list has up to 40 categories or kinds, with no two names alike. One that a pitch or a buyer has can only be renamed. Removing any other drops it from every ranking.
+- About 3,000 people an hour can join from one network address, such as a hall's Wi-Fi, and as many can ask to reset a password.
 - Someone can change sides as long as they have no pitch and haven't received one.

@@ -1,12 +1,13 @@
 // Joining, signing in, and a user's own account.
 import calls
 import server/backend { Password, Session, User }
+import server/email_codes
 import ../share/joining { anyone_may_join }
 import ./access
 import ./account_mail
 import ./roles { Role }
 import ./rows
-import ./state { database, State }
+import ./state { database, max_people_per_address, State }
 
 pub type UserName = rows.UserName
 
@@ -64,9 +65,26 @@ export mutation join(
 
   if not anyone_may_join { fail calls.forbidden("You need an invitation to join.") }
   account_mail.check_can_send()
+  if code is none { return mail_code(session, email) }
   backend.sign_up_with_code(edit session, email, password, code, database, (draft, user) => {
     draft.state.names.insert(user.id, name)
   })
+}
+
+// `sign_up_with_code` can do this too, but only for 600 people at one address.
+fn mail_code(session: Session, email: Str) {
+  email_codes.request(
+    session.request,
+    email,
+    database,
+    max_hourly_per_ip: max_people_per_address,
+  ) catch e {
+    if e.status == 429 {
+      fail calls.invalid("There have been too many attempts. Try again later.")
+    }
+
+    fail e
+  }
 }
 
 export mutation sign_in(edit session: Session, email: Text, password: Password) by anyone {

@@ -44,13 +44,17 @@ pub State is store.Tables
 
 pub const database = saved_state.Database<State>.new()
 
+// Everyone on a hall's Wi-Fi may have the same address, so each hourly limit on one allows for them
+// all.
+pub const max_people_per_address = 3_000
+
 // Users sign in with an email address that they've shown is theirs. Their session is in a cookie.
 pub const store_options: saved_state.Options = saved_state.Options {
   members: members.Options {
     token_transport: :cookie,
     names: :confirmed_emails,
-    max_hourly_sign_ups_per_ip: 3_000,  // Everyone on a hall's Wi-Fi may have the same address.
-    top_role: Role.admin.rank(),        // so that an admin who leaves can be removed by another
+    max_hourly_sign_ups_per_ip: max_people_per_address,
+    top_role: Role.admin.rank(),  // so that an admin who leaves can be removed by another
   },
 }
 
