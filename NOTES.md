@@ -11,6 +11,7 @@ The brief is silent on these, so each has the answer that the app gives today.
 - **May the organizer see rankings?** No. "Nobody" includes them.
 - **May an organizer also be an exhibitor?** Yes. They then see every buyer's name and company among the accounts, though not who got or marked another exhibitor's pitch.
 - **How much may a result give away?** A buyer who marks a pitch shows its exhibitor that they shop for its category, and a buyer who gets a pitch can tell that it ranks their kind. Counts of deliveries can hint at more in a very small show. We take the rule to mean that no ranking is shown, and that nothing depends on someone else's until a round has used it.
+- **How large a show must it run?** A round has 60 seconds and 2 GB, or it fails and saves nothing. If nearly everyone wants everyone, that's enough for 10,000 buyers and 6,000 pitches, but not for 16,000 and 10,000. More would need a matching that doesn't list every eligible pair.
 
 ## Rules that must always hold
 ### Rounds

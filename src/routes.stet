@@ -22,6 +22,10 @@ pub fn config() -> http.Config {
   }
 }
 
+// A round's time and memory both grow with the number of eligible pairs, so a show with many
+// thousands of people needs more of each than a request usually gets.
+const round_limits: http.Options = http.Options { cpu: 60s, time_limit: 60s, memory: 2 << 30 }
+
 // A file's add_routes serves its queries and mutations.
 pub fn add(edit router: backend.Router) {
   account.add_routes(edit router)
@@ -37,8 +41,7 @@ pub fn add(edit router: backend.Router) {
   reset.add_routes(edit router)
   show.add_routes(edit router)
 
-  // The round for a show with many thousands of people can outlast a request's usual ten seconds.
-  router.with(http.Options { cpu: 60s, time_limit: 60s }, group => rounds.add_routes(edit group))
+  router.with(round_limits, group => rounds.add_routes(edit group))
   backend.add_sign_out(edit router, database)
   router.background(() => account_mail.send_codes(database))
   router.background(() => account_mail.send_links(database))
