@@ -46,6 +46,29 @@ test "an exhibitor has three pitches, and deleting one frees its place" with sce
   })
 }
 
+test "a buyer doesn't get a pitch again because it was posted again" with scenarios {
+  play(() => {
+    organizer = open_show()
+    (eve, ann) = (new_exhibitor("eve", "Alpine Dairy"), new_buyer("ann", grocer, [cheese, wine]))
+    brie = Details { ..gouda, headline: "Brie" }
+    (_, brie_id) = (eve.send(Server.pitches.post(gouda)), eve.send(Server.pitches.post(brie)))
+    refusal = "You already have a pitch in those words. Edit that one, or say something new."
+    expect eve.send(Server.pitches.update(brie_id, Edit.of(brie, gouda))) fails e
+      and e.message == refusal
+    cast.next_round(organizer, 1)
+
+    for again in [gouda, Details { ..gouda, category: wine, body: "aged  two years. " }] {
+      expect eve.send(Server.pitches.post(again)) fails e and e.message == refusal
+    }
+
+    cast.next_round(organizer, 2)
+    expect cast.headlines(ann, 1) == ["Gouda", "Brie"] and cast.headlines(ann, 2).is_empty()
+
+    // From another company, the same words are another pitch.
+    _ = new_exhibitor("flo", "Rival").send(Server.pitches.post(gouda))
+  })
+}
+
 test "nobody else can open, edit, pause or delete a pitch" with scenarios {
   play(() => {
     organizer = open_show()
