@@ -17,7 +17,8 @@ fn add_buyer(edit db: State, id: Str, kind: Int, categories: List<Int>, inbox_li
 }
 
 fn add_pitch(edit db: State, id: Str, category: Int, kinds: List<Int>, reach: Reach) {
-  wording = Wording { headline: "Try it", body: "It's good.", category }
+  body = rows.Body.of("It's good {id}.") else panic("that's short enough")
+  wording = Wording { headline: "Try it", body, category }
   db.pitches.put(id, Pitch { exhibitor_id: "eve", wording, reach })
   db.pitch_rankings.put(id, Private("eve", Ranking { ids: kinds }))
 }

@@ -1,4 +1,5 @@
 // The types of the saved rows. A form shows the message that follows each `where`.
+import unicode
 import server/store
 
 pub type UserName = Text
@@ -70,6 +71,11 @@ pub type Body = Text
 
 // The part of a pitch that a buyer reads.
 pub data Wording { headline: Headline, body: Body, category: Int }
+
+// What it says, whatever its capitals, spacing and category.
+pub fn Wording.words(self) -> Text {
+  unicode.words(unicode.name_key("{@headline} {@body}")).join(" ")
+}
 
 pub data Pitch { exhibitor_id: Text, wording: Wording, reach: Reach, is_paused: Bool = false }
 

@@ -67,6 +67,14 @@ pub fn keeps_quota(before: State, after: State) -> Bool {
   )
 }
 
+// A round only knows a pitch by its id, so it would send a buyer both.
+pub fn adds_no_twin(before: State, after: State) -> Bool {
+  after.pitches.all_changes(before.pitches, (id, was, now) => {
+    pitch = now else return true
+    was?.wording == pitch.wording or not after.has_twin(id, pitch)
+  })
+}
+
 pub fn keeps_delivered_wording(before: State, after: State) -> Bool {
   after.pitches.all_changes(before.pitches, (id, was, now) => {
     was is none or now?.wording == was?.wording or before.times_delivered(id) == 0

@@ -123,6 +123,10 @@ pub State is saved_state.Stored {
     )
     proved require kept_quota
 
+    kept_distinct =
+      tx.keeps_rule("no exhibitor posts the same words twice", rules.adds_no_twin(before, after))
+    proved require kept_distinct
+
     kept_wording = tx.keeps_rule(
       "a delivered pitch isn't reworded or deleted",
       rules.keeps_delivered_wording(before, after),
@@ -206,6 +210,20 @@ pub fn State.has_rounds_on_separate_days(self) -> Bool {
 
   days = @rounds.all().to_list().map(((number, round)) => (number, @day_at(round.started)))
   days.all(((number, day)) => days.all(((other, its_day)) => other == number or its_day != day))
+}
+
+// Whether its exhibitor has another pitch in the same words.
+pub fn State.has_twin(self, id: Text, pitch: Pitch) -> Bool {
+  claim result == any (other_id, other) in @pitches.entries() {
+    other_id != id
+      and other.exhibitor_id == pitch.exhibitor_id
+      and other.wording.words() == pitch.wording.words()
+  }
+
+  @pitches
+    .all_with_key(it => it.exhibitor, pitch.exhibitor_id)
+    .to_list()
+    .any(((other_id, other)) => other_id != id and other.wording.words() == pitch.wording.words())
 }
 
 pub fn State.times_delivered(self, pitch_id: Str) -> Int {

@@ -9,6 +9,10 @@ const gouda = Pitch {
   reach: 1,
 }
 
+fn called(headline: rows.Headline) -> Pitch {
+  Pitch { ..gouda, wording: rows.Wording { ..gouda.wording, headline } }
+}
+
 const booth = Exhibitor { company: "Dairy", booth: "A1" }
 const shop = Buyer { company: "Shop", email: "", kind: 2, inbox_limit: 1 }
 
@@ -133,8 +137,31 @@ test "only its exhibitor changes a pitch or its ranking" {
 }
 
 test "nobody posts more pitches than the show allows" {
-  expect broken_by("eve", db => db.pitches.put("brie", gouda)) is none
+  expect broken_by("eve", db => db.pitches.put("brie", called("Brie"))) is none
   expect broken_by("eve", db => {
-    for id in ["brie", "feta"] { db.pitches.put(id, gouda) }
+    db.pitches.put("brie", called("Brie"))
+    db.pitches.put("edam", called("Edam"))
   }) == "nobody posts more pitches than the show allows"
+}
+
+test "no exhibitor posts the same words twice" {
+  rule = "no exhibitor posts the same words twice"
+  expect broken_by("eve", db => db.pitches.put("copy", called(each("Gouda", " GOUDA ")))) == rule
+  expect broken_by("eve", db => db.pitches.put("gouda", called("GOUDA"))) is none
+  expect broken_by("flo", db => db.pitches.put("copy", Pitch { ..gouda, exhibitor_id: "flo" }))
+    is none
+  aged = Pitch { ..gouda, wording: rows.Wording { ..gouda.wording, body: "It's aged." } }
+  expect broken_by("eve", db => db.pitches.put("aged", aged)) is none
+}
+
+test "twins that an earlier release saved can be paused, but a pitch isn't reworded into one" {
+  var before = small_show()
+  before.pitches.put("copy", gouda)
+  before.pitches.put("brie", called("Brie"))
+  for (id, is_allowed) in [("copy", true), ("brie", false)] {
+    var after = copy before, tx = saved_state.fake_tx("eve", Moment.epoch(), 0)
+    after.pitches.put(id, Pitch { ..gouda, is_paused: true })
+    saved_state.run_rules(before, after, edit tx)
+    expect (tx.broken_rule is none) == is_allowed
+  }
 }
