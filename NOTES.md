@@ -4,6 +4,7 @@
 The brief is silent on these, so each has the answer that the app gives today.
 
 - **Is a pitch's reach for a round, or for the whole show?** For a round, like an inbox's limit. A pitch can reach that many new buyers each day.
+- **When is a pitch a repeat?** When it's the same exhibitor's, in the same words. One that differs by a letter is new, and only the quota limits those. Twins that were posted before this rule are still both delivered.
 - **Who sets the two limits?** Each buyer sets their own, from 0 to 10. Each exhibitor sets a pitch's reach, under a cap that the organizer sets.
 - **May the organizer run two rounds in a day?** No, since a buyer could then get twenty pitches.
 - **May the time zone change once rounds have run?** Yes, so that a wrong one can be corrected, and earlier rounds' dates follow it. But a zone is refused if two of them would then share a date, so a show that ran rounds either side of one zone's midnight can't move to most others.
@@ -17,7 +18,7 @@ The brief is silent on these, so each has the answer that the app gives today.
 ### Rounds
 1. No round gives a buyer more pitches than their inbox limit.
 2. No round sends a pitch to more buyers than its reach.
-3. No buyer gets the same pitch twice.
+3. No buyer gets the same pitch twice. So an exhibitor can't post the same words twice, whatever their capitals, spacing or category.
 4. A buyer only gets a pitch that's *eligible*: they ranked its category, it ranks their kind, they haven't had it before, it isn't paused, and neither account is disabled.
 5. An eligible buyer and pitch are never left apart when each has room, or prefers the other to one of its matches in that round.
 6. Only an organizer starts a round, and at most one a day: no two rounds have the same date, even after a change of time zone. A round is never changed afterward.

@@ -111,7 +111,7 @@ fn matched_pair(name: Str) -> List<TestClient> {
     )
   )
 
-  details = Details { ..pitch.details, kinds: [grocer, hotel] }
+  details = Details { ..pitch.details, body: "It's new.", kinds: [grocer, hotel] }
   exhibitor.send(
     Server.pitches.delete(exhibitor.send(Server.pitches.post(details)), calls.Seen.of(details))
   )

@@ -59,7 +59,8 @@ test "each label says how many pitches or buyers it has" with scenarios, test_ta
   play(() => {
     organizer = cast.open_show()
     eve = cast.new_exhibitor("eve", "Alpine Foods")
-    for category in [cheese, cheese, wine] { _ = cast.post(eve, "Try it", category, [cast.hotel]) }
+    posts: List<(rows.Headline, Int)> = [("Gouda", cheese), ("Brie", cheese), ("Rioja", wine)]
+    for (headline, category) in posts { _ = cast.post(eve, headline, category, [cast.hotel]) }
     ann = cast.new_buyer("ann", cast.grocer, [wine, cast.bakery, cheese])
 
     tab = organizer.open_tab("/show")

@@ -35,6 +35,7 @@ export mutation post(user: User, edit db: State, edit tx: Tx, details: Details) 
 
   (id, (wording, ranking)) = (tx.new_id(), checked(db, details))
   db.pitches.insert(id, Pitch { exhibitor_id: user.id, wording, reach: details.reach })
+  check_no_twin(db, id)
   db.pitch_rankings.put(id, Private(user.id, ranking))
   id
 }
@@ -43,8 +44,12 @@ export mutation update(user: User, edit db: State, id: Text, change: Edit<Detail
   pitch = access.own_pitch(db, user, id)
   details = change.over(details_of(db, user, id, pitch))
   (wording, ranking) = checked(db, details)
-  if wording != pitch.wording { check_undelivered(db, id, "reworded") }
   db.pitches.put(id, Pitch { ..pitch, wording, reach: details.reach })
+  if wording != pitch.wording {
+    check_undelivered(db, id, "reworded")
+    check_no_twin(db, id)
+  }
+
   db.pitch_rankings.put(id, Private(user.id, ranking))
   Details { ..details, kinds: ranking.ids }
 }
@@ -65,6 +70,14 @@ export mutation delete(user: User, edit db: State, id: Text, seen: Seen<Details>
 fn check_undelivered(db: State, id: Str, verb: Str) {
   if db.times_delivered(id) > 0 {
     fail calls.invalid("Buyers already have this pitch, so it can't be {verb}. You can pause it.")
+  }
+}
+
+fn check_no_twin(db: State, id: Text) {
+  if db.pitches.get(id) is some(pitch) and db.has_twin(id, pitch) {
+    fail calls.invalid(
+      "You already have a pitch in those words. Edit that one, or say something new."
+    )
   }
 }
 

@@ -33,7 +33,11 @@ test "an exhibitor has three pitches, and deleting one frees its place" with sce
   play(() => {
     _ = open_show()
     eve = new_exhibitor("eve", "Alpine Dairy")
-    ids = [1, 2, 3].map(_ => eve.send(Server.pitches.post(gouda)))
+    ids = [
+      eve.send(Server.pitches.post(gouda)),
+      post(eve, "Edam", cheese, [cafe]),
+      post(eve, "Feta", cheese, [cafe]),
+    ]
     expect eve.send(Server.pitches.post(gouda)) fails e
       and e.message == "Each exhibitor can post 3 pitches at this show."
     expect eve.send(Server.account.leave_side()) fails e
@@ -42,7 +46,7 @@ test "an exhibitor has three pitches, and deleting one frees its place" with sce
     eve.send(Server.pitches.delete(ids[0], Seen.of(gouda)))
     _ = post(eve, "Brie", cheese, [cafe])
     expect eve.send(Server.pitches.mine()).map(pitch => "{pitch.details.headline}")
-      == ["Gouda", "Gouda", "Brie"]
+      == ["Edam", "Feta", "Brie"]
   })
 }
 

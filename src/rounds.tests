@@ -237,7 +237,8 @@ test "two organizers who press at once start one round" with scenarios {
   play(() => {
     organizers = [open_show(), invited("olga", :staff).0]
     eve = new_exhibitor("eve", "Alpine Foods")
-    for _ in 0..3 { _ = post(eve, "Gouda", cheese, [grocer]) }
+    cheeses: List<rows.Headline> = ["Gouda", "Brie", "Edam"]
+    for headline in cheeses { _ = post(eve, headline, cheese, [grocer]) }
     ann = new_buyer("ann", grocer, [cheese], limit: 1)
     statuses =
       tasks.map(organizers, organizer => organizer.post_call(Server.rounds.start(1)).status())

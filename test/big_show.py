@@ -99,9 +99,9 @@ def add_pitches(number):
     person, rng = Person(number).join(), random.Random(number)
     person.call("exhibitors/join", booth={"company": "Maker", "number": "A1"})
     pitches = {}
-    for _ in range(3):
+    for headline in ["Try this", "Or this", "Or that"]:
         details = {
-            "headline": "Try this",
+            "headline": headline,
             "body": "x" * 400,
             "category": rng.choice(CATEGORIES),
             "kinds": rng.sample(KINDS, 9),
