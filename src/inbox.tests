@@ -149,3 +149,18 @@ test "an inbox follows the current ranking, with what's no longer in it last" wi
       == ["Rye", "Gouda", "Riesling"]
   })
 }
+
+test "a new round doesn't put another pitch under a buyer's finger" with scenarios, test_tabs {
+  play(() => {
+    Cast { organizer, ann, .. } = before_first_round()
+    wait(14h + 59m)  // It's nearly midnight.
+    organizer.send(Server.rounds.start(1))
+    tab = ann.open_tab("/inbox")
+    wait(1m)
+    organizer.send(Server.rounds.start(2))
+    expect becomes_true(21s, () => tab.count(css("[role=tab]")) == 2)
+    tab.click(css(".pitch:first-child .keep"))
+    marked = ann.send(Server.inbox.mine()).pitches.filter(pitch => pitch.mark is :interested)
+    expect marked.map(pitch => copy pitch.headline) == ["Riesling"]
+  })
+}
