@@ -164,3 +164,41 @@ test "a new round doesn't put another pitch under a buyer's finger" with scenari
     expect marked.map(pitch => copy pitch.headline) == ["Riesling"]
   })
 }
+
+type Opening = before_first_round | after_it | by_choosing_its_tab
+type News = round | round_then_another | renamed_category | removed_kind
+
+test "whatever the organizer does, an open inbox keeps its pitches in place and a note open"
+    with scenarios, test_tabs {
+  set_time_limit(2m)
+  (opening, news) = (each(Opening.all), each(News.all))
+  play(() => {
+    Cast { organizer, ann, .. } = before_first_round()
+    wait(14h + 58m)
+    if opening is not :before_first_round { organizer.send(Server.rounds.start(1)) }
+    tab = ann.open_tab("/inbox")
+    if opening is :before_first_round { organizer.send(Server.rounds.start(1)) }
+    wait(21s)
+    if opening is :by_choosing_its_tab { tab.click(css("[role=tab]")) }
+    tab.click("Interested in Gouda")
+    tab.click("Note on Gouda")
+    tab.type("Your note", "Do you")
+
+    wait(2m)
+    match news {
+      :round => organizer.send(Server.rounds.start(2))
+      :renamed_category => _ = organizer.send(Server.labels.rename(wine, Edit.of("Wine", "Zin")))
+      :removed_kind => organizer.send(Server.labels.remove(cast.cafe, calls.Seen.of("Café")))
+      :round_then_another => {
+        organizer.send(Server.rounds.start(2))
+        tab.hide()
+        next_round(organizer, 3)
+        tab.show()
+      }
+    }
+
+    wait(21s)
+    expect tab.texts(css(".pitch h3")) == ["Riesling", "Gouda"]
+    expect tab.value("Your note") == "Do you"
+  })
+}
