@@ -40,7 +40,7 @@ The brief is silent on these, so each has the answer that the app gives today.
 - Each exhibitor may post 3 pitches in all, and a reach may be up to 50, unless the organizer changes those. A lower cap on reach applies to the pitches that are already posted, but a lower quota doesn't.
 - A delivered pitch can still be paused, and given a new ranking or reach.
 - A buyer can change a mark at any time. The lead and its note go when they do, though the exhibitor may have seen or downloaded them. Marking it as interesting again brings the note back.
-- An inbox is in the order of the buyer's current ranking. An open one shows a new round within 20 seconds.
+- An inbox is in the order of the buyer's current ranking. Its days are newest first. An open one gets a new round's tab within 20 seconds, but stays on the day that it's showing.
 - Disabling an account keeps it out of later rounds. What it has already sent or marked stays.
 - A list has up to 40 categories or kinds, with no two names alike. One that a pitch or a buyer has can only be renamed. Removing any other drops it from every ranking.
 - About 3,000 people an hour can join from one network address, such as a hall's Wi-Fi, and as many can ask to reset a password.

@@ -34,8 +34,8 @@ test "each round arrives on an open screen, best first, under its own day"
     next_round(organizer, 2)
     later = ann.open_tab("/inbox")
     expect later.texts(css(".pitch h3")) == ["Rye"]
-    expect later.texts(css("[role=tab] .badge")) == ["2 new", "1 new"]
-    later.click(css("[role=tab]:first-child"))
+    expect later.texts(css("[role=tab] .badge")) == ["1 new", "2 new"]
+    later.click(css("[role=tab]:last-child"))
     expect later.texts(css(".pitch h3")) == ["Riesling", "Gouda"]
   })
 }
@@ -162,11 +162,17 @@ test "a new round doesn't put another pitch under a buyer's finger" with scenari
     tab.click(css(".pitch:first-child .keep"))
     marked = ann.send(Server.inbox.mine()).pitches.filter(pitch => pitch.mark is :interested)
     expect marked.map(pitch => copy pitch.headline) == ["Riesling"]
+
+    // The new day is a press away, and is still open after a reload.
+    tab.click(css("[role=tab]:first-child"))
+    expect tab.texts(css(".pitch h3")) == ["Rye"] and tab.address() == "/inbox"
+    tab.reload()
+    expect tab.texts(css(".pitch h3")) == ["Rye"]
   })
 }
 
 type Opening = before_first_round | after_it | by_choosing_its_tab
-type News = round | round_then_another | renamed_category | removed_kind
+type News = round | round_while_hidden | renamed_category | removed_kind
 
 test "whatever the organizer does, an open inbox keeps its pitches in place and a note open"
     with scenarios, test_tabs {
@@ -189,10 +195,9 @@ test "whatever the organizer does, an open inbox keeps its pitches in place and 
       :round => organizer.send(Server.rounds.start(2))
       :renamed_category => _ = organizer.send(Server.labels.rename(wine, Edit.of("Wine", "Zin")))
       :removed_kind => organizer.send(Server.labels.remove(cast.cafe, calls.Seen.of("Café")))
-      :round_then_another => {
-        organizer.send(Server.rounds.start(2))
+      :round_while_hidden => {
         tab.hide()
-        next_round(organizer, 3)
+        organizer.send(Server.rounds.start(2))
         tab.show()
       }
     }

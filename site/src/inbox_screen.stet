@@ -8,10 +8,26 @@ import ../../src/rows { Mark }
 import ./layout { Shell }
 import ./pitch_card { CategoryBadge, PitchCard }
 
-// With no `round`, this shows the latest, and moves on when the next one comes.
+// With no `round`, this opens on the latest. A later one only adds a tab, since swapping the cards
+// could send a press of Interested, and so the buyer's name, to the wrong exhibitor.
 view InboxScreen(edit round: Int? = none) at "/inbox" in Shell {
   live mine = await Server.inbox.mine()
-  live shown = copy (@mine.days.first_where(day => day.round == @round) else @mine.days.last())
+  var latest_opened: Int? = none
+  live chosen = if @round is none { @latest_opened } else { @round }
+  live shown = copy (@mine.days.first_where(day => day.round == @chosen) else @mine.days.last())
+
+  task stay_on_the_day {
+    restart on @shown
+
+    if @shown == @mine.days.last() { @latest_opened = @shown?.round }
+  }
+
+  // The address leaves out the latest day, so that a reload tomorrow opens tomorrow's.
+  fn open(day: Day) {
+    is_latest = @mine.days.last() == day
+    if is_latest { @latest_opened = day.round }
+    @round = if is_latest { none } else { day.round }
+  }
 
   <title>"Your inbox"</title>
   <header>
@@ -28,12 +44,13 @@ view InboxScreen(edit round: Int? = none) at "/inbox" in Shell {
     </p>
   }
   if @shown is some(shown) {
+    // The newest comes first, where even a phone has room to show it.
     <tabs.Tabs
       id="days"
       aria-label="Days"
-      items={@mine.days}
+      items={@mine.days.reversed()}
       selected={shown}
-      on.select={@round = if @mine.days.last() == value { none } else { value.round }}
+      on.select={open(value)}
     >
       view label(day) { <DayLabel day={day} pitches={@mine.pitches}/> }
     </tabs.Tabs>
