@@ -5,6 +5,7 @@ import ./cast {
 }
 import ./main { play }
 import ./rounds
+import ./pitches
 
 data Cast { organizer: TestClient, ann: TestClient, gouda: Text, rye: Text }
 
@@ -205,5 +206,36 @@ test "whatever the organizer does, an open inbox keeps its pitches in place and 
     wait(21s)
     expect tab.texts(css(".pitch h3")) == ["Riesling", "Gouda"]
     expect tab.value("Your note") == "Do you"
+  })
+}
+
+// Returns the inbox of a buyer who has been sent a plain pitch, and then a rival's.
+fn beside_a_rival(headline: Str, body: Str, company: Str, booth: Str) -> test_tabs.BrowserTab {
+  organizer = open_show()
+  _ = post(new_exhibitor("eve", "Alpine Foods"), "Gouda", cheese, [grocer])
+  rival = new_exhibitor(
+    "flo",
+    rows.Company.of(company) else panic("it fits"),
+    booth: rows.BoothNumber.of(booth) else panic("it fits"),
+  )
+  _ = rival.send(Server.pitches.post(pitches.Details {
+    headline: rows.Headline.of(headline) else panic("it fits"),
+    body: rows.Body.of(body) else panic("it fits"),
+    category: wine,
+    kinds: [grocer],
+    reach: 1,
+  }))
+
+  ann = new_buyer("ann", grocer, [cheese, wine])
+  organizer.send(Server.rounds.start(1))
+  ann.open_tab("/inbox")
+}
+
+test "a pitch full of line breaks doesn't push another's buttons off the screen"
+    with scenarios, test_tabs {
+  play(() => {
+    tab = beside_a_rival("Buy", "a{"\n".repeat(398)}b", "Spam Inc", "B2")
+    tab.resize(1280, 900)
+    expect tab.bounding_box("Interested in Gouda").y < 900.0
   })
 }
