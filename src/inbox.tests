@@ -239,3 +239,20 @@ test "a pitch full of line breaks doesn't push another's buttons off the screen"
     expect tab.bounding_box("Interested in Gouda").y < 900.0
   })
 }
+
+test "no text that an exhibitor may type takes over a buyer's inbox" with scenarios, test_tabs {
+  // U+FDFD is about the widest character, and U+0301 is an accent that stacks.
+  filler = each("\n", "x\n", "\u{2028}", "W", "\u{fdfd}", "\u{301}")
+  [headline, body, company, booth] = [80, 400, 60, 12].map(
+    limit => "a{filler.repeat((limit - 2) / filler.char_count())}b"
+  ) else panic("there are four")
+
+  play(() => {
+    tab = beside_a_rival(headline, body, company, booth)
+    for width in [1280, 360] {
+      tab.resize(width, 800)
+      expect tab.bounding_boxes(css(".pitch")).all(card => card.height < 800.0)
+      expect not tab.overflows_horizontally(css(".pitch:last-child"))
+    }
+  })
+}
