@@ -38,6 +38,7 @@ The brief is silent on these, so each has the answer that the app gives today.
 - A day ends at midnight in the show's time zone, which starts as UTC.
 - A round can't start until one buyer is taking pitches and one pitch is live. It uses up the day even if it delivers nothing.
 - Each exhibitor may post 3 pitches in all, and a reach may be up to 50, unless the organizer changes those. A lower cap on reach applies to the pitches that are already posted, but a lower quota doesn't.
+- Text that would make a pitch's card taller than about a screen scrolls inside it.
 - A delivered pitch can still be paused, and given a new ranking or reach.
 - A buyer can change a mark at any time. The lead and its note go when they do, though the exhibitor may have seen or downloaded them. Marking it as interesting again brings the note back.
 - An inbox is in the order of the buyer's current ranking. Its days are newest first. An open one gets a new round's tab within 20 seconds, but stays on the day that it's showing.

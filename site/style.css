@@ -73,6 +73,10 @@ fieldset[name=code] { display: contents }
 .pitch .booth { display: inline-flex; align-items: center; gap: 0.25rem; white-space: nowrap }
 .pitch .booth svg { color: var(--primary-text) }
 
+/* Cards in a row are as tall as the tallest, so no exhibitor's text may make theirs huge. */
+.pitch :is(h3, .from) { max-block-size: 5lh; overflow: auto }
+.pitch .body { max-block-size: 18lh; overflow: auto }
+
 /* What's below the dashes is like a ticket's stub. */
 .pitch .stub {
   display: grid;
