@@ -40,6 +40,21 @@ test "a buyer drags a category to the top" with scenarios, test_tabs {
   })
 }
 
+test "a buyer who leaves with a ranking unsaved is asked first" with scenarios, test_tabs {
+  play(() => {
+    _ = open_show()
+    tab = new_buyer("ann", grocer, [cheese]).open_tab("/preferences")
+    tab.click("Rank Wine")
+    tab.click("Inbox")
+    expect tab.browser_messages() == ["Leave without saving your changes?"]
+    expect tab.texts(css(".ranked b")) == ["Cheese", "Wine"]
+
+    tab.click("Save preferences")
+    tab.click("Inbox")
+    expect tab.address() == "/inbox" and tab.browser_messages().size == 1
+  })
+}
+
 test "a ranking keeps only real categories, once each" with scenarios {
   play(() => {
     organizer = open_show()
