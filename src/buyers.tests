@@ -88,3 +88,26 @@ test "a buyer joins once, as a real kind, and an old form doesn't undo a save" w
     expect ann.send(Server.buyers.preferences()) == Preferences { ..first, inbox_limit: 2 }
   })
 }
+
+test "every form with a ranking asks before it's left, but only once it's changed"
+    with scenarios, test_tabs {
+  (screen, way_out) = (each(0..4), each("link", "reload"))
+  play(() => {
+    _ = open_show()
+    eve = cast.new_exhibitor("eve", "Alpine Foods")
+    (person, address, label) = match screen {
+      0 => (joined("bo"), "/join/buyer", "Wine")
+      1 => (new_buyer("ann", grocer, [cheese]), "/preferences", "Wine")
+      2 => (eve, "/pitches/new", "Hotel")
+      else => (copy eve, "/pitches/{cast.post(eve, "Gouda", cheese, [grocer])}", "Hotel")
+    }
+
+    tab = person.open_tab(address)
+    for questions in 0..=1 {
+      if questions == 1 { tab.click("Rank {label}") }
+      if way_out == "link" { tab.click("Your account") } else { tab.reload() }
+      expect tab.browser_messages().size == questions
+      if tab.address() != address { tab.back() }
+    }
+  })
+}
