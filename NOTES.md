@@ -35,6 +35,7 @@ The brief is silent on these, so each has the answer that the app gives today.
 ## Other rules that a user would notice
 - Pitches make the offers. Where the rankings tie, as between two pitches in one category, a fresh lottery decides.
 - Whatever is left out of a ranking isn't wanted at all. A ranking needs at least one entry when it's saved.
+- A form with a ranking asks before it's left unsaved. An unsaved ranking isn't kept on the device.
 - A day ends at midnight in the show's time zone, which starts as UTC.
 - A round can't start until one buyer is taking pitches and one pitch is live. It uses up the day even if it delivers nothing.
 - Each exhibitor may post 3 pitches in all, and a reach may be up to 50, unless the organizer changes those. A lower cap on reach applies to the pitches that are already posted, but a lower quota doesn't.

@@ -24,6 +24,7 @@ view NewPitch() at "/pitches/new" in Shell {
     </hgroup>
   </header>
   <form
+    id="ranking-form"
     class="full"
     edits={edit @draft}
     key={1}
@@ -59,6 +60,7 @@ view EditPitch(id: Text) at "/pitches/{id}" in Shell {
     <hgroup><h1>"Edit a pitch"</h1><p>"Changes apply from the next round."</p></hgroup>
   </header>
   <form
+    id="ranking-form"
     class="full"
     edits={edit @draft}
     key={@pitch.id}

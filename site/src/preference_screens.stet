@@ -16,6 +16,7 @@ view JoinAsBuyer() at "/join/buyer" in Shell {
     <hgroup><h1>"What are you shopping for?"</h1><p>"You can change all this later."</p></hgroup>
   </header>
   <form
+    id="ranking-form"
     class="full"
     edits={edit @draft}
     key={1}
@@ -39,6 +40,7 @@ view PreferencesScreen() at "/preferences" in Shell {
     <hgroup><h1>"Your preferences"</h1><p>"Changes apply from the next round."</p></hgroup>
   </header>
   <form
+    id="ranking-form"
     class="full"
     edits={edit @draft}
     key={1}

@@ -1,10 +1,13 @@
 // The control with which a buyer ranks categories, and an exhibitor ranks kinds of buyer.
 import editing { Draft }
+import form_state
 import icons { Icon }
+import router
 import extra/sortable { Sortable }
 import ../../src/labels { Choice }
 import ../../src/rows { Facet }
 
+// The form that it's in needs the id "ranking-form".
 pub view RankingEditor(
   title: Str,
   facet: Facet,
@@ -14,6 +17,14 @@ pub view RankingEditor(
   live ids = @ranking.value() else []
   live ranked = @ids.filter_map(id => copy choices.first_where(choice => choice.id == id))
   live unranked = choices.filter(choice => not @ids.has(choice.id))
+
+  // The page keeps what's typed in a field, but not a ranking. A saved draft would leave it on a
+  // device that others may use.
+  task ask_before_leaving {
+    run while form_state.is_dirty("ranking-form")
+
+    await router.ask_before_leaving("Leave without saving your changes?")
+  }
 
   fn reorder(move: sortable.Move<Int>) {
     var reordered = copy @ids
