@@ -167,6 +167,11 @@ test "a new zone doesn't put two rounds on one day" {
   expect broken_rule(before, after) is none
   after.show.zone = "Asia/Tokyo"
   expect broken_rule(before, after) == "a new zone doesn't put two rounds on one day"
+
+  // If an earlier release allowed that, the show's other settings can still change.
+  var renamed = copy after
+  renamed.show.name = "Harvest Table"
+  expect broken_rule(after, renamed) is none
 }
 
 test "what a round delivered stays as it was" {
