@@ -1,6 +1,15 @@
 # Notes
 
 ## Open questions
+### To settle before a release
+Each of these is a harm that the rules and the proofs allow today.
+
+- **May an organizer work out a buyer's ranking from the counts?** They can. With the other buyers disabled for a round, the Catalog's Reached column shows which categories that buyer got, and later rounds show what comes next. An exhibitor can learn less in the same way, by ranking a kind that has one buyer. We take the brief to mean that no ranking is shown, and that nothing depends on someone else's until a round has used it. Hiding small counts, or refusing a round with few buyers, would make this harder but not impossible.
+- **May an organizer also be an exhibitor?** Yes. They then see every buyer's name, company and email address, though buyers are told that an exhibitor only learns those from a mark of interest. They also see rivals' totals, and can disable them. The alternative is to refuse an organizer that side.
+- **May an exhibitor change their company once a pitch is delivered?** Yes, to any name, even a rival's, and delivered pitches show the new one. So a buyer's mark can end up under a name that they never saw. The alternative is to freeze the company at the first delivery, which would freeze a typo too.
+- **How soon may one round follow another?** At midnight, however recent the last was, so a buyer can get twenty pitches in minutes. Once in a show, an organizer can also bring midnight forward by changing the time zone. The alternative is a least gap, such as 12 hours, which would cover both.
+
+### Smaller ones
 The brief is silent on these, so each has the answer that the app gives today.
 
 - **Is a pitch's reach for a round, or for the whole show?** For a round, like an inbox's limit. A pitch can reach that many new buyers each day.
@@ -10,8 +19,7 @@ The brief is silent on these, so each has the answer that the app gives today.
 - **May the time zone change once rounds have run?** Yes, so that a wrong one can be corrected, and earlier rounds' dates follow it. But a zone is refused if two of them would then share a date, so a show that ran rounds either side of one zone's midnight can't move to most others.
 - **Who vouches for a buyer or an exhibitor?** Nobody, beyond a confirmed email address. An organizer can disable an account, or make the show invitation-only.
 - **May the organizer see rankings?** No. "Nobody" includes them.
-- **May an organizer also be an exhibitor?** Yes. They then see every buyer's name and company among the accounts, though not who got or marked another exhibitor's pitch.
-- **How much may a result give away?** A buyer who marks a pitch shows its exhibitor that they shop for its category, and a buyer who gets a pitch can tell that it ranks their kind. Counts of deliveries can hint at more in a very small show. We take the rule to mean that no ranking is shown, and that nothing depends on someone else's until a round has used it.
+- **How much may a result give away?** A buyer who marks a pitch shows its exhibitor that they shop for its category, and a buyer who gets a pitch can tell that it ranks their kind.
 - **How large a show must it run?** A round has 60 seconds and 2 GB, or it fails and saves nothing. If nearly everyone wants everyone, that's enough for 10,000 buyers and 6,000 pitches, but not for 16,000 and 10,000. More would need a matching that doesn't list every eligible pair.
 
 ## Rules that must always hold
@@ -29,7 +37,7 @@ The brief is silent on these, so each has the answer that the app gives today.
 9. An **exhibitor** posts, edits and pauses their own pitches. They see how many buyers each one reached, but only learn who a buyer is once that buyer marks it as interesting. They can't tell a pass from no answer.
 10. An **organizer** sets up the show, starts rounds, sees the pitches and the totals, and manages accounts. They can't read anyone else's inbox or leads.
 11. Nobody is both a buyer and an exhibitor.
-12. A pitch that a buyer has received is never reworded or deleted, so a mark always means what it meant.
+12. A pitch that a buyer has received is never reworded or deleted.
 13. A **visitor** sees only the show's name.
 
 ## Other rules that a user would notice
@@ -40,7 +48,7 @@ The brief is silent on these, so each has the answer that the app gives today.
 - A round can't start until one buyer is taking pitches and one pitch is live. It uses up the day even if it delivers nothing.
 - Each exhibitor may post 3 pitches in all, and a reach may be up to 50, unless the organizer changes those. A lower cap on reach applies to the pitches that are already posted, but a lower quota doesn't.
 - Text that would make a pitch's card taller than about a screen scrolls inside it.
-- A delivered pitch can still be paused, and given a new ranking or reach.
+- A delivered pitch can still be paused, and given a new ranking or reach. It shows its exhibitor's current company and booth, and its category's current name.
 - A buyer can change a mark at any time. The lead and its note go when they do, though the exhibitor may have seen or downloaded them. Marking it as interesting again brings the note back.
 - An inbox is in the order of the buyer's current ranking. Its days are newest first. An open one gets a new round's tab within 20 seconds, but stays on the day that it's showing.
 - Disabling an account keeps it out of later rounds. What it has already sent or marked stays.
