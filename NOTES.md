@@ -7,7 +7,7 @@ Each of these is a harm that the rules and the proofs allow today.
 - **May an organizer work out a buyer's ranking from the counts?** They can. With the other buyers disabled for a round, the Catalog's Reached column shows which categories that buyer got, and later rounds show what comes next. An exhibitor can learn less in the same way, by ranking a kind that has one buyer. We take the brief to mean that no ranking is shown, and that nothing depends on someone else's until a round has used it. Hiding small counts, or refusing a round with few buyers, would make this harder but not impossible.
 - **May an organizer also be an exhibitor?** Yes. They then see every buyer's name, company and email address, though buyers are told that an exhibitor only learns those from a mark of interest. They also see rivals' totals, and can disable them. The alternative is to refuse an organizer that side.
 - **May an exhibitor change their company once a pitch is delivered?** Yes, to any name, even a rival's, and delivered pitches show the new one. So a buyer's mark can end up under a name that they never saw. The alternative is to freeze the company at the first delivery, which would freeze a typo too.
-- **How soon may one round follow another?** At midnight, however recent the last was, so a buyer can get twenty pitches in minutes. Once in a show, an organizer can also bring midnight forward by changing the time zone. The alternative is a least gap, such as 12 hours, which would cover both.
+- **How soon may one round follow another?** At midnight, however recent the last was, so a buyer can get twenty pitches in minutes. An organizer can also bring midnight forward by changing the time zone, which gains at most one round in all. The alternative is a least gap, such as 12 hours, which would cover both.
 
 ### Smaller ones
 The brief is silent on these, so each has the answer that the app gives today.
