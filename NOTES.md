@@ -18,7 +18,7 @@ The brief is silent on these, so each has the answer that the app gives today.
 - **May the organizer run two rounds in a day?** No, since a buyer could then get twenty pitches.
 - **May the time zone change once rounds have run?** Yes, so that a wrong one can be corrected, and earlier rounds' dates follow it. But a zone is refused if two of them would then share a date, so a show that ran rounds either side of one zone's midnight can't move to most others.
 - **Who vouches for a buyer or an exhibitor?** Nobody, beyond a confirmed email address. An organizer can disable an account, or make the show invitation-only.
-- **May the organizer see rankings?** No. "Nobody" includes them.
+- **Is the organizer shown rankings?** No. "Nobody" includes them.
 - **How much may a result give away?** A buyer who marks a pitch shows its exhibitor that they shop for its category, and a buyer who gets a pitch can tell that it ranks their kind.
 - **How large a show must it run?** A round has 60 seconds and 2 GB, or it fails and saves nothing. If nearly everyone wants everyone, that's enough for 10,000 buyers and 6,000 pitches, but not for 16,000 and 10,000. More would need a matching that doesn't list every eligible pair.
 

@@ -34,7 +34,7 @@ Open http://127.0.0.1:8081 and sign in with those, as the organizer. Under Setup
 - That no route at all gives away a ranking (until a round uses it), a pass, a private note or who is interested, or shows one user's inbox or leads to another. That a visitor sees only the show's name.
 - That ties are broken fairly, and go both ways from one round to the next.
 - Everything on the page, including its figures, and what happens after a lost reply, a restart or two presses at once.
-- A show of 2,000 buyers and 1,200 pitches on one Wi-Fi, in test/big_show.py, and of 10,000 and 6,000 in slow/huge_show.sh, which is run by hand. Nearly all of them want each other, which is the most work. Such a round takes 4 seconds and 190 MB for 5,000 and 3,000, and 30 seconds and 490 MB for 10,000 and 6,000. Other saves wait while it runs.
+- A show of 2,000 buyers and 1,200 pitches on one Wi-Fi, in test/big_show.py, and of 10,000 and 6,000 in slow/huge_show.sh, which is run by hand. Nearly all of them want each other, which is the most work. Such a round takes 4 seconds and 190 MB for 5,000 and 3,000, and 20 to 30 seconds and 490 MB for 10,000 and 6,000. Other saves wait while it runs.
 
 ## The code
 - src/matching/ is the algorithm and its proof. src/draw.stet feeds it, and src/rounds.stet saves a round. src/draw_proof.stet carries the proof over to the saved rows.
