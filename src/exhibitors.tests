@@ -4,6 +4,7 @@ import ./account { joined }
 import ./buyers { Preferences }
 import ./cast { grocer, new_buyer, new_exhibitor, open_show, wine }
 import ./main { play }
+import ./people { invited }
 
 test "a newcomer waits for the setup, joins as an exhibitor and moves booth"
     with scenarios, test_tabs {
@@ -39,5 +40,27 @@ test "nobody takes both sides, but they can choose again" with scenarios, test_t
     tab.click("Delete them")
     expect tab.is_visible("I'm exhibiting")
     ann.send(exhibiting)
+  })
+}
+
+test "an organizer can't join as an exhibitor, but can as a buyer" with scenarios, test_tabs {
+  play(() => {
+    (admin, (staff, _)) = (open_show(), invited("olga", :staff))
+    for organizer in [admin, staff] {
+      tab = organizer.open_tab("/join/exhibitor")
+      tab.type("Company", "Alpine Foods")
+      tab.type("Booth number", "B12")
+      tab.click("Join as an exhibitor")
+      expect organizer.send(Server.account.me()).side is none
+      expect tab.is_visible("Organizers can see who every buyer is, so they can't be exhibitors.")
+    }
+
+    staff.send(Server.buyers.join(Preferences {
+      company: "Olga's",
+      kind: grocer,
+      categories: [wine],
+    }))
+
+    expect staff.send(Server.account.me()).side == :buyer
   })
 }

@@ -2,6 +2,7 @@ import test_tabs { css, open_tab }
 import server/scenarios { TestClient, anonymous, checkpoint }
 import ./account { mailed_code, signed_in }
 import ./cast
+import ./exhibitors { Booth }
 import ./main { play }
 import ./people
 import ./reset
@@ -15,7 +16,7 @@ pub fn invited(name: Str, role: Role = :member) -> (TestClient, Text) {
   (signed_in(name), id_of(admin, name))
 }
 
-fn id_of(staff: TestClient, name: Str) -> Text {
+pub fn id_of(staff: TestClient, name: Str) -> Text {
   everyone = staff.send(Server.people.list())
   copy (everyone.first_where(it => it.email == "{name}@example.com") else panic("not listed")).id
 }
@@ -71,5 +72,37 @@ test "the list says who is buying, exhibiting or still to choose" with scenarios
     expect tab.texts(css("td b")) == ["Admin", "ann", "eve"]
     expect tab.texts(css("td .badge")) == ["Buyer", "Exhibitor"]
     expect tab.is_visible("ann & Co") and tab.is_visible("Alpine Foods")
+  })
+}
+
+const booth = Booth { company: "Alpine Foods", number: "B12" }
+
+test "an exhibitor can't be made an organizer until she leaves that side"
+    with scenarios, test_tabs {
+  play(() => {
+    (admin, _) = (cast.open_show(), cast.new_exhibitor("eve", "Alpine Foods"))
+    id = id_of(admin, "eve")
+    why = "An exhibitor's role can't be raised, since organizers can see who every buyer is."
+    for role in [Role.staff, :admin] {
+      expect admin.send(Server.people.set_role(id, role)) fails e and e.message == why
+    }
+
+    expect admin.send(Server.people.invite("eve", "eve@example.com", :staff)) fails e
+      and e.message == "That name or email address already has an account."
+
+    tab = admin.open_tab("/people")
+    for choice in ["Disable", "Make staff", "Enable"] {
+      tab.click("Change eve@example.com")
+      tab.click(choice)
+      if choice == "Make staff" { expect tab.is_visible(why) }
+    }
+
+    eve = signed_in("eve")
+    expect eve.send(Server.people.list()) fails e and e.kind is :forbidden
+
+    eve.send(Server.account.leave_side())
+    admin.send(Server.people.set_role(id, :staff))
+    expect eve.send(Server.people.list()).size == 2
+    expect eve.send(Server.exhibitors.join(booth)) fails e and e.kind is :forbidden
   })
 }
