@@ -10,6 +10,7 @@ import server/compression
 import server/config
 import server/earlier_pages
 import server/http
+import server/members
 import server/private_rows
 import server/saved_state
 import ./access
@@ -31,6 +32,9 @@ claim never uses private_rows.read_as except [
 
 claim never uses draw.draw_round except [rounds.Start.save]
 claim never uses audit.check_round except [state.State.rules]
+
+// So that no mutation or job can make an exhibitor an organizer.
+claim never uses members.set_role except [people.give_role]
 
 fn main() {
   system.private_file_modes()  // so that this machine's other users can't read what it saves

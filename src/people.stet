@@ -73,7 +73,7 @@ Invitation is backend.Change {
   fn save(self, staff: Staff, edit db: State, edit tx: Tx) {
     if @role is not :member { roles.check_at_least(staff.role, :admin) }
     member = password_reset.invite(edit tx, @email, members.as_staff(staff), database)
-    members.set_role(edit tx, member.id, @role.rank(), members.as_staff(staff), database)
+    give_role(staff, db, edit tx, member.id, @role)
     db.names.put(member.id, @name)
   }
 }
@@ -84,8 +84,18 @@ export mutation withdraw(staff: Staff, edit db: State, edit tx: Tx, id: Text) {
   db.names.remove(id)
 }
 
-export mutation set_role(staff: Staff, edit _db: State, edit tx: Tx, id: Text, role: Role) {
+export mutation set_role(staff: Staff, edit db: State, edit tx: Tx, id: Text, role: Role) {
   roles.check_at_least(staff.role, :admin)
+  give_role(staff, db, edit tx, id, role)
+}
+
+// main.stet makes this the only way to change a role.
+fn give_role(staff: Staff, db: State, edit tx: Tx, id: Text, role: Role) {
+  // An exhibitor's role never goes up.
+  claim before members.set_role(_, whose, rank) {
+    if db.exhibitors.has(whose) and (old tx).members.get(whose) is some(was) { rank <= was.role }
+  }
+
   members.set_role(edit tx, id, role.rank(), members.as_staff(staff), database)
 }
 

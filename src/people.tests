@@ -1,3 +1,4 @@
+import tasks
 import test_tabs { css, open_tab }
 import server/scenarios { TestClient, anonymous, checkpoint }
 import ./account { mailed_code, signed_in }
@@ -104,5 +105,57 @@ test "an exhibitor can't be made an organizer until she leaves that side"
     admin.send(Server.people.set_role(id, :staff))
     expect eve.send(Server.people.list()).size == 2
     expect eve.send(Server.exhibitors.join(booth)) fails e and e.kind is :forbidden
+  })
+}
+
+type Step = exhibit | leave | make(Role) | invite_as(Role) | make_while_disabled(Role)
+
+fn exhibits_and_organizes(person: TestClient) -> Bool {
+  person.post_call(Server.exhibitors.booth()).status() == 200
+    and person.post_call(Server.people.list()).status() == 200
+}
+
+test "no order of steps lets an exhibitor open People" (steps: [Step; 6]) with scenarios {
+  set_time_limit(2m)
+  play(() => {
+    (admin, (_, id)) = (signed_in("admin"), invited("eve"))
+    var eve = signed_in("eve")
+    for step in steps {
+      match step {
+        :exhibit => _ = eve.post_call(Server.exhibitors.join(booth))
+        :leave => eve.send(Server.account.leave_side())
+        :make(role) => _ = admin.post_call(Server.people.set_role(id, role))
+        :invite_as(role) =>
+          _ = admin.post_call(Server.people.invite("eve", "eve@example.com", role))
+        :make_while_disabled(role) => {
+          admin.send(Server.people.set_disabled(id, true))
+          _ = admin.post_call(Server.people.set_role(id, role))
+          admin.send(Server.people.set_disabled(id, false))
+          eve = signed_in("eve")
+        }
+      }
+
+      expect not exhibits_and_organizes(eve)
+    }
+  })
+}
+
+test "someone who joins as an exhibitor just as she's made staff gets one or the other"
+    with scenarios {
+  set_time_limit(2m)
+  play(() => {
+    (admin, (eve, id)) = (signed_in("admin"), invited("eve"))
+
+    // A slow request is taken for a member's, though the role is given before it's saved.
+    (joining, giving) = each((0s, 0s), (2s, 0s), (0s, 2s))
+    racing = [
+      eve.with_slow_body(joining).new_call(Server.exhibitors.join(booth)),
+      admin.with_slow_body(giving).new_call(Server.people.set_role(id, :staff)),
+    ]
+    simulate(only: [], () => {
+      expect tasks.map(racing, call => call.send().status()).sorted() == [200, 403]
+    })
+
+    expect not exhibits_and_organizes(eve)
   })
 }

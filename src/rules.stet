@@ -1,5 +1,7 @@
 // The tests that `State.rules` makes of every change. Each compares the State before the change
 // with the State after it.
+import server/members { Members }
+import ./roles { Role }
 import ./state { State }
 
 pub fn leaves_show_alone(before: State, after: State) -> Bool {
@@ -26,6 +28,14 @@ pub fn keeps_sides_apart(before: State, after: State) -> Bool {
       before.exhibitors,
       (id, was, _) => was is not none or not after.buyers.has(id),
     )
+}
+
+// A rule can't see what role someone had before, so `people.give_role` covers the other order.
+pub fn adds_no_organizer_as_exhibitor(before: State, after: State, accounts: Members) -> Bool {
+  after.exhibitors.all_changes(before.exhibitors, (id, was, _) => {
+    account = accounts.get(id) else return true
+    was is not none or account.role < Role.staff.rank()
+  })
 }
 
 // Otherwise someone could change sides and leave behind an inbox, a lead or a pitch with no owner.

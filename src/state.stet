@@ -105,6 +105,12 @@ pub State is saved_state.Stored {
     )
     proved require kept_sides
 
+    kept_roles = tx.keeps_rule(
+      "no organizer becomes an exhibitor",
+      rules.adds_no_organizer_as_exhibitor(before, after, tx.members),
+    )
+    proved require kept_roles
+
     kept_in_use = tx.keeps_rule(
       "a profile or a label that's in use isn't removed",
       rules.keeps_what_is_in_use(before, after),

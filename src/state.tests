@@ -104,6 +104,34 @@ test "nobody is both a buyer and an exhibitor" {
   expect broken_by("cy", db => db.exhibitors.put("cy", booth)) == rule
 }
 
+test "no organizer becomes an exhibitor, though one who already is can move booth" {
+  role = each(Role.all)
+  var accounts_tx = saved_state.fake_tx("admin", Moment.epoch(), Role.admin.rank())
+  id = copy members.add_account(
+    edit accounts_tx,
+    "olga@example.com",
+    members.no_password(),
+    database,
+  ).id
+  members.set_role(edit accounts_tx, id, role.rank(), members.allowed_by_app(), database)
+
+  // The request began while she was still a member.
+  var before = small_show(), after = small_show(), tx = saved_state.fake_tx(id, Moment.epoch(), 0)
+  tx.members = accounts_tx.members
+  was_exhibiting = each(false, true)
+  if was_exhibiting {
+    before.exhibitors.put(id, Exhibitor { ..booth, booth: "Z9" })
+  }
+
+  after.exhibitors.put(id, booth)
+  saved_state.run_rules(before, after, edit tx)
+  if was_exhibiting or role is :member {
+    expect tx.broken_rule is none
+  } else {
+    expect tx.broken_rule.map(error => "{error.text()}") == "no organizer becomes an exhibitor"
+  }
+}
+
 test "a profile or a label that's in use isn't removed" {
   rule = "a profile or a label that's in use isn't removed"
   expect broken_by("flo", db => db.exhibitors.remove("flo")) is none
