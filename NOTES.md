@@ -5,7 +5,6 @@
 Each of these is a harm that the rules and the proofs allow today.
 
 - **May an organizer work out a buyer's ranking from the counts?** They can. With the other buyers disabled for a round, the Catalog's Reached column shows which categories that buyer got, and later rounds show what comes next. An exhibitor can learn less in the same way, by ranking a kind that has one buyer. We take the brief to mean that no ranking is shown, and that nothing depends on someone else's until a round has used it. Hiding small counts, or refusing a round with few buyers, would make this harder but not impossible.
-- **May an organizer also be an exhibitor?** Yes. They then see every buyer's name, company and email address, though buyers are told that an exhibitor only learns those from a mark of interest. They also see rivals' totals, and can disable them. The alternative is to refuse an organizer that side.
 - **May an exhibitor change their company once a pitch is delivered?** Yes, to any name, even a rival's, and delivered pitches show the new one. So a buyer's mark can end up under a name that they never saw. The alternative is to freeze the company at the first delivery, which would freeze a typo too.
 - **How soon may one round follow another?** At midnight, however recent the last was, so a buyer can get twenty pitches in minutes. An organizer can also bring midnight forward by changing the time zone, which gains at most one round in all. The alternative is a least gap, such as 12 hours, which would cover both.
 
@@ -36,7 +35,7 @@ The brief is silent on these, so each has the answer that the app gives today.
 8. A **buyer** gives their company, kind and inbox limit, and ranks categories. They see their own inbox, and only they can mark what's in it.
 9. An **exhibitor** posts, edits and pauses their own pitches. They see how many buyers each one reached, but only learn who a buyer is once that buyer marks it as interesting. They can't tell a pass from no answer.
 10. An **organizer** sets up the show, starts rounds, sees the pitches and the totals, and manages accounts. They can't read anyone else's inbox or leads.
-11. Nobody is both a buyer and an exhibitor.
+11. Nobody is both a buyer and an exhibitor. Nobody becomes both an organizer and an exhibitor, in either order: an organizer can't join that side, and an exhibitor's role can't be raised, even while they're disabled.
 12. A pitch that a buyer has received is never reworded or deleted.
 13. A **visitor** sees only the show's name.
 
@@ -55,3 +54,4 @@ The brief is silent on these, so each has the answer that the app gives today.
 - A list has up to 40 categories or kinds, with no two names alike. One that a pitch or a buyer has can only be renamed. Removing any other drops it from every ranking.
 - About 3,000 people an hour can join from one network address, such as a hall's Wi-Fi, and as many can ask to reset a password.
 - Someone can change sides as long as they have no pitch and haven't received one.
+- An organizer may be a buyer. One who was already an exhibitor stays both until an admin makes them a member, and their role can always be lowered.

@@ -2,6 +2,7 @@
 // test the user themselves.
 import calls
 import server/backend { User }
+import server/members { Members }
 import server/private_rows { Private }
 import ./roles { Role }
 import ./rows { Buyer, Delivery, Exhibitor, Pitch, Ranking }
@@ -21,6 +22,22 @@ pub fn check_has_no_side(db: State, user: User) {
   if db.buyers.has(user.id) { fail calls.forbidden("You've already joined as a buyer.") }
   if db.exhibitors.has(user.id) {
     fail calls.forbidden("You've already joined as an exhibitor.")
+  }
+}
+
+// This goes by the saved role, since `user.role` misses one that was given after the request began.
+pub fn check_may_exhibit(accounts: Members, user: User) {
+  if accounts.get(user.id) is some(account) and account.role >= Role.staff.rank() {
+    fail calls.forbidden("Organizers can see who every buyer is, so they can't be exhibitors.")
+  }
+}
+
+// An earlier release let organizers exhibit, so an exhibitor may have a role to lower.
+pub fn check_may_have_role(db: State, accounts: Members, id: Str, role: Role) {
+  if db.exhibitors.has(id) and accounts.get(id) is some(account) and role.rank() > account.role {
+    fail calls.forbidden(
+      "An exhibitor's role can't be raised, since organizers can see who every buyer is."
+    )
   }
 }
 

@@ -73,8 +73,9 @@ const not_for_visitors = """
 fn set_up_users(name: Str) -> Customer {
   (signed_out, admin) = (joined("old-{name}"), signed_in("admin"))
   expect signed_out.post("/_calls/sign_out", "").status() == 204
-  ((clerk, _), (leaver, leaver_id)) =
-    (invited("clerk-{name}", :staff), invited("left-{name}", :staff))
+  ((clerk, _), (leaver, leaver_id)) = (invited("clerk-{name}", :staff), invited("left-{name}"))
+  (dismissed, dismissed_id) = invited("gone-{name}", :staff)
+  admin.send(Server.people.set_disabled(dismissed_id, true))
   leaver.send(Server.exhibitors.join(exhibitors.Booth { company: "Gone Ltd", number: "Z9" }))
   _ = post(leaver, Headline.of("{name}'s last") else panic("it's short"), bakery, [hotel])
   Customer {
@@ -95,6 +96,7 @@ fn set_up_users(name: Str) -> Customer {
       (signed_out, "/_calls/account/my_name"),
       (clerk, only_for_admins),
       (anonymous(), not_for_visitors),
+      (dismissed, not_for_visitors),
     ],
     leavers: [(leaver, admin.new_call(Server.people.set_disabled(leaver_id, true)))],
   }

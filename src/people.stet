@@ -8,6 +8,7 @@ import fields
 import server/backend { After, Staff, Tx }
 import server/members { Members }
 import server/password_reset
+import ./access
 import ./account { Side, UserName }
 import ./account_mail
 import ./roles
@@ -96,6 +97,7 @@ fn give_role(staff: Staff, db: State, edit tx: Tx, id: Text, role: Role) {
     if db.exhibitors.has(whose) and (old tx).members.get(whose) is some(was) { rank <= was.role }
   }
 
+  access.check_may_have_role(db, tx.members, id, role)
   members.set_role(edit tx, id, role.rank(), members.as_staff(staff), database)
 }
 

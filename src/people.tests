@@ -1,13 +1,17 @@
+import calls
 import tasks
 import test_tabs { css, open_tab }
+import server/rules
+import server/saved_state
 import server/scenarios { TestClient, anonymous, checkpoint }
 import ./account { mailed_code, signed_in }
 import ./cast
 import ./exhibitors { Booth }
-import ./main { play }
+import ./main { play, play_with }
 import ./people
 import ./reset
 import ./roles { Role }
+import ./rounds
 
 // Returns someone whom the admin has invited, and their account's id.
 pub fn invited(name: Str, role: Role = :member) -> (TestClient, Text) {
@@ -157,5 +161,41 @@ test "someone who joins as an exhibitor just as she's made staff gets one or the
     })
 
     expect not exhibits_and_organizes(eve)
+  })
+}
+
+// Saves what only an earlier release could.
+fn make_exhibitors_admins() {
+  {
+    with saved_state.Store = database.open(state.store_options) {
+      database.change(rules.no_caller(), (db, tx) => {
+        for id in db.exhibitors.all().keys() {
+          members.set_role(edit tx, id, Role.admin.rank(), members.allowed_by_app(), database)
+        }
+      })
+    }
+  } catch _ {
+    panic("the store opens, and no rule forbids this")
+  }
+}
+
+test "an organizer who already exhibits can do both until she's made a member" with scenarios {
+  play_with(make_exhibitors_admins, () => {
+    (admin, eve) = (cast.open_show(), cast.new_exhibitor("eve", "Alpine Foods", booth: "B12"))
+    _ = cast.new_buyer("ann", cast.grocer, [cast.cheese])
+    scenarios.kill()
+    scenarios.start([])
+
+    _ = cast.post(eve, "Gouda", cast.cheese, [cast.grocer])
+    eve.send(Server.rounds.start(1))
+    _ = eve.send(Server.exhibitors.update(calls.Edit.of(booth, Booth { ..booth, number: "C7" })))
+
+    id = id_of(admin, "eve")
+    admin.send(Server.people.set_role(id, :staff))
+    expect exhibits_and_organizes(eve) and not eve.send(Server.account.is_admin())
+    expect admin.send(Server.people.set_role(id, :admin)) fails e and e.kind is :forbidden
+    admin.send(Server.people.set_role(id, :member))
+    expect admin.send(Server.people.set_role(id, :staff)) fails e and e.kind is :forbidden
+    expect eve.send(Server.people.list()) fails e and e.kind is :forbidden
   })
 }

@@ -39,7 +39,7 @@ pub fn by_user(edit db: State, edit tx: Tx, user: User, write: Write) -> Reply f
       :leave_side => account.leave_side(user, edit db)
       :join_as_buyer(wanted) => buyers.join(user, edit db, edit tx, wanted)
       :update_buyer(change) => return :preferences(buyers.update(user, edit db, change))
-      :join_as_exhibitor(booth) => exhibitors.join(user, edit db, booth)
+      :join_as_exhibitor(booth) => exhibitors.join(user, edit db, edit tx, booth)
       :update_booth(change) => return :booth(exhibitors.update(user, edit db, change))
       :set_mark(id, mark) => inbox.set_mark(user, edit db, edit tx, id, mark)
       :set_note(id, change) => return :text(inbox.set_note(user, edit db, id, change))
