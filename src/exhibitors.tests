@@ -1,10 +1,13 @@
-import test_tabs
-import server/scenarios
+import test_tabs { css }
+import server/scenarios { TestClient, wait }
 import ./account { joined }
 import ./buyers { Preferences }
-import ./cast { grocer, new_buyer, new_exhibitor, open_show, wine }
+import ./cast { cheese, grocer, new_buyer, new_exhibitor, open_show, post, wine }
+import ./inbox
 import ./main { play }
 import ./people { invited }
+import ./pitches
+import ./rounds
 
 test "a newcomer waits for the setup, joins as an exhibitor and moves booth"
     with scenarios, test_tabs {
@@ -62,5 +65,93 @@ test "an organizer can't join as an exhibitor, but can as a buyer" with scenario
     }))
 
     expect staff.send(Server.account.me()).side == :buyer
+  })
+}
+
+fn save_booth(exhibitor: TestClient, company: Company, number: BoothNumber) {
+  saved = exhibitor.send(Server.exhibitors.booth())
+  _ = exhibitor.send(Server.exhibitors.update(Edit.of(saved, Booth { company, number })))
+}
+
+const refusal =
+  "Buyers already have a pitch from Alpine Foods, so that name can't change. Nothing was saved."
+
+test "once a pitch is delivered, its exhibitor's company is fixed but their booth isn't"
+    with scenarios, test_tabs {
+  play(() => {
+    (organizer, eve) = (open_show(), new_exhibitor("eve", "Alpine Fods", booth: "B12"))
+    (gouda, ann) = (post(eve, "Gouda", cheese, [grocer]), new_buyer("ann", grocer, [cheese]))
+    save_booth(eve, "Alpine Foods", "B12")
+    organizer.send(Server.rounds.start(1))
+    ann.send(Server.inbox.set_mark(gouda, :interested))
+    eve.send(Server.pitches.set_paused(gouda, true))
+
+    others: List<Company> = ["Mosel Cellars", "ALPINE FOODS", "Alpine Foods "]
+    for company in others {
+      expect save_booth(eve, company, "C7") fails e and e.message == refusal
+    }
+
+    (cards, shortlist) = (ann.open_tab("/inbox"), ann.open_tab("/shortlist"))
+    expect cards.texts(css(".from > *")) == ["Alpine Foods", "Booth B12"]
+    expect shortlist.texts(css("td :is(.booth-sign, b)")) == ["B12", "Alpine Foods"]
+
+    save_booth(eve, "Alpine Foods", "C7")
+    wait(21s)
+    expect cards.texts(css(".from > *")) == ["Alpine Foods", "Booth C7"]
+    expect shortlist.texts(css("td :is(.booth-sign, b)")) == ["C7", "Alpine Foods"]
+  })
+}
+
+test "a form that was opened before the round can't change a company that it fixed"
+    with scenarios, test_tabs {
+  play(() => {
+    (organizer, _) = (open_show(), new_buyer("ann", grocer, [cheese]))
+    (eve, flo) = (new_exhibitor("eve", "Alpine Foods"), new_exhibitor("flo", "Aegean"))
+    _ = (post(eve, "Gouda", cheese, [grocer]), post(flo, "Retsina", wine, [grocer]))
+    (eves, flos) = (eve.open_tab("/booth"), flo.open_tab("/booth"))
+    for tab in [eves, flos] {
+      tab.type("Company", "Mosel Cellars")
+      tab.type("Booth number", "C7")
+    }
+
+    // Her screen may or may not have heard of the round.
+    organizer.send(Server.rounds.start(1))
+    wait(each(0s, 10s))
+    for tab in [eves, flos] { tab.click("Save booth") }
+    expect flo.send(Server.exhibitors.booth()) == Booth { company: "Mosel Cellars", number: "C7" }
+    expect eve.send(Server.exhibitors.booth()) == Booth { company: "Alpine Foods", number: "A1" }
+    expect eves.is_visible(refusal) and not eves.is_visible("Your booth is saved.")
+
+    expect eves.value("Company") == "Alpine Foods"
+    wait(2s)
+    eves.click("Save booth")
+    expect eve.send(Server.exhibitors.booth()) == Booth { company: "Alpine Foods", number: "C7" }
+  })
+}
+
+test "both forms warn that the company will be fixed, and then it can't be edited"
+    with scenarios, test_tabs {
+  play(() => {
+    (organizer, _, eve) = (open_show(), new_buyer("ann", grocer, [cheese]), joined("eve"))
+    warning = "Check the spelling. Once a buyer has one of your pitches, this name can't change."
+    tab = eve.open_tab("/join/exhibitor")
+    expect tab.is_visible(warning)
+    tab.type("Company", each("Alpine Foods", " Alpine  Foods "))
+    tab.type("Booth number", "B12")
+    tab.click("Join as an exhibitor")
+    _ = (post(eve, "Riesling", wine, [grocer]), post(eve, "Gouda", cheese, [grocer]))
+    tab.click("Booth")
+    expect tab.is_visible(warning) and not tab.is_disabled("Company")
+
+    organizer.send(Server.rounds.start(1))
+    expect scenarios.becomes_true(10s, () => tab.is_disabled("Company"))
+    expect tab.has_text(
+      css("form"),
+      "This can't change, since buyers already have a pitch from Alpine Foods",
+    )
+    expect not tab.is_visible(warning)
+    tab.type("Booth number", "C7")
+    tab.click("Save booth")
+    expect eve.send(Server.exhibitors.booth()).number == "C7"
   })
 }
