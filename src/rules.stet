@@ -91,6 +91,21 @@ pub fn keeps_delivered_wording(before: State, after: State) -> Bool {
   })
 }
 
+pub fn keeps_delivered_company(before: State, after: State) -> Bool {
+  after.exhibitors.all_changes(before.exhibitors, (id, was, now) => {
+    was is none or now?.company == was?.company or not before.has_delivered_pitch(id)
+  })
+}
+
+// The same from the buyer's side, whichever table a change edits.
+pub spec fn keeps_companies_in_inboxes(before: State, after: State) -> Bool {
+  every pair: (Text, Text) {
+    if before.deliveries.row(pair) is not none and before.company_on(pair.1) is not none {
+      after.company_on(pair.1) == before.company_on(pair.1)
+    }
+  }
+}
+
 pub fn adds_one_round_a_day(before: State, after: State, moment: Moment) -> Bool {
   after.rounds.all_changes(before.rounds, (number, was, now) => {
     round = now else return false

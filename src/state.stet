@@ -139,6 +139,13 @@ pub State is saved_state.Stored {
     )
     proved require kept_wording
 
+    kept_company = tx.keeps_rule(
+      "a delivered pitch's company doesn't change",
+      rules.keeps_delivered_company(before, after),
+    )
+    proved require kept_company
+    proved require tx.skips_proof or rules.keeps_companies_in_inboxes(before, after)
+
     kept_rounds = tx.keeps_rule(
       "there's at most one round a day, and it's never changed",
       rules.adds_one_round_a_day(before, after, tx.now),
@@ -234,6 +241,19 @@ pub fn State.has_twin(self, id: Text, pitch: Pitch) -> Bool {
 
 pub fn State.times_delivered(self, pitch_id: Str) -> Int {
   @deliveries.count_by(it => it.pitch, pitch_id)
+}
+
+pub fn State.has_delivered_pitch(self, exhibitor_id: Text) -> Bool {
+  claim result == any id: Text {
+    @pitches.row(id)?.exhibitor_id == exhibitor_id and @times_delivered(id) > 0
+  }
+
+  @pitches.all_with_key(it => it.exhibitor, exhibitor_id).keys().any(id => @times_delivered(id) > 0)
+}
+
+pub spec fn State.company_on(self, pitch_id: Text) -> rows.Company? {
+  pitch = try @pitches.row(pitch_id)
+  @exhibitors.row(pitch.exhibitor_id)?.company
 }
 
 pub fn State.times_liked(self, pitch_id: Str) -> Int {

@@ -193,3 +193,24 @@ test "twins that an earlier release saved can be paused, but a pitch isn't rewor
     expect (tx.broken_rule is none) == is_allowed
   }
 }
+
+test "a delivered pitch's company doesn't change" {
+  var before = small_show()
+  before.pitches.put("brie", called("Brie"))
+  before.pitches.put("edam", Pitch { ..called("Edam"), exhibitor_id: "flo" })
+  before.deliveries.put(("cy", "gouda"), Delivery { round: 1 })
+  (id, edited, is_allowed) = each(
+    ("eve", Exhibitor { ..booth, company: "DAIRY" }, false),
+    ("eve", Exhibitor { ..booth, booth: "Z9" }, true),
+    ("flo", Exhibitor { ..booth, company: "DAIRY" }, true),
+  )
+  var after = copy before, tx = saved_state.fake_tx(id, Moment.epoch(), 0)
+  after.exhibitors.put(id, edited)
+  saved_state.run_rules(before, after, edit tx)
+  if is_allowed {
+    expect tx.broken_rule is none
+  } else {
+    expect tx.broken_rule.map(error => "{error.text()}")
+      == "a delivered pitch's company doesn't change"
+  }
+}
