@@ -5,7 +5,6 @@
 Each of these is a harm that the rules and the proofs allow today.
 
 - **May an organizer work out a buyer's ranking from the counts?** They can. With the other buyers disabled for a round, the Catalog's Reached column shows which categories that buyer got, and later rounds show what comes next. An exhibitor can learn less in the same way, by ranking a kind that has one buyer. We take the brief to mean that no ranking is shown, and that nothing depends on someone else's until a round has used it. Hiding small counts, or refusing a round with few buyers, would make this harder but not impossible.
-- **May an exhibitor change their company once a pitch is delivered?** Yes, to any name, even a rival's, and delivered pitches show the new one. So a buyer's mark can end up under a name that they never saw. The alternative is to freeze the company at the first delivery, which would freeze a typo too.
 - **How soon may one round follow another?** At midnight, however recent the last was, so a buyer can get twenty pitches in minutes. An organizer can also bring midnight forward by changing the time zone, which gains at most one round in all. The alternative is a least gap, such as 12 hours, which would cover both.
 
 ### Smaller ones
@@ -36,7 +35,7 @@ The brief is silent on these, so each has the answer that the app gives today.
 9. An **exhibitor** posts, edits and pauses their own pitches. They see how many buyers each one reached, but only learn who a buyer is once that buyer marks it as interesting. They can't tell a pass from no answer.
 10. An **organizer** sets up the show, starts rounds, sees the pitches and the totals, and manages accounts. They can't read anyone else's inbox or leads.
 11. Nobody is both a buyer and an exhibitor. Nobody becomes both an organizer and an exhibitor, in either order: an organizer can't join that side, and an exhibitor's role can't be raised, even while they're disabled.
-12. A pitch that a buyer has received is never reworded or deleted.
+12. A pitch that a buyer has received is never reworded or deleted, and the company on it never changes.
 13. A **visitor** sees only the show's name.
 
 ## Other rules that a user would notice
@@ -47,7 +46,9 @@ The brief is silent on these, so each has the answer that the app gives today.
 - A round can't start until one buyer is taking pitches and one pitch is live. It uses up the day even if it delivers nothing.
 - Each exhibitor may post 3 pitches in all, and a reach may be up to 50, unless the organizer changes those. A lower cap on reach applies to the pitches that are already posted, but a lower quota doesn't.
 - Text that would make a pitch's card taller than about a screen scrolls inside it.
-- A delivered pitch can still be paused, and given a new ranking or reach. It shows its exhibitor's current company and booth, and its category's current name.
+- A delivered pitch can still be paused, and given a new ranking or reach. It shows its exhibitor's current booth number, and its category's current name.
+- An exhibitor's company is fixed, exactly as it's saved, once any of their pitches has been delivered. That makes a typo permanent. A save that changes it is refused whole, but the booth number alone can always change.
+- Both booth forms warn that the company will be fixed. Afterward its field is locked, and says why. A new name that was typed before the round stays there until its save is refused.
 - A buyer can change a mark at any time. The lead and its note go when they do, though the exhibitor may have seen or downloaded them. Marking it as interesting again brings the note back.
 - An inbox is in the order of the buyer's current ranking. Its days are newest first. An open one gets a new round's tab within 20 seconds, but stays on the day that it's showing.
 - Disabling an account keeps it out of later rounds. What it has already sent or marked stays.

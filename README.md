@@ -13,7 +13,7 @@ Open http://127.0.0.1:8081 and sign in with those, as the organizer. Under Setup
 - *The matching.* Whatever buyers, pitches and rankings it's given, it ends with an answer that keeps every inbox limit and every reach, repeats no pitch, and only pairs those who ranked each other. It leaves no eligible pair apart when each has room or prefers the other to a match. Only a count of over 2^63 offers could make it panic. src/matching/promises.stet has the exact words.
 - *Every round that's saved,* by any mutation, keeps each buyer's own limit and each pitch's reach under the show's cap. It only delivers to eligible pairs, as NOTES.md defines them, and leaves none apart who would take each other. src/round_promises.stet has the exact words. No draw has more than ten pitches for a buyer, and each is given a new random number.
 - *History.* No mutation saves the same pitch twice for a buyer, removes a delivery, changes an earlier round, adds a round on a date that has one, or moves the show to a time zone where two rounds share a date. Working out a date in a time zone is only tested.
-- *Who may change what.* Only an organizer changes the settings or the lists, or adds a round. Only its owner changes a buyer's or an exhibitor's profile, a ranking, a pitch or a mark. Nobody is on both sides or posts more pitches than the show allows, or the same words twice. A delivered pitch isn't reworded or deleted, and a profile or a label that's in use isn't removed.
+- *Who may change what.* Only an organizer changes the settings or the lists, or adds a round. Only its owner changes a buyer's or an exhibitor's profile, a ranking, a pitch or a mark. Nobody is on both sides or posts more pitches than the show allows, or the same words twice. A delivered pitch isn't reworded or deleted, its exhibitor's saved company doesn't change, and a profile or a label that's in use isn't removed.
 - *Roles.* No mutation adds an organizer as an exhibitor, or raises an exhibitor's role.
 - *Rankings.* Three functions can look inside a saved ranking. One gives it only to its owner, and the other two can only be called to draw a round and to check it. Changing someone else's ranking changes no reply or refusal from the queries in src/replies.stet or the mutations in src/writes.stet. Those mutations save no trace of a ranking in any other table.
 - *Leads.* An exhibitor's leads come from just the marks of interest in their own pitches. No other buyer's name, company or email address changes what a query in src/replies.stet tells them, unless they're also an organizer. Their other queries can't tell a pass from no answer. The deliveries that are fetched for an inbox are all its buyer's, but what's then shown of them is only tested.

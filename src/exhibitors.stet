@@ -20,7 +20,14 @@ export mutation join(user: User, edit db: State, edit tx: Tx, booth: Booth) {
 }
 
 export mutation update(user: User, edit db: State, change: Edit<Booth>) -> Booth {
-  booth = change.over(booth_of(access.exhibitor(db, user)))
+  saved = access.exhibitor(db, user)
+  booth = change.over(booth_of(saved))
+  if booth.company != saved.company and db.has_delivered_pitch(user.id) {
+    fail calls.invalid(
+      "Buyers already have a pitch from {saved.company}, so that name can't change. Nothing was saved."
+    ).with_code("company_is_fixed")
+  }
+
   db.exhibitors.put(user.id, Exhibitor { company: booth.company, booth: booth.number })
   booth
 }

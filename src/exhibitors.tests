@@ -155,3 +155,33 @@ test "both forms warn that the company will be fixed, and then it can't be edite
     expect eve.send(Server.exhibitors.booth()).number == "C7"
   })
 }
+
+test "a name that was typed too late doesn't come back with a reload" with scenarios, test_tabs {
+  play(() => {
+    (organizer, _) = (open_show(), new_buyer("ann", grocer, [cheese]))
+    eve = new_exhibitor("eve", "Alpine Foods")
+    (_, tab) = (post(eve, "Gouda", cheese, [grocer]), eve.open_tab("/booth"))
+    tab.type("Company", each("Mosel Cellars", ""))
+    organizer.send(Server.rounds.start(1))
+    wait(10s)
+    tab.reload()
+    expect tab.value("Company") == "Alpine Foods"
+    tab.type("Booth number", "C7")
+    tab.click("Save booth")
+    expect eve.send(Server.exhibitors.booth()) == Booth { company: "Alpine Foods", number: "C7" }
+  })
+}
+
+test "a company that's blank as it's fixed doesn't hold up the booth" with scenarios, test_tabs {
+  play(() => {
+    (organizer, _) = (open_show(), new_buyer("ann", grocer, [cheese]))
+    eve = new_exhibitor("eve", "Alpine Foods")
+    (_, tab) = (post(eve, "Gouda", cheese, [grocer]), eve.open_tab("/booth"))
+    tab.type("Company", "")
+    organizer.send(Server.rounds.start(1))
+    wait(10s)
+    tab.type("Booth number", "C7")
+    tab.click("Save booth")
+    expect eve.send(Server.exhibitors.booth()) == Booth { company: "Alpine Foods", number: "C7" }
+  })
+}
