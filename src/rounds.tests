@@ -1,5 +1,7 @@
 import tasks
-import server/scenarios { TestClient, anonymous, kill, wait }
+import test_tabs
+import time
+import server/scenarios { TestClient, anonymous, checkpoint, kill, wait }
 import ./cast {
   bakery, cafe, cheese, grocer, headlines, hotel, new_buyer, new_exhibitor, next_round, open_show,
   post, prefer, wine,
@@ -11,6 +13,7 @@ import ./buyers { Preferences }
 import ./pitches { Details }
 import ./show { Settings }
 import ./inbox
+import ./desk
 
 test "rounds weigh both rankings, keep both limits and never repeat" with scenarios {
   play(() => {
@@ -231,6 +234,116 @@ test "the zone can't be changed to one where two rounds share a date" with scena
 fn set_zone(organizer: TestClient, zone: Str) {
   settings = organizer.send(Server.show.settings())
   _ = organizer.send(Server.show.update(calls.Edit.of(settings, Settings { ..settings, zone })))
+}
+
+// Returns the organizer of a show that has a buyer and a pitch.
+fn ready_show() -> TestClient {
+  organizer = open_show()
+  _ = post(new_exhibitor("eve", "Alpine Foods"), "Gouda", cheese, [grocer])
+  _ = new_buyer("ann", grocer, [cheese])
+  organizer
+}
+
+// A call takes a millisecond to arrive, so the next one is handled at just this time.
+fn wait_until(text: Str) {
+  moment = time.parse(text) else panic("that's a time")
+  wait(moment - 1ms - Moment.from_ms(checkpoint().at))
+}
+
+fn not_until(when: Str) -> Text {
+  "The next round can start at {when} time. It needs a new day, and 8 hours since the last."
+}
+
+test "a round needs both a new date and 8 hours since the last" with scenarios, test_tabs {
+  play(() => {
+    organizer = ready_show()
+    wait_until("2027-03-01T23:50:00Z")
+    organizer.send(Server.rounds.start(1))
+    _ = post(new_exhibitor("flo", "Aegean"), "Feta", cheese, [grocer])
+
+    for early in ["00:05:00", "07:49:00", "07:49:59.900"] {
+      wait_until("2027-03-02T{early}Z")
+      expect organizer.send(Server.rounds.start(2)) fails e
+        and e.message == not_until("07:50 on 2 March 2027, UTC")
+      expect ["rounds", "deliveries"].all(name => scenarios.stored_rows(name).size == 1)
+      if early == "00:05:00" {
+        tab = organizer.open_tab("/rounds")
+        expect tab.is_visible(not_until("07:50 on 2 March 2027, UTC"))
+        expect tab.is_disabled("Start round 2")
+        tab.close()
+      }
+    }
+
+    wait_until("2027-03-02T07:50:00Z")
+    organizer.send(Server.rounds.start(2))
+    wait_until("2027-03-02T16:00:00Z")
+    expect organizer.send(Server.rounds.start(3)) fails e
+      and e.message == not_until("00:00 on 3 March 2027, UTC")
+    wait_until("2027-03-03T00:00:00Z")
+    organizer.send(Server.rounds.start(3))
+    expect organizer.send(Server.desk.reports()).map(report => "{report.started}")
+      == ["2027-03-01T23:50:00.000Z", "2027-03-02T07:50:00.000Z", "2027-03-03T00:00:00.000Z"]
+  })
+}
+
+test "the time that's given is rounded up to the minute, but the wait isn't" with scenarios {
+  play(() => {
+    organizer = ready_show()
+    wait_until("2027-03-01T23:50:01Z")
+    organizer.send(Server.rounds.start(1))
+    wait_until("2027-03-02T07:50:00Z")
+    expect organizer.send(Server.rounds.start(2)) fails e
+      and e.message == not_until("07:51 on 2 March 2027, UTC")
+    wait_until("2027-03-02T07:50:01Z")
+    organizer.send(Server.rounds.start(2))
+  })
+}
+
+test "a change of zone can bring a new date, but doesn't shorten the 8 hours" with scenarios {
+  play(() => {
+    organizer = ready_show()
+    wait_until("2027-03-01T14:50:00Z")
+    organizer.send(Server.rounds.start(1))
+    wait_until("2027-03-01T15:05:00Z")
+    set_zone(organizer, "Asia/Tokyo")
+    expect organizer.send(Server.rounds.start(2)) fails e
+      and e.message == not_until("07:50 on 2 March 2027, Asia/Tokyo")
+    wait_until("2027-03-01T22:50:00Z")
+    organizer.send(Server.rounds.start(2))
+  })
+}
+
+test "on the night that the clocks go forward, an open screen offers a round after 8 real hours"
+    with scenarios, test_tabs {
+  set_time_limit(2m)
+  play(() => {
+    organizer = ready_show()
+    set_zone(organizer, "Europe/Berlin")
+
+    // A buyer's screens are kept up to date in another way.
+    if each(false, true) {
+      organizer.send(Server.buyers.join(Preferences {
+        company: "Ours",
+        kind: cafe,
+        categories: [wine],
+      }))
+    }
+
+    wait_until("2027-03-27T23:30:00+01:00")
+    organizer.send(Server.rounds.start(1))
+    wait_until("2027-03-28T07:30:00+02:00")
+    refusal = not_until("08:30 on 28 March 2027, Europe/Berlin")
+    expect organizer.send(Server.rounds.start(2)) fails e and e.message == refusal
+
+    tab = organizer.open_tab("/rounds")
+    wait_until("2027-03-28T08:29:59+02:00")
+    expect tab.is_visible(refusal) and tab.is_disabled("Start round 2")
+    wait_until("2027-03-28T08:31:00+02:00")
+    expect tab.is_enabled("Start round 2") and not tab.is_visible(refusal)
+    tab.click("Start round 2")
+    tab.click("Start it")
+    expect organizer.send(Server.desk.reports()).size == 2
+  })
 }
 
 test "two organizers who press at once start one round" with scenarios {
