@@ -155,6 +155,21 @@ test "a round takes the next number, and can't be edited or bring its own zone" 
   expect broken_rule(gapped, with_round(gapped, [])) == rule
 }
 
+test "no round starts less than 8 hours after another, though older ones may have" {
+  // These are a quarter of an hour apart, and the later one is at 23:00.
+  var before = State {}
+  last = Round { started: Moment.epoch() + 23h, pitches: 0, offers: 0, inbox_sizes: [] }
+  before.rounds.put(1, Round { ..last, started: last.started - 15m })
+  before.rounds.put(2, last)
+
+  var early = copy before, on_time = copy before, renamed = copy before
+  early.rounds.put(3, Round { ..last, started: last.started + 8h - 1ms })
+  on_time.rounds.put(3, Round { ..last, started: last.started + 8h })
+  renamed.show.name = "Harvest Table"
+  expect broken_rule(before, early) == "no round starts less than 8 hours after another"
+  expect broken_rule(before, on_time) is none and broken_rule(before, renamed) is none
+}
+
 test "a new zone doesn't put two rounds on one day" {
   // These are half an hour either side of midnight in UTC.
   var before = State {}

@@ -152,6 +152,12 @@ pub State is saved_state.Stored {
     )
     proved require kept_rounds
 
+    kept_gap = tx.keeps_rule(
+      "no round starts less than 8 hours after another",
+      rules.keeps_rounds_apart(before, after),
+    )
+    proved require kept_gap
+
     kept_days = tx.keeps_rule(
       "a new zone doesn't put two rounds on one day",
       after.show.zone == before.show.zone or after.has_rounds_on_separate_days(),
