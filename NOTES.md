@@ -5,7 +5,6 @@
 Each of these is a harm that the rules and the proofs allow today.
 
 - **May an organizer work out a buyer's ranking from the counts?** They can. With the other buyers disabled for a round, the Catalog's Reached column shows which categories that buyer got, and later rounds show what comes next. An exhibitor can learn less in the same way, by ranking a kind that has one buyer. We take the brief to mean that no ranking is shown, and that nothing depends on someone else's until a round has used it. Hiding small counts, or refusing a round with few buyers, would make this harder but not impossible.
-- **How soon may one round follow another?** At midnight, however recent the last was, so a buyer can get twenty pitches in minutes. An organizer can also bring midnight forward by changing the time zone, which gains at most one round in all. The alternative is a least gap, such as 12 hours, which would cover both.
 
 ### Smaller ones
 The brief is silent on these, so each has the answer that the app gives today.
@@ -27,7 +26,7 @@ The brief is silent on these, so each has the answer that the app gives today.
 3. No buyer gets the same pitch twice. So an exhibitor can't post the same words twice, whatever their capitals, spacing or category.
 4. A buyer only gets a pitch that's *eligible*: they ranked its category, it ranks their kind, they haven't had it before, it isn't paused, and neither account is disabled.
 5. An eligible buyer and pitch are never left apart when each has room, or prefers the other to one of its matches in that round.
-6. Only an organizer starts a round, and at most one a day: no two rounds have the same date, even after a change of time zone. A round is never changed afterward.
+6. Only an organizer starts a round, and at most one a day: no two rounds have the same date, even after a change of time zone. No new round starts less than 8 hours after the one before. A round is never changed afterward.
 
 ### Who may see and do what
 7. Nobody sees another person's rankings, and only their owner changes them.
@@ -43,6 +42,8 @@ The brief is silent on these, so each has the answer that the app gives today.
 - Whatever is left out of a ranking isn't wanted at all. A ranking needs at least one entry when it's saved.
 - A form with a ranking asks before it's left unsaved. An unsaved ranking isn't kept on the device.
 - A day ends at midnight in the show's time zone, which starts as UTC.
+- The 8 hours are elapsed time, whatever happens to the zone or its clocks, and exactly 8 is enough. Rounds that were saved closer together stay.
+- While it's too early, the refusal and the Rounds screen give the date and time from which a round can start, in the show's zone and rounded up to the minute. An open screen enables its button within a minute of then.
 - A round can't start until one buyer is taking pitches and one pitch is live. It uses up the day even if it delivers nothing.
 - Each exhibitor may post 3 pitches in all, and a reach may be up to 50, unless the organizer changes those. A lower cap on reach applies to the pitches that are already posted, but a lower quota doesn't.
 - Text that would make a pitch's card taller than about a screen scrolls inside it.

@@ -16,7 +16,7 @@ pub data NextRound {
   slots: Int,
   pitches: Int,
   reach: Int,
-  has_run_today: Bool,
+  too_early: Text?,
   missing: Text?,
 }
 
@@ -32,6 +32,8 @@ pub data Report {
   inbox_sizes: List<Int>,
 }
 
+// A page that follows changes runs a query that takes `now` every few seconds. So an open screen
+// learns that a round is due, whatever its own device's clock says.
 export query next_round(_: Staff, now: Now) -> NextRound {
   next_round_of(database.state(), database.members(), now)
 }
@@ -44,7 +46,7 @@ pub fn next_round_of(db: State, accounts: Members, now: Moment) -> NextRound {
     slots: entered.buyers.sum(((_, buyer)) => buyer.inbox_limit),
     pitches: entered.pitches.size,
     reach: entered.pitches.sum(((_, pitch)) => db.reach_of(pitch)),
-    has_run_today: db.has_run_today(now),
+    too_early: rounds.why_too_early(db, now),
     missing: rounds.what_is_missing(entered),
   }
 }

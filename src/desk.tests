@@ -68,9 +68,14 @@ test "a screen that's left open overnight offers the next round" with scenarios,
     bo.send(Server.inbox.set_mark(gouda, :interested))
     tab = organizer.open_tab("/rounds")
     expect tab.is_disabled("Start round 2")
-    expect tab.is_visible("Today's round has run. The next can start after midnight, UTC time.")
+    expect tab.has_text(
+      css(".start p"),
+      "The next round can start at 07:56 on 2 March 2027, UTC time.",
+    )
 
     wait(7m)
+    expect tab.is_disabled("Start round 2")
+    wait(7h + 54m)
     tab.click("Start round 2")
     tab.set_network(:lost_reply(1))
     tab.click("Start it")

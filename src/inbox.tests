@@ -1,5 +1,5 @@
 import test_tabs { css }
-import server/scenarios { TestClient, becomes_true, wait }
+import server/scenarios { TestClient, becomes_true, move_clock, wait }
 import ./cast {
   bakery, cheese, grocer, new_buyer, new_exhibitor, next_round, open_show, post, wine,
 }
@@ -154,10 +154,10 @@ test "an inbox follows the current ranking, with what's no longer in it last" wi
 test "a new round doesn't put another pitch under a buyer's finger" with scenarios, test_tabs {
   play(() => {
     Cast { organizer, ann, .. } = before_first_round()
-    wait(14h + 59m)  // It's nearly midnight.
     organizer.send(Server.rounds.start(1))
     tab = ann.open_tab("/inbox")
     wait(1m)
+    move_clock(24h)
     organizer.send(Server.rounds.start(2))
     expect becomes_true(21s, () => tab.count(css("[role=tab]")) == 2)
     tab.click(css(".pitch:first-child .keep"))
@@ -181,7 +181,6 @@ test "whatever the organizer does, an open inbox keeps its pitches in place and 
   (opening, news) = (each(Opening.all), each(News.all))
   play(() => {
     Cast { organizer, ann, .. } = before_first_round()
-    wait(14h + 58m)
     if opening is not :before_first_round { organizer.send(Server.rounds.start(1)) }
     tab = ann.open_tab("/inbox")
     if opening is :before_first_round { organizer.send(Server.rounds.start(1)) }
@@ -192,6 +191,7 @@ test "whatever the organizer does, an open inbox keeps its pitches in place and 
     tab.type("Your note", "Do you")
 
     wait(2m)
+    move_clock(24h)
     match news {
       :round => organizer.send(Server.rounds.start(2))
       :renamed_category => _ = organizer.send(Server.labels.rename(wine, Edit.of("Wine", "Zin")))

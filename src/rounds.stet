@@ -1,5 +1,6 @@
 // Starting a day's round.
 import calls
+import tzdata
 import server/backend { After, Staff, Tx }
 import ./draw { Draw, Entrants }
 import ./round_promises
@@ -28,10 +29,7 @@ Start is backend.Change {
       fail calls.invalid("Round {@number} isn't the next one. Someone may have just started it.")
     }
 
-    if db.has_run_today(tx.now) {
-      fail calls.invalid("Today's round has already run. The next can start after midnight.")
-    }
-
+    if why_too_early(db, tx.now) is some(reason) { fail calls.invalid(reason) }
     entered = draw.entrants(db, tx.members)
     if what_is_missing(entered) is some(reason) { fail calls.invalid(reason) }
     drawn = draw.draw_round(db, tx.members, @lottery)
@@ -45,6 +43,21 @@ Start is backend.Change {
     deliver(edit db, drawn, @number)
     proof draw.survive_saving(old db, db, tx.members, drawn)
   }
+}
+
+// This leaves room for a round before the doors open, after one in the evening.
+const least_gap = 8h
+
+pub fn why_too_early(db: State, now: Moment) -> Text? {
+  last = try db.rounds.all().to_list().map(((_, round)) => round.started).max()
+  if now - last >= least_gap and not db.has_run_today(now) { return none }
+
+  zone = tzdata.load(db.show.zone) else panic("only a known zone is saved")
+  next_day = db.day_at(last).plus_days(1) else panic("it's before the year 10000")
+  earliest = max(last + least_gap, zone.start_of_day(next_day)).round_up(1m)
+  when = zone.format("%H:%M on %-d %B %Y", earliest)
+  "The next round can start at {when}, {db.show.zone} time. "
+    + "It needs a new day, and 8 hours since the last."
 }
 
 // A round that can deliver nothing would use up the day. This doesn't go on to ask whether anyone

@@ -177,7 +177,7 @@ test "there's one round a day, by the show's own clock, even after a restart" wi
 
     wait(19h)  // It's tomorrow in UTC, but only 23:00 there.
     expect organizer.send(Server.rounds.start(2)) fails e
-      and e.message == "Today's round has already run. The next can start after midnight."
+      and e.message == not_until("00:00 on 2 March 2027, America/New_York")
     wait(1h)
     expect organizer.send(Server.rounds.start(1)) fails e
       and e.message == "Round 1 isn't the next one. Someone may have just started it."
@@ -194,14 +194,15 @@ test "correcting the time zone after a round neither adds one to that day nor co
     _ = post(new_exhibitor("eve", "Alpine Foods"), "Gouda", cheese, [grocer])
     _ = new_buyer("ann", grocer, [cheese])
 
-    // The round is on Tuesday in Tokyo and on Monday in Los Angeles, but not in UTC.
-    (zone, until_round, until_midnight) =
-      each(("Asia/Tokyo", 14h, 16h), ("America/Los_Angeles", 17h, 6h))
+    // The round is on Tuesday in Tokyo and on Monday in Honolulu, but not in UTC.
+    (zone, until_round, until_midnight, next_day) =
+      each(("Asia/Tokyo", 14h, 16h, 3), ("Pacific/Honolulu", 15h, 10h, 2))
     wait(until_round)
     organizer.send(Server.rounds.start(1))
     set_zone(organizer, zone)
     wait(until_midnight - 10m)
-    expect organizer.send(Server.rounds.start(2)) fails e and e.message.starts_with("Today's round")
+    expect organizer.send(Server.rounds.start(2)) fails e
+      and e.message == not_until("00:00 on {next_day} March 2027, {zone}")
     wait(10m)
     organizer.send(Server.rounds.start(2))
   })
@@ -214,11 +215,11 @@ test "the zone can't be changed to one where two rounds share a date" with scena
     ann = new_buyer("ann", grocer, [cheese])
     wait(5h + 50m)  // It's 14:50 in UTC, and 23:50 in Tokyo.
     organizer.send(Server.rounds.start(1))
-    wait(15m)
+    wait(8h)
     set_zone(organizer, "Asia/Tokyo")
     organizer.send(Server.rounds.start(2))
 
-    for zone in ["UTC", "Asia/Shanghai", "Pacific/Auckland"] {
+    for zone in ["UTC", "Europe/Berlin", "Pacific/Auckland"] {
       expect set_zone(organizer, zone) fails e
         and e.message == "Two of the rounds so far would fall on the same day in {zone}."
     }
@@ -244,10 +245,11 @@ fn ready_show() -> TestClient {
   organizer
 }
 
-// A call takes a millisecond to arrive, so the next one is handled at just this time.
-fn wait_until(text: Str) {
+// A call may take a millisecond, which is enough to round a time up to the next minute.
+fn stop_clock_at(text: Str) {
   moment = time.parse(text) else panic("that's a time")
-  wait(moment - 1ms - Moment.from_ms(checkpoint().at))
+  scenarios.main_host().set_clock_speed(0)
+  scenarios.move_clock(moment - Moment.from_ms(checkpoint().at))
 }
 
 fn not_until(when: Str) -> Text {
@@ -257,12 +259,12 @@ fn not_until(when: Str) -> Text {
 test "a round needs both a new date and 8 hours since the last" with scenarios, test_tabs {
   play(() => {
     organizer = ready_show()
-    wait_until("2027-03-01T23:50:00Z")
+    stop_clock_at("2027-03-01T23:50:00Z")
     organizer.send(Server.rounds.start(1))
     _ = post(new_exhibitor("flo", "Aegean"), "Feta", cheese, [grocer])
 
     for early in ["00:05:00", "07:49:00", "07:49:59.900"] {
-      wait_until("2027-03-02T{early}Z")
+      stop_clock_at("2027-03-02T{early}Z")
       expect organizer.send(Server.rounds.start(2)) fails e
         and e.message == not_until("07:50 on 2 March 2027, UTC")
       expect ["rounds", "deliveries"].all(name => scenarios.stored_rows(name).size == 1)
@@ -274,12 +276,12 @@ test "a round needs both a new date and 8 hours since the last" with scenarios, 
       }
     }
 
-    wait_until("2027-03-02T07:50:00Z")
+    stop_clock_at("2027-03-02T07:50:00Z")
     organizer.send(Server.rounds.start(2))
-    wait_until("2027-03-02T16:00:00Z")
+    stop_clock_at("2027-03-02T16:00:00Z")
     expect organizer.send(Server.rounds.start(3)) fails e
       and e.message == not_until("00:00 on 3 March 2027, UTC")
-    wait_until("2027-03-03T00:00:00Z")
+    stop_clock_at("2027-03-03T00:00:00Z")
     organizer.send(Server.rounds.start(3))
     expect organizer.send(Server.desk.reports()).map(report => "{report.started}")
       == ["2027-03-01T23:50:00.000Z", "2027-03-02T07:50:00.000Z", "2027-03-03T00:00:00.000Z"]
@@ -289,12 +291,12 @@ test "a round needs both a new date and 8 hours since the last" with scenarios, 
 test "the time that's given is rounded up to the minute, but the wait isn't" with scenarios {
   play(() => {
     organizer = ready_show()
-    wait_until("2027-03-01T23:50:01Z")
+    stop_clock_at("2027-03-01T23:50:01Z")
     organizer.send(Server.rounds.start(1))
-    wait_until("2027-03-02T07:50:00Z")
+    stop_clock_at("2027-03-02T07:50:00Z")
     expect organizer.send(Server.rounds.start(2)) fails e
       and e.message == not_until("07:51 on 2 March 2027, UTC")
-    wait_until("2027-03-02T07:50:01Z")
+    stop_clock_at("2027-03-02T07:50:01Z")
     organizer.send(Server.rounds.start(2))
   })
 }
@@ -302,13 +304,13 @@ test "the time that's given is rounded up to the minute, but the wait isn't" wit
 test "a change of zone can bring a new date, but doesn't shorten the 8 hours" with scenarios {
   play(() => {
     organizer = ready_show()
-    wait_until("2027-03-01T14:50:00Z")
+    stop_clock_at("2027-03-01T14:50:00Z")
     organizer.send(Server.rounds.start(1))
-    wait_until("2027-03-01T15:05:00Z")
+    stop_clock_at("2027-03-01T15:05:00Z")
     set_zone(organizer, "Asia/Tokyo")
     expect organizer.send(Server.rounds.start(2)) fails e
       and e.message == not_until("07:50 on 2 March 2027, Asia/Tokyo")
-    wait_until("2027-03-01T22:50:00Z")
+    stop_clock_at("2027-03-01T22:50:00Z")
     organizer.send(Server.rounds.start(2))
   })
 }
@@ -329,21 +331,59 @@ test "on the night that the clocks go forward, an open screen offers a round aft
       }))
     }
 
-    wait_until("2027-03-27T23:30:00+01:00")
+    stop_clock_at("2027-03-27T23:30:00+01:00")
     organizer.send(Server.rounds.start(1))
-    wait_until("2027-03-28T07:30:00+02:00")
+    stop_clock_at("2027-03-28T07:30:00+02:00")
     refusal = not_until("08:30 on 28 March 2027, Europe/Berlin")
     expect organizer.send(Server.rounds.start(2)) fails e and e.message == refusal
 
     tab = organizer.open_tab("/rounds")
-    wait_until("2027-03-28T08:29:59+02:00")
+    scenarios.main_host().set_clock_speed(100)
+    wait(59m + 59s)
     expect tab.is_visible(refusal) and tab.is_disabled("Start round 2")
-    wait_until("2027-03-28T08:31:00+02:00")
+    wait(1m)
     expect tab.is_enabled("Start round 2") and not tab.is_visible(refusal)
     tab.click("Start round 2")
     tab.click("Start it")
     expect organizer.send(Server.desk.reports()).size == 2
   })
+}
+
+// The last three have days that lack a midnight or repeat an hour beside it.
+const odd_zones: List<Text> = [
+  "UTC", "Europe/Berlin", "Asia/Kathmandu", "Pacific/Kiritimati", "Australia/Lord_Howe",
+  "America/Santiago", "America/Havana", "Africa/Cairo",
+]
+
+type SecondOfTwoDays = Int where 0 <= it < 172_800
+
+test "the time that's given is the first minute at which a round is allowed" (
+  second: SecondOfTwoDays,
+  is_autumn: Bool,
+) {
+  season = time.parse(if is_autumn { "2027-07-01T00:00:00Z" } else { "2027-01-01T00:00:00Z" })
+    else panic("that's a time")
+  for name in odd_zones {
+    zone = tzdata.load(name) else panic("that's a zone")
+    started = (zone.next_change(season) else season) - 1s * second
+    var db = State { show: rows.Show { zone: name } }
+
+    // An earlier release allowed rounds that were minutes apart.
+    for i, moment in [started - 15m, started] {
+      db.rounds.put(i + 1, Round { started: moment, pitches: 0, offers: 0, inbox_sizes: [] })
+    }
+
+    var first = started.round_down(1m)
+    while first - started < 8h or zone.to_local(first).date <= zone.to_local(started).date {
+      first += 1m
+    }
+
+    refusal = not_until("{zone.format("%H:%M on %-d %B %Y", first)}, {name}")
+
+    // The first of these is after the server's clock has been set back.
+    for early in [started - 48h, started, first - 1m] { expect why_too_early(db, early) == refusal }
+    expect why_too_early(db, first) is none
+  }
 }
 
 test "two organizers who press at once start one round" with scenarios {

@@ -118,9 +118,13 @@ pub fn adds_one_round_a_day(before: State, after: State, moment: Moment) -> Bool
 }
 
 pub fn keeps_rounds_apart(before: State, after: State) -> Bool {
-  after.rounds.all_new_values(before.rounds, round => round.started, started => {
-    before.rounds.all().to_list().all(((_, earlier)) => started - earlier.started >= 8h)
-  })
+  after.rounds.all_new_values(
+    before.rounds,
+    round => round.started,
+    started => {
+      before.rounds.all().to_list().all(((_, earlier)) => started - earlier.started >= 8h)
+    },
+  )
 }
 
 // A delivery stays for good, in the round that added it. Its key is the pair, so that's enough.

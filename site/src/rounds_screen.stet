@@ -1,7 +1,5 @@
 // Where an organizer starts the day's round, and sees how the earlier ones went.
 import icons { Icon }
-import locale
-import time
 import widgets/dialog
 import widgets/tabs
 import ../../src/desk { NextRound }
@@ -29,12 +27,7 @@ view RoundsScreen(edit round: Int? = none) at "/rounds" in Shell {
       <a class="button primary" href="/show">"Set up the show"</a>
     </div>
   } else {
-    <StartCard
-      next={@next}
-      latest_day={@reports.last()?.day}
-      zone={@settings.zone}
-      on.start={@round = none}
-    />
+    <StartCard next={@next} on.start={@round = none}/>
   }
   if @shown is some(shown) {
     <tabs.Tabs
@@ -52,24 +45,8 @@ view RoundsScreen(edit round: Int? = none) at "/rounds" in Shell {
   }
 }
 
-view StartCard(next: NextRound, latest_day: time.Date?, zone: Str, on.start) {
-  var now = Clock.now()
-  live is_new_day =
-    latest_day is some(day) and locale.local_date(@now, zone: zone) is some(today) and today > day
-  live obstacle: Text? = if next.has_run_today and not @is_new_day {
-    "Today's round has run. The next can start after midnight, {zone} time."
-  } else {
-    next.missing
-  }
-
-  // Nothing changes on the server at midnight, so a screen that's left open has to notice by
-  // itself.
-  task keep_time {
-    loop {
-      await sleep(1m)
-      @now = Clock.now()
-    }
-  }
+view StartCard(next: NextRound, on.start) {
+  live obstacle: Text? = next.too_early else next.missing
 
   <div class="start">
     <div>
@@ -91,7 +68,8 @@ view StartCard(next: NextRound, latest_day: time.Date?, zone: Str, on.start) {
       disabled={@obstacle is not none}
       on.click={
         number = next.number
-        detail = "It can't be undone, and the next round has to wait until tomorrow."
+        detail =
+          "It can't be undone. The next round has to wait until tomorrow, and at least 8 hours."
         if await dialog.confirm("Start round {number}?", detail: detail, accept: "Start it") {
           await Server.rounds.start(number)
           await on.start()
