@@ -120,3 +120,19 @@ test "the desk allows for a lower cap on reach, and for a disabled exhibitor" wi
       == [false, false, false, false]
   })
 }
+
+test "the catalog says when a pitch's exhibitor is disabled" with scenarios, test_tabs {
+  play(() => {
+    (organizer, eve) = (open_show(), new_exhibitor("eve", "Alpine Foods"))
+    _ = post(eve, "Gouda", cheese, [grocer])
+    eve.send(Server.pitches.set_paused(post(eve, "Brie", cheese, [grocer]), true))
+    (tab, id) = (organizer.open_tab("/catalog"), people.id_of(organizer, "eve"))
+
+    organizer.send(Server.people.set_disabled(id, true))
+    wait(5s)
+    expect tab.texts(css("td .status")) == ["Exhibitor disabled", "Exhibitor disabled"]
+    organizer.send(Server.people.set_disabled(id, false))
+    wait(5s)
+    expect tab.texts(css("td .status")) == ["Live", "Paused"]
+  })
+}
