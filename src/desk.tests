@@ -136,3 +136,25 @@ test "the catalog says when a pitch's exhibitor is disabled" with scenarios, tes
     expect tab.texts(css("td .status")) == ["Live", "Paused"]
   })
 }
+
+test "each status has one cause, and the catalog sorts by them" with scenarios, test_tabs {
+  play(() => {
+    organizer = open_show()
+    for i, (is_paused, is_disabled) in [
+      (false, true), (false, false), (true, false), (true, true),
+    ] {
+      exhibitor = new_exhibitor("eve{i}", "Alpine Foods")
+      exhibitor.send(
+        Server.pitches.set_paused(post(exhibitor, "Gouda", cheese, [grocer]), is_paused)
+      )
+      organizer.send(Server.people.set_disabled(people.id_of(organizer, "eve{i}"), is_disabled))
+    }
+
+    tab = organizer.open_tab("/catalog")
+    expect tab.texts(css("td .status"))
+      == ["Exhibitor disabled", "Live", "Paused", "Exhibitor disabled"]
+    tab.click("Status")
+    expect tab.texts(css("td .status"))
+      == ["Exhibitor disabled", "Exhibitor disabled", "Paused", "Live"]
+  })
+}
