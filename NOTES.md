@@ -52,7 +52,7 @@ The brief is silent on these, so each has the answer that the app gives today.
 - Both booth forms warn that the company will be fixed. Afterward its field is locked, and says why. A new name that was typed before the round stays there until its save is refused.
 - A buyer can change a mark at any time. The lead and its note go when they do, though the exhibitor may have seen or downloaded them. Marking it as interesting again brings the note back.
 - An inbox is in the order of the buyer's current ranking. Its days are newest first. An open one gets a new round's tab within 20 seconds, but stays on the day that it's showing.
-- Disabling an account keeps it out of later rounds. What it has already sent or marked stays.
+- Disabling an account keeps it out of later rounds. What it has already sent or marked stays. The Catalog shows "Exhibitor disabled" for each of its pitches, paused or not, until it's enabled.
 - A list has up to 40 categories or kinds, with no two names alike. One that a pitch or a buyer has can only be renamed. Removing any other drops it from every ranking.
 - About 3,000 people an hour can join from one network address, such as a hall's Wi-Fi, and as many can ask to reset a password.
 - Someone can change sides as long as they have no pitch and haven't received one.

@@ -70,6 +70,9 @@ fn report(db: State, number: Int, round: Round) -> Report {
   }
 }
 
+// The Catalog sorts in this order.
+pub type Status = exhibitor_disabled | paused | live
+
 pub data ListedPitch {
   key id: Text,
   headline: Text,
@@ -78,7 +81,7 @@ pub data ListedPitch {
   booth: Text,
   category: Text,
   category_id: Int,
-  is_live: Bool,
+  status: Status,
   reached: Int,
   interested: Int,
 }
@@ -104,8 +107,13 @@ fn listed(db: State, accounts: Members, id: Str, pitch: Pitch) -> ListedPitch {
     booth,
     category: labels.name_of(db, category),
     category_id: category,
-    is_live: draw.is_live(accounts, pitch),
+    status: status_of(accounts, pitch),
     reached: db.times_delivered(id),
     interested: db.times_liked(id),
   }
+}
+
+fn status_of(accounts: Members, pitch: Pitch) -> Status {
+  if draw.is_live(accounts, pitch) { return :live }
+  if draw.is_disabled(accounts, pitch.exhibitor_id) { :exhibitor_disabled } else { :paused }
 }

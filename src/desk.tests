@@ -116,8 +116,8 @@ test "the desk allows for a lower cap on reach, and for a disabled exhibitor" wi
       if person.name == "eve" { organizer.send(Server.people.set_disabled(person.id, true)) }
     }
 
-    expect organizer.send(Server.desk.catalog()).map(pitch => pitch.is_live)
-      == [false, false, false, false]
+    expect organizer.send(Server.desk.catalog()).map(pitch => pitch.status)
+      == [:exhibitor_disabled, :exhibitor_disabled, :exhibitor_disabled, :paused]
   })
 }
 

@@ -28,7 +28,7 @@ pub fn is_live(accounts: Members, pitch: Pitch) -> Bool {
   not pitch.is_paused and not is_disabled(accounts, pitch.exhibitor_id)
 }
 
-fn is_disabled(accounts: Members, id: Str) -> Bool { accounts.get(id)?.disabled == true }
+pub fn is_disabled(accounts: Members, id: Str) -> Bool { accounts.get(id)?.disabled == true }
 
 pub data Inbox { buyer_id: Text, pitch_ids: List<Text> }
 

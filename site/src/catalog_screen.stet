@@ -10,7 +10,7 @@ view CatalogScreen() at "/catalog" in Shell {
     column("headline", "Pitch", also_shows: ["body"]),
     column("company", "Exhibitor", also_shows: ["booth"]),
     column("category", "Category", filter: true),
-    column("is_live", "Status", searchable: false),
+    column("status", "Status", searchable: false),
     column("reached", "Reached", numeric: true),
     column("interested", "Leads", numeric: true),
   ]
@@ -36,8 +36,12 @@ view CatalogScreen() at "/catalog" in Shell {
           {pitch.company}<small>"Booth {pitch.booth}"</small>
         </div>
         "category" => <CategoryBadge id={pitch.category_id} name={pitch.category}/>
-        "is_live" => <span class="status" class.success={pitch.is_live}>
-          if pitch.is_live { "Live" } else { "Paused" }
+        "status" => <span class="status" class.success={pitch.status is :live}>
+          match pitch.status {
+            :live => "Live"
+            :paused => "Paused"
+            :exhibitor_disabled => "Exhibitor disabled"
+          }
         </span>
         "reached" => <span class="reached">{pitch.reached.with_commas()}</span>
         else => <span class="interested">{pitch.interested.with_commas()}</span>
