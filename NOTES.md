@@ -1,14 +1,12 @@
 # Notes
 
 ## Open questions
-### To settle before a release
-Each of these is a harm that the rules and the proofs allow today.
+None.
 
-- **May an organizer work out a buyer's ranking from the counts?** They can. With the other buyers disabled for a round, the Catalog's Reached column shows which categories that buyer got, and later rounds show what comes next. An exhibitor can learn less in the same way, by ranking a kind that has one buyer. We take the brief to mean that no ranking is shown, and that nothing depends on someone else's until a round has used it. Hiding small counts, or refusing a round with few buyers, would make this harder but not impossible.
-
-### Smaller ones
-The brief is silent on these, so each has the answer that the app gives today.
-
+### Settled by the owner
+- **May a round's results hint at a ranking?** Yes, even to an organizer who arranges for that, as by disabling the other buyers. The Catalog keeps its counts, which organizers need. No ranking is shown, and nothing depends on someone else's until a round has used it.
+- **Does a renewed mark bring its note back?** Yes.
+- **How many people may share a network address,** such as a hall's Wi-Fi? About 3,000 an hour can join from one, and as many can ask to reset a password.
 - **Is a pitch's reach for a round, or for the whole show?** For a round, like an inbox's limit. A pitch can reach that many new buyers each day.
 - **When is a pitch a repeat?** When it's the same exhibitor's, in the same words. One that differs by a letter is new, and only the quota limits those. Twins that were posted before this rule are still both delivered.
 - **Who sets the two limits?** Each buyer sets their own, from 0 to 10. Each exhibitor sets a pitch's reach, under a cap that the organizer sets.
@@ -50,10 +48,9 @@ The brief is silent on these, so each has the answer that the app gives today.
 - A delivered pitch can still be paused, and given a new ranking or reach. It shows its exhibitor's current booth number, and its category's current name.
 - An exhibitor's company is fixed, exactly as it's saved, once any of their pitches has been delivered. That makes a typo permanent. A save that changes it is refused whole, but the booth number alone can always change.
 - Both booth forms warn that the company will be fixed. Afterward its field is locked, and says why. A new name that was typed before the round stays there until its save is refused.
-- A buyer can change a mark at any time. The lead and its note go when they do, though the exhibitor may have seen or downloaded them. Marking it as interesting again brings the note back.
+- A buyer can change a mark at any time. The lead and its note go when they do, though the exhibitor may have seen or downloaded them.
 - An inbox is in the order of the buyer's current ranking. Its days are newest first. An open one gets a new round's tab within 20 seconds, but stays on the day that it's showing.
 - Disabling an account keeps it out of later rounds. What it has already sent or marked stays. The Catalog shows "Exhibitor disabled" for each of its pitches, paused or not, until it's enabled.
 - A list has up to 40 categories or kinds, with no two names alike. One that a pitch or a buyer has can only be renamed. Removing any other drops it from every ranking.
-- About 3,000 people an hour can join from one network address, such as a hall's Wi-Fi, and as many can ask to reset a password.
 - Someone can change sides as long as they have no pitch and haven't received one.
 - An organizer may be a buyer. One who was already an exhibitor stays both until an admin makes them a member, and their role can always be lowered.

@@ -14,13 +14,13 @@ Open http://127.0.0.1:8081 and sign in with those, as the organizer. Under Setup
 - *Every round that's saved,* by any mutation, keeps each buyer's own limit and each pitch's reach under the show's cap. It only delivers to eligible pairs, as NOTES.md defines them, and leaves none apart who would take each other. src/round_promises.stet has the exact words. No draw has more than ten pitches for a buyer, and each is given a new random number.
 - *History.* No mutation saves the same pitch twice for a buyer, removes a delivery, changes an earlier round, adds a round on a date that has one or less than 8 hours after another, or moves the show to a time zone where two rounds share a date. Working out a date in a time zone is only tested, and so is the time that's given for the next round, and that it's accepted from then.
 - *Who may change what.* Only an organizer changes the settings or the lists, or adds a round. Only its owner changes a buyer's or an exhibitor's profile, a ranking, a pitch or a mark. Nobody is on both sides or posts more pitches than the show allows, or the same words twice. A delivered pitch isn't reworded or deleted, its exhibitor's saved company doesn't change, and a profile or a label that's in use isn't removed.
-- *Roles.* No mutation adds an organizer as an exhibitor, or raises an exhibitor's role.
+- *Roles.* No mutation adds an organizer as an exhibitor, or raises an exhibitor's role. That a role can still be lowered is only tested.
 - *Rankings.* Three functions can look inside a saved ranking. One gives it only to its owner, and the other two can only be called to draw a round and to check it. Changing someone else's ranking changes no reply or refusal from the queries in src/replies.stet or the mutations in src/writes.stet. Those mutations save no trace of a ranking in any other table.
 - *Leads.* An exhibitor's leads come from just the marks of interest in their own pitches. No other buyer's name, company or email address changes what a query in src/replies.stet tells them, unless they're also an organizer. Their other queries can't tell a pass from no answer. The deliveries that are fetched for an inbox are all its buyer's, but what's then shown of them is only tested.
 
 **Where the proofs stop**
 - They take Stet's word for its store and for who is signed in, and the server's clock for the time. They say nothing about a call that panics, or about timing.
-- The rules are about changes, so they don't cover rows that an earlier release saved. A show that already has two rounds on one date or minutes apart, two pitches in the same words, or an organizer who exhibits, keeps them.
+- The rules are about changes, so they don't cover rows that an earlier release saved. A show that already has two rounds on one date or minutes apart, two pitches in the same words, or an organizer who exhibits, keeps them. That organizer still sees who every buyer is.
 - The rules know accounts, and not people. Nothing stops an organizer from opening a second account, and exhibiting with that.
 - A round's proofs know a pitch by its id. Which wordings count as the same, whatever their capitals and spacing, is only tested.
 - The secrets are proved in src/privacy.stet, for the exports that those two files list by hand, and a script checks the lists. That's every query that reads the saved data, and every mutation but starting a round, filling the first lists and those about accounts. It leaves out the layout of leads.csv.
