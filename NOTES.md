@@ -4,7 +4,7 @@
 None.
 
 ### Settled by the owner
-- **May a round's results hint at a ranking?** Yes, even to an organizer who arranges for that, as by disabling the other buyers. The Catalog keeps its counts, which organizers need. No ranking is shown, and nothing depends on someone else's until a round has used it.
+- **May a round's results hint at a ranking, or at its shares?** Yes, even to an organizer who arranges for that, as by disabling the other buyers. The Catalog keeps its counts, which organizers need. No ranking is shown, and nothing depends on someone else's until a round has used it.
 - **Does a renewed mark bring its note back?** Yes.
 - **How many people may share a network address,** such as a hall's Wi-Fi? About 3,000 an hour can join from one, and as many can ask to reset a password.
 - **Is a pitch's reach for a round, or for the whole show?** For a round, like an inbox's limit. A pitch can reach that many new buyers each day.
@@ -23,12 +23,15 @@ None.
 2. No round sends a pitch to more buyers than its reach.
 3. No buyer gets the same pitch twice. So an exhibitor can't post the same words twice, whatever their capitals, spacing or category.
 4. A buyer only gets a pitch that's *eligible*: they ranked its category, it ranks their kind, they haven't had it before, it isn't paused, and neither account is disabled.
-5. An eligible buyer and pitch are never left apart when each has room, or prefers the other to one of its matches in that round.
+5. An eligible buyer and pitch are never left apart when each has room, or prefers the other to one of its matches in that round. A pitch prefers the kind that it ranks higher. A buyer sets the match aside, and judges each of the two as an addition to the rest of that round's inbox. A pitch is an *extra* if the rest already fills its category's share. They prefer, in this order:
+   - the one that isn't an extra;
+   - the one whose category they ranked higher;
+   - the one whose exhibitor has fewer pitches of that category in the rest.
 6. Only an organizer starts a round, and at most one a day: no two rounds have the same date, even after a change of time zone. No new round starts less than 8 hours after the one before. A round is never changed afterward.
 
 ### Who may see and do what
-7. Nobody sees another person's rankings, and only their owner changes them.
-8. A **buyer** gives their company, kind and inbox limit, and ranks categories. They see their own inbox, and only they can mark what's in it.
+7. Nobody sees another person's rankings, and only their owner changes them. A buyer's shares are part of their ranking.
+8. A **buyer** gives their company, kind and inbox limit, ranks categories and gives each a share. They see their own inbox, and only they can mark what's in it.
 9. An **exhibitor** posts, edits and pauses their own pitches. They see how many buyers each one reached, but only learn who a buyer is once that buyer marks it as interesting. They can't tell a pass from no answer.
 10. An **organizer** sets up the show, starts rounds, sees the pitches and the totals, and manages accounts. They can't read anyone else's inbox or leads.
 11. Nobody is both a buyer and an exhibitor. Nobody becomes both an organizer and an exhibitor, in either order: an organizer can't join that side, and an exhibitor's role can't be raised, even while they're disabled.
@@ -36,9 +39,14 @@ None.
 13. A **visitor** sees only the show's name.
 
 ## Other rules that a user would notice
-- Pitches make the offers. Where the rankings tie, as between two pitches in one category, a fresh lottery decides.
+- Pitches make the offers. Where a side prefers neither, as between two buyers of one kind, a fresh lottery decides.
+- A *share* is a whole number from 1 to 10: how many of a category's pitches the buyer wants in a round before the others have their turn. A save with any other number is refused whole. Shares needn't add up to the inbox limit.
+- A share isn't a cap, so a buyer under their limit has room for an extra. Earlier rounds count toward neither a share nor an exhibitor's pitches.
+- A category's share starts at 2 whenever it's added to the ranking, moves with it, and goes when it's dropped or removed. One that was ranked before there were shares has 10.
+- The buyer's form previews a day with plenty on offer. Going down the ranking, each category takes its share until the limit is used up, and any room left goes to the first. It names each category that would get none.
+- "Spread evenly" divides the inbox limit among the ranked categories. Any remainder goes one each to the highest ranked, and no share falls below 1. It only fills in the form.
 - Whatever is left out of a ranking isn't wanted at all. A ranking needs at least one entry when it's saved.
-- A form with a ranking asks before it's left unsaved. An unsaved ranking isn't kept on the device.
+- A form with a ranking asks before it's left unsaved. An unsaved ranking isn't kept on the device, and nor are its shares.
 - A day ends at midnight in the show's time zone, which starts as UTC.
 - The 8 hours are elapsed time, whatever happens to the zone or its clocks, and exactly 8 is enough. Rounds that were saved closer together stay.
 - While it's too early, the refusal and the Rounds screen give the date and time from which a round can start, in the show's zone and rounded up to the minute. An open screen enables its button within a minute of then.
@@ -49,7 +57,7 @@ None.
 - An exhibitor's company is fixed, exactly as it's saved, once any of their pitches has been delivered. That makes a typo permanent. A save that changes it is refused whole, but the booth number alone can always change.
 - Both booth forms warn that the company will be fixed. Afterward its field is locked, and says why. A new name that was typed before the round stays there until its save is refused.
 - A buyer can change a mark at any time. The lead and its note go when they do, though the exhibitor may have seen or downloaded them.
-- An inbox is in the order of the buyer's current ranking. Its days are newest first. An open one gets a new round's tab within 20 seconds, but stays on the day that it's showing.
+- An inbox is in the order of the buyer's current ranking, and each day counts its pitches by category in that order. Its days are newest first. An open one gets a new round's tab within 20 seconds, but stays on the day that it's showing.
 - Disabling an account keeps it out of later rounds. What it has already sent or marked stays. The Catalog shows "Exhibitor disabled" for each of its pitches, paused or not, until it's enabled.
 - A list has up to 40 categories or kinds, with no two names alike. One that a pitch or a buyer has can only be renamed. Removing any other drops it from every ranking.
 - Someone can change sides as long as they have no pitch and haven't received one.
