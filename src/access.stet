@@ -5,7 +5,7 @@ import server/backend { User }
 import server/members { Members }
 import server/private_rows { Private }
 import ./roles { Role }
-import ./rows { Buyer, Delivery, Exhibitor, Pitch, Ranking }
+import ./rows { Buyer, Delivery, Exhibitor, Pitch }
 import ./state { State }
 
 pub fn is_organizer(user: User) -> Bool { user.role >= Role.staff.rank() }
@@ -114,10 +114,10 @@ fn interest_in(db: State, pitch_id: Text) -> List<Interest> {
   keys.map(key => Interest { buyer_id: key.0, pitch_id })
 }
 
-// Someone else's ranking reads as an empty one, even to an organizer.
-pub fn own_ranking(user: User, stored: Private<Ranking>?) -> List<Int> {
-  claim result.is_empty() or stored?.owner == user.id
+// Someone else's ranking reads as none, even to an organizer.
+pub fn own_ranking<T: Owned + Copy>(user: User, stored: Private<T>?) -> T? {
+  claim result is none or stored?.owner == user.id
 
-  ranking = stored else return []
-  ranking.read(private_rows.read_as(user.id))?.ids else []
+  ranking = try stored
+  copy ranking.read(private_rows.read_as(user.id))
 }

@@ -3,10 +3,12 @@ import server/scenarios { TestClient, anonymous, checkpoint, wait }
 import server/two_worlds
 import ./account { joined, mailed_code, signed_in }
 import ./labels
+import ./leads
 import ./reset
 import ./buyers { Preferences }
 import ./cast {
   bakery, cheese, grocer, hotel, new_buyer, new_exhibitor, next_round, open_show, post, wine,
+  ranked,
 }
 import ./exhibitors
 import ./inbox
@@ -126,7 +128,12 @@ fn ditherer(name: Str) -> TestClient {
   person = new_exhibitor("new-{name}", Company.of("{name} Imports") else panic("it's short"))
   person.send(Server.account.leave_side())
   company = Company.of("{name} Stores") else panic("it's short")
-  person.send(Server.buyers.join(Preferences { company, kind: hotel, categories: [bakery, wine] }))
+  person.send(Server.buyers.join(Preferences {
+    company,
+    kind: hotel,
+    categories: ranked([bakery, wine]),
+  }))
+
   person.send(Server.account.leave_side())
   person
 }
@@ -159,7 +166,7 @@ test "only staff can tell what a member's email address is" with scenarios {
       () => admin.post_call(Server.people.invite("Ann", "ann@example.com", :member)),
       () => admin.post_call(Server.people.invite("Ann", "amy@example.com", :member)),
     )
-    wanted = Preferences { company: "Bo's", kind: grocer, categories: [cheese] }
+    wanted = Preferences { company: "Bo's", kind: grocer, categories: ranked([cheese]) }
     for outsider in [bo, anonymous()] {
       _ = outsider.post_call(Server.buyers.join(wanted))
       _ = outsider.post_call(Server.buyers.update(calls.Edit.of(wanted, Preferences {
@@ -203,14 +210,41 @@ test "nobody can tell how a buyer ranks the categories" with scenarios {
       outsiders: [organizer, bo, eve, anonymous()],
       () => ann.post_call(Server.buyers.update(calls.Edit.of(saved, Preferences {
         ..saved,
-        categories: [cheese, wine],
+        categories: ranked([cheese, wine]),
       }))),
       () => ann.post_call(Server.buyers.update(calls.Edit.of(saved, Preferences {
         ..saved,
-        categories: [bakery],
+        categories: ranked([bakery]),
       }))),
     )
     try_hard_writes(organizer, [organizer, bo, eve, anonymous()])
+  })
+}
+
+test "nobody can tell what a buyer's shares are" with scenarios {
+  set_time_limit(5m)
+  two_worlds.run(play, worlds => {
+    (organizer, (clerk, _)) = (open_show(), invited("clerk", :staff))
+    makers = cast.post_plenty()
+    (ann, bo) = (new_buyer("ann", grocer, [cheese, wine, bakery]), new_buyer("bo", hotel, [cheese]))
+    organizer.send(Server.rounds.start(1))
+    for pitch in ann.send(Server.inbox.mine()).pitches {
+      ann.send(Server.inbox.set_mark(pitch.id, :interested))
+    }
+
+    saved = ann.send(Server.buyers.preferences())
+    eve = makers.first_where(maker => not maker.send(Server.leads.mine()).is_empty())
+      else panic("she has ten pitches")
+    outsiders = [organizer, clerk, bo, eve, anonymous()]
+    _ = worlds.secretly(
+      owner: ann,
+      outsiders: outsiders,
+      () => ann.post_call(Server.buyers.update(calls.Edit.of(saved, Preferences {
+        ..saved,
+        categories: cast.shared([(cheese, 7), (wine, 2), (bakery, 2)]),
+      }))),
+    )
+    try_hard_writes(organizer, outsiders)
   })
 }
 

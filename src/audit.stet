@@ -3,7 +3,6 @@
 // the draw or its proof.
 import server/members { Members }
 import server/private_rows { Private }
-import ./rows { Ranking }
 import ./state { State }
 
 pub data Verdict {
@@ -59,7 +58,8 @@ fn Party.would_take(self) -> [Int] {
 fn all_buyers(db: State, accounts: Members) -> Map<Text, Party> {
   Map.of(db.buyers.all().to_list(), ((id, buyer)) => {
     capacity = if accounts.get(id)?.disabled == true { 0 } else { buyer.inbox_limit }
-    (copy id, Party { label: buyer.kind, ranking: ids_in(db.buyer_rankings.get(id)), capacity })
+    categories = inside(db.buyer_rankings.get(id))?.categories else []
+    (copy id, Party { label: buyer.kind, ranking: categories.map(it => it.id), capacity })
   })
 }
 
@@ -67,12 +67,12 @@ fn all_pitches(db: State, accounts: Members) -> Map<Text, Party> {
   Map.of(db.pitches.all().to_list(), ((id, pitch)) => {
     is_out = pitch.is_paused or accounts.get(pitch.exhibitor_id)?.disabled == true
     capacity = if is_out { 0 } else { min(pitch.reach, db.show.max_reach) }
-    ranking = ids_in(db.pitch_rankings.get(id))
+    ranking = inside(db.pitch_rankings.get(id))?.ids else []
     (copy id, Party { label: pitch.wording.category, ranking, capacity })
   })
 }
 
-fn ids_in(stored: Private<Ranking>?) -> List<Int> {
-  ranking = stored else return []
-  ranking.read(private_rows.read_as(ranking.owner))?.ids else []
+fn inside<T: Owned + Copy>(stored: Private<T>?) -> T? {
+  ranking = try stored
+  copy ranking.read(private_rows.read_as(ranking.owner))
 }

@@ -3,7 +3,7 @@ import server/members
 import server/saved_state
 import ./draw
 import ./roles { Role }
-import ./rows { Buyer, Delivery, InboxLimit, Pitch, Reach, Round, Wording }
+import ./rows { Buyer, Delivery, InboxLimit, Pitch, RankedCategory, Ranking, Reach, Round, Wording }
 
 const cheese = 1
 const wine = 2
@@ -11,9 +11,10 @@ const grocer = 3
 const hotel = 4
 const bread = 5
 
-fn add_buyer(edit db: State, id: Str, kind: Int, categories: List<Int>, inbox_limit: InboxLimit) {
+fn add_buyer(edit db: State, id: Str, kind: Int, ids: List<Int>, inbox_limit: InboxLimit) {
+  categories = ids.map(category => RankedCategory { id: category })
   db.buyers.put(id, Buyer { company: "Shop", email: "", kind, inbox_limit })
-  db.buyer_rankings.put(id, Private(id, Ranking { ids: categories }))
+  db.buyer_rankings.put(id, Private(id, rows.BuyerRanking { categories }))
 }
 
 fn add_pitch(edit db: State, id: Str, category: Int, kinds: List<Int>, reach: Reach) {

@@ -4,7 +4,7 @@ import server/backend { Tx, User }
 import server/private_rows { Private }
 import ./access
 import ./labels
-import ./rows { Buyer, Company, InboxLimit }
+import ./rows { Buyer, Company, InboxLimit, RankedCategory }
 import ./state { State }
 
 // `categories` is their ranking.
@@ -12,7 +12,7 @@ pub data Preferences {
   company: Company,
   kind: Int,
   inbox_limit: InboxLimit = 10,
-  categories: List<Int> = [],
+  categories: List<RankedCategory> = [],
 }
 
 export query preferences(user: User, db: State) -> Preferences { saved_preferences(db, user) }
@@ -31,8 +31,9 @@ export mutation update(user: User, edit db: State, change: Edit<Preferences>) ->
   saved_preferences(db, user)
 }
 
-pub fn own_categories(db: State, user: User) -> List<Int> {
-  labels.ranking_of(db, :category, access.own_ranking(user, db.buyer_rankings.get(user.id))).ids
+pub fn own_categories(db: State, user: User) -> List<RankedCategory> {
+  saved = access.own_ranking(user, db.buyer_rankings.get(user.id))
+  labels.buyer_ranking_of(db, saved?.categories else []).categories
 }
 
 fn saved_preferences(db: State, user: User) -> Preferences {
@@ -40,13 +41,13 @@ fn saved_preferences(db: State, user: User) -> Preferences {
   Preferences { company, kind, inbox_limit, categories: own_categories(db, user) }
 }
 
-fn save(edit db: State, user: User, buyer: Buyer, categories: [Int]) {
+fn save(edit db: State, user: User, buyer: Buyer, categories: [RankedCategory]) {
   if not db.has_label(:kind, buyer.kind) {
     fail calls.invalid("Choose what kind of buyer you are.", field: "kind")
   }
 
-  ranking = labels.ranking_of(db, :category, categories)
-  if ranking.ids.is_empty() {
+  ranking = labels.buyer_ranking_of(db, categories)
+  if ranking.categories.is_empty() {
     fail calls.invalid("Add at least one category to your ranking.", field: "categories")
   }
 

@@ -1,7 +1,7 @@
 import test_tabs { css }
 import server/scenarios
 import ./account { joined }
-import ./cast { bakery, cheese, grocer, hotel, new_buyer, open_show, wine }
+import ./cast { bakery, cheese, grocer, hotel, new_buyer, open_show, wine, ranked }
 import ./main { play }
 
 test "a buyer joins, and has to rank something" with scenarios, test_tabs {
@@ -22,7 +22,7 @@ test "a buyer joins, and has to rank something" with scenarios, test_tabs {
       company: "Corner Store",
       kind: grocer,
       inbox_limit: 4,
-      categories: [wine, cheese],
+      categories: ranked([wine, cheese]),
     }
   })
 }
@@ -36,7 +36,7 @@ test "a buyer drags a category to the top" with scenarios, test_tabs {
     expect tab.texts(css(".ranked b")) == ["Bakery", "Cheese", "Wine"]
     expect tab.texts(css(".place")) == ["1", "2", "3"]
     tab.click("Save preferences")
-    expect ann.send(Server.buyers.preferences()).categories == [bakery, cheese, wine]
+    expect ann.send(Server.buyers.preferences()).categories == ranked([bakery, cheese, wine])
   })
 }
 
@@ -59,10 +59,10 @@ test "a ranking keeps only real categories, once each" with scenarios {
   play(() => {
     organizer = open_show()
     ann = new_buyer("ann", grocer, [wine, hotel, 99, cheese, wine])
-    expect ann.send(Server.buyers.preferences()).categories == [wine, cheese]
+    expect ann.send(Server.buyers.preferences()).categories == ranked([wine, cheese])
 
     organizer.send(Server.labels.remove(wine, calls.Seen.of("Wine")))
-    expect ann.send(Server.buyers.preferences()).categories == [cheese]
+    expect ann.send(Server.buyers.preferences()).categories == ranked([cheese])
     expect organizer.send(Server.labels.remove(grocer, calls.Seen.of("Grocer"))) fails e
       and e.message == "Grocer is in use, so it can only be renamed."
   })

@@ -4,7 +4,7 @@ import server/scenarios { TestClient, wait }
 import ./account { joined, signed_in }
 import ./buyers { Preferences }
 import ./rounds
-import ./rows { BoothNumber, Company, Headline, InboxLimit, Reach }
+import ./rows { BoothNumber, Company, Headline, InboxLimit, RankedCategory, Reach, Share }
 import ./exhibitors { Booth }
 import ./inbox
 import ./labels
@@ -24,11 +24,22 @@ pub fn open_show() -> TestClient {
   organizer
 }
 
-pub fn new_buyer(
+// A ranking whose shares were left alone.
+pub fn ranked(ids: [Int]) -> List<RankedCategory> { ids.map(id => RankedCategory { id }) }
+
+pub fn shared(shares: [(Int, Share)]) -> List<RankedCategory> {
+  shares.map(((id, share)) => RankedCategory { id, share })
+}
+
+pub fn new_buyer(name: Str, kind: Int, ids: List<Int>, limit: InboxLimit = 10) -> TestClient {
+  new_buyer_with(name, kind, ranked(ids), limit)
+}
+
+pub fn new_buyer_with(
   name: Str,
   kind: Int,
-  categories: List<Int>,
-  limit: InboxLimit = 10,
+  categories: List<RankedCategory>,
+  limit: InboxLimit,
 ) -> TestClient {
   buyer = joined(name)
   company = Company.of("{name} & Co") else panic("that's short enough")
@@ -63,6 +74,18 @@ pub fn post(
     reach,
   }))
 }
+
+// Posts this many pitches, each from an exhibitor of its own, and returns those exhibitors.
+pub fn post_each(cheeses: Size, wines: Size, breads: Size, reach: Reach = 50) -> List<TestClient> {
+  categories = List.filled(cheeses, cheese) + List.filled(wines, wine) + List.filled(breads, bakery)
+  List.filled_by(categories.size, i => {
+    exhibitor = new_exhibitor("maker{i}", "Maker")
+    _ = post(exhibitor, "Try it", categories[i], [grocer, hotel], reach: reach)
+    exhibitor
+  })
+}
+
+pub fn post_plenty() -> List<TestClient> { post_each(8, 3, 3) }
 
 // Waits for the next day, and starts its round.
 pub fn next_round(organizer: TestClient, number: Int) {

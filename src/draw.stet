@@ -6,8 +6,8 @@ import server/private_rows { Private }
 import ./matching/market { Market }
 import ./matching/matching
 import ./matching/promises
-import ./round_promises { ranked }
-import ./rows { Buyer, Pitch, Ranking }
+import ./round_promises { opened, ranked_categories, ranked_kinds }
+import ./rows { Buyer, Pitch }
 import ./state { State }
 
 // Who takes part in the next round, by id. This doesn't depend on any ranking.
@@ -81,13 +81,13 @@ fn market_of(db: State, entered: Entrants, lottery: u64) -> Market {
   positions = positions_of(entered.pitches)
   pitches = entered.pitches.map(((id, pitch)) => market.Pitch {
     category: pitch.wording.category,
-    kinds: open(db.pitch_rankings.get(id)),
+    kinds: open(db.pitch_rankings.get(id)).ids,
     reach: db.reach_of(pitch),
   })
 
   buyers = entered.buyers.map(((id, buyer)) => market.Buyer {
     kind: buyer.kind,
-    categories: open(db.buyer_rankings.get(id)),
+    categories: open(db.buyer_rankings.get(id)).categories.map(category => category.id),
     limit: buyer.inbox_limit,
     seen: seen_by(db, id, positions),
   })
@@ -124,9 +124,9 @@ fn seen_by(db: State, buyer_id: Text, positions: Map<Text, Int>) -> Set<Int> {
   Set.of(keys.filter_map(key => copy positions.get(key.1)))
 }
 
-fn open(stored: Private<Ranking>?) -> List<Int> {
-  claim result == ranked(stored)
+fn open<T: Owned + Copy>(stored: Private<T>?) -> T {
+  claim identical(opened(stored), some(result))
 
   ranking = stored else panic("a buyer or a pitch is saved with its ranking")
-  ranking.read(private_rows.read_as(ranking.owner))?.ids else panic("that's its owner")
+  ranking.read(private_rows.read_as(ranking.owner)) else panic("that's its owner")
 }

@@ -21,12 +21,12 @@ spec fn mirrors(db: State, entered: Entrants, market: Market) -> Bool {
     and market.buyers.size == entered.buyers.size
     and (every p, (id, pitch) in entered.pitches {
       market.pitches[p].category == pitch.wording.category
-        and market.pitches[p].kinds == ranked(db.pitch_rankings.row(id))
+        and market.pitches[p].kinds == ranked_kinds(db, id)
         and market.pitches[p].reach == round_promises.reach(db, pitch)
     })
     and (every b, (id, buyer) in entered.buyers {
       market.buyers[b].kind == buyer.kind
-        and market.buyers[b].categories == ranked(db.buyer_rankings.row(id))
+        and market.buyers[b].categories == ranked_categories(db, id)
         and market.buyers[b].limit == buyer.inbox_limit
     })
     and every b, buyer in entered.buyers {

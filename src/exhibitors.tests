@@ -2,7 +2,7 @@ import test_tabs { css }
 import server/scenarios { TestClient, wait }
 import ./account { joined }
 import ./buyers { Preferences }
-import ./cast { cheese, grocer, new_buyer, new_exhibitor, open_show, post, wine }
+import ./cast { cheese, grocer, new_buyer, new_exhibitor, open_show, post, wine, ranked }
 import ./inbox
 import ./main { play }
 import ./people { invited }
@@ -34,7 +34,8 @@ test "nobody takes both sides, but they can choose again" with scenarios, test_t
     _ = open_show()
     (ann, eve) = (new_buyer("ann", grocer, [wine]), new_exhibitor("eve", "Alpine Dairy"))
     exhibiting = Server.exhibitors.join(Booth { company: "Ann's", number: "A1" })
-    buying = Server.buyers.join(Preferences { company: "Eve's", kind: grocer, categories: [wine] })
+    buying =
+      Server.buyers.join(Preferences { company: "Eve's", kind: grocer, categories: ranked([wine]) })
     expect ann.send(exhibiting) fails e and e.message == "You've already joined as a buyer."
     expect eve.send(buying) fails e and e.message == "You've already joined as an exhibitor."
 
@@ -61,7 +62,7 @@ test "an organizer can't join as an exhibitor, but can as a buyer" with scenario
     staff.send(Server.buyers.join(Preferences {
       company: "Olga's",
       kind: grocer,
-      categories: [wine],
+      categories: ranked([wine]),
     }))
 
     expect staff.send(Server.account.me()).side == :buyer

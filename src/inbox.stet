@@ -30,7 +30,8 @@ pub data Day { key round: Int, date: time.Date }
 pub data Inbox { days: List<Day>, pitches: List<Received>, limit: Int }
 
 export query mine(user: User, db: State) -> Inbox {
-  (buyer, ranking) = (access.buyer(db, user), buyers.own_categories(db, user))
+  buyer = access.buyer(db, user)
+  ranking = buyers.own_categories(db, user).map(category => category.id)
   pitches =
     access.own_deliveries(db, user).map(((id, delivery)) => received(db, ranking, id, delivery))
   Inbox {

@@ -1,7 +1,7 @@
 import test_tabs { css }
 import server/scenarios { TestClient, becomes_true, move_clock, wait }
 import ./cast {
-  bakery, cheese, grocer, new_buyer, new_exhibitor, next_round, open_show, post, wine,
+  bakery, cheese, grocer, new_buyer, new_exhibitor, next_round, open_show, post, wine, ranked,
 }
 import ./main { play }
 import ./rounds
@@ -143,7 +143,7 @@ test "an inbox follows the current ranking, with what's no longer in it last" wi
     cast.prefer(ann, buyers.Preferences {
       company: "Ann's",
       kind: grocer,
-      categories: [bakery, cheese],
+      categories: ranked([bakery, cheese]),
     })
 
     expect ann.send(Server.inbox.mine()).pitches.map(pitch => copy pitch.headline)

@@ -2,7 +2,7 @@
 import calls { Edit, Seen }
 import unicode
 import server/backend { Staff, User }
-import ./rows { Facet, Label, LabelName, Ranking }
+import ./rows { BuyerRanking, Facet, Label, LabelName, RankedCategory, Ranking }
 import ./state { State }
 
 // A longer list would be a chore to rank.
@@ -71,14 +71,26 @@ export mutation remove(_: Staff, edit db: State, id: Int, name: Seen<LabelName>)
   db.labels.remove(id)
 }
 
-// Keeps the ids that are on this list, once each. A form may have one that has since been removed.
-pub fn ranking_of(db: State, facet: Facet, ids: [Int]) -> Ranking {
+// Keeps the kinds that are on the list, once each. A form may have one that has since been removed.
+pub fn ranking_of(db: State, ids: [Int]) -> Ranking {
   var kept = List<Int>()
   for id in ids {
-    if db.has_label(facet, id) { kept.push_unique(id) }
+    if db.has_label(:kind, id) { kept.push_unique(id) }
   }
 
   Ranking { ids: kept }
+}
+
+// The same for categories. One that's given twice keeps its first share.
+pub fn buyer_ranking_of(db: State, categories: [RankedCategory]) -> BuyerRanking {
+  var kept = List<RankedCategory>()
+  for category in categories {
+    if db.has_label(:category, category.id) and kept.all(other => other.id != category.id) {
+      kept.push(category)
+    }
+  }
+
+  BuyerRanking { categories: kept }
 }
 
 fn add_label(edit db: State, facet: Facet, name: LabelName) {

@@ -7,8 +7,8 @@ pub fn play(scene: fn()) {
   play_with(() => {}, scene)
 }
 
-// The same, with something to do before each start of the server.
-pub fn play_with(prepare: concurrent fn(), scene: fn()) {
+// The same, with something to do before each start of the server, or files for its disk.
+pub fn play_with(prepare: concurrent fn(), files: [(Str, [u8])] = [], scene: fn()) {
   settings: [Str] = [
     "ADMIN_EMAIL=admin@example.com",
     "ADMIN_PASSWORD=a-password",
@@ -17,8 +17,13 @@ pub fn play_with(prepare: concurrent fn(), scene: fn()) {
     "SITE_URL=https://app.example",
   ]
 
-  scenarios.run(() => {
-    prepare()
-    main()
-  }, settings: settings, scene)
+  scenarios.run(
+    () => {
+      prepare()
+      main()
+    },
+    settings: settings,
+    files: files,
+    scene,
+  )
 }

@@ -93,7 +93,8 @@ fn shown(db: State, user: User, id: Str, pitch: Pitch) -> OwnPitch {
 
 fn details_of(db: State, user: User, id: Str, pitch: Pitch) -> Details {
   Wording { headline, body, category } = pitch.wording
-  kinds = labels.ranking_of(db, :kind, access.own_ranking(user, db.pitch_rankings.get(id))).ids
+  saved = access.own_ranking(user, db.pitch_rankings.get(id))
+  kinds = labels.ranking_of(db, saved?.ids else []).ids
   Details { headline, body, category, kinds, reach: db.reach_of(pitch) }
 }
 
@@ -107,7 +108,7 @@ fn checked(db: State, details: Details) -> (Wording, Ranking) {
     fail calls.invalid("This show allows a reach of up to {db.show.max_reach}.", field: "reach")
   }
 
-  ranking = labels.ranking_of(db, :kind, kinds)
+  ranking = labels.ranking_of(db, kinds)
   if ranking.ids.is_empty() {
     fail calls.invalid("Add at least one kind of buyer to your ranking.", field: "kinds")
   }

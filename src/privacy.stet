@@ -9,19 +9,25 @@ import ./buyers { Preferences }
 import ./labels
 import ./pitches { Details }
 import ./replies { Query, StaffQuery }
-import ./rows { Buyer, Company, Delivery, Facet, Mark, Note, Ranking, UserName }
+import ./rows { Buyer, BuyerRanking, Company, Delivery, Facet, Mark, Note, Ranking, UserName }
 import ./state { State }
 import ./writes { StaffWrite, Write }
 
 // ## Rankings
 
+// A buyer's ranking has their shares in it, so what's proved here of a ranking is proved of those.
+pub data Rankings { of_buyer: BuyerRanking, of_pitch: Ranking }
+
 pub type Ranker = buyer | pitch
-pub data Reranking { of: Ranker, id: Text, owner: Text, ids: List<Int> }
+pub data Reranking { of: Ranker, id: Text, owner: Text, to: Rankings }
 
 fn Reranking.apply(self, edit db: State) {
-  edit rankings = if @of is :buyer { db.buyer_rankings } else { db.pitch_rankings }
-  if rankings.get(@id)?.owner == @owner {
-    rankings.put(@id, Private(@owner, Ranking { ids: @ids }))
+  if @of is :buyer and db.buyer_rankings.get(@id)?.owner == @owner {
+    db.buyer_rankings.put(@id, Private(@owner, @to.of_buyer))
+  }
+
+  if @of is :pitch and db.pitch_rankings.get(@id)?.owner == @owner {
+    db.pitch_rankings.put(@id, Private(@owner, @to.of_pitch))
   }
 }
 
@@ -113,12 +119,13 @@ pub type Form =
   | post(Details)
   | pitch(id: Text, was: Details, now: Details)
 
-fn Form.sent_with(self, ids: List<Int>) -> Write {
+fn Form.sent_with(self, rankings: Rankings) -> Write {
+  (categories, kinds) = (rankings.of_buyer.categories, rankings.of_pitch.ids)
   match self {
-    :join(now) => :join_as_buyer(Preferences { ..now, categories: ids })
-    :preferences(was, now) => :update_buyer(Edit.of(was, Preferences { ..now, categories: ids }))
-    :post(now) => :post(Details { ..now, kinds: ids })
-    :pitch(id, was, now) => :update_pitch(id, Edit.of(was, Details { ..now, kinds: ids }))
+    :join(now) => :join_as_buyer(Preferences { ..now, categories })
+    :preferences(was, now) => :update_buyer(Edit.of(was, Preferences { ..now, categories }))
+    :post(now) => :post(Details { ..now, kinds })
+    :pitch(id, was, now) => :update_pitch(id, Edit.of(was, Details { ..now, kinds }))
   }
 }
 
@@ -128,14 +135,14 @@ pub fn saves_a_ranking_nowhere_else(
   edit other: World,
   user: User,
   form: Form,
-  ids: List<Int>,
-  other_ids: List<Int>,
+  rankings: Rankings,
+  others: Rankings,
 ) -> ProofOnly<Bool> fails nothing {
   proved require identical(one, other)
   claim result by { cases form }
 
-  reply = writes.by_user(edit one.db, edit one.tx, user, form.sent_with(ids))
-  other_reply = writes.by_user(edit other.db, edit other.tx, user, form.sent_with(other_ids))
+  reply = writes.by_user(edit one.db, edit one.tx, user, form.sent_with(rankings))
+  other_reply = writes.by_user(edit other.db, edit other.tx, user, form.sent_with(others))
   proof_only(
     reply.is_refusal() or other_reply.is_refusal() or differ_only_in_rankings(one.db, other.db)
   )

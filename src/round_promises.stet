@@ -4,7 +4,7 @@
 import server/members { Members }
 import server/private_rows { Private }
 import ./matching/promises { prefers }
-import ./rows { Buyer, Pitch, Ranking }
+import ./rows { Buyer, Pitch }
 import ./state { State }
 
 // All four promises, about the deliveries that `after` has and `before` doesn't.
@@ -56,8 +56,8 @@ pub spec fn is_stable(db: State, accounts: Members, sends: fn(Text, Text) -> Boo
 pub spec fn is_eligible(db: State, accounts: Members, buyer_id: Text, pitch_id: Text) -> Bool {
   db.buyers.row(buyer_id) is some(buyer)
     and db.pitches.row(pitch_id) is some(pitch)
-    and ranked(db.buyer_rankings.row(buyer_id)).has(pitch.wording.category)
-    and ranked(db.pitch_rankings.row(pitch_id)).has(buyer.kind)
+    and ranked_categories(db, buyer_id).has(pitch.wording.category)
+    and ranked_kinds(db, pitch_id).has(buyer.kind)
     and db.deliveries.row((buyer_id, pitch_id)) is none
     and not pitch.is_paused
     and accounts.get(buyer_id)?.disabled != true
@@ -74,7 +74,7 @@ pub spec fn buyer_would_take(
 ) -> Bool {
   inbox_size(db, id, sends) < buyer.inbox_limit or any (other_id, other) in db.pitches.entries() {
     sends(id, other_id)
-      and prefers(ranked(db.buyer_rankings.row(id)), pitch.wording.category, other.wording.category)
+      and prefers(ranked_categories(db, id), pitch.wording.category, other.wording.category)
   }
 }
 
@@ -87,7 +87,7 @@ pub spec fn pitch_would_take(
   sends: fn(Text, Text) -> Bool,
 ) -> Bool {
   reached(db, id, sends) < reach(db, pitch) or any (other_id, other) in db.buyers.entries() {
-    sends(other_id, id) and prefers(ranked(db.pitch_rankings.row(id)), buyer.kind, other.kind)
+    sends(other_id, id) and prefers(ranked_kinds(db, id), buyer.kind, other.kind)
   }
 }
 
@@ -101,7 +101,15 @@ pub spec fn reached(db: State, pitch_id: Text, sends: fn(Text, Text) -> Bool) ->
 
 pub spec fn reach(db: State, pitch: Pitch) -> Int { min(pitch.reach, db.show.max_reach) }
 
-pub spec fn ranked(stored: Private<Ranking>?) -> [Int] {
-  ranking = stored else return []
-  ranking.read(private_rows.read_as(ranking.owner))?.ids else []
+pub spec fn ranked_categories(db: State, buyer_id: Text) -> [Int] {
+  (opened(db.buyer_rankings.row(buyer_id))?.categories else []).map(category => category.id)
+}
+
+pub spec fn ranked_kinds(db: State, pitch_id: Text) -> [Int] {
+  opened(db.pitch_rankings.row(pitch_id))?.ids else []
+}
+
+pub spec fn opened<T: Owned + Copy>(stored: Private<T>?) -> T? {
+  ranking = try stored
+  ranking.read(private_rows.read_as(ranking.owner))
 }

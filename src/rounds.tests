@@ -4,7 +4,7 @@ import time
 import server/scenarios { TestClient, anonymous, checkpoint, kill, wait }
 import ./cast {
   bakery, cafe, cheese, grocer, headlines, hotel, new_buyer, new_exhibitor, next_round, open_show,
-  post, prefer, wine,
+  post, prefer, wine, ranked,
 }
 import ./main { play }
 import ./people { invited }
@@ -87,10 +87,16 @@ test "a round goes by each side's latest limit, kind and ranking" with scenarios
       company: "Cy's",
       kind: cafe,
       inbox_limit: 1,
-      categories: [bakery, wine],
+      categories: ranked([bakery, wine]),
     })
 
-    prefer(di, Preferences { company: "Di's", kind: cafe, inbox_limit: 0, categories: [wine] })
+    prefer(di, Preferences {
+      company: "Di's",
+      kind: cafe,
+      inbox_limit: 0,
+      categories: ranked([wine]),
+    })
+
     posted = eve.send(Server.pitches.one(gouda)).details
     _ = eve.send(Server.pitches.update(gouda, calls.Edit.of(posted, Details {
       ..posted,
@@ -327,7 +333,7 @@ test "on the night that the clocks go forward, an open screen offers a round aft
       organizer.send(Server.buyers.join(Preferences {
         company: "Ours",
         kind: cafe,
-        categories: [wine],
+        categories: ranked([wine]),
       }))
     }
 

@@ -61,6 +61,23 @@ pub data Exhibitor { company: Company, booth: BoothNumber }
 // The ids of some labels, with the favorite first. Any that's left out isn't wanted at all.
 pub data Ranking { ids: List<Int> }
 
+// How many of a category's pitches a buyer wants in a round, before the others have their turn.
+pub type Share = Int where 1 <= it <= 10, "Choose a share from 1 to 10."
+
+pub data RankedCategory { key id: Int, share: Share = 2 }
+
+// A buyer's ranking has a share for each category.
+pub data BuyerRanking { categories: List<RankedCategory> }
+
+pub BuyerRanking is store.Row {
+  version = 2
+
+  // Before there were shares, a buyer's favorite category could fill their inbox.
+  fn upgrade(take old: Ranking) -> BuyerRanking {
+    BuyerRanking { categories: old.ids.map(id => RankedCategory { id, share: 10 }) }
+  }
+}
+
 // ## Pitches
 
 pub type Headline = Text

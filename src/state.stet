@@ -10,8 +10,8 @@ import ./audit
 import ./roles { Role }
 import ./round_promises
 import ./rows {
-  Buyer, BuyerIndexes, Delivery, DeliveryIndexes, Exhibitor, Facet, Label, Pitch, PitchIndexes,
-  Ranking, Round, Show, UserName,
+  Buyer, BuyerIndexes, BuyerRanking, Delivery, DeliveryIndexes, Exhibitor, Facet, Label, Pitch,
+  PitchIndexes, Ranking, Round, Show, UserName,
 }
 import ./rules
 
@@ -30,8 +30,8 @@ pub type State {
   pub pitches: store.Table<Text, Pitch, store.InMemory, PitchIndexes> = store.Table(),
 
   // Rankings are in tables of their own, and main.stet lists the code that can look inside one.
-  pub buyer_rankings: store.Table<Text, Private<Ranking>> = store.Table(),  // by user id
-  pub pitch_rankings: store.Table<Text, Private<Ranking>> = store.Table(),  // by pitch id
+  pub buyer_rankings: store.Table<Text, Private<BuyerRanking>> = store.Table(),  // by user id
+  pub pitch_rankings: store.Table<Text, Private<Ranking>> = store.Table(),       // by pitch id
 
   pub rounds: store.Table<Int, Round> = store.Table(),  // numbered from 1
 

@@ -13,6 +13,7 @@ fn called(headline: rows.Headline) -> Pitch {
   Pitch { ..gouda, wording: rows.Wording { ..gouda.wording, headline } }
 }
 
+const cheese_only = BuyerRanking { categories: [rows.RankedCategory { id: 1 }] }
 const booth = Exhibitor { company: "Dairy", booth: "A1" }
 const shop = Buyer { company: "Shop", email: "", kind: 2, inbox_limit: 1 }
 
@@ -24,7 +25,7 @@ fn small_show() -> State {
   db.labels.put(7, Label { facet: :kind, name: "Hotel" })
   db.names.put("cy", "Cy")
   db.buyers.put("cy", shop)
-  db.buyer_rankings.put("cy", Private("cy", Ranking { ids: [1] }))
+  db.buyer_rankings.put("cy", Private("cy", cheese_only))
   for id in ["eve", "flo"] { db.exhibitors.put(id, booth) }
   db.pitches.put("gouda", gouda)
   db.deliveries.put(("cy", "feta"), Delivery { round: 1 })
@@ -66,7 +67,7 @@ test "only an organizer runs the show" {
 test "only its owner changes a profile or a ranking" {
   rule = "only its owner changes a profile or a ranking"
   buyer = Buyer { company: "Ann's", email: "ann@example.com", kind: 2, inbox_limit: 1 }
-  ranking = Ranking { ids: [1] }
+  ranking = cheese_only
   expect broken_by("ann", db => db.buyers.put("ann", buyer)) is none
   expect broken_by("ann", db => db.buyer_rankings.put("ann", Private("ann", ranking))) is none
   expect broken_by("olga", organizer, db => db.buyers.put("ann", buyer)) == rule
@@ -88,9 +89,14 @@ test "nobody else edits or removes a profile or a ranking that's there" {
     == rule
   expect broken_by(other, role, db => db.buyers.remove("cy")) == rule
   expect broken_by(other, role, db => db.buyer_rankings.remove("cy")) == rule
-  expect broken_by(other, role, db => db.buyer_rankings.put("cy", Private("cy", Ranking {
-    ids: [],
+  expect broken_by(other, role, db => db.buyer_rankings.put("cy", Private("cy", BuyerRanking {
+    categories: [],
   }))) == rule
+
+  more_cheese = BuyerRanking { categories: [rows.RankedCategory { id: 1, share: 7 }] }
+  expect broken_by("cy", db => db.buyer_rankings.put("cy", Private("cy", more_cheese))) is none
+  expect broken_by(other, role, db => db.buyer_rankings.put("cy", Private("cy", more_cheese)))
+    == rule
 }
 
 test "nobody is both a buyer and an exhibitor" {

@@ -89,7 +89,7 @@ def add_buyer(number):
         "company": "Shop",
         "kind": rng.choice(KINDS),
         "inbox_limit": rng.randint(5, 10),
-        "categories": rng.sample(CATEGORIES, 18),
+        "categories": [{"id": id, "share": 2} for id in rng.sample(CATEGORIES, 18)],
     }
     person.call("buyers/join", wanted=wanted)
     return {**wanted, "person": person}
@@ -128,7 +128,7 @@ def check_round(buyers, pitches):
     open_to = {id: would_take(p["kinds"], kinds_reached[id], p["reach"]) for id, p in pitches.items()}
     for buyer in buyers:
         held = [pitches[id]["category"] for id in buyer["inbox"]]
-        wanted = would_take(buyer["categories"], held, buyer["inbox_limit"])
+        wanted = would_take([category["id"] for category in buyer["categories"]], held, buyer["inbox_limit"])
         for id, pitch in pitches.items():
             if pitch["category"] in wanted and buyer["kind"] in open_to[id]:
                 assert id in buyer["inbox"], "a pair who would take each other was left apart"

@@ -111,7 +111,9 @@ view PitchFields(
         title="Buyers you want to meet"
         facet={:kind}
         choices={lists.kinds}
-        ranking={edit @draft.kinds}
+        ids={@draft.kinds.value() else []}
+        on.rank={@draft.kinds.set(value)}
+        form-part={edit @draft.kinds}
       />
       <Field
         label="Reach"

@@ -1,5 +1,4 @@
 // The control with which a buyer ranks categories, and an exhibitor ranks kinds of buyer.
-import editing { Draft }
 import form_state
 import icons { Icon }
 import router
@@ -7,16 +6,18 @@ import extra/sortable { Sortable }
 import ../../src/labels { Choice }
 import ../../src/rows { Facet }
 
-// The form that it's in needs the id "ranking-form".
+// `ids` is the ranking, and `on.rank` is given its new order. The form that it's in needs the id
+// "ranking-form".
 pub view RankingEditor(
   title: Str,
   facet: Facet,
   choices: List<Choice>,
-  edit ranking: Draft<List<Int>>,
+  ids: List<Int>,
+  on.rank: List<Int>,
+  ...div,
 ) {
-  live ids = @ranking.value() else []
-  live ranked = @ids.filter_map(id => copy choices.first_where(choice => choice.id == id))
-  live unranked = choices.filter(choice => not @ids.has(choice.id))
+  live ranked = ids.filter_map(id => copy choices.first_where(choice => choice.id == id))
+  live unranked = choices.filter(choice => not ids.has(choice.id))
 
   // The page keeps what's typed in a field, but not a ranking. A saved draft would leave it on a
   // device that others may use.
@@ -27,12 +28,12 @@ pub view RankingEditor(
   }
 
   fn reorder(move: sortable.Move<Int>) {
-    var reordered = copy @ids
+    var reordered = copy ids
     move.apply(edit reordered, id => id)
-    @ranking.set(reordered)
+    on.rank(reordered)
   }
 
-  <div class="ranking" role="group" aria-label={title} tabindex="-1" form-part={edit @ranking}>
+  <div class="ranking" role="group" aria-label={title} tabindex="-1" ...>
     <hgroup>
       <h2>{title}</h2>
       <p><Icon name={icons.lock}/>"Only you can see this. Drag your favorite to the top."</p>
@@ -57,7 +58,7 @@ pub view RankingEditor(
               class="ghost icon"
               aria-label="Drop {choice.name}"
               data-tip="Take off your ranking"
-              on.click={@ranking.set(@ids.filter(id => id != choice.id))}
+              on.click={on.rank(ids.filter(id => id != choice.id))}
             >
               <Icon name={icons.x}/>
             </button>
@@ -73,7 +74,7 @@ pub view RankingEditor(
             type="button"
             class="small"
             aria-label="Rank {choice.name}"
-            on.click={@ranking.set(@ids + [choice.id])}
+            on.click={on.rank(ids + [choice.id])}
           >
             <Icon name={icons.plus}/>
             {choice.name}

@@ -1,0 +1,106 @@
+// How a buyer shares out their inbox.
+import calls { Edit }
+import test_tabs { css }
+import server/scenarios { TestClient }
+import ./account { joined, signed_in }
+import ./buyers { Preferences }
+import ./cast { bakery, cheese, grocer, new_buyer, new_buyer_with, open_show, ranked, shared, wine }
+import ./inbox
+import ./labels
+import ./main { play, play_with }
+import ./rows { RankedCategory }
+
+fn saved_shares(buyer: TestClient) -> List<RankedCategory> {
+  buyer.send(Server.buyers.preferences()).categories
+}
+
+// A page can't make a call with a share that's out of range, so this writes one out.
+fn preferences_json(limit: Int, share: Str) -> Text {
+  categories = "[\{\"id\":{cheese},\"share\":2}, \{\"id\":{wine},\"share\":{share}}]"
+  "\{\"company\":\"Shop\",\"kind\":{grocer},\"inbox_limit\":{limit},\"categories\":{categories}}"
+}
+
+test "a save is refused whole unless each share is a whole number from 1 to 10" with scenarios {
+  play(() => {
+    (_, ann, bo) = (open_show(), joined("ann"), joined("bo"))
+    first = preferences_json(10, "1")
+    expect ann.post("/_calls/buyers/join", "\{\"wanted\":{first}}").status() == 200
+    for share in ["0", "11", "-1", "2.5", "null", "10"] {
+      wanted = preferences_json(2, share)
+      change = "\{\"change\":\{\"was\":{first},\"now\":{wanted}}}"
+      statuses = [
+        ann.post("/_calls/buyers/update", change).status(),
+        bo.post("/_calls/buyers/join", "\{\"wanted\":{wanted}}").status(),
+      ]
+      saved = ann.send(Server.buyers.preferences())
+      if share == "10" {
+        expect statuses == [200, 200] and saved.categories == shared([(cheese, 2), (wine, 10)])
+      } else {
+        expect statuses == [400, 400] and saved.inbox_limit == 10
+        expect saved.categories == shared([(cheese, 2), (wine, 1)])
+      }
+    }
+  })
+}
+
+test "a share moves with its category, goes with it, and starts again at 2"
+    with scenarios, test_tabs {
+  play(() => {
+    organizer = open_show()
+    ann = new_buyer_with("ann", grocer, shared([(cheese, 5), (wine, 4), (bakery, 3)]), 10)
+    organizer.send(Server.labels.remove(wine, calls.Seen.of("Wine")))
+    expect saved_shares(ann) == shared([(cheese, 5), (bakery, 3)])
+
+    tab = ann.open_tab("/preferences")
+    for step in ["Drop Cheese", "Rank Cheese", "Save preferences"] { tab.click(step) }
+    expect saved_shares(ann) == shared([(bakery, 3), (cheese, 2)])
+    tab.drag(css(".ranked b", text: "Cheese"), css(".ranked b", text: "Bakery"))
+    tab.click("Save preferences")
+    expect saved_shares(ann) == shared([(cheese, 2), (bakery, 3)])
+  })
+}
+
+test "an entry that's left out of a save takes its own share with it" with scenarios {
+  play(() => {
+    _ = open_show()
+    sent = shared([(99, 9), (wine, 4), (grocer, 8), (wine, 7), (cheese, 1)])
+    expect saved_shares(new_buyer_with("ann", grocer, sent, 10)) == shared([(wine, 4), (cheese, 1)])
+  })
+}
+
+test "an out-of-date save doesn't overwrite newer shares" with scenarios {
+  play(() => {
+    _ = open_show()
+    ann = new_buyer("ann", grocer, [cheese])
+    first = ann.send(Server.buyers.preferences())
+    newer = Preferences { ..first, categories: shared([(cheese, 7)]) }
+    cast.prefer(ann, newer)
+    late = Edit.of(first, Preferences { ..first, inbox_limit: 3 })
+    expect ann.send(Server.buyers.update(late)) fails e and e.code == "changed_elsewhere"
+    expect ann.send(Server.buyers.preferences()) == newer
+  })
+}
+
+// The last release without shares saved these. Ann has a limit of 4, and ranks Cheese, Wine and
+// Bakery. Round 1 sent her a Gouda, which she marked and noted, and then plenty more was posted.
+const old_first_file: [u8] = embed "before_shares/state.0"
+const old_second_file: [u8] = embed "before_shares/state.1"
+
+test "a show from before shares opens as it was, with shares of 10" with scenarios {
+  files: [(Str, [u8])] = [("data/state.0", old_first_file), ("data/state.1", old_second_file)]
+  play_with(() => {}, files: files, () => {
+    // Every scene gives its calls the same keys, so let the server forget those of the old one.
+    scenarios.wait(48h)
+    ann = signed_in("ann")
+    expect saved_shares(ann) == shared([(cheese, 10), (wine, 10), (bakery, 10)])
+    received = ann.send(Server.inbox.mine()).pitches
+    expect received.map(it => "{it.round} {it.headline} {it.mark.name} {it.note}")
+      == ["1 Gouda interested Do you ship?"]
+
+    // What she saves now isn't taken for an old ranking.
+    cast.prefer(ann, Preferences { company: "Ann's", kind: grocer, categories: ranked([wine]) })
+    scenarios.kill()
+    scenarios.start([])
+    expect saved_shares(ann) == shared([(wine, 2)])
+  })
+}
