@@ -1,9 +1,10 @@
 // These save rounds that break each rule on purpose, which the real matching never does.
 import server/members
 import server/saved_state
+import ./cast
 import ./draw
 import ./roles { Role }
-import ./rows { Buyer, Delivery, InboxLimit, Pitch, RankedCategory, Ranking, Reach, Round, Wording }
+import ./rows { Buyer, Delivery, InboxLimit, Pitch, Ranking, Reach, Round, Wording }
 
 const cheese = 1
 const wine = 2
@@ -12,16 +13,32 @@ const hotel = 4
 const bread = 5
 
 fn add_buyer(edit db: State, id: Str, kind: Int, ids: List<Int>, inbox_limit: InboxLimit) {
-  categories = ids.map(category => RankedCategory { id: category })
+  add_buyer_with(edit db, id, kind, cast.ranked(ids), inbox_limit)
+}
+
+fn add_buyer_with(
+  edit db: State,
+  id: Str,
+  kind: Int,
+  categories: List<RankedCategory>,
+  inbox_limit: InboxLimit,
+) {
   db.buyers.put(id, Buyer { company: "Shop", email: "", kind, inbox_limit })
   db.buyer_rankings.put(id, Private(id, rows.BuyerRanking { categories }))
 }
 
-fn add_pitch(edit db: State, id: Str, category: Int, kinds: List<Int>, reach: Reach) {
+fn add_pitch(
+  edit db: State,
+  id: Str,
+  category: Int,
+  kinds: List<Int>,
+  reach: Reach,
+  by: Str = "eve",
+) {
   body = rows.Body.of("It's good {id}.") else panic("that's short enough")
   wording = Wording { headline: "Try it", body, category }
-  db.pitches.put(id, Pitch { exhibitor_id: "eve", wording, reach })
-  db.pitch_rankings.put(id, Private("eve", Ranking { ids: kinds }))
+  db.pitches.put(id, Pitch { exhibitor_id: by, wording, reach })
+  db.pitch_rankings.put(id, Private(by, Ranking { ids: kinds }))
 }
 
 // Everyone has room for one. The only stable round gives Ann the wine and Bo the gouda.
@@ -78,6 +95,44 @@ test "a round is only saved if it keeps the brief's rules" {
 
   expect broken_rule(db, with_round(db, [("di", "wine"), ("di", "rye")])) is none
   expect broken_rule(db, with_round(db, [("di", "wine"), ("di", "gouda")])) == unstable
+}
+
+// Eve has two cheeses and a wine, Flo has a cheese, and Gus has two wines. Di ranks cheese first.
+fn suits_di(
+  cheese_share: rows.Share,
+  limit: InboxLimit,
+  sent: [Text],
+  earlier: [Text] = [],
+) -> Bool {
+  var db = State {}
+  add_buyer_with(edit db, "di", grocer, cast.shared([(cheese, cheese_share), (wine, 2)]), limit)
+  for id in ["gouda", "brie"] { add_pitch(edit db, id, cheese, [grocer], 1) }
+  add_pitch(edit db, "rioja", wine, [grocer], 1)
+  add_pitch(edit db, "feta", cheese, [grocer], 1, by: "flo")
+  for id in ["port", "cava"] { add_pitch(edit db, id, wine, [grocer], 1, by: "gus") }
+  for id in earlier { db.deliveries.put(("di", id), Delivery { round: 0 }) }
+  fault = broken_rule(db, with_round(db, sent.map(id => (Text("di"), copy id))))
+  expect fault is none or fault == "no round leaves apart a pair who'd take each other"
+  fault is none
+}
+
+test "the audit goes by shares, then by the ranking, and then by exhibitors" {
+  // An extra gives way to a lower category, but a share isn't a cap.
+  expect suits_di(1, 2, ["gouda", "port"]) and not suits_di(1, 2, ["gouda", "feta"])
+  expect suits_di(1, 4, ["gouda", "feta", "port", "rioja"])
+  expect not suits_di(1, 4, ["gouda", "port", "rioja"])
+
+  // The ranking decides between two extras, and between two that aren't, whoever they're from.
+  expect not suits_di(1, 4, ["gouda", "port", "cava", "rioja"])
+  expect suits_di(3, 3, ["gouda", "brie", "feta"]) and not suits_di(3, 3, ["gouda", "feta", "port"])
+
+  // Only an exhibitor's pitches in the same category count against them.
+  expect suits_di(2, 2, ["gouda", "feta"]) and not suits_di(2, 2, ["gouda", "brie"])
+  expect suits_di(1, 2, ["gouda", "rioja"]) and not suits_di(1, 3, ["gouda", "port", "cava"])
+
+  // And only those in the same round.
+  expect suits_di(1, 1, ["brie"], earlier: ["gouda"])
+  expect not suits_di(1, 1, ["port"], earlier: ["gouda"])
 }
 
 test "the audit looks at each side's ranking, and at who is sitting the round out" {
@@ -237,12 +292,23 @@ test "only its buyer marks a delivery" {
 
 // Few labels and small capacities make for many ties and many rejections.
 type Small = Int where 0 <= it <= 3
-data Wishes { label: Small, ranking: List<Small>, capacity: Small, is_paused: Bool }
+type SmallShare = Int where 1 <= it <= 3
 
-fn ranking_in(wishes: Wishes) -> List<Int> {
-  var ids = List<Int>()
-  for id in wishes.ranking { ids.push_unique(id) }
-  ids
+data Wishes {
+  label: Small,
+  ranking: List<(Small, SmallShare)>,
+  capacity: Small,
+  is_paused: Bool,
+  exhibitor: Small,
+}
+
+fn ranking_in(wishes: Wishes) -> List<RankedCategory> {
+  var kept = List<RankedCategory>()
+  for (id, share) in wishes.ranking {
+    if kept.all(other => other.id != id) { kept.push(RankedCategory { id, share }) }
+  }
+
+  kept
 }
 
 test "the rounds that are drawn for any show pass the audit" (
@@ -252,11 +318,12 @@ test "the rounds that are drawn for any show pass the audit" (
 ) {
   var db = State { show: rows.Show { max_reach: 3 } }
   for i, buyer in buyers {
-    add_buyer(edit db, "b{i}", buyer.label, ranking_in(buyer), buyer.capacity)
+    add_buyer_with(edit db, "b{i}", buyer.label, ranking_in(buyer), buyer.capacity)
   }
 
   for i, pitch in pitches {
-    add_pitch(edit db, "p{i}", pitch.label, ranking_in(pitch), pitch.capacity + 1)
+    kinds = ranking_in(pitch).map(kind => kind.id)
+    add_pitch(edit db, "p{i}", pitch.label, kinds, pitch.capacity + 1, by: "e{pitch.exhibitor}")
     _ = db.pitches.update("p{i}", saved => { saved.is_paused = pitch.is_paused })
   }
 

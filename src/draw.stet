@@ -79,7 +79,9 @@ fn market_of(db: State, entered: Entrants, lottery: u64) -> Market {
   claim mirrors(db, entered, result) and result.lottery == lottery
 
   positions = positions_of(entered.pitches)
+  exhibitors = number_exhibitors(entered.pitches)
   pitches = entered.pitches.map(((id, pitch)) => market.Pitch {
+    exhibitor: exhibitors.get(pitch.exhibitor_id) else panic("each one has a number"),
     category: pitch.wording.category,
     kinds: open(db.pitch_rankings.get(id)).ids,
     reach: db.reach_of(pitch),
@@ -87,7 +89,7 @@ fn market_of(db: State, entered: Entrants, lottery: u64) -> Market {
 
   buyers = entered.buyers.map(((id, buyer)) => market.Buyer {
     kind: buyer.kind,
-    categories: open(db.buyer_rankings.get(id)).categories.map(category => category.id),
+    categories: open(db.buyer_rankings.get(id)).categories,
     limit: buyer.inbox_limit,
     seen: seen_by(db, id, positions),
   })
@@ -103,6 +105,17 @@ fn positions_of(pitches: [(Text, Pitch)]) -> Map<Text, Int> {
   var positions = Map<Text, Int>()
   for position, (id, _) in pitches { positions[id] = position }
   positions
+}
+
+// An exhibitor's number is the position of their last pitch.
+fn number_exhibitors(pitches: [(Text, Pitch)]) -> Map<Text, Int> {
+  claim every id, number in result {
+    0 <= number < pitches.size and pitches[number].1.exhibitor_id == id
+  }
+
+  var numbers = Map<Text, Int>()
+  for position, (_, pitch) in pitches { numbers[pitch.exhibitor_id] = position }
+  numbers
 }
 
 // The positions of the pitches that the buyer has already had.

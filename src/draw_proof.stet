@@ -24,6 +24,12 @@ spec fn mirrors(db: State, entered: Entrants, market: Market) -> Bool {
         and market.pitches[p].kinds == ranked_kinds(db, id)
         and market.pitches[p].reach == round_promises.reach(db, pitch)
     })
+    and (every p, one in entered.pitches {
+      every q, other in entered.pitches {
+        (market.pitches[p].exhibitor == market.pitches[q].exhibitor)
+          == (one.1.exhibitor_id == other.1.exhibitor_id)
+      }
+    })
     and (every b, (id, buyer) in entered.buyers {
       market.buyers[b].kind == buyer.kind
         and market.buyers[b].categories == ranked_categories(db, id)

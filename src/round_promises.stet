@@ -3,8 +3,8 @@
 // the round, and `sends` says whether the round gives a buyer a pitch, by their ids.
 import server/members { Members }
 import server/private_rows { Private }
-import ./matching/promises { prefers }
-import ./rows { Buyer, Pitch }
+import ./matching/promises { Addition, buyer_prefers, is_ranked, prefers }
+import ./rows { Buyer, Pitch, RankedCategory }
 import ./state { State }
 
 // All four promises, about the deliveries that `after` has and `before` doesn't.
@@ -56,7 +56,7 @@ pub spec fn is_stable(db: State, accounts: Members, sends: fn(Text, Text) -> Boo
 pub spec fn is_eligible(db: State, accounts: Members, buyer_id: Text, pitch_id: Text) -> Bool {
   db.buyers.row(buyer_id) is some(buyer)
     and db.pitches.row(pitch_id) is some(pitch)
-    and ranked_categories(db, buyer_id).has(pitch.wording.category)
+    and is_ranked(ranked_categories(db, buyer_id), pitch.wording.category)
     and ranked_kinds(db, pitch_id).has(buyer.kind)
     and db.deliveries.row((buyer_id, pitch_id)) is none
     and not pitch.is_paused
@@ -74,7 +74,36 @@ pub spec fn buyer_would_take(
 ) -> Bool {
   inbox_size(db, id, sends) < buyer.inbox_limit or any (other_id, other) in db.pitches.entries() {
     sends(id, other_id)
-      and prefers(ranked_categories(db, id), pitch.wording.category, other.wording.category)
+      and buyer_prefers(
+        ranked_categories(db, id),
+        addition(db, id, other_id, pitch, sends),
+        addition(db, id, other_id, other, sends),
+      )
+  }
+}
+
+// The pitch, as an addition to what this round sends the buyer, with one match set aside.
+pub spec fn addition(
+  db: State,
+  buyer_id: Text,
+  set_aside: Text,
+  pitch: Pitch,
+  sends: fn(Text, Text) -> Bool,
+) -> Addition {
+  category = pitch.wording.category
+  Addition {
+    category,
+    in_category: db.pitches.entries().count(
+      other => sends(buyer_id, other.0)
+        and other.0 != set_aside
+        and other.1.wording.category == category
+    ),
+    from_exhibitor: db.pitches.entries().count(
+      other => sends(buyer_id, other.0)
+        and other.0 != set_aside
+        and other.1.wording.category == category
+        and other.1.exhibitor_id == pitch.exhibitor_id
+    ),
   }
 }
 
@@ -101,8 +130,8 @@ pub spec fn reached(db: State, pitch_id: Text, sends: fn(Text, Text) -> Bool) ->
 
 pub spec fn reach(db: State, pitch: Pitch) -> Int { min(pitch.reach, db.show.max_reach) }
 
-pub spec fn ranked_categories(db: State, buyer_id: Text) -> [Int] {
-  (opened(db.buyer_rankings.row(buyer_id))?.categories else []).map(category => category.id)
+pub spec fn ranked_categories(db: State, buyer_id: Text) -> [RankedCategory] {
+  opened(db.buyer_rankings.row(buyer_id))?.categories else []
 }
 
 pub spec fn ranked_kinds(db: State, pitch_id: Text) -> [Int] {

@@ -4,11 +4,14 @@ import test_tabs { css }
 import server/scenarios { TestClient }
 import ./account { joined, signed_in }
 import ./buyers { Preferences }
-import ./cast { bakery, cheese, grocer, new_buyer, new_buyer_with, open_show, ranked, shared, wine }
+import ./cast {
+  bakery, cheese, grocer, hotel, new_buyer, new_buyer_with, new_exhibitor, next_round, open_show,
+  post, post_each, post_plenty, ranked, shared, wine,
+}
 import ./inbox
 import ./labels
 import ./main { play, play_with }
-import ./rows { RankedCategory }
+import ./rows { InboxLimit, RankedCategory, Share }
 
 fn saved_shares(buyer: TestClient) -> List<RankedCategory> {
   buyer.send(Server.buyers.preferences()).categories
@@ -81,6 +84,70 @@ test "an out-of-date save doesn't overwrite newer shares" with scenarios {
   })
 }
 
+// How many Cheese, Wine and Bakery pitches a buyer got in one round.
+fn counts(buyer: TestClient, round: Int) -> List<Int> {
+  received = buyer.send(Server.inbox.mine()).pitches.filter(pitch => pitch.round == round)
+  [cheese, wine, bakery].map(id => received.count(pitch => pitch.category_id == id))
+}
+
+test "each category gets its share, and the room that's left goes to the favorite" with scenarios {
+  play(() => {
+    (organizer, _) = (open_show(), post_plenty())
+    ann = new_buyer("ann", grocer, [cheese, wine, bakery])
+    for round in 1..=2 { next_round(organizer, round) }
+    expect counts(ann, 1) == [6, 2, 2] and counts(ann, 2) == [2, 1, 1]
+  })
+}
+
+test "shares are filled in the ranking's order, and afresh in each round" with scenarios {
+  play(() => {
+    (organizer, _) = (open_show(), post_plenty())
+    ann = new_buyer_with("ann", grocer, shared([(cheese, 3), (wine, 2), (bakery, 2)]), 4)
+    next_round(organizer, 1)
+    categories = shared([(bakery, 2), (cheese, 3), (wine, 2)])
+    cast.prefer(ann, Preferences { company: "Ann's", kind: grocer, inbox_limit: 4, categories })
+    next_round(organizer, 2)
+    expect counts(ann, 1) == [3, 1, 0] and counts(ann, 2) == [2, 0, 2]
+  })
+}
+
+test "the room that a category can't use goes to extras, in the ranking's order" with scenarios {
+  play(() => {
+    (organizer, _) = (open_show(), post_each(2, 4, 1))
+    ann = new_buyer_with("ann", grocer, shared([(cheese, 1), (wine, 1), (bakery, 3)]), 5)
+    next_round(organizer, 1)
+    expect counts(ann, 1) == [2, 2, 1]
+  })
+}
+
+test "an extra that's turned away goes to another buyer" with scenarios {
+  (share, for_ann, for_bo): (Share, List<Int>, List<Int>) =
+    each((1, [1, 1, 0], [1, 0, 0]), (2, [2, 0, 0], [0, 1, 0]))
+  play(() => {
+    (organizer, _) = (open_show(), post_each(2, 1, 0, reach: 1))
+    ann = new_buyer_with("ann", grocer, shared([(cheese, share), (wine, 1)]), 2)
+    bo = new_buyer("bo", hotel, [cheese, wine], limit: 2)
+    next_round(organizer, 1)
+    expect counts(ann, 1) == for_ann and counts(bo, 1) == for_bo
+  })
+}
+
+test "a buyer hears from as many exhibitors as they can, but only within a category"
+    with scenarios {
+  limit: InboxLimit = each(2, 3, 4)
+  play(() => {
+    (organizer, eve) = (open_show(), new_exhibitor("eve", "Eve's"))
+    cheeses: List<rows.Headline> = ["Gouda", "Brie", "Edam"]
+    for headline in cheeses { _ = post(eve, headline, cheese, [grocer, hotel]) }
+    _ = post(new_exhibitor("flo", "Flo's"), "Feta", cheese, [grocer, hotel])
+    _ = post(new_exhibitor("gus", "Gus's"), "Riesling", wine, [grocer, hotel])
+    ann = new_buyer_with("ann", grocer, shared([(cheese, 10), (wine, 1)]), limit)
+    next_round(organizer, 1)
+    senders = ann.send(Server.inbox.mine()).pitches.map(pitch => Text(pitch.booth.company))
+    expect senders.sorted() == List.filled(limit - 1, Text("Eve's")) + ["Flo's"]
+  })
+}
+
 // The last release without shares saved these. Ann has a limit of 4, and ranks Cheese, Wine and
 // Bakery. Round 1 sent her a Gouda, which she marked and noted, and then plenty more was posted.
 const old_first_file: [u8] = embed "before_shares/state.0"
@@ -96,6 +163,9 @@ test "a show from before shares opens as it was, with shares of 10" with scenari
     received = ann.send(Server.inbox.mine()).pitches
     expect received.map(it => "{it.round} {it.headline} {it.mark.name} {it.note}")
       == ["1 Gouda interested Do you ship?"]
+
+    next_round(signed_in("admin"), 2)
+    expect counts(ann, 2) == [4, 0, 0]
 
     // What she saves now isn't taken for an old ranking.
     cast.prefer(ann, Preferences { company: "Ann's", kind: grocer, categories: ranked([wine]) })

@@ -107,14 +107,27 @@ def add_pitches(number):
             "kinds": rng.sample(KINDS, 9),
             "reach": rng.randint(5, 50),
         }
-        pitches[person.call("pitches/post", details=details)] = details
+        pitches[person.call("pitches/post", details=details)] = {**details, "exhibitor": number}
     return pitches
 
 
-def would_take(ranking, matched, capacity):
-    """The labels that someone has room for, or prefers to their worst match."""
+def kinds_wanted(ranking, matched, capacity):
+    """The kinds that a pitch has room for, or prefers to its worst match."""
     assert len(matched) <= capacity and set(matched) <= set(ranking)
     return set(ranking if len(matched) < capacity else ranking[: max(map(ranking.index, matched))])
+
+
+def buyer_would_take(buyer, held, offer):
+    """An offer, like each that's held, is a category and an exhibitor."""
+    ranking = {it["id"]: (place, it["share"]) for place, it in enumerate(buyer["categories"])}
+
+    def judge(addition, rest):
+        place, share = ranking[addition[0]]
+        return [category for category, _ in rest].count(addition[0]) >= share, place, rest.count(addition)
+
+    rests = [held[:i] + held[i + 1 :] for i in range(len(held))]
+    has_room = len(held) < buyer["inbox_limit"]
+    return has_room or any(judge(offer, rest) < judge(match, rest) for match, rest in zip(held, rests))
 
 
 def check_round(buyers, pitches):
@@ -125,13 +138,18 @@ def check_round(buyers, pitches):
             assert copies == 1
             kinds_reached[id].append(buyer["kind"])
 
-    open_to = {id: would_take(p["kinds"], kinds_reached[id], p["reach"]) for id, p in pitches.items()}
+    open_to = {id: kinds_wanted(p["kinds"], kinds_reached[id], p["reach"]) for id, p in pitches.items()}
     for buyer in buyers:
-        held = [pitches[id]["category"] for id in buyer["inbox"]]
-        wanted = would_take([category["id"] for category in buyer["categories"]], held, buyer["inbox_limit"])
+        held = [(pitches[id]["category"], pitches[id]["exhibitor"]) for id in buyer["inbox"]]
+        ranked = {category["id"] for category in buyer["categories"]}
+        assert len(held) <= buyer["inbox_limit"] and all(category in ranked for category, _ in held)
+
+        # A pitch does best if it's from an exhibitor that they haven't got, so try that first.
+        wanted = {category for category in ranked if buyer_would_take(buyer, held, (category, None))}
         for id, pitch in pitches.items():
-            if pitch["category"] in wanted and buyer["kind"] in open_to[id]:
-                assert id in buyer["inbox"], "a pair who would take each other was left apart"
+            if pitch["category"] in wanted and buyer["kind"] in open_to[id] and id not in buyer["inbox"]:
+                offer = (pitch["category"], pitch["exhibitor"])
+                assert not buyer_would_take(buyer, held, offer), "a pair who would take each other was left apart"
 
 
 def run_show():

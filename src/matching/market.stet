@@ -1,31 +1,40 @@
 // All that a round knows about the show. A pitch or a buyer is known by its position in the Market,
 // and a category or a kind by its id. A ranking has the favorite first.
+import ../rows { RankedCategory }
 
-pub data Pitch { category: Int, kinds: List<Int>, reach: Size }
+// Two pitches have the same number for `exhibitor` if they're from the same one.
+pub data Pitch { exhibitor: Int, category: Int, kinds: List<Int>, reach: Size }
 
 // `seen` has the pitches that they got in earlier rounds.
-pub data Buyer { kind: Int, categories: List<Int>, limit: Size, seen: Set<Int> = Set() }
+pub data Buyer { kind: Int, categories: List<RankedCategory>, limit: Size, seen: Set<Int> = Set() }
 
 // `lottery` is a random number, which settles the ties that the rankings leave.
 pub data Market { pitches: List<Pitch>, buyers: List<Buyer>, lottery: u64 = 0 }
 
 pub fn Market.is_eligible(self, pitch: Int, buyer: Int) -> Bool {
   @pitches[pitch].kinds.has(@buyers[buyer].kind)
-    and @buyers[buyer].categories.has(@pitches[pitch].category)
+    and @buyers[buyer].categories.any(ranked => ranked.id == @pitches[pitch].category)
     and not @buyers[buyer].seen.has(pitch)
 }
 
 // Where the pitch ranks this buyer. Lower is better.
 pub fn Market.buyer_rank(self, pitch: Int, buyer: Int) -> Int {
-  rank(@pitches[pitch].kinds, @buyers[buyer].kind)
+  @pitches[pitch].kinds.find(@buyers[buyer].kind) else @pitches[pitch].kinds.size
 }
 
-// Where the buyer ranks this pitch. Lower is better.
-pub fn Market.pitch_rank(self, pitch: Int, buyer: Int) -> Int {
-  rank(@buyers[buyer].categories, @pitches[pitch].category)
+// What the buyer thinks of a pitch in their inbox, as an addition to the rest of it: whether it's
+// an extra, its category's place, and how many like it they have from its exhibitor. Lower is
+// better.
+pub fn Market.pitch_rank(self, pitch: Int, buyer: Int, inbox: [Int]) -> (Bool, Int, Int) {
+  Pitch { exhibitor, category, .. } = @pitches[pitch]
+  ranking = @buyers[buyer].categories
+  place = ranking.find_where(ranked => ranked.id == category) else panic("it's eligible")
+  alike = inbox.count(held => @pitches[held].category == category)
+  from_exhibitor = inbox.count(
+    held => @pitches[held].category == category and @pitches[held].exhibitor == exhibitor
+  )
+  (alike > ranking[place].share, place, from_exhibitor)
 }
-
-fn rank(ranking: [Int], id: Int) -> Int { ranking.find(id) else ranking.size }
 
 // Every pair has a lottery ticket of its own. If all the pitches broke their ties in one order, the
 // same few buyers would get them all. The mixing is SplitMix64's.

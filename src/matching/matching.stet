@@ -129,6 +129,7 @@ fn consider(market: Market, buyer: Int, edit inbox: List<Int>, pitch: Int) -> In
 
   inbox.push(pitch)
   if inbox.size <= market.buyers[buyer].limit { return none }
-  worst = inbox.find_min_by(held => (-market.pitch_rank(held, buyer), market.ticket(held, buyer)))
+  worst =
+    inbox.find_max_by(held => (market.pitch_rank(held, buyer, inbox), ~market.ticket(held, buyer)))
   inbox.swap_remove(worst else panic("it has the new pitch"))
 }

@@ -1,6 +1,7 @@
 // What a round promises, in the brief's words. These are only for proofs, and share no code with
 // the matching that they judge. `inboxes` has each buyer's pitches.
-import ./market { Market }
+import ../rows { RankedCategory }
+import ./market { Market, Pitch }
 
 pub spec fn keeps_inbox_limits(market: Market, inboxes: [List<Int>]) -> Bool {
   inboxes.size == market.buyers.size
@@ -35,19 +36,63 @@ pub spec fn may_meet(market: Market, pitch: Int, buyer: Int) -> Bool {
   0 <= pitch < market.pitches.size
     and 0 <= buyer < market.buyers.size
     and market.pitches[pitch].kinds.has(market.buyers[buyer].kind)
-    and market.buyers[buyer].categories.has(market.pitches[pitch].category)
+    and is_ranked(market.buyers[buyer].categories, market.pitches[pitch].category)
     and not market.buyers[buyer].seen.has(pitch)
 }
 
 // The buyer has room, or prefers this pitch to one that they have.
 pub spec fn buyer_would_take(market: Market, inbox: [Int], pitch: Int, buyer: Int) -> Bool {
-  inbox.size < market.buyers[buyer].limit or any other in inbox {
-    prefers(
+  inbox.size < market.buyers[buyer].limit or any held in inbox {
+    buyer_prefers(
       market.buyers[buyer].categories,
-      market.pitches[pitch].category,
-      market.pitches[other].category,
+      addition(market, inbox, held, pitch),
+      addition(market, inbox, held, held),
     )
   }
+}
+
+// A pitch, as an addition to the rest of an inbox. This counts the pitches there that are in its
+// category, and those of them that are its exhibitor's.
+pub spec data Addition { category: Int, in_category: Int, from_exhibitor: Int }
+
+pub spec fn addition(market: Market, inbox: [Int], set_aside: Int, pitch: Int) -> Addition {
+  Pitch { exhibitor, category, .. } = market.pitches[pitch]
+  Addition {
+    category,
+    in_category: inbox.count(
+      other => other != set_aside and market.pitches[other].category == category
+    ),
+    from_exhibitor: inbox.count(
+      other => other != set_aside
+        and market.pitches[other].category == category
+        and market.pitches[other].exhibitor == exhibitor
+    ),
+  }
+}
+
+pub spec fn buyer_prefers(ranking: [RankedCategory], this: Addition, that: Addition) -> Bool {
+  if this.is_extra(ranking) != that.is_extra(ranking) { return that.is_extra(ranking) }
+  if this.category != that.category {
+    return place(ranking, this.category) < place(ranking, that.category)
+  }
+
+  this.from_exhibitor < that.from_exhibitor
+}
+
+pub spec fn Addition.is_extra(self, ranking: [RankedCategory]) -> Bool {
+  @in_category >= share(ranking, @category)
+}
+
+pub spec fn is_ranked(ranking: [RankedCategory], category: Int) -> Bool {
+  any ranked in ranking { ranked.id == category }
+}
+
+pub spec fn place(ranking: [RankedCategory], category: Int) -> Int {
+  ranking.find_where(ranked => ranked.id == category) else ranking.size
+}
+
+pub spec fn share(ranking: [RankedCategory], category: Int) -> Int {
+  ranking.get(place(ranking, category))?.share else 0
 }
 
 // The pitch has room, or prefers this buyer to one that it has.
