@@ -26,14 +26,16 @@ pub fn Market.buyer_rank(self, pitch: Int, buyer: Int) -> Int {
 // an extra, its category's place, and how many like it they have from its exhibitor. Lower is
 // better.
 pub fn Market.pitch_rank(self, pitch: Int, buyer: Int, inbox: [Int]) -> (Bool, Int, Int) {
-  Pitch { exhibitor, category, .. } = @pitches[pitch]
-  ranking = @buyers[buyer].categories
+  (category, ranking) = (@pitches[pitch].category, @buyers[buyer].categories)
   place = ranking.find_where(ranked => ranked.id == category) else panic("it's eligible")
-  alike = inbox.count(held => @pitches[held].category == category)
-  from_exhibitor = inbox.count(
-    held => @pitches[held].category == category and @pitches[held].exhibitor == exhibitor
-  )
-  (alike > ranking[place].share, place, from_exhibitor)
+  in_category = inbox.count(held => @pitches[held].category == category)
+  (in_category > ranking[place].share, place, @from_exhibitor(pitch, inbox))
+}
+
+// How many pitches in the inbox have both this one's exhibitor and its category.
+pub fn Market.from_exhibitor(self, pitch: Int, inbox: [Int]) -> Int {
+  Pitch { exhibitor, category, .. } = @pitches[pitch]
+  inbox.count(held => @pitches[held].category == category and @pitches[held].exhibitor == exhibitor)
 }
 
 // Every pair has a lottery ticket of its own. If all the pitches broke their ties in one order, the

@@ -37,6 +37,10 @@ type Floor {
   to_ask: List<List<Int>>,   // For each pitch, the buyers that it hasn't tried, its favorite last.
   inboxes: List<List<Int>>,  // For each buyer, the pitches that they're holding.
   holders: List<Int>,        // For each pitch, how many buyers are holding it.
+
+  // For each buyer, the categories that only the lottery can still get a pitch into, and the ticket
+  // that it would have to beat. Most offers go no further, which saves weighing the whole inbox.
+  to_beat: List<Map<Int, u64>>,
 }
 
 fn Floor.new(market: Market) -> Floor {
@@ -46,6 +50,7 @@ fn Floor.new(market: Market) -> Floor {
     to_ask: List.filled_by(market.pitches.size, pitch => eligible_buyers(market, pitch)),
     inboxes: List.filled(market.buyers.size, List<Int>()),
     holders: List.filled(market.pitches.size, 0),
+    to_beat: List.filled(market.buyers.size, Map<Int, u64>()),
   }
 }
 
@@ -102,9 +107,32 @@ fn Floor.offer(edit self, market: Market, pitch: Int) {
 
   buyer = @to_ask[pitch].pop() else panic("can_offer has found one")
   @holders[pitch] += 1
-  if consider(market, buyer, edit @inboxes[buyer], pitch) is some(turned_away) {
+  if answer(market, buyer, edit @inboxes[buyer], edit @to_beat[buyer], pitch) is some(turned_away) {
     @holders[turned_away] -= 1
   }
+}
+
+// The same as `consider`, but quicker for a pitch that's no better than one that was turned away.
+fn answer(
+  market: Market,
+  buyer: Int,
+  edit inbox: List<Int>,
+  edit to_beat: Map<Int, u64>,
+  pitch: Int,
+) -> Int? {
+  if to_beat.get(market.pitches[pitch].category) is some(ticket)
+      and market.ticket(pitch, buyer) < ticket {
+    return pitch
+  }
+
+  worst = try consider(market, buyer, edit inbox, pitch)
+
+  // If its exhibitor didn't count against it, no other pitch in its category can be preferred.
+  if market.from_exhibitor(worst, inbox) == 0 {
+    to_beat[market.pitches[worst].category] = market.ticket(worst, buyer)
+  }
+
+  worst
 }
 
 // The buyer holds the pitch. If that's one too many, they turn away their worst, which is returned.

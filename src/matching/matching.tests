@@ -1,4 +1,6 @@
+import random
 import ../cast { ranked }
+import ../rows { RankedCategory, Share }
 import ./market { Buyer, Pitch }
 
 const cheese = 1
@@ -86,4 +88,78 @@ test "posting first gives a pitch no edge in a tie" {
   }
 
   expect 450 < wins < 550
+}
+
+// ## A slow model
+
+fn judge(market: Market, buyer: Int, rest: [Int], pitch: Int) -> (Bool, Int, Int, u64) {
+  (ranking, offer) = (market.buyers[buyer].categories, market.pitches[pitch])
+  place = ranking.map(it => it.id).find(offer.category) else panic("it's ranked")
+  alike = rest.filter(other => market.pitches[other].category == offer.category)
+  from_exhibitor = alike.count(other => market.pitches[other].exhibitor == offer.exhibitor)
+  (alike.size >= ranking[place].share, place, from_exhibitor, ~market.ticket(pitch, buyer))
+}
+
+// A buyer adds the best of their offers to their inbox, one at a time, until it's full.
+fn choose(market: Market, buyer: Int, offers: [Int]) -> List<Int> {
+  var inbox = List<Int>()
+  while inbox.size < market.buyers[buyer].limit {
+    left = offers.filter(pitch => not inbox.has(pitch))
+    best = copy left.min_by(pitch => judge(market, buyer, inbox, pitch)) else break
+    inbox.push(best)
+  }
+
+  inbox.sorted()
+}
+
+// Pitches go one after another, and a buyer chooses afresh from all that they've been offered.
+fn slow_inboxes(market: Market) -> List<List<Int>> {
+  var offers = List.filled(market.buyers.size, List<Int>()), held = copy offers, pitch = 0
+  while pitch < market.pitches.size {
+    unasked = List
+      .filled_by(market.buyers.size, buyer => Int(buyer))
+      .filter(buyer => market.is_eligible(pitch, buyer) and not offers[buyer].has(pitch))
+    next =
+      copy unasked.min_by(buyer => (market.buyer_rank(pitch, buyer), ~market.ticket(pitch, buyer)))
+    if next is some(buyer) and held.count(inbox => inbox.has(pitch)) < market.pitches[pitch].reach {
+      offers[buyer].push(pitch)
+      held[buyer] = choose(market, buyer, offers[buyer])
+      pitch = 0
+    } else {
+      pitch += 1
+    }
+  }
+
+  held
+}
+
+fn some_of(edit rng: random.Rng, take ids: List<Int>) -> List<Int> {
+  rng.shuffle(edit ids)
+  ids.truncate(Size(1 + rng.below(ids.size)))
+  ids
+}
+
+// The proofs leave ties open, so this checks that the lottery settles them, and not who came first.
+test "a crowded round comes out as the slow model's does" (seed: u64) {
+  var rng = random.new(seed)
+  exhibitors = 1 + rng.below(8)
+  pitches = List.filled_by(Size(rng.below(25)), _ => Pitch {
+    exhibitor: rng.below(exhibitors),
+    category: 1 + rng.below(3),
+    kinds: some_of(edit rng, [grocer, hotel]),
+    reach: Size(1 + rng.below(3)),
+  })
+
+  buyers = List.filled_by(5, _ => Buyer {
+    kind: grocer + rng.below(2),
+    categories: some_of(edit rng, [1, 2, 3]).map(id => RankedCategory {
+      id,
+      share: Share.of(1 + rng.below(4)) else panic("it's in range"),
+    }),
+    limit: Size(rng.below(8)),
+    seen: Set.of([rng.below(25)]),
+  })
+
+  expect inboxes(pitches, buyers, lottery: seed)
+    == slow_inboxes(Market { pitches, buyers, lottery: seed })
 }
