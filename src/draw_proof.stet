@@ -238,8 +238,100 @@ proof fn buyer_takes_in_market(both: Both, sends: fn(Text, Text) -> Bool, b: Int
     promises.buyer_would_take(both.market, both.inboxes[b], p, b)
   }
 
-  have_their_rows(both.db, both.accounts, both.entered)
+  Both { db, entered, market, inboxes, .. } = both
+  have_their_rows(db, both.accounts, entered)
   counts_agree(both, sends)
+  (id, ranking) = (entered.buyers[b].0, market.buyers[b].categories)
+  prove every held in db.pitches.entries() {
+    if sends(id, held.0)
+        and promises.buyer_prefers(
+          ranking,
+          round_promises.addition(db, id, held.0, entered.pitches[p].1, sends),
+          round_promises.addition(db, id, held.0, held.1, sends),
+        ) {
+      promises.buyer_would_take(market, inboxes[b], p, b)
+    }
+  } by {
+    prove entered.pitches.has(held)
+    if entered.pitches.find(held) is some(h) {
+      prove inboxes[b].has(h)
+      additions_agree(both, sends, b, h, p)
+      additions_agree(both, sends, b, h, h)
+    }
+  }
+}
+
+proof fn additions_agree(both: Both, sends: fn(Text, Text) -> Bool, b: Int, held: Int, p: Int) {
+  require both.agree(sends) and 0 <= b < both.entered.buyers.size
+  require 0 <= held < both.entered.pitches.size and 0 <= p < both.entered.pitches.size
+  claim round_promises.addition(
+    both.db,
+    both.entered.buyers[b].0,
+    both.entered.pitches[held].0,
+    both.entered.pitches[p].1,
+    sends,
+  ) == promises.addition(both.market, both.inboxes[b], held, p)
+
+  Both { db, accounts, entered, market, inboxes } = both
+  (id, held_id, pitch) = (entered.buyers[b].0, entered.pitches[held].0, entered.pitches[p].1)
+  have_their_rows(db, accounts, entered)
+  in_category = inboxes[b].filter(
+    other => other != held and market.pitches[other].category == market.pitches[p].category
+  )
+  from_exhibitor = inboxes[b].filter(
+    other => other != held
+      and market.pitches[other].category == market.pitches[p].category
+      and market.pitches[other].exhibitor == market.pitches[p].exhibitor
+  )
+  prove every q, other in entered.pitches {
+    sends(id, other.0) == inboxes[b].has(q)
+      and (other.0 == held_id) == (q == held)
+      and other.1.wording.category == market.pitches[q].category
+      and (other.1.exhibitor_id == pitch.exhibitor_id)
+        == (market.pitches[q].exhibitor == market.pitches[p].exhibitor)
+  }
+
+  count_offered(
+    db,
+    accounts,
+    entered,
+    in_category,
+    other => sends(id, other.0)
+      and other.0 != held_id
+      and other.1.wording.category == pitch.wording.category,
+  )
+  count_offered(
+    db,
+    accounts,
+    entered,
+    from_exhibitor,
+    other => sends(id, other.0)
+      and other.0 != held_id
+      and other.1.wording.category == pitch.wording.category
+      and other.1.exhibitor_id == pitch.exhibitor_id,
+  )
+}
+
+// Counts the rows that pass a test, given their positions among the entrants.
+proof fn count_offered(
+  db: State,
+  accounts: Members,
+  entered: Entrants,
+  picks: [Int],
+  test: fn((Text, Pitch)) -> Bool,
+) {
+  require are_entrants(db, accounts, entered)
+  require promises.has_no_repeats(picks)
+    and every pick in picks { 0 <= pick < entered.pitches.size }
+  require every p, pitch in entered.pitches { test(pitch) == picks.has(p) }
+  require every pitch in db.pitches.entries() {
+    if test(pitch) { is_on_offer(accounts, pitch) }
+  }
+
+  claim db.pitches.entries().count(test) == picks.size
+
+  count_filtered(db.pitches.entries(), pitch => is_on_offer(accounts, pitch), test)
+  count_picked(entered.pitches, picks, test)
 }
 
 proof fn pitch_takes_in_market(both: Both, sends: fn(Text, Text) -> Bool, b: Int, p: Int) {
@@ -300,6 +392,36 @@ proof fn hold_of_same_pairs(
   } by {
     count_same(db.buyers.entries(), buyer => one(buyer.0, id), buyer => other(buyer.0, id))
   }
+
+  prove every (id, buyer) in db.buyers.entries() {
+    every (_, pitch) in db.pitches.entries() {
+      round_promises.buyer_would_take(db, id, buyer, pitch, one)
+        == round_promises.buyer_would_take(db, id, buyer, pitch, other)
+    }
+  } by {
+    prove every (held_id, held) in db.pitches.entries() {
+      round_promises.addition(db, id, held_id, pitch, one)
+          == round_promises.addition(db, id, held_id, pitch, other)
+        and round_promises.addition(db, id, held_id, held, one)
+          == round_promises.addition(db, id, held_id, held, other)
+    } by {
+      additions_of_same_pairs(db, id, held_id, pitch, one, other)
+      additions_of_same_pairs(db, id, held_id, held, one, other)
+    }
+  }
+}
+
+proof fn additions_of_same_pairs(
+  db: State,
+  id: Text,
+  held_id: Text,
+  pitch: Pitch,
+  one: fn(Text, Text) -> Bool,
+  other: fn(Text, Text) -> Bool,
+) {
+  require every p: Text { one(id, p) == other(id, p) }
+  claim round_promises.addition(db, id, held_id, pitch, one)
+    == round_promises.addition(db, id, held_id, pitch, other)
 }
 
 // ## Counting

@@ -3,7 +3,7 @@
 part matching_proof
 
 import ./market { Market }
-import ./promises { buyer_would_take, has_no_repeats, may_meet }
+import ./promises { Addition, buyer_prefers, buyer_would_take, has_no_repeats, may_meet }
 
 // `inboxes` has each buyer's pitches. `offers` counts those that were turned away too.
 pub data Matching { inboxes: List<List<Int>>, offers: Int }
@@ -106,33 +106,20 @@ fn Floor.offer(edit self, market: Market, pitch: Int) {
   claim @is_sound(market) and @offers_left() == old @offers_left() - 1
 
   buyer = @to_ask[pitch].pop() else panic("can_offer has found one")
-  @holders[pitch] += 1
-  if answer(market, buyer, edit @inboxes[buyer], edit @to_beat[buyer], pitch) is some(turned_away) {
-    @holders[turned_away] -= 1
-  }
-}
-
-// The same as `consider`, but quicker for a pitch that's no better than one that was turned away.
-fn answer(
-  market: Market,
-  buyer: Int,
-  edit inbox: List<Int>,
-  edit to_beat: Map<Int, u64>,
-  pitch: Int,
-) -> Int? {
-  if to_beat.get(market.pitches[pitch].category) is some(ticket)
+  if @to_beat[buyer].get(market.pitches[pitch].category) is some(ticket)
       and market.ticket(pitch, buyer) < ticket {
-    return pitch
+    return
   }
 
-  worst = try consider(market, buyer, edit inbox, pitch)
+  @holders[pitch] += 1
+  worst = consider(market, buyer, edit @inboxes[buyer], pitch) else return
+  @holders[worst] -= 1
 
-  // If its exhibitor didn't count against it, no other pitch in its category can be preferred.
-  if market.from_exhibitor(worst, inbox) == 0 {
-    to_beat[market.pitches[worst].category] = market.ticket(worst, buyer)
+  // If its exhibitor didn't count against it, the buyer prefers no other pitch in its category.
+  if market.from_exhibitor(worst, @inboxes[buyer]) == 0 {
+    proof closes_category(market, buyer, @inboxes[buyer], worst)
+    @to_beat[buyer][market.pitches[worst].category] = market.ticket(worst, buyer)
   }
-
-  worst
 }
 
 // The buyer holds the pitch. If that's one too many, they turn away their worst, which is returned.
@@ -157,7 +144,16 @@ fn consider(market: Market, buyer: Int, edit inbox: List<Int>, pitch: Int) -> In
 
   inbox.push(pitch)
   if inbox.size <= market.buyers[buyer].limit { return none }
-  worst =
-    inbox.find_max_by(held => (market.pitch_rank(held, buyer, inbox), ~market.ticket(held, buyer)))
-  inbox.swap_remove(worst else panic("it has the new pitch"))
+  position = inbox.find_max_by(
+    held => (market.pitch_rank(held, buyer, inbox), ~market.ticket(held, buyer))
+  ) else panic("it has the new pitch")
+  spec crowded = inbox
+  prove every held in crowded { is_no_worse(market, buyer, crowded, held, crowded[position]) } by {
+    ranks_as_promised(market, buyer, crowded, held, crowded[position])
+  }
+
+  proof removes_one(market, crowded, position)
+  worst = inbox.swap_remove(position)
+  proof turns_away_worst(market, buyer, crowded, old inbox, pitch, inbox, worst)
+  worst
 }
