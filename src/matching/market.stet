@@ -19,8 +19,10 @@ pub fn Market.is_eligible(self, pitch: Int, buyer: Int) -> Bool {
 
 // Where the pitch ranks this buyer. Lower is better.
 pub fn Market.buyer_rank(self, pitch: Int, buyer: Int) -> Int {
-  @pitches[pitch].kinds.find(@buyers[buyer].kind) else @pitches[pitch].kinds.size
+  rank(@pitches[pitch].kinds, @buyers[buyer].kind)
 }
+
+fn rank(ranking: [Int], id: Int) -> Int { ranking.find(id) else ranking.size }
 
 // What the buyer thinks of a pitch in their inbox, as an addition to the rest of it: whether it's
 // an extra, its category's place, and how many like it they have from its exhibitor. Lower is

@@ -13,6 +13,7 @@ pub fn match_up(market: Market) -> Matching {
   claim promises.keeps_reach(market, result.inboxes)
   claim promises.is_wanted_and_new(market, result.inboxes)
   claim promises.is_stable(market, result.inboxes)
+  claim promises.wastes_no_spare_pitch(market, result.inboxes)
   claim terminates
   claim never panics except [too_many_offers]
 
@@ -27,6 +28,7 @@ pub fn match_up(market: Market) -> Matching {
   }
 
   proof ends_stable(floor, market)
+  proof wastes_nothing(market, floor.inboxes)
   Matching { inboxes: floor.inboxes, offers }
 }
 

@@ -8,10 +8,10 @@ spec fn Floor.is_sound(self, market: Market) -> Bool {
     and @holders.size == pitches
     and @inboxes.size == buyers
     and @to_beat.size == buyers
+    and (every buyer in 0..buyers { is_inbox(market, buyer, @inboxes[buyer]) })
     and (every buyer in 0..buyers {
       wants_none_of(market, buyer, @inboxes[buyer], @to_beat[buyer])
     })
-    and (every buyer in 0..buyers { is_inbox(market, buyer, @inboxes[buyer]) })
     and (every pitch in 0..pitches { is_queue(market, pitch, @to_ask[pitch]) })
     and (every pitch in 0..pitches {
       @holders[pitch] == promises.reached(@inboxes, pitch)
@@ -312,5 +312,41 @@ proof fn closes_category(market: Market, buyer: Int, inbox: [Int], worst: Int) {
   require every held in inbox { not same_source(market, held, worst) }
   claim every pitch in 0..market.pitches.size {
     if same_category(market, pitch, worst) { not buyer_would_take(market, inbox, pitch, buyer) }
+  }
+}
+
+// ## Why a stable round wastes no spare pitch
+
+proof fn wastes_nothing(market: Market, inboxes: [List<Int>]) {
+  require promises.keeps_inbox_limits(market, inboxes)
+    and promises.is_wanted_and_new(market, inboxes)
+  require promises.is_stable(market, inboxes)
+  claim promises.wastes_no_spare_pitch(market, inboxes)
+
+  prove every pitch in 0..market.pitches.size {
+    every buyer in 0..market.buyers.size {
+      if may_meet(market, pitch, buyer)
+          and not buyer_would_take(market, inboxes[buyer], pitch, buyer) {
+        promises.has_no_need_of(market, buyer, inboxes[buyer], pitch)
+      }
+    }
+  } by {
+    needs_nothing_it_refuses(market, buyer, inboxes[buyer], pitch)
+  }
+}
+
+proof fn needs_nothing_it_refuses(market: Market, buyer: Int, inbox: [Int], spare: Int) {
+  require may_meet(market, spare, buyer) and is_inbox(market, buyer, inbox)
+  require not buyer_would_take(market, inbox, spare, buyer)
+  claim promises.has_no_need_of(market, buyer, inbox, spare)
+
+  prove every held in inbox {
+    promises.addition(market, inbox, held, spare)
+        == less(market, added_to(market, inbox, spare), spare, held)
+      and promises.addition(market, inbox, held, held)
+        == less(market, added_to(market, inbox, held), held, held)
+  } by {
+    sets_aside(market, inbox, held, spare)
+    sets_aside(market, inbox, held, held)
   }
 }

@@ -32,6 +32,47 @@ pub spec fn is_stable(market: Market, inboxes: [List<Int>]) -> Bool {
   }
 }
 
+// The harms that shares are there to prevent, said without `buyer_prefers`. While a pitch that a
+// buyer could have had is going spare, they have no room left, and if it's:
+// - in a category that's short of its share, they have no more than their share of any other;
+// - from an exhibitor they haven't got in its category, nobody has sent them two in that category.
+pub spec fn wastes_no_spare_pitch(market: Market, inboxes: [List<Int>]) -> Bool {
+  every pitch in 0..market.pitches.size {
+    every buyer in 0..market.buyers.size {
+      if may_meet(market, pitch, buyer)
+          and not inboxes[buyer].has(pitch)
+          and reached(inboxes, pitch) < market.pitches[pitch].reach {
+        has_no_need_of(market, buyer, inboxes[buyer], pitch)
+      }
+    }
+  }
+}
+
+pub spec fn has_no_need_of(market: Market, buyer: Int, inbox: [Int], spare: Int) -> Bool {
+  inbox.size >= market.buyers[buyer].limit and every held in inbox {
+    (over_share(market, buyer, inbox, spare) >= 0 or over_share(market, buyer, inbox, held) <= 0)
+      and (market.pitches[held].category != market.pitches[spare].category
+        or heard_from(market, inbox, spare) > 0
+        or heard_from(market, inbox, held) == 1)
+  }
+}
+
+// How far the inbox is over its share of this pitch's category.
+pub spec fn over_share(market: Market, buyer: Int, inbox: [Int], pitch: Int) -> Int {
+  category = market.pitches[pitch].category
+  inbox.count(held => market.pitches[held].category == category)
+    - share(market.buyers[buyer].categories, category)
+}
+
+// How many times the inbox has this pitch's exhibitor in its category.
+pub spec fn heard_from(market: Market, inbox: [Int], pitch: Int) -> Int {
+  Pitch { exhibitor, category, .. } = market.pitches[pitch]
+  inbox.count(
+    held => market.pitches[held].category == category
+      and market.pitches[held].exhibitor == exhibitor
+  )
+}
+
 pub spec fn may_meet(market: Market, pitch: Int, buyer: Int) -> Bool {
   0 <= pitch < market.pitches.size
     and 0 <= buyer < market.buyers.size
