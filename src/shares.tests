@@ -1,6 +1,6 @@
 // How a buyer shares out their inbox.
 import calls { Edit }
-import test_tabs { css }
+import test_tabs { BrowserTab, css }
 import server/scenarios { TestClient }
 import ./account { joined, signed_in }
 import ./buyers { Preferences }
@@ -172,5 +172,137 @@ test "a show from before shares opens as it was, with shares of 10" with scenari
     scenarios.kill()
     scenarios.start([])
     expect saved_shares(ann) == shared([(wine, 2)])
+  })
+}
+
+// ## The form
+
+fn shares_on(tab: BrowserTab) -> List<Text> {
+  tab.texts(css(".ranked b")).map(name => "{name} {tab.value("Share of {name}")}")
+}
+
+test "a buyer sets their shares as they join, and a wrong one stops the form"
+    with scenarios, test_tabs {
+  wrong = each("0", "11", "2.5", "")
+  play(() => {
+    (_, ann) = (open_show(), joined("ann"))
+    tab = ann.open_tab("/join/buyer")
+    tab.type("Company", "Corner Store")
+    tab.type("Kind of buyer", "Grocer")
+    for name in ["Cheese", "Wine"] { tab.click("Rank {name}") }
+    expect shares_on(tab) == ["Cheese 2", "Wine 2"]
+    expect tab.has_text(css("#about-shares"), "before the others have their turn")
+
+    // The ranking can still be edited around it.
+    tab.type("Share of Wine", wrong)
+    tab.click("Rank Bakery")
+    tab.click("Drop Cheese")
+    tab.click("Join as a buyer")
+    expect shares_on(tab) == ["Wine {wrong}", "Bakery 2"]
+    expect tab.count(css(".field-error")) == 1 and tab.is_focused("Share of Wine")
+    expect saved_shares(ann) fails e and e.kind is :forbidden
+
+    tab.type("Share of Wine", "10")
+    tab.click("Join as a buyer")
+    expect saved_shares(ann) == shared([(wine, 10), (bakery, 2)])
+  })
+}
+
+test "unsaved shares aren't left without asking, or kept on the device" with scenarios, test_tabs {
+  play(() => {
+    _ = open_show()
+    tab = new_buyer("ann", grocer, [cheese, wine]).open_tab("/preferences")
+    tab.type("Share of Wine", "7")
+    tab.click("Inbox")
+    expect tab.browser_messages() == ["Leave without saving your changes?"]
+    expect shares_on(tab) == ["Cheese 2", "Wine 7"]
+
+    scenarios.wait(5s)
+    tab.set_allowed(:dialogs, true)
+    tab.reload()
+    expect shares_on(tab) == ["Cheese 2", "Wine 2"] and not tab.screen().contains("7")
+  })
+}
+
+test "an out-of-date form doesn't overwrite newer shares" with scenarios, test_tabs {
+  has_refreshed = each(false, true)
+  play(() => {
+    _ = open_show()
+    ann = new_buyer("ann", grocer, [cheese, wine])
+    tab = ann.open_tab("/preferences")
+    tab.type("Share of Wine", "3")
+    newer = shared([(cheese, 7), (wine, 2)])
+    cast.prefer(ann, Preferences { ..ann.send(Server.buyers.preferences()), categories: newer })
+    if has_refreshed { scenarios.wait(21s) }
+    tab.click("Save preferences")
+    expect saved_shares(ann) == newer and shares_on(tab) == ["Cheese 7", "Wine 3"]
+    tab.click("Save preferences")
+    expect saved_shares(ann) == shared([(cheese, 7), (wine, 3)])
+  })
+}
+
+test "a category that's removed while the form is open doesn't stand in its way"
+    with scenarios, test_tabs {
+  (was_saved, typed) = (each(false, true), each("2", "4", "11"))
+  play(() => {
+    organizer = open_show()
+    ann = new_buyer("ann", grocer, if was_saved { [cheese, wine] } else { [cheese] })
+    tab = ann.open_tab("/preferences")
+    if not was_saved { tab.click("Rank Wine") }
+    tab.click("Rank Bakery")
+    tab.type("Share of Wine", typed)
+    tab.type("Share of Bakery", "3")
+    organizer.send(Server.labels.remove(wine, calls.Seen.of("Wine")))
+    scenarios.wait(21s)
+    expect shares_on(tab) == ["Cheese 2", "Bakery 3"]
+
+    // The first press only points out that the saved ranking has changed.
+    if was_saved { tab.click("Save preferences") }
+    tab.click("Save preferences")
+    expect saved_shares(ann) == shared([(cheese, 2), (bakery, 3)])
+  })
+}
+
+test "a form that only the organizer has changed can be left, or saved at one press"
+    with scenarios, test_tabs {
+  is_left = each(false, true)
+  play(() => {
+    organizer = open_show()
+    ann = new_buyer_with("ann", grocer, shared([(cheese, 5), (wine, 4), (bakery, 3)]), 10)
+    tab = ann.open_tab("/preferences")
+    organizer.send(Server.labels.remove(wine, calls.Seen.of("Wine")))
+    scenarios.wait(21s)
+    expect shares_on(tab) == ["Cheese 5", "Bakery 3"]
+    if is_left {
+      tab.click("Inbox")
+      expect tab.address() == "/inbox" and tab.browser_messages().is_empty()
+    } else {
+      tab.type("Share of Bakery", "1")
+      tab.click("Save preferences")
+      expect saved_shares(ann) == shared([(cheese, 5), (bakery, 1)])
+    }
+  })
+}
+
+test "a share can be set by the keys or on a phone, without moving its row"
+    with scenarios, test_tabs {
+  play(() => {
+    _ = open_show()
+    ann = new_buyer("ann", grocer, [cheese, wine, bakery])
+    tab = test_tabs.open_blank_tab()
+    tab.resize(360, 800)
+    tab.add_touch_screen()
+    tab.visit("/preferences")
+    account.sign_in_by_form(tab, "ann", "a-password")
+    expect not tab.overflows_horizontally(css("html"))
+    tab.tap("Share of Wine")
+    expect tab.is_focused("Share of Wine")
+    tab.press("up")
+    tab.focus("Drop Bakery")
+    tab.press("shift+tab")
+    tab.press("down")
+    expect shares_on(tab) == ["Cheese 2", "Wine 3", "Bakery 1"]
+    tab.press("enter")
+    expect saved_shares(ann) == shared([(cheese, 2), (wine, 3), (bakery, 1)])
   })
 }

@@ -4,9 +4,8 @@ import router
 import widgets/toasts
 import ../../src/buyers { Preferences }
 import ../../src/labels { Lists }
-import ../../src/rows { RankedCategory }
 import ./layout { Field, Shell }
-import ./ranking_editor { RankingEditor }
+import ./shopping_list { ShoppingList }
 
 view JoinAsBuyer() at "/join/buyer" in Shell {
   live lists = await Server.labels.all()
@@ -56,17 +55,6 @@ view PreferencesScreen() at "/preferences" in Shell {
 }
 
 view PreferenceFields(lists: Lists, edit draft: Draft<Preferences>) {
-  // A category's share moves with it, and a new one gets the default.
-  fn rank(ids: List<Int>) {
-    earlier = copy @draft.categories
-    @draft.categories.clear()
-    for id in ids {
-      @draft.categories.push(
-        earlier.first_where(it => it.id.value() == id) else Draft.of(RankedCategory { id })
-      )
-    }
-  }
-
   <div class="columns">
     <div class="card stack">
       <hgroup>
@@ -96,15 +84,6 @@ view PreferenceFields(lists: Lists, edit draft: Draft<Preferences>) {
         </output>
       </div>
     </div>
-    <div class="card">
-      <RankingEditor
-        title="Categories you're shopping for"
-        facet={:category}
-        choices={lists.categories}
-        ids={@draft.categories.filter_map(category => category.id.value())}
-        on.rank={rank(value)}
-        form-part={edit @draft.categories}
-      />
-    </div>
+    <ShoppingList choices={lists.categories} ranking={edit @draft.categories}/>
   </div>
 }

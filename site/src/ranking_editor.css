@@ -5,7 +5,8 @@ hgroup p { display: flex; align-items: center; gap: 0.4rem }
 .empty { padding: 1.25rem; border: 2px dashed var(--border); border-radius: var(--radius) }
 
 .ranked { display: flex; flex: 1; align-items: center; gap: 0.75rem; min-inline-size: 0 }
-.ranked b { flex: 1; font-weight: 600; overflow-wrap: anywhere }
+.name { display: grid; flex: 1 }
+.ranked b { font-weight: 600; overflow-wrap: anywhere }
 .ranked small { white-space: nowrap }
 .place {
   display: grid;

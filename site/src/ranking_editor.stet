@@ -6,14 +6,15 @@ import extra/sortable { Sortable }
 import ../../src/labels { Choice }
 import ../../src/rows { Facet }
 
-// `ids` is the ranking, and `on.rank` is given its new order. The form that it's in needs the id
-// "ranking-form".
+// `ids` is the ranking, and `on.rank` is given its new order. `beside` is drawn in each ranked row.
+// The form that it's in needs the id "ranking-form".
 pub view RankingEditor(
   title: Str,
   facet: Facet,
   choices: List<Choice>,
   ids: List<Int>,
   on.rank: List<Int>,
+  beside: view(Choice) = view(_choice) {},
   ...div,
 ) {
   live ranked = ids.filter_map(id => copy choices.first_where(choice => choice.id == id))
@@ -51,8 +52,11 @@ pub view RankingEditor(
         view row(choice) {
           <div class="ranked">
             <span class="place">"{(@ranked.find(choice) else 0) + 1}"</span>
-            <b>{choice.name}</b>
-            <small class="muted wide-only">{describe_count(facet, choice.count)}</small>
+            <div class="name">
+              <b>{choice.name}</b>
+              <small class="muted wide-only">{describe_count(facet, choice.count)}</small>
+            </div>
+            beside(choice)
             <button
               type="button"
               class="ghost icon"
