@@ -153,13 +153,15 @@ test "a buyer hears from as many exhibitors as they can, but only within a categ
 const old_first_file: [u8] = embed "before_shares/state.0"
 const old_second_file: [u8] = embed "before_shares/state.1"
 
-test "a show from before shares opens as it was, with shares of 10" with scenarios {
+test "a show from before shares opens as it was, with shares of 10" with scenarios, test_tabs {
   files: [(Str, [u8])] = [("data/state.0", old_first_file), ("data/state.1", old_second_file)]
   play_with(() => {}, files: files, () => {
     // Every scene gives its calls the same keys, so let the server forget those of the old one.
     scenarios.wait(48h)
     ann = signed_in("ann")
-    expect saved_shares(ann) == shared([(cheese, 10), (wine, 10), (bakery, 10)])
+    tab = ann.open_tab("/preferences")
+    expect shares_on(tab) == ["Cheese 10", "Wine 10", "Bakery 10"]
+    tab.close()
     received = ann.send(Server.inbox.mine()).pitches
     expect received.map(it => "{it.round} {it.headline} {it.mark.name} {it.note}")
       == ["1 Gouda interested Do you ship?"]
@@ -205,6 +207,61 @@ test "a buyer sets their shares as they join, and a wrong one stops the form"
     tab.type("Share of Wine", "10")
     tab.click("Join as a buyer")
     expect saved_shares(ann) == shared([(wine, 10), (bakery, 2)])
+  })
+}
+
+fn preview_on(tab: BrowserTab) -> List<Text> { tab.texts(css(".preview :is(li, p)")) }
+
+test "the preview follows the shares, the ranking and the limit as they're edited"
+    with scenarios, test_tabs {
+  play(() => {
+    _ = open_show()
+    tab = joined("ann").open_tab("/join/buyer")
+    expect preview_on(tab).is_empty() and tab.is_disabled("Spread evenly")
+    for name in ["Cheese", "Wine", "Bakery"] { tab.click("Rank {name}") }
+    expect preview_on(tab) == ["6 Cheese", "2 Wine", "2 Bakery"]
+    tab.type("Inbox limit", "4")
+    tab.type("Share of Cheese", "3")
+    expect preview_on(tab) == ["3 Cheese", "1 Wine", "Bakery would get none."]
+    tab.drag(css(".ranked b", text: "Bakery"), css(".ranked b", text: "Cheese"))
+    expect shares_on(tab) == ["Bakery 2", "Cheese 3", "Wine 2"]
+    expect preview_on(tab) == ["2 Bakery", "2 Cheese", "Wine would get none."]
+    tab.type("Inbox limit", "0")
+    expect preview_on(tab) == ["Bakery, Cheese, and Wine would get none."]
+    tab.type("Share of Wine", "11")
+    expect preview_on(tab) == ["Give each category a share from 1 to 10 to see this."]
+  })
+}
+
+test "spreading evenly only fills in the form" with scenarios, test_tabs {
+  play(() => {
+    _ = open_show()
+    ann = new_buyer("ann", grocer, [cheese, wine, bakery])
+    (saved, tab) = (ann.send(Server.buyers.preferences()), ann.open_tab("/preferences"))
+    tab.click("Spread evenly")
+    expect shares_on(tab) == ["Cheese 4", "Wine 3", "Bakery 3"]
+    tab.click("Inbox")
+    expect tab.browser_messages() == ["Leave without saving your changes?"]
+
+    tab.type("Inbox limit", "2")
+    tab.click("Spread evenly")
+    expect shares_on(tab) == ["Cheese 1", "Wine 1", "Bakery 1"]
+    expect preview_on(tab) == ["1 Cheese", "1 Wine", "Bakery would get none."]
+    for wrong in ["0", "11"] {
+      tab.type("Share of Wine", wrong)
+      tab.click("Save preferences")
+      expect tab.texts(css(".field-error")) == ["Choose a share from 1 to 10."]
+      expect ann.send(Server.buyers.preferences()) == saved
+    }
+
+    tab.click("Spread evenly")
+    expect shares_on(tab) == ["Cheese 1", "Wine 1", "Bakery 1"]
+    for (name, share) in [("Cheese", "5"), ("Wine", "4"), ("Bakery", "3")] {
+      tab.type("Share of {name}", share)
+    }
+
+    tab.click("Save preferences")
+    expect saved_shares(ann) == shared([(cheese, 5), (wine, 4), (bakery, 3)])
   })
 }
 

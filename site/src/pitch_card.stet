@@ -24,3 +24,8 @@ pub view PitchCard(
 
 // A category has the same color on every screen.
 pub view CategoryBadge(id: Int, name: Str) { <span class="badge hue-{id % 6 + 1}">{name}</span> }
+
+// One item of a `<ul class="category-counts">`.
+pub view CategoryCount(id: Int, name: Str, count: Int) {
+  <li><CategoryBadge id={id} name="{count} {name}"/></li>
+}

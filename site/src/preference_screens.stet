@@ -55,6 +55,8 @@ view PreferencesScreen() at "/preferences" in Shell {
 }
 
 view PreferenceFields(lists: Lists, edit draft: Draft<Preferences>) {
+  live limit = @draft.inbox_limit.value() else 0
+
   <div class="columns">
     <div class="card stack">
       <hgroup>
@@ -77,13 +79,13 @@ view PreferenceFields(lists: Lists, edit draft: Draft<Preferences>) {
           <input type="range" min="0" max="10" value={edit @draft.inbox_limit}/>
         </label>
         <output class="hint">
-          match @draft.inbox_limit.value() else 0 {
+          match @limit {
             0 => "No new pitches until you raise this"
-            limit => "Up to {limit.with_noun("pitch", "pitches")} a day"
+            else => "Up to {@limit.with_noun("pitch", "pitches")} a day"
           }
         </output>
       </div>
     </div>
-    <ShoppingList choices={lists.categories} ranking={edit @draft.categories}/>
+    <ShoppingList choices={lists.categories} limit={@limit} ranking={edit @draft.categories}/>
   </div>
 }

@@ -1,6 +1,7 @@
 import random
+import ../../share/shares
 import ../cast { ranked }
-import ../rows { RankedCategory, Share }
+import ../rows { InboxLimit, RankedCategory, Share }
 import ./market { Buyer, Pitch }
 
 const cheese = 1
@@ -62,6 +63,19 @@ test "a buyer's shares and spread of exhibitors hold whatever the lottery draws"
 
   expect outcomes.size == 6
   expect [0, 1, 2].all(gouda => outcomes.has([gouda, 3, 4]) and outcomes.has([gouda, 4, 5]))
+}
+
+test "with plenty on offer, a buyer gets what their form's preview showed" (
+  wanted: [Share; 4],
+  limit: InboxLimit,
+  lottery: u64,
+) {
+  pitches =
+    List.filled_by(40, i => Pitch { exhibitor: i % 7, category: i % 4, kinds: [grocer], reach: 1 })
+  categories = List.filled_by(4, id => RankedCategory { id, share: wanted[id] })
+  inbox = copy inboxes(pitches, [Buyer { kind: grocer, categories, limit }], lottery: lottery)[0]
+  expect List.filled_by(4, id => Int(inbox.count(pitch => pitch % 4 == id)))
+    == shares.preview(wanted.map(share => Size(share)), limit)
 }
 
 test "a show with no pitches or no buyers has an empty round" {
