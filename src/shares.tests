@@ -90,16 +90,31 @@ fn counts(buyer: TestClient, round: Int) -> List<Int> {
   [cheese, wine, bakery].map(id => received.count(pitch => pitch.category_id == id))
 }
 
-test "each category gets its share, and the room that's left goes to the favorite" with scenarios {
+// What a buyer's inbox says of each day's categories, with the newest day first.
+fn counts_shown(buyer: TestClient) -> List<Text> {
+  tab = buyer.open_tab("/inbox")
+  days = List.filled_by(tab.count(css("[role=tab]")), day => {
+    tab.click(css("[role=tab]:nth-child({day + 1})"))
+    tab.texts(css(".category-counts li")).join(", ")
+  })
+
+  tab.close()
+  days
+}
+
+test "each category gets its share, and the room that's left goes to the favorite"
+    with scenarios, test_tabs {
   play(() => {
     (organizer, _) = (open_show(), post_plenty())
     ann = new_buyer("ann", grocer, [cheese, wine, bakery])
     for round in 1..=2 { next_round(organizer, round) }
     expect counts(ann, 1) == [6, 2, 2] and counts(ann, 2) == [2, 1, 1]
+    expect counts_shown(ann) == ["2 Cheese, 1 Wine, 1 Bakery", "6 Cheese, 2 Wine, 2 Bakery"]
   })
 }
 
-test "shares are filled in the ranking's order, and afresh in each round" with scenarios {
+test "shares are filled in the ranking's order, and afresh in each round"
+    with scenarios, test_tabs {
   play(() => {
     (organizer, _) = (open_show(), post_plenty())
     ann = new_buyer_with("ann", grocer, shared([(cheese, 3), (wine, 2), (bakery, 2)]), 4)
@@ -108,6 +123,24 @@ test "shares are filled in the ranking's order, and afresh in each round" with s
     cast.prefer(ann, Preferences { company: "Ann's", kind: grocer, inbox_limit: 4, categories })
     next_round(organizer, 2)
     expect counts(ann, 1) == [3, 1, 0] and counts(ann, 2) == [2, 0, 2]
+    expect counts_shown(ann) == ["2 Bakery, 2 Cheese", "3 Cheese, 1 Wine"]
+  })
+}
+
+test "a day counts the categories that are no longer ranked too, once each"
+    with scenarios, test_tabs {
+  play(() => {
+    organizer = open_show()
+    for i, category in [wine, cheese, wine, bakery] {
+      _ = post(new_exhibitor("maker{i}", "Maker"), "Try it", category, [grocer])
+    }
+
+    ann = new_buyer("ann", grocer, [cheese, wine, bakery])
+    for round in 1..=2 { next_round(organizer, round) }
+    cast.prefer(ann, Preferences { company: "Ann's", kind: grocer, categories: ranked([bakery]) })
+    expect ann.send(Server.inbox.mine()).pitches.map(pitch => pitch.category_id)
+      == [bakery, wine, cheese, wine]
+    expect counts_shown(ann) == ["", "1 Bakery, 2 Wine, 1 Cheese"]
   })
 }
 

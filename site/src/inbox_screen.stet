@@ -6,7 +6,7 @@ import widgets/tabs
 import ../../src/inbox { Day, Received }
 import ../../src/rows { Mark }
 import ./layout { Shell }
-import ./pitch_card { CategoryBadge, PitchCard }
+import ./pitch_card { CategoryBadge, CategoryCount, PitchCard }
 
 // With no `round`, this opens on the latest. A later one only adds a tab, since swapping the cards
 // could send a press of Interested, and so the buyer's name, to the wrong exhibitor.
@@ -81,6 +81,7 @@ view DayInbox(day: Day, received: List<Received>) {
     </div>
   } else {
     <Tally marks={@pitches.map(pitch => mark_of(pitch))}/>
+    <CategoryCounts pitches={@pitches}/>
     <div class="pitches">
       for pitch in @pitches { <InboxCard pitch={pitch}/> }
     </div>
@@ -108,6 +109,20 @@ view Tally(marks: List<Mark>) {
       if @left == 0 { "all done" } else { "{@left} to go" }
     </p>
   </div>
+}
+
+// Each category is listed where its first pitch is. Those that are no longer ranked may be mixed
+// together, so this can't go by neighbors.
+view CategoryCounts(pitches: List<Received>) {
+  <ul class="category-counts" aria-label="Pitches by category">
+    for i, pitch in pitches if pitches.find_where(it => it.category_id == pitch.category_id) == i {
+      <CategoryCount
+        id={pitch.category_id}
+        name={pitch.category}
+        count={pitches.count(it => it.category_id == pitch.category_id)}
+      />
+    }
+  </ul>
 }
 
 view InboxCard(pitch: Received) {
