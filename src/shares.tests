@@ -58,6 +58,8 @@ test "a share moves with its category, goes with it, and starts again at 2"
     for step in ["Drop Cheese", "Rank Cheese", "Save preferences"] { tab.click(step) }
     expect saved_shares(ann) == shared([(bakery, 3), (cheese, 2)])
     tab.drag(css(".ranked b", text: "Cheese"), css(".ranked b", text: "Bakery"))
+    tab.click("Inbox")
+    expect tab.browser_messages() == ["Leave without saving your changes?"]
     tab.click("Save preferences")
     expect saved_shares(ann) == shared([(cheese, 2), (bakery, 3)])
   })
@@ -298,6 +300,15 @@ test "spreading evenly only fills in the form" with scenarios, test_tabs {
   })
 }
 
+test "selecting a share's text with the mouse doesn't drag its row" with scenarios, test_tabs {
+  play(() => {
+    _ = open_show()
+    tab = new_buyer("ann", grocer, [cheese, wine, bakery]).open_tab("/preferences")
+    tab.drag("Share of Bakery", css(".ranked b", text: "Cheese"))
+    expect shares_on(tab) == ["Cheese 2", "Wine 2", "Bakery 2"]
+  })
+}
+
 test "unsaved shares aren't left without asking, or kept on the device" with scenarios, test_tabs {
   play(() => {
     _ = open_show()
@@ -384,7 +395,6 @@ test "a share can be set by the keys or on a phone, without moving its row"
     tab.add_touch_screen()
     tab.visit("/preferences")
     account.sign_in_by_form(tab, "ann", "a-password")
-    expect not tab.overflows_horizontally(css("html"))
     tab.tap("Share of Wine")
     expect tab.is_focused("Share of Wine")
     tab.press("up")
@@ -394,5 +404,12 @@ test "a share can be set by the keys or on a phone, without moving its row"
     expect shares_on(tab) == ["Cheese 2", "Wine 3", "Bakery 1"]
     tab.press("enter")
     expect saved_shares(ann) == shared([(cheese, 2), (wine, 3), (bakery, 1)])
+
+    // A refusal goes under its row, and doesn't push the row off the screen.
+    tab.type("Share of Wine", "11")
+    tab.click("Save preferences")
+    field = tab.bounding_box("Share of Wine")
+    expect tab.bounding_box(css(".field-error")).y >= field.y + field.height
+    expect not tab.overflows_horizontally(css(".ranking"))
   })
 }

@@ -4,9 +4,14 @@ hgroup p { display: flex; align-items: center; gap: 0.4rem }
 
 .empty { padding: 1.25rem; border: 2px dashed var(--border); border-radius: var(--radius) }
 
-.ranked { display: flex; flex: 1; align-items: center; gap: 0.75rem; min-inline-size: 0 }
-.name { display: grid; flex: 1 }
-.ranked b { font-weight: 600; overflow-wrap: anywhere }
+.ranked { display: flex; flex: 1; flex-wrap: wrap; align-items: center; gap: 0 0.75rem; min-inline-size: 0 }
+.ranked > :global(.field-error) { flex-basis: 100%; order: 1; margin-block-end: 0.25rem; white-space: normal }
+@media (width < 30rem) { .ranked { column-gap: 0.4rem } }
+
+/* A category's count goes under its name, well away from its share. */
+.name { display: flex; flex: 1; align-items: center; gap: 0 0.75rem }
+.name.category { display: grid }
+.ranked b { flex: 1; font-weight: 600; overflow-wrap: anywhere }
 .ranked small { white-space: nowrap }
 .place {
   display: grid;

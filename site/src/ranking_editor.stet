@@ -52,7 +52,7 @@ pub view RankingEditor(
         view row(choice) {
           <div class="ranked">
             <span class="place">"{(@ranked.find(choice) else 0) + 1}"</span>
-            <div class="name">
+            <div class="name {facet.name}">
               <b>{choice.name}</b>
               <small class="muted wide-only">{describe_count(facet, choice.count)}</small>
             </div>
