@@ -43,7 +43,7 @@ None.
 - A *share* is a whole number from 1 to 10: how many of a category's pitches the buyer wants in a round before the others have their turn. A save with any other number is refused whole. Shares needn't add up to the inbox limit.
 - A share isn't a cap, so a buyer under their limit has room for an extra. Earlier rounds count toward neither a share nor an exhibitor's pitches.
 - A category's share starts at 2 whenever it's added to the ranking, moves with it, and goes when it's dropped or removed. One that was ranked before there were shares has 10.
-- The buyer's form previews a day with plenty on offer. Going down the ranking, each category takes its share until the limit is used up, and any room left goes to the first. It names each category that would get none.
+- The buyer's form previews a day with plenty on offer. Going down the ranking, each category takes its share until the limit is used up, and any room left goes to the first. It names each category that would get none. While a share is out of range, it asks for that to be mended instead.
 - "Spread evenly" divides the inbox limit among the ranked categories. Any remainder goes one each to the highest ranked, and no share falls below 1. It only fills in the form.
 - Whatever is left out of a ranking isn't wanted at all. A ranking needs at least one entry when it's saved.
 - A form with a ranking asks before it's left unsaved. An unsaved ranking isn't kept on the device, and nor are its shares.
