@@ -73,7 +73,14 @@ fieldset[name=code] { display: contents }
 .pitch .booth { display: inline-flex; align-items: center; gap: 0.25rem; white-space: nowrap }
 .pitch .booth svg { color: var(--primary-text) }
 
-.category-counts { display: flex; flex-wrap: wrap; gap: 0.5rem; margin: 0; padding: 0; list-style: none }
+.category-counts {
+  display: flex;
+  flex-wrap: wrap;
+  gap: 0.5rem;
+  margin: 0;
+  padding: 0;
+  list-style: none;
+}
 .category-counts .badge { white-space: normal; overflow-wrap: anywhere }
 
 /* Cards in a row are as tall as the tallest, so no exhibitor's text may make theirs huge. */

@@ -4,8 +4,20 @@ hgroup p { display: flex; align-items: center; gap: 0.4rem }
 
 .empty { padding: 1.25rem; border: 2px dashed var(--border); border-radius: var(--radius) }
 
-.ranked { display: flex; flex: 1; flex-wrap: wrap; align-items: center; gap: 0 0.75rem; min-inline-size: 0 }
-.ranked > :global(.field-error) { flex-basis: 100%; order: 1; margin-block-end: 0.25rem; white-space: normal }
+.ranked {
+  display: flex;
+  flex: 1;
+  flex-wrap: wrap;
+  align-items: center;
+  gap: 0 0.75rem;
+  min-inline-size: 0;
+}
+.ranked > :global(.field-error) {
+  flex-basis: 100%;
+  order: 1;
+  margin-block-end: 0.25rem;
+  white-space: normal;
+}
 @media (width < 30rem) { .ranked { column-gap: 0.4rem } }
 
 /* A category's count goes under its name, well away from its share. */

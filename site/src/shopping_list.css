@@ -8,5 +8,11 @@
 .about-shares { display: flex; flex-wrap: wrap; align-items: center; gap: 0.5rem 1rem }
 .about-shares p { flex: 1 1 14rem; margin: 0; font-size: 0.9rem }
 
-.preview { display: grid; gap: 0.5rem; padding: 1rem; border-radius: var(--radius); background: var(--muted) }
+.preview {
+  display: grid;
+  gap: 0.5rem;
+  padding: 1rem;
+  border-radius: var(--radius);
+  background: var(--muted);
+}
 .preview :is(h3, p) { margin: 0; font-size: 0.9rem; overflow-wrap: anywhere }
