@@ -175,6 +175,7 @@ test "only staff can tell what a member's email address is" with scenarios {
       })))
 
       _ = outsider.post_call(Server.rounds.start(1))
+      _ = outsider.post_call(Server.labels.rename(wine, calls.Edit.of("Wine", "Wines")))
     }
   })
 }

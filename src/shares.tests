@@ -342,6 +342,25 @@ test "an out-of-date form doesn't overwrite newer shares" with scenarios, test_t
   })
 }
 
+test "a share that two forms have changed isn't saved until the buyer chooses"
+    with scenarios, test_tabs {
+  (choice, share): (Text, Share) = each(("Keep mine", 3), ("Use theirs", 7))
+  play(() => {
+    _ = open_show()
+    ann = new_buyer("ann", grocer, [cheese])
+    tab = ann.open_tab("/preferences")
+    tab.type("Share of Cheese", "3")
+    newer = shared([(cheese, 7)])
+    cast.prefer(ann, Preferences { ..ann.send(Server.buyers.preferences()), categories: newer })
+    scenarios.wait(21s)
+    for step in ["Rank Wine", "Save preferences", "Save preferences"] { tab.click(step) }
+    expect saved_shares(ann) == newer
+    tab.click(choice)
+    tab.click("Save preferences")
+    expect saved_shares(ann) == shared([(cheese, share), (wine, 2)])
+  })
+}
+
 test "a category that's removed while the form is open doesn't stand in its way"
     with scenarios, test_tabs {
   (was_saved, typed) = (each(false, true), each("2", "4", "11"))
