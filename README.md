@@ -39,7 +39,7 @@ Open http://127.0.0.1:8081 and sign in with those, as the organizer. Under Setup
 - That ties are broken fairly, and go both ways from one round to the next. Crowded rounds are compared with a slow model, lottery and all, and the form's preview with the matching.
 - That a show from before shares opens with shares of 10. src/before_shares/ has a small one, as that release saved it.
 - Everything on the page, including its figures, and what happens after a lost reply, a restart or two presses at once.
-- A show of 2,000 buyers and 1,200 pitches on one Wi-Fi, in test/big_show.py, and of 10,000 and 6,000 in slow/huge_show.sh, which is run by hand. Nearly all of them want each other, which is the most work. With shares of 2, such a round takes 2 seconds and 200 MB for 5,000 and 3,000, and 8 seconds and 525 MB for 10,000 and 6,000. Slower machines have taken three times as long. Other saves wait while it runs.
+- A show of 2,000 buyers and 1,200 pitches on one Wi-Fi, in test/big_show.py, and of 10,000 and 6,000 in slow/huge_show.sh, which is run by hand. Nearly all of them want each other, which is the most work. With shares of 2, such a round takes 2 seconds and 200 MB for 5,000 and 3,000, and 8 to 11 seconds and 525 MB for 10,000 and 6,000. Slower machines have taken three times as long. Other saves wait while it runs.
 
 ## The code
 - src/matching/ is the algorithm and its proof. src/draw.stet feeds it, and src/rounds.stet saves a round. src/draw_proof.stet carries the proof over to the saved rows.
