@@ -1,7 +1,7 @@
 # Notes
 
 ## Open questions
-None.
+- **May an exhibitor post a retired pitch's words again?** The ticket has them post and edit "as though they had never posted the retired one", but a buyer who has it would then get the same pitch twice, against rule 3. So for now that's refused, and a copy needs a change to its headline or text. To allow it, a round would have to keep the copy from those who had the first.
 
 ### Settled by the owner
 - **May a round's results hint at a ranking, or at its shares?** Yes, even to an organizer who arranges for that, as by disabling the other buyers. The Catalog keeps its counts, which organizers need. No ranking is shown, and nothing depends on someone else's until a round has used it.
@@ -21,8 +21,8 @@ None.
 ### Rounds
 1. No round gives a buyer more pitches than their inbox limit.
 2. No round sends a pitch to more buyers than its reach.
-3. No buyer gets the same pitch twice. So an exhibitor can't post the same words twice, whatever their capitals, spacing or category.
-4. A buyer only gets a pitch that's *eligible*: they ranked its category, it ranks their kind, they haven't had it before, it isn't paused, and neither account is disabled.
+3. No buyer gets the same pitch twice. So an exhibitor can't post the same words twice, whatever their capitals, spacing or category, even after retiring the first.
+4. A buyer only gets a pitch that's *eligible*: they ranked its category, it ranks their kind, they haven't had it before, it isn't paused or retired, and neither account is disabled.
 5. An eligible buyer and pitch are never left apart when each has room, or prefers the other to one of its matches in that round. A pitch prefers the kind that it ranks higher. A buyer sets the match aside, and judges each of the two as an addition to the rest of that round's inbox. A pitch is an *extra* if the rest already fills its category's share. They prefer, in this order:
    - the one that isn't an extra;
    - the one whose category they ranked higher;
@@ -32,11 +32,13 @@ None.
 ### Who may see and do what
 7. Nobody sees another person's rankings, and only their owner changes them. A buyer's shares are part of their ranking.
 8. A **buyer** gives their company, kind and inbox limit, ranks categories and gives each a share. They see their own inbox, and only they can mark what's in it.
-9. An **exhibitor** posts, edits and pauses their own pitches. They see how many buyers each one reached, but only learn who a buyer is once that buyer marks it as interesting. They can't tell a pass from no answer.
+9. An **exhibitor** posts, edits, pauses and retires their own pitches. They see how many buyers each one reached, but only learn who a buyer is once that buyer marks it as interesting. They can't tell a pass from no answer.
 10. An **organizer** sets up the show, starts rounds, sees the pitches and the totals, and manages accounts. They can't read anyone else's inbox or leads.
 11. Nobody is both a buyer and an exhibitor. Nobody becomes both an organizer and an exhibitor, in either order: an organizer can't join that side, and an exhibitor's role can't be raised, even while they're disabled.
 12. A pitch that a buyer has received is never reworded or deleted, and the company on it never changes.
 13. A **visitor** sees only the show's name.
+14. Only its own exhibitor retires a pitch, and that's for good. No later round delivers it, and it can't be edited, paused, resumed or deleted.
+15. Nobody posts a pitch that takes them over the show's allowance, leaving out those that they've retired.
 
 ## Other rules that a user would notice
 - Pitches make the offers. Where a side prefers neither, as between two buyers of one kind, a fresh lottery decides.
@@ -51,14 +53,17 @@ None.
 - The 8 hours are elapsed time, whatever happens to the zone or its clocks, and exactly 8 is enough. Rounds that were saved closer together stay.
 - While it's too early, the refusal and the Rounds screen give the date and time from which a round can start, in the show's zone and rounded up to the minute. An open screen enables its button within a minute of then.
 - A round can't start until one buyer is taking pitches and one pitch is live. It uses up the day even if it delivers nothing.
-- Each exhibitor may post 3 pitches in all, and a reach may be up to 50, unless the organizer changes those. A lower cap on reach applies to the pitches that are already posted, but a lower quota doesn't.
+- Each exhibitor may post 3 pitches besides those that they've retired, and a reach may be up to 50, unless the organizer changes those. A lower cap on reach applies to the pitches that are already posted, but a lower quota doesn't.
 - Text that would make a pitch's card taller than about a screen scrolls inside it.
 - A delivered pitch can still be paused, and given a new ranking or reach. It shows its exhibitor's current booth number, and its category's current name.
+- Only a pitch that a buyer has received can be retired, paused or not, and the page asks first. Each exhibitor may retire two in a show, and a third is refused with the reason. Retiring the same one again changes nothing.
+- A retired pitch is left out of the next round's figures. Buyers who have it keep it, and their marks and notes still become leads. It still fixes its exhibitor's company, and keeps its category in use.
+- The Pitches screen leaves retired pitches out of its count, and lists them last, labeled "Retired" and with their counts. While there's room for another pitch, each has "Post a copy", which fills in a new pitch's form with its headline, text, category, ranking and reach. The new pitch's counts start at 0.
 - An exhibitor's company is fixed, exactly as it's saved, once any of their pitches has been delivered. That makes a typo permanent. A save that changes it is refused whole, but the booth number alone can always change.
 - Both booth forms warn that the company will be fixed. Afterward its field is locked, and says why. A new name that was typed before the round stays there until its save is refused.
 - A buyer can change a mark at any time. The lead and its note go when they do, though the exhibitor may have seen or downloaded them.
 - An inbox is in the order of the buyer's current ranking, and each day counts its pitches by category in that order. Its days are newest first. An open one gets a new round's tab within 20 seconds, but stays on the day that it's showing.
-- Disabling an account keeps it out of later rounds. What it has already sent or marked stays. The Catalog shows "Exhibitor disabled" for each of its pitches, paused or not, until it's enabled.
+- Disabling an account keeps it out of later rounds. What it has already sent or marked stays. The Catalog shows "Exhibitor disabled" for each of its pitches, paused or not, until it's enabled. A retired one always shows "Retired".
 - A list has up to 40 categories or kinds, with no two names alike. One that a pitch or a buyer has can only be renamed. Removing any other drops it from every ranking.
 - Someone can change sides as long as they have no pitch and haven't received one.
 - An organizer may be a buyer. One who was already an exhibitor stays both until an admin makes them a member, and their role can always be lowered.
