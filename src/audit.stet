@@ -106,7 +106,8 @@ fn all_buyers(db: State, accounts: Members) -> Map<Text, BuyerSide> {
 
 fn all_pitches(db: State, accounts: Members) -> Map<Text, PitchSide> {
   Map.of(db.pitches.all().to_list(), ((id, pitch)) => {
-    is_out = pitch.is_paused or accounts.get(pitch.exhibitor_id)?.disabled == true
+    is_out =
+      pitch.is_paused or pitch.is_retired or accounts.get(pitch.exhibitor_id)?.disabled == true
     capacity = if is_out { 0 } else { min(pitch.reach, db.show.max_reach) }
     ranking = inside(db.pitch_rankings.get(id))?.ids else []
     offer = Offer { category: pitch.wording.category, exhibitor_id: pitch.exhibitor_id }

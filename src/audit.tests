@@ -148,6 +148,10 @@ test "the audit looks at each side's ranking, and at who is sitting the round ou
   expect broken_rule(db, with_round(db, stable)) == "no round exceeds a pitch's reach"
 
   db = small_show()
+  _ = db.pitches.update("wine", pitch => { pitch.is_retired = true })
+  expect broken_rule(db, with_round(db, stable)) == "no round exceeds a pitch's reach"
+
+  db = small_show()
   add_pitch(edit db, "wine", wine, [grocer, hotel], 2)
   wine_for_both: List<(Text, Text)> = [("ann", "wine"), ("bo", "wine")]
   expect broken_rule(db, with_round(db, wine_for_both)) is none
@@ -299,6 +303,7 @@ data Wishes {
   ranking: List<(Small, SmallShare)>,
   capacity: Small,
   is_paused: Bool,
+  is_retired: Bool,
   exhibitor: Small,
 }
 
@@ -324,7 +329,10 @@ test "the rounds that are drawn for any show pass the audit" (
   for i, pitch in pitches {
     kinds = ranking_in(pitch).map(kind => kind.id)
     add_pitch(edit db, "p{i}", pitch.label, kinds, pitch.capacity + 1, by: "e{pitch.exhibitor}")
-    _ = db.pitches.update("p{i}", saved => { saved.is_paused = pitch.is_paused })
+    _ = db.pitches.update("p{i}", saved => {
+      saved.is_paused = pitch.is_paused
+      saved.is_retired = pitch.is_retired
+    })
   }
 
   accounts = saved_state.fake_tx("olga", Moment.epoch(), 0).members

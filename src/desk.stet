@@ -71,7 +71,7 @@ fn report(db: State, number: Int, round: Round) -> Report {
 }
 
 // The Catalog sorts in this order.
-pub type Status = exhibitor_disabled | paused | live
+pub type Status = retired | exhibitor_disabled | paused | live
 
 pub data ListedPitch {
   key id: Text,
@@ -115,5 +115,6 @@ fn listed(db: State, accounts: Members, id: Str, pitch: Pitch) -> ListedPitch {
 
 fn status_of(accounts: Members, pitch: Pitch) -> Status {
   if draw.is_live(accounts, pitch) { return :live }
+  if pitch.is_retired { return :retired }
   if draw.is_disabled(accounts, pitch.exhibitor_id) { :exhibitor_disabled } else { :paused }
 }

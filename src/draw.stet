@@ -25,7 +25,7 @@ pub fn entrants(db: State, accounts: Members) -> Entrants {
 }
 
 pub fn is_live(accounts: Members, pitch: Pitch) -> Bool {
-  not pitch.is_paused and not is_disabled(accounts, pitch.exhibitor_id)
+  not pitch.is_paused and not pitch.is_retired and not is_disabled(accounts, pitch.exhibitor_id)
 }
 
 pub fn is_disabled(accounts: Members, id: Str) -> Bool { accounts.get(id)?.disabled == true }

@@ -12,7 +12,9 @@ spec fn takes_pitches(accounts: Members, buyer: (Text, Buyer)) -> Bool {
 }
 
 spec fn is_on_offer(accounts: Members, pitch: (Text, Pitch)) -> Bool {
-  not pitch.1.is_paused and accounts.get(pitch.1.exhibitor_id)?.disabled != true
+  not pitch.1.is_paused
+    and not pitch.1.is_retired
+    and accounts.get(pitch.1.exhibitor_id)?.disabled != true
 }
 
 // The Market has each entrant's facts, at that entrant's position.

@@ -7,6 +7,9 @@ import ./labels
 import ./rows { Body, Headline, Pitch, Ranking, Reach, Wording }
 import ./state { State }
 
+// How many pitches each exhibitor may retire in a show.
+const max_retired = 2
+
 // What the form edits. `kinds` is the pitch's ranking.
 pub data Details {
   headline: Headline,
@@ -17,7 +20,14 @@ pub data Details {
 }
 
 // `reached` and `interested` count buyers, over all the rounds.
-pub data OwnPitch { key id: Text, details: Details, is_paused: Bool, reached: Int, interested: Int }
+pub data OwnPitch {
+  key id: Text,
+  details: Details,
+  is_paused: Bool,
+  is_retired: Bool,
+  reached: Int,
+  interested: Int,
+}
 
 export query mine(user: User, db: State) -> List<OwnPitch> {
   access.own_pitches(db, user).map(((id, pitch)) => shown(db, user, id, pitch))
@@ -42,6 +52,7 @@ export mutation post(user: User, edit db: State, edit tx: Tx, details: Details) 
 
 export mutation update(user: User, edit db: State, id: Text, change: Edit<Details>) -> Details {
   pitch = access.own_pitch(db, user, id)
+  check_unretired(pitch, "edited")
   details = change.over(details_of(db, user, id, pitch))
   (wording, ranking) = checked(db, details)
   db.pitches.put(id, Pitch { ..pitch, wording, reach: details.reach })
@@ -55,14 +66,41 @@ export mutation update(user: User, edit db: State, id: Text, change: Edit<Detail
 }
 
 export mutation set_paused(user: User, edit db: State, id: Text, is_paused: Bool) {
-  db.pitches.put(id, Pitch { ..access.own_pitch(db, user, id), is_paused })
+  pitch = access.own_pitch(db, user, id)
+  check_unretired(pitch, if is_paused { "paused" } else { "resumed" })
+  db.pitches.put(id, Pitch { ..pitch, is_paused })
+}
+
+// This needs no Seen, since a delivered pitch can't be reworded.
+export mutation retire(user: User, edit db: State, id: Text) {
+  pitch = access.own_pitch(db, user, id)
+  if pitch.is_retired { return }
+  if db.times_delivered(id) == 0 {
+    fail calls.invalid("No buyer has this pitch yet, so it can't be retired. You can delete it.")
+  }
+
+  if db.pitches.count_by(it => it.retired, user.id) >= max_retired {
+    fail calls.invalid(
+      "You've already retired {max_retired} pitches, which is all that a show allows. You can pause this one."
+    )
+  }
+
+  db.pitches.put(id, Pitch { ..pitch, is_retired: true })
 }
 
 export mutation delete(user: User, edit db: State, id: Text, seen: Seen<Details>) {
-  seen.check_unchanged(details_of(db, user, id, access.own_pitch(db, user, id)))
+  pitch = access.own_pitch(db, user, id)
+  check_unretired(pitch, "deleted")
+  seen.check_unchanged(details_of(db, user, id, pitch))
   check_undelivered(db, id, "deleted")
   db.pitches.remove(id)
   db.pitch_rankings.remove(id)
+}
+
+fn check_unretired(pitch: Pitch, verb: Str) {
+  if pitch.is_retired {
+    fail calls.invalid("This pitch is retired, so it can't be {verb}.")
+  }
 }
 
 // Otherwise a buyer's mark could end up on other words, or the same words could come to them again
@@ -86,6 +124,7 @@ fn shown(db: State, user: User, id: Str, pitch: Pitch) -> OwnPitch {
     id,
     details: details_of(db, user, id, pitch),
     is_paused: pitch.is_paused,
+    is_retired: pitch.is_retired,
     reached: db.times_delivered(id),
     interested: db.times_liked(id),
   }

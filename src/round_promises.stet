@@ -60,6 +60,7 @@ pub spec fn is_eligible(db: State, accounts: Members, buyer_id: Text, pitch_id: 
     and ranked_kinds(db, pitch_id).has(buyer.kind)
     and db.deliveries.row((buyer_id, pitch_id)) is none
     and not pitch.is_paused
+    and not pitch.is_retired
     and accounts.get(buyer_id)?.disabled != true
     and accounts.get(pitch.exhibitor_id)?.disabled != true
 }

@@ -94,14 +94,26 @@ pub fn Wording.words(self) -> Text {
   unicode.words(unicode.name_key("{@headline} {@body}")).join(" ")
 }
 
-pub data Pitch { exhibitor_id: Text, wording: Wording, reach: Reach, is_paused: Bool = false }
+// Once a pitch is retired, it makes no difference whether it was paused.
+pub data Pitch {
+  exhibitor_id: Text,
+  wording: Wording,
+  reach: Reach,
+  is_paused: Bool = false,
+  is_retired: Bool = false,
+}
 
-pub data PitchIndexes { exhibitor: store.Index<Text>, category: store.Index<Int> }
+pub data PitchIndexes {
+  exhibitor: store.Index<Text>,
+  category: store.Index<Int>,
+  retired: store.Index<Text>,  // by exhibitor
+}
 
 pub PitchIndexes is store.Indexes<Text, Pitch> {
   fn add_keys(edit self, _id: Text, pitch: Pitch) {
     @exhibitor.add(pitch.exhibitor_id)
     @category.add(pitch.wording.category)
+    if pitch.is_retired { @retired.add(pitch.exhibitor_id) }
   }
 }
 

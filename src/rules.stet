@@ -77,6 +77,23 @@ pub fn keeps_quota(before: State, after: State) -> Bool {
   )
 }
 
+pub fn retires_two_delivered_at_most(before: State, after: State) -> Bool {
+  after.pitches.all_changes(before.pitches, (id, _, now) => {
+    pitch = now else return true
+    not pitch.is_retired
+      or (before.times_delivered(id) > 0
+        and after.pitches.count_by(it => it.retired, pitch.exhibitor_id) <= 2)
+  })
+}
+
+pub fn leaves_retired_alone(before: State, after: State) -> Bool {
+  after.pitches.all_old_rows(before.pitches, pitch => not pitch.is_retired)
+    and after.pitch_rankings.all_changes(
+      before.pitch_rankings,
+      (id, _, _) => before.pitches.get(id)?.is_retired != true,
+    )
+}
+
 // A round only knows a pitch by its id, so it would send a buyer both.
 pub fn adds_no_twin(before: State, after: State) -> Bool {
   after.pitches.all_changes(before.pitches, (id, was, now) => {

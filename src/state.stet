@@ -129,6 +129,16 @@ pub State is saved_state.Stored {
     )
     proved require kept_quota
 
+    kept_retiring = tx.keeps_rule(
+      "an exhibitor only retires delivered pitches, and two at most",
+      rules.retires_two_delivered_at_most(before, after),
+    )
+    proved require kept_retiring
+
+    kept_retired =
+      tx.keeps_rule("a retired pitch never changes", rules.leaves_retired_alone(before, after))
+    proved require kept_retired
+
     kept_distinct =
       tx.keeps_rule("no exhibitor posts the same words twice", rules.adds_no_twin(before, after))
     proved require kept_distinct

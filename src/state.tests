@@ -35,7 +35,10 @@ fn small_show() -> State {
 
 // Returns the name of the rule that this edit would break, if there is one.
 fn broken_by(user_id: Str, role: Int = 0, make_edit: fn(edit State)) -> Text? {
-  before = small_show()
+  broken_in(small_show(), user_id, role: role, make_edit)
+}
+
+fn broken_in(before: State, user_id: Str, role: Int = 0, make_edit: fn(edit State)) -> Text? {
   var after = copy before, tx = saved_state.fake_tx(user_id, Moment.epoch(), role)
   make_edit(edit after)
   saved_state.run_rules(before, after, edit tx)
@@ -176,6 +179,53 @@ test "nobody posts more pitches than the show allows" {
     db.pitches.put("brie", called("Brie"))
     db.pitches.put("edam", called("Edam"))
   }) == "nobody posts more pitches than the show allows"
+}
+
+fn retire(edit db: State, id: Text) {
+  expect db.pitches.update(id, pitch => { pitch.is_retired = true })
+}
+
+// Cy has received Eve's Gouda, Brie and Edam, and the Gouda is retired.
+fn after_retiring() -> State {
+  var db = small_show()
+  db.pitches.put("brie", called("Brie"))
+  db.pitches.put("edam", called("Edam"))
+  for id in ["gouda", "brie", "edam"] { db.deliveries.put(("cy", id), Delivery { round: 1 }) }
+  retire(edit db, "gouda")
+  db
+}
+
+test "only its exhibitor retires a pitch" {
+  (other, role) = each(("flo", 0), ("cy", 0), ("olga", organizer))
+  expect broken_in(after_retiring(), other, role: role, db => retire(edit db, "brie"))
+    == "only its exhibitor changes a pitch or its ranking"
+}
+
+test "an exhibitor only retires delivered pitches, and two at most" {
+  rule = "an exhibitor only retires delivered pitches, and two at most"
+  expect broken_by("eve", db => retire(edit db, "gouda")) == rule
+  expect broken_by("eve", db => db.pitches.put("brie", Pitch {
+    ..called("Brie"),
+    is_retired: true,
+  })) == rule
+
+  expect broken_in(after_retiring(), "eve", db => retire(edit db, "brie")) is none
+  expect broken_in(after_retiring(), "eve", db => {
+    for id in ["brie", "edam"] { retire(edit db, id) }
+  }) == rule
+}
+
+test "a retired pitch never changes" {
+  (before, rule) = (after_retiring(), "a retired pitch never changes")
+  retired = Pitch { ..gouda, is_retired: true }
+  for edited in [gouda, Pitch { ..retired, is_paused: true }, Pitch { ..retired, reach: 2 }] {
+    expect broken_in(before, "eve", db => db.pitches.put("gouda", edited)) == rule
+  }
+
+  ranking = Private("eve", Ranking { ids: [7] })
+  expect broken_in(before, "eve", db => db.pitches.remove("gouda")) == rule
+  expect broken_in(before, "eve", db => db.pitch_rankings.put("gouda", ranking)) == rule
+  expect broken_in(before, "eve", db => db.pitch_rankings.put("brie", ranking)) is none
 }
 
 test "no exhibitor posts the same words twice" {

@@ -25,6 +25,7 @@ pub type Write =
   | post(Details)
   | update_pitch(Text, Edit<Details>)
   | set_paused(Text, Bool)
+  | retire(Text)
   | delete(Text, Seen<Details>)
 
 pub type StaffWrite =
@@ -46,6 +47,7 @@ pub fn by_user(edit db: State, edit tx: Tx, user: User, write: Write) -> Reply f
       :post(details) => return :text(pitches.post(user, edit db, edit tx, details))
       :update_pitch(id, change) => return :details(pitches.update(user, edit db, id, change))
       :set_paused(id, is_paused) => pitches.set_paused(user, edit db, id, is_paused)
+      :retire(id) => pitches.retire(user, edit db, id)
       :delete(id, seen) => pitches.delete(user, edit db, id, seen)
     }
 

@@ -41,6 +41,7 @@ view CatalogScreen() at "/catalog" in Shell {
             :live => "Live"
             :paused => "Paused"
             :exhibitor_disabled => "Exhibitor disabled"
+            :retired => "Retired"
           }
         </span>
         "reached" => <span class="reached">{pitch.reached.with_commas()}</span>

@@ -1,0 +1,144 @@
+// How an exhibitor retires a pitch, and posts another.
+import calls { Edit, Seen }
+import tasks
+import test_tabs { css }
+import server/scenarios { TestClient, wait }
+import ./cast { cheese, grocer, headlines, new_buyer, new_exhibitor, next_round, open_show, post }
+import ./inbox
+import ./leads
+import ./main { play }
+import ./people { invited }
+import ./pitches { Details }
+import ./rounds
+
+data Cast {
+  organizer: TestClient,
+  eve: TestClient,
+  ann: TestClient,
+  bo: TestClient,
+  gouda: Text,
+  brie: Text,
+  feta: Text,
+}
+
+// Round 1 has given Ann all three of Eve's pitches. Bo is just like Ann, but joined after it.
+fn after_first_round() -> Cast {
+  (organizer, eve) = (open_show(), new_exhibitor("eve", "Alpine Dairy"))
+  gouda = post(eve, "Gouda", cheese, [grocer])
+  brie = post(eve, "Brie", cheese, [grocer])
+  feta = post(eve, "Feta", cheese, [grocer])
+  ann = new_buyer("ann", grocer, [cheese])
+  organizer.send(Server.rounds.start(1))
+  Cast { organizer, eve, ann, bo: new_buyer("bo", grocer, [cheese]), gouda, brie, feta }
+}
+
+fn retired_by(exhibitor: TestClient) -> List<Text> {
+  mine = exhibitor.send(Server.pitches.mine())
+  mine.filter(pitch => pitch.is_retired).map(pitch => "{pitch.details.headline}")
+}
+
+const no_third =
+  "You've already retired 2 pitches, which is all that a show allows. You can pause this one."
+
+test "an exhibitor retires two pitches, paused or not, and no round delivers them" with scenarios {
+  play(() => {
+    Cast { organizer, eve, ann, bo, gouda, brie, feta } = after_first_round()
+    eve.send(Server.pitches.set_paused(brie, true))
+    for id in [brie, feta, feta] { eve.send(Server.pitches.retire(id)) }
+    expect eve.send(Server.pitches.retire(gouda)) fails e and e.message == no_third
+    expect retired_by(eve) == ["Brie", "Feta"]
+
+    flo = new_exhibitor("flo", "Rival")
+    rye = post(flo, "Rye", cast.bakery, [grocer])
+    _ = new_buyer("cy", grocer, [cast.bakery])
+    next_round(organizer, 2)
+    expect headlines(bo, 2) == ["Gouda"] and headlines(ann, 2).is_empty()
+
+    // Each exhibitor has their own two.
+    flo.send(Server.pitches.retire(rye))
+    expect retired_by(flo) == ["Rye"]
+  })
+}
+
+test "three requests at once retire two pitches" with scenarios {
+  play(() => {
+    Cast { eve, gouda, brie, feta, .. } = after_first_round()
+    statuses =
+      tasks.map([gouda, brie, feta], id => eve.post_call(Server.pitches.retire(id)).status())
+    expect statuses.sorted() == [200, 200, 400] and retired_by(eve).size == 2
+  })
+}
+
+test "nobody else can retire a pitch" with scenarios {
+  play(() => {
+    Cast { organizer, eve, ann, gouda, .. } = after_first_round()
+    for other in [new_exhibitor("flo", "Rival"), ann, invited("clerk", :staff).0, organizer] {
+      expect other.send(Server.pitches.retire(gouda)) fails e and e.kind is :not_found
+    }
+
+    expect retired_by(eve).is_empty()
+  })
+}
+
+test "a retired pitch can't be edited, paused, resumed or deleted" with scenarios {
+  was_paused = each(false, true)
+  play(() => {
+    Cast { eve, gouda, .. } = after_first_round()
+    eve.send(Server.pitches.set_paused(gouda, was_paused))
+    eve.send(Server.pitches.retire(gouda))
+    saved = eve.send(Server.pitches.one(gouda))
+    change = Edit.of(saved.details, Details { ..saved.details, reach: 3 })
+    expect eve.send(Server.pitches.update(gouda, change)) fails e
+      and e.message == "This pitch is retired, so it can't be edited."
+    expect eve.send(Server.pitches.set_paused(gouda, true)) fails e
+      and e.message == "This pitch is retired, so it can't be paused."
+    expect eve.send(Server.pitches.set_paused(gouda, false)) fails e
+      and e.message == "This pitch is retired, so it can't be resumed."
+    expect eve.send(Server.pitches.delete(gouda, Seen.of(saved.details))) fails e
+      and e.message == "This pitch is retired, so it can't be deleted."
+    expect eve.send(Server.pitches.one(gouda)) == saved
+  })
+}
+
+test "the desk leaves a retired pitch out of the next round, and labels it"
+    with scenarios, test_tabs {
+  play(() => {
+    Cast { organizer, eve, gouda, .. } = after_first_round()
+    eve.send(Server.pitches.retire(gouda))
+    tab = organizer.open_tab("/rounds")
+    expect tab.texts(css(".supply > *"))
+      == ["2 buyers", "with room for 20", "2 pitches", "with a reach of 100"]
+    tab.click("Catalog")
+    expect tab.texts(css(".two-lines:has(.body) b")) == ["Gouda", "Brie", "Feta"]
+    expect tab.texts(css("td .status")) == ["Retired", "Live", "Live"]
+
+    organizer.send(Server.people.set_disabled(people.id_of(organizer, "eve"), true))
+    wait(5s)
+    expect tab.texts(css("td .status")) == ["Retired", "Exhibitor disabled", "Exhibitor disabled"]
+  })
+}
+
+test "a buyer keeps a retired pitch, and their mark and note are still a lead"
+    with scenarios, test_tabs {
+  play(() => {
+    Cast { eve, ann, gouda, .. } = after_first_round()
+    ann.send(Server.inbox.set_mark(gouda, :interested))
+    _ = ann.send(Server.inbox.set_note(gouda, Edit.of("", "40 wheels")))
+    (received, found) = (ann.send(Server.inbox.mine()), eve.send(Server.leads.mine()))
+    (shortlist, download) = (ann.open_tab("/shortlist").screen(), eve.get("/leads.csv").body)
+    expect shortlist.contains("Gouda") and download.contains("40 wheels")
+
+    eve.send(Server.pitches.retire(gouda))
+    expect ann.send(Server.inbox.mine()) == received and eve.send(Server.leads.mine()) == found
+    expect ann.open_tab("/shortlist").screen() == shortlist
+    expect eve.get("/leads.csv").body == download
+
+    ann.send(Server.inbox.set_mark(gouda, :passed))
+    expect eve.send(Server.leads.mine()).is_empty()
+    ann.send(Server.inbox.set_mark(gouda, :interested))
+    expect eve.send(Server.leads.mine()).map(lead => "{lead.pitch} {lead.note}")
+      == ["Gouda 40 wheels"]
+    _ = ann.send(Server.inbox.set_note(gouda, Edit.of("40 wheels", "Any left?")))
+    expect eve.send(Server.leads.mine()).map(lead => copy lead.note) == ["Any left?"]
+  })
+}
