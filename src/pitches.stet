@@ -38,7 +38,8 @@ export query one(user: User, db: State, id: Text) -> OwnPitch {
 }
 
 export mutation post(user: User, edit db: State, edit tx: Tx, details: Details) -> Text {
-  if access.own_pitches(db, user).size >= db.show.max_pitches {
+  _ = access.exhibitor(db, user)
+  if db.pitches.count_by(it => it.unretired, user.id) >= db.show.max_pitches {
     allowed = db.show.max_pitches.with_noun("pitch", "pitches")
     fail calls.invalid("Each exhibitor can post {allowed} at this show.")
   }
@@ -111,12 +112,20 @@ fn check_undelivered(db: State, id: Str, verb: Str) {
   }
 }
 
+// A retired twin counts too, since the buyers who have it would get those words again.
 fn check_no_twin(db: State, id: Text) {
-  if db.pitches.get(id) is some(pitch) and db.has_twin(id, pitch) {
+  pitch = db.pitches.get(id) else return
+  if not db.has_twin(id, pitch) { return }
+  retired = db.pitches.all_with_key(it => it.retired, pitch.exhibitor_id).values()
+  if retired.any(other => other.wording.words() == pitch.wording.words()) {
     fail calls.invalid(
-      "You already have a pitch in those words. Edit that one, or say something new."
+      "Buyers already have those words, in a pitch that you retired. Change the headline or the text."
     )
   }
+
+  fail calls.invalid(
+    "You already have a pitch in those words. Edit that one, or say something new."
+  )
 }
 
 fn shown(db: State, user: User, id: Str, pitch: Pitch) -> OwnPitch {

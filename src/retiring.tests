@@ -10,6 +10,8 @@ import ./main { play }
 import ./people { invited }
 import ./pitches { Details }
 import ./rounds
+import ./rows { Headline }
+import ./show { Settings }
 
 data Cast {
   organizer: TestClient,
@@ -140,5 +142,87 @@ test "a buyer keeps a retired pitch, and their mark and note are still a lead"
       == ["Gouda 40 wheels"]
     _ = ann.send(Server.inbox.set_note(gouda, Edit.of("40 wheels", "Any left?")))
     expect eve.send(Server.leads.mine()).map(lead => copy lead.note) == ["Any left?"]
+  })
+}
+
+// ## Posting another
+
+fn details_of(headline: Headline) -> Details {
+  Details { headline, body: "Come and try it.", category: cheese, kinds: [grocer], reach: 50 }
+}
+
+const no_room = "Each exhibitor can post 3 pitches at this show."
+
+test "retiring a pitch makes room for one more" with scenarios {
+  play(() => {
+    Cast { organizer, eve, ann, bo, gouda, .. } = after_first_round()
+    expect post(eve, "Stilton", cheese, [grocer]) fails e and e.message == no_room
+    eve.send(Server.pitches.retire(gouda))
+    _ = post(eve, "Stilton", cheese, [grocer])
+    expect post(eve, "Edam", cheese, [grocer]) fails e and e.message == no_room
+    next_round(organizer, 2)
+    expect headlines(ann, 2) == ["Stilton"] and headlines(bo, 2) == ["Brie", "Feta", "Stilton"]
+  })
+}
+
+test "two posts at once can't both take the place of a retired pitch" with scenarios {
+  play(() => {
+    Cast { eve, gouda, .. } = after_first_round()
+    eve.send(Server.pitches.retire(gouda))
+    both = [details_of("Stilton"), details_of("Edam")]
+    statuses = tasks.map(both, details => eve.post_call(Server.pitches.post(details)).status())
+    expect statuses.sorted() == [200, 400] and eve.send(Server.pitches.mine()).size == 4
+  })
+}
+
+test "a pitch that nobody has received can be deleted, but not retired" with scenarios {
+  play(() => {
+    Cast { eve, gouda, .. } = after_first_round()
+    eve.send(Server.pitches.retire(gouda))
+    stilton = post(eve, "Stilton", cheese, [grocer])
+    expect eve.send(Server.pitches.retire(stilton)) fails e
+      and e.message == "No buyer has this pitch yet, so it can't be retired. You can delete it."
+    eve.send(Server.pitches.delete(stilton, Seen.of(details_of("Stilton"))))
+    expect retired_by(eve) == ["Gouda"] and eve.send(Server.pitches.mine()).size == 3
+  })
+}
+
+test "under a lowered allowance, it may take two retirements to make room" with scenarios {
+  play(() => {
+    Cast { organizer, eve, gouda, brie, .. } = after_first_round()
+    saved = organizer.send(Server.show.settings())
+    _ = organizer.send(Server.show.update(Edit.of(saved, Settings { ..saved, max_pitches: 2 })))
+    eve.send(Server.pitches.retire(gouda))
+    expect post(eve, "Stilton", cheese, [grocer]) fails e
+      and e.message == "Each exhibitor can post 2 pitches at this show."
+    eve.send(Server.pitches.retire(brie))
+    _ = post(eve, "Stilton", cheese, [grocer])
+  })
+}
+
+const same_words =
+  "Buyers already have those words, in a pitch that you retired. Change the headline or the text."
+
+test "a retired pitch's words don't come to a buyer again, by a post or an edit" with scenarios {
+  play(() => {
+    Cast { organizer, eve, ann, gouda, .. } = after_first_round()
+    eve.send(Server.pitches.retire(gouda))
+    twins = [details_of("Gouda"), Details { ..details_of(" GOUDA"), category: cast.wine }]
+    for twin in twins {
+      expect eve.send(Server.pitches.post(twin)) fails e and e.message == same_words
+    }
+
+    stilton = post(eve, "Stilton", cheese, [grocer])
+    for twin in twins {
+      expect eve.send(Server.pitches.update(stilton, Edit.of(details_of("Stilton"), twin))) fails e
+        and e.message == same_words
+    }
+
+    // Its headline can be used again, with another text.
+    restocked = Details { ..details_of("Gouda"), body: "It's back." }
+    _ = eve.send(Server.pitches.update(stilton, Edit.of(details_of("Stilton"), restocked)))
+    next_round(organizer, 2)
+    expect ann.send(Server.inbox.mine()).pitches.filter(it => it.round == 2).map(it => copy it.body)
+      == ["It's back."]
   })
 }

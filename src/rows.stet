@@ -106,14 +106,17 @@ pub data Pitch {
 pub data PitchIndexes {
   exhibitor: store.Index<Text>,
   category: store.Index<Int>,
-  retired: store.Index<Text>,  // by exhibitor
+
+  // These two divide up each exhibitor's pitches.
+  retired: store.Index<Text>,
+  unretired: store.Index<Text>,
 }
 
 pub PitchIndexes is store.Indexes<Text, Pitch> {
   fn add_keys(edit self, _id: Text, pitch: Pitch) {
     @exhibitor.add(pitch.exhibitor_id)
     @category.add(pitch.wording.category)
-    if pitch.is_retired { @retired.add(pitch.exhibitor_id) }
+    if pitch.is_retired { @retired.add(pitch.exhibitor_id) } else { @unretired.add(pitch.exhibitor_id) }
   }
 }
 

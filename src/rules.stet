@@ -73,7 +73,7 @@ pub fn keeps_quota(before: State, after: State) -> Bool {
   after.pitches.all_new_values(
     before.pitches,
     pitch => pitch.exhibitor_id,
-    id => after.pitches.count_by(it => it.exhibitor, id) <= after.show.max_pitches,
+    id => after.pitches.count_by(it => it.unretired, id) <= after.show.max_pitches,
   )
 }
 

@@ -215,6 +215,18 @@ test "an exhibitor only retires delivered pitches, and two at most" {
   }) == rule
 }
 
+test "a retired pitch doesn't count toward the allowance, but a paused one does" {
+  var before = after_retiring()
+  before.show.max_pitches = 3
+  before.pitches.put("brie", Pitch { ..called("Brie"), is_paused: true })
+  expect broken_in(before, "eve", db => db.pitches.put("comte", called("Comté"))) is none
+  expect broken_in(before, "eve", db => db.pitches.put("copy", gouda))
+    == "no exhibitor posts the same words twice"
+  before.show.max_pitches = 2
+  expect broken_in(before, "eve", db => db.pitches.put("comte", called("Comté")))
+    == "nobody posts more pitches than the show allows"
+}
+
 test "a retired pitch never changes" {
   (before, rule) = (after_retiring(), "a retired pitch never changes")
   retired = Pitch { ..gouda, is_retired: true }

@@ -43,7 +43,7 @@ view SettingsForm(settings: Settings, zones: List<Text>) {
       <ZoneField zone={edit @draft.zone} zones={zones}/>
       <Field
         label="Pitches per exhibitor"
-        hint="For the whole show. Pitches that are already posted stay if you lower this."
+        hint="For the whole show, leaving out retired ones. Pitches that are already posted stay if you lower this."
         type="number"
         value={edit @draft.max_pitches}
         required
