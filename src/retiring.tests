@@ -1,7 +1,7 @@
 // How an exhibitor retires a pitch, and posts another.
 import calls { Edit, Seen }
 import tasks
-import test_tabs { css }
+import test_tabs { BrowserTab, css }
 import server/scenarios { TestClient, wait }
 import ./cast { cheese, grocer, headlines, new_buyer, new_exhibitor, next_round, open_show, post }
 import ./inbox
@@ -224,5 +224,82 @@ test "a retired pitch's words don't come to a buyer again, by a post or an edit"
     next_round(organizer, 2)
     expect ann.send(Server.inbox.mine()).pitches.filter(it => it.round == 2).map(it => copy it.body)
       == ["It's back."]
+  })
+}
+
+// ## The Pitches screen
+
+fn cards_on(tab: BrowserTab) -> List<Text> {
+  statuses = tab.texts(css(".pitch .status"))
+  List.filled_by(statuses.size, i => "{tab.texts(css(".pitch h3"))[i]}: {statuses[i]}")
+}
+
+fn retire_on(tab: BrowserTab, headline: Str) {
+  tab.click("Retire {headline}")
+  tab.click("Retire it")
+}
+
+test "an exhibitor is asked first, and then sees the retired pitch last" with scenarios, test_tabs {
+  play(() => {
+    Cast { eve, ann, gouda, .. } = after_first_round()
+    ann.send(Server.inbox.set_mark(gouda, :interested))
+    tab = eve.open_tab("/pitches")
+    tab.click("Retire Gouda")
+    expect tab.has_text(css("dialog"), "This is for good.")
+    tab.click("Cancel")
+    expect retired_by(eve).is_empty() and not tab.is_visible("New pitch")
+    expect tab.is_visible("You've posted 3 of the 3 that The trade show allows.")
+
+    retire_on(tab, "Gouda")
+    expect tab.is_visible("You've posted 2 of the 3 that The trade show allows.")
+    expect tab.is_visible("New pitch")
+    expect cards_on(tab) == ["Brie: In the next round", "Feta: In the next round", "Gouda: Retired"]
+    expect tab.texts(css(".results"))[2] == "Reached 1 buyer · 1 interested"
+    for verb in ["Edit", "Pause", "Resume", "Retire", "Delete"] {
+      expect not tab.is_visible("{verb} Gouda")
+    }
+
+    _ = post(eve, "Stilton", cheese, [grocer])
+    wait(5s)
+    expect tab.texts(css(".pitch h3")) == ["Brie", "Feta", "Stilton", "Gouda"]
+    expect tab.is_visible("Delete Stilton") and not tab.is_visible("Retire Stilton")
+    tab.click("Leads")
+    expect tab.texts(css(".stats dd")) == ["3", "1", "33%"]
+  })
+}
+
+test "an old screen retires a pitch again to no effect, and a third is refused with the reason"
+    with scenarios, test_tabs {
+  play(() => {
+    Cast { eve, .. } = after_first_round()
+    earlier = eve.open_tab("/pitches", browser: "phone")
+    earlier.set_network(:offline)
+    tab = eve.open_tab("/pitches")
+    tab.click("Pause Brie")
+    for headline in ["Brie", "Feta"] { retire_on(tab, headline) }
+    saved = eve.send(Server.pitches.mine())
+
+    retire_on(earlier, "Feta")
+    earlier.set_network(:ok)
+    wait(1m)
+    expect eve.send(Server.pitches.mine()) == saved and not earlier.screen().contains(no_third)
+    expect cards_on(earlier) == ["Gouda: In the next round", "Brie: Retired", "Feta: Retired"]
+
+    retire_on(tab, "Gouda")
+    expect tab.screen().contains(no_third) and eve.send(Server.pitches.mine()) == saved
+  })
+}
+
+test "a pitch's form goes if it's retired meanwhile" with scenarios, test_tabs {
+  play(() => {
+    Cast { eve, gouda, .. } = after_first_round()
+    tab = eve.open_tab("/pitches/{gouda}")
+    tab.type("Reach", "3")
+    eve.send(Server.pitches.retire(gouda))
+    wait(5s)
+    expect tab.is_visible("This pitch is retired, so it can't be edited.")
+    expect not tab.is_visible("Save pitch")
+    tab.click("Back to your pitches")
+    expect tab.address() == "/pitches"
   })
 }

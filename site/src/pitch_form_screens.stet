@@ -59,26 +59,31 @@ view EditPitch(id: Text) at "/pitches/{id}" in Shell {
   <header>
     <hgroup><h1>"Edit a pitch"</h1><p>"Changes apply from the next round."</p></hgroup>
   </header>
-  <form
-    id="ranking-form"
-    class="full"
-    edits={edit @draft}
-    key={@pitch.id}
-    on.submit={
-      await Server.pitches.update(@pitch.id, form)
-      toasts.show("Your pitch is saved.", kind: :success)
-      router.push("/pitches")
-    }
-  >
-    <PitchFields
-      lists={@lists}
-      booth={@booth}
-      max_reach={@settings.max_reach}
-      is_delivered={@pitch.reached > 0}
-      draft={edit @draft}
-    />
-    <Buttons save="Save pitch"/>
-  </form>
+  if @pitch.is_retired {
+    <p class="alert">"This pitch is retired, so it can't be edited."</p>
+    <p><a href="/pitches">"Back to your pitches"</a></p>
+  } else {
+    <form
+      id="ranking-form"
+      class="full"
+      edits={edit @draft}
+      key={@pitch.id}
+      on.submit={
+        await Server.pitches.update(@pitch.id, form)
+        toasts.show("Your pitch is saved.", kind: :success)
+        router.push("/pitches")
+      }
+    >
+      <PitchFields
+        lists={@lists}
+        booth={@booth}
+        max_reach={@settings.max_reach}
+        is_delivered={@pitch.reached > 0}
+        draft={edit @draft}
+      />
+      <Buttons save="Save pitch"/>
+    </form>
+  }
 }
 
 view Buttons(save: Str) {

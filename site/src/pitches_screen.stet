@@ -14,16 +14,17 @@ view PitchesScreen() at "/pitches" in Shell {
   live booth = await Server.exhibitors.booth()
   live lists = await Server.labels.all()
   live settings = await Server.show.settings()
+  live posted = @mine.count(pitch => not pitch.is_retired)
 
   <title>"Your pitches"</title>
   <header>
     <hgroup>
       <h1>"Your pitches"</h1>
       <p>
-        "You've posted {@mine.size} of the {@settings.max_pitches} that {@settings.name} allows."
+        "You've posted {@posted} of the {@settings.max_pitches} that {@settings.name} allows."
       </p>
     </hgroup>
-    if @mine.size < @settings.max_pitches {
+    if @posted < @settings.max_pitches {
       <a class="button primary" href="/pitches/new"><Icon name={icons.plus}/>"New pitch"</a>
     }
   </header>
@@ -31,7 +32,7 @@ view PitchesScreen() at "/pitches" in Shell {
     <p class="empty">"Post a pitch, and the next round will take it to buyers who want it."</p>
   }
   <div class="pitches">
-    for pitch in @mine { <OwnCard pitch={pitch} booth={@booth} lists={@lists}/> }
+    for pitch in @mine.sorted_by(it => it.is_retired) { <OwnCard pitch={pitch} booth={@booth} lists={@lists}/> }
   </div>
 }
 
@@ -46,7 +47,9 @@ view OwnCard(pitch: OwnPitch, booth: Booth, lists: Lists) {
   >
     view tags() {
       <CategoryBadge id={@details.category} name={name_in(lists.categories, @details.category)}/>
-      if pitch.is_paused {
+      if pitch.is_retired {
+        <span class="status end">"Retired"</span>
+      } else if pitch.is_paused {
         <span class="status warning end">"Paused"</span>
       } else if @details.kinds.is_empty() {
         <span class="status danger end">"Needs a ranking"</span>
@@ -67,7 +70,7 @@ view OwnCard(pitch: OwnPitch, booth: Booth, lists: Lists) {
         "Up to {@details.reach.with_noun("buyer", "buyers")} a round: "
         {@details.kinds.map(id => name_in(lists.kinds, id)).join(" › ")}
       </small>
-      <Actions pitch={pitch}/>
+      if not pitch.is_retired { <Actions pitch={pitch}/> }
     </div>
   </PitchCard>
 }
@@ -101,6 +104,24 @@ view Actions(pitch: OwnPitch) {
         }
       >
         "Delete"
+      </button>
+    } else {
+      <button
+        class="small ghost end"
+        aria-label="Retire {@headline}"
+        on.click={
+          detail = "This is for good. No later round will deliver it, but buyers who have it keep it."
+          if await dialog.confirm(
+            "Retire “{@headline}”?",
+            detail: detail,
+            accept: "Retire it",
+            is_destructive: true,
+          ) {
+            await Server.pitches.retire(pitch.id)
+          }
+        }
+      >
+        "Retire"
       </button>
     }
   </div>
