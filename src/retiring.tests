@@ -12,6 +12,7 @@ import ./pitches { Details }
 import ./rounds
 import ./rows { Headline }
 import ./show { Settings }
+import ./labels
 
 data Cast {
   organizer: TestClient,
@@ -301,5 +302,70 @@ test "a pitch's form goes if it's retired meanwhile" with scenarios, test_tabs {
     expect not tab.is_visible("Save pitch")
     tab.click("Back to your pitches")
     expect tab.address() == "/pitches"
+  })
+}
+
+// ## Posting a copy
+
+fn form_on(tab: BrowserTab) -> List<Text> {
+  ["Headline", "Pitch", "Category", "Reach"].map(field => tab.value(field))
+    + tab.texts(css(".ranked b"))
+}
+
+test "a copy of a retired pitch is a new pitch, once it says something new"
+    with scenarios, test_tabs {
+  play(() => {
+    Cast { organizer, eve, ann, bo, .. } = after_first_round()
+    tab = eve.open_tab("/pitches")
+    retire_on(tab, "Gouda")
+    expect not tab.is_visible("Post a copy of Brie")
+    tab.click("Post a copy of Gouda")
+    expect form_on(tab) == ["Gouda", "Come and try it.", "{cheese}", "50", "Grocer"]
+    tab.click("Post pitch")
+    expect tab.is_visible(same_words)
+
+    tab.type("Headline", "Smoked Cheddar")
+    tab.type("Pitch", "New today.")
+    tab.click("Post pitch")
+    expect tab.texts(css(".pitch h3")) == ["Brie", "Feta", "Smoked Cheddar", "Gouda"]
+    expect tab.texts(css(".results"))[2..]
+      == ["Not delivered yet", "Reached 1 buyer · 0 interested"]
+    expect not tab.screen().contains("Post a copy")
+    next_round(organizer, 2)
+    expect headlines(ann, 2) == ["Smoked Cheddar"]
+    expect headlines(bo, 2) == ["Brie", "Feta", "Smoked Cheddar"]
+  })
+}
+
+test "a copy has its own pitch's fields, and leaves nothing in another form"
+    with scenarios, test_tabs {
+  play(() => {
+    (organizer, eve) = (open_show(), new_exhibitor("eve", "Alpine Dairy"))
+    rioja = post(eve, "Rioja", cast.wine, [cast.cafe, grocer, cast.hotel], reach: 7)
+    gouda = post(eve, "Gouda", cheese, [cast.hotel, grocer], reach: 30)
+    _ = new_buyer("ann", grocer, [cheese, cast.wine])
+    organizer.send(Server.rounds.start(1))
+    for id in [rioja, gouda] { eve.send(Server.pitches.retire(id)) }
+
+    // A copy can only have the kinds and the reach that the show has now.
+    saved = organizer.send(Server.show.settings())
+    _ = organizer.send(Server.show.update(Edit.of(saved, Settings { ..saved, max_reach: 20 })))
+    organizer.send(Server.labels.remove(cast.hotel, Seen.of("Hotel")))
+
+    tab = eve.open_tab("/pitches")
+    tab.click("Post a copy of Gouda")
+    expect form_on(tab) == ["Gouda", "Come and try it.", "{cheese}", "20", "Grocer"]
+    tab.click("Cancel")
+    tab.click("Post a copy of Rioja")
+    expect form_on(tab) == ["Rioja", "Come and try it.", "{cast.wine}", "7", "Café", "Grocer"]
+    tab.type("Headline", "Cava")
+    tab.click("Post pitch")
+    expect tab.texts(css(".pitch :is(.badge, h3, .wanted)"))[..3]
+      == ["Wine", "Cava", "Up to 7 buyers a round: Café › Grocer"]
+    tab.click("New pitch")
+    expect form_on(tab) == ["", "", "", "20"]
+
+    rival = new_exhibitor("flo", "Rival").open_tab("/pitches/{rioja}/copy")
+    expect rival.is_visible("You have no such pitch. It may have been deleted.")
   })
 }

@@ -5,6 +5,7 @@ import widgets/toasts
 import ../../src/exhibitors { Booth }
 import ../../src/labels { Lists }
 import ../../src/pitches { Details }
+import ../../src/rows { Reach }
 import ../../src/show
 import ./layout { Field, Shell }
 import ./pitch_card { CategoryBadge, PitchCard }
@@ -14,7 +15,30 @@ view NewPitch() at "/pitches/new" in Shell {
   live lists = await Server.labels.all()
   live booth = await Server.exhibitors.booth()
   live settings = await Server.show.settings()
-  var draft = Draft<Details>.blank().preset((edit new) => new.reach.set(@settings.max_reach))
+
+  <NewPitchForm lists={@lists} booth={@booth} max_reach={@settings.max_reach}/>
+}
+
+view CopyPitch(id: Text) at "/pitches/{id}/copy" in Shell {
+  live lists = await Server.labels.all()
+  live booth = await Server.exhibitors.booth()
+  live settings = await Server.show.settings()
+  live pitch = await Server.pitches.one(id)
+
+  <NewPitchForm
+    lists={@lists}
+    booth={@booth}
+    max_reach={@settings.max_reach}
+    original={@pitch.details}
+  />
+}
+
+// This starts as a copy of `original`, if there is one.
+view NewPitchForm(lists: Lists, booth: Booth, max_reach: Reach, original: Details? = none) {
+  var draft = Draft<Details>.blank().preset((edit new) => match original {
+    some(details) => new.set(details)
+    none => new.reach.set(max_reach)
+  })
 
   <title>"New pitch"</title>
   <header>
@@ -23,6 +47,9 @@ view NewPitch() at "/pitches/new" in Shell {
       <p>"You can reword it until a round has delivered it."</p>
     </hgroup>
   </header>
+  if original is not none {
+    <p class="alert">"Change the headline or the text, since no buyer gets the same pitch twice."</p>
+  }
   <form
     id="ranking-form"
     class="full"
@@ -34,7 +61,7 @@ view NewPitch() at "/pitches/new" in Shell {
       router.push("/pitches")
     }
   >
-    <PitchFields lists={@lists} booth={@booth} max_reach={@settings.max_reach} draft={edit @draft}/>
+    <PitchFields lists={lists} booth={booth} max_reach={max_reach} draft={edit @draft}/>
     <Buttons save="Post pitch"/>
   </form>
 }

@@ -15,6 +15,7 @@ view PitchesScreen() at "/pitches" in Shell {
   live lists = await Server.labels.all()
   live settings = await Server.show.settings()
   live posted = @mine.count(pitch => not pitch.is_retired)
+  live has_room = @posted < @settings.max_pitches
 
   <title>"Your pitches"</title>
   <header>
@@ -24,7 +25,7 @@ view PitchesScreen() at "/pitches" in Shell {
         "You've posted {@posted} of the {@settings.max_pitches} that {@settings.name} allows."
       </p>
     </hgroup>
-    if @posted < @settings.max_pitches {
+    if @has_room {
       <a class="button primary" href="/pitches/new"><Icon name={icons.plus}/>"New pitch"</a>
     }
   </header>
@@ -32,11 +33,11 @@ view PitchesScreen() at "/pitches" in Shell {
     <p class="empty">"Post a pitch, and the next round will take it to buyers who want it."</p>
   }
   <div class="pitches">
-    for pitch in @mine.sorted_by(it => it.is_retired) { <OwnCard pitch={pitch} booth={@booth} lists={@lists}/> }
+    for pitch in @mine.sorted_by(it => it.is_retired) { <OwnCard pitch={pitch} booth={@booth} lists={@lists} has_room={@has_room}/> }
   </div>
 }
 
-view OwnCard(pitch: OwnPitch, booth: Booth, lists: Lists) {
+view OwnCard(pitch: OwnPitch, booth: Booth, lists: Lists, has_room: Bool) {
   live details = pitch.details
 
   <PitchCard
@@ -70,7 +71,19 @@ view OwnCard(pitch: OwnPitch, booth: Booth, lists: Lists) {
         "Up to {@details.reach.with_noun("buyer", "buyers")} a round: "
         {@details.kinds.map(id => name_in(lists.kinds, id)).join(" › ")}
       </small>
-      if not pitch.is_retired { <Actions pitch={pitch}/> }
+      if not pitch.is_retired {
+        <Actions pitch={pitch}/>
+      } else if has_room {
+        <div class="row">
+          <a
+            class="button small"
+            href="/pitches/{pitch.id}/copy"
+            aria-label="Post a copy of {@details.headline}"
+          >
+            "Post a copy"
+          </a>
+        </div>
+      }
     </div>
   </PitchCard>
 }
