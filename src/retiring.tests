@@ -3,10 +3,11 @@ import calls { Edit, Seen }
 import tasks
 import test_tabs { BrowserTab, css }
 import server/scenarios { TestClient, wait }
+import ./account { signed_in }
 import ./cast { cheese, grocer, headlines, new_buyer, new_exhibitor, next_round, open_show, post }
 import ./inbox
 import ./leads
-import ./main { play }
+import ./main { play, play_with }
 import ./people { invited }
 import ./pitches { Details }
 import ./rounds
@@ -367,5 +368,33 @@ test "a copy has its own pitch's fields, and leaves nothing in another form"
 
     rival = new_exhibitor("flo", "Rival").open_tab("/pitches/{rioja}/copy")
     expect rival.is_visible("You have no such pitch. It may have been deleted.")
+  })
+}
+
+// ## An older show
+
+// The last release without retiring saved these. It's the show in `after_first_round`, with Brie
+// paused.
+const old_first_file: [u8] = embed "before_retiring/state.0"
+const old_second_file: [u8] = embed "before_retiring/state.1"
+
+test "a show from before retiring opens with nothing retired" with scenarios, test_tabs {
+  files: [(Str, [u8])] = [("data/state.0", old_first_file), ("data/state.1", old_second_file)]
+  play_with(() => {}, files: files, () => {
+    // Every scene gives its calls the same keys, so let the server forget those of the old one.
+    wait(48h)
+    eve = signed_in("eve")
+    tab = eve.open_tab("/pitches")
+    expect cards_on(tab) == ["Gouda: In the next round", "Brie: Paused", "Feta: In the next round"]
+    expect post(eve, "Stilton", cheese, [grocer]) fails e and e.message == no_room
+    retire_on(tab, "Gouda")
+    expect cards_on(tab) == ["Brie: Paused", "Feta: In the next round", "Gouda: Retired"]
+    tab.close()
+
+    scenarios.kill()
+    scenarios.start([])
+    _ = post(eve, "Stilton", cheese, [grocer])
+    next_round(signed_in("admin"), 2)
+    expect retired_by(eve) == ["Gouda"] and headlines(signed_in("bo"), 2) == ["Feta", "Stilton"]
   })
 }
