@@ -116,7 +116,11 @@ pub PitchIndexes is store.Indexes<Text, Pitch> {
   fn add_keys(edit self, _id: Text, pitch: Pitch) {
     @exhibitor.add(pitch.exhibitor_id)
     @category.add(pitch.wording.category)
-    if pitch.is_retired { @retired.add(pitch.exhibitor_id) } else { @unretired.add(pitch.exhibitor_id) }
+    if pitch.is_retired {
+      @retired.add(pitch.exhibitor_id)
+    } else {
+      @unretired.add(pitch.exhibitor_id)
+    }
   }
 }
 

@@ -48,7 +48,9 @@ view NewPitchForm(lists: Lists, booth: Booth, max_reach: Reach, original: Detail
     </hgroup>
   </header>
   if original is not none {
-    <p class="alert">"Change the headline or the text, since no buyer gets the same pitch twice."</p>
+    <p class="alert">
+      "Change the headline or the text, since no buyer gets the same pitch twice."
+    </p>
   }
   <form
     id="ranking-form"

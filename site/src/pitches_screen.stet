@@ -21,9 +21,7 @@ view PitchesScreen() at "/pitches" in Shell {
   <header>
     <hgroup>
       <h1>"Your pitches"</h1>
-      <p>
-        "You've posted {@posted} of the {@settings.max_pitches} that {@settings.name} allows."
-      </p>
+      <p>"You've posted {@posted} of the {@settings.max_pitches} that {@settings.name} allows."</p>
     </hgroup>
     if @has_room {
       <a class="button primary" href="/pitches/new"><Icon name={icons.plus}/>"New pitch"</a>
@@ -33,7 +31,9 @@ view PitchesScreen() at "/pitches" in Shell {
     <p class="empty">"Post a pitch, and the next round will take it to buyers who want it."</p>
   }
   <div class="pitches">
-    for pitch in @mine.sorted_by(it => it.is_retired) { <OwnCard pitch={pitch} booth={@booth} lists={@lists} has_room={@has_room}/> }
+    for pitch in @mine.sorted_by(it => it.is_retired) {
+      <OwnCard pitch={pitch} booth={@booth} lists={@lists} has_room={@has_room}/>
+    }
   </div>
 }
 
@@ -123,7 +123,8 @@ view Actions(pitch: OwnPitch) {
         class="small ghost end"
         aria-label="Retire {@headline}"
         on.click={
-          detail = "This is for good. No later round will deliver it, but buyers who have it keep it."
+          detail =
+            "This is for good. No later round will deliver it, but buyers who have it keep it."
           if await dialog.confirm(
             "Retire “{@headline}”?",
             detail: detail,
