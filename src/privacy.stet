@@ -8,10 +8,10 @@ import ./access { Interest }
 import ./buyers { Preferences }
 import ./labels
 import ./pitches { Details }
-import ./replies { Query, StaffQuery }
+import ./replies { Query, Reply, StaffQuery }
 import ./rows { Buyer, BuyerRanking, Company, Delivery, Facet, Mark, Note, Ranking, UserName }
 import ./state { State }
-import ./writes { StaffWrite, Write }
+import ./writes { PitchWrite, StaffWrite, Write }
 
 // ## Rankings
 
@@ -74,6 +74,20 @@ pub data World { db: State, tx: Tx }
 
 // Someone else's ranking changes neither a write's reply nor what it saves outside the rankings.
 // The user's own may get the write refused, but doesn't otherwise change what's saved there.
+spec fn ends_alike(
+  one: State,
+  other: State,
+  reply: Reply,
+  other_reply: Reply,
+  is_own: Bool,
+) -> Bool {
+  if is_own {
+    reply.is_refusal() or other_reply.is_refusal() or differ_only_in_rankings(one, other)
+  } else {
+    identical(reply, other_reply) and differ_only_in_rankings(one, other)
+  }
+}
+
 pub fn hides_rankings_from_writes(
   edit one: World,
   edit other: World,
@@ -87,13 +101,23 @@ pub fn hides_rankings_from_writes(
   reranking.apply(edit other.db)
   reply = writes.by_user(edit one.db, edit one.tx, user, write)
   other_reply = writes.by_user(edit other.db, edit other.tx, user, write)
-  if reranking.owner == user.id {
-    return proof_only(
-      reply.is_refusal() or other_reply.is_refusal() or differ_only_in_rankings(one.db, other.db)
-    )
-  }
+  proof_only(ends_alike(one.db, other.db, reply, other_reply, reranking.owner == user.id))
+}
 
-  proof_only(identical(reply, other_reply) and differ_only_in_rankings(one.db, other.db))
+pub fn hides_rankings_from_pitch_writes(
+  edit one: World,
+  edit other: World,
+  user: User,
+  write: PitchWrite,
+  reranking: Reranking,
+) -> ProofOnly<Bool> fails nothing {
+  proved require identical(one, other)
+  claim result by { cases write }
+
+  reranking.apply(edit other.db)
+  reply = writes.to_pitch(edit one.db, edit one.tx, user, write)
+  other_reply = writes.to_pitch(edit other.db, edit other.tx, user, write)
+  proof_only(ends_alike(one.db, other.db, reply, other_reply, reranking.owner == user.id))
 }
 
 pub fn hides_rankings_from_staff_writes(
@@ -119,13 +143,25 @@ pub type Form =
   | post(Details)
   | pitch(id: Text, was: Details, now: Details)
 
-fn Form.sent_with(self, rankings: Rankings) -> Write {
+fn Form.send(self, edit world: World, user: User, rankings: Rankings) -> Reply fails nothing {
   (categories, kinds) = (rankings.of_buyer.categories, rankings.of_pitch.ids)
   match self {
-    :join(now) => :join_as_buyer(Preferences { ..now, categories })
-    :preferences(was, now) => :update_buyer(Edit.of(was, Preferences { ..now, categories }))
-    :post(now) => :post(Details { ..now, kinds })
-    :pitch(id, was, now) => :update_pitch(id, Edit.of(was, Details { ..now, kinds }))
+    :join(now) => {
+      wanted = Preferences { ..now, categories }
+      writes.by_user(edit world.db, edit world.tx, user, :join_as_buyer(wanted))
+    }
+    :preferences(was, now) => {
+      change = Edit.of(was, Preferences { ..now, categories })
+      writes.by_user(edit world.db, edit world.tx, user, :update_buyer(change))
+    }
+    :post(now) => {
+      details = Details { ..now, kinds }
+      writes.to_pitch(edit world.db, edit world.tx, user, :post(details))
+    }
+    :pitch(id, was, now) => {
+      change = Edit.of(was, Details { ..now, kinds })
+      writes.to_pitch(edit world.db, edit world.tx, user, :update_pitch(id, change))
+    }
   }
 }
 
@@ -141,8 +177,8 @@ pub fn saves_a_ranking_nowhere_else(
   proved require identical(one, other)
   claim result by { cases form }
 
-  reply = writes.by_user(edit one.db, edit one.tx, user, form.sent_with(rankings))
-  other_reply = writes.by_user(edit other.db, edit other.tx, user, form.sent_with(others))
+  reply = form.send(edit one, user, rankings)
+  other_reply = form.send(edit other, user, others)
   proof_only(
     reply.is_refusal() or other_reply.is_refusal() or differ_only_in_rankings(one.db, other.db)
   )

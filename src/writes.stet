@@ -22,6 +22,9 @@ pub type Write =
   | update_booth(Edit<Booth>)
   | set_mark(Text, Mark)
   | set_note(Text, Edit<Note>)
+
+// These are apart from the rest, since one proof of them all is too long to find.
+pub type PitchWrite =
   | post(Details)
   | update_pitch(Text, Edit<Details>)
   | set_paused(Text, Bool)
@@ -44,6 +47,15 @@ pub fn by_user(edit db: State, edit tx: Tx, user: User, write: Write) -> Reply f
       :update_booth(change) => return :booth(exhibitors.update(user, edit db, change))
       :set_mark(id, mark) => inbox.set_mark(user, edit db, edit tx, id, mark)
       :set_note(id, change) => return :text(inbox.set_note(user, edit db, id, change))
+    }
+
+    :done
+  })
+}
+
+pub fn to_pitch(edit db: State, edit tx: Tx, user: User, write: PitchWrite) -> Reply fails nothing {
+  replies.or_refusal(() => {
+    match write {
       :post(details) => return :text(pitches.post(user, edit db, edit tx, details))
       :update_pitch(id, change) => return :details(pitches.update(user, edit db, id, change))
       :set_paused(id, is_paused) => pitches.set_paused(user, edit db, id, is_paused)
