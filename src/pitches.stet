@@ -39,7 +39,7 @@ export query one(user: User, db: State, id: Text) -> OwnPitch {
 
 export mutation post(user: User, edit db: State, edit tx: Tx, details: Details) -> Text {
   _ = access.exhibitor(db, user)
-  if db.pitches.count_by(it => it.unretired, user.id) >= db.show.max_pitches {
+  if db.count_unretired(user.id) >= db.show.max_pitches {
     allowed = db.show.max_pitches.with_noun("pitch", "pitches")
     fail calls.invalid("Each exhibitor can post {allowed} at this show.")
   }
@@ -80,7 +80,7 @@ export mutation retire(user: User, edit db: State, id: Text) {
     fail calls.invalid("No buyer has this pitch yet, so it can't be retired. You can delete it.")
   }
 
-  if db.pitches.count_by(it => it.retired, user.id) >= max_retired {
+  if db.count_retired(user.id) >= max_retired {
     fail calls.invalid(
       "You've already retired {max_retired} pitches, which is all that a show allows. You can pause this one."
     )

@@ -73,7 +73,7 @@ pub fn keeps_quota(before: State, after: State) -> Bool {
   after.pitches.all_new_values(
     before.pitches,
     pitch => pitch.exhibitor_id,
-    id => after.pitches.count_by(it => it.unretired, id) <= after.show.max_pitches,
+    id => after.count_unretired(id) <= after.show.max_pitches,
   )
 }
 
@@ -81,8 +81,7 @@ pub fn retires_two_delivered_at_most(before: State, after: State) -> Bool {
   after.pitches.all_changes(before.pitches, (id, _, now) => {
     pitch = now else return true
     not pitch.is_retired
-      or (before.times_delivered(id) > 0
-        and after.pitches.count_by(it => it.retired, pitch.exhibitor_id) <= 2)
+      or (before.times_delivered(id) > 0 and after.count_retired(pitch.exhibitor_id) <= 2)
   })
 }
 
@@ -92,6 +91,15 @@ pub fn leaves_retired_alone(before: State, after: State) -> Bool {
       before.pitch_rankings,
       (id, _, _) => before.pitches.get(id)?.is_retired != true,
     )
+}
+
+// Whichever table a change edits, no buyer gains a retired pitch, and none loses one.
+pub spec fn keeps_retired_where_it_is(before: State, after: State) -> Bool {
+  every pair: (Text, Text) {
+    if after.pitches.row(pair.1)?.is_retired == true {
+      (after.deliveries.row(pair) is none) == (before.deliveries.row(pair) is none)
+    }
+  }
 }
 
 // A round only knows a pitch by its id, so it would send a buyer both.

@@ -138,6 +138,7 @@ pub State is saved_state.Stored {
     kept_retired =
       tx.keeps_rule("a retired pitch never changes", rules.leaves_retired_alone(before, after))
     proved require kept_retired
+    proved require tx.skips_proof or rules.keeps_retired_where_it_is(before, after)
 
     kept_distinct =
       tx.keeps_rule("no exhibitor posts the same words twice", rules.adds_no_twin(before, after))
@@ -253,6 +254,24 @@ pub fn State.has_twin(self, id: Text, pitch: Pitch) -> Bool {
     .all_with_key(it => it.exhibitor, pitch.exhibitor_id)
     .to_list()
     .any(((other_id, other)) => other_id != id and other.wording.words() == pitch.wording.words())
+}
+
+// The mutations and the rules both count with these two, so their claims go by the rows, and not by
+// the index. That stops counting at 2^50.
+pub fn State.count_unretired(self, exhibitor_id: Text) -> Int {
+  spec theirs = @pitches.contents()
+    .filter((_, pitch) => pitch.exhibitor_id == exhibitor_id and not pitch.is_retired)
+  claim result == min(theirs.size(), 1 << 50)
+
+  @pitches.count_by(it => it.unretired, exhibitor_id)
+}
+
+pub fn State.count_retired(self, exhibitor_id: Text) -> Int {
+  spec theirs = @pitches.contents()
+    .filter((_, pitch) => pitch.exhibitor_id == exhibitor_id and pitch.is_retired)
+  claim result == min(theirs.size(), 1 << 50)
+
+  @pitches.count_by(it => it.retired, exhibitor_id)
 }
 
 pub fn State.times_delivered(self, pitch_id: Str) -> Int {
