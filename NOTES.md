@@ -58,7 +58,7 @@
 - A delivered pitch can still be paused, and given a new ranking or reach. It shows its exhibitor's current booth number, and its category's current name.
 - Only a pitch that a buyer has received can be retired, paused or not, and the page asks first. Each exhibitor may retire two in a show, and a third is refused with the reason. Retiring the same one again changes nothing.
 - A retired pitch is left out of the next round's figures. Buyers who have it keep it, and their marks and notes still become leads. It still fixes its exhibitor's company, and keeps its category in use.
-- The Pitches screen leaves retired pitches out of its count, and lists them last, labeled "Retired" and with their counts. While there's room for another pitch, each has "Post a copy", which fills in a new pitch's form with its headline, text, category, ranking and reach. The new pitch's counts start at 0.
+- The Pitches screen leaves retired pitches out of its count, and lists them last, labeled "Retired" and with their counts. While there's room for another pitch, each has "Post a copy", which fills in a new pitch's form with its headline, text, category, ranking and reach. The form says that the headline or the text has to change, and the new pitch's counts start at 0.
 - An exhibitor's company is fixed, exactly as it's saved, once any of their pitches has been delivered. That makes a typo permanent. A save that changes it is refused whole, but the booth number alone can always change.
 - Both booth forms warn that the company will be fixed. Afterward its field is locked, and says why. A new name that was typed before the round stays there until its save is refused.
 - A buyer can change a mark at any time. The lead and its note go when they do, though the exhibitor may have seen or downloaded them.

@@ -14,7 +14,8 @@ Open http://127.0.0.1:8081 and sign in with those, as the organizer. Under Setup
 - *Shares, in that matching.* While a pitch that a buyer could have had has reach to spare, their inbox is full. If its category is short of its share, no other is over its own. If its exhibitor is missing from that category, nobody else is there twice.
 - *Every round that's saved,* by any mutation, keeps each buyer's own limit and each pitch's reach under the show's cap. It only delivers to eligible pairs, as NOTES.md defines them, and leaves none apart who would take each other, by the saved shares and rankings. src/round_promises.stet has the exact words. No draw has more than ten pitches for a buyer, and each is given a new random number.
 - *History.* No mutation saves the same pitch twice for a buyer, removes a delivery, changes an earlier round, adds a round on a date that has one or less than 8 hours after another, or moves the show to a time zone where two rounds share a date. Working out a date in a time zone is only tested, and so is the time that's given for the next round, and that it's accepted from then.
-- *Who may change what.* Only an organizer changes the settings or the lists, or adds a round. Only its owner changes a buyer's or an exhibitor's profile, a ranking, a pitch or a mark. Nobody is on both sides or posts more pitches than the show allows, or the same words twice. A delivered pitch isn't reworded or deleted, its exhibitor's saved company doesn't change, and a profile or a label that's in use isn't removed.
+- *Who may change what.* Only an organizer changes the settings or the lists, or adds a round. Only its owner changes a buyer's or an exhibitor's profile, a ranking, a pitch or a mark. Nobody is on both sides or posts more pitches than the show allows, leaving out those that they've retired. Nobody posts the same words twice, even once the first is retired. A delivered pitch isn't reworded or deleted, its exhibitor's saved company doesn't change, and a profile or a label that's in use isn't removed.
+- *Retiring.* Only its own exhibitor retires a pitch, once a buyer has received it, and nobody retires more than two. No mutation then changes it or its ranking, delivers it, or takes it from a buyer who has it. That it can still be marked, and still brings leads, is only tested.
 - *Roles.* No mutation adds an organizer as an exhibitor, or raises an exhibitor's role. That a role can still be lowered is only tested.
 - *Rankings.* A buyer's shares are saved inside their ranking, so all that's said here of rankings is true of shares. Three functions can look inside a saved ranking. One gives it only to its owner, and the other two can only be called to draw a round and to check it. Changing someone else's ranking changes no reply or refusal from the queries in src/replies.stet or the mutations in src/writes.stet. Those mutations save no trace of a ranking in any other table.
 - *Leads.* An exhibitor's leads come from just the marks of interest in their own pitches. No other buyer's name, company or email address changes what a query in src/replies.stet tells them, unless they're also an organizer. Their other queries can't tell a pass from no answer. The deliveries that are fetched for an inbox are all its buyer's, but what's then shown of them is only tested.
@@ -37,7 +38,7 @@ Open http://127.0.0.1:8081 and sign in with those, as the organizer. Under Setup
 - That each rule in `State.rules` refuses what it should. Each clause is broken on purpose.
 - That no route at all gives away a ranking (until a round uses it), a pass, a private note or who is interested, or shows one user's inbox or leads to another. That a visitor sees only the show's name.
 - That ties are broken fairly, and go both ways from one round to the next. Crowded rounds are compared with a slow model, lottery and all, and the form's preview with the matching.
-- That a show from before shares opens with shares of 10. src/before_shares/ has a small one, as that release saved it.
+- That a show from before shares opens with shares of 10, and one from before retiring with nothing retired. src/before_shares/ and src/before_retiring/ each have a small one, as that release saved it.
 - Everything on the page, including its figures, and what happens after a lost reply, a restart or two presses at once.
 - A show of 2,000 buyers and 1,200 pitches on one Wi-Fi, in test/big_show.py, and of 10,000 and 6,000 in slow/huge_show.sh, which is run by hand. Nearly all of them want each other, which is the most work. With shares of 2, such a round takes 2 seconds and 200 MB for 5,000 and 3,000, and 8 to 11 seconds and 525 MB for 10,000 and 6,000. Slower machines have taken three times as long. Other saves wait while it runs.
 
@@ -54,7 +55,7 @@ Stet's pages are experimental, and `stet doc KNOWN.pages` lists their known bugs
 For a hosting service, run `stet release --verify --target x86_64-linux-gnu` and then `stet deploy docker`, which adds a Dockerfile and out/backup. Ship everything in out/, and give it these settings. `stet doc DEPLOY BACKUPS` has the rest.
 - HOST=0.0.0.0 serves other machines, and PORT is 8080 by default. HOSTS lists the names that people call it by, separated by commas, such as show.example.com or a router's nas.lan or nas.fritz.box. The server refuses any other, apart from an address or a local name such as localhost.
 - STET_BEHIND_PROXY=https says that a proxy in front of it handles TLS. With no proxy, as on a local network, set it to `none`. Passwords and cookies then travel unencrypted.
-- DATA is the folder that it saves in, which has to be on a disk that lasts. After the first start, set DATA_THERE=1, so that it won't start empty if that disk is missing. Back it up with `out/backup --from FOLDER --to NEW_FOLDER`, and never with cp. Do that before deploying shares, since a release without them can't open the data afterward.
+- DATA is the folder that it saves in, which has to be on a disk that lasts. After the first start, set DATA_THERE=1, so that it won't start empty if that disk is missing. Back it up with `out/backup --from FOLDER --to NEW_FOLDER`, and never with cp. Do that before deploying shares, since a release without them can't open the data afterward. Nor can a release without retiring, once a pitch has been retired.
 - ADMIN_EMAIL and ADMIN_PASSWORD add an admin. Use an address that's yours, since its mail can reset the password. If no admin can sign in, a new address adds another.
 - SMTP is the mail relay's HOST:PORT, and SMTP_LOGIN is user:password@HOST if it needs a login. MAIL_FROM is the sender's address, and SITE_URL is where a mail's links lead.
 - Anyone can join, unless share/joining.stet says otherwise. Staff and admins are organizers. Staff invite and disable members, and admins also give roles, and can demote or disable each other.
