@@ -10,23 +10,26 @@ Open http://127.0.0.1:8081 and sign in with those, as the organizer. Under Setup
 `stet prove` checks the first list, and `stet test --scripts` runs the tests.
 
 **Proved**
-- *The matching.* Whatever buyers, pitches and rankings it's given, it ends with an answer that keeps every inbox limit and every reach, repeats no pitch, and only pairs those who ranked each other. It leaves no eligible pair apart when each has room or prefers the other to a match, where a buyer goes by their shares, then their ranking, then a spread of exhibitors. Only a count of over 2^63 offers could make it panic. src/matching/promises.stet has the exact words.
-- *Shares, in that matching.* While a pitch that a buyer could have had has reach to spare, their inbox is full. If its category is short of its share, no other is over its own. If its exhibitor is missing from that category, nobody else is there twice.
-- *Every round that's saved,* by any mutation, keeps each buyer's own limit and each pitch's reach under the show's cap. It only delivers to eligible pairs, as NOTES.md defines them, and leaves none apart who would take each other, by the saved shares and rankings. src/round_promises.stet has the exact words. No draw has more than ten pitches for a buyer, and each is given a new random number.
-- *History.* No mutation saves the same pitch twice for a buyer, removes a delivery, changes an earlier round, adds a round on a date that has one or less than 8 hours after another, or moves the show to a time zone where two rounds share a date. Working out a date in a time zone is only tested, and so is the time that's given for the next round, and that it's accepted from then.
-- *Who may change what.* Only an organizer changes the settings or the lists, or adds a round. Only its owner changes a buyer's or an exhibitor's profile, a ranking, a pitch or a mark. Nobody is on both sides or posts more pitches than the show allows, leaving out those that they've retired. Nobody posts the same words twice, even once the first is retired. A delivered pitch isn't reworded or deleted, its exhibitor's saved company doesn't change, and a profile or a label that's in use isn't removed.
-- *Retiring.* Only its own exhibitor retires a pitch, once a buyer has received it, and nobody retires more than two. No mutation then changes it or its ranking, delivers it, or takes it from a buyer who has it. That it can still be marked, and still brings leads, is only tested.
-- *Roles.* No mutation adds an organizer as an exhibitor, or raises an exhibitor's role. That a role can still be lowered is only tested.
-- *Rankings.* A buyer's shares are saved inside their ranking, so all that's said here of rankings is true of shares. Three functions can look inside a saved ranking. One gives it only to its owner, and the other two can only be called to draw a round and to check it. Changing someone else's ranking changes no reply or refusal from the queries in src/replies.stet or the mutations in src/writes.stet. Those mutations save no trace of a ranking in any other table.
-- *Leads.* An exhibitor's leads come from just the marks of interest in their own pitches. No other buyer's name, company or email address changes what a query in src/replies.stet tells them, unless they're also an organizer. Their other queries can't tell a pass from no answer. The deliveries that are fetched for an inbox are all its buyer's, but what's then shown of them is only tested.
-- *The buyer's form.* The counts that are worked out for the preview add up to the inbox limit, and those for "Spread evenly" are never below 1. Which category gets how many is only tested.
+- *Rounds.* Every round that's saved keeps each buyer's inbox limit, which is at most ten, and each pitch's reach under the show's cap. It only delivers to eligible pairs, as NOTES.md defines them. It leaves no such pair apart when each has room or prefers the other to a match. A buyer goes by their shares, then their ranking, then a spread of exhibitors. src/round_promises.stet has the exact words.
+- *The matching* always ends with such an answer, whatever it's given, short of making 2^63 offers. Each round gives it a new random number for ties.
+- *Shares.* Say that the matching leaves a pitch with reach to spare, and an eligible buyer without it. Then that buyer's inbox is full. If they're short of their share of its category, they aren't over their share of another. If they have nothing in that category from its exhibitor, they don't have two there from anyone else. src/matching/promises.stet has the exact words.
+- *History.* No buyer gets a pitch twice or loses one, and an earlier round never changes. No round is added on a date that has one, or less than 8 hours after another. The show can't move to a time zone where two rounds share a date. Working out dates is only tested, and so is the time that's given for the next round.
+- *Who may change what.* Only an organizer changes the settings or the lists, or adds a round. Only its owner changes a profile, a saved ranking, a pitch or a mark. But an organizer can rename any category or kind, and can remove one that's only ranked, which takes it out of every ranking.
+- *Sides.* Nobody is both a buyer and an exhibitor. No organizer becomes an exhibitor, and no exhibitor's role is raised.
+- *Pitches.* Nobody posts more than the show allows, leaving out those that they've retired. No exhibitor posts the same words twice, even once the first is retired. A delivered pitch isn't reworded or deleted, and its company doesn't change. Nothing removes a pitch's exhibitor or category, a buyer's kind, or a buyer who has received a pitch.
+- *Retiring.* Only its own exhibitor retires a pitch, and nobody retires more than two. After that, it and its saved ranking never change, no round delivers it, and buyers who have it keep it. It needs a count of at least one delivery to be retired, but the counting is only tested. So is that it can still be marked, and still brings leads.
+- *Rankings,* which include a buyer's shares. A saved ranking is only read for its owner, or to draw and check a round. Until a round uses it, it makes no difference to any reply or refusal that someone else gets. Saving one leaves no trace of it in any other table.
+- *Leads.* Each of an exhibitor's leads comes from a mark of interest in one of their own pitches. No query tells them the name, company or email address of any other buyer. No query but their leads can tell a pass from no answer. That the leads are all listed, with the right details and no hint of a pass, is only tested.
+- *Inboxes.* The deliveries that are fetched for an inbox are all its buyer's. That none is missing, and what's shown of them, is only tested.
+- *The buyer's form.* The preview's counts add up to the inbox limit, and "Spread evenly" gives no share below 1. Which category gets how many is only tested.
 
 **Where the proofs stop**
-- They take Stet's word for its store and for who is signed in, and the server's clock for the time. They say nothing about a call that panics, or about timing.
+- They take Stet's word for its store and for who is signed in, and the server's clock for the time. They say nothing about timing, or about a call that panics.
+- They don't say that a round gets saved. One that takes over 10 seconds can be thrown away if anyone else saves or signs in meanwhile, as REVIEWS.md reports.
 - The rules are about changes, so they don't cover rows that an earlier release saved. A show that already has two rounds on one date or minutes apart, two pitches in the same words, or an organizer who exhibits, keeps them. That organizer still sees who every buyer is.
 - The rules know accounts, and not people. Nothing stops an organizer from opening a second account, and exhibiting with that.
-- A round's proofs know a pitch by its id. Which wordings count as the same, whatever their capitals and spacing, is only tested.
-- The secrets are proved in src/privacy.stet, for the exports that those two files list by hand, and a script checks the lists. That's every query that reads the saved data, and every mutation but starting a round, filling the first lists and those about accounts. It leaves out the layout of leads.csv.
+- What counts as "the same words" is only tested. A small change, such as "50 %" for "50%", makes a new pitch, and a buyer can then get both.
+- The secrets are proved in src/privacy.stet, for the calls that src/replies.stet and src/writes.stet list, and a script checks those lists. They have every query that reads the saved data, and every mutation but starting a round, filling the first lists and those about accounts. The mutations are only proved to hide rankings, and not passes or who a buyer is. The layout of leads.csv is left out.
 - A round does depend on the rankings, so its deliveries and totals can hint at them, and an organizer who leaves one buyer in a round can read theirs from the totals. Everyone who is signed in can also see how many buyers there are of each kind.
 
 **Checked as it runs**
@@ -34,13 +37,13 @@ Open http://127.0.0.1:8081 and sign in with those, as the organizer. Under Setup
 - Only its owner or an organizer sets a person's name.
 
 **Only tested**
-- That a valid request is accepted, and saves the limits, rankings, shares and marks that were asked for. That each buyer and pitch is saved with a ranking, and with a kind or category that exists.
+- That a valid request is accepted, such as a round that's due or the lowering of a role, and saves the limits, rankings, shares and marks that were asked for. That each buyer and pitch is saved with a ranking, and with a kind or category that exists.
 - That each rule in `State.rules` refuses what it should. Each clause is broken on purpose.
 - That no route at all gives away a ranking (until a round uses it), a pass, a private note or who is interested, or shows one user's inbox or leads to another. That a visitor sees only the show's name.
 - That ties are broken fairly, and go both ways from one round to the next. Crowded rounds are compared with a slow model, lottery and all, and the form's preview with the matching.
 - That a show from before shares opens with shares of 10, and one from before retiring with nothing retired. src/before_shares/ and src/before_retiring/ each have a small one, as that release saved it.
 - Everything on the page, including its figures, and what happens after a lost reply, a restart or two presses at once.
-- A show of 2,000 buyers and 1,200 pitches on one Wi-Fi, in test/big_show.py, and of 10,000 and 6,000 in slow/huge_show.sh, which is run by hand. Nearly all of them want each other, which is the most work. With shares of 2, such a round takes 2 seconds and 200 MB for 5,000 and 3,000, and 8 to 11 seconds and 525 MB for 10,000 and 6,000. Slower machines have taken three times as long. Other saves wait while it runs.
+- A show of 2,000 buyers and 1,200 pitches on one Wi-Fi, in test/big_show.py, and of 10,000 and 6,000 in slow/huge_show.sh, which is run by hand. Nearly all of them want each other, which is the most work. With shares of 2, such a round takes 2 seconds and 200 MB for 5,000 and 3,000, and 8 to 11 seconds and 525 MB for 10,000 and 6,000. Slower machines have taken three times as long. Other saves wait for up to 10 seconds while it runs.
 
 ## The code
 - src/matching/ is the algorithm and its proof. src/draw.stet feeds it, and src/rounds.stet saves a round. src/draw_proof.stet carries the proof over to the saved rows.
