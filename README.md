@@ -19,7 +19,7 @@ Open http://127.0.0.1:8081 and sign in with those, as the organizer. Under Setup
 - *Pitches.* Nobody posts more than the show allows, leaving out those that they've retired. No exhibitor posts the same words twice, even once the first is retired. A delivered pitch isn't reworded or deleted, and its company doesn't change. Nothing removes a pitch's exhibitor or category, a buyer's kind, or a buyer who has received a pitch.
 - *Retiring.* Only its own exhibitor retires a pitch, and nobody retires more than two. After that, it and its saved ranking never change, no round delivers it, and buyers who have it keep it. It needs a count of at least one delivery to be retired, but the counting is only tested. So is that it can still be marked, and still brings leads.
 - *Rankings,* which include a buyer's shares. A saved ranking is only read for its owner, or to draw and check a round. Until a round uses it, it makes no difference to any reply or refusal that someone else gets. Saving one leaves no trace of it in any other table.
-- *Leads.* Each of an exhibitor's leads comes from a mark of interest in one of their own pitches. No query tells them the name, company or email address of any other buyer. No query but their leads can tell a pass from no answer. That the leads are all listed, with the right details and no hint of a pass, is only tested.
+- *Leads.* Each of an exhibitor's leads comes from a mark of interest in one of their own pitches. No query tells them the name, company or email address of a buyer who has no such mark. No query but their leads can tell a pass from no answer. That the leads are all listed, with the right details and no hint of a pass, is only tested.
 - *Inboxes.* The deliveries that are fetched for an inbox are all its buyer's. That none is missing, and what's shown of them, is only tested.
 - *The buyer's form.* The preview's counts add up to the inbox limit, and "Spread evenly" gives no share below 1. Which category gets how many is only tested.
 
