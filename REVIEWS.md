@@ -31,3 +31,35 @@
 - *The show in bug 1:* two starts at once save one round, a kill in mid-round saves nothing and the round can be run again, a retirement survives a restart, and a data file that's cut short is refused. With 2,000 exhibitors following changes, all 4,735 marks became leads, and none took over a quarter of a second.
 
 A second day's round at that size wasn't tried.
+
+## 2027-01-09, of 32b5715 (a second look at the same code)
+
+This looked where the review above didn't, and found two small bugs. Neither loses data or gives anything away. The code hasn't changed, so the two above still stand, and they matter more.
+
+### Bugs, worst first
+
+**1. A list can have two names that look exactly the same.**
+- *Input.* Under Setup, with "Wine and spirits" on the list, add it again with two spaces after "Wine". A no-break space there, as pasted text may have, does the same.
+- *Right answer.* It's refused, as " wine and spirits " is. NOTES.md says that a list has "no two names alike".
+- *What it did.* It accepted both. Setup and a buyer's form then showed "Wine and spirits" for each, with nothing to tell them apart. Ann ranked the first, an exhibitor posted in the second, and that pitch reached nobody. Once each has a pitch, neither can be removed.
+
+**2. A printed shortlist has its pitches and notes at about one word to a line.**
+- *Input.* Ann marks ten pitches with the headline "Award-winning farmhouse Gouda, matured for eighteen months". On each she writes "I'll come by at 2. Please bring the wholesale price list." She prints her shortlist from Chromium, on A4.
+- *Right answer.* A list that's easy to read on the show floor, with the most room for the longest text. In a window 1,024 pixels wide, each row takes about four lines.
+- *What it did.* The Pitch column was the narrowest, beside an Exhibitor column that was mostly blank. Each row took 12 lines, and the ten took three pages, on Letter too. With a category named "Artisan cheese, butter and dairy produce", words broke in the middle, as in "minimu" and "m", and two rows with long notes took two pages. No text was missing.
+
+### For the owner to decide
+- **An invitation that has expired keeps its person out of a show that anyone may join.** Zo was invited, and tried to create an account eight days later. She gave the mailed code, and was refused and told to ask for a new invitation. So a buyer who was invited weeks ahead needs an organizer on the day, and one who wasn't invited doesn't.
+- **Nobody can correct a person's name once they've joined.** No screen or call does it. A typo, or whatever an organizer typed in the invitation, stays on each of that buyer's leads.
+
+### What else was tried, with no fault found
+- *Later days of a large show.* With 10,000 buyers, 6,000 pitches and a million earlier deliveries, the server started in 1.5 seconds, and round 11 took 10.6 seconds and 700 MB. The first ten rounds were run by a scratch copy that backdates them, and took 9 to 12 seconds. So with big_show.py's own lists, most days were over the 10 seconds of the earlier review's bug 1.
+- *Shows whose total reach only just exceeds the inboxes,* which can make long chains of rejections. No round of that size took over 13 seconds.
+- *Long lists, in Chromium:* searching a Catalog of 6,000 and 12,000 People, and scrolling and printing a shortlist of 110.
+- *Mail, through a relay on this machine:* one that's slow, refuses, defers or hangs, a reset behind 100 invitations, and a kill with mail queued. A deferred code came five minutes later.
+- *Joining:* 2,900 mistyped codes from one address, 2,900 invitations accepted from another, weak passwords, odd addresses, and an invitation whose account is disabled.
+- *Shared browsers:* Back after signing out, a second tab that changes account, and what's left in storage. Chromium couldn't change a pitch or read leads.csv from another site's page.
+- *Forms:* labels added and removed under an open pitch form, a reload of unsaved preferences, a note written on two devices, and a ranking of 80,000 entries. A pass still won when the mark before it was late, lost or sent twice.
+- *Running it:* two servers on one folder, DATA_THERE with no data, a clock that's set back two days, and going back to the release before retiring, both before and after a pitch is retired.
+
+Backups weren't tried, since `stet deploy docker` needs a tool that this machine doesn't have.
