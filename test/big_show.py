@@ -5,8 +5,11 @@ Everyone ranks most of the labels, and reach far outruns the inboxes, so nearly 
 eligible and nearly every offer is turned away. That's the most work that a round can be.
 
 People are on their hall's Wi-Fi, so they share an address, and no limit on one may turn them away.
+They go on signing in and saving while the round runs, and that mustn't cost it.
 """
+import contextlib
 import http.client
+import itertools
 import json
 import os
 import random
@@ -19,10 +22,12 @@ from concurrent.futures import ThreadPoolExecutor
 
 BUYERS = int(os.environ.get("BUYERS", 2000))
 EXHIBITORS = int(os.environ.get("EXHIBITORS", 400))
+KILL_AFTER = float(os.environ.get("KILL_AFTER", 0))  # seconds into a first try at the round
 HALL_SIZE = 3000
-CATEGORIES, KINDS = range(1, 21), range(21, 31)
+CATEGORIES, KINDS = range(1, 41), range(41, 81)
 PORT = int(os.environ["PORT"])
 PASSWORD = "a-long-password"
+TRY_AGAIN = "A round is being drawn, so that wasn't saved. Try again after it, within a minute."
 
 codes = {}
 
@@ -34,6 +39,10 @@ def collect_codes(log):
             address = mail[1]
         elif code := re.search(r"mail: +(\w+-\w+-\w+)$", line) or re.search(r"/reset#(\w+)", line):
             codes[address] = code[1]
+
+
+class AskedToTryAgain(Exception):
+    pass
 
 
 class Person:
@@ -49,6 +58,8 @@ class Person:
         reply = connection.getresponse()
         body = reply.read()
         connection.close()
+        if 400 <= reply.status < 500 and json.loads(body)["message"] == TRY_AGAIN:
+            raise AskedToTryAgain
         assert reply.status == 200, (export, reply.status, body)
         if cookies := reply.headers.get_all("set-cookie"):
             self.cookie = "; ".join(cookie.split(";")[0] for cookie in cookies)
@@ -66,6 +77,10 @@ class Person:
         self.call("reset/send_link", email=self.email)
         wait_until(lambda: self.email in codes)
         self.call("reset/set_password", code=codes.pop(self.email), password=PASSWORD)
+        self.sign_in()
+
+    def sign_in(self):
+        self.cookie = ""
         self.call("account/sign_in", email=self.email, password=PASSWORD)
 
 
@@ -89,7 +104,7 @@ def add_buyer(number):
         "company": "Shop",
         "kind": rng.choice(KINDS),
         "inbox_limit": rng.randint(5, 10),
-        "categories": [{"id": id, "share": 2} for id in rng.sample(CATEGORIES, 18)],
+        "categories": [{"id": id, "share": 2} for id in rng.sample(CATEGORIES, 38)],
     }
     person.call("buyers/join", wanted=wanted)
     return {**wanted, "person": person}
@@ -104,10 +119,10 @@ def add_pitches(number):
             "headline": headline,
             "body": "x" * 400,
             "category": rng.choice(CATEGORIES),
-            "kinds": rng.sample(KINDS, 9),
+            "kinds": rng.sample(KINDS, 38),
             "reach": rng.randint(5, 50),
         }
-        pitches[person.call("pitches/post", details=details)] = {**details, "exhibitor": number}
+        pitches[person.call("pitches/post", details=details)] = {**details, "exhibitor": person}
     return pitches
 
 
@@ -152,10 +167,43 @@ def check_round(buyers, pitches):
                 assert not buyer_would_take(buyer, held, offer), "a pair who would take each other was left apart"
 
 
+def keep_signing_in(people, round):
+    for person in itertools.cycle(people):
+        person.sign_in()
+        person.call("account/my_name")
+        if round.done():
+            return
+
+
+def keep_pausing(exhibitor, id, round):
+    """Pauses and resumes a pitch, which has to stay as the last save that was accepted left it."""
+    is_paused = False
+    while not round.done():
+        with contextlib.suppress(AskedToTryAgain):
+            exhibitor.call("pitches/set_paused", id=id, is_paused=not is_paused)
+            is_paused = not is_paused
+        assert exhibitor.call("pitches/one", id=id)["is_paused"] == is_paused
+        time.sleep(0.01)
+
+
+def kill_during_round(organizer, exhibitor, id):
+    with ThreadPoolExecutor() as pool:
+        round = pool.submit(organizer.call, "rounds/start", number=1)
+        time.sleep(KILL_AFTER)
+        server.kill()
+        server.wait()
+        assert isinstance(round.exception(), ConnectionError)
+
+    start_server()
+    assert organizer.call("desk/reports") == []
+    assert not any(pitch["reached"] for pitch in organizer.call("desk/catalog"))
+    exhibitor.call("pitches/set_paused", id=id, is_paused=True)
+    exhibitor.call("pitches/set_paused", id=id, is_paused=False)
+
+
 def run_show():
-    wait_until(is_serving)
     organizer = Person(0)
-    organizer.call("account/sign_in", email=organizer.email, password=PASSWORD)
+    organizer.sign_in()
     organizer.call("labels/start", categories=list(map(str, CATEGORIES)), kinds=list(map(str, KINDS)))
     with ThreadPoolExecutor(8) as pool:
         buyers = list(pool.map(add_buyer, range(1, BUYERS + 1)))
@@ -163,25 +211,48 @@ def run_show():
         pitches = {id: pitch for some in posted for id, pitch in some.items()}
         list(pool.map(Person.reset_password, [buyer["person"] for buyer in buyers[::3]]))
 
-    began = time.monotonic()
-    organizer.call("rounds/start", number=1)
-    seconds = time.monotonic() - began
-    check_round(buyers, pitches)
+    busy_id, busy_pitch = next(iter(pitches.items()))
+    if KILL_AFTER:
+        kill_during_round(organizer, busy_pitch["exhibitor"], busy_id)
+
+    with ThreadPoolExecutor() as pool:
+        began = time.monotonic()
+        round = pool.submit(organizer.call, "rounds/start", number=1)
+        others = [
+            pool.submit(keep_signing_in, [buyer["person"] for buyer in buyers], round),
+            pool.submit(keep_pausing, busy_pitch["exhibitor"], busy_id, round),
+        ]
+        round.result()
+        seconds = time.monotonic() - began
+        for other in others:
+            other.result()
+
+    # The round has to go wholly by the busy pitch as it was live, or as it was paused.
     [report] = organizer.call("desk/reports")
+    assert len(pitches) - report["pitches"] in (0, 1)
+    if report["pitches"] < len(pitches):
+        busy_pitch["kinds"] = []
+    check_round(buyers, pitches)
     assert report["delivered"] == sum(len(buyer["inbox"]) for buyer in buyers)
     print(f"{len(buyers)} buyers and {len(pitches)} pitches: {report['offers']} offers in {seconds:.2f} s")
 
 
-settings = {"SMTP": "log", "DATA": "data", "ADMIN_EMAIL": "p0@example.com", "ADMIN_PASSWORD": PASSWORD}
-server = subprocess.Popen(
-    [os.environ["PROGRAM"]],
-    env={**os.environ, **settings},
-    stdout=subprocess.PIPE,
-    stderr=subprocess.STDOUT,
-    text=True,
-)
-threading.Thread(target=collect_codes, args=[server.stdout], daemon=True).start()
+def start_server():
+    global server
+    settings = {"SMTP": "log", "DATA": "data", "ADMIN_EMAIL": "p0@example.com", "ADMIN_PASSWORD": PASSWORD}
+    server = subprocess.Popen(
+        [os.environ["PROGRAM"]],
+        env={**os.environ, **settings},
+        stdout=subprocess.PIPE,
+        stderr=subprocess.STDOUT,
+        text=True,
+    )
+    threading.Thread(target=collect_codes, args=[server.stdout], daemon=True).start()
+    wait_until(is_serving)
+
+
 try:
+    start_server()
     run_show()
 finally:
     server.terminate()
