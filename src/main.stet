@@ -16,6 +16,7 @@ import server/saved_state
 import ./access
 import ./audit
 import ./draw
+import ./matching/matching
 import ./people
 import ./privacy
 import ./rounds
@@ -32,6 +33,10 @@ claim never uses private_rows.read_as except [
 
 claim never uses draw.draw_round except [rounds.Start.save]
 claim never uses audit.check_round except [state.State.rules]
+
+// The store throws away a change that keeps other writers waiting for 10 seconds, and a large
+// show's matching takes longer. So it's only for this mutation, which isn't a change itself.
+claim never uses matching.match_up except [rounds.start]
 
 // So that no mutation or job can make an exhibitor an organizer.
 claim never uses members.set_role except [people.give_role]

@@ -3,6 +3,7 @@ import calls
 import tzdata
 import server/backend { After, Staff, Tx }
 import ./draw { Draw, Entrants }
+import ./matching/matching
 import ./round_promises
 import ./rows { Delivery, Round }
 import ./state { State }
@@ -24,6 +25,7 @@ Start is backend.Change {
   fn save(self, _staff: Staff, edit db: State, edit tx: Tx) {
     claim if succeeds { round_promises.are_kept(old db, db, old tx.members) }
     claim before draw.draw_round(_, _, lottery) { lottery == @lottery }
+    claim never uses matching.match_up
 
     if @number != db.rounds.size() + 1 {
       fail calls.invalid("Round {@number} isn't the next one. Someone may have just started it.")
