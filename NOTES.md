@@ -27,7 +27,7 @@
    - the one that isn't an extra;
    - the one whose category they ranked higher;
    - the one whose exhibitor has fewer pitches of that category in the rest.
-6. Only an organizer starts a round, and at most one a day: no two rounds have the same date, even after a change of time zone. No new round starts less than 8 hours after the one before. A round is never changed afterward.
+6. Only an organizer starts a round, and at most one a day: no two rounds have the same date, even after a change of time zone. No new round starts less than 8 hours after the one before. A round is never changed afterward. Other people's use of the show never costs it a round, and each of their saves counts wholly before the round or wholly after it.
 
 ### Who may see and do what
 7. Nobody sees another person's rankings, and only their owner changes them. A buyer's shares are part of their ranking.
@@ -52,6 +52,8 @@
 - A day ends at midnight in the show's time zone, which starts as UTC.
 - The 8 hours are elapsed time, whatever happens to the zone or its clocks, and exactly 8 is enough. Rounds that were saved closer together stay.
 - While it's too early, the refusal and the Rounds screen give the date and time from which a round can start, in the show's zone and rounded up to the minute. An open screen enables its button within a minute of then.
+- While a round is being drawn, a save that it goes by is refused, with a request to try again after it. That's any change to a pitch, a buyer's profile or ranking, the show's settings, a role, or who is disabled. Signing in, creating an account, marks, notes, booths and the lists work as usual. If the round fails, the refusals last until its 60 seconds are up, it's started again and saved, or the server restarts.
+- A round's date, and its 8 hours, go by when it was started and not by when it was saved.
 - A round can't start until one buyer is taking pitches and one pitch is live. It uses up the day even if it delivers nothing.
 - Each exhibitor may post 3 pitches besides those that they've retired, and a reach may be up to 50, unless the organizer changes those. A lower cap on reach applies to the pitches that are already posted, but a lower quota doesn't.
 - Text that would make a pitch's card taller than about a screen scrolls inside it.

@@ -25,7 +25,7 @@ Open http://127.0.0.1:8081 and sign in with those, as the organizer. Under Setup
 
 **Where the proofs stop**
 - They take Stet's word for its store and for who is signed in, and the server's clock for the time. They say nothing about timing, or about a call that panics.
-- They don't say that a round gets saved. One that takes over 10 seconds can be thrown away if anyone else saves or signs in meanwhile, as REVIEWS.md reports.
+- They don't say that a round gets saved. The compiler checks that the matching runs outside the change that saves it, and the rest is tested, within the limits under "A large round".
 - The rules are about changes, so they don't cover rows that an earlier release saved. A show that already has two rounds on one date or minutes apart, two pitches in the same words, or an organizer who exhibits, keeps them. That organizer still sees who every buyer is.
 - The rules know accounts, and not people. Nothing stops an organizer from opening a second account, and exhibiting with that.
 - What counts as "the same words" is only tested. A small change, such as "50 %" for "50%", makes a new pitch, and a buyer can then get both.
@@ -34,19 +34,29 @@ Open http://127.0.0.1:8081 and sign in with those, as the organizer. Under Setup
 
 **Checked as it runs**
 - src/audit.stet tests each round's limits, eligibility and stability again from the saved rows, and a round that fails isn't saved.
+- While a round is being drawn, nothing changes the pitches, the buyers, their rankings or the settings.
 - Only its owner or an organizer sets a person's name.
 
 **Only tested**
 - That a valid request is accepted, such as a round that's due or the lowering of a role, and saves the limits, rankings, shares and marks that were asked for. That each buyer and pitch is saved with a ranking, and with a kind or category that exists.
 - That each rule in `State.rules` refuses what it should. Each clause is broken on purpose.
 - That no route at all gives away a ranking (until a round uses it), a pass, a private note or who is interested, or shows one user's inbox or leads to another. That a visitor sees only the show's name.
+- That a round is saved whatever else is saved meanwhile, that roles and disabling wait for it, and that a restart in the middle delivers nothing and holds up nobody.
 - That ties are broken fairly, and go both ways from one round to the next. Crowded rounds are compared with a slow model, lottery and all, and the form's preview with the matching.
 - That a show from before shares opens with shares of 10, and one from before retiring with nothing retired. src/before_shares/ and src/before_retiring/ each have a small one, as that release saved it.
 - Everything on the page, including its figures, and what happens after a lost reply, a restart or two presses at once.
-- A show of 2,000 buyers and 1,200 pitches on one Wi-Fi, in test/big_show.py, and of 10,000 and 6,000 in slow/huge_show.sh, which is run by hand. Nearly all of them want each other, which is the most work. With shares of 2, such a round takes 2 seconds and 200 MB for 5,000 and 3,000, and 8 to 11 seconds and 525 MB for 10,000 and 6,000. Slower machines have taken three times as long. Other saves wait for up to 10 seconds while it runs.
+- A show of 2,000 buyers and 1,200 pitches on one Wi-Fi, in test/big_show.py, and of 10,000 and 6,000 in slow/huge_show.sh, which is run by hand. Nearly all of them want each other, which is the most work, and people sign in and pause a pitch throughout the round.
+
+## A large round
+With 10,000 buyers and 6,000 pitches, where everyone ranks 38 of 40 labels, a round has taken 13 to 21 seconds and up to 1.1 GB. Meanwhile people can sign in, read and mark their pitches, but a save that the round goes by is refused with a request to try again. These limits remain:
+- A round has 60 seconds and 2 GB in all.
+- Its last step checks and saves the deliveries, and everyone else's saves wait for that. The store drops it if it keeps one waiting for 10 seconds. At that size it takes 1 to 2 seconds, and took 3 on one core with 300 callers.
+- The organizer who started it has to stay signed in, so signing out or changing that account's password meanwhile loses it. So can a jump in the server's clock.
+
+A round that's lost delivers nothing and doesn't use up the day, so it can be started again.
 
 ## The code
-- src/matching/ is the algorithm and its proof. src/draw.stet feeds it, and src/rounds.stet saves a round. src/draw_proof.stet carries the proof over to the saved rows.
+- src/matching/ is the algorithm and its proof. src/draw.stet feeds it, and src/rounds.stet starts and saves a round. src/draw_proof.stet carries the proof over to the saved rows.
 - src/rows.stet and src/state.stet have the saved data, src/rules.stet the rules for every change, and src/access.stet who may see what. Run `stet accept` after changing a saved type.
 - site/src/ is the page, with a file for each screen, and share/shares.stet has the sums behind a buyer's form. The .tests files are in src/, and cast.tests has their helpers.
 

@@ -4,7 +4,7 @@ part draw_proof
 import server/members { Members }
 import server/private_rows { Private }
 import ./matching/market { Market }
-import ./matching/matching
+import ./matching/matching { Matching }
 import ./matching/promises
 import ./round_promises { opened, ranked_categories, ranked_kinds }
 import ./rows { Buyer, Pitch }
@@ -47,19 +47,49 @@ pub spec fn Draw.is_added_to(self, before: State, after: State) -> Bool {
   }
 }
 
-pub fn draw_round(db: State, accounts: Members, lottery: u64) -> Draw {
-  claim round_promises.keeps_inbox_limits(db, (b, p) => result.sends(b, p))
-  claim round_promises.keeps_reach(db, (b, p) => result.sends(b, p))
-  claim round_promises.is_wanted_and_new(db, accounts, (b, p) => result.sends(b, p))
-  claim round_promises.is_stable(db, accounts, (b, p) => result.sends(b, p))
+// All that the matching goes by. That includes the rankings, so no other module can look inside.
+pub type Wishes { market: Market }
 
-  // Whatever anyone has ranked or set, no buyer is flooded.
-  claim every inbox in result.inboxes { inbox.pitch_ids.size <= 10 }
+pub fn wishes_of(db: State, accounts: Members, lottery: u64) -> Wishes {
+  claim result.market.lottery == lottery
 
   entered = entrants(db, accounts)
   proof have_their_rows(db, accounts, entered)
-  offered = market_of(db, entered, lottery)
-  outcome = matching.match_up(offered)
+  Wishes { market: market_of(db, entered, lottery) }
+}
+
+// A matching, with the Market that it was made for.
+pub type Matched { market: Market, outcome: Matching }
+  claim promises.keeps_inbox_limits(@market, @outcome.inboxes)
+  claim promises.keeps_reach(@market, @outcome.inboxes)
+  claim promises.is_wanted_and_new(@market, @outcome.inboxes)
+  claim promises.is_stable(@market, @outcome.inboxes)
+
+// This is nearly all of a round's work.
+pub fn Wishes.match_up(self) -> Matched {
+  claim identical(result.market, @market)
+
+  Matched { market: @market, outcome: matching.match_up(@market) }
+}
+
+// Returns none if the rows no longer give the Market that was matched.
+pub fn draw_round(db: State, accounts: Members, matched: Matched) -> Draw? {
+  claim if result is some(drawn) {
+    round_promises.keeps_inbox_limits(db, (b, p) => drawn.sends(b, p))
+      and round_promises.keeps_reach(db, (b, p) => drawn.sends(b, p))
+      and round_promises.is_wanted_and_new(db, accounts, (b, p) => drawn.sends(b, p))
+      and round_promises.is_stable(db, accounts, (b, p) => drawn.sends(b, p))
+  }
+
+  // Whatever anyone has ranked or set, no buyer is flooded.
+  claim if result is some(drawn) {
+    every inbox in drawn.inboxes { inbox.pitch_ids.size <= 10 }
+  }
+
+  entered = entrants(db, accounts)
+  proof have_their_rows(db, accounts, entered)
+  (offered, outcome) = (matched.market, matched.outcome)
+  if market_of(db, entered, offered.lottery) != offered { return none }
   inboxes = List.filled_by(entered.buyers.size, buyer => Inbox {
     buyer_id: entered.buyers[buyer].0,
     pitch_ids: outcome.inboxes[buyer].map(pitch => copy entered.pitches[pitch].0),

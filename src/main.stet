@@ -2,6 +2,7 @@
 // STET_BEHIND_PROXY, ADMIN_EMAIL, ADMIN_PASSWORD and those in mail_settings.stet.
 
 import cores
+import semaphore
 import settings
 import system
 import server/backend
@@ -23,15 +24,17 @@ import ./rounds
 import ./routes
 import ./state { database }
 
-// A ranking is only read for its owner, or to draw a round and check it. Neither of those returns a
-// ranking, and only starting a round can call them.
+// A ranking is only read for its owner, or to draw a round and check it. None of those returns a
+// ranking that can be read, and only starting a round can call them.
 claim never uses private_rows.read_as except [
   access.own_ranking,
+  draw.wishes_of,
   draw.draw_round,
   audit.check_round,
 ]
 
-claim never uses draw.draw_round except [rounds.Start.save]
+claim never uses draw.wishes_of except [rounds.start]
+claim never uses draw.draw_round except [rounds.save]
 claim never uses audit.check_round except [state.State.rules]
 
 // The store throws away a change that keeps other writers waiting for 10 seconds, and a large
@@ -41,13 +44,18 @@ claim never uses matching.match_up except [rounds.start]
 // So that no mutation or job can make an exhibitor an organizer.
 claim never uses members.set_role except [people.give_role]
 
+// So that nothing changes who takes part in a round while it's being drawn.
+claim never uses members.disable except [people.set_disabled]
+claim never uses members.enable except [people.set_disabled]
+
 fn main() {
   system.private_file_modes()  // so that this machine's other users can't read what it saves
   host = settings.host("HOST") else "127.0.0.1"
   port = settings.port("PORT") else 8080
   routes.config().validate(host)  // so that a bad setting stops it before it upgrades the data
   var page = built_page.load()
-  with saved_state.Store = database.open(state.store_options) {
+  with saved_state.Store = database.open(state.store_options),
+      rounds.Turn = semaphore.Semaphore.new(1) {
     // After a deploy, a returning visitor then downloads only what has changed in the scripts.
     earlier_pages.remember(edit page, database.upload_folder().path)
     people.add_first_admin()

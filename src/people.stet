@@ -4,6 +4,7 @@
 //
 // Nothing here sets a password or an address, since whoever can do that can sign in as anyone, and
 // read what's private to them. People choose their own passwords, by a link that's mailed to them.
+import calls
 import fields
 import server/backend { After, Staff, Tx }
 import server/members { Members }
@@ -87,6 +88,7 @@ export mutation withdraw(staff: Staff, edit db: State, edit tx: Tx, id: Text) {
 
 export mutation set_role(staff: Staff, edit db: State, edit tx: Tx, id: Text, role: Role) {
   roles.check_at_least(staff.role, :admin)
+  check_no_round(db, tx.now)
   give_role(staff, db, edit tx, id, role)
 }
 
@@ -105,14 +107,20 @@ fn give_role(staff: Staff, db: State, edit tx: Tx, id: Text, role: Role) {
 // Their rows stay.
 export mutation set_disabled(
   staff: Staff,
-  edit _db: State,
+  edit db: State,
   edit tx: Tx,
   id: Text,
   is_disabled: Bool,
 ) {
+  check_no_round(db, tx.now)
   if is_disabled {
     members.disable(edit tx, id, members.as_staff(staff), database)
   } else {
     members.enable(edit tx, id, members.as_staff(staff), database)
   }
+}
+
+// A round goes by who is disabled, and is only saved if whoever started it still has their role.
+fn check_no_round(db: State, now: Moment) {
+  if db.drawing_since(now) is not none { fail calls.invalid(state.try_after_the_round) }
 }

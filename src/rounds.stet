@@ -1,50 +1,74 @@
 // Starting a day's round.
-import calls
+import calls { Call }
+import semaphore
+import tasks
 import tzdata
-import server/backend { After, Staff, Tx }
-import ./draw { Draw, Entrants }
+import server/backend { Request, Staff, Tx }
+import ./draw { Draw, Entrants, Matched }
 import ./matching/matching
 import ./round_promises
-import ./rows { Delivery, Round }
-import ./state { State }
+import ./rows { Delivery, Round, Start }
+import ./state { State, database }
 
+// Starts take turns, so a second press, or a page's next try at the first, waits for its outcome.
+pub locked port Turn = semaphore.Semaphore
+
+// The store throws away a long change if others are waiting to save. So a round is two short ones,
+// with the matching between them. From the first, nobody can change what the round goes by.
+//
 // `number` is the round that the organizer meant to start, so a late call can't start another.
-// Drawing the lottery needs a port, which a transaction can't use, so Start's `save` is the
-// transaction.
-export mutation start(_: Staff, number: Int) -> After<Start, ()> {
-  claim if succeeds {
-    any Random.bytes(_) returned bytes { result.value.lottery == bytes.load_le64(0) }
+export mutation start(staff: Staff, request: Request, number: Int) {
+  safe to repeat
+
+  claim before draw.wishes_of(_, _, lottery) {
+    any Random.bytes(_) returned bytes { bytes.le64(0) == lottery }
   }
 
-  After(Start { number, lottery: Random.bytes(8).load_le64(0) })
+  call_key = Call.idempotency_key()
+  semaphore.with_permit(Turn, () => {
+    if database.state().was_started_by(number, call_key) { return }
+    database.change(staff, (db, tx) => begin(edit db, tx, number, call_key))
+
+    lottery = Random.bytes(8).load_le64(0)
+    wishes = draw.wishes_of(database.state(), database.members(), lottery)
+    matched = request.compute(() => wishes.match_up())
+    database.change(staff, (db, tx) => save(edit db, tx, number, matched))
+  }) catch tasks.CancelReason(_) {
+    fail calls.invalid("Another try at a round is taking too long. Try again in a minute.")
+  }
 }
 
-data Start { number: Int, lottery: u64 }
+fn begin(edit db: State, tx: Tx, number: Int, call_key: Text) {
+  check_is_due(db, number, tx.now)
+  if what_is_missing(draw.entrants(db, tx.members)) is some(reason) { fail calls.invalid(reason) }
+  db.starts.put(number, Start { at: tx.now, call_key })
+}
 
-Start is backend.Change {
-  fn save(self, _staff: Staff, edit db: State, edit tx: Tx) {
-    claim if succeeds { round_promises.are_kept(old db, db, old tx.members) }
-    claim before draw.draw_round(_, _, lottery) { lottery == @lottery }
-    claim never uses matching.match_up
+fn save(edit db: State, tx: Tx, number: Int, matched: Matched) {
+  claim if succeeds { round_promises.are_kept(old db, db, tx.members) }
+  claim never uses matching.match_up
 
-    if @number != db.rounds.size() + 1 {
-      fail calls.invalid("Round {@number} isn't the next one. Someone may have just started it.")
-    }
+  started = db.drawing_since(tx.now) else tx.now
+  check_is_due(db, number, started)
+  drawn = draw.draw_round(db, tx.members, matched)
+    else fail calls.invalid("The show changed while round {number} was drawn. Start it again.")
+  db.rounds.insert(number, Round {
+    started,
+    pitches: draw.entrants(db, tx.members).pitches.size,
+    offers: drawn.offers,
+    inbox_sizes: count_inbox_sizes(drawn),
+  })
 
-    if why_too_early(db, tx.now) is some(reason) { fail calls.invalid(reason) }
-    entered = draw.entrants(db, tx.members)
-    if what_is_missing(entered) is some(reason) { fail calls.invalid(reason) }
-    drawn = draw.draw_round(db, tx.members, @lottery)
-    db.rounds.insert(@number, Round {
-      started: tx.now,
-      pitches: entered.pitches.size,
-      offers: drawn.offers,
-      inbox_sizes: count_inbox_sizes(drawn),
-    })
+  deliver(edit db, drawn, number)
+  proof draw.survive_saving(old db, db, tx.members, drawn)
+}
 
-    deliver(edit db, drawn, @number)
-    proof draw.survive_saving(old db, db, tx.members, drawn)
+fn check_is_due(db: State, number: Int, now: Moment) {
+  if number != db.rounds.size() + 1 {
+    fail calls.invalid("Round {number} isn't the next one. Someone may have just started it.")
   }
+
+  if why_too_early(db, now) is some(reason) { fail calls.invalid(reason) }
 }
 
 // This leaves room for a round before the doors open, after one in the evening.

@@ -1,6 +1,8 @@
 import tasks
 import test_tabs
 import time
+import server/private_rows { Private }
+import server/saved_state
 import server/scenarios { TestClient, anonymous, checkpoint, kill, wait }
 import ./cast {
   bakery, cafe, cheese, grocer, headlines, hotel, new_buyer, new_exhibitor, next_round, open_show,
@@ -390,6 +392,36 @@ test "the time that's given is the first minute at which a round is allowed" (
     for early in [started - 48h, started, first - 1m] { expect why_too_early(db, early) == refusal }
     expect why_too_early(db, first) is none
   }
+}
+
+// Eve's Gouda is on offer to Ann, and a round was started just before midnight.
+fn show_being_drawn() -> State {
+  var db = State {}, tx = saved_state.fake_tx("olga", Moment.epoch() + 24h - 5s, 1)
+  db.buyers.put("ann", rows.Buyer { company: "Ann's", email: "", kind: grocer, inbox_limit: 1 })
+  db.buyer_rankings.put("ann", Private("ann", rows.BuyerRanking { categories: ranked([cheese]) }))
+  wording = rows.Wording { headline: "Gouda", body: "Try it.", category: cheese }
+  db.pitches.put("gouda", rows.Pitch { exhibitor_id: "eve", wording, reach: 1 })
+  db.pitch_rankings.put("gouda", Private("eve", rows.Ranking { ids: [grocer] }))
+  begin(edit db, tx, 1, "")
+  db
+}
+
+test "a round that's saved after midnight belongs to the day that it was started" {
+  before = show_being_drawn()
+  var after = copy before, tx = saved_state.fake_tx("olga", Moment.epoch() + 24h + 10s, 1)
+  save(edit after, tx, 1, draw.wishes_of(before, tx.members, 0).match_up())
+  saved_state.run_rules(before, after, edit tx)
+  expect tx.broken_rule is none and after.deliveries.has(("ann", "gouda"))
+  expect after.rounds.get(1)?.started == Moment.epoch() + 24h - 5s
+}
+
+// Only a jump of the server's clock could let such a change through.
+test "a matching isn't saved if the show has changed since it was made" {
+  var db = show_being_drawn(), tx = saved_state.fake_tx("olga", Moment.epoch() + 48h, 1)
+  matched = draw.wishes_of(db, tx.members, 0).match_up()
+  db.pitch_rankings.put("gouda", Private("eve", rows.Ranking { ids: [hotel] }))
+  expect save(edit db, tx, 1, matched) fails e
+    and e.message == "The show changed while round 1 was drawn. Start it again."
 }
 
 test "two organizers who press at once start one round" with scenarios {

@@ -24,7 +24,11 @@ pub fn config() -> http.Config {
 
 // A round's time and memory both grow with the number of eligible pairs, so a show with many
 // thousands of people needs more of each than a request usually gets.
-const round_limits: http.Options = http.Options { cpu: 60s, time_limit: 60s, memory: 2 << 30 }
+const round_limits: http.Options = http.Options {
+  cpu: state.round_time_limit,
+  time_limit: state.round_time_limit,
+  memory: 2 << 30,
+}
 
 // A file's add_routes serves its queries and mutations.
 pub fn add(edit router: backend.Router) {

@@ -9,6 +9,16 @@ pub fn leaves_show_alone(before: State, after: State) -> Bool {
     and after.last_label_id == before.last_label_id
     and after.labels.all_changes(before.labels, (_, _, _) => false)
     and after.rounds.all_changes(before.rounds, (_, _, _) => false)
+    and after.starts.all_changes(before.starts, (_, _, _) => false)
+}
+
+// A round also goes by who is disabled, which a rule can't compare. people.stet covers that.
+pub fn leaves_draw_alone(before: State, after: State) -> Bool {
+  after.show == before.show
+    and after.buyers.all_changes(before.buyers, (_, _, _) => false)
+    and after.buyer_rankings.all_changes(before.buyer_rankings, (_, _, _) => false)
+    and after.pitches.all_changes(before.pitches, (_, _, _) => false)
+    and after.pitch_rankings.all_changes(before.pitch_rankings, (_, _, _) => false)
 }
 
 pub fn changes_only_own_profile(before: State, after: State, user_id: Str) -> Bool {

@@ -11,7 +11,7 @@ import ./roles { Role }
 import ./round_promises
 import ./rows {
   Buyer, BuyerIndexes, BuyerRanking, Delivery, DeliveryIndexes, Exhibitor, Facet, Label, Pitch,
-  PitchIndexes, Ranking, Round, Show, UserName,
+  PitchIndexes, Ranking, Round, Show, Start, UserName,
 }
 import ./rules
 
@@ -34,6 +34,9 @@ pub type State {
   pub pitch_rankings: store.Table<Text, Private<Ranking>> = store.Table(),       // by pitch id
 
   pub rounds: store.Table<Int, Round> = store.Table(),  // numbered from 1
+
+  // By round. These aren't saved, so a round that a restart cuts short holds up nobody.
+  pub starts: store.Table<Int, Start, store.Unsaved> = store.Table(),
 
   // The key is the buyer's id and then the pitch's, so a pair can only be here once.
   pub deliveries: store.Table<(Text, Text), Delivery, store.InMemory, DeliveryIndexes> =
@@ -79,6 +82,7 @@ pub State is saved_state.Stored {
       buyer_rankings: _,
       pitch_rankings: _,
       rounds: _,
+      starts: _,
       deliveries: _,
     } = after
 
@@ -86,6 +90,19 @@ pub State is saved_state.Stored {
 
     only_own_name = names.all_changes(before.names, (member_id, _, _) => member_id == tx.user_id)
     tx.guard_rule("only an organizer can set someone else's name", only_own_name or is_organizer)
+
+    drawing_since = before.drawing_since(tx.now)
+    tx.guard_rule(
+      "nothing that a round goes by changes while it's being drawn",
+      drawing_since is none or rules.leaves_draw_alone(before, after),
+      message: try_after_the_round,
+    )
+
+    kept_starts = tx.keeps_rule(
+      "a round's start is dated by the clock",
+      after.starts.all_new_values(before.starts, start => start.at, at => at == tx.now),
+    )
+    proved require kept_starts
 
     kept_show = tx.keeps_rule(
       "only an organizer runs the show",
@@ -159,7 +176,7 @@ pub State is saved_state.Stored {
 
     kept_rounds = tx.keeps_rule(
       "there's at most one round a day, and it's never changed",
-      rules.adds_one_round_a_day(before, after, tx.now),
+      rules.adds_one_round_a_day(before, after, drawing_since else tx.now),
     )
     proved require kept_rounds
 
@@ -200,6 +217,25 @@ pub State is saved_state.Stored {
       tx.guard_rule("no round leaves apart a pair who'd take each other", verdict.is_stable)
     }
   }
+}
+
+// How long a round may take, from its start until it's saved.
+pub const round_time_limit = 60s
+
+pub const try_after_the_round: Literal =
+  "A round is being drawn, so that wasn't saved. Try again after it, within a minute."
+
+// When the round that's being drawn was started, if there is one. A try that failed counts until
+// its time is up, since a panic or a limit leaves it no chance to say so.
+pub fn State.drawing_since(self, now: Moment) -> Moment? {
+  claim if result is some(since) { since <= now and now - since < 60s }
+
+  start = try @starts.get(@rounds.size() + 1)
+  if start.at <= now and now - start.at < round_time_limit { start.at } else { none }
+}
+
+pub fn State.was_started_by(self, round: Int, call_key: Str) -> Bool {
+  @rounds.has(round) and @starts.get(round)?.call_key == call_key
 }
 
 pub fn State.has_label(self, facet: Facet, id: Int) -> Bool { @labels.get(id)?.facet == facet }

@@ -67,6 +67,30 @@ test "only an organizer runs the show" {
   expect broken_by("ann", db => db.labels.remove(7)) == rule
 }
 
+test "only an organizer starts a round, and that's dated by the clock" {
+  start = Start { at: Moment.epoch(), call_key: "" }
+  expect broken_by("olga", organizer, db => db.starts.put(1, start)) is none
+  expect broken_by("ann", db => db.starts.put(1, start)) == "only an organizer runs the show"
+  expect broken_by("olga", organizer, db => db.starts.put(1, Start { ..start, at: start.at - 1s }))
+    == "a round's start is dated by the clock"
+}
+
+test "nothing that a round goes by changes while it's being drawn" {
+  // The last is after the server's clock has been set back.
+  (age, is_drawing) = each((0s, true), (59s, true), (60s, false), (-1h, false))
+  var before = small_show()
+  before.starts.put(1, Start { at: Moment.epoch() - age, call_key: "" })
+  refusal: Text? = if is_drawing { try_after_the_round } else { none }
+  expect broken_in(before, "olga", role: organizer, db => { db.show.max_reach = 1 }) == refusal
+  expect broken_in(before, "cy", db => db.buyers.put("cy", Buyer { ..shop, kind: 7 })) == refusal
+  expect broken_in(before, "cy", db => db.buyer_rankings.remove("cy")) == refusal
+  expect broken_in(before, "eve", db => db.pitches.put("gouda", called("Brie"))) == refusal
+  expect broken_in(before, "eve", db => db.pitch_rankings.remove("gouda")) == refusal
+  expect broken_in(before, "cy", db => {
+    db.deliveries.put(("cy", "feta"), Delivery { round: 1, mark: :interested })
+  }) is none
+}
+
 test "only its owner changes a profile or a ranking" {
   rule = "only its owner changes a profile or a ranking"
   buyer = Buyer { company: "Ann's", email: "ann@example.com", kind: 2, inbox_limit: 1 }
