@@ -1,8 +1,8 @@
 import test_tabs { css }
 import server/scenarios { kill, start }
-import ./account
+import ./account { signed_in }
 import ./cast { cafe, cheese, grocer, hotel, new_buyer, new_exhibitor, open_show, post, wine }
-import ./main { play }
+import ./main { play, play_older_show }
 import ./show { Settings }
 
 const gouda = Details {
@@ -70,6 +70,78 @@ test "a buyer doesn't get a pitch again because it was posted again" with scenar
 
     // From another company, the same words are another pitch.
     _ = new_exhibitor("flo", "Rival").send(Server.pitches.post(gouda))
+  })
+}
+
+const half_price = Details { ..gouda, body: "50% off today." }
+
+test "spacing and invisible characters don't make a new pitch, even beside a retired one"
+    with scenarios {
+  play(() => {
+    organizer = open_show()
+    (eve, _) = (new_exhibitor("eve", "Alpine Dairy"), new_buyer("ann", grocer, [cheese]))
+    brie = Details { ..gouda, headline: "Brie", category: wine }
+    (id, brie_id) = (eve.send(Server.pitches.post(half_price)), eve.send(Server.pitches.post(brie)))
+    cast.next_round(organizer, 1)
+    twins = [
+      Details { ..half_price, body: "50 % off today." },
+      Details { ..half_price, body: "50% off today ." },
+      Details { ..half_price, body: "50% off today.\u{200b}" },
+      Details { ..half_price, headline: "Gou\u{ad}da" },
+      Details { ..half_price, headline: "Gouda 5", body: "0% off today." },
+    ]
+    for why in ["You already have a pitch in those words.", "Buyers already have those words,"] {
+      for twin in twins {
+        expect eve.send(Server.pitches.post(twin)) fails e and e.message.starts_with(why)
+        expect eve.send(Server.pitches.update(brie_id, Edit.of(brie, twin))) fails e
+          and e.message.starts_with(why)
+      }
+
+      eve.send(Server.pitches.retire(id))
+    }
+
+    _ = eve.send(Server.pitches.post(Details { ..half_price, body: "60% off today." }))
+    _ = eve.send(Server.pitches.post(Details { ..half_price, body: "50% off today!" }))
+    _ = new_exhibitor("flo", "Rival").send(Server.pitches.post(half_price))
+  })
+}
+
+test "in any language, capitals and spacing don't make a new pitch, but an accent does"
+    with scenarios {
+  pairs: List<(Headline, Headline, Int)> = [
+    ("新鲜奶酪", "新鲜 奶酪", 400), ("Işık", "IŞIK", 400), ("ipek", "İPEK", 400),
+    ("Rose", "Rosé", 200),
+  ]
+  (first, second, status) = each(pairs)
+  play(() => {
+    _ = open_show()
+    eve = new_exhibitor("eve", "Alpine Dairy")
+    _ = eve.send(Server.pitches.post(Details { ..gouda, headline: first }))
+    expect eve.post_call(Server.pitches.post(Details { ..gouda, headline: second })).status()
+      == status
+  })
+}
+
+test "twins that an earlier release saved work as before" with scenarios {
+  play_older_show(() => {
+    eve = signed_in("eve")
+    twins = eve.send(Server.pitches.mine())
+    for twin in twins {
+      moved = Details { ..twin.details, category: wine }
+      _ = eve.send(Server.pitches.update(twin.id, Edit.of(twin.details, moved)))
+      _ = eve.send(Server.pitches.update(twin.id, Edit.of(moved, twin.details)))
+    }
+
+    cast.next_round(signed_in("admin"), 1)
+    expect cast.headlines(signed_in("ann"), 1) == ["Gouda", "Gouda"]
+    for twin in twins {
+      eve.send(Server.pitches.set_paused(twin.id, true))
+      wider = Details { ..twin.details, reach: 9 }
+      _ = eve.send(Server.pitches.update(twin.id, Edit.of(twin.details, wider)))
+    }
+
+    expect eve.send(Server.pitches.mine()).map(it => (it.is_paused, Int(it.details.reach)))
+      == [(true, 9), (true, 9)]
   })
 }
 
