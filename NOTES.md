@@ -1,14 +1,19 @@
 # Notes
 
 ## Open questions
-- **May an exhibitor post a retired pitch's words again?** The ticket has them post and edit "as though they had never posted the retired one", but a buyer who has it would then get the same pitch twice, against rule 3. So for now that's refused, and a copy needs a change to its headline or text. To allow it, a round would have to keep the copy from those who had the first.
+None.
 
 ### Settled by the owner
+- **May an exhibitor post a retired pitch's words again?** No, since a buyer who has it would get the same pitch twice. A copy needs a change to its headline or text.
+- **How does a lead name its pitch?** By the headline alone, even if two pitches share it.
+- **Does a pitch get its reach back when a lowered cap is raised?** Not if it was saved under that cap. It keeps the reach that its form showed.
+- **What does the Catalog say of a pitch whose ranking has been emptied?** "Live", since that ranking is secret.
+- **Can a person's name be changed after they've joined?** No.
 - **May a round's results hint at a ranking, or at its shares?** Yes, even to an organizer who arranges for that, as by disabling the other buyers. The Catalog keeps its counts, which organizers need. No ranking is shown, and nothing depends on someone else's until a round has used it.
 - **Does a renewed mark bring its note back?** Yes.
 - **How many people may share a network address,** such as a hall's Wi-Fi? About 3,000 an hour can join from one, and as many can ask to reset a password.
 - **Is a pitch's reach for a round, or for the whole show?** For a round, like an inbox's limit. A pitch can reach that many new buyers each day.
-- **When is a pitch a repeat?** When it's the same exhibitor's, in the same words. One that differs by a letter is new, and only the quota limits those. Twins that were posted before this rule are still both delivered.
+- **When is a pitch a repeat?** When it's the same exhibitor's, in the same words. That means that the headline and text, run together, match once capitals, all spacing and invisible characters are ignored. Dotted and dotless i count as one letter. One with a different letter, accent, digit or punctuation mark is new, and only the quota limits those. Twins that were posted before this rule are still both delivered, and can be edited in any way that leaves their text alone or makes them differ.
 - **Who sets the two limits?** Each buyer sets their own, from 0 to 10. Each exhibitor sets a pitch's reach, under a cap that the organizer sets.
 - **May the organizer run two rounds in a day?** No, since a buyer could then get twenty pitches.
 - **May the time zone change once rounds have run?** Yes, so that a wrong one can be corrected, and earlier rounds' dates follow it. But a zone is refused if two of them would then share a date, so a show that ran rounds either side of one zone's midnight can't move to most others.
@@ -21,7 +26,7 @@
 ### Rounds
 1. No round gives a buyer more pitches than their inbox limit.
 2. No round sends a pitch to more buyers than its reach.
-3. No buyer gets the same pitch twice. So an exhibitor can't post the same words twice, whatever their capitals, spacing or category, even after retiring the first.
+3. No buyer gets the same pitch twice. So an exhibitor can't post the same words twice, whatever their capitals, spacing, invisible characters or category, even after retiring the first.
 4. A buyer only gets a pitch that's *eligible*: they ranked its category, it ranks their kind, they haven't had it before, it isn't paused or retired, and neither account is disabled.
 5. An eligible buyer and pitch are never left apart when each has room, or prefers the other to one of its matches in that round. A pitch prefers the kind that it ranks higher. A buyer sets the match aside, and judges each of the two as an addition to the rest of that round's inbox. A pitch is an *extra* if the rest already fills its category's share. They prefer, in this order:
    - the one that isn't an extra;

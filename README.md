@@ -28,7 +28,7 @@ Open http://127.0.0.1:8081 and sign in with those, as the organizer. Under Setup
 - They don't say that a round gets saved. The compiler checks that the matching runs outside the change that saves it, and the rest is tested, within the limits under "A large round".
 - The rules are about changes, so they don't cover rows that an earlier release saved. A show that already has two rounds on one date or minutes apart, two pitches in the same words, or an organizer who exhibits, keeps them. That organizer still sees who every buyer is.
 - The rules know accounts, and not people. Nothing stops an organizer from opening a second account, and exhibiting with that.
-- What counts as "the same words" is only tested. A small change, such as "50 %" for "50%", makes a new pitch, and a buyer can then get both.
+- What counts as "the same words" is only tested. The headline and text are run together, capitals, all spacing and invisible characters are ignored, and dotted and dotless i count as one letter. A different letter, accent, digit or punctuation mark still makes a new pitch, even a letter that looks the same in another alphabet, and a buyer can then get both.
 - The secrets are proved in src/privacy.stet, for the calls that src/replies.stet and src/writes.stet list, and a script checks those lists. They have every query that reads the saved data, and every mutation but starting a round, filling the first lists and those about accounts. The mutations are only proved to hide rankings, and not passes or who a buyer is. The layout of leads.csv is left out.
 - A round does depend on the rankings, so its deliveries and totals can hint at them, and an organizer who leaves one buyer in a round can read theirs from the totals. Everyone who is signed in can also see how many buyers there are of each kind.
 
@@ -43,7 +43,7 @@ Open http://127.0.0.1:8081 and sign in with those, as the organizer. Under Setup
 - That no route at all gives away a ranking (until a round uses it), a pass, a private note or who is interested, or shows one user's inbox or leads to another. That a visitor sees only the show's name.
 - That a round is saved whatever else is saved meanwhile, that roles and disabling wait for it, and that a restart in the middle delivers nothing and holds up nobody.
 - That ties are broken fairly, and go both ways from one round to the next. Crowded rounds are compared with a slow model, lottery and all, and the form's preview with the matching.
-- That a show from before shares opens with shares of 10, and one from before retiring with nothing retired. src/before_shares/ and src/before_retiring/ each have a small one, as that release saved it.
+- That a show from before shares opens with shares of 10, and one from before retiring with nothing retired. That pitches which have since become twins still work. src/before_shares/, src/before_retiring/ and src/before_lookalikes/ each have a small show, as that release saved it.
 - Everything on the page, including its figures, and what happens after a lost reply, a restart or two presses at once.
 - A show of 2,000 buyers and 1,200 pitches on one Wi-Fi, in test/big_show.py, and of 10,000 and 6,000 in slow/huge_show.sh, which is run by hand. Nearly all of them want each other, which is the most work, and people sign in and pause a pitch throughout the round.
 

@@ -57,8 +57,8 @@ export mutation update(user: User, edit db: State, id: Text, change: Edit<Detail
   details = change.over(details_of(db, user, id, pitch))
   (wording, ranking) = checked(db, details)
   db.pitches.put(id, Pitch { ..pitch, wording, reach: details.reach })
-  if wording != pitch.wording {
-    check_undelivered(db, id, "reworded")
+  if wording != pitch.wording { check_undelivered(db, id, "reworded") }
+  if wording.headline != pitch.wording.headline or wording.body != pitch.wording.body {
     check_no_twin(db, id)
   }
 

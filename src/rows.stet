@@ -1,6 +1,6 @@
 // The types of the saved rows. A form shows the message that follows each `where`.
-import unicode
 import server/store
+import ./words
 
 pub type UserName = Text
   where not it.is_blank() and it.char_count() <= 100, "Enter a name of up to 100 characters."
@@ -90,9 +90,7 @@ pub type Body = Text
 pub data Wording { headline: Headline, body: Body, category: Int }
 
 // What it says, whatever its capitals, spacing and category.
-pub fn Wording.words(self) -> Text {
-  unicode.words(unicode.name_key("{@headline} {@body}")).join(" ")
-}
+pub fn Wording.words(self) -> Text { words.key("{@headline}{@body}") }
 
 // Once a pitch is retired, it makes no difference whether it was paused.
 pub data Pitch {

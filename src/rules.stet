@@ -112,11 +112,12 @@ pub spec fn keeps_retired_where_it_is(before: State, after: State) -> Bool {
   }
 }
 
-// A round only knows a pitch by its id, so it would send a buyer both.
+// A round only knows a pitch by its id, so it would send a buyer both. Twins that an earlier
+// release saved can still change category.
 pub fn adds_no_twin(before: State, after: State) -> Bool {
   after.pitches.all_changes(before.pitches, (id, was, now) => {
     pitch = now else return true
-    was?.wording == pitch.wording or not after.has_twin(id, pitch)
+    (was?.wording.headline == pitch.wording.headline and was?.wording.body == pitch.wording.body) or not after.has_twin(id, pitch)
   })
 }
 

@@ -284,6 +284,14 @@ test "twins that an earlier release saved can be paused, but a pitch isn't rewor
     saved_state.run_rules(before, after, edit tx)
     expect (tx.broken_rule is none) == is_allowed
   }
+
+  for wording in [
+    rows.Wording { ..gouda.wording, headline: "GOUDA" },
+    rows.Wording { ..gouda.wording, body: "Try  it." },
+  ] {
+    expect broken_in(before, "eve", db => db.pitches.put("copy", Pitch { ..gouda, wording }))
+      == "no exhibitor posts the same words twice"
+  }
 }
 
 test "a delivered pitch's company doesn't change" {
