@@ -2,7 +2,7 @@ import test_tabs { css }
 import server/scenarios
 import ./account { joined, signed_in }
 import ./cast { cheese, wine }
-import ./main { play }
+import ./main { play, play_older_show }
 
 test "an organizer starts from ready-made lists, and changes them" with scenarios, test_tabs {
   play(() => {
@@ -41,6 +41,47 @@ test "a list has no two names alike, and no more than 40" with scenarios {
 
     expect organizer.send(Server.labels.add(:category, "One more")) fails e
       and e.message == "A list can have up to 40 entries."
+  })
+}
+
+test "spacing and invisible characters don't make a new name" with scenarios {
+  twins: List<LabelName> = [
+    "Wine  and spirits",
+    "Wine\u{a0}and spirits",
+    "Wine and spirits\u{200b}",
+  ]
+  refusal = "Wine and spirits is already on this list."
+  play(() => {
+    organizer = signed_in("admin")
+    for twin in twins {
+      expect organizer.send(Server.labels.start(["Wine and spirits", twin], [])) fails e
+        and e.message == refusal
+      expect organizer.send(Server.labels.start([], ["Wine and spirits", twin])) fails e
+        and e.message == refusal
+    }
+
+    organizer.send(Server.labels.start(["Cheese", "Wine and spirits"], []))
+    for twin in twins {
+      expect organizer.send(Server.labels.add(:category, twin)) fails e and e.message == refusal
+      expect organizer.send(Server.labels.rename(cheese, Edit.of("Cheese", twin))) fails e
+        and e.message == refusal
+    }
+
+    organizer.send(Server.labels.add(:category, "Wine & spirits"))
+    organizer.send(Server.labels.add(:kind, "Wine and spirits"))
+    _ = organizer.send(Server.labels.rename(wine, Edit.of("Wine and spirits", "Wine and Spirits")))
+    expect organizer.send(Server.labels.all()).categories.map(it => "{it.name}")
+      == ["Cheese", "Wine & spirits", "Wine and Spirits"]
+  })
+}
+
+test "lookalikes that an earlier release saved stay, and can be renamed" with scenarios {
+  play_older_show(() => {
+    organizer = signed_in("admin")
+    organizer.send(Server.labels.add(:category, "Tea"))
+    _ = organizer.send(Server.labels.rename(8, Edit.of("Wine  and spirits", "Spirits")))
+    expect organizer.send(Server.labels.all()).categories.map(it => "{it.name}")
+      == ["Bakery", "Cheese", "Spirits", "Tea", "Wine", "Wine and spirits"]
   })
 }
 
