@@ -3,6 +3,7 @@
 import server/members { Members }
 import ./roles { Role }
 import ./state { State }
+import ./words
 
 pub fn leaves_show_alone(before: State, after: State) -> Bool {
   after.show == before.show
@@ -19,6 +20,16 @@ pub fn leaves_draw_alone(before: State, after: State) -> Bool {
     and after.buyer_rankings.all_changes(before.buyer_rankings, (_, _, _) => false)
     and after.pitches.all_changes(before.pitches, (_, _, _) => false)
     and after.pitch_rankings.all_changes(before.pitch_rankings, (_, _, _) => false)
+}
+
+// Otherwise buyers could rank one while exhibitors post in the other.
+pub fn adds_no_lookalike(before: State, after: State) -> Bool {
+  after.labels.all_changes(before.labels, (id, _, now) => {
+    label = now else return true
+    after.labels.all().to_list().all(((other_id, other)) => {
+      other_id == id or other.facet != label.facet or words.key(other.name) != words.key(label.name)
+    })
+  })
 }
 
 pub fn changes_only_own_profile(before: State, after: State, user_id: Str) -> Bool {

@@ -110,6 +110,10 @@ pub State is saved_state.Stored {
     )
     proved require kept_show
 
+    kept_names =
+      tx.keeps_rule("a list has no two names alike", rules.adds_no_lookalike(before, after))
+    proved require kept_names
+
     kept_profiles = tx.keeps_rule(
       "only its owner changes a profile or a ranking",
       rules.changes_only_own_profile(before, after, tx.user_id),

@@ -67,6 +67,15 @@ test "only an organizer runs the show" {
   expect broken_by("ann", db => db.labels.remove(7)) == rule
 }
 
+test "a list has no two names alike" {
+  rule = "a list has no two names alike"
+  twin = Label { facet: :kind, name: "GRO CER" }
+  expect broken_by("olga", organizer, db => db.labels.put(each(7, 9), twin)) == rule
+  expect broken_by("olga", organizer, db => db.labels.put(2, twin)) is none
+  expect broken_by("olga", organizer, db => db.labels.put(9, Label { ..twin, facet: :category }))
+    is none
+}
+
 test "only an organizer starts a round, and that's dated by the clock" {
   start = Start { at: Moment.epoch(), call_key: "" }
   expect broken_by("olga", organizer, db => db.starts.put(1, start)) is none
