@@ -71,6 +71,6 @@ None.
 - A buyer can change a mark at any time. The lead and its note go when they do, though the exhibitor may have seen or downloaded them.
 - An inbox is in the order of the buyer's current ranking, and each day counts its pitches by category in that order. Its days are newest first. An open one gets a new round's tab within 20 seconds, but stays on the day that it's showing.
 - Disabling an account keeps it out of later rounds. What it has already sent or marked stays. The Catalog shows "Exhibitor disabled" for each of its pitches, paused or not, until it's enabled. A retired one always shows "Retired".
-- A list has up to 40 categories or kinds, with no two names alike. One that a pitch or a buyer has can only be renamed. Removing any other drops it from every ranking.
+- A list has up to 40 categories or kinds, with no two names alike, by the same test as a repeated pitch. Lookalikes that were saved before that stay, and can be renamed. A name that a pitch or a buyer has can only be renamed. Removing any other drops it from every ranking.
 - Someone can change sides as long as they have no pitch and haven't received one.
 - An organizer may be a buyer. One who was already an exhibitor stays both until an admin makes them a member, and their role can always be lowered.

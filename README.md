@@ -15,6 +15,7 @@ Open http://127.0.0.1:8081 and sign in with those, as the organizer. Under Setup
 - *Shares.* Say that the matching leaves a pitch with reach to spare, and an eligible buyer without it. Then that buyer's inbox is full. If they're short of their share of its category, they aren't over their share of another. If they have nothing in that category from its exhibitor, they don't have two there from anyone else. src/matching/promises.stet has the exact words.
 - *History.* No buyer gets a pitch twice or loses one, and an earlier round never changes. No round is added on a date that has one, or less than 8 hours after another. The show can't move to a time zone where two rounds share a date. Working out dates is only tested, and so is the time that's given for the next round.
 - *Who may change what.* Only an organizer changes the settings or the lists, or adds a round. Only its owner changes a profile, a saved ranking, a pitch or a mark. But an organizer can rename any category or kind, and can remove one that's only ranked, which takes it out of every ranking.
+- *Lists.* No name is added to a list, or given by a rename, if another there is in the same words.
 - *Sides.* Nobody is both a buyer and an exhibitor. No organizer becomes an exhibitor, and no exhibitor's role is raised.
 - *Pitches.* Nobody posts more than the show allows, leaving out those that they've retired. No exhibitor posts the same words twice, even once the first is retired. A delivered pitch isn't reworded or deleted, and its company doesn't change. Nothing removes a pitch's exhibitor or category, a buyer's kind, or a buyer who has received a pitch.
 - *Retiring.* Only its own exhibitor retires a pitch, and nobody retires more than two. After that, it and its saved ranking never change, no round delivers it, and buyers who have it keep it. It needs a count of at least one delivery to be retired, but the counting is only tested. So is that it can still be marked, and still brings leads.
@@ -26,9 +27,9 @@ Open http://127.0.0.1:8081 and sign in with those, as the organizer. Under Setup
 **Where the proofs stop**
 - They take Stet's word for its store and for who is signed in, and the server's clock for the time. They say nothing about timing, or about a call that panics.
 - They don't say that a round gets saved. The compiler checks that the matching runs outside the change that saves it, and the rest is tested, within the limits under "A large round".
-- The rules are about changes, so they don't cover rows that an earlier release saved. A show that already has two rounds on one date or minutes apart, two pitches in the same words, or an organizer who exhibits, keeps them. That organizer still sees who every buyer is.
+- The rules are about changes, so they don't cover rows that an earlier release saved. A show that already has two rounds on one date or minutes apart, two pitches or two names on a list in the same words, or an organizer who exhibits, keeps them. That organizer still sees who every buyer is.
 - The rules know accounts, and not people. Nothing stops an organizer from opening a second account, and exhibiting with that.
-- What counts as "the same words" is only tested. The headline and text are run together, capitals, all spacing and invisible characters are ignored, and dotted and dotless i count as one letter. A different letter, accent, digit or punctuation mark still makes a new pitch, even a letter that looks the same in another alphabet, and a buyer can then get both.
+- What counts as "the same words", for a pitch or a name on a list, is in src/words.stet and is only tested. A pitch's headline and text are run together, capitals, all spacing and invisible characters are ignored, and dotted and dotless i count as one letter. A different letter, accent, digit or punctuation mark still makes a new pitch, even a letter that looks the same in another alphabet, and a buyer can then get both.
 - The secrets are proved in src/privacy.stet, for the calls that src/replies.stet and src/writes.stet list, and a script checks those lists. They have every query that reads the saved data, and every mutation but starting a round, filling the first lists and those about accounts. The mutations are only proved to hide rankings, and not passes or who a buyer is. The layout of leads.csv is left out.
 - A round does depend on the rankings, so its deliveries and totals can hint at them, and an organizer who leaves one buyer in a round can read theirs from the totals. Everyone who is signed in can also see how many buyers there are of each kind.
 

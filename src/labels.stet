@@ -4,6 +4,7 @@ import unicode
 import server/backend { Staff, User }
 import ./rows { BuyerRanking, Facet, Label, LabelName, RankedCategory, Ranking }
 import ./state { State }
+import ./words
 
 // A longer list would be a chore to rank.
 const max_labels = 40
@@ -48,15 +49,31 @@ export mutation start(
     fail calls.invalid("Someone has already started these lists.")
   }
 
-  for name in categories { add_label(edit db, :category, name) }
-  for name in kinds { add_label(edit db, :kind, name) }
+  for name in categories {
+    invariant has_no_lookalikes(db)
+
+    add_label(edit db, :category, name)
+  }
+
+  for name in kinds {
+    invariant has_no_lookalikes(db)
+
+    add_label(edit db, :kind, name)
+  }
+}
+
+spec fn has_no_lookalikes(db: State) -> Bool {
+  every (id, label) in db.labels.entries() {
+    every (other_id, other) in db.labels.entries() {
+      other_id == id or other.facet != label.facet or words.key(other.name) != words.key(label.name)
+    }
+  }
 }
 
 export mutation rename(_: Staff, edit db: State, id: Int, change: Edit<LabelName>) -> LabelName {
   label = db.labels.get(id) else fail calls.not_found("That has been removed from the list.")
   name = change.over(label.name)
-  check_unique(choices(db, label.facet).filter(other => other.id != id), name)
-  db.labels.put(id, Label { ..label, name })
+  put_unique(edit db, id, Label { ..label, name })
   name
 }
 
@@ -94,19 +111,19 @@ pub fn buyer_ranking_of(db: State, categories: [RankedCategory]) -> BuyerRanking
 }
 
 fn add_label(edit db: State, facet: Facet, name: LabelName) {
-  others = choices(db, facet)
-  if others.size >= max_labels {
+  if choices(db, facet).size >= max_labels {
     fail calls.invalid("A list can have up to {max_labels} entries.")
   }
 
-  check_unique(others, name)
   db.last_label_id += 1
-  db.labels.put(db.last_label_id, Label { facet, name })
+  put_unique(edit db, db.last_label_id, Label { facet, name })
 }
 
-fn check_unique(others: [Choice], name: Str) {
-  if others.first_where(other => unicode.name_key(other.name) == unicode.name_key(name))
-      is some(twin) {
-    fail calls.invalid("{twin.name} is already on this list.")
-  }
+fn put_unique(edit db: State, id: Int, label: Label) {
+  twin = db.labels.all().to_list().first_where(((other_id, other)) => {
+    other_id != id and other.facet == label.facet and words.key(other.name) == words.key(label.name)
+  })
+
+  if twin is some((_, other)) { fail calls.invalid("{other.name} is already on this list.") }
+  db.labels.put(id, label)
 }

@@ -128,7 +128,8 @@ pub spec fn keeps_retired_where_it_is(before: State, after: State) -> Bool {
 pub fn adds_no_twin(before: State, after: State) -> Bool {
   after.pitches.all_changes(before.pitches, (id, was, now) => {
     pitch = now else return true
-    (was?.wording.headline == pitch.wording.headline and was?.wording.body == pitch.wording.body) or not after.has_twin(id, pitch)
+    (was?.wording.headline == pitch.wording.headline and was?.wording.body == pitch.wording.body)
+      or not after.has_twin(id, pitch)
   })
 }
 
