@@ -80,3 +80,67 @@ test "an invitation that an earlier release saved also expires after a week" wit
     expect zo_as_listed(signed_in("admin")) == ["Zo, member"]
   })
 }
+
+type Days = Int where 1 <= it <= 9
+type Step = invite(Role) | pass(Days) | ask_for_link | disable | enable | withdraw
+
+// `age` is in days, since it was last sent.
+data Invited { role: Role, age: Int = 0, is_disabled: Bool = false }
+
+fn take_step(admin: TestClient, edit zo: Invited?, step: Step) {
+  if step is :invite(role) and zo?.is_disabled != true {
+    _ = invite_zo(admin, role)
+    zo = Invited { role }
+  }
+
+  edit invited = zo else return
+  match step {
+    :invite(_) => {}
+    :pass(days) => {
+      scenarios.move_clock(day * days)
+      invited.age += days
+    }
+    :ask_for_link => {
+      anonymous().send(Server.reset.send_link("zo@example.com"))
+      wait(20s)
+    }
+    :disable | :enable => {
+      invited.is_disabled = step is :disable
+      admin.send(Server.people.set_disabled(id_of(admin, "zo"), invited.is_disabled))
+    }
+    :withdraw => {
+      admin.send(Server.people.withdraw(id_of(admin, "zo")))
+      zo = none
+    }
+  }
+}
+
+test "whatever became of an invitation, its person has one way in unless they're disabled" (
+  first_role: Role,
+  steps: [Step; 3],
+  last_days: Days,
+) with scenarios {
+  set_time_limit(3m)
+  play(() => {
+    var zo: Invited? = none
+    for step in [:invite(first_role), steps[0], steps[1], steps[2], Step.pass(last_days)] {
+      take_step(signed_in("admin"), edit zo, step)
+    }
+
+    admin = signed_in("admin")
+    was_listed = zo_as_listed(admin)
+    expect join_as_zo("k7qm-2x9d-ht4b").status() != 200 and zo_as_listed(admin) == was_listed
+
+    has_joined = join_as_zo(code_for_zo()).status() == 200
+    is_valid = zo is some(invited) and invited.age < 7
+    expect has_joined == (anyone_may_join and not is_valid and zo?.is_disabled != true)
+    expect zo_as_listed(admin) == if has_joined { ["Zo, member"] } else { was_listed }
+
+    if zo is some(invited) and is_valid and not invited.is_disabled {
+      since = checkpoint()
+      anonymous().send(Server.reset.send_link("zo@example.com"))
+      expect open_link(mailed_code("zo", since))
+      expect zo_as_listed(admin) == ["Zo Tpyo, {invited.role.name}"]
+    }
+  })
+}
