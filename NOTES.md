@@ -1,7 +1,7 @@
 # Notes
 
 ## Open questions
-None.
+- **When did an invitation from an earlier release expire?** Stet's accounts don't say, and those releases saved no date. So it counts as expired a week after that address was *first* invited. If it was sent again since, its link still works for its own week. But if its person creates an account instead of using the link, they join as a member, and an admin has to give them the role. Invitations from this release on have their own dates.
 
 ### Settled by the owner
 - **May an exhibitor post a retired pitch's words again?** No, since a buyer who has it would get the same pitch twice. A copy needs a change to its headline or text.
@@ -44,6 +44,7 @@ None.
 13. A **visitor** sees only the show's name.
 14. Only its own exhibitor retires a pitch, and that's for good. No later round delivers it, and it can't be edited, paused, resumed or deleted.
 15. Nobody posts a pitch that takes them over the show's allowance, leaving out those that they've retired.
+16. Nobody gets an account without showing that the address is theirs, or a role from an expired invitation.
 
 ## Other rules that a user would notice
 - Pitches make the offers. Where a side prefers neither, as between two buyers of one kind, a fresh lottery decides.
@@ -72,5 +73,7 @@ None.
 - An inbox is in the order of the buyer's current ranking, and each day counts its pitches by category in that order. Its days are newest first. An open one gets a new round's tab within 20 seconds, but stays on the day that it's showing.
 - Disabling an account keeps it out of later rounds. What it has already sent or marked stays. The Catalog shows "Exhibitor disabled" for each of its pitches, paused or not, until it's enabled. A retired one always shows "Retired".
 - A list has up to 40 categories or kinds, with no two names alike, by the same test as a repeated pitch. Lookalikes that were saved before that stay, and can be renamed. A name that a pitch or a buyer has can only be renamed. Removing any other drops it from every ranking.
+- An invitation expires a week after it was last sent. If anyone may join, its person can then create an account like anyone else, as a member and under the name that they give. The expired invitation leaves People once they've given the right code, even if their password is then refused.
+- Nobody can create an account at an invitee's address while that invitee is disabled. Enabling them doesn't bring their link back, so until their week is up they need a new invitation.
 - Someone can change sides as long as they have no pitch and haven't received one.
 - An organizer may be a buyer. One who was already an exhibitor stays both until an admin makes them a member, and their role can always be lowered.

@@ -36,15 +36,16 @@ Open http://127.0.0.1:8081 and sign in with those, as the organizer. Under Setup
 **Checked as it runs**
 - src/audit.stet tests each round's limits, eligibility and stability again from the saved rows, and a round that fails isn't saved.
 - While a round is being drawn, nothing changes the pitches, the buyers, their rankings or the settings.
-- Only its owner or an organizer sets a person's name.
+- Only its owner or an organizer sets a person's name, and only an organizer dates an invitation. Both go when an expired invitee is withdrawn.
 
 **Only tested**
 - That a valid request is accepted, such as a round that's due or the lowering of a role, and saves the limits, rankings, shares and marks that were asked for. That each buyer and pitch is saved with a ranking, and with a kind or category that exists.
 - That each rule in `State.rules` refuses what it should. Each clause is broken on purpose.
 - That no route at all gives away a ranking (until a round uses it), a pass, a private note or who is interested, or shows one user's inbox or leads to another. That a visitor sees only the show's name.
 - That a round is saved whatever else is saved meanwhile, that roles and disabling wait for it, and that a restart in the middle delivers nothing and holds up nobody.
+- That joining takes a mailed code, and that an expired invitation neither keeps its person out nor gives them its role.
 - That ties are broken fairly, and go both ways from one round to the next. Crowded rounds are compared with a slow model, lottery and all, and the form's preview with the matching.
-- That a show from before shares opens with shares of 10, and one from before retiring with nothing retired. That pitches which have since become twins still work. src/before_shares/, src/before_retiring/ and src/before_lookalikes/ each have a small show, as that release saved it.
+- That a show from before shares opens with shares of 10, and one from before retiring with nothing retired. That pitches and names which have since become twins still work, and that an older invitation expires. src/before_shares/, src/before_retiring/ and src/before_lookalikes/ each have a small show, as that release saved it.
 - Everything on the page, including its figures, and what happens after a lost reply, a restart or two presses at once.
 - A show of 2,000 buyers and 1,200 pitches on one Wi-Fi, in test/big_show.py, and of 10,000 and 6,000 in slow/huge_show.sh, which is run by hand. Nearly all of them want each other, which is the most work, and people sign in and pause a pitch throughout the round.
 
@@ -69,7 +70,7 @@ Stet's pages are experimental, and `stet doc KNOWN.pages` lists their known bugs
 For a hosting service, run `stet release --verify --target x86_64-linux-gnu` and then `stet deploy docker`, which adds a Dockerfile and out/backup. Ship everything in out/, and give it these settings. `stet doc DEPLOY BACKUPS` has the rest.
 - HOST=0.0.0.0 serves other machines, and PORT is 8080 by default. HOSTS lists the names that people call it by, separated by commas, such as show.example.com or a router's nas.lan or nas.fritz.box. The server refuses any other, apart from an address or a local name such as localhost.
 - STET_BEHIND_PROXY=https says that a proxy in front of it handles TLS. With no proxy, as on a local network, set it to `none`. Passwords and cookies then travel unencrypted.
-- DATA is the folder that it saves in, which has to be on a disk that lasts. After the first start, set DATA_THERE=1, so that it won't start empty if that disk is missing. Back it up with `out/backup --from FOLDER --to NEW_FOLDER`, and never with cp. Do that before deploying shares, since a release without them can't open the data afterward. Nor can a release without retiring, once a pitch has been retired.
+- DATA is the folder that it saves in, which has to be on a disk that lasts. After the first start, set DATA_THERE=1, so that it won't start empty if that disk is missing. Back it up with `out/backup --from FOLDER --to NEW_FOLDER`, and never with cp. Do that before deploying shares, since a release without them can't open the data afterward. Nor can a release without retiring, once a pitch has been retired, or one that doesn't date invitations, once someone has been invited.
 - ADMIN_EMAIL and ADMIN_PASSWORD add an admin. Use an address that's yours, since its mail can reset the password. If no admin can sign in, a new address adds another.
 - SMTP is the mail relay's HOST:PORT, and SMTP_LOGIN is user:password@HOST if it needs a login. MAIL_FROM is the sender's address, and SITE_URL is where a mail's links lead.
 - Anyone can join, unless share/joining.stet says otherwise. Staff and admins are organizers. Staff invite and disable members, and admins also give roles, and can demote or disable each other.

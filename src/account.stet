@@ -1,10 +1,11 @@
 // Joining, signing in, and a user's own account.
-import calls
+import calls { CallError }
 import server/backend { Password, Session, User }
 import server/email_codes
 import ../share/joining { anyone_may_join }
 import ./access
 import ./account_mail
+import ./invitations
 import ./roles { Role }
 import ./rows
 import ./state { database, max_people_per_address, State }
@@ -51,9 +52,7 @@ export mutation leave_side(user: User, edit db: State) {
 export query is_admin(user: User) -> Bool { user.role >= Role.admin.rank() }
 
 // The page calls this twice: the first call mails a code, and the second brings it. Without that, a
-// stranger could take someone's address, and be given their records by staff who go by it. The
-// function that's passed last runs in the transaction that adds the user. It can refuse them or
-// save rows.
+// stranger could take someone's address, and be given their records by staff who go by it.
 export mutation join(
   edit session: Session,
   name: UserName,
@@ -66,6 +65,17 @@ export mutation join(
   if not anyone_may_join { fail calls.forbidden("You need an invitation to join.") }
   account_mail.check_can_send()
   if code is none { return mail_code(session, email) }
+  sign_up(edit session, name, email, password, code) catch CallError(refusal) {
+    // Only someone who has the right code is told that they've been invited.
+    if refusal.code != "invited" { fail refusal }
+    invitations.withdraw_if_expired(email)
+    sign_up(edit session, name, email, password, code)
+  }
+}
+
+// The function that's passed last runs in the transaction that adds the user. It can refuse them or
+// save rows.
+fn sign_up(edit session: Session, name: UserName, email: Str, password: Password, code: Str?) {
   backend.sign_up_with_code(edit session, email, password, code, database, (draft, user) => {
     draft.state.names.insert(user.id, name)
   })

@@ -1,4 +1,5 @@
 // Creating an account at an address that has been invited.
+import tasks
 import test_tabs { open_tab }
 import server/scenarios { Reply, TestClient, anonymous, checkpoint, day, wait }
 import ../share/joining { anyone_may_join }
@@ -48,15 +49,41 @@ test "someone whose invitation has expired joins as anyone does" with scenarios,
     link = invite_zo(admin, :staff)
     wait(day * 8)
     expect join_as_zo("k7qm-2x9d-ht4b").contains("That code is wrong")
-    expect join_as_zo(code_for_zo(), password: "short").status() == 400
     expect zo_as_listed(admin) == ["Zo Tpyo, staff, invited"]
 
     tab = open_tab("/")
     join_by_form(tab, "Zo")
     expect tab.is_visible("Sign out") and not tab.is_visible("People")
     expect zo_as_listed(admin) == ["Zo, member"] and not open_link(link)
-    wait(1m)
     expect scenarios.stored_rows("names").size == 2
+  })
+}
+
+test "a password that's refused leaves her free to try another" with scenarios {
+  if not anyone_may_join { return }
+  play(() => {
+    admin = signed_in("admin")
+    _ = invite_zo(admin, :admin)
+    wait(day * 8)
+    code = code_for_zo()
+    expect join_as_zo(code, password: "short").text_at("field") == "password"
+    expect join_as_zo(code).status() == 200 and zo_as_listed(admin) == ["Zo, member"]
+  })
+}
+
+test "two tries at once make one account" with scenarios {
+  if not anyone_may_join { return }
+  set_time_limit(2m)
+  play(() => {
+    admin = signed_in("admin")
+    _ = invite_zo(admin, :admin)
+    scenarios.move_clock(day * 8)
+    code = code_for_zo()
+    simulate(only: [], () => {
+      expect tasks.map_index(2, _ => join_as_zo(code).status()).sorted() == [200, 400]
+    })
+
+    expect zo_as_listed(admin) == ["Zo, member"]
   })
 }
 
@@ -84,8 +111,9 @@ test "an invitation that an earlier release saved also expires after a week" wit
 type Days = Int where 1 <= it <= 9
 type Step = invite(Role) | pass(Days) | ask_for_link | disable | enable | withdraw
 
-// `age` is in days, since it was last sent.
-data Invited { role: Role, age: Int = 0, is_disabled: Bool = false }
+// `age` is in days, since it was last sent. Disabling ends its link, and enabling doesn't bring
+// that back.
+data Invited { role: Role, age: Int = 0, is_disabled: Bool = false, has_link: Bool = true }
 
 fn take_step(admin: TestClient, edit zo: Invited?, step: Step) {
   if step is :invite(role) and zo?.is_disabled != true {
@@ -106,6 +134,7 @@ fn take_step(admin: TestClient, edit zo: Invited?, step: Step) {
     }
     :disable | :enable => {
       invited.is_disabled = step is :disable
+      if invited.is_disabled { invited.has_link = false }
       admin.send(Server.people.set_disabled(id_of(admin, "zo"), invited.is_disabled))
     }
     :withdraw => {
@@ -115,7 +144,7 @@ fn take_step(admin: TestClient, edit zo: Invited?, step: Step) {
   }
 }
 
-test "whatever became of an invitation, its person has one way in unless they're disabled" (
+test "whatever became of an invitation, its person can use it for a week, and then join as a member" (
   first_role: Role,
   steps: [Step; 3],
   last_days: Days,
@@ -136,7 +165,7 @@ test "whatever became of an invitation, its person has one way in unless they're
     expect has_joined == (anyone_may_join and not is_valid and zo?.is_disabled != true)
     expect zo_as_listed(admin) == if has_joined { ["Zo, member"] } else { was_listed }
 
-    if zo is some(invited) and is_valid and not invited.is_disabled {
+    if zo is some(invited) and is_valid and invited.has_link {
       since = checkpoint()
       anonymous().send(Server.reset.send_link("zo@example.com"))
       expect open_link(mailed_code("zo", since))

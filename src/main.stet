@@ -17,6 +17,7 @@ import server/saved_state
 import ./access
 import ./audit
 import ./draw
+import ./invitations
 import ./matching/matching
 import ./people
 import ./privacy
@@ -43,6 +44,9 @@ claim never uses matching.match_up except [rounds.start]
 
 // So that no mutation or job can make an exhibitor an organizer.
 claim never uses members.set_role except [people.give_role]
+
+// An account is only changed without its owner or an organizer to free an expired invitation.
+claim never uses members.allowed_by_app except [invitations.withdraw_if_expired]
 
 // So that nothing changes who takes part in a round while it's being drawn.
 claim never uses members.disable except [people.set_disabled]

@@ -1,9 +1,15 @@
 // The tests that `State.rules` makes of every change. Each compares the State before the change
 // with the State after it.
 import server/members { Members }
+import server/saved_state { Tx }
 import ./roles { Role }
 import ./state { State }
 import ./words
+
+// The server itself removes the rows of an invitee whom it has withdrawn.
+pub fn clears_up_after(member_id: Str, tx: Tx) -> Bool {
+  tx.user_id == "" and tx.members.get(member_id) is none
+}
 
 pub fn leaves_show_alone(before: State, after: State) -> Bool {
   after.show == before.show

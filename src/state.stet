@@ -27,6 +27,9 @@ pub type State {
   pub buyers: store.Table<Text, Buyer, store.InMemory, BuyerIndexes> = store.Table(),
   pub exhibitors: store.Table<Text, Exhibitor> = store.Table(),
 
+  // When each invitee was last sent an invitation, by their id.
+  pub invited_at: store.Table<Text, Moment> = store.Table(),
+
   pub pitches: store.Table<Text, Pitch, store.InMemory, PitchIndexes> = store.Table(),
 
   // Rankings are in tables of their own, and main.stet lists the code that can look inside one.
@@ -78,6 +81,7 @@ pub State is saved_state.Stored {
       names,
       buyers: _,
       exhibitors: _,
+      invited_at,
       pitches: _,
       buyer_rankings: _,
       pitch_rankings: _,
@@ -88,8 +92,17 @@ pub State is saved_state.Stored {
 
     is_organizer = tx.role >= Role.staff.rank()
 
-    only_own_name = names.all_changes(before.names, (member_id, _, _) => member_id == tx.user_id)
+    only_own_name = names.all_changes(before.names, (member_id, _, now) => {
+      member_id == tx.user_id or (now is none and rules.clears_up_after(member_id, tx))
+    })
+
     tx.guard_rule("only an organizer can set someone else's name", only_own_name or is_organizer)
+
+    dates_nobody = invited_at.all_changes(before.invited_at, (member_id, _, now) => {
+      now is none and rules.clears_up_after(member_id, tx)
+    })
+
+    tx.guard_rule("only an organizer dates an invitation", dates_nobody or is_organizer)
 
     drawing_since = before.drawing_since(tx.now)
     tx.guard_rule(

@@ -54,6 +54,30 @@ test "only an organizer can set someone else's name" {
     == "only an organizer can set someone else's name"
 }
 
+test "only an organizer dates an invitation" {
+  rule = "only an organizer dates an invitation"
+  var before = small_show()
+  before.invited_at.put("zo", Moment.epoch())
+  later = Moment.epoch() + 1h
+  expect broken_in(before, "olga", role: organizer, db => db.invited_at.put("zo", later)) is none
+  expect broken_in(before, each("zo", ""), db => db.invited_at.put("zo", later)) == rule
+  expect broken_in(before, each("zo", "ann"), db => db.invited_at.remove("zo")) == rule
+}
+
+test "the server only clears up after an account that has gone" {
+  var tx = saved_state.fake_tx("", Moment.epoch(), 0), before = small_show()
+  member = members.add_account(edit tx, "zo@example.com", members.no_password(), database)
+  (id, is_gone) = each((copy member.id, false), ("withdrawn", true))
+  before.names.put(id, "Zo")
+  before.invited_at.put(id, Moment.epoch())
+  var after = copy before
+  if each(true, false) { after.names.remove(id) } else { after.invited_at.remove(id) }
+  saved_state.run_rules(before, after, edit tx)
+  expect (tx.broken_rule is none) == is_gone
+  expect broken_by("", db => db.names.put("zo", "Zo"))
+    == "only an organizer can set someone else's name"
+}
+
 test "only an organizer runs the show" {
   rule = "only an organizer runs the show"
   expect broken_by("olga", organizer, db => { db.show.max_reach = 500 }) is none
