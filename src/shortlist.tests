@@ -63,3 +63,50 @@ test "ten pitches with notes print on two pages, in booth order and with no butt
     expect tab.count(css("button, select")) == 0
   })
 }
+
+// A text that's just at its field's limit.
+fn filled(filler: Str, limit: Int) -> Text { "a{filler.repeat((limit - 1) / filler.char_count())}" }
+
+test "whatever is typed, the pitch gets the most room on paper and nothing is cut off"
+    with scenarios, test_tabs {
+  set_time_limit(3m)
+  (filler, paper) = (each("", "W", " wholesale", "奶酪"), each(Paper.all))
+  [booth, company, headline, note, category] = [12, 60, 80, 200, 40].map(limit => if filler == "" {
+    "a"
+  } else {
+    filled(filler, limit)
+  }) else panic("there are five")
+
+  play(() => {
+    entry = Entry {
+      booth: BoothNumber.of(booth) else panic("it fits"),
+      company: Company.of(company) else panic("it fits"),
+      headline: Headline.of(headline) else panic("it fits"),
+      note: Note.of(note) else panic("it fits"),
+    }
+
+    tab = print([entry, gouda], LabelName.of(category) else panic("it fits"), paper)
+    widths = tab.bounding_boxes(css("th")).map(box => box.width)
+    expect widths[2] > F64(paper.width) / 3.0 and [0, 1, 3].all(i => widths[i] < widths[2])
+    expect not tab.overflows_horizontally(css("html, .data-table, td, td *"))
+  })
+}
+
+test "an ordinary word isn't broken in any column on paper" with scenarios, test_tabs {
+  paper = each(Paper.all)
+  play(() => {
+    long = Entry {
+      booth: "Mezzanine",
+      company: "Handelsgesellschaft",
+      headline: "Uncharacteristically",
+      note: "Recommendations",
+    }
+
+    tab = print([long], "Telecommunications", paper)
+
+    // Each is one word, so has to be one line high.
+    parts = tab.bounding_boxes(css("td :is(b, q, .badge), .two-lines span"))
+    expect parts.size == 4 and parts.all(part => part.height < 28.0)
+    expect tab.bounding_box(css(".booth-sign")).height < 36.0
+  })
+}
