@@ -71,6 +71,7 @@
 - Both booth forms warn that the company will be fixed. Afterward its field is locked, and says why. A new name that was typed before the round stays there until its save is refused.
 - A buyer can change a mark at any time. The lead and its note go when they do, though the exhibitor may have seen or downloaded them.
 - An inbox is in the order of the buyer's current ranking, and each day counts its pitches by category in that order. Its days are newest first. An open one gets a new round's tab within 20 seconds, but stays on the day that it's showing.
+- A printed shortlist has no buttons, and gives the pitch and its note the widest column. A word is only broken if it's wider than its column.
 - Disabling an account keeps it out of later rounds. What it has already sent or marked stays. The Catalog shows "Exhibitor disabled" for each of its pitches, paused or not, until it's enabled. A retired one always shows "Retired".
 - A list has up to 40 categories or kinds, with no two names alike, by the same test as a repeated pitch. Lookalikes that were saved before that stay, and can be renamed. A name that a pitch or a buyer has can only be renamed. Removing any other drops it from every ranking.
 - An invitation expires a week after it was last sent. If anyone may join, its person can then create an account like anyone else, as a member and under the name that they give. The expired invitation leaves People once they've given the right code, even if their password is then refused.

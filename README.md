@@ -46,7 +46,7 @@ Open http://127.0.0.1:8081 and sign in with those, as the organizer. Under Setup
 - That joining takes a mailed code, and that an expired invitation neither keeps its person out nor gives them its role.
 - That ties are broken fairly, and go both ways from one round to the next. Crowded rounds are compared with a slow model, lottery and all, and the form's preview with the matching.
 - That a show from before shares opens with shares of 10, and one from before retiring with nothing retired. That pitches and names which have since become twins still work, and that an older invitation expires. src/before_shares/, src/before_retiring/ and src/before_lookalikes/ each have a small show, as that release saved it.
-- Everything on the page, including its figures, and what happens after a lost reply, a restart or two presses at once.
+- Everything on the page, including its figures and a printed shortlist's layout, and what happens after a lost reply, a restart or two presses at once.
 - A show of 2,000 buyers and 1,200 pitches on one Wi-Fi, in test/big_show.py, and of 10,000 and 6,000 in slow/huge_show.sh, which is run by hand. Nearly all of them want each other, which is the most work, and people sign in and pause a pitch throughout the round.
 
 ## A large round

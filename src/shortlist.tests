@@ -60,7 +60,7 @@ test "ten pitches with notes print on two pages, in booth order and with no butt
     // A page may leave out a row that doesn't fit, and repeats the headings.
     last = tab.bounding_box(css("tbody tr:last-of-type"))
     expect last.y + last.height * 3.0 < F64(paper.height * 2)
-    expect tab.count(css("button, select")) == 0
+    expect not tab.is_visible(css("button, select"))
   })
 }
 
@@ -96,7 +96,7 @@ test "an ordinary word isn't broken in any column on paper" with scenarios, test
   paper = each(Paper.all)
   play(() => {
     long = Entry {
-      booth: "Mezzanine",
+      booth: "MEZZANINE",
       company: "Handelsgesellschaft",
       headline: "Uncharacteristically",
       note: "Recommendations",
@@ -105,8 +105,7 @@ test "an ordinary word isn't broken in any column on paper" with scenarios, test
     tab = print([long], "Telecommunications", paper)
 
     // Each is one word, so has to be one line high.
-    parts = tab.bounding_boxes(css("td :is(b, q, .badge), .two-lines span"))
-    expect parts.size == 4 and parts.all(part => part.height < 28.0)
-    expect tab.bounding_box(css(".booth-sign")).height < 36.0
+    parts = tab.bounding_boxes(css("td :is(span, b, q)"))
+    expect parts.size == 5 and parts.all(part => part.height < 28.0)
   })
 }

@@ -55,7 +55,7 @@ view StopTable(stops: List<Stop>) {
   live table =
     data_table.table(stops, stop => stop.id, @columns, default_sort: "booth", is_paged: false)
 
-  <Table table={@table} label="Shortlist">
+  <Table table={@table} label="Shortlist" class="shortlist">
     view cell(stop, field) {
       match field {
         "booth" => <span class="booth-sign">{stop.booth}</span>
