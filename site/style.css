@@ -117,7 +117,9 @@ fieldset[name=code] { display: contents }
 
 /* Paper */
 @media print {
-  body:has(.shortlist) :is(.shell > header, button) { display: none }
+  header:has(+ main > .shortlist),
+  header:has(~ .shortlist) button,
+  .shortlist button { display: none }
 
   /* The screen's fixed widths would leave the pitch almost nothing. */
   .shortlist table { table-layout: fixed; inline-size: 100%; min-inline-size: 0; font-size: 0.85rem }
