@@ -50,7 +50,7 @@ Open http://127.0.0.1:8081 and sign in with those, as the organizer. Under Setup
 - A show of 2,000 buyers and 1,200 pitches on one Wi-Fi, in test/big_show.py, and of 10,000 and 6,000 in slow/huge_show.sh, which is run by hand. Nearly all of them want each other, which is the most work, and people sign in and pause a pitch throughout the round.
 
 ## A large round
-With 10,000 buyers and 6,000 pitches, where everyone ranks 38 of 40 labels, a round has taken 13 to 21 seconds and up to 1.1 GB. Meanwhile people can sign in, read and mark their pitches, but a save that the round goes by is refused with a request to try again. These limits remain:
+With 10,000 buyers and 6,000 pitches, where everyone ranks 38 of 40 labels, a round has taken 13 to 23 seconds and up to 1.1 GB. Meanwhile people can sign in, read and mark their pitches, but a save that the round goes by is refused with a request to try again. These limits remain:
 - A round has 60 seconds and 2 GB in all.
 - Its last step checks and saves the deliveries, and everyone else's saves wait for that. The store drops it if it keeps one waiting for 10 seconds. At that size it takes 1 to 2 seconds, and took 3 on one core with 300 callers.
 - The organizer who started it has to stay signed in, so signing out or changing that account's password meanwhile loses it. So can a jump in the server's clock.
