@@ -51,7 +51,7 @@ Open http://127.0.0.1:8081 and sign in with those, as the organizer. Under Setup
 
 ## A large round
 With 10,000 buyers and 6,000 pitches, where everyone ranks 38 of 40 labels, a round has taken 13 to 23 seconds and up to 1.1 GB. Meanwhile people can sign in, read and mark their pitches, but a save that the round goes by is refused with a request to try again. These limits remain:
-- A round has 60 seconds and 2 GB in all.
+- A round has 60 seconds and 2 GB in all. If nearly everyone wants everyone, that isn't enough for 16,000 buyers and 10,000 pitches, which would need a matching that doesn't list every eligible pair.
 - Its last step checks and saves the deliveries, and everyone else's saves wait for that. The store drops it if it keeps one waiting for 10 seconds. At that size it takes 1 to 2 seconds, and took 3 on one core with 300 callers.
 - The organizer who started it has to stay signed in, so signing out or changing that account's password meanwhile loses it. So can a jump in the server's clock.
 
