@@ -6,10 +6,11 @@ import server/scenarios { Call, TestClient, anonymous, checkpoint, set_disk_faul
 import ./account { joined }
 import ./buyers { Preferences }
 import ./cast {
-  cheese, grocer, headlines, hotel, new_buyer, new_exhibitor, open_show, post, ranked, wine,
+  bakery, cheese, grocer, headlines, hotel, new_buyer, new_exhibitor, open_show, post, ranked, wine,
 }
 import ./desk
 import ./exhibitors { Booth }
+import ./inbox
 import ./labels
 import ./main { play }
 import ./people { id_of, invited }
@@ -105,9 +106,9 @@ test "whatever is saved as a round starts, the round is saved, wholly before it 
 }
 
 // A scene's round takes no time, but one that can't be saved stays under way for its minute.
-fn stall_round(organizer: TestClient) {
+fn stall_round(organizer: TestClient, number: Int = 1) {
   set_disk_fault(:full)
-  expect organizer.send(Server.rounds.start(1)) fails e and e.kind is :unreachable
+  expect organizer.send(Server.rounds.start(number)) fails e and e.kind is :unreachable
   set_disk_fault(:ok)
   wait(5s)
 }
@@ -171,5 +172,39 @@ test "every try of one press is told that its round was saved" with scenarios {
 
     expect press.send().status() == 200 and olga.send(Server.desk.reports()).size == 1
     expect olga.post_call(Server.rounds.start(1)).status() == 400
+  })
+}
+
+test "a start that's refused holds up nothing" with scenarios {
+  play(() => {
+    organizer = open_show()
+    _ = post(new_exhibitor("eve", "Alpine Foods"), "Gouda", cheese, [grocer])
+    ann = new_buyer("ann", grocer, [cheese, bakery], limit: 0)
+    expect organizer.send(Server.rounds.start(1)) fails e
+      and e.message == "No buyer is taking pitches yet."
+    cast.prefer(ann, Preferences { ..ann.send(Server.buyers.preferences()), inbox_limit: 1 })
+    organizer.send(Server.rounds.start(1))
+    expect headlines(ann, 1) == ["Gouda"]
+  })
+}
+
+test "retiring waits for a round, but marks, notes, the lists and invitations don't"
+    with scenarios {
+  play(() => {
+    Cast { admin, olga, ann, eve, gouda } = ready_show()
+    olga.send(Server.rounds.start(1))
+    wait(24h)
+    stall_round(olga, number: 2)
+    ann.send(Server.inbox.set_mark(gouda, :interested))
+    _ = ann.send(Server.inbox.set_note(gouda, Edit.of("", "Do you ship?")))
+    admin.send(Server.labels.add(:category, "Tea"))
+    admin.send(Server.people.invite("Zo", "zo@example.com", :staff))
+    expect eve.send(Server.pitches.retire(gouda)) fails e
+      and e.message
+        == "A round is being drawn, so that wasn't saved. Try again after it, within a minute."
+
+    olga.send(Server.rounds.start(2))
+    eve.send(Server.pitches.retire(gouda))
+    expect eve.send(Server.pitches.one(gouda)).is_retired
   })
 }

@@ -97,6 +97,22 @@ test "someone whose invitation is still valid has to use it" with scenarios {
   })
 }
 
+test "withdrawing an invitation ends its link and frees its address, but an account stays"
+    with scenarios {
+  play(() => {
+    admin = signed_in("admin")
+    link = invite_zo(admin, :staff)
+    admin.send(Server.people.withdraw(id_of(admin, "zo")))
+    expect not open_link(link) and zo_as_listed(admin).is_empty()
+    expect ["names", "invited_at"].map(name => scenarios.stored_rows(name).size) == [1, 0]
+
+    _ = account.joined("zo")
+    expect admin.send(Server.people.withdraw(id_of(admin, "zo"))) fails e
+      and e.message == "That account may be in use, so it can't be withdrawn."
+    expect zo_as_listed(admin) == ["zo, member"]
+  })
+}
+
 test "an invitation that an earlier release saved also expires after a week" with scenarios {
   if not anyone_may_join { return }
   play_older_show(() => {

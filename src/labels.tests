@@ -1,6 +1,7 @@
 import test_tabs { css }
 import server/scenarios
 import ./account { joined, signed_in }
+import ./buyers
 import ./cast { cheese, wine }
 import ./main { play, play_older_show }
 
@@ -93,6 +94,23 @@ test "a label isn't removed by a member, or if it has been renamed since" with s
     expect joined("ann").send(removing) fails e and e.kind is :forbidden
     _ = organizer.send(Server.labels.rename(1, Edit.of("Hotel", "Airline")))
     expect organizer.send(removing) fails e and e.message.contains("changed since you saw it")
+  })
+}
+
+test "a name that's removed can be added again, but isn't back in any ranking" with scenarios {
+  play(() => {
+    (organizer, eve) = (cast.open_show(), cast.new_exhibitor("eve", "Alpine Foods"))
+    _ = cast.post(eve, "Gouda", cheese, [cast.grocer])
+    ann = cast.new_buyer("ann", cast.grocer, [cheese, cast.bakery])
+    organizer.send(Server.labels.remove(cast.bakery, Seen.of("Bakery")))
+    organizer.send(Server.labels.add(:category, "BAKERY"))
+    added = organizer.send(Server.labels.all()).categories.first_where(it => it.name == "BAKERY")
+      else panic("it was just added")
+    _ = cast.post(eve, "Bagel", added.id, [cast.grocer])
+
+    expect ann.send(Server.buyers.preferences()).categories == cast.ranked([cheese])
+    cast.next_round(organizer, 1)
+    expect cast.headlines(ann, 1) == ["Gouda"]
   })
 }
 

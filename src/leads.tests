@@ -1,6 +1,7 @@
 import calls { Edit }
 import test_tabs { css }
 import server/scenarios { TestClient, anonymous, becomes_true, wait }
+import ./buyers { Preferences }
 import ./cast { cafe, cheese, grocer, hotel, new_buyer, new_exhibitor, next_round, open_show, post }
 import ./inbox
 import ./main { play }
@@ -77,6 +78,25 @@ test "the download has an exhibitor's own leads, and no note runs as a formula" 
       == ["ann Feta"]
     expect [organizer, ann, anonymous()].map(other => other.get("/leads.csv").status())
       == [403, 403, 401]
+  })
+}
+
+test "the download starts empty, and has a buyer's current company and kind" with scenarios {
+  play(() => {
+    (organizer, eve) = (open_show(), new_exhibitor("eve", "Alpine Foods"))
+    (gouda, ann) = (post(eve, "Gouda", cheese, [grocer]), new_buyer("ann", grocer, [cheese]))
+    next_round(organizer, 1)
+    headings = "Name,Company,Kind,Email,Pitch,Note"
+    expect eve.get("/leads.csv").body.lines() == [headings]
+
+    ann.send(Server.inbox.set_mark(gouda, :interested))
+    _ = ann.send(Server.inbox.set_note(gouda, Edit.of("", `Two "big" wheels, please`)))
+    saved = ann.send(Server.buyers.preferences())
+    cast.prefer(ann, Preferences { ..saved, company: "Seaview", kind: hotel })
+    expect eve.get("/leads.csv").body.lines() == [
+      headings,
+      `"ann","Seaview","Hotel","ann@example.com","Gouda","Two ""big"" wheels, please"`,
+    ]
   })
 }
 

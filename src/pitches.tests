@@ -1,7 +1,9 @@
 import test_tabs { css }
 import server/scenarios { kill, start }
 import ./account { signed_in }
-import ./cast { cafe, cheese, grocer, hotel, new_buyer, new_exhibitor, open_show, post, wine }
+import ./cast {
+  bakery, cafe, cheese, grocer, hotel, new_buyer, new_exhibitor, open_show, post, wine,
+}
 import ./main { play, play_older_show }
 import ./show { Settings }
 
@@ -70,6 +72,22 @@ test "a buyer doesn't get a pitch again because it was posted again" with scenar
 
     // From another company, the same words are another pitch.
     _ = new_exhibitor("flo", "Rival").send(Server.pitches.post(gouda))
+  })
+}
+
+test "a pitch can be respelled, or deleted and posted again, until it's delivered" with scenarios {
+  play(() => {
+    organizer = open_show()
+    (eve, _) = (new_exhibitor("eve", "Alpine Dairy"), new_buyer("ann", grocer, [cheese, bakery]))
+    (first, respelled) =
+      (eve.send(Server.pitches.post(gouda)), Details { ..gouda, headline: "GOU DA" })
+    expect eve.send(Server.pitches.update(first, Edit.of(gouda, respelled))) == respelled
+    eve.send(Server.pitches.delete(first, Seen.of(respelled)))
+
+    second = eve.send(Server.pitches.post(gouda))
+    cast.next_round(organizer, 1)
+    expect eve.send(Server.pitches.update(second, Edit.of(gouda, respelled))) fails e
+      and e.message == "Buyers already have this pitch, so it can't be reworded. You can pause it."
   })
 }
 
@@ -173,6 +191,19 @@ test "a lower cap cuts a pitch's reach, and an edit leaves it paused" with scena
     _ = eve.send(Server.pitches.update(id, Edit.of(capped, edited)))
     saved = eve.send(Server.pitches.one(id))
     expect saved.details == edited and saved.is_paused
+  })
+}
+
+test "a pitch that's only paused under a lower cap gets its reach back" with scenarios {
+  play(() => {
+    (organizer, eve) = (open_show(), new_exhibitor("eve", "Alpine Dairy"))
+    id = post(eve, "Gouda", cheese, [grocer], reach: 50)
+    usual = organizer.send(Server.show.settings())
+    lowered = organizer.send(Server.show.update(Edit.of(usual, Settings { ..usual, max_reach: 5 })))
+    expect eve.send(Server.pitches.one(id)).details.reach == 5
+    for is_paused in [true, false] { eve.send(Server.pitches.set_paused(id, is_paused)) }
+    _ = organizer.send(Server.show.update(Edit.of(lowered, usual)))
+    expect eve.send(Server.pitches.one(id)).details.reach == 50
   })
 }
 
