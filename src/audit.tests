@@ -4,7 +4,7 @@ import server/saved_state
 import ./cast
 import ./draw
 import ./roles { Role }
-import ./rows { Buyer, Delivery, InboxLimit, Pitch, Ranking, Reach, Round, Wording }
+import ./rows { Buyer, Delivery, InboxLimit, Pitch, PitchRanking, Reach, Round, Wording }
 
 const cheese = 1
 const wine = 2
@@ -38,7 +38,7 @@ fn add_pitch(
   body = rows.Body.of("It's good {id}.") else panic("that's short enough")
   wording = Wording { headline: "Try it", body, category }
   db.pitches.put(id, Pitch { exhibitor_id: by, wording, reach })
-  db.pitch_rankings.put(id, Private(by, Ranking { ids: kinds }))
+  db.pitch_rankings.put(id, Private(by, PitchRanking { ids: kinds }))
 }
 
 // Everyone has room for one. The only stable round gives Ann the wine and Bo the gouda.

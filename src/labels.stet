@@ -2,7 +2,7 @@
 import calls { Edit, Seen }
 import unicode
 import server/backend { Staff, User }
-import ./rows { BuyerRanking, Facet, Label, LabelName, RankedCategory, Ranking }
+import ./rows { BuyerRanking, Facet, Label, LabelName, RankedCategory, PitchRanking }
 import ./state { State }
 import ./words
 
@@ -89,13 +89,13 @@ export mutation remove(_: Staff, edit db: State, id: Int, name: Seen<LabelName>)
 }
 
 // Keeps the kinds that are on the list, once each. A form may have one that has since been removed.
-pub fn ranking_of(db: State, ids: [Int]) -> Ranking {
+pub fn pitch_ranking_of(db: State, ids: [Int]) -> PitchRanking {
   var kept = List<Int>()
   for id in ids {
     if db.has_label(:kind, id) { kept.push_unique(id) }
   }
 
-  Ranking { ids: kept }
+  PitchRanking { ids: kept }
 }
 
 // The same for categories. One that's given twice keeps its first share.

@@ -4,7 +4,7 @@ import server/backend { Tx, User }
 import server/private_rows { Private }
 import ./access
 import ./labels
-import ./rows { Body, Headline, Pitch, Ranking, Reach, Wording }
+import ./rows { Body, Headline, Pitch, PitchRanking, Reach, Wording }
 import ./state { State }
 
 // How many pitches each exhibitor may retire in a show.
@@ -117,7 +117,7 @@ fn check_no_twin(db: State, id: Text) {
   pitch = db.pitches.get(id) else return
   if not db.has_twin(id, pitch) { return }
   retired = db.pitches.all_with_key(it => it.retired, pitch.exhibitor_id).values()
-  if retired.any(other => other.wording.words() == pitch.wording.words()) {
+  if retired.any(other => other.wording.words_key() == pitch.wording.words_key()) {
     fail calls.invalid(
       "Buyers already have those words, in a pitch that you retired. Change the headline or the text."
     )
@@ -142,11 +142,11 @@ fn shown(db: State, user: User, id: Str, pitch: Pitch) -> OwnPitch {
 fn details_of(db: State, user: User, id: Str, pitch: Pitch) -> Details {
   Wording { headline, body, category } = pitch.wording
   saved = access.own_ranking(user, db.pitch_rankings.get(id))
-  kinds = labels.ranking_of(db, saved?.ids else []).ids
+  kinds = labels.pitch_ranking_of(db, saved?.ids else []).ids
   Details { headline, body, category, kinds, reach: db.reach_of(pitch) }
 }
 
-fn checked(db: State, details: Details) -> (Wording, Ranking) {
+fn checked(db: State, details: Details) -> (Wording, PitchRanking) {
   Details { headline, body, category, kinds, reach } = details
   if not db.has_label(:category, category) {
     fail calls.invalid("Choose a category from the list.", field: "category")
@@ -156,7 +156,7 @@ fn checked(db: State, details: Details) -> (Wording, Ranking) {
     fail calls.invalid("This show allows a reach of up to {db.show.max_reach}.", field: "reach")
   }
 
-  ranking = labels.ranking_of(db, kinds)
+  ranking = labels.pitch_ranking_of(db, kinds)
   if ranking.ids.is_empty() {
     fail calls.invalid("Add at least one kind of buyer to your ranking.", field: "kinds")
   }

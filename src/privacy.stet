@@ -9,14 +9,14 @@ import ./buyers { Preferences }
 import ./labels
 import ./pitches { Details }
 import ./replies { Query, Reply, StaffQuery }
-import ./rows { Buyer, BuyerRanking, Company, Delivery, Facet, Mark, Note, Ranking, UserName }
+import ./rows { Buyer, BuyerRanking, Company, Delivery, Facet, Mark, Note, PitchRanking, UserName }
 import ./state { State }
 import ./writes { PitchWrite, StaffWrite, Write }
 
 // ## Rankings
 
 // A buyer's ranking has their shares in it, so what's proved here of a ranking is proved of those.
-pub data Rankings { of_buyer: BuyerRanking, of_pitch: Ranking }
+pub data Rankings { of_buyer: BuyerRanking, of_pitch: PitchRanking }
 
 pub type Ranker = buyer | pitch
 pub data Reranking { of: Ranker, id: Text, owner: Text, to: Rankings }

@@ -401,7 +401,7 @@ fn show_being_drawn() -> State {
   db.buyer_rankings.put("ann", Private("ann", rows.BuyerRanking { categories: ranked([cheese]) }))
   wording = rows.Wording { headline: "Gouda", body: "Try it.", category: cheese }
   db.pitches.put("gouda", rows.Pitch { exhibitor_id: "eve", wording, reach: 1 })
-  db.pitch_rankings.put("gouda", Private("eve", rows.Ranking { ids: [grocer] }))
+  db.pitch_rankings.put("gouda", Private("eve", rows.PitchRanking { ids: [grocer] }))
   begin(edit db, tx, 1, "")
   db
 }
@@ -419,7 +419,7 @@ test "a round that's saved after midnight belongs to the day that it was started
 test "a matching isn't saved if the show has changed since it was made" {
   var db = show_being_drawn(), tx = saved_state.fake_tx("olga", Moment.epoch() + 48h, 1)
   matched = draw.wishes_of(db, tx.members, 0).match_up()
-  db.pitch_rankings.put("gouda", Private("eve", rows.Ranking { ids: [hotel] }))
+  db.pitch_rankings.put("gouda", Private("eve", rows.PitchRanking { ids: [hotel] }))
   expect save(edit db, tx, 1, matched) fails e
     and e.message == "The show changed while round 1 was drawn. Start it again."
 }

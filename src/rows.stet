@@ -58,8 +58,9 @@ pub type BoothNumber = Text
 
 pub data Exhibitor { company: Company, booth: BoothNumber }
 
-// The ids of some labels, with the favorite first. Any that's left out isn't wanted at all.
-pub data Ranking { ids: List<Int> }
+// The ids of the kinds of buyer that a pitch is for, with the favorite first. Any that's left out
+// isn't wanted at all.
+pub data PitchRanking { ids: List<Int> }
 
 // How many of a category's pitches a buyer wants in a round, before the others have their turn.
 pub type Share = Int where 1 <= it <= 10, "Choose a share from 1 to 10."
@@ -69,11 +70,14 @@ pub data RankedCategory { key id: Int, share: Share = 2 }
 // A buyer's ranking has a share for each category.
 pub data BuyerRanking { categories: List<RankedCategory> }
 
+// What was saved before there were shares.
+data BuyerRankingV1 { ids: List<Int> }
+
 pub BuyerRanking is store.Row {
   version = 2
 
   // Before there were shares, a buyer's favorite category could fill their inbox.
-  fn upgrade(take old: Ranking) -> BuyerRanking {
+  fn upgrade(take old: BuyerRankingV1) -> BuyerRanking {
     BuyerRanking { categories: old.ids.map(id => RankedCategory { id, share: 10 }) }
   }
 }
@@ -89,8 +93,8 @@ pub type Body = Text
 // The part of a pitch that a buyer reads.
 pub data Wording { headline: Headline, body: Body, category: Int }
 
-// What it says, whatever its capitals, spacing and category.
-pub fn Wording.words(self) -> Text { words.key("{@headline}{@body}") }
+// Two pitches are in the same words if they have the same key, whatever their categories.
+pub fn Wording.words_key(self) -> Text { words.key("{@headline}{@body}") }
 
 // Once a pitch is retired, it makes no difference whether it was paused.
 pub data Pitch {

@@ -57,7 +57,7 @@ test "two pitches are in the same words just when they have the same characters"
   are_same = every i in 0..6 { characters[i] % spellings.size == others[i] % spellings.size }
   one = typed(characters, typings.0, headline_sizes.0)
   other = typed(others, typings.1, headline_sizes.1)
-  expect (one.words() == other.words()) == are_same
+  expect (one.words_key() == other.words_key()) == are_same
 }
 
 fn characters_with(property: Str) -> List<Char> {
@@ -71,12 +71,13 @@ fn characters_with(property: Str) -> List<Char> {
 
 test "no space, control or invisible character in Unicode makes new words" {
   for c in characters_with(each("White_Space", "Cc", "Default_Ignorable_Code_Point")) {
-    expect wording_of("Gou{c}da", "{c}Aged.{c}").words() == wording_of("Gouda", "Aged.").words()
+    expect wording_of("Gou{c}da", "{c}Aged.{c}").words_key()
+      == wording_of("Gouda", "Aged.").words_key()
   }
 }
 
 test "no capital in Unicode makes new words" {
   for c in characters_with("Ll") {
-    expect wording_of(unicode.upper("a{c}"), "b").words() == wording_of("a{c}", "b").words()
+    expect wording_of(unicode.upper("a{c}"), "b").words_key() == wording_of("a{c}", "b").words_key()
   }
 }

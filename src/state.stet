@@ -11,7 +11,7 @@ import ./roles { Role }
 import ./round_promises
 import ./rows {
   Buyer, BuyerIndexes, BuyerRanking, Delivery, DeliveryIndexes, Exhibitor, Facet, Label, Pitch,
-  PitchIndexes, Ranking, Round, Show, Start, UserName,
+  PitchIndexes, PitchRanking, Round, Show, Start, UserName,
 }
 import ./rules
 
@@ -34,7 +34,7 @@ pub type State {
 
   // Rankings are in tables of their own, and main.stet lists the code that can look inside one.
   pub buyer_rankings: store.Table<Text, Private<BuyerRanking>> = store.Table(),  // by user id
-  pub pitch_rankings: store.Table<Text, Private<Ranking>> = store.Table(),       // by pitch id
+  pub pitch_rankings: store.Table<Text, Private<PitchRanking>> = store.Table(),  // by pitch id
 
   pub rounds: store.Table<Int, Round> = store.Table(),  // numbered from 1
 
@@ -300,13 +300,16 @@ pub fn State.has_twin(self, id: Text, pitch: Pitch) -> Bool {
   claim result == any (other_id, other) in @pitches.entries() {
     other_id != id
       and other.exhibitor_id == pitch.exhibitor_id
-      and other.wording.words() == pitch.wording.words()
+      and other.wording.words_key() == pitch.wording.words_key()
   }
 
   @pitches
     .all_with_key(it => it.exhibitor, pitch.exhibitor_id)
     .to_list()
-    .any(((other_id, other)) => other_id != id and other.wording.words() == pitch.wording.words())
+    .any(
+      ((other_id, other)) => other_id != id
+        and other.wording.words_key() == pitch.wording.words_key()
+    )
 }
 
 // The mutations and the rules both count with these two, so their claims go by the rows, and not by

@@ -29,7 +29,7 @@ fn small_show() -> State {
   for id in ["eve", "flo"] { db.exhibitors.put(id, booth) }
   db.pitches.put("gouda", gouda)
   db.deliveries.put(("cy", "feta"), Delivery { round: 1 })
-  db.pitch_rankings.put("gouda", Private("eve", Ranking { ids: [2] }))
+  db.pitch_rankings.put("gouda", Private("eve", PitchRanking { ids: [2] }))
   db
 }
 
@@ -216,16 +216,17 @@ test "only its exhibitor changes a pitch or its ranking" {
   expect broken_by("flo", db => db.pitches.put("brie", gouda)) == rule
   expect broken_by("ann", db => db.pitches.put("brie", Pitch { ..gouda, exhibitor_id: "ann" }))
     == rule
-  expect broken_by("flo", db => db.pitch_rankings.put("gouda", Private(each("eve", "flo"), Ranking {
-    ids: [],
-  }))) == rule
+  expect broken_by(
+    "flo",
+    db => db.pitch_rankings.put("gouda", Private(each("eve", "flo"), PitchRanking { ids: [] })),
+  ) == rule
 
   expect broken_by("flo", db => db.pitch_rankings.remove("gouda")) == rule
 
   // Eve can't give her pitch away, or let Flo read its ranking.
   expect broken_by("eve", db => db.pitches.put("gouda", Pitch { ..gouda, exhibitor_id: "flo" }))
     == rule
-  ranking = Ranking { ids: [7] }
+  ranking = PitchRanking { ids: [7] }
   expect broken_by("eve", db => db.pitch_rankings.put("gouda", Private("eve", ranking))) is none
   expect broken_by("eve", db => db.pitch_rankings.put("gouda", Private("flo", ranking))) == rule
 }
@@ -291,7 +292,7 @@ test "a retired pitch never changes" {
     expect broken_in(before, "eve", db => db.pitches.put("gouda", edited)) == rule
   }
 
-  ranking = Private("eve", Ranking { ids: [7] })
+  ranking = Private("eve", PitchRanking { ids: [7] })
   expect broken_in(before, "eve", db => db.pitches.remove("gouda")) == rule
   expect broken_in(before, "eve", db => db.pitch_rankings.put("gouda", ranking)) == rule
   expect broken_in(before, "eve", db => db.pitch_rankings.put("brie", ranking)) is none

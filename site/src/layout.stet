@@ -99,6 +99,7 @@ pub view Field(label: Str, hint: Str = "", ...input) {
 // One figure in a `<dl class="stats">`.
 pub view Stat(label: Str, figure: Str) { <div><dt>{label}</dt><dd>{figure}</dd></div> }
 
-pub fn share_of(part: Int, whole: Int) -> Text {
+// Shows a dash if there is nothing to divide by.
+pub fn percentage(part: Int, whole: Int) -> Text {
   if whole == 0 { "–" } else { locale.percent(F64(part) / F64(whole)) }
 }

@@ -4,7 +4,7 @@ import extra/data_table { DataTable, column }
 import widgets/relative_time { RelativeTime }
 import ../../src/leads { Lead }
 import ../../src/pitches
-import ./layout { Shell, Stat, share_of }
+import ./layout { Shell, Stat, percentage }
 
 view LeadsScreen() at "/leads" in Shell {
   live found = await Server.leads.mine()
@@ -26,7 +26,7 @@ view LeadsScreen() at "/leads" in Shell {
   <dl class="stats">
     <Stat label="Pitches delivered" figure={@delivered.with_commas()}/>
     <Stat label="Leads" figure={@found.size.with_commas()}/>
-    <Stat label="Interest" figure={share_of(@found.size, @delivered)}/>
+    <Stat label="Interest" figure={percentage(@found.size, @delivered)}/>
   </dl>
   if @found.is_empty() {
     <p class="empty">"A buyer shows up here as soon as they mark one of your pitches."</p>

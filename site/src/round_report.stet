@@ -1,7 +1,7 @@
 // How one round went.
 import locale
 import ../../src/desk { Report }
-import ./layout { Stat, share_of }
+import ./layout { Stat, percentage }
 
 pub view RoundReport(report: Report, zone: Str) {
   live empty_inboxes = report.inbox_sizes.first() else 0
@@ -13,7 +13,7 @@ pub view RoundReport(report: Report, zone: Str) {
       figure="{(report.buyers - @empty_inboxes).with_commas()} of {report.buyers.with_commas()}"
     />
     <Stat label="Leads" figure={report.interested.with_commas()}/>
-    <Stat label="Interest" figure={share_of(report.interested, report.delivered)}/>
+    <Stat label="Interest" figure={percentage(report.interested, report.delivered)}/>
   </dl>
   <div class="columns" style.--gap="3rem">
     <section class="wide">
