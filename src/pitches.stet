@@ -45,8 +45,8 @@ export mutation post(user: User, edit db: State, edit tx: Tx, details: Details) 
   }
 
   (id, (wording, ranking)) = (tx.new_id(), checked(db, details))
+  check_new_words(db, user, id, wording)
   db.pitches.insert(id, Pitch { exhibitor_id: user.id, wording, reach: details.reach })
-  check_no_twin(db, id)
   db.pitch_rankings.put(id, Private(user.id, ranking))
   id
 }
@@ -56,12 +56,12 @@ export mutation update(user: User, edit db: State, id: Text, change: Edit<Detail
   check_unretired(pitch, "edited")
   details = change.over(details_of(db, user, id, pitch))
   (wording, ranking) = checked(db, details)
-  db.pitches.put(id, Pitch { ..pitch, wording, reach: details.reach })
   if wording != pitch.wording { check_undelivered(db, id, "reworded") }
   if wording.headline != pitch.wording.headline or wording.body != pitch.wording.body {
-    check_no_twin(db, id)
+    check_new_words(db, user, id, wording)
   }
 
+  db.pitches.put(id, Pitch { ..pitch, wording, reach: details.reach })
   db.pitch_rankings.put(id, Private(user.id, ranking))
   Details { ..details, kinds: ranking.ids }
 }
@@ -112,12 +112,27 @@ fn check_undelivered(db: State, id: Str, verb: Str) {
   }
 }
 
-// A retired twin counts too, since the buyers who have it would get those words again.
-fn check_no_twin(db: State, id: Text) {
-  pitch = db.pitches.get(id) else return
-  if not db.has_twin(id, pitch) { return }
-  retired = db.pitches.all_with_key(it => it.retired, pitch.exhibitor_id).values()
-  if retired.any(other => other.wording.words_key() == pitch.wording.words_key()) {
+// Refuses a wording for the pitch `id` if another of the user's is in the same words. A retired one
+// counts too, since the buyers who have it would get those words again.
+fn check_new_words(db: State, user: User, id: Text, wording: Wording) {
+  claim if succeeds {
+    every (other_id, other) in db.pitches.entries() {
+      other_id == id
+        or other.exhibitor_id != user.id
+        or other.wording.words_key() != wording.words_key()
+    }
+  }
+
+  wanted = wording.words_key()
+  theirs = db.pitches.all_with_key(it => it.exhibitor, user.id).to_list()
+  same =
+    theirs.filter(((other_id, other)) => other_id != id and other.wording.words_key() == wanted)
+  prove every entry in theirs {
+    if entry.0 != id and entry.1.wording.words_key() == wanted { same.has(entry) }
+  }
+
+  if same.is_empty() { return }
+  if same.any(((_, other)) => other.is_retired) {
     fail calls.invalid(
       "Buyers already have those words, in a pitch that you retired. Change the headline or the text."
     )
