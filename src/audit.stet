@@ -79,11 +79,11 @@ fn BuyerSide.would_take(self, category: Int, exhibitor_id: Str?) -> Bool {
 // What the buyer has against adding such a pitch to `rest`, with what matters most first.
 fn BuyerSide.drawbacks(self, rest: [Offer], category: Int, exhibitor_id: Str?) -> (Bool, Int, Int) {
   place = @ranking.find_where(it => it.id == category) else return (true, @ranking.size, 0)
-  alike = rest.filter(offer => offer.category == category)
+  in_category = rest.filter(offer => offer.category == category)
   (
-    alike.size >= @ranking[place].share,
+    in_category.size >= @ranking[place].share,
     place,
-    alike.count(offer => exhibitor_id == offer.exhibitor_id),
+    in_category.count(offer => exhibitor_id == offer.exhibitor_id),
   )
 }
 

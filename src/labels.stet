@@ -50,19 +50,19 @@ export mutation start(
   }
 
   for name in categories {
-    invariant has_no_lookalikes(db)
+    invariant has_no_names_in_same_words(db)
 
     add_label(edit db, :category, name)
   }
 
   for name in kinds {
-    invariant has_no_lookalikes(db)
+    invariant has_no_names_in_same_words(db)
 
     add_label(edit db, :kind, name)
   }
 }
 
-spec fn has_no_lookalikes(db: State) -> Bool {
+spec fn has_no_names_in_same_words(db: State) -> Bool {
   every (id, label) in db.labels.entries() {
     every (other_id, other) in db.labels.entries() {
       other_id == id or other.facet != label.facet or words.key(other.name) != words.key(label.name)
@@ -120,10 +120,10 @@ fn add_label(edit db: State, facet: Facet, name: LabelName) {
 }
 
 fn put_unique(edit db: State, id: Int, label: Label) {
-  twin = db.labels.all().to_list().first_where(((other_id, other)) => {
+  same = db.labels.all().to_list().first_where(((other_id, other)) => {
     other_id != id and other.facet == label.facet and words.key(other.name) == words.key(label.name)
   })
 
-  if twin is some((_, other)) { fail calls.invalid("{other.name} is already on this list.") }
+  if same is some((_, other)) { fail calls.invalid("{other.name} is already on this list.") }
   db.labels.put(id, label)
 }

@@ -24,7 +24,7 @@ test "an organizer starts from ready-made lists, and changes them" with scenario
   })
 }
 
-test "a list has no two names alike, and no more than 40" with scenarios {
+test "no list has the same words twice, and no more than 40" with scenarios {
   play(() => {
     organizer = signed_in("admin")
     organizer.send(Server.labels.start(["Cheese", "Wine"], ["Cheese"]))
@@ -46,7 +46,7 @@ test "a list has no two names alike, and no more than 40" with scenarios {
 }
 
 test "spacing and invisible characters don't make a new name" with scenarios {
-  twins: List<LabelName> = [
+  respellings: List<LabelName> = [
     "Wine  and spirits",
     "Wine\u{a0}and spirits",
     "Wine and spirits\u{200b}",
@@ -54,17 +54,18 @@ test "spacing and invisible characters don't make a new name" with scenarios {
   refusal = "Wine and spirits is already on this list."
   play(() => {
     organizer = signed_in("admin")
-    for twin in twins {
-      expect organizer.send(Server.labels.start(["Wine and spirits", twin], [])) fails e
+    for respelled in respellings {
+      expect organizer.send(Server.labels.start(["Wine and spirits", respelled], [])) fails e
         and e.message == refusal
-      expect organizer.send(Server.labels.start([], ["Wine and spirits", twin])) fails e
+      expect organizer.send(Server.labels.start([], ["Wine and spirits", respelled])) fails e
         and e.message == refusal
     }
 
     organizer.send(Server.labels.start(["Cheese", "Wine and spirits"], []))
-    for twin in twins {
-      expect organizer.send(Server.labels.add(:category, twin)) fails e and e.message == refusal
-      expect organizer.send(Server.labels.rename(cheese, Edit.of("Cheese", twin))) fails e
+    for respelled in respellings {
+      expect organizer.send(Server.labels.add(:category, respelled)) fails e
+        and e.message == refusal
+      expect organizer.send(Server.labels.rename(cheese, Edit.of("Cheese", respelled))) fails e
         and e.message == refusal
     }
 
@@ -76,7 +77,8 @@ test "spacing and invisible characters don't make a new name" with scenarios {
   })
 }
 
-test "lookalikes that an earlier release saved stay, and can be renamed" with scenarios {
+test "two names that an earlier release saved in the same words stay, and can be renamed"
+    with scenarios {
   play_older_show(() => {
     organizer = signed_in("admin")
     organizer.send(Server.labels.add(:category, "Tea"))

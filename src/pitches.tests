@@ -101,7 +101,7 @@ test "spacing and invisible characters don't make a new pitch, even beside a ret
     brie = Details { ..gouda, headline: "Brie", category: wine }
     (id, brie_id) = (eve.send(Server.pitches.post(half_price)), eve.send(Server.pitches.post(brie)))
     cast.next_round(organizer, 1)
-    twins = [
+    respellings = [
       Details { ..half_price, body: "50 % off today." },
       Details { ..half_price, body: "50% off today ." },
       Details { ..half_price, body: "50% off today.\u{200b}" },
@@ -109,9 +109,9 @@ test "spacing and invisible characters don't make a new pitch, even beside a ret
       Details { ..half_price, headline: "Gouda 5", body: "0% off today." },
     ]
     for why in ["You already have a pitch in those words.", "Buyers already have those words,"] {
-      for twin in twins {
-        expect eve.send(Server.pitches.post(twin)) fails e and e.message.starts_with(why)
-        expect eve.send(Server.pitches.update(brie_id, Edit.of(brie, twin))) fails e
+      for respelled in respellings {
+        expect eve.send(Server.pitches.post(respelled)) fails e and e.message.starts_with(why)
+        expect eve.send(Server.pitches.update(brie_id, Edit.of(brie, respelled))) fails e
           and e.message.starts_with(why)
       }
 
@@ -140,22 +140,22 @@ test "in any language, capitals and spacing don't make a new pitch, but an accen
   })
 }
 
-test "twins that an earlier release saved work as before" with scenarios {
+test "two pitches that an earlier release saved in the same words work as before" with scenarios {
   play_older_show(() => {
     eve = signed_in("eve")
-    twins = eve.send(Server.pitches.mine())
-    for twin in twins {
-      moved = Details { ..twin.details, category: wine }
-      _ = eve.send(Server.pitches.update(twin.id, Edit.of(twin.details, moved)))
-      _ = eve.send(Server.pitches.update(twin.id, Edit.of(moved, twin.details)))
+    both = eve.send(Server.pitches.mine())
+    for pitch in both {
+      moved = Details { ..pitch.details, category: wine }
+      _ = eve.send(Server.pitches.update(pitch.id, Edit.of(pitch.details, moved)))
+      _ = eve.send(Server.pitches.update(pitch.id, Edit.of(moved, pitch.details)))
     }
 
     cast.next_round(signed_in("admin"), 1)
     expect cast.headlines(signed_in("ann"), 1) == ["Gouda", "Gouda"]
-    for twin in twins {
-      eve.send(Server.pitches.set_paused(twin.id, true))
-      wider = Details { ..twin.details, reach: 9 }
-      _ = eve.send(Server.pitches.update(twin.id, Edit.of(twin.details, wider)))
+    for pitch in both {
+      eve.send(Server.pitches.set_paused(pitch.id, true))
+      wider = Details { ..pitch.details, reach: 9 }
+      _ = eve.send(Server.pitches.update(pitch.id, Edit.of(pitch.details, wider)))
     }
 
     expect eve.send(Server.pitches.mine()).map(it => (it.is_paused, Int(it.details.reach)))

@@ -209,15 +209,16 @@ test "a retired pitch's words don't come to a buyer again, by a post or an edit"
   play(() => {
     Cast { organizer, eve, ann, gouda, .. } = after_first_round()
     eve.send(Server.pitches.retire(gouda))
-    twins = [details_of("Gouda"), Details { ..details_of(" GOUDA"), category: cast.wine }]
-    for twin in twins {
-      expect eve.send(Server.pitches.post(twin)) fails e and e.message == same_words
+    respellings = [details_of("Gouda"), Details { ..details_of(" GOUDA"), category: cast.wine }]
+    for respelled in respellings {
+      expect eve.send(Server.pitches.post(respelled)) fails e and e.message == same_words
     }
 
     stilton = post(eve, "Stilton", cheese, [grocer])
-    for twin in twins {
-      expect eve.send(Server.pitches.update(stilton, Edit.of(details_of("Stilton"), twin))) fails e
-        and e.message == same_words
+    for respelled in respellings {
+      expect eve.send(
+        Server.pitches.update(stilton, Edit.of(details_of("Stilton"), respelled))
+      ) fails e and e.message == same_words
     }
 
     // Its headline can be used again, with another text.

@@ -29,7 +29,7 @@ pub fn leaves_draw_alone(before: State, after: State) -> Bool {
 }
 
 // Otherwise buyers could rank one while exhibitors post in the other.
-pub fn adds_no_lookalike(before: State, after: State) -> Bool {
+pub fn adds_no_name_in_same_words(before: State, after: State) -> Bool {
   after.labels.all_changes(before.labels, (id, _, now) => {
     label = now else return true
     after.labels.all().to_list().all(((other_id, other)) => {
@@ -129,13 +129,13 @@ pub spec fn keeps_retired_where_it_is(before: State, after: State) -> Bool {
   }
 }
 
-// A round only knows a pitch by its id, so it would send a buyer both. Twins that an earlier
-// release saved can still change category.
-pub fn adds_no_twin(before: State, after: State) -> Bool {
+// A round only knows a pitch by its id, so it would send a buyer both. Two that an earlier
+// release saved in the same words can still change category.
+pub fn adds_no_pitch_in_same_words(before: State, after: State) -> Bool {
   after.pitches.all_changes(before.pitches, (id, was, now) => {
     pitch = now else return true
     (was?.wording.headline == pitch.wording.headline and was?.wording.body == pitch.wording.body)
-      or not after.has_twin(id, pitch)
+      or not after.has_other_in_same_words(id, pitch)
   })
 }
 

@@ -123,8 +123,10 @@ pub State is saved_state.Stored {
     )
     proved require kept_show
 
-    kept_names =
-      tx.keeps_rule("a list has no two names alike", rules.adds_no_lookalike(before, after))
+    kept_names = tx.keeps_rule(
+      "no list has the same words twice",
+      rules.adds_no_name_in_same_words(before, after),
+    )
     proved require kept_names
 
     kept_profiles = tx.keeps_rule(
@@ -174,8 +176,10 @@ pub State is saved_state.Stored {
     proved require kept_retired
     proved require tx.skips_proof or rules.keeps_retired_where_it_is(before, after)
 
-    kept_distinct =
-      tx.keeps_rule("no exhibitor posts the same words twice", rules.adds_no_twin(before, after))
+    kept_distinct = tx.keeps_rule(
+      "no exhibitor posts the same words twice",
+      rules.adds_no_pitch_in_same_words(before, after),
+    )
     proved require kept_distinct
 
     kept_wording = tx.keeps_rule(
@@ -296,7 +300,7 @@ pub fn State.has_rounds_on_separate_days(self) -> Bool {
 }
 
 // Whether its exhibitor has another pitch in the same words.
-pub fn State.has_twin(self, id: Text, pitch: Pitch) -> Bool {
+pub fn State.has_other_in_same_words(self, id: Text, pitch: Pitch) -> Bool {
   claim result == any (other_id, other) in @pitches.entries() {
     other_id != id
       and other.exhibitor_id == pitch.exhibitor_id

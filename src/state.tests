@@ -91,13 +91,15 @@ test "only an organizer runs the show" {
   expect broken_by("ann", db => db.labels.remove(7)) == rule
 }
 
-test "a list has no two names alike" {
-  rule = "a list has no two names alike"
-  twin = Label { facet: :kind, name: "GRO CER" }
-  expect broken_by("olga", organizer, db => db.labels.put(each(7, 9), twin)) == rule
-  expect broken_by("olga", organizer, db => db.labels.put(2, twin)) is none
-  expect broken_by("olga", organizer, db => db.labels.put(9, Label { ..twin, facet: :category }))
-    is none
+test "no list has the same words twice" {
+  rule = "no list has the same words twice"
+  respelled = Label { facet: :kind, name: "GRO CER" }
+  expect broken_by("olga", organizer, db => db.labels.put(each(7, 9), respelled)) == rule
+  expect broken_by("olga", organizer, db => db.labels.put(2, respelled)) is none
+  expect broken_by("olga", organizer, db => db.labels.put(9, Label {
+    ..respelled,
+    facet: :category,
+  })) is none
 }
 
 test "only an organizer starts a round, and that's dated by the clock" {
@@ -308,7 +310,7 @@ test "no exhibitor posts the same words twice" {
   expect broken_by("eve", db => db.pitches.put("aged", aged)) is none
 }
 
-test "twins that an earlier release saved can be paused, but a pitch isn't reworded into one" {
+test "an older pitch in the same words as another can be paused, but none is reworded to match" {
   var before = small_show()
   before.pitches.put("copy", gouda)
   before.pitches.put("brie", called("Brie"))

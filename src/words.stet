@@ -1,4 +1,5 @@
-// When two texts count as the same words.
+// When two texts are in the same words, which is when they have the same key. That goes for an
+// exhibitor's pitches, and for the names on a list.
 import unicode
 
 // The text without its capitals, its spacing or anything invisible. Dotted and dotless i are one

@@ -109,9 +109,9 @@ test "posting first gives a pitch no edge in a tie" {
 fn judge(market: Market, buyer: Int, rest: [Int], pitch: Int) -> (Bool, Int, Int, u64) {
   (ranking, offer) = (market.buyers[buyer].categories, market.pitches[pitch])
   place = ranking.map(it => it.id).find(offer.category) else panic("it's ranked")
-  alike = rest.filter(other => market.pitches[other].category == offer.category)
-  from_exhibitor = alike.count(other => market.pitches[other].exhibitor == offer.exhibitor)
-  (alike.size >= ranking[place].share, place, from_exhibitor, ~market.ticket(pitch, buyer))
+  in_category = rest.filter(other => market.pitches[other].category == offer.category)
+  from_exhibitor = in_category.count(other => market.pitches[other].exhibitor == offer.exhibitor)
+  (in_category.size >= ranking[place].share, place, from_exhibitor, ~market.ticket(pitch, buyer))
 }
 
 // A buyer adds the best of their offers to their inbox, one at a time, until it's full.

@@ -1,5 +1,5 @@
-// When two texts are in the same words. The proofs take that from `Wording.words`.
-import unicode
+// The proofs take what counts as the same words from `key`, by way of `Wording.words_key`.
+import ./rows { Body, Headline, Wording }
 
 // Each row has the ways to write one character, and no two rows are the same character.
 const spellings: List<List<Text>> = [
