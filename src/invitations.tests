@@ -4,7 +4,8 @@ import test_tabs { open_tab }
 import server/scenarios { Reply, TestClient, anonymous, checkpoint, day, wait }
 import ../share/joining { anyone_may_join }
 import ./account { join_by_form, mailed_code, signed_in }
-import ./main { play, play_older_show }
+import ./earlier_releases { play_show_from }
+import ./main { play }
 import ./people { id_of }
 import ./reset
 import ./roles { Role }
@@ -115,7 +116,7 @@ test "withdrawing an invitation ends its link and frees its address, but an acco
 
 test "an invitation that an earlier release saved also expires after a week" with scenarios {
   if not anyone_may_join { return }
-  play_older_show(() => {
+  play_show_from(:before_ignoring_spacing, () => {
     wait(day * 5 - 1m)
     expect join_as_zo(code_for_zo()).contains(use_the_invitation)
     wait(2m)

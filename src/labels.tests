@@ -3,7 +3,8 @@ import server/scenarios
 import ./account { joined, signed_in }
 import ./buyers
 import ./cast { cheese, wine }
-import ./main { play, play_older_show }
+import ./earlier_releases { play_show_from }
+import ./main { play }
 
 test "an organizer starts from ready-made lists, and changes them" with scenarios, test_tabs {
   play(() => {
@@ -79,7 +80,7 @@ test "spacing and invisible characters don't make a new name" with scenarios {
 
 test "two names that an earlier release saved in the same words stay, and can be renamed"
     with scenarios {
-  play_older_show(() => {
+  play_show_from(:before_ignoring_spacing, () => {
     organizer = signed_in("admin")
     organizer.send(Server.labels.add(:category, "Tea"))
     _ = organizer.send(Server.labels.rename(8, Edit.of("Wine  and spirits", "Spirits")))

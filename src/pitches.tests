@@ -4,7 +4,8 @@ import ./account { signed_in }
 import ./cast {
   bakery, cafe, cheese, grocer, hotel, new_buyer, new_exhibitor, open_show, post, wine,
 }
-import ./main { play, play_older_show }
+import ./earlier_releases { play_show_from }
+import ./main { play }
 import ./show { Settings }
 
 const gouda = Details {
@@ -141,7 +142,7 @@ test "in any language, capitals and spacing don't make a new pitch, but an accen
 }
 
 test "two pitches that an earlier release saved in the same words work as before" with scenarios {
-  play_older_show(() => {
+  play_show_from(:before_ignoring_spacing, () => {
     eve = signed_in("eve")
     both = eve.send(Server.pitches.mine())
     for pitch in both {

@@ -5,9 +5,10 @@ import test_tabs { BrowserTab, css }
 import server/scenarios { TestClient, wait }
 import ./account { signed_in }
 import ./cast { cheese, grocer, headlines, new_buyer, new_exhibitor, next_round, open_show, post }
+import ./earlier_releases { play_show_from }
 import ./inbox
 import ./leads
-import ./main { play, play_with }
+import ./main { play }
 import ./people { invited }
 import ./pitches { Details }
 import ./rounds
@@ -374,16 +375,8 @@ test "a copy has its own pitch's fields, and leaves nothing in another form"
 
 // ## An older show
 
-// The last release without retiring saved these. It's the show in `after_first_round`, with Brie
-// paused.
-const old_first_file: [u8] = embed "before_retiring/state.0"
-const old_second_file: [u8] = embed "before_retiring/state.1"
-
 test "a show from before retiring opens with nothing retired" with scenarios, test_tabs {
-  files: [(Str, [u8])] = [("data/state.0", old_first_file), ("data/state.1", old_second_file)]
-  play_with(() => {}, files: files, () => {
-    // Every scene gives its calls the same keys, so let the server forget those of the old one.
-    wait(48h)
+  play_show_from(:before_retiring, () => {
     eve = signed_in("eve")
     tab = eve.open_tab("/pitches")
     expect cards_on(tab) == ["Gouda: In the next round", "Brie: Paused", "Feta: In the next round"]

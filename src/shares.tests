@@ -8,9 +8,10 @@ import ./cast {
   bakery, cheese, grocer, hotel, new_buyer, new_buyer_with, new_exhibitor, next_round, open_show,
   post, post_each, post_plenty, ranked, shared, wine,
 }
+import ./earlier_releases { play_show_from }
 import ./inbox
 import ./labels
-import ./main { play, play_with }
+import ./main { play }
 import ./rows { InboxLimit, RankedCategory, Share }
 
 fn saved_shares(buyer: TestClient) -> List<RankedCategory> {
@@ -183,16 +184,8 @@ test "a buyer hears from as many exhibitors as they can, but only within a categ
   })
 }
 
-// The last release without shares saved these. Ann has a limit of 4, and ranks Cheese, Wine and
-// Bakery. Round 1 sent her a Gouda, which she marked and noted, and then plenty more was posted.
-const old_first_file: [u8] = embed "before_shares/state.0"
-const old_second_file: [u8] = embed "before_shares/state.1"
-
 test "a show from before shares opens as it was, with shares of 10" with scenarios, test_tabs {
-  files: [(Str, [u8])] = [("data/state.0", old_first_file), ("data/state.1", old_second_file)]
-  play_with(() => {}, files: files, () => {
-    // Every scene gives its calls the same keys, so let the server forget those of the old one.
-    scenarios.wait(48h)
+  play_show_from(:before_shares, () => {
     ann = signed_in("ann")
     tab = ann.open_tab("/preferences")
     expect shares_on(tab) == ["Cheese 10", "Wine 10", "Bakery 10"]
