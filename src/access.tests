@@ -1,22 +1,18 @@
 import server/access_test { Customer }
-import server/scenarios { TestClient, anonymous, checkpoint, wait }
+import server/scenarios { TestClient, anonymous, checkpoint }
 import server/two_worlds
 import ./account { joined, mailed_code, signed_in }
 import ./labels
 import ./leads
 import ./reset
 import ./buyers { Preferences }
-import ./cast {
-  bakery, cheese, grocer, hotel, new_buyer, new_exhibitor, next_round, open_show, post, wine,
-  ranked,
-}
+import ./cast { bakery, change_settings, cheese, grocer, hotel, new_buyer, new_exhibitor, open_show, post, ranked, wine }
 import ./exhibitors
 import ./inbox
 import ./main { play }
 import ./people { invited }
 import ./pitches { Details }
 import ./rows { Company, Headline, Note }
-import ./show { Settings }
 import ./rounds
 
 // This fails if a user can see or change what's another's, or use what's only for organizers. It
@@ -41,11 +37,7 @@ test "each route keeps users apart" with scenarios {
 fn play_after_a_round(scene: fn()) {
   play(() => {
     organizer = open_show()
-    settings = organizer.send(Server.show.settings())
-    _ = organizer.send(Server.show.update(calls.Edit.of(settings, Settings {
-      ..settings,
-      max_pitches: 10,
-    })))
+    change_settings(organizer, it => { it.max_pitches = 10 })
 
     for (name, category) in [(access_test.names[0], cheese), (access_test.names[1], wine)] {
       _ = new_buyer(name, grocer, [category])

@@ -9,6 +9,7 @@ import ./exhibitors { Booth }
 import ./inbox
 import ./labels
 import ./pitches { Details }
+import ./show { Settings }
 
 pub const cheese = 1
 pub const wine = 2
@@ -22,6 +23,13 @@ pub fn open_show() -> TestClient {
   organizer = signed_in("admin")
   organizer.send(Server.labels.start(["Cheese", "Wine", "Bakery"], ["Grocer", "Hotel", "Café"]))
   organizer
+}
+
+pub fn change_settings(organizer: TestClient, change: fn(edit Settings)) {
+  saved = organizer.send(Server.show.settings())
+  var wanted = copy saved
+  change(edit wanted)
+  _ = organizer.send(Server.show.update(calls.Edit.of(saved, wanted)))
 }
 
 // A ranking whose shares were left alone.
@@ -86,6 +94,15 @@ pub fn post_each(cheeses: Size, wines: Size, breads: Size, reach: Reach = 50) ->
 }
 
 pub fn post_plenty() -> List<TestClient> { post_each(8, 3, 3) }
+
+pub data ReadyShow { organizer: TestClient, eve: TestClient, ann: TestClient, gouda: Text }
+
+// The smallest show that's ready for a round, which would send Eve's Gouda to Ann.
+pub fn ready_show() -> ReadyShow {
+  (organizer, eve) = (open_show(), new_exhibitor("eve", "Alpine Foods"))
+  gouda = post(eve, "Gouda", cheese, [grocer])
+  ReadyShow { organizer, eve, ann: new_buyer("ann", grocer, [cheese, bakery]), gouda }
+}
 
 // Waits for the next day, and starts its round.
 pub fn next_round(organizer: TestClient, number: Int) {

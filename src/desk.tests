@@ -3,13 +3,13 @@ import test_tabs { css }
 import server/scenarios { TestClient, becomes_true, wait }
 import ./account { signed_in }
 import ./cast {
-  bakery, cafe, cheese, grocer, hotel, new_buyer, new_exhibitor, open_show, post, wine,
+  bakery, cafe, change_settings, cheese, grocer, hotel, new_buyer, new_exhibitor, open_show, post,
+  wine,
 }
 import ./inbox
 import ./main { play }
 import ./people
 import ./pitches
-import ./show { Settings }
 
 data Cast { organizer: TestClient, bo: TestClient, gouda: Text }
 
@@ -104,11 +104,7 @@ test "the catalog has every pitch, and how it has done" with scenarios, test_tab
 test "the desk allows for a lower cap on reach, and for a disabled exhibitor" with scenarios {
   play(() => {
     Cast { organizer, .. } = small_show()
-    settings = organizer.send(Server.show.settings())
-    _ = organizer.send(Server.show.update(calls.Edit.of(settings, Settings {
-      ..settings,
-      max_reach: 2,
-    })))
+    change_settings(organizer, it => { it.max_reach = 2 })
 
     expect organizer.send(Server.desk.next_round()).reach == 4
 

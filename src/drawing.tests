@@ -2,11 +2,12 @@
 import calls { Edit, Seen }
 import tasks
 import test_tabs
-import server/scenarios { Call, TestClient, anonymous, checkpoint, set_disk_fault, wait }
+import server/scenarios { Call, TestClient, anonymous, set_disk_fault, wait }
 import ./account { joined }
 import ./buyers { Preferences }
 import ./cast {
-  bakery, cheese, grocer, headlines, hotel, new_buyer, new_exhibitor, open_show, post, ranked, wine,
+  ReadyShow, cheese, grocer, headlines, hotel, new_exhibitor, post, prefer, ranked, ready_show,
+  wine,
 }
 import ./desk
 import ./exhibitors { Booth }
@@ -22,10 +23,10 @@ import ./state { try_after_the_round }
 data Cast { admin: TestClient, olga: TestClient, ann: TestClient, eve: TestClient, gouda: Text }
 
 // Left alone, the round that Olga starts sends Ann both of Eve's pitches.
-fn ready_show() -> Cast {
-  (admin, eve) = (open_show(), new_exhibitor("eve", "Alpine Foods"))
-  (gouda, _) = (post(eve, "Gouda", cheese, [grocer]), post(eve, "Rioja", wine, [grocer]))
-  ann = new_buyer("ann", grocer, [cheese, wine])
+fn with_two_pitches() -> Cast {
+  ReadyShow { organizer: admin, eve, ann, gouda } = ready_show()
+  _ = post(eve, "Rioja", wine, [grocer])
+  prefer(ann, Preferences { company: "Ann's", kind: grocer, categories: ranked([cheese, wine]) })
   Cast { admin, olga: invited("olga", :staff).0, ann, eve, gouda }
 }
 
@@ -88,7 +89,7 @@ test "whatever is saved as a round starts, the round is saved, wholly before it 
   set_time_limit(5m)
   save = each(Save.all)
   play(() => {
-    show = ready_show()
+    show = with_two_pitches()
     racing = [show.olga.new_call(Server.rounds.start(1)), show.call_for(save)]
     simulate(only: [], () => {
       [round, other] = tasks.map(racing, call => call.send()) else panic("there are two")
@@ -117,7 +118,7 @@ test "a round only holds up what it goes by, and for a minute at most" with scen
   set_time_limit(2m)
   save = each(Save.all)
   play(() => {
-    show = ready_show()
+    show = with_two_pitches()
     call = show.call_for(save)
     stall_round(show.olga)
     wait(54s)
@@ -135,7 +136,7 @@ test "a round only holds up what it goes by, and for a minute at most" with scen
 test "an exhibitor is asked to try again, and can as soon as the round is saved"
     with scenarios, test_tabs {
   play(() => {
-    Cast { olga, eve, gouda, .. } = ready_show()
+    Cast { olga, eve, gouda, .. } = with_two_pitches()
     tab = eve.open_tab("/pitches")
     stall_round(olga)
     tab.click("Pause Gouda")
@@ -151,7 +152,7 @@ test "an exhibitor is asked to try again, and can as soon as the round is saved"
 
 test "a restart in the middle of a round delivers nothing, and holds up nobody" with scenarios {
   play(() => {
-    Cast { olga, ann, eve, gouda, .. } = ready_show()
+    Cast { olga, ann, eve, gouda, .. } = with_two_pitches()
     stall_round(olga)
     scenarios.kill()
     scenarios.start([])
@@ -164,7 +165,7 @@ test "a restart in the middle of a round delivers nothing, and holds up nobody" 
 
 test "every try of one press is told that its round was saved" with scenarios {
   play(() => {
-    olga = ready_show().olga
+    olga = with_two_pitches().olga
     press = olga.with_header("idempotency-key", "one-press").new_call(Server.rounds.start(1))
     simulate(only: [], () => {
       expect tasks.map_index(2, _ => press.send().status()) == [200, 200]
@@ -177,12 +178,12 @@ test "every try of one press is told that its round was saved" with scenarios {
 
 test "a start that's refused holds up nothing" with scenarios {
   play(() => {
-    organizer = open_show()
-    _ = post(new_exhibitor("eve", "Alpine Foods"), "Gouda", cheese, [grocer])
-    ann = new_buyer("ann", grocer, [cheese, bakery], limit: 0)
+    ReadyShow { organizer, ann, .. } = ready_show()
+    usual = ann.send(Server.buyers.preferences())
+    prefer(ann, Preferences { ..usual, inbox_limit: 0 })
     expect organizer.send(Server.rounds.start(1)) fails e
       and e.message == "No buyer is taking pitches yet."
-    cast.prefer(ann, Preferences { ..ann.send(Server.buyers.preferences()), inbox_limit: 1 })
+    prefer(ann, Preferences { ..usual, inbox_limit: 1 })
     organizer.send(Server.rounds.start(1))
     expect headlines(ann, 1) == ["Gouda"]
   })
@@ -191,7 +192,7 @@ test "a start that's refused holds up nothing" with scenarios {
 test "retiring waits for a round, but marks, notes, the lists and invitations don't"
     with scenarios {
   play(() => {
-    Cast { admin, olga, ann, eve, gouda } = ready_show()
+    Cast { admin, olga, ann, eve, gouda } = with_two_pitches()
     olga.send(Server.rounds.start(1))
     wait(24h)
     stall_round(olga, number: 2)

@@ -2,7 +2,7 @@ import test_tabs { css }
 import server/scenarios
 import ./account { joined, signed_in }
 import ./buyers
-import ./cast { cheese, wine }
+import ./cast { ReadyShow, cheese, ready_show, wine }
 import ./earlier_releases { play_show_from }
 import ./main { play }
 
@@ -102,9 +102,7 @@ test "a label isn't removed by a member, or if it has been renamed since" with s
 
 test "a name that's removed can be added again, but isn't back in any ranking" with scenarios {
   play(() => {
-    (organizer, eve) = (cast.open_show(), cast.new_exhibitor("eve", "Alpine Foods"))
-    _ = cast.post(eve, "Gouda", cheese, [cast.grocer])
-    ann = cast.new_buyer("ann", cast.grocer, [cheese, cast.bakery])
+    ReadyShow { organizer, eve, ann, .. } = ready_show()
     organizer.send(Server.labels.remove(cast.bakery, Seen.of("Bakery")))
     organizer.send(Server.labels.add(:category, "BAKERY"))
     added = organizer.send(Server.labels.all()).categories.first_where(it => it.name == "BAKERY")

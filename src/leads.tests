@@ -2,7 +2,10 @@ import calls { Edit }
 import test_tabs { css }
 import server/scenarios { TestClient, anonymous, becomes_true, wait }
 import ./buyers { Preferences }
-import ./cast { cafe, cheese, grocer, hotel, new_buyer, new_exhibitor, next_round, open_show, post }
+import ./cast {
+  ReadyShow, cafe, cheese, grocer, hotel, new_buyer, new_exhibitor, next_round, open_show, post,
+  ready_show,
+}
 import ./inbox
 import ./main { play }
 import ./rounds
@@ -83,8 +86,7 @@ test "the download has an exhibitor's own leads, and no note runs as a formula" 
 
 test "the download starts empty, and has a buyer's current company and kind" with scenarios {
   play(() => {
-    (organizer, eve) = (open_show(), new_exhibitor("eve", "Alpine Foods"))
-    (gouda, ann) = (post(eve, "Gouda", cheese, [grocer]), new_buyer("ann", grocer, [cheese]))
+    ReadyShow { organizer, eve, ann, gouda } = ready_show()
     next_round(organizer, 1)
     headings = "Name,Company,Kind,Email,Pitch,Note"
     expect eve.get("/leads.csv").body.lines() == [headings]
@@ -103,9 +105,8 @@ test "the download starts empty, and has a buyer's current company and kind" wit
 test "a round that comes while a pitch is being reworded locks its wording"
     with scenarios, test_tabs {
   play(() => {
-    organizer = open_show()
-    (eve, _) = (new_exhibitor("eve", "Alpine Foods"), new_buyer("ann", grocer, [cheese]))
-    tab = eve.open_tab("/pitches/{post(eve, "Gouda", cheese, [grocer])}")
+    ReadyShow { organizer, eve, gouda: id, .. } = ready_show()
+    tab = eve.open_tab("/pitches/{id}")
     tab.type("Headline", "Brie")
     organizer.send(Server.rounds.start(1))
     expect becomes_true(10s, () => not tab.is_visible("Headline"))

@@ -2,11 +2,11 @@ import test_tabs { css }
 import server/scenarios { kill, start }
 import ./account { signed_in }
 import ./cast {
-  bakery, cafe, cheese, grocer, hotel, new_buyer, new_exhibitor, open_show, post, wine,
+  ReadyShow, bakery, cafe, change_settings, cheese, grocer, hotel, new_buyer, new_exhibitor,
+  open_show, post, ready_show, wine,
 }
 import ./earlier_releases { play_show_from }
 import ./main { play }
-import ./show { Settings }
 
 const gouda = Details {
   headline: "Gouda",
@@ -183,8 +183,7 @@ test "a lower cap cuts a pitch's reach, and an edit leaves it paused" with scena
     organizer = open_show()
     eve = new_exhibitor("eve", "Alpine Dairy")
     id = eve.send(Server.pitches.post(gouda))
-    settings = organizer.send(Server.show.settings())
-    _ = organizer.send(Server.show.update(Edit.of(settings, Settings { ..settings, max_reach: 2 })))
+    change_settings(organizer, it => { it.max_reach = 2 })
     eve.send(Server.pitches.set_paused(id, true))
 
     capped = Details { ..gouda, reach: 2 }
@@ -197,13 +196,11 @@ test "a lower cap cuts a pitch's reach, and an edit leaves it paused" with scena
 
 test "a pitch that's only paused under a lower cap gets its reach back" with scenarios {
   play(() => {
-    (organizer, eve) = (open_show(), new_exhibitor("eve", "Alpine Dairy"))
-    id = post(eve, "Gouda", cheese, [grocer], reach: 50)
-    usual = organizer.send(Server.show.settings())
-    lowered = organizer.send(Server.show.update(Edit.of(usual, Settings { ..usual, max_reach: 5 })))
+    ReadyShow { organizer, eve, gouda: id, .. } = ready_show()
+    change_settings(organizer, it => { it.max_reach = 5 })
     expect eve.send(Server.pitches.one(id)).details.reach == 5
     for is_paused in [true, false] { eve.send(Server.pitches.set_paused(id, is_paused)) }
-    _ = organizer.send(Server.show.update(Edit.of(lowered, usual)))
+    change_settings(organizer, it => { it.max_reach = 50 })
     expect eve.send(Server.pitches.one(id)).details.reach == 50
   })
 }

@@ -4,7 +4,9 @@ import tasks
 import test_tabs { BrowserTab, css }
 import server/scenarios { TestClient, wait }
 import ./account { signed_in }
-import ./cast { cheese, grocer, headlines, new_buyer, new_exhibitor, next_round, open_show, post }
+import ./cast {
+  change_settings, cheese, grocer, headlines, new_buyer, new_exhibitor, next_round, open_show, post,
+}
 import ./earlier_releases { play_show_from }
 import ./inbox
 import ./leads
@@ -13,7 +15,6 @@ import ./people { invited }
 import ./pitches { Details }
 import ./rounds
 import ./rows { Headline }
-import ./show { Settings }
 import ./labels
 
 data Cast {
@@ -193,8 +194,7 @@ test "a pitch that nobody has received can be deleted, but not retired" with sce
 test "under a lowered allowance, it may take two retirements to make room" with scenarios {
   play(() => {
     Cast { organizer, eve, gouda, brie, .. } = after_first_round()
-    saved = organizer.send(Server.show.settings())
-    _ = organizer.send(Server.show.update(Edit.of(saved, Settings { ..saved, max_pitches: 2 })))
+    change_settings(organizer, it => { it.max_pitches = 2 })
     eve.send(Server.pitches.retire(gouda))
     expect post(eve, "Stilton", cheese, [grocer]) fails e
       and e.message == "Each exhibitor can post 2 pitches at this show."
@@ -351,8 +351,7 @@ test "a copy has its own pitch's fields, and leaves nothing in another form"
     for id in [rioja, gouda] { eve.send(Server.pitches.retire(id)) }
 
     // A copy can only have the kinds and the reach that the show has now.
-    saved = organizer.send(Server.show.settings())
-    _ = organizer.send(Server.show.update(Edit.of(saved, Settings { ..saved, max_reach: 20 })))
+    change_settings(organizer, it => { it.max_reach = 20 })
     organizer.send(Server.labels.remove(cast.hotel, Seen.of("Hotel")))
 
     tab = eve.open_tab("/pitches")

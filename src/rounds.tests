@@ -5,15 +5,14 @@ import server/private_rows { Private }
 import server/saved_state
 import server/scenarios { TestClient, anonymous, checkpoint, kill, wait }
 import ./cast {
-  bakery, cafe, cheese, grocer, headlines, hotel, new_buyer, new_exhibitor, next_round, open_show,
-  post, prefer, wine, ranked,
+  ReadyShow, bakery, cafe, change_settings, cheese, grocer, headlines, hotel, new_buyer,
+  new_exhibitor, next_round, open_show, post, prefer, ranked, ready_show, wine,
 }
 import ./main { play }
 import ./people { invited }
 import ./account
 import ./buyers { Preferences }
 import ./pitches { Details }
-import ./show { Settings }
 import ./inbox
 import ./desk
 
@@ -64,11 +63,7 @@ test "a round keeps to a cap that was lowered after the pitch was posted" with s
     organizer = open_show()
     _ = post(new_exhibitor("eve", "Alpine Foods"), "Gouda", cheese, [hotel, grocer], reach: 9)
     (ann, bo) = (new_buyer("ann", grocer, [cheese]), new_buyer("bo", hotel, [cheese]))
-    settings = organizer.send(Server.show.settings())
-    _ = organizer.send(Server.show.update(calls.Edit.of(settings, Settings {
-      ..settings,
-      max_reach: 1,
-    })))
+    change_settings(organizer, it => { it.max_reach = 1 })
 
     next_round(organizer, 1)
     expect headlines(ann, 1).is_empty() and headlines(bo, 1) == ["Gouda"]
@@ -175,10 +170,8 @@ test "only an organizer starts a round, once both sides are there" with scenario
 
 test "there's one round a day, by the show's own clock, even after a restart" with scenarios {
   play(() => {
-    organizer = open_show()
+    ReadyShow { organizer, ann, .. } = ready_show()
     set_zone(organizer, "America/New_York")
-    _ = post(new_exhibitor("eve", "Alpine Foods"), "Gouda", cheese, [grocer])
-    ann = new_buyer("ann", grocer, [cheese])
     organizer.send(Server.rounds.start(1))  // It's just after 04:00 in New York.
     kill()
     scenarios.start([])
@@ -198,9 +191,7 @@ test "there's one round a day, by the show's own clock, even after a restart" wi
 test "correcting the time zone after a round neither adds one to that day nor costs the next"
     with scenarios {
   play(() => {
-    organizer = open_show()
-    _ = post(new_exhibitor("eve", "Alpine Foods"), "Gouda", cheese, [grocer])
-    _ = new_buyer("ann", grocer, [cheese])
+    organizer = ready_show().organizer
 
     // The round is on Tuesday in Tokyo and on Monday in Honolulu, but not in UTC.
     (zone, until_round, until_midnight, next_day) =
@@ -218,9 +209,7 @@ test "correcting the time zone after a round neither adds one to that day nor co
 
 test "the zone can't be changed to one where two rounds share a date" with scenarios {
   play(() => {
-    organizer = open_show()
-    _ = post(new_exhibitor("eve", "Alpine Foods"), "Gouda", cheese, [grocer])
-    ann = new_buyer("ann", grocer, [cheese])
+    ReadyShow { organizer, ann, .. } = ready_show()
     wait(5h + 50m)  // It's 14:50 in UTC, and 23:50 in Tokyo.
     organizer.send(Server.rounds.start(1))
     wait(8h)
@@ -241,16 +230,7 @@ test "the zone can't be changed to one where two rounds share a date" with scena
 }
 
 fn set_zone(organizer: TestClient, zone: Str) {
-  settings = organizer.send(Server.show.settings())
-  _ = organizer.send(Server.show.update(calls.Edit.of(settings, Settings { ..settings, zone })))
-}
-
-// Returns the organizer of a show that has a buyer and a pitch.
-fn ready_show() -> TestClient {
-  organizer = open_show()
-  _ = post(new_exhibitor("eve", "Alpine Foods"), "Gouda", cheese, [grocer])
-  _ = new_buyer("ann", grocer, [cheese])
-  organizer
+  change_settings(organizer, it => { it.zone = zone })
 }
 
 // A call may take a millisecond, which is enough to round a time up to the next minute.
@@ -266,7 +246,7 @@ fn not_until(when: Str) -> Text {
 
 test "a round needs both a new date and 8 hours since the last" with scenarios, test_tabs {
   play(() => {
-    organizer = ready_show()
+    organizer = ready_show().organizer
     stop_clock_at("2027-03-01T23:50:00Z")
     organizer.send(Server.rounds.start(1))
     _ = post(new_exhibitor("flo", "Aegean"), "Feta", cheese, [grocer])
@@ -298,7 +278,7 @@ test "a round needs both a new date and 8 hours since the last" with scenarios, 
 
 test "the time that's given is rounded up to the minute, but the wait isn't" with scenarios {
   play(() => {
-    organizer = ready_show()
+    organizer = ready_show().organizer
     stop_clock_at("2027-03-01T23:50:01Z")
     organizer.send(Server.rounds.start(1))
     stop_clock_at("2027-03-02T07:50:00Z")
@@ -311,7 +291,7 @@ test "the time that's given is rounded up to the minute, but the wait isn't" wit
 
 test "a change of zone can bring a new date, but doesn't shorten the 8 hours" with scenarios {
   play(() => {
-    organizer = ready_show()
+    organizer = ready_show().organizer
     stop_clock_at("2027-03-01T14:50:00Z")
     organizer.send(Server.rounds.start(1))
     stop_clock_at("2027-03-01T15:05:00Z")
@@ -327,7 +307,7 @@ test "on the night that the clocks go forward, an open screen offers a round aft
     with scenarios, test_tabs {
   set_time_limit(2m)
   play(() => {
-    organizer = ready_show()
+    organizer = ready_show().organizer
     set_zone(organizer, "Europe/Berlin")
 
     // A buyer's screens are kept up to date in another way.
@@ -440,9 +420,7 @@ test "two organizers who press at once start one round" with scenarios {
 
 test "once a pitch is delivered, only its ranking and reach can change" with scenarios {
   play(() => {
-    organizer = open_show()
-    (eve, ann) = (new_exhibitor("eve", "Alpine Foods"), new_buyer("ann", grocer, [cheese]))
-    id = post(eve, "Gouda", cheese, [grocer])
+    ReadyShow { organizer, eve, ann, gouda: id } = ready_show()
     seen = eve.send(Server.pitches.one(id)).details
     next_round(organizer, 1)
 
