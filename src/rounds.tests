@@ -1,9 +1,9 @@
 import tasks
 import test_tabs
 import time
-import server/private_rows { Private }
 import server/saved_state
 import server/scenarios { TestClient, anonymous, checkpoint, kill, wait }
+import ./by_hand { add_buyer, add_pitch, broken_rule, round_at }
 import ./cast {
   ReadyShow, bakery, cafe, change_settings, cheese, grocer, headlines, hotel, new_buyer,
   new_exhibitor, next_round, open_show, post, prefer, ranked, ready_show, wine,
@@ -357,9 +357,7 @@ test "the time that's given is the first minute at which a round is allowed" (
     var db = State { show: rows.Show { zone: name } }
 
     // An earlier release allowed rounds that were minutes apart.
-    for i, moment in [started - 15m, started] {
-      db.rounds.put(i + 1, Round { started: moment, pitches: 0, offers: 0, inbox_sizes: [] })
-    }
+    for i, moment in [started - 15m, started] { db.rounds.put(i + 1, round_at(moment)) }
 
     var first = started.round_down(1m)
     while first - started < 8h or zone.to_local(first).date <= zone.to_local(started).date {
@@ -377,11 +375,8 @@ test "the time that's given is the first minute at which a round is allowed" (
 // Eve's Gouda is on offer to Ann, and a round was started just before midnight.
 fn show_being_drawn() -> State {
   var db = State {}, tx = saved_state.fake_tx("olga", Moment.epoch() + 24h - 5s, 1)
-  db.buyers.put("ann", rows.Buyer { company: "Ann's", email: "", kind: grocer, inbox_limit: 1 })
-  db.buyer_rankings.put("ann", Private("ann", rows.BuyerRanking { categories: ranked([cheese]) }))
-  wording = rows.Wording { headline: "Gouda", body: "Try it.", category: cheese }
-  db.pitches.put("gouda", rows.Pitch { exhibitor_id: "eve", wording, reach: 1 })
-  db.pitch_rankings.put("gouda", Private("eve", rows.PitchRanking { ids: [grocer] }))
+  add_buyer(edit db, "ann", grocer, [cheese], 1)
+  add_pitch(edit db, "gouda", cheese, [grocer], 1)
   begin(edit db, tx, 1, "")
   db
 }
@@ -390,8 +385,8 @@ test "a round that's saved after midnight belongs to the day that it was started
   before = show_being_drawn()
   var after = copy before, tx = saved_state.fake_tx("olga", Moment.epoch() + 24h + 10s, 1)
   save(edit after, tx, 1, draw.wishes_of(before, tx.members, 0).match_up())
-  saved_state.run_rules(before, after, edit tx)
-  expect tx.broken_rule is none and after.deliveries.has(("ann", "gouda"))
+  expect broken_rule(before, edit tx, db => { db = copy after }) is none
+  expect after.deliveries.has(("ann", "gouda"))
   expect after.rounds.get(1)?.started == Moment.epoch() + 24h - 5s
 }
 
@@ -399,7 +394,7 @@ test "a round that's saved after midnight belongs to the day that it was started
 test "a matching isn't saved if the show has changed since it was made" {
   var db = show_being_drawn(), tx = saved_state.fake_tx("olga", Moment.epoch() + 48h, 1)
   matched = draw.wishes_of(db, tx.members, 0).match_up()
-  db.pitch_rankings.put("gouda", Private("eve", rows.PitchRanking { ids: [hotel] }))
+  add_pitch(edit db, "gouda", cheese, [hotel], 1)
   expect save(edit db, tx, 1, matched) fails e
     and e.message == "The show changed while round 1 was drawn. Start it again."
 }

@@ -1,48 +1,29 @@
 // These tests break each rule in `State.rules` on purpose. The mutations never do, so nothing else
 // would notice if a rule were weakened or removed. Each clause needs a case that breaks it alone.
+import ./by_hand { add_buyer, add_pitch, broken_in, broken_rule, called, organizer, shop }
+import ./cast { cheese, grocer, hotel, ranked }
 
-const organizer = Role.staff.rank()
-
-const gouda = Pitch {
-  exhibitor_id: "eve",
-  wording: rows.Wording { headline: "Gouda", body: "Try it.", category: 1 },
-  reach: 1,
-}
-
-fn called(headline: rows.Headline) -> Pitch {
-  Pitch { ..gouda, wording: rows.Wording { ..gouda.wording, headline } }
-}
-
-const cheese_only = BuyerRanking { categories: [rows.RankedCategory { id: 1 }] }
+const gouda = called("gouda")
 const booth = Exhibitor { company: "Dairy", booth: "A1" }
-const shop = Buyer { company: "Shop", email: "", kind: 2, inbox_limit: 1 }
+const unused = 9  // No label has this id.
 
 // Eve has one pitch, and Flo has none. Cy is a buyer, who has received one.
 fn small_show() -> State {
   var db = State { show: Show { max_pitches: 2 } }
-  db.labels.put(1, Label { facet: :category, name: "Cheese" })
-  db.labels.put(2, Label { facet: :kind, name: "Grocer" })
-  db.labels.put(7, Label { facet: :kind, name: "Hotel" })
+  db.labels.put(cheese, Label { facet: :category, name: "Cheese" })
+  db.labels.put(grocer, Label { facet: :kind, name: "Grocer" })
+  db.labels.put(hotel, Label { facet: :kind, name: "Hotel" })
   db.names.put("cy", "Cy")
-  db.buyers.put("cy", shop)
-  db.buyer_rankings.put("cy", Private("cy", cheese_only))
+  add_buyer(edit db, "cy", grocer, [cheese], 1)
   for id in ["eve", "flo"] { db.exhibitors.put(id, booth) }
-  db.pitches.put("gouda", gouda)
+  add_pitch(edit db, "gouda", cheese, [grocer], 1)
   db.deliveries.put(("cy", "feta"), Delivery { round: 1 })
-  db.pitch_rankings.put("gouda", Private("eve", PitchRanking { ids: [2] }))
   db
 }
 
-// Returns the name of the rule that this edit would break, if there is one.
+// Returns the rule that this edit of the small show would break, if there is one.
 fn broken_by(user_id: Str, role: Int = 0, make_edit: fn(edit State)) -> Text? {
   broken_in(small_show(), user_id, role: role, make_edit)
-}
-
-fn broken_in(before: State, user_id: Str, role: Int = 0, make_edit: fn(edit State)) -> Text? {
-  var after = copy before, tx = saved_state.fake_tx(user_id, Moment.epoch(), role)
-  make_edit(edit after)
-  saved_state.run_rules(before, after, edit tx)
-  tx.broken_rule.map(error => "{error.text()}")
 }
 
 test "only an organizer can set someone else's name" {
@@ -70,10 +51,11 @@ test "the server only clears up after an account that has gone" {
   (id, is_gone) = each((copy member.id, false), ("withdrawn", true))
   before.names.put(id, "Zo")
   before.invited_at.put(id, Moment.epoch())
-  var after = copy before
-  if each(true, false) { after.names.remove(id) } else { after.invited_at.remove(id) }
-  saved_state.run_rules(before, after, edit tx)
-  expect (tx.broken_rule is none) == is_gone
+  broken = broken_rule(before, edit tx, db => {
+    if each(true, false) { db.names.remove(id) } else { db.invited_at.remove(id) }
+  })
+
+  expect (broken is none) == is_gone
   expect broken_by("", db => db.names.put("zo", "Zo"))
     == "only an organizer can set someone else's name"
 }
@@ -86,17 +68,20 @@ test "only an organizer runs the show" {
   expect broken_by("ann", db => { db.show.name = "Mine" }) == rule
   expect broken_by("ann", db => { db.show.zone = "Asia/Tokyo" }) == rule
   expect broken_by("ann", db => { db.last_label_id += 1 }) == rule
-  expect broken_by("ann", db => db.labels.put(each(7, 9), Label { facet: :kind, name: "Spy" }))
-    == rule
-  expect broken_by("ann", db => db.labels.remove(7)) == rule
+  expect broken_by("ann", db => db.labels.put(each(hotel, unused), Label {
+    facet: :kind,
+    name: "Spy",
+  })) == rule
+
+  expect broken_by("ann", db => db.labels.remove(hotel)) == rule
 }
 
 test "no list has the same words twice" {
   rule = "no list has the same words twice"
   respelled = Label { facet: :kind, name: "GRO CER" }
-  expect broken_by("olga", organizer, db => db.labels.put(each(7, 9), respelled)) == rule
-  expect broken_by("olga", organizer, db => db.labels.put(2, respelled)) is none
-  expect broken_by("olga", organizer, db => db.labels.put(9, Label {
+  expect broken_by("olga", organizer, db => db.labels.put(each(hotel, unused), respelled)) == rule
+  expect broken_by("olga", organizer, db => db.labels.put(grocer, respelled)) is none
+  expect broken_by("olga", organizer, db => db.labels.put(unused, Label {
     ..respelled,
     facet: :category,
   })) is none
@@ -117,7 +102,8 @@ test "nothing that a round goes by changes while it's being drawn" {
   before.starts.put(1, Start { at: Moment.epoch() - age, call_key: "" })
   refusal: Text? = if is_drawing { try_after_the_round } else { none }
   expect broken_in(before, "olga", role: organizer, db => { db.show.max_reach = 1 }) == refusal
-  expect broken_in(before, "cy", db => db.buyers.put("cy", Buyer { ..shop, kind: 7 })) == refusal
+  expect broken_in(before, "cy", db => db.buyers.put("cy", Buyer { ..shop, kind: hotel }))
+    == refusal
   expect broken_in(before, "cy", db => db.buyer_rankings.remove("cy")) == refusal
   expect broken_in(before, "eve", db => db.pitches.put("gouda", called("Brie"))) == refusal
   expect broken_in(before, "eve", db => db.pitch_rankings.remove("gouda")) == refusal
@@ -128,11 +114,10 @@ test "nothing that a round goes by changes while it's being drawn" {
 
 test "only its owner changes a profile or a ranking" {
   rule = "only its owner changes a profile or a ranking"
-  buyer = Buyer { company: "Ann's", email: "ann@example.com", kind: 2, inbox_limit: 1 }
-  ranking = cheese_only
-  expect broken_by("ann", db => db.buyers.put("ann", buyer)) is none
+  ranking = BuyerRanking { categories: ranked([cheese]) }
+  expect broken_by("ann", db => db.buyers.put("ann", shop)) is none
   expect broken_by("ann", db => db.buyer_rankings.put("ann", Private("ann", ranking))) is none
-  expect broken_by("olga", organizer, db => db.buyers.put("ann", buyer)) == rule
+  expect broken_by("olga", organizer, db => db.buyers.put("ann", shop)) == rule
   expect broken_by("bo", db => db.buyer_rankings.put("ann", Private("bo", ranking))) == rule
   expect broken_by("ann", db => db.buyer_rankings.put("ann", Private("bo", ranking))) == rule
   expect broken_by("bo", db => db.buyer_rankings.put("ann", Private("ann", ranking))) == rule
@@ -155,7 +140,7 @@ test "nobody else edits or removes a profile or a ranking that's there" {
     categories: [],
   }))) == rule
 
-  more_cheese = BuyerRanking { categories: [rows.RankedCategory { id: 1, share: 7 }] }
+  more_cheese = BuyerRanking { categories: [rows.RankedCategory { id: cheese, share: 7 }] }
   expect broken_by("cy", db => db.buyer_rankings.put("cy", Private("cy", more_cheese))) is none
   expect broken_by(other, role, db => db.buyer_rankings.put("cy", Private("cy", more_cheese)))
     == rule
@@ -164,8 +149,8 @@ test "nobody else edits or removes a profile or a ranking that's there" {
 test "nobody is both a buyer and an exhibitor" {
   rule = "nobody is both a buyer and an exhibitor"
   expect broken_by("ann", db => {
-    db.buyers.put("ann", Buyer { company: "Ann's", email: "", kind: 2, inbox_limit: 1 })
-    db.exhibitors.put("ann", Exhibitor { company: "Ann's", booth: "A1" })
+    db.buyers.put("ann", shop)
+    db.exhibitors.put("ann", booth)
   }) == rule
 
   expect broken_by("flo", db => db.buyers.put("flo", shop)) == rule
@@ -184,19 +169,18 @@ test "no organizer becomes an exhibitor, though one who already is can move boot
   members.set_role(edit accounts_tx, id, role.rank(), members.allowed_by_app(), database)
 
   // The request began while she was still a member.
-  var before = small_show(), after = small_show(), tx = saved_state.fake_tx(id, Moment.epoch(), 0)
+  var before = small_show(), tx = saved_state.fake_tx(id, Moment.epoch(), 0)
   tx.members = accounts_tx.members
   was_exhibiting = each(false, true)
   if was_exhibiting {
     before.exhibitors.put(id, Exhibitor { ..booth, booth: "Z9" })
   }
 
-  after.exhibitors.put(id, booth)
-  saved_state.run_rules(before, after, edit tx)
+  broken = broken_rule(before, edit tx, db => db.exhibitors.put(id, booth))
   if was_exhibiting or role is :member {
-    expect tx.broken_rule is none
+    expect broken is none
   } else {
-    expect tx.broken_rule.map(error => "{error.text()}") == "no organizer becomes an exhibitor"
+    expect broken == "no organizer becomes an exhibitor"
   }
 }
 
@@ -205,8 +189,8 @@ test "a profile or a label that's in use isn't removed" {
   expect broken_by("flo", db => db.exhibitors.remove("flo")) is none
   expect broken_by("eve", db => db.exhibitors.remove("eve")) == rule
   expect broken_by("cy", db => db.buyers.remove("cy")) == rule
-  expect broken_by("olga", organizer, db => db.labels.remove(7)) is none
-  expect broken_by("olga", organizer, db => db.labels.remove(each(1, 2))) == rule
+  expect broken_by("olga", organizer, db => db.labels.remove(hotel)) is none
+  expect broken_by("olga", organizer, db => db.labels.remove(each(cheese, grocer))) == rule
 }
 
 test "only its exhibitor changes a pitch or its ranking" {
@@ -228,7 +212,7 @@ test "only its exhibitor changes a pitch or its ranking" {
   // Eve can't give her pitch away, or let Flo read its ranking.
   expect broken_by("eve", db => db.pitches.put("gouda", Pitch { ..gouda, exhibitor_id: "flo" }))
     == rule
-  ranking = PitchRanking { ids: [7] }
+  ranking = PitchRanking { ids: [hotel] }
   expect broken_by("eve", db => db.pitch_rankings.put("gouda", Private("eve", ranking))) is none
   expect broken_by("eve", db => db.pitch_rankings.put("gouda", Private("flo", ranking))) == rule
 }
@@ -294,7 +278,7 @@ test "a retired pitch never changes" {
     expect broken_in(before, "eve", db => db.pitches.put("gouda", edited)) == rule
   }
 
-  ranking = Private("eve", PitchRanking { ids: [7] })
+  ranking = Private("eve", PitchRanking { ids: [hotel] })
   expect broken_in(before, "eve", db => db.pitches.remove("gouda")) == rule
   expect broken_in(before, "eve", db => db.pitch_rankings.put("gouda", ranking)) == rule
   expect broken_in(before, "eve", db => db.pitch_rankings.put("brie", ranking)) is none
@@ -302,7 +286,7 @@ test "a retired pitch never changes" {
 
 test "no exhibitor posts the same words twice" {
   rule = "no exhibitor posts the same words twice"
-  expect broken_by("eve", db => db.pitches.put("copy", called(each("Gouda", " GOUDA ")))) == rule
+  expect broken_by("eve", db => db.pitches.put("copy", called(each("gouda", " GOUDA ")))) == rule
   expect broken_by("eve", db => db.pitches.put("gouda", called("GOUDA"))) is none
   expect broken_by("flo", db => db.pitches.put("copy", Pitch { ..gouda, exhibitor_id: "flo" }))
     is none
@@ -314,12 +298,10 @@ test "an older pitch in the same words as another can be paused, but none is rew
   var before = small_show()
   before.pitches.put("copy", gouda)
   before.pitches.put("brie", called("Brie"))
-  for (id, is_allowed) in [("copy", true), ("brie", false)] {
-    var after = copy before, tx = saved_state.fake_tx("eve", Moment.epoch(), 0)
-    after.pitches.put(id, Pitch { ..gouda, is_paused: true })
-    saved_state.run_rules(before, after, edit tx)
-    expect (tx.broken_rule is none) == is_allowed
-  }
+  paused = Pitch { ..gouda, is_paused: true }
+  expect broken_in(before, "eve", db => db.pitches.put("copy", paused)) is none
+  expect broken_in(before, "eve", db => db.pitches.put("brie", paused))
+    == "no exhibitor posts the same words twice"
 
   for wording in [
     rows.Wording { ..gouda.wording, headline: "GOUDA" },
@@ -335,18 +317,9 @@ test "a delivered pitch's company doesn't change" {
   before.pitches.put("brie", called("Brie"))
   before.pitches.put("edam", Pitch { ..called("Edam"), exhibitor_id: "flo" })
   before.deliveries.put(("cy", "gouda"), Delivery { round: 1 })
-  (id, edited, is_allowed) = each(
-    ("eve", Exhibitor { ..booth, company: "DAIRY" }, false),
-    ("eve", Exhibitor { ..booth, booth: "Z9" }, true),
-    ("flo", Exhibitor { ..booth, company: "DAIRY" }, true),
-  )
-  var after = copy before, tx = saved_state.fake_tx(id, Moment.epoch(), 0)
-  after.exhibitors.put(id, edited)
-  saved_state.run_rules(before, after, edit tx)
-  if is_allowed {
-    expect tx.broken_rule is none
-  } else {
-    expect tx.broken_rule.map(error => "{error.text()}")
-      == "a delivered pitch's company doesn't change"
-  }
+  (renamed, moved) = (Exhibitor { ..booth, company: "DAIRY" }, Exhibitor { ..booth, booth: "Z9" })
+  expect broken_in(before, "eve", db => db.exhibitors.put("eve", renamed))
+    == "a delivered pitch's company doesn't change"
+  expect broken_in(before, "eve", db => db.exhibitors.put("eve", moved)) is none
+  expect broken_in(before, "flo", db => db.exhibitors.put("flo", renamed)) is none
 }
