@@ -1,13 +1,13 @@
-// These save rounds that break each rule on purpose, which the real matching never does.
+// These save rounds that break the audit's rules on purpose, which the real matching never does.
 import server/members
 import server/saved_state
 import ./by_hand {
-  add_buyer, add_buyer_with, add_pitch, add_round, broken_by_round, broken_in, contested_show,
-  only_stable_round, organizer, round_at,
+  add_buyer, add_buyer_with, add_pitch, add_round, broken_by_round, contested_show,
+  only_stable_round,
 }
 import ./cast { bakery, cheese, grocer, hotel, wine }
 import ./draw
-import ./rows { Delivery, InboxLimit, Wording }
+import ./rows { Delivery, InboxLimit }
 
 fn fault_in(pairs: [(Text, Text)]) -> Text? { broken_by_round(contested_show(), pairs) }
 
@@ -120,138 +120,12 @@ test "the audit gives a disabled buyer or exhibitor no room" {
   expect check_round(db, tx.members, 1) == verdict
 }
 
-fn after_a_round() -> State {
-  var db = contested_show()
-  add_round(edit db, only_stable_round)
-  db
-}
-
-// `hour` counts from the epoch, so that round was started at 24.
-fn broken_at(hour: Int, before: State, make_edit: fn(edit State)) -> Text? {
-  broken_in(before, "olga", role: organizer, now: Moment.epoch() + 1h * hour, make_edit)
-}
-
-test "a round can't repeat a pitch, come twice in a day, or be started by a member" {
-  first = after_a_round()
-  swapped: List<(Text, Text)> = [("ann", "gouda"), ("bo", "wine")]
-  expect broken_by_round(first, swapped, day: 2) is none
-  expect broken_by_round(first, only_stable_round, day: 2)
-    == "no buyer gets a pitch twice, or outside a round"
-  expect broken_by_round(first, swapped, day: each(0, 1))
-    == "there's at most one round a day, and it's never changed"
-  expect broken_in(
-    contested_show(),
-    "olga",
-    now: Moment.epoch() + 24h,
-    db => add_round(edit db, only_stable_round),
-  ) == "only an organizer runs the show"
-
-  // This round says that it started yesterday.
-  expect broken_at(48, contested_show(), db => add_round(edit db, only_stable_round))
-    == "there's at most one round a day, and it's never changed"
-}
-
-test "a round takes the next number, and can't be edited or bring its own zone" {
-  rule = "there's at most one round a day, and it's never changed"
-  var first = State {}
-  add_round(edit first, [])
-  next = round_at(Moment.epoch() + 48h)
-  expect broken_at(48, first, db => db.rounds.put(2, next)) is none
-  expect broken_at(48, first, db => db.rounds.put(each(1, 3), next)) == rule
-  expect broken_at(48, first, db => {
-    db.rounds.put(2, next)
-    db.show.zone = "Africa/Abidjan"
-  }) == rule
-
-  // Where the numbers have a gap, the next one may be taken.
-  var gapped = State {}
-  gapped.rounds.put(2, round_at(Moment.epoch()))
-  expect broken_by_round(gapped, []) == rule
-}
-
-test "no round starts less than 8 hours after another, though older ones may have" {
-  // These are a quarter of an hour apart, and the later one is at 23:00.
-  var before = State {}
-  last = Moment.epoch() + 23h
-  before.rounds.put(1, round_at(last - 15m))
-  before.rounds.put(2, round_at(last))
-
-  (early, on_time) = (last + 8h - 1ms, last + 8h)
-  expect broken_in(
-    before,
-    "olga",
-    role: organizer,
-    now: early,
-    db => db.rounds.put(3, round_at(early)),
-  ) == "no round starts less than 8 hours after another"
-  expect broken_at(31, before, db => db.rounds.put(3, round_at(on_time))) is none
-  expect broken_at(23, before, db => { db.show.name = "Harvest Table" }) is none
-}
-
-test "a new zone doesn't put two rounds on one day" {
-  // These are half an hour either side of midnight in UTC.
-  var before = State {}
-  before.rounds.put(1, round_at(Moment.epoch() + 23h + 30m))
-  before.rounds.put(2, round_at(Moment.epoch() + 24h + 30m))
-  expect broken_at(25, before, db => { db.show.zone = "Africa/Abidjan" }) is none
-  expect broken_at(25, before, db => { db.show.zone = "Asia/Tokyo" })
-    == "a new zone doesn't put two rounds on one day"
-
-  // If an earlier release allowed that, the show's other settings can still change.
-  before.show.zone = "Asia/Tokyo"
-  expect broken_at(25, before, db => { db.show.name = "Harvest Table" }) is none
-}
-
-test "what a round delivered stays as it was" {
-  (before, rule) = (after_a_round(), "no buyer gets a pitch twice, or outside a round")
-  expect broken_at(24, before, db => db.deliveries.put(("cy", "wine"), Delivery {
-    round: each(1, 2),
-  })) == rule
-
-  expect broken_at(24, before, db => db.deliveries.remove(("ann", "wine"))) == rule
-  expect broken_at(24, before, db => db.rounds.remove(1))
-    == "there's at most one round a day, and it's never changed"
-}
-
-test "a delivered pitch keeps every part of its wording, and isn't deleted" {
-  (before, rule) = (after_a_round(), "a delivered pitch isn't reworded or deleted")
-  saved = before.pitches.get("wine") else panic("it was delivered")
-  wording = each(
-    Wording { ..saved.wording, headline: "Buy it" },
-    Wording { ..saved.wording, body: "It's bad." },
-    Wording { ..saved.wording, category: cheese },
-  )
-  expect broken_in(before, "eve", role: organizer, db => db.pitches.put("wine", rows.Pitch {
-    ..saved,
-    wording,
-  })) == rule
-
-  expect broken_in(before, "eve", role: organizer, db => db.pitches.remove("wine")) == rule
-}
-
-test "only its buyer marks a delivery" {
-  (before, rule) = (after_a_round(), "only its buyer marks a delivery")
-  answer = each(Delivery { round: 1, mark: :interested }, Delivery { round: 1, note: "Call me." })
-  expect broken_in(before, "ann", db => db.deliveries.put(("ann", "wine"), answer)) is none
-  expect broken_in(
-    before,
-    each("eve", "olga"),
-    role: organizer,
-    db => db.deliveries.put(("ann", "wine"), answer),
-  ) == rule
-
-  // Nor can a round bring one that's already answered.
-  expect broken_at(24, contested_show(), db => {
-    add_round(edit db, only_stable_round)
-    db.deliveries.put(("ann", "wine"), answer)
-  }) == rule
-}
-
 // Few labels and small capacities make for many ties and many rejections.
 type Small = Int where 0 <= it <= 3
 type SmallShare = Int where 1 <= it <= 3
 
-data Wishes {
+// A generated buyer or pitch. `label` is its kind or its category.
+data Entrant {
   label: Small,
   ranking: List<(Small, SmallShare)>,
   capacity: Small,
@@ -260,9 +134,9 @@ data Wishes {
   exhibitor: Small,
 }
 
-fn ranking_in(wishes: Wishes) -> List<RankedCategory> {
+fn ranking_in(entrant: Entrant) -> List<RankedCategory> {
   var kept = List<RankedCategory>()
-  for (id, share) in wishes.ranking {
+  for (id, share) in entrant.ranking {
     if kept.all(other => other.id != id) { kept.push(RankedCategory { id, share }) }
   }
 
@@ -270,8 +144,8 @@ fn ranking_in(wishes: Wishes) -> List<RankedCategory> {
 }
 
 test "the rounds that are drawn for any show pass the audit" (
-  buyers: List<Wishes>,
-  pitches: List<Wishes>,
+  buyers: List<Entrant>,
+  pitches: List<Entrant>,
   lottery: u64,
 ) {
   var db = State { show: rows.Show { max_reach: 3 } }

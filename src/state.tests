@@ -1,6 +1,10 @@
 // These tests break each rule in `State.rules` on purpose. The mutations never do, so nothing else
 // would notice if a rule were weakened or removed. Each clause needs a case that breaks it alone.
-import ./by_hand { add_buyer, add_pitch, broken_in, broken_rule, called, organizer, shop }
+// audit.tests does the same for what a new round delivers.
+import ./by_hand {
+  add_buyer, add_pitch, add_round, broken_by_round, broken_in, broken_rule, called, contested_show,
+  only_stable_round, organizer, round_at, shop,
+}
 import ./cast { cheese, grocer, hotel, ranked }
 
 const gouda = called("gouda")
@@ -25,6 +29,14 @@ fn small_show() -> State {
 fn broken_by(user_id: Str, role: Int = 0, make_edit: fn(edit State)) -> Text? {
   broken_in(small_show(), user_id, role: role, make_edit)
 }
+
+fn after_a_round() -> State {
+  var db = contested_show()
+  add_round(edit db, only_stable_round)
+  db
+}
+
+// ## Accounts
 
 test "only an organizer can set someone else's name" {
   expect broken_by("ann", db => db.names.put("ann", "Ann")) is none
@@ -60,6 +72,35 @@ test "the server only clears up after an account that has gone" {
     == "only an organizer can set someone else's name"
 }
 
+// ## A round that's being drawn
+
+test "nothing that a round goes by changes while it's being drawn" {
+  // The last is after the server's clock has been set back.
+  (age, is_drawing) = each((0s, true), (59s, true), (60s, false), (-1h, false))
+  var before = small_show()
+  before.starts.put(1, Start { at: Moment.epoch() - age, call_key: "" })
+  refusal: Text? = if is_drawing { try_after_the_round } else { none }
+  expect broken_in(before, "olga", role: organizer, db => { db.show.max_reach = 1 }) == refusal
+  expect broken_in(before, "cy", db => db.buyers.put("cy", Buyer { ..shop, kind: hotel }))
+    == refusal
+  expect broken_in(before, "cy", db => db.buyer_rankings.remove("cy")) == refusal
+  expect broken_in(before, "eve", db => db.pitches.put("gouda", called("Brie"))) == refusal
+  expect broken_in(before, "eve", db => db.pitch_rankings.remove("gouda")) == refusal
+  expect broken_in(before, "cy", db => {
+    db.deliveries.put(("cy", "feta"), Delivery { round: 1, mark: :interested })
+  }) is none
+}
+
+test "only an organizer starts a round, and that's dated by the clock" {
+  start = Start { at: Moment.epoch(), call_key: "" }
+  expect broken_by("olga", organizer, db => db.starts.put(1, start)) is none
+  expect broken_by("ann", db => db.starts.put(1, start)) == "only an organizer runs the show"
+  expect broken_by("olga", organizer, db => db.starts.put(1, Start { ..start, at: start.at - 1s }))
+    == "a round's start is dated by the clock"
+}
+
+// ## The show
+
 test "only an organizer runs the show" {
   rule = "only an organizer runs the show"
   expect broken_by("olga", organizer, db => { db.show.max_reach = 500 }) is none
@@ -87,30 +128,7 @@ test "no list has the same words twice" {
   })) is none
 }
 
-test "only an organizer starts a round, and that's dated by the clock" {
-  start = Start { at: Moment.epoch(), call_key: "" }
-  expect broken_by("olga", organizer, db => db.starts.put(1, start)) is none
-  expect broken_by("ann", db => db.starts.put(1, start)) == "only an organizer runs the show"
-  expect broken_by("olga", organizer, db => db.starts.put(1, Start { ..start, at: start.at - 1s }))
-    == "a round's start is dated by the clock"
-}
-
-test "nothing that a round goes by changes while it's being drawn" {
-  // The last is after the server's clock has been set back.
-  (age, is_drawing) = each((0s, true), (59s, true), (60s, false), (-1h, false))
-  var before = small_show()
-  before.starts.put(1, Start { at: Moment.epoch() - age, call_key: "" })
-  refusal: Text? = if is_drawing { try_after_the_round } else { none }
-  expect broken_in(before, "olga", role: organizer, db => { db.show.max_reach = 1 }) == refusal
-  expect broken_in(before, "cy", db => db.buyers.put("cy", Buyer { ..shop, kind: hotel }))
-    == refusal
-  expect broken_in(before, "cy", db => db.buyer_rankings.remove("cy")) == refusal
-  expect broken_in(before, "eve", db => db.pitches.put("gouda", called("Brie"))) == refusal
-  expect broken_in(before, "eve", db => db.pitch_rankings.remove("gouda")) == refusal
-  expect broken_in(before, "cy", db => {
-    db.deliveries.put(("cy", "feta"), Delivery { round: 1, mark: :interested })
-  }) is none
-}
+// ## Buyers and exhibitors
 
 test "only its owner changes a profile or a ranking" {
   rule = "only its owner changes a profile or a ranking"
@@ -192,6 +210,8 @@ test "a profile or a label that's in use isn't removed" {
   expect broken_by("olga", organizer, db => db.labels.remove(hotel)) is none
   expect broken_by("olga", organizer, db => db.labels.remove(each(cheese, grocer))) == rule
 }
+
+// ## Pitches
 
 test "only its exhibitor changes a pitch or its ranking" {
   rule = "only its exhibitor changes a pitch or its ranking"
@@ -312,6 +332,22 @@ test "an older pitch in the same words as another can be paused, but none is rew
   }
 }
 
+test "a delivered pitch keeps every part of its wording, and isn't deleted" {
+  (before, rule) = (after_a_round(), "a delivered pitch isn't reworded or deleted")
+  saved = before.pitches.get("wine") else panic("it was delivered")
+  wording = each(
+    rows.Wording { ..saved.wording, headline: "Buy it" },
+    rows.Wording { ..saved.wording, body: "It's bad." },
+    rows.Wording { ..saved.wording, category: cheese },
+  )
+  expect broken_in(before, "eve", role: organizer, db => db.pitches.put("wine", Pitch {
+    ..saved,
+    wording,
+  })) == rule
+
+  expect broken_in(before, "eve", role: organizer, db => db.pitches.remove("wine")) == rule
+}
+
 test "a delivered pitch's company doesn't change" {
   var before = small_show()
   before.pitches.put("brie", called("Brie"))
@@ -322,4 +358,113 @@ test "a delivered pitch's company doesn't change" {
     == "a delivered pitch's company doesn't change"
   expect broken_in(before, "eve", db => db.exhibitors.put("eve", moved)) is none
   expect broken_in(before, "flo", db => db.exhibitors.put("flo", renamed)) is none
+}
+
+// ## Rounds
+
+// `hour` counts from the epoch, so the round in `after_a_round` was started at 24.
+fn broken_at(hour: Int, before: State, make_edit: fn(edit State)) -> Text? {
+  broken_in(before, "olga", role: organizer, now: Moment.epoch() + 1h * hour, make_edit)
+}
+
+test "a round can't repeat a pitch, come twice in a day, or be started by a member" {
+  first = after_a_round()
+  swapped: List<(Text, Text)> = [("ann", "gouda"), ("bo", "wine")]
+  expect broken_by_round(first, swapped, day: 2) is none
+  expect broken_by_round(first, only_stable_round, day: 2)
+    == "no buyer gets a pitch twice, or outside a round"
+  expect broken_by_round(first, swapped, day: each(0, 1))
+    == "there's at most one round a day, and it's never changed"
+  expect broken_in(
+    contested_show(),
+    "olga",
+    now: Moment.epoch() + 24h,
+    db => add_round(edit db, only_stable_round),
+  ) == "only an organizer runs the show"
+
+  // This round says that it started yesterday.
+  expect broken_at(48, contested_show(), db => add_round(edit db, only_stable_round))
+    == "there's at most one round a day, and it's never changed"
+}
+
+test "a round takes the next number, and can't be edited or bring its own zone" {
+  rule = "there's at most one round a day, and it's never changed"
+  var first = State {}
+  add_round(edit first, [])
+  next = round_at(Moment.epoch() + 48h)
+  expect broken_at(48, first, db => db.rounds.put(2, next)) is none
+  expect broken_at(48, first, db => db.rounds.put(each(1, 3), next)) == rule
+  expect broken_at(48, first, db => {
+    db.rounds.put(2, next)
+    db.show.zone = "Africa/Abidjan"
+  }) == rule
+
+  // Where the numbers have a gap, the next one may be taken.
+  var gapped = State {}
+  gapped.rounds.put(2, round_at(Moment.epoch()))
+  expect broken_by_round(gapped, []) == rule
+}
+
+test "no round starts less than 8 hours after another, though older ones may have" {
+  // These are a quarter of an hour apart, and the later one is at 23:00.
+  var before = State {}
+  last = Moment.epoch() + 23h
+  before.rounds.put(1, round_at(last - 15m))
+  before.rounds.put(2, round_at(last))
+
+  (early, on_time) = (last + 8h - 1ms, last + 8h)
+  expect broken_in(
+    before,
+    "olga",
+    role: organizer,
+    now: early,
+    db => db.rounds.put(3, round_at(early)),
+  ) == "no round starts less than 8 hours after another"
+  expect broken_at(31, before, db => db.rounds.put(3, round_at(on_time))) is none
+  expect broken_at(23, before, db => { db.show.name = "Harvest Table" }) is none
+}
+
+test "a new zone doesn't put two rounds on one day" {
+  // These are half an hour either side of midnight in UTC.
+  var before = State {}
+  before.rounds.put(1, round_at(Moment.epoch() + 23h + 30m))
+  before.rounds.put(2, round_at(Moment.epoch() + 24h + 30m))
+  expect broken_at(25, before, db => { db.show.zone = "Africa/Abidjan" }) is none
+  expect broken_at(25, before, db => { db.show.zone = "Asia/Tokyo" })
+    == "a new zone doesn't put two rounds on one day"
+
+  // If an earlier release allowed that, the show's other settings can still change.
+  before.show.zone = "Asia/Tokyo"
+  expect broken_at(25, before, db => { db.show.name = "Harvest Table" }) is none
+}
+
+// ## Deliveries
+
+test "what a round delivered stays as it was" {
+  (before, rule) = (after_a_round(), "no buyer gets a pitch twice, or outside a round")
+  expect broken_at(24, before, db => db.deliveries.put(("cy", "wine"), Delivery {
+    round: each(1, 2),
+  })) == rule
+
+  expect broken_at(24, before, db => db.deliveries.remove(("ann", "wine"))) == rule
+  expect broken_at(24, before, db => db.rounds.remove(1))
+    == "there's at most one round a day, and it's never changed"
+}
+
+test "only its buyer marks a delivery" {
+  (before, rule) = (after_a_round(), "only its buyer marks a delivery")
+  answer = each(Delivery { round: 1, mark: :interested }, Delivery { round: 1, note: "Call me." })
+  expect broken_in(before, "ann", db => db.deliveries.put(("ann", "wine"), answer)) is none
+  expect broken_in(
+    before,
+    each("eve", "olga"),
+    role: organizer,
+    db => db.deliveries.put(("ann", "wine"), answer),
+  ) == rule
+
+  // Nor can a round bring one that's already answered.
+  expect broken_at(24, contested_show(), db => {
+    add_round(edit db, only_stable_round)
+    db.deliveries.put(("ann", "wine"), answer)
+  }) == rule
 }
