@@ -1,4 +1,3 @@
-import calls
 import test_tabs { css }
 import server/scenarios { TestClient, becomes_true, wait }
 import ./account { signed_in }
@@ -101,54 +100,38 @@ test "the catalog has every pitch, and how it has done" with scenarios, test_tab
   })
 }
 
-test "the desk allows for a lower cap on reach, and for a disabled exhibitor" with scenarios {
+test "the desk allows for a lower cap on reach" with scenarios {
   play(() => {
     Cast { organizer, .. } = small_show()
     change_settings(organizer, it => { it.max_reach = 2 })
-
     expect organizer.send(Server.desk.next_round()).reach == 4
-
-    for person in organizer.send(Server.people.list()) {
-      if person.name == "eve" { organizer.send(Server.people.set_disabled(person.id, true)) }
-    }
-
-    expect organizer.send(Server.desk.catalog()).map(pitch => pitch.status)
-      == [:exhibitor_disabled, :exhibitor_disabled, :exhibitor_disabled, :paused]
   })
 }
 
-test "the catalog says when a pitch's exhibitor is disabled" with scenarios, test_tabs {
+test "an open catalog says whose exhibitor is disabled, paused or not, and sorts by status"
+    with scenarios, test_tabs {
   play(() => {
-    (organizer, eve) = (open_show(), new_exhibitor("eve", "Alpine Foods"))
-    _ = post(eve, "Gouda", cheese, [grocer])
-    eve.send(Server.pitches.set_paused(post(eve, "Brie", cheese, [grocer]), true))
+    organizer = open_show()
+    (eve, flo) = (new_exhibitor("eve", "Alpine Foods"), new_exhibitor("flo", "Alpine Foods"))
+    for exhibitor in [eve, flo] { _ = post(exhibitor, "Gouda", cheese, [grocer]) }
+    for exhibitor in [flo, eve] {
+      exhibitor.send(Server.pitches.set_paused(post(exhibitor, "Brie", cheese, [grocer]), true))
+    }
+
     (tab, id) = (organizer.open_tab("/catalog"), people.id_of(organizer, "eve"))
+    organizer.send(Server.people.set_disabled(id, true))
+    wait(5s)
+    expect organizer.send(Server.desk.catalog()).map(pitch => pitch.status)
+      == [:exhibitor_disabled, :live, :paused, :exhibitor_disabled]
+    expect tab.texts(css("td .status"))
+      == ["Exhibitor disabled", "Live", "Paused", "Exhibitor disabled"]
+
+    organizer.send(Server.people.set_disabled(id, false))
+    wait(5s)
+    expect tab.texts(css("td .status")) == ["Live", "Live", "Paused", "Paused"]
 
     organizer.send(Server.people.set_disabled(id, true))
     wait(5s)
-    expect tab.texts(css("td .status")) == ["Exhibitor disabled", "Exhibitor disabled"]
-    organizer.send(Server.people.set_disabled(id, false))
-    wait(5s)
-    expect tab.texts(css("td .status")) == ["Live", "Paused"]
-  })
-}
-
-test "each status has one cause, and the catalog sorts by them" with scenarios, test_tabs {
-  play(() => {
-    organizer = open_show()
-    for i, (is_paused, is_disabled) in [
-      (false, true), (false, false), (true, false), (true, true),
-    ] {
-      exhibitor = new_exhibitor("eve{i}", "Alpine Foods")
-      exhibitor.send(
-        Server.pitches.set_paused(post(exhibitor, "Gouda", cheese, [grocer]), is_paused)
-      )
-      organizer.send(Server.people.set_disabled(people.id_of(organizer, "eve{i}"), is_disabled))
-    }
-
-    tab = organizer.open_tab("/catalog")
-    expect tab.texts(css("td .status"))
-      == ["Exhibitor disabled", "Live", "Paused", "Exhibitor disabled"]
     tab.click("Status")
     expect tab.texts(css("td .status"))
       == ["Exhibitor disabled", "Exhibitor disabled", "Paused", "Live"]

@@ -7,10 +7,10 @@ import ./main { play }
 import ./rounds
 import ./pitches
 
-data Cast { organizer: TestClient, ann: TestClient, gouda: Text, rye: Text }
+pub data Cast { organizer: TestClient, ann: TestClient, gouda: Text, rye: Text }
 
 // Ann's first round has the Riesling and the Gouda, and her second has the Rye.
-fn before_first_round() -> Cast {
+pub fn before_first_round() -> Cast {
   organizer = open_show()
   eve = new_exhibitor("eve", "Alpine Foods", booth: "B12")
   (rye, gouda) = (post(eve, "Rye", bakery, [grocer]), post(eve, "Gouda", cheese, [grocer]))
@@ -92,29 +92,6 @@ test "a buyer only marks what they were sent, and only notes what interests them
     expect organizer.send(Server.inbox.mine()) fails e and e.message == "That's only for buyers."
     expect ann.send(Server.inbox.set_note(gouda, Edit.of("", "Hello"))) fails e
       and e.message.starts_with("Mark this pitch as interesting first")
-  })
-}
-
-test "the shortlist has every day's interesting pitches, in booth order" with scenarios, test_tabs {
-  play(() => {
-    Cast { organizer, ann, .. } = before_first_round()
-    next_round(organizer, 1)
-    next_round(organizer, 2)
-    tab = ann.open_tab("/shortlist")
-    expect tab.is_visible("0 booths to visit")
-
-    for pitch in ann.send(Server.inbox.mine()).pitches {
-      ann.send(Server.inbox.set_mark(pitch.id, :interested))
-    }
-
-    tab.reload()
-    expect tab.is_visible("2 booths to visit")
-    expect tab.texts(css(".booth-sign")) == ["B2", "B12", "B12"]
-
-    tab.click("Inbox")
-    tab.click("Pass on Rye")
-    tab.click("Shortlist")
-    expect tab.texts(css(".two-lines span")) == ["Riesling", "Gouda"]
   })
 }
 

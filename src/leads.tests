@@ -8,7 +8,6 @@ import ./cast {
 }
 import ./inbox
 import ./main { play }
-import ./rounds
 
 data Cast { organizer: TestClient, eve: TestClient, flo: TestClient, ann: TestClient, gouda: Text }
 
@@ -99,22 +98,5 @@ test "the download starts empty, and has a buyer's current company and kind" wit
       headings,
       `"ann","Seaview","Hotel","ann@example.com","Gouda","Two ""big"" wheels, please"`,
     ]
-  })
-}
-
-test "a round that comes while a pitch is being reworded locks its wording"
-    with scenarios, test_tabs {
-  play(() => {
-    ReadyShow { organizer, eve, gouda: id, .. } = ready_show()
-    tab = eve.open_tab("/pitches/{id}")
-    tab.type("Headline", "Brie")
-    organizer.send(Server.rounds.start(1))
-    expect becomes_true(10s, () => not tab.is_visible("Headline"))
-
-    wait(2s)  // The page ignores typing for a moment after the field with the focus has gone.
-    tab.type("Reach", "3")
-    tab.click("Save pitch")
-    expect tab.texts(css(".pitch :is(h3, .wanted)")) == ["Gouda", "Up to 3 buyers a round: Grocer"]
-    expect not tab.is_visible("Delete Gouda")
   })
 }

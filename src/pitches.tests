@@ -1,5 +1,5 @@
 import test_tabs { css }
-import server/scenarios { kill, start }
+import server/scenarios { becomes_true, kill, start, wait }
 import ./account { signed_in }
 import ./cast {
   ReadyShow, bakery, cafe, change_settings, cheese, grocer, hotel, new_buyer, new_exhibitor,
@@ -7,6 +7,7 @@ import ./cast {
 }
 import ./earlier_releases { play_show_from }
 import ./main { play }
+import ./rounds
 
 const gouda = Details {
   headline: "Gouda",
@@ -89,6 +90,27 @@ test "a pitch can be respelled, or deleted and posted again, until it's delivere
     cast.next_round(organizer, 1)
     expect eve.send(Server.pitches.update(second, Edit.of(gouda, respelled))) fails e
       and e.message == "Buyers already have this pitch, so it can't be reworded. You can pause it."
+  })
+}
+
+test "once a pitch is delivered, only its ranking and reach can change" with scenarios {
+  play(() => {
+    ReadyShow { organizer, eve, ann, gouda: id } = ready_show()
+    seen = eve.send(Server.pitches.one(id)).details
+    cast.next_round(organizer, 1)
+
+    for edited in [Details { ..seen, headline: "Brie" }, Details { ..seen, category: wine }] {
+      expect eve.send(Server.pitches.update(id, Edit.of(seen, edited))) fails e
+        and e.message
+          == "Buyers already have this pitch, so it can't be reworded. You can pause it."
+    }
+
+    expect eve.send(Server.pitches.delete(id, Seen.of(seen))) fails e
+      and e.message == "Buyers already have this pitch, so it can't be deleted. You can pause it."
+    expect ann.send(Server.account.leave_side()) fails e
+      and e.message == "You've received a pitch, so you can't change sides."
+    retargeted = Details { ..seen, kinds: [hotel], reach: 3 }
+    expect eve.send(Server.pitches.update(id, Edit.of(seen, retargeted))) == retargeted
   })
 }
 
@@ -259,6 +281,23 @@ test "an exhibitor edits a pitch, pauses it and deletes it" with scenarios, test
     tab.click("Delete Old Gouda")
     tab.click("Delete it")
     expect tab.count(css(".pitch")) == 0
+  })
+}
+
+test "a round that comes while a pitch is being reworded locks its wording"
+    with scenarios, test_tabs {
+  play(() => {
+    ReadyShow { organizer, eve, gouda: id, .. } = ready_show()
+    tab = eve.open_tab("/pitches/{id}")
+    tab.type("Headline", "Brie")
+    organizer.send(Server.rounds.start(1))
+    expect becomes_true(10s, () => not tab.is_visible("Headline"))
+
+    wait(2s)  // The page ignores typing for a moment after the field with the focus has gone.
+    tab.type("Reach", "3")
+    tab.click("Save pitch")
+    expect tab.texts(css(".pitch :is(h3, .wanted)")) == ["Gouda", "Up to 3 buyers a round: Grocer"]
+    expect not tab.is_visible("Delete Gouda")
   })
 }
 

@@ -10,7 +10,6 @@ import ./cast {
 }
 import ./main { play }
 import ./people { invited }
-import ./account
 import ./buyers { Preferences }
 import ./pitches { Details }
 import ./inbox
@@ -410,26 +409,5 @@ test "two organizers who press at once start one round" with scenarios {
       tasks.map(organizers, organizer => organizer.post_call(Server.rounds.start(1)).status())
     expect statuses.sorted() == [200, 400]
     expect ann.send(Server.inbox.mine()).pitches.size == 1
-  })
-}
-
-test "once a pitch is delivered, only its ranking and reach can change" with scenarios {
-  play(() => {
-    ReadyShow { organizer, eve, ann, gouda: id } = ready_show()
-    seen = eve.send(Server.pitches.one(id)).details
-    next_round(organizer, 1)
-
-    for edited in [Details { ..seen, headline: "Brie" }, Details { ..seen, category: wine }] {
-      expect eve.send(Server.pitches.update(id, calls.Edit.of(seen, edited))) fails e
-        and e.message
-          == "Buyers already have this pitch, so it can't be reworded. You can pause it."
-    }
-
-    expect eve.send(Server.pitches.delete(id, calls.Seen.of(seen))) fails e
-      and e.message == "Buyers already have this pitch, so it can't be deleted. You can pause it."
-    expect ann.send(Server.account.leave_side()) fails e
-      and e.message == "You've received a pitch, so you can't change sides."
-    retargeted = Details { ..seen, kinds: [hotel], reach: 3 }
-    expect eve.send(Server.pitches.update(id, calls.Edit.of(seen, retargeted))) == retargeted
   })
 }

@@ -1,14 +1,39 @@
-// A shortlist on paper.
+// A buyer's shortlist, on screen and on paper.
 import calls { Edit }
 import test_tabs { BrowserTab, css }
 import server/scenarios
 import ./account { signed_in }
-import ./cast { new_buyer, new_exhibitor, post }
-import ./inbox
+import ./cast { new_buyer, new_exhibitor, next_round, post }
+import ./inbox { before_first_round }
 import ./labels
 import ./main { play }
 import ./rounds
 import ./rows { BoothNumber, Company, Headline, LabelName, Note }
+
+test "the shortlist has every day's interesting pitches, in booth order" with scenarios, test_tabs {
+  play(() => {
+    inbox.Cast { organizer, ann, .. } = before_first_round()
+    next_round(organizer, 1)
+    next_round(organizer, 2)
+    tab = ann.open_tab("/shortlist")
+    expect tab.is_visible("0 booths to visit")
+
+    for pitch in ann.send(Server.inbox.mine()).pitches {
+      ann.send(Server.inbox.set_mark(pitch.id, :interested))
+    }
+
+    tab.reload()
+    expect tab.is_visible("2 booths to visit")
+    expect tab.texts(css(".booth-sign")) == ["B2", "B12", "B12"]
+
+    tab.click("Inbox")
+    tab.click("Pass on Rye")
+    tab.click("Shortlist")
+    expect tab.texts(css(".two-lines span")) == ["Riesling", "Gouda"]
+  })
+}
+
+// ## On paper
 
 // What's inside the margins, in pixels.
 table Paper | width: Int | height: Int {
