@@ -164,7 +164,7 @@ test "the rounds that are drawn for any show pass the audit" (
 
   accounts = saved_state.fake_tx("olga", Moment.epoch(), 0).members
   for day in 1..=3 {
-    drawn = draw.draw_round(db, accounts, draw.wishes_of(db, accounts, lottery).match_up())
+    drawn = draw.from_matching(db, accounts, draw.wishes_of(db, accounts, lottery).match_up())
       else panic("nothing has changed")
     pairs =
       drawn.inboxes.flat_map(inbox => inbox.pitch_ids.map(id => (copy inbox.buyer_id, copy id)))

@@ -72,8 +72,9 @@ pub fn Wishes.match_up(self) -> Matched {
   Matched { market: @market, outcome: matching.match_up(@market) }
 }
 
-// Returns none if the rows no longer give the Market that was matched.
-pub fn draw_round(db: State, accounts: Members, matched: Matched) -> Draw? {
+// Turns a finished matching back into ids. Returns none if the rows no longer give the Market that
+// was matched.
+pub fn from_matching(db: State, accounts: Members, matched: Matched) -> Draw? {
   claim if result is some(drawn) {
     round_promises.keeps_inbox_limits(db, (b, p) => drawn.sends(b, p))
       and round_promises.keeps_reach(db, (b, p) => drawn.sends(b, p))

@@ -18,7 +18,6 @@ import ./people { id_of, invited }
 import ./pitches { Details }
 import ./rounds
 import ./show { Settings }
-import ./state { try_after_the_round }
 
 data Cast { admin: TestClient, olga: TestClient, ann: TestClient, eve: TestClient, gouda: Text }
 

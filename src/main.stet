@@ -30,12 +30,12 @@ import ./state { database }
 claim never uses private_rows.read_as except [
   access.own_ranking,
   draw.wishes_of,
-  draw.draw_round,
+  draw.from_matching,
   audit.check_round,
 ]
 
 claim never uses draw.wishes_of except [rounds.start]
-claim never uses draw.draw_round except [rounds.save]
+claim never uses draw.from_matching except [rounds.save]
 claim never uses audit.check_round except [state.State.rules]
 
 // The store throws away a change that keeps other writers waiting for 10 seconds, and a large

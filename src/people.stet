@@ -12,6 +12,7 @@ import server/password_reset
 import ./access
 import ./account { Side, UserName }
 import ./account_mail
+import ./drawing
 import ./roles
 import ./roles { Role }
 import ./state { database, State }
@@ -90,7 +91,7 @@ export mutation withdraw(staff: Staff, edit db: State, edit tx: Tx, id: Text) {
 
 export mutation set_role(staff: Staff, edit db: State, edit tx: Tx, id: Text, role: Role) {
   roles.check_at_least(staff.role, :admin)
-  check_no_round(db, tx.now)
+  drawing.check_no_round(db, tx.now)
   give_role(staff, db, edit tx, id, role)
 }
 
@@ -114,15 +115,10 @@ export mutation set_disabled(
   id: Text,
   is_disabled: Bool,
 ) {
-  check_no_round(db, tx.now)
+  drawing.check_no_round(db, tx.now)
   if is_disabled {
     members.disable(edit tx, id, members.as_staff(staff), database)
   } else {
     members.enable(edit tx, id, members.as_staff(staff), database)
   }
-}
-
-// A round goes by who is disabled, and is only saved if whoever started it still has their role.
-fn check_no_round(db: State, now: Moment) {
-  if db.drawing_since(now) is not none { fail calls.invalid(state.try_after_the_round) }
 }

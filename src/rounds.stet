@@ -1,21 +1,33 @@
 // Starting a day's round.
+//
+// The store throws away a long change if others are waiting to save, and a large show's matching is
+// long. So a round is two short changes, with the matching between them:
+//
+// 1. `start` waits for its `Turn`, so that only one try runs at a time. It stops there if this same
+//    call has already saved the round, which `was_started_by` tells it.
+// 2. `begin`, the first change, checks that the round is due and puts a `Start` in `State.starts`.
+// 3. The matching runs outside the store, on the `draw.Wishes` that were read after that change.
+// 4. `save`, the second change, checks that the matching still fits the rows, and delivers it.
+//
+// From step 2 the round is *being drawn*, as `drawing.since` tells, until it's saved, its time is
+// up or the server restarts. Meanwhile, any save that the round goes by is refused. For the tables,
+// `State.rules` does that by `rules.leaves_draw_alone`. For roles and disabling, people.stet calls
+// `drawing.check_no_round`.
 import calls { Call }
 import semaphore
 import tasks
 import tzdata
 import server/backend { Request, Staff, Tx }
 import ./draw { Draw, Entrants, Matched }
+import ./drawing { Start }
 import ./matching/matching
 import ./round_promises
-import ./rows { Delivery, Round, Start }
+import ./rows { Delivery, Round }
 import ./state { State, database }
 
 // Starts take turns, so a second press, or a page's next try at the first, waits for its outcome.
 pub locked port Turn = semaphore.Semaphore
 
-// The store throws away a long change if others are waiting to save. So a round is two short ones,
-// with the matching between them. From the first, nobody can change what the round goes by.
-//
 // `number` is the round that the organizer meant to start, so a late call can't start another.
 export mutation start(staff: Staff, request: Request, number: Int) {
   safe to repeat
@@ -26,7 +38,7 @@ export mutation start(staff: Staff, request: Request, number: Int) {
 
   call_key = Call.idempotency_key()
   semaphore.with_permit(Turn, () => {
-    if database.state().was_started_by(number, call_key) { return }
+    if was_started_by(database.state(), number, call_key) { return }
     database.change(staff, (db, tx) => begin(edit db, tx, number, call_key))
 
     lottery = Random.bytes(8).load_le64(0)
@@ -36,6 +48,10 @@ export mutation start(staff: Staff, request: Request, number: Int) {
   }) catch tasks.CancelReason(_) {
     fail calls.invalid("Another try at a round is taking too long. Try again in a minute.")
   }
+}
+
+fn was_started_by(db: State, number: Int, call_key: Str) -> Bool {
+  db.rounds.has(number) and db.starts.get(number)?.call_key == call_key
 }
 
 fn begin(edit db: State, tx: Tx, number: Int, call_key: Text) {
@@ -48,9 +64,12 @@ fn save(edit db: State, tx: Tx, number: Int, matched: Matched) {
   claim if succeeds { round_promises.are_kept(old db, db, tx.members) }
   claim never uses matching.match_up
 
-  started = db.drawing_since(tx.now) else tx.now
+  // This call has the same time limit as its start, so the start has only lapsed if the clock has
+  // jumped or the time is just up. The round is then dated now, and other saves may have got in.
+  // That's safe, since it has to be due at that date too, and is refused if they changed its draw.
+  started = drawing.since(db, tx.now) else tx.now
   check_is_due(db, number, started)
-  drawn = draw.draw_round(db, tx.members, matched)
+  drawn = draw.from_matching(db, tx.members, matched)
     else fail calls.invalid("The show changed while round {number} was drawn. Start it again.")
   db.rounds.insert(number, Round {
     started,

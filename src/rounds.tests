@@ -389,6 +389,15 @@ test "a round that's saved after midnight belongs to the day that it was started
   expect after.rounds.get(1)?.started == Moment.epoch() + 24h - 5s
 }
 
+test "a round whose start has lapsed is dated by the clock" {
+  before = show_being_drawn()
+  now = Moment.epoch() + each(23h, 48h)
+  var after = copy before, tx = saved_state.fake_tx("olga", now, 1)
+  save(edit after, tx, 1, draw.wishes_of(before, tx.members, 0).match_up())
+  expect broken_rule(before, edit tx, db => { db = copy after }) is none
+  expect after.rounds.get(1)?.started == now
+}
+
 // Only a jump of the server's clock could let such a change through.
 test "a matching isn't saved if the show has changed since it was made" {
   var db = show_being_drawn(), tx = saved_state.fake_tx("olga", Moment.epoch() + 48h, 1)

@@ -5,6 +5,7 @@ import ./account
 import ./account_mail
 import ./buyers
 import ./desk
+import ./drawing
 import ./exhibitors
 import ./inbox
 import ./labels
@@ -25,8 +26,8 @@ pub fn config() -> http.Config {
 // A round's time and memory both grow with the number of eligible pairs, so a show with many
 // thousands of people needs more of each than a request usually gets.
 const round_limits: http.Options = http.Options {
-  cpu: state.round_time_limit,
-  time_limit: state.round_time_limit,
+  cpu: drawing.time_limit,
+  time_limit: drawing.time_limit,
   memory: 2 << 30,
 }
 

@@ -132,9 +132,6 @@ pub PitchIndexes is store.Indexes<Text, Pitch> {
 // times a pitch was offered to a buyer on the way, whether or not they kept it.
 pub data Round { started: Moment, pitches: Int, offers: Int, inbox_sizes: List<Int> }
 
-// The latest try at a round. `call_key` tells a repeat of that call from another press.
-pub data Start { at: Moment, call_key: Text }
-
 pub type Mark = unmarked | interested | passed
 pub type Note = Text where it.char_count() <= 200, "Keep the note to 200 characters."
 

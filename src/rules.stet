@@ -2,6 +2,7 @@
 // with the State after it.
 import server/members { Members }
 import server/saved_state { Tx }
+import ./drawing
 import ./roles { Role }
 import ./state { State }
 import ./words
@@ -19,7 +20,8 @@ pub fn leaves_show_alone(before: State, after: State) -> Bool {
     and after.starts.all_changes(before.starts, (_, _, _) => false)
 }
 
-// A round also goes by who is disabled, which a rule can't compare. people.stet covers that.
+// A round also goes by who is disabled, which a rule can't compare. `drawing.check_no_round` covers
+// that.
 pub fn leaves_draw_alone(before: State, after: State) -> Bool {
   after.show == before.show
     and after.buyers.all_changes(before.buyers, (_, _, _) => false)
@@ -160,9 +162,12 @@ pub spec fn keeps_companies_in_inboxes(before: State, after: State) -> Bool {
   }
 }
 
-pub fn adds_one_round_a_day(before: State, after: State, moment: Moment) -> Bool {
+// A round has to be dated by its start, or by the clock if no start is in force, as after the clock
+// has jumped. Neither lets a mutation choose the date, since a start is dated by the clock too.
+pub fn adds_one_round_a_day(before: State, after: State, clock: Moment) -> Bool {
   after.rounds.all_changes(before.rounds, (number, was, now) => {
     round = now else return false
+    moment = drawing.since(before, clock) else clock
     was is none
       and number == before.rounds.size() + 1
       and round.started == moment

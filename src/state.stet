@@ -7,11 +7,12 @@ import server/private_rows { Private }
 import server/saved_state
 import server/store
 import ./audit
+import ./drawing { Start }
 import ./roles { Role }
 import ./round_promises
 import ./rows {
   Buyer, BuyerIndexes, BuyerRanking, Delivery, DeliveryIndexes, Exhibitor, Facet, Label, Pitch,
-  PitchIndexes, PitchRanking, Round, Show, Start, UserName,
+  PitchIndexes, PitchRanking, Round, Show, UserName,
 }
 import ./rules
 
@@ -38,7 +39,8 @@ pub type State {
 
   pub rounds: store.Table<Int, Round> = store.Table(),  // numbered from 1
 
-  // By round. These aren't saved, so a round that a restart cuts short holds up nobody.
+  // By round. These aren't saved, so a round that a restart cuts short holds up nobody. The top of
+  // rounds.stet says what they're for.
   pub starts: store.Table<Int, Start, store.Unsaved> = store.Table(),
 
   // The key is the buyer's id and then the pitch's, so a pair can only be here once.
@@ -104,11 +106,10 @@ pub State is saved_state.Stored {
 
     tx.guard_rule("only an organizer dates an invitation", dates_nobody or is_organizer)
 
-    drawing_since = before.drawing_since(tx.now)
     tx.guard_rule(
       "nothing that a round goes by changes while it's being drawn",
-      drawing_since is none or rules.leaves_draw_alone(before, after),
-      message: try_after_the_round,
+      drawing.since(before, tx.now) is none or rules.leaves_draw_alone(before, after),
+      message: drawing.try_after_the_round,
     )
 
     kept_starts = tx.keeps_rule(
@@ -197,7 +198,7 @@ pub State is saved_state.Stored {
 
     kept_rounds = tx.keeps_rule(
       "there's at most one round a day, and it's never changed",
-      rules.adds_one_round_a_day(before, after, drawing_since else tx.now),
+      rules.adds_one_round_a_day(before, after, tx.now),
     )
     proved require kept_rounds
 
@@ -238,25 +239,6 @@ pub State is saved_state.Stored {
       tx.guard_rule("no round leaves apart a pair who'd take each other", verdict.is_stable)
     }
   }
-}
-
-// How long a round may take, from its start until it's saved.
-pub const round_time_limit = 60s
-
-pub const try_after_the_round: Literal =
-  "A round is being drawn, so that wasn't saved. Try again after it, within a minute."
-
-// When the round that's being drawn was started, if there is one. A try that failed counts until
-// its time is up, since a panic or a limit leaves it no chance to say so.
-pub fn State.drawing_since(self, now: Moment) -> Moment? {
-  claim if result is some(since) { since <= now and now - since < 60s }
-
-  start = try @starts.get(@rounds.size() + 1)
-  if start.at <= now and now - start.at < round_time_limit { start.at } else { none }
-}
-
-pub fn State.was_started_by(self, round: Int, call_key: Str) -> Bool {
-  @rounds.has(round) and @starts.get(round)?.call_key == call_key
 }
 
 pub fn State.has_label(self, facet: Facet, id: Int) -> Bool { @labels.get(id)?.facet == facet }

@@ -79,7 +79,7 @@ test "nothing that a round goes by changes while it's being drawn" {
   (age, is_drawing) = each((0s, true), (59s, true), (60s, false), (-1h, false))
   var before = small_show()
   before.starts.put(1, Start { at: Moment.epoch() - age, call_key: "" })
-  refusal: Text? = if is_drawing { try_after_the_round } else { none }
+  refusal: Text? = if is_drawing { drawing.try_after_the_round } else { none }
   expect broken_in(before, "olga", role: organizer, db => { db.show.max_reach = 1 }) == refusal
   expect broken_in(before, "cy", db => db.buyers.put("cy", Buyer { ..shop, kind: hotel }))
     == refusal
