@@ -1,7 +1,7 @@
 // What the server saves, and the rules that it follows. Rows are held in memory, and each change is
 // synced to a log on disk before the reply is sent.
-import time
-import tzdata
+part state/calendar, state/pitch_lookups
+
 import server/members
 import server/private_rows { Private }
 import server/saved_state
@@ -242,101 +242,3 @@ pub State is saved_state.Stored {
 }
 
 pub fn State.has_label(self, facet: Facet, id: Int) -> Bool { @labels.get(id)?.facet == facet }
-
-// The organizer may have lowered the cap since the exhibitor chose a reach.
-pub fn State.reach_of(self, pitch: Pitch) -> rows.Reach {
-  claim result == min(pitch.reach, @show.max_reach)
-
-  if pitch.reach <= @show.max_reach { pitch.reach } else { @show.max_reach }
-}
-
-// The date where the show is. A round's isn't saved, so that it comes right if a wrong time zone is
-// corrected.
-pub fn State.day_at(self, moment: Moment) -> time.Date {
-  date_in(@show.zone, moment) else panic("only a known zone is saved")
-}
-
-fn date_in(zone: Str, moment: Moment) -> time.Date? { tzdata.load(zone)?.to_local(moment).date }
-
-// The mutations and the rules both call the next two, so only their claims would notice a slip.
-pub fn State.has_run_today(self, now: Moment) -> Bool {
-  claim result or every (_, round) in @rounds.entries() {
-    date_in(@show.zone, round.started) != date_in(@show.zone, now)
-  }
-
-  @rounds.all().to_list().any(((_, round)) => @day_at(round.started) >= @day_at(now))
-}
-
-pub fn State.has_rounds_on_separate_days(self) -> Bool {
-  claim if result {
-    every (number, round) in @rounds.entries() {
-      every (other_number, other) in @rounds.entries() {
-        number == other_number
-          or date_in(@show.zone, round.started) != date_in(@show.zone, other.started)
-      }
-    }
-  }
-
-  days = @rounds.all().to_list().map(((number, round)) => (number, @day_at(round.started)))
-  days.all(((number, day)) => days.all(((other, its_day)) => other == number or its_day != day))
-}
-
-// Whether its exhibitor has another pitch in the same words.
-pub fn State.has_other_in_same_words(self, id: Text, pitch: Pitch) -> Bool {
-  claim result == any (other_id, other) in @pitches.entries() {
-    other_id != id
-      and other.exhibitor_id == pitch.exhibitor_id
-      and other.wording.words_key() == pitch.wording.words_key()
-  }
-
-  @pitches
-    .all_with_key(it => it.exhibitor, pitch.exhibitor_id)
-    .to_list()
-    .any(
-      ((other_id, other)) => other_id != id
-        and other.wording.words_key() == pitch.wording.words_key()
-    )
-}
-
-// The mutations and the rules both count with these two, so their claims go by the rows, and not by
-// the index. That stops counting at 2^50.
-pub fn State.count_unretired(self, exhibitor_id: Text) -> Int {
-  spec theirs = @pitches.contents()
-    .filter((_, pitch) => pitch.exhibitor_id == exhibitor_id and not pitch.is_retired)
-  claim result == min(theirs.size(), 1 << 50)
-
-  @pitches.count_by(it => it.unretired, exhibitor_id)
-}
-
-pub fn State.count_retired(self, exhibitor_id: Text) -> Int {
-  spec theirs = @pitches.contents()
-    .filter((_, pitch) => pitch.exhibitor_id == exhibitor_id and pitch.is_retired)
-  claim result == min(theirs.size(), 1 << 50)
-
-  @pitches.count_by(it => it.retired, exhibitor_id)
-}
-
-pub fn State.times_delivered(self, pitch_id: Str) -> Int {
-  @deliveries.count_by(it => it.pitch, pitch_id)
-}
-
-pub fn State.has_delivered_pitch(self, exhibitor_id: Text) -> Bool {
-  claim result == any id: Text {
-    @pitches.row(id)?.exhibitor_id == exhibitor_id and @times_delivered(id) > 0
-  }
-
-  @pitches.all_with_key(it => it.exhibitor, exhibitor_id).keys().any(id => @times_delivered(id) > 0)
-}
-
-pub spec fn State.company_on(self, pitch_id: Text) -> rows.Company? {
-  pitch = try @pitches.row(pitch_id)
-  @exhibitors.row(pitch.exhibitor_id)?.company
-}
-
-pub fn State.times_liked(self, pitch_id: Str) -> Int {
-  @deliveries.count_by(it => it.pitch_interest, pitch_id)
-}
-
-pub fn State.exhibitor_of(self, pitch: Pitch) -> Exhibitor {
-  @exhibitors.get(pitch.exhibitor_id) else panic("an exhibitor who has a pitch stays")
-}
