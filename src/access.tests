@@ -6,7 +6,10 @@ import ./labels
 import ./leads
 import ./reset
 import ./buyers { Preferences }
-import ./cast { bakery, change_settings, cheese, grocer, hotel, new_buyer, new_exhibitor, open_show, post, ranked, wine }
+import ./cast {
+  bakery, change_settings, cheese, grocer, hotel, new_buyer, new_exhibitor, open_show, post, ranked,
+  wine,
+}
 import ./exhibitors
 import ./inbox
 import ./main { play }

@@ -1,4 +1,5 @@
-// For tests that need no server: they build a State by hand, and run `State.rules` on an edit of it.
+// For tests that need no server: they build a State by hand, and run `State.rules` on an edit of
+// it.
 import server/private_rows { Private }
 import server/saved_state { Tx }
 import ./cast { cheese, grocer, hotel, ranked, wine }
@@ -28,7 +29,12 @@ pub fn add_buyer_with(
   db.buyer_rankings.put(id, Private(id, BuyerRanking { categories }))
 }
 
-pub fn called(headline: Headline, category: Int = cheese, reach: Reach = 1, by: Str = "eve") -> Pitch {
+pub fn called(
+  headline: Headline,
+  category: Int = cheese,
+  reach: Reach = 1,
+  by: Str = "eve",
+) -> Pitch {
   Pitch { exhibitor_id: by, wording: Wording { headline, body: "Try it.", category }, reach }
 }
 
@@ -46,7 +52,9 @@ pub fn add_pitch(
   db.pitch_rankings.put(id, Private(by, PitchRanking { ids: kinds }))
 }
 
-pub fn round_at(started: Moment) -> Round { Round { started, pitches: 0, offers: 0, inbox_sizes: [] } }
+pub fn round_at(started: Moment) -> Round {
+  Round { started, pitches: 0, offers: 0, inbox_sizes: [] }
+}
 
 // Each pair is a buyer's id and a pitch's.
 pub fn add_round(edit db: State, pairs: [(Text, Text)], day: Int = 1) {

@@ -1,5 +1,5 @@
 // The tests that `State.rules` makes of every change. Each compares the State before the change
-// with the State after it.
+// with the State after it. They're in the same groups as in state/guards.stet, which names them.
 import server/members { Members }
 import server/saved_state { Tx }
 import ./drawing
@@ -7,18 +7,26 @@ import ./roles { Role }
 import ./state { State }
 import ./words
 
+// ## Accounts
+
+pub fn sets_only_own_name(before: State, after: State, tx: Tx) -> Bool {
+  after.names.all_changes(before.names, (member_id, _, now) => {
+    member_id == tx.user_id or (now is none and clears_up_after(member_id, tx))
+  })
+}
+
+pub fn dates_no_invitation(before: State, after: State, tx: Tx) -> Bool {
+  after.invited_at.all_changes(before.invited_at, (member_id, _, now) => {
+    now is none and clears_up_after(member_id, tx)
+  })
+}
+
 // The server itself removes the rows of an invitee whom it has withdrawn.
-pub fn clears_up_after(member_id: Str, tx: Tx) -> Bool {
+fn clears_up_after(member_id: Str, tx: Tx) -> Bool {
   tx.user_id == "" and tx.members.get(member_id) is none
 }
 
-pub fn leaves_show_alone(before: State, after: State) -> Bool {
-  after.show == before.show
-    and after.last_label_id == before.last_label_id
-    and after.labels.all_changes(before.labels, (_, _, _) => false)
-    and after.rounds.all_changes(before.rounds, (_, _, _) => false)
-    and after.starts.all_changes(before.starts, (_, _, _) => false)
-}
+// ## A round that's being drawn
 
 // A round also goes by who is disabled, which a rule can't compare. `drawing.check_no_round` covers
 // that.
@@ -30,6 +38,20 @@ pub fn leaves_draw_alone(before: State, after: State) -> Bool {
     and after.pitch_rankings.all_changes(before.pitch_rankings, (_, _, _) => false)
 }
 
+pub fn dates_starts_by_the_clock(before: State, after: State, clock: Moment) -> Bool {
+  after.starts.all_new_values(before.starts, start => start.at, at => at == clock)
+}
+
+// ## The show
+
+pub fn leaves_show_alone(before: State, after: State) -> Bool {
+  after.show == before.show
+    and after.last_label_id == before.last_label_id
+    and after.labels.all_changes(before.labels, (_, _, _) => false)
+    and after.rounds.all_changes(before.rounds, (_, _, _) => false)
+    and after.starts.all_changes(before.starts, (_, _, _) => false)
+}
+
 // Otherwise buyers could rank one while exhibitors post in the other.
 pub fn adds_no_name_in_same_words(before: State, after: State) -> Bool {
   after.labels.all_changes(before.labels, (id, _, now) => {
@@ -39,6 +61,8 @@ pub fn adds_no_name_in_same_words(before: State, after: State) -> Bool {
     })
   })
 }
+
+// ## Buyers and exhibitors
 
 pub fn changes_only_own_profile(before: State, after: State, user_id: Str) -> Bool {
   after.buyers.all_changes(before.buyers, (id, _, _) => id == user_id)
@@ -83,6 +107,8 @@ pub fn keeps_what_is_in_use(before: State, after: State) -> Bool {
           and after.buyers.count_by(it => it.kind, id) == 0)
     })
 }
+
+// ## Pitches
 
 pub fn changes_only_own_pitches(before: State, after: State, user_id: Str) -> Bool {
   after.pitches.all_old_rows(before.pitches, pitch => pitch.exhibitor_id == user_id)
@@ -162,6 +188,8 @@ pub spec fn keeps_companies_in_inboxes(before: State, after: State) -> Bool {
   }
 }
 
+// ## Rounds
+
 // A round has to be dated by its start, or by the clock if no start is in force, as after the clock
 // has jumped. Neither lets a mutation choose the date, since a start is dated by the clock too.
 pub fn adds_one_round_a_day(before: State, after: State, clock: Moment) -> Bool {
@@ -185,6 +213,12 @@ pub fn keeps_rounds_apart(before: State, after: State) -> Bool {
     },
   )
 }
+
+pub fn keeps_rounds_on_separate_days(before: State, after: State) -> Bool {
+  after.show.zone == before.show.zone or after.has_rounds_on_separate_days()
+}
+
+// ## Deliveries
 
 // A delivery stays for good, in the round that added it. Its key is the pair, so that's enough.
 pub fn delivers_once(before: State, after: State) -> Bool {
