@@ -1,20 +1,47 @@
-// When an invitation expires. An invitee is a member with no password, who holds their address even
-// after that, and the library doesn't say when it is.
-import server/members
+// An invitation, from when it's sent until it's withdrawn or has expired. An invitee is a member
+// with no password, who accepts by choosing one at a mailed link (reset.stet). They hold their
+// address even once the link has expired, and the library doesn't say when that is, so it's dated
+// here.
+import server/backend { Staff, Tx }
+import server/members { Permission }
+import server/password_reset
 import server/rules
+import ./people
+import ./roles { Role }
+import ./rows { UserName }
 import ./state { database, State }
 
 pub const lifetime = 168h
 
+pub data Invitation { name: UserName, email: Text, role: Role }
+
+pub Invitation is backend.Change {
+  // Adds a member, and mails them a link. Until they've used it, inviting them again sends a new
+  // one.
+  fn save(self, staff: Staff, edit db: State, edit tx: Tx) {
+    if @role is not :member { roles.check_at_least(staff.role, :admin) }
+    member = password_reset.invite(edit tx, @email, members.as_staff(staff), database)
+    people.give_role(staff, db, edit tx, member.id, @role)
+    db.names.put(member.id, @name)
+    db.invited_at.put(member.id, tx.now)
+  }
+}
+
+// Removes someone who hasn't accepted, which ends their role and their link, and frees their
+// address.
+pub fn withdraw(edit db: State, edit tx: Tx, id: Str, permission: Permission) {
+  members.withdraw_invitation(edit tx, id, permission, database)
+  db.names.remove(id)
+  db.invited_at.remove(id)
+}
+
 // Frees an address for its owner to join with, so call it only once they've shown that it's theirs.
-// The invitee's role and link go with them. One who has been disabled stays out.
+// An invitee who has been disabled stays out.
 pub fn withdraw_if_expired(email: Str) {
   database.change(rules.no_caller(), (db, tx) => {
     member = tx.members.by_name(email) else return
     if member.invited and not member.disabled and tx.now - sent_at(db, member.id) >= lifetime {
-      members.withdraw_invitation(edit tx, member.id, members.allowed_by_app(), database)
-      db.names.remove(member.id)
-      db.invited_at.remove(member.id)
+      withdraw(edit db, edit tx, member.id, members.allowed_by_app())
     }
   })
 }

@@ -1,4 +1,4 @@
-// Creating an account at an address that has been invited.
+// What becomes of an invitation, and of creating an account at an address that has been invited.
 import tasks
 import test_tabs { open_tab }
 import server/scenarios { Reply, TestClient, anonymous, checkpoint, day, wait }

@@ -8,11 +8,11 @@ import calls
 import fields
 import server/backend { After, Staff, Tx }
 import server/members { Members }
-import server/password_reset
 import ./access
 import ./account { Side, UserName }
 import ./account_mail
 import ./drawing
+import ./invitations { Invitation }
 import ./roles
 import ./roles { Role }
 import ./state { database, State }
@@ -62,31 +62,15 @@ pub fn list_of(staff: Staff, db: State, accounts: Members) -> List<Person> {
   })
 }
 
-// Adds a member, and mails them a link. Until they've used it, inviting them again sends a new one.
 // Checking the mail settings needs a port, which a transaction can't use. So this returns `After`,
-// and Invitation's `save` is the transaction.
+// and Invitation's `save` is the transaction. invitations.stet has the rest of its life.
 export mutation invite(_: Staff, name: UserName, email: Text, role: Role) -> After<Invitation, ()> {
   account_mail.check_can_send()
   After(Invitation { name, email, role })
 }
 
-data Invitation { name: UserName, email: Text, role: Role }
-
-Invitation is backend.Change {
-  fn save(self, staff: Staff, edit db: State, edit tx: Tx) {
-    if @role is not :member { roles.check_at_least(staff.role, :admin) }
-    member = password_reset.invite(edit tx, @email, members.as_staff(staff), database)
-    give_role(staff, db, edit tx, member.id, @role)
-    db.names.put(member.id, @name)
-    db.invited_at.put(member.id, tx.now)
-  }
-}
-
-// Removes someone who hasn't accepted, which ends their link and frees their address.
 export mutation withdraw(staff: Staff, edit db: State, edit tx: Tx, id: Text) {
-  members.withdraw_invitation(edit tx, id, members.as_staff(staff), database)
-  db.names.remove(id)
-  db.invited_at.remove(id)
+  invitations.withdraw(edit db, edit tx, id, members.as_staff(staff))
 }
 
 export mutation set_role(staff: Staff, edit db: State, edit tx: Tx, id: Text, role: Role) {
@@ -96,7 +80,7 @@ export mutation set_role(staff: Staff, edit db: State, edit tx: Tx, id: Text, ro
 }
 
 // main.stet makes this the only way to change a role.
-fn give_role(staff: Staff, db: State, edit tx: Tx, id: Text, role: Role) {
+pub fn give_role(staff: Staff, db: State, edit tx: Tx, id: Text, role: Role) {
   // An exhibitor's role never goes up.
   claim before members.set_role(_, whose, rank) {
     if db.exhibitors.has(whose) and (old tx).members.get(whose) is some(was) { rank <= was.role }
