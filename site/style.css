@@ -105,42 +105,3 @@ fieldset[name=code] { display: contents }
 .two-lines b { font-weight: 600 }
 .two-lines small { color: var(--muted-foreground) }
 .two-lines q { color: var(--primary-text); font-size: 0.85rem }
-.booth-sign {
-  display: inline-block;
-  min-inline-size: 3rem;
-  padding: 0.2rem 0.5rem;
-  border: 2px solid var(--foreground);
-  border-radius: 6px;
-  font-weight: 700;
-  text-align: center;
-}
-
-/* Paper */
-@media print {
-  header:has(+ main > .shortlist),
-  header:has(~ .shortlist) button,
-  .shortlist button { display: none }
-
-  /* The screen's fixed widths would leave the pitch almost nothing. */
-  .shortlist table { table-layout: fixed; inline-size: 100%; min-inline-size: 0; font-size: 0.85rem }
-  .shortlist th:nth-child(1) { inline-size: 15% }
-  .shortlist th:nth-child(2) { inline-size: 22% }
-  .shortlist th:nth-child(3) { inline-size: 42% }
-  .shortlist th:nth-child(4) { inline-size: 21% }
-
-  /* Each heading's words are inside its sort button. */
-  .shortlist th::before { content: attr(aria-label) }
-  .shortlist tr { break-inside: avoid }
-  .shortlist td { vertical-align: top }
-  .shortlist :is(.badge, .booth-sign) {
-    display: block;
-    margin: 0;
-    padding: 0.15rem 0;
-    border: 0;
-    background: none;
-    line-height: inherit;
-    text-align: start;
-    white-space: normal;
-    overflow-wrap: anywhere;
-  }
-}
