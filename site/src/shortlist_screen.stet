@@ -46,8 +46,8 @@ view ShortlistScreen() at "/shortlist" in Shell {
 }
 
 view StopTable(stops: List<Stop>) {
-  // shortlist_screen.css gives each column its width on paper, by its heading. So change that too if
-  // you add, drop or rename one.
+  // shortlist_screen.css gives each column its width on paper, by its heading. So change that too
+  // if you add, drop or rename one.
   live columns = [
     column("booth", "Booth", width: 130),
     column("company", "Exhibitor", width: 260),
